@@ -1,0 +1,66 @@
+// Bit signatures, and the vector code that measures one of them against many.
+
+// The answers to 256 questions of the form "is this spot darker than that one?".
+pub type Signature = [u32; 8]
+
+// The number of bits in which two signatures differ. This is the plain version.
+pub spec fn distance(a: Signature, b: Signature) -> Int {
+  (a[0] ^ b[0]).count_ones()
+    + (a[1] ^ b[1]).count_ones()
+    + (a[2] ^ b[2]).count_ones()
+    + (a[3] ^ b[3]).count_ones()
+    + (a[4] ^ b[4]).count_ones()
+    + (a[5] ^ b[5]).count_ones()
+    + (a[6] ^ b[6]).count_ones()
+    + (a[7] ^ b[7]).count_ones()
+}
+
+const lanes = 16
+
+// Sixteen signatures on their sides, so that one vector holds the same word of them all.
+type Block = [[u32; lanes]; 8]
+
+// A photo's signatures, both as a list and in blocks. The last block is padded with zeros.
+pub type Signatures { pub readonly items: List<Signature>, blocks: List<Block> }
+  claim @blocks.size == (@items.size + lanes - 1) / lanes
+  claim every i in 0..@items.size {
+    every word in 0..8 { @blocks[i / lanes][word][i % lanes] == @items[i][word] }
+  }
+
+pub fn Signatures.new(items: [Signature]) -> Signatures {
+  claim result.items == items
+
+  var blocks = List<Block>.filled((items.size + lanes - 1) / lanes, [[0; lanes]; 8])
+  for i, item in items {
+    for word in 0..8 { blocks[i / lanes][word][i % lanes] = item[word] }
+  }
+
+  Signatures { items, blocks }
+}
+
+// Replaces `distances` with the distance from `query` to each signature. The caller keeps the list,
+// so that millions of calls can share one allocation.
+pub fn Signatures.measure(self, query: Signature, edit distances: List<u16>) {
+  claim distances.size == @items.size
+  claim every i in 0..@items.size { distances[i] == distance(query, @items[i]) }
+
+  distances.truncate(@blocks.size * lanes)
+  distances.grow_to(@blocks.size * lanes, 0)
+  measure_blocks(query, @blocks, edit distances)
+  distances.truncate(@items.size)
+}
+
+simd fn measure_blocks(query: Signature, blocks: [Block], edit distances: [u16]) {
+  require distances.size == blocks.size * lanes
+
+  for at, block in blocks {
+    var sums = [u32(0); lanes]
+    for word in 0..8 {
+      for k in 0..lanes {
+        sums[k] = sums[k] +% u32((block[word][k] ^ query[word]).count_ones())
+      }
+    }
+
+    for k in 0..lanes { distances[at * lanes + k] = u16.wrap(sums[k]) }
+  }
+}
