@@ -1,0 +1,87 @@
+// Decides which corners of two photos are the same corner, from their signatures alone.
+import ./signatures { Signature, Signatures, distance }
+
+// Signatures that are farther apart than this don't describe the same corner.
+const max_distance = 64
+
+// A rival is nearly equal unless it's at least 12 bits and a third farther away than the best.
+pub spec fn is_nearly_equal(rival: Int, best: Int) -> Bool {
+  rival - best < 12 or 3 * (rival - best) < best
+}
+
+// Whether the signature at `chosen` is near `query`, and has no rival that's nearly as near.
+pub spec fn stands_out(query: Signature, among: Signatures, chosen: Int) -> Bool {
+  0 <= chosen < among.items.size
+    and distance(query, among.items[chosen]) <= max_distance
+    and every rival in 0..among.items.size {
+      rival == chosen
+        or not is_nearly_equal(
+          distance(query, among.items[rival]),
+          distance(query, among.items[chosen]),
+        )
+    }
+}
+
+// The positions of one corner in the first photo's list and in the second's.
+pub data Match { first: Size, second: Size }
+
+pub spec fn is_clear(first: Signatures, second: Signatures, i: Int, j: Int) -> Bool {
+  0 <= i < first.items.size
+    and stands_out(first.items[i], second, j)
+    and stands_out(second.items[j], first, i)
+}
+
+// Compares every signature with every other, and returns the pairs that are each other's only good
+// match. Nothing else is ever used as evidence.
+pub fn clear_matches(first: Signatures, second: Signatures) -> List<Match> {
+  claim every found in result { is_clear(first, second, found.first, found.second) }
+
+  var matches = List<Match>(), distances = List<u16>()
+  for i, signature in first.items {
+    j = only_good_match(signature, second, edit distances) else continue
+    if only_good_match(second.items[j], first, edit distances) == i {
+      matches.push(Match { first: i, second: j })
+    }
+  }
+
+  matches
+}
+
+fn only_good_match(query: Signature, among: Signatures, edit scratch: List<u16>) -> Size? {
+  claim if result is some(chosen) { stands_out(query, among, chosen) }
+
+  among.measure(query, edit scratch)
+  clear_winner(scratch)
+}
+
+// Returns the position of the least distance, if it's small and no other is nearly equal.
+simd fn clear_winner(distances: [u16]) -> Size? {
+  claim if result is some(at) {
+    at < distances.size and distances[at] <= max_distance and every rival in 0..distances.size {
+      rival == at or not is_nearly_equal(distances[rival], distances[at])
+    }
+  }
+
+  var best: u16 = max_distance + 1
+  for d in distances { best = min(best, d) }
+  if best > max_distance { return none }
+
+  limit = best + max(12, (best + 2) / 3)
+  var close = 0
+  for at, d in distances {
+    invariant 0 <= close <= at
+    invariant if close == 0 {
+      every i in 0..at { distances[i] >= limit }
+    }
+
+    invariant if close == 1 {
+      every i in 0..at {
+        every j in 0..i { distances[i] >= limit or distances[j] >= limit }
+      }
+    }
+
+    close += Int(d < limit)
+  }
+
+  if close == 1 { distances.find(best) } else { none }
+}
