@@ -50,17 +50,55 @@ pub fn Signatures.measure(self, query: Signature, edit distances: List<u16>) {
   distances.truncate(@items.size)
 }
 
+spec fn signature_in(block: Block, lane: Int) -> Signature {
+  require 0 <= lane < lanes
+
+  [
+    block[0][lane],
+    block[1][lane],
+    block[2][lane],
+    block[3][lane],
+    block[4][lane],
+    block[5][lane],
+    block[6][lane],
+    block[7][lane],
+  ]
+}
+
 simd fn measure_blocks(query: Signature, blocks: [Block], edit distances: [u16]) {
   require distances.size == blocks.size * lanes
+  claim every i in 0..distances.size {
+    distances[i] == distance(query, signature_in(blocks[i / lanes], i % lanes))
+  }
 
   for at, block in blocks {
-    var sums = [u32(0); lanes]
-    for word in 0..8 {
-      for k in 0..lanes {
-        sums[k] = sums[k] +% u32((block[word][k] ^ query[word]).count_ones())
-      }
+    invariant every i in 0..at * lanes {
+      distances[i] == distance(query, signature_in(blocks[i / lanes], i % lanes))
     }
 
+    sums = measure_block(query, block)
     for k in 0..lanes { distances[at * lanes + k] = u16.wrap(sums[k]) }
   }
 }
+
+inline fn measure_block(query: Signature, block: Block) -> [u32; lanes] {
+  claim every k in 0..lanes { result[k] == distance(query, signature_in(block, k)) }
+
+  var sums = [u32(0); lanes]
+  for k in 0..lanes {
+    invariant every done in 0..k { sums[done] == distance(query, signature_in(block, done)) }
+
+    sums[k] = ones(block[0][k] ^ query[0])
+      + ones(block[1][k] ^ query[1])
+      + ones(block[2][k] ^ query[2])
+      + ones(block[3][k] ^ query[3])
+      + ones(block[4][k] ^ query[4])
+      + ones(block[5][k] ^ query[5])
+      + ones(block[6][k] ^ query[6])
+      + ones(block[7][k] ^ query[7])
+  }
+
+  sums
+}
+
+inline fn ones(word: u32) -> u32 { u32(word.count_ones()) }
