@@ -1,0 +1,110 @@
+// Pictures in memory. Each color has a plane of its own, so that loops over a row vectorize.
+
+// PNG's limit, which is above JPEG's.
+pub type Side = Int where 1 <= it < 1 << 31
+
+pub data Plane { width: Side, height: Side, pixels: List<u8> } where pixels.size == width * height
+
+pub fn Plane.blank(width: Side, height: Side) -> Plane {
+  Plane { width, height, pixels: List.filled(width * height, 0) }
+}
+
+pub inline fn Plane.row(self, y: Int) -> edit [u8] { @pixels[y * @width..(y + 1) * @width] }
+
+pub inline fn Plane.at(self, x: Int, y: Int) -> u8 { @pixels[y * @width + x] }
+
+// Returns the brightness between pixels, whose centers are at whole numbers. The edge pixels
+// continue outward.
+pub inline fn Plane.sample(self, x: F64, y: F64) -> F32 {
+  left = x.to_int_clamped(0, @width - 1)
+  top = y.to_int_clamped(0, @height - 1)
+  right = min(left + 1, @width - 1)
+  bottom = min(top + 1, @height - 1)
+  across = F32(x - F64(left)).clamp(0.0, 1.0)
+  above = mix(F32(@at(left, top)), F32(@at(right, top)), across)
+  below = mix(F32(@at(left, bottom)), F32(@at(right, bottom)), across)
+  mix(above, below, F32(y - F64(top)).clamp(0.0, 1.0))
+}
+
+pub inline fn mix(from: F32, to: F32, share: F32) -> F32 { from + (to - from) * share }
+
+// Rounds a brightness to the nearest that a pixel can hold.
+pub inline fn to_pixel(value: F32) -> u8 { u8((value + 0.5).to_int_clamped(0, 255)) }
+
+// The old pixels that one new pixel is made from, and how much each counts.
+data Taps { first: Int, weights: List<F32> }
+
+// A triangular filter that's two new pixels wide, so that fine patterns blur and don't alias.
+fn taps(from: Side, to: Side) -> List<Taps> {
+  step = F64(from) / F64(to)
+  reach = max(step, 1.0)
+  List.filled_by(to, i => {
+    center = (F64(i) + 0.5) * step - 0.5
+    first = (center - reach + 1.0).to_int_clamped(0, from - 1)
+    last = (center + reach).to_int_clamped(first, from - 1)
+    weights = List.filled_by(last - first + 1, k => reach - (F64(first + k) - center).abs())
+    total = weights.sum()
+    Taps { first, weights: weights.map(weight => F32(weight / total)) }
+  })
+}
+
+simd fn add_weighted(edit sums: [F32], row: [u8], weight: F32) {
+  require sums.size == row.size
+
+  for x in 0..row.size { sums[x] += F32(row[x]) * weight }
+}
+
+pub fn Plane.resized(self, width: Side, height: Side) -> Plane {
+  columns = taps(@width, width)
+  var resized = Plane.blank(width, height), sums = List.filled(@width, F32(0))
+  for y, rows in taps(@height, height) {
+    sums.fill(0.0)
+    for k, weight in rows.weights { add_weighted(edit sums, @row(rows.first + k), weight) }
+
+    edit row = resized.row(y)
+    for x, column in columns {
+      var sum = F32(0)
+      for k, weight in column.weights { sum += sums[column.first + k] * weight }
+      row[x] = to_pixel(sum)
+    }
+  }
+
+  resized
+}
+
+pub data Picture { red: Plane, green: Plane, blue: Plane }
+  where green.width == red.width and green.height == red.height,
+    blue.width == red.width and blue.height == red.height
+
+pub fn Picture.width(self) -> Side { @red.width }
+
+pub fn Picture.height(self) -> Side { @red.height }
+
+// Returns the size that has this shape and at most `long_side` pixels each way.
+pub fn size_within(width: Side, height: Side, long_side: Side) -> (Side, Side) {
+  longest = max(width, height)
+  if longest <= long_side { return (width, height) }
+  (
+    max((width * long_side + longest / 2) / longest, 1),
+    max((height * long_side + longest / 2) / longest, 1),
+  )
+}
+
+pub fn Picture.shrunk_to(self, long_side: Side) -> Picture {
+  (width, height) = size_within(@width(), @height(), long_side)
+  Picture {
+    red: @red.resized(width, height),
+    green: @green.resized(width, height),
+    blue: @blue.resized(width, height),
+  }
+}
+
+pub simd fn Picture.gray(self) -> Plane {
+  var gray = Plane.blank(@width(), @height())
+  for i in 0..gray.pixels.size {
+    sum = 77 * u32(@red.pixels[i]) + 150 * u32(@green.pixels[i]) + 29 * u32(@blue.pixels[i])
+    gray.pixels[i] = u8((sum + 128) >> 8)
+  }
+
+  gray
+}
