@@ -9,6 +9,9 @@ pub spec fn is_nearly_equal(rival: Int, best: Int) -> Bool {
   rival - best < 12 or 3 * (rival - best) < best
 }
 
+// Returns the least distance that isn't nearly equal to `best`.
+pub inline fn clearly_worse_than(best: u16) -> u16 { best + max(12, (best + 2) / 3) }
+
 // Whether the signature at `chosen` is near `query`, and has no rival that's nearly as near.
 pub spec fn stands_out(query: Signature, among: Signatures, chosen: Int) -> Bool {
   0 <= chosen < among.items.size
@@ -22,8 +25,9 @@ pub spec fn stands_out(query: Signature, among: Signatures, chosen: Int) -> Bool
     }
 }
 
-// The positions of one corner in the first photo's list and in the second's.
-pub data Match { first: Size, second: Size }
+// The positions of one corner in the first photo's list and in the second's, and the distance
+// between its two signatures.
+pub data Match { first: Size, second: Size, distance: u16 }
 
 pub spec fn is_clear(first: Signatures, second: Signatures, i: Int, j: Int) -> Bool {
   0 <= i < first.items.size
@@ -34,13 +38,16 @@ pub spec fn is_clear(first: Signatures, second: Signatures, i: Int, j: Int) -> B
 // Compares every signature with every other, and returns the pairs that are each other's only good
 // match. Nothing else is ever used as evidence.
 pub fn clear_matches(first: Signatures, second: Signatures) -> List<Match> {
-  claim every found in result { is_clear(first, second, found.first, found.second) }
+  claim every found in result {
+    is_clear(first, second, found.first, found.second)
+      and found.distance == distance(first.items[found.first], second.items[found.second])
+  }
 
   var matches = List<Match>(), distances = List<u16>()
   for i, signature in first.items {
     j = only_good_match(signature, second, edit distances) else continue
     if only_good_match(second.items[j], first, edit distances) == i {
-      matches.push(Match { first: i, second: j })
+      matches.push(Match { first: i, second: j, distance: distances[i] })
     }
   }
 
@@ -48,7 +55,9 @@ pub fn clear_matches(first: Signatures, second: Signatures) -> List<Match> {
 }
 
 fn only_good_match(query: Signature, among: Signatures, edit scratch: List<u16>) -> Size? {
-  claim if result is some(chosen) { stands_out(query, among, chosen) }
+  claim if result is some(chosen) {
+    stands_out(query, among, chosen) and scratch[chosen] == distance(query, among.items[chosen])
+  }
 
   among.measure(query, edit scratch)
   clear_winner(scratch)
@@ -66,7 +75,7 @@ simd fn clear_winner(distances: [u16]) -> Size? {
   for d in distances { best = min(best, d) }
   if best > max_distance { return none }
 
-  limit = best + max(12, (best + 2) / 3)
+  limit = clearly_worse_than(best)
   var close = 0
   for at, d in distances {
     invariant 0 <= close <= at

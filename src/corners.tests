@@ -1,0 +1,51 @@
+import /test/studio { Camera, facing, photograph }
+
+test "a square has corners only at its corners" {
+  var plane = Plane.blank(100, 100)
+  for y in 30..70 { plane.row(y)[30..70].fill(200) }
+
+  corners = find(plane).corners
+  expect corners.count(corner => corner.size == 0.15) == 4
+  for corner in corners {
+    expect (corner.place.x.abs() - 0.2).abs() < 0.03 and (corner.place.y.abs() - 0.2).abs() < 0.03
+
+    // The brighter side is toward the middle.
+    inward = (-corner.place.y).atan2(-corner.place.x)
+    expect geometry.turn_between(corner.direction, inward).abs() < 0.1
+  }
+}
+
+test "a bare wall, or a picture too small to hold a signature, has no corners" {
+  (width, height) = each((1, 1), (41, 41), (3, 500), (160, 120))
+  photo = photograph(studio.bare_wall(9, 9), facing(0.0, 0.0), Camera { width, height })
+  expect find(photo.gray()).corners == []
+}
+
+test "corners are found again after a shift, a turn, a zoom or a change of light" {
+  (framing, exposure) = each(
+    (facing(330.4, 260.7), F32(1.0)),
+    (facing(250.0, 250.0, turn: 2.0), F32(1.0)),
+    (facing(250.0, 250.0, span: 220.0), F32(1.0)),
+    (facing(270.0, 240.0), F32(0.4)),
+  )
+
+  wall = studio.furnished_wall(1, 500, 500)
+  first = find(photograph(wall, facing(250.0, 250.0)).gray())
+  second = find(photograph(wall, framing, Camera { exposure, seed: 1 }).gray())
+  matches = evidence(first, second)
+  right = matches.count(found => {
+    on_wall = facing(250.0, 250.0).apply(first.corners[found.first].place)
+    on_wall.squared_distance(framing.apply(second.corners[found.second].place)) < 9.0
+  })
+
+  expect right >= 25 and right * 10 >= matches.size * 9
+}
+
+// A faint peak may show on only one tile, by how the pixels fall. It then has no second match.
+test "of the hundreds of corners on repeating tiles, at most a stray one is matched" {
+  wall = studio.tiled_wall(each(17, 23, 31, 40), 700, 400)
+  first = find(photograph(wall, facing(200.0, 200.0, span: 301.0)).gray())
+  second = find(photograph(wall, facing(333.3, 190.0, span: 301.0), Camera { seed: 1 }).gray())
+  expect first.corners.size > 300
+  expect evidence(first, second).size <= 1
+}
