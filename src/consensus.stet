@@ -1,7 +1,7 @@
 // Finds the shift, turn and scale that most matches agree on, by random trials (RANSAC).
 import random
 import ./corners { Corner }
-import ./geometry { Similarity, Tie, best_fit, turn_between }
+import ./geometry { Point, Similarity, Tie, best_fit, turn_between }
 
 // A corner of the first photo, and the one that it matched in the second.
 pub data Pairing { from: Corner, to: Corner }
@@ -37,6 +37,11 @@ pub fn find(pairings: [Pairing]) -> Consensus? {
 
   Consensus { motion: best, ties: agreeing(pairings, best) }
 }
+
+// Returns where a place in the first photo is in the second.
+pub fn Consensus.carry(self, place: Point) -> Point { @motion.apply(place) }
+
+pub fn Consensus.explains(self, pairing: Pairing) -> Bool { pairing.agrees_with(@motion) }
 
 fn Pairing.tie(self) -> Tie { Tie { from: @from.place, to: @to.place } }
 

@@ -1,5 +1,4 @@
 import random { Rng }
-import ./geometry { Point }
 
 fn any_corner(edit rng: Rng) -> Corner {
   place = Point { x: rng.float() - 0.5, y: 0.7 * (rng.float() - 0.5) }

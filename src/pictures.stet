@@ -1,4 +1,5 @@
 // Pictures in memory. Each color has a plane of its own, so that loops over a row vectorize.
+import ./geometry { Point }
 
 // PNG's limit, which is above JPEG's.
 pub type Side = Int where 1 <= it < 1 << 31
@@ -24,6 +25,20 @@ pub inline fn Plane.sample(self, x: F64, y: F64) -> F32 {
   above = mix(F32(@at(left, top)), F32(@at(right, top)), across)
   below = mix(F32(@at(left, bottom)), F32(@at(right, bottom)), across)
   mix(above, below, F32(y - F64(top)).clamp(0.0, 1.0))
+}
+
+pub fn Plane.place_of(self, x: Int, y: Int) -> Point {
+  Point.of_pixel(F64(x), F64(y), @width, @height)
+}
+
+// Returns none for a place that's outside the plane.
+pub fn Plane.sample_place(self, place: Point) -> F32? {
+  (x, y) = place.to_pixel(@width, @height)
+  if -0.5 <= x <= F64(@width) - 0.5 and -0.5 <= y <= F64(@height) - 0.5 {
+    @sample(x, y)
+  } else {
+    none
+  }
 }
 
 pub inline fn mix(from: F32, to: F32, share: F32) -> F32 { from + (to - from) * share }

@@ -117,3 +117,14 @@ pub fn facing(x: F64, y: F64, turn: F64 = 0.0, span: F64 = 320.0) -> Similarity 
 pub fn photograph(wall: Picture, framing: Similarity, camera: Camera = Camera {}) -> Picture {
   expose(wall, camera, place => framing.apply(place))
 }
+
+// Lays one picture over another, as a poster on a wall or a watermark on a photo.
+pub fn pasted(take onto: Picture, poster: Picture, left: Size, top: Size) -> Picture {
+  for y in 0..poster.height() {
+    onto.red.row(top + y)[left..][..poster.width()].copy_from(poster.red.row(y))
+    onto.green.row(top + y)[left..][..poster.width()].copy_from(poster.green.row(y))
+    onto.blue.row(top + y)[left..][..poster.width()].copy_from(poster.blue.row(y))
+  }
+
+  onto
+}

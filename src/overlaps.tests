@@ -1,0 +1,69 @@
+import /test/studio { Camera, facing, furnished_wall, pasted, photograph }
+
+fn overlap_of(first: Picture, second: Picture) -> Overlap? {
+  find_all([Survey(first), Survey(second)]).first()
+}
+
+fn shot(wall: Picture, x: F64) -> Picture {
+  photograph(wall, facing(x, 150.0), Camera { seed: x.to_int_clamped() })
+}
+
+test "shots that share half a wall are joined firmly" {
+  wall = furnished_wall(each(1, 2, 3), 600, 300)
+  found = overlap_of(shot(wall, 200.0), shot(wall, 360.0)) else panic("no overlap")
+  expect found.joins() and found.is_firm()
+  expect found.share.is_near(0.5, 0.02) and found.middle.x.is_near(0.25, 0.01)
+  expect found.consensus.motion.shift.squared_distance(Point { x: -0.5, y: 0.0 }) < 1e-6
+}
+
+test "a close-up is wholly inside the wider shot" {
+  wall = furnished_wall(1, 600, 300)
+  (wide, close) = (shot(wall, 200.0), photograph(wall, facing(220.0, 150.0, span: 200.0)))
+  expect overlap_of(wide, close) is some(found) and found.joins() and found.share > 0.98
+  expect overlap_of(close, wide) is some(back) and back.joins() and back.share > 0.98
+}
+
+test "a sliver of overlap is noticed, but doesn't join" {
+  wall = furnished_wall(1, 700, 300)
+  found = overlap_of(shot(wall, 200.0), shot(wall, 470.0)) else panic("no overlap")
+  expect not found.joins() and found.share.is_near(0.15, 0.02)
+}
+
+test "different rooms don't overlap" (seed: u8) {
+  (one, other) = (furnished_wall(seed, 400, 300), furnished_wall(Int(seed) + 1, 400, 300))
+  expect overlap_of(shot(one, 200.0), shot(other, 201.0)) is none
+}
+
+test "two rooms with the same tiles don't overlap" {
+  wall = studio.tiled_wall(each(23, 40, 56, 69), 600, 300)
+  expect overlap_of(shot(wall, 200.0), shot(wall, 333.3)) is none
+}
+
+test "the same poster doesn't join two rooms" {
+  poster = furnished_wall(9, 130, 130)
+  one = shot(pasted(furnished_wall(1, 400, 300), poster, 120, 80), 200.0)
+  other = shot(pasted(furnished_wall(2, 400, 300), poster, 160, 90), 201.0)
+  expect corners.evidence(Survey(one).features, Survey(other).features).size > spots_to_join
+  expect overlap_of(one, other) is none
+}
+
+test "a watermark that outvotes the room doesn't hide the real overlap" {
+  mark = furnished_wall(9, 250, 80)
+  wall = furnished_wall(1, 600, 300)
+  (one, other) =
+    (pasted(shot(wall, 200.0), mark, 35, 145), pasted(shot(wall, 370.0), mark, 35, 145))
+  found = overlap_of(one, other) else panic("no overlap")
+  expect found.consensus.motion.shift.x.is_near(-170.0 / 320.0, 0.003)
+}
+
+test "every pair is compared, apart from photos that weren't read" {
+  wall = furnished_wall(1, 800, 300)
+  surveys: List<Survey?> = [
+    Survey(shot(wall, 520.0)),
+    none,
+    Survey(shot(wall, 200.0)),
+    Survey(shot(wall, 360.0)),
+  ]
+
+  expect find_all(surveys).map(found => (found.first, found.second)) == [(0, 3), (2, 3)]
+}
