@@ -1,0 +1,140 @@
+// Reads a JPEG file (ITU T.81), a segment at a time.
+import /src/pictures { Picture, Side }
+import ./dct { Matrix, zigzag }
+import ./jpeg_frame { Component, Frame, Sampling }
+import ./jpeg_scan { Member, Scan }
+import ./prefix_code { PrefixCode }
+import ./problem { Problem }
+
+pub fn is_jpeg(file: [u8]) -> Bool { file.starts_with([0xff, 0xd8]) }
+
+// What the segments so far have said. Tables are kept under the numbers that the file gives them.
+type Decoder {
+  frame: Frame? = none,
+  steps: Map<u8, Matrix> = Map(),
+  codes: Map<u8, PrefixCode> = Map(),
+  restart_interval: u16 = 0,
+  is_rgb: Bool = false,
+}
+
+pub fn decode(file: [u8]) -> Picture {
+  if not is_jpeg(file) { fail Problem.other_format }
+
+  var decoder = Decoder {}, at: Size = 2
+  while next_marker(file, edit at) is some(marker) and marker != 0xd9 {
+    if marker is 0x01 | 0xd0..=0xd7 { continue }  // These have no segment.
+
+    size = file.be16(at) else fail Problem.damaged
+    segment = file.slice(at + 2, at + size) else fail Problem.damaged
+    at += size
+    match marker {
+      0xc0 | 0xc1 => decoder.read_frame(segment, file.size - at)
+      0xc4 => decoder.read_codes(segment)
+      0xc2..=0xcf => fail Problem.unusual_jpeg
+      0xda => at = decoder.read_scan(segment, file, at)
+      0xdb => decoder.read_steps(segment)
+      0xdd => decoder.restart_interval = segment.be16(0) else fail Problem.damaged
+      0xee if segment.starts_with("Adobe") => decoder.is_rgb = segment.get(11) == 0
+      else => {}
+    }
+  }
+
+  frame = take decoder.frame else fail Problem.damaged
+  frame.into_picture(decoder.is_rgb)
+}
+
+// Some cameras leave stray bytes between segments, so this passes over anything but a marker.
+fn next_marker(file: [u8], edit at: Size) -> u8? {
+  while at + 1 < file.size {
+    at += 1
+    if file[at - 1] == 0xff and file[at] is 0x01..=0xfe {
+      at += 1
+      return file[at - 1]
+    }
+  }
+
+  none
+}
+
+fn Decoder.read_steps(edit self, segment: [u8]) {
+  var rest = segment
+  while rest.first() is some(header) {
+    is_wide = header >= 16
+    values = rest.slice(1, if is_wide { 129 } else { 65 }) else fail Problem.damaged
+    var steps: Matrix = [[0.0; 8]; 8]
+    for k, place in zigzag {
+      steps[place / 8][place % 8] = if is_wide {
+        F32(values.load_be16(2 * k))
+      } else {
+        F32(values[k])
+      }
+    }
+
+    @steps[header & 15] = steps
+    rest = rest[1 + values.size..]
+  }
+}
+
+fn Decoder.read_codes(edit self, segment: [u8]) {
+  var rest = segment
+  while rest.first() is some(header) {
+    if rest.size < 17 { fail Problem.damaged }
+
+    var counts = [u16(0); 16]
+    for i in 0..16 { counts[i] = rest[1 + i] }
+
+    symbols = rest.slice(17, 17 + counts.sum(count => Int(count))) else fail Problem.damaged
+    @codes[header] = PrefixCode(counts, symbols.map(symbol => u16(symbol)))
+    rest = rest[17 + symbols.size..]
+  }
+}
+
+fn Decoder.read_frame(edit self, segment: [u8], bytes_left: Size) {
+  if @frame is not none or segment.size < 6 { fail Problem.damaged }
+  if segment[0] != 8 or segment[5] == 4 { fail Problem.unusual_jpeg }
+  if segment[5] is not 1 | 3 or segment.size != 6 + 3 * Int(segment[5]) { fail Problem.damaged }
+
+  height = Side.of(segment.load_be16(1)) else fail Problem.damaged
+  width = Side.of(segment.load_be16(3)) else fail Problem.damaged
+  components = segment[6..].chunks(3).map(entry => Component {
+    id: entry[0],
+    across: Sampling.of(entry[1] >> 4) else fail Problem.damaged,
+    down: Sampling.of(entry[1] & 15) else fail Problem.damaged,
+    steps_table: entry[2],
+  })
+
+  var frame = Frame { width, height, components }
+  units = frame.units_across() * frame.units_down()
+  for i in 0..frame.components.size {
+    // A block takes at least a bit, so a small file can't ask for a huge allocation.
+    (own_width, own_height) = frame.size_of(frame.components[i])
+    if own_width.ceil_div(8) * own_height.ceil_div(8) > 8 * bytes_left { fail Problem.damaged }
+
+    edit component = frame.components[i]
+    component.blocks = List.filled(units * component.across * component.down, [0; 64])
+  }
+
+  if frame.components.map(each => each.id) == "RGB".bytes { @is_rgb = true }
+  @frame = frame
+}
+
+// Returns where the scan's data ends.
+fn Decoder.read_scan(edit self, header: [u8], file: [u8], start: Size) -> Size {
+  edit frame = @frame else fail Problem.damaged
+  count = header.first() else fail Problem.damaged
+  if count is not 1..=3 or header.size != 4 + 2 * Int(count) { fail Problem.damaged }
+
+  var members = List<Member>()
+  for entry in header[1..header.size - 3].chunks(2) {
+    position = frame.components.find_where(each => each.id == entry[0]) else fail Problem.damaged
+    edit component = frame.components[position]
+    if component.steps is none { component.steps = @steps.get(component.steps_table) }
+    members.push(Member {
+      component: position,
+      dc: @codes.get(entry[1] >> 4),
+      ac: @codes.get(16 + (entry[1] & 15)),
+    })
+  }
+
+  jpeg_scan.decode(file, start, Scan { members, restart_interval: @restart_interval }, edit frame)
+}

@@ -1,0 +1,60 @@
+// libjpeg made these. A .rgb file has the pixels that it reads from the JPEG of the same name.
+const samples = embed "../../test/samples/"
+
+fn sample(name: Str) -> [u8] {
+  for (each, bytes) in samples {
+    if each == name { return bytes }
+  }
+
+  panic("no such sample")
+}
+
+test "the pixels are libjpeg's, apart from rounding" {
+  name = each("444", "422", "440", "420", "411", "gray", "rgb")
+  picture = decode(sample("{name}.jpg"))
+  expect (picture.width(), picture.height()) == (37, 29)
+
+  expected = sample("{name}.rgb")
+  for channel, plane in [picture.red, picture.green, picture.blue] {
+    for at, pixel in plane.pixels { expect (Int(pixel) - expected[at * 3 + channel]).abs() <= 3 }
+  }
+}
+
+test "restart markers change nothing, and one that's out of turn is damage" {
+  var file = copy sample("420-restarts.jpg")
+  expect decode(file) == decode(sample("420.jpg"))
+
+  at = file.find_bytes([0xff, 0xd1]) else panic("no second restart")
+  file[at + 1] = 0xd2
+  expect decode(file) fails :damaged
+}
+
+test "kinds that aren't supported are named" {
+  expect decode(sample(each("cmyk.jpg", "arithmetic.jpg"))) fails :unusual_jpeg
+  expect decode("GIF89a") fails :other_format
+}
+
+test "a file that's cut short is damaged, unless it lacks only its end marker" {
+  file = sample("420.jpg")
+  for size in 2..file.size - 2 { expect decode(file[..size]) fails :damaged }
+  expect decode(file[..file.size - 2]) == decode(file)
+}
+
+test "a small file can't claim to be huge" {
+  var file = copy sample("420.jpg")
+  at = file.find_bytes([0xff, 0xc0]) else panic("no frame")
+  file[at + 5..at + 9].fill(0xff)
+  expect decode(file) fails :damaged
+}
+
+table Victim | file: Str {
+  plain      | "420.jpg"
+  gray       | "gray.jpg"
+  restarts   | "420-restarts.jpg"
+}
+
+test "no damage makes it panic" (victim: Victim, changes: [(u16, u8); 3]) {
+  var file = copy sample(victim.file)
+  for (position, byte) in changes { file[Int(position) % file.size] = byte }
+  _ = decode(file) catch _ { return }
+}

@@ -1,0 +1,132 @@
+// Decodes the Huffman-coded data of one JPEG scan into a frame's blocks.
+import ./dct { zigzag }
+import ./jpeg_frame { Block, Frame }
+import ./prefix_code { PrefixCode }
+import ./problem { Problem }
+
+// A component's position in the frame, and the codes for its first coefficient and for the rest.
+pub data Member { component: Size, dc: PrefixCode?, ac: PrefixCode? }
+
+// If `restart_interval` isn't 0, the data starts afresh after that many units.
+pub data Scan { members: List<Member>, restart_interval: Size }
+
+// The data up to a marker, with its escapes removed. A block can read past the end, into padding,
+// so the end only has to be tested once for each block.
+type Bits { bytes: List<u8>, size: Size, at: Size = 0 }
+
+// This is more than one block can take: 64 codes of 16 bits, each with 16 bits more.
+const padding = 512
+
+// Returns the data that starts at `start`, and where the marker after it is.
+fn read_to_marker(file: [u8], start: Size) -> (Bits, Size) {
+  var bytes = List<u8>(), at = start
+  loop {
+    run = file[at..].find_or_end(0xff)
+    bytes.extend(file[at..at + run])
+    at += run
+    if file.get(at + 1) != 0 { break }
+    bytes.push(0xff)
+    at += 2
+  }
+
+  size = bytes.size * 8
+  bytes.grow_by(padding, 0)
+  (Bits { bytes, size }, at)
+}
+
+// Returns the next bits, at the top of a word. At least 57 are real.
+inline fn Bits.peek(self) -> u64 { @bytes.load_be64(@at >> 3) <<% (@at & 7) }
+
+inline fn Bits.number(edit self, count: u16) -> Int {
+  require count <= 16
+
+  value = Int((@peek() >> 48) >> (16 - count))
+  @at += count
+  value
+}
+
+inline fn Bits.symbol(edit self, code: PrefixCode) -> u16 {
+  (symbol, length) = code.decode(u16(@peek() >> 48))
+  @at += length
+  symbol
+}
+
+// Reads a number of `count` bits, in which a first bit of 0 means that it's negative.
+inline fn Bits.signed(edit self, count: u16) -> Int {
+  require count <= 16
+
+  value = @number(count)
+  value - Int(2 * value < 1 << count) * ((1 << count) - 1)
+}
+
+inline fn coefficient(value: Int) -> i16 { i16.of(value) else fail Problem.damaged }
+
+// Decodes the scan whose data begins at `start`, and returns where it ends.
+pub fn decode(file: [u8], start: Size, scan: Scan, edit frame: Frame) -> Size {
+  // A scan of one component goes a block at a time, and leaves out the padding.
+  is_alone = scan.members.size == 1
+  (width, height) = frame.size_of(frame.components[scan.members[0].component])
+  columns = if is_alone { width.ceil_div(8) } else { frame.units_across() }
+  units = columns * if is_alone { height.ceil_div(8) } else { frame.units_down() }
+  interval = if scan.restart_interval == 0 { units } else { scan.restart_interval }
+  units_across = frame.units_across()
+
+  var at = start
+  for first_unit in 0..units by interval {
+    if first_unit > 0 { at = after_restart(file, at, first_unit / interval - 1) }
+
+    var (bits, end) = read_to_marker(file, at)
+    var last_dc = [i16(0); 3]
+    for unit in first_unit..min(first_unit + interval, units) {
+      for member in scan.members {
+        edit component = frame.components[member.component]
+        (across, down) = if is_alone { (1, 1) } else { (component.across, component.down) }
+        stride = units_across * component.across
+        corner = unit / columns * down * stride + unit % columns * across
+        for y in 0..down {
+          for x in 0..across {
+            edit block = component.blocks[corner + y * stride + x]
+            read_block(edit bits, member, edit last_dc[member.component], edit block)
+            if bits.at > bits.size { fail Problem.damaged }
+          }
+        }
+      }
+    }
+
+    at = end
+  }
+
+  at
+}
+
+// Restart markers count from 0 to 7 and around again, so a lost piece of the file is noticed.
+fn after_restart(file: [u8], start: Size, number: Size) -> Size {
+  var at = start
+  while file.get(at) == 0xff { at += 1 }
+  if file.get(at) != u8(0xd0 + number % 8) { fail Problem.damaged }
+  at + 1
+}
+
+inline fn read_dc(edit bits: Bits, member: Member, edit last_dc: i16) {
+  some(code) = member.dc else fail Problem.damaged
+  count = bits.symbol(code)
+  if count > 15 { fail Problem.damaged }
+  last_dc = coefficient(Int(last_dc) + bits.signed(count))
+}
+
+fn read_block(edit bits: Bits, member: Member, edit last_dc: i16, edit block: Block) {
+  read_dc(edit bits, member, edit last_dc)
+  block[0] = last_dc
+
+  some(code) = member.ac else fail Problem.damaged
+  var k = 1
+  while k < 64 {
+    // A symbol is a run of zeros and the size of the number after it. 0xf0 is sixteen zeros.
+    symbol = bits.symbol(code)
+    if (symbol & 15) == 0 and symbol != 0xf0 { return }
+    k += symbol >> 4
+    if k > 63 { fail Problem.damaged }
+    block[zigzag[k]] = coefficient(bits.signed(symbol & 15))
+    k += 1
+  }
+}
