@@ -2,7 +2,7 @@
 import /src/pictures { Picture, Side }
 import ./dct { Matrix, zigzag }
 import ./jpeg_frame { Component, Frame, Sampling }
-import ./jpeg_scan { Member, Scan }
+import ./jpeg_scan { Band, Member, Pass, Scan }
 import ./prefix_code { PrefixCode }
 import ./problem { Problem }
 
@@ -15,22 +15,33 @@ type Decoder {
   codes: Map<u8, PrefixCode> = Map(),
   restart_interval: u16 = 0,
   is_rgb: Bool = false,
+  is_progressive: Bool = false,
 }
 
 pub fn decode(file: [u8]) -> Picture {
   if not is_jpeg(file) { fail Problem.other_format }
 
   var decoder = Decoder {}, at: Size = 2
-  while next_marker(file, edit at) is some(marker) and marker != 0xd9 {
+  loop {
+    marker = next_marker(file, edit at) else {
+      // Only the end marker shows that a progressive file has no more scans to come.
+      if decoder.is_progressive { fail Problem.damaged }
+      break
+    }
+
+    if marker == 0xd9 { break }
     if marker is 0x01 | 0xd0..=0xd7 { continue }  // These have no segment.
 
     size = file.be16(at) else fail Problem.damaged
     segment = file.slice(at + 2, at + size) else fail Problem.damaged
     at += size
     match marker {
-      0xc0 | 0xc1 => decoder.read_frame(segment, file.size - at)
+      0xc0..=0xc2 => {
+        decoder.is_progressive = marker == 0xc2
+        decoder.read_frame(segment, file.size - at)
+      }
       0xc4 => decoder.read_codes(segment)
-      0xc2..=0xcf => fail Problem.unusual_jpeg
+      0xc3..=0xcf => fail Problem.unusual_jpeg
       0xda => at = decoder.read_scan(segment, file, at)
       0xdb => decoder.read_steps(segment)
       0xdd => decoder.restart_interval = segment.be16(0) else fail Problem.damaged
@@ -136,5 +147,26 @@ fn Decoder.read_scan(edit self, header: [u8], file: [u8], start: Size) -> Size {
     })
   }
 
-  jpeg_scan.decode(file, start, Scan { members, restart_interval: @restart_interval }, edit frame)
+  (pass, band) = if @is_progressive {
+    read_pass(header.last_items(3), members.size)
+  } else {
+    (Pass.whole, Band { first: 0, last: 63, low_bit: 0 })
+  }
+
+  scan = Scan { members, pass, band, restart_interval: @restart_interval }
+  jpeg_scan.decode(file, start, scan, edit frame)
+}
+
+fn read_pass(fields: [u8], members: Size) -> (Pass, Band) {
+  [first, last, bits] = fields else fail Problem.damaged
+  (is_finer, low_bit) = (bits >= 16, bits & 15)
+  if first > last or last > 63 or low_bit > 13 { fail Problem.damaged }
+
+  band = Band { first, last, low_bit }
+  if last == 0 {
+    return (if is_finer { :finer_dc } else { :first_dc }, band)
+  }
+
+  if first == 0 or members != 1 { fail Problem.damaged }
+  (if is_finer { :finer_ac } else { :first_ac }, band)
 }

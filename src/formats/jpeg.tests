@@ -29,6 +29,16 @@ test "restart markers change nothing, and one that's out of turn is damage" {
   expect decode(file) fails :damaged
 }
 
+test "a progressive file gives the same pixels as a baseline one" {
+  expect decode(sample("420-progressive.jpg")) == decode(sample("420.jpg"))
+  expect decode(sample("444-progressive-restarts.jpg")) == decode(sample("444.jpg"))
+}
+
+test "a progressive file that's cut short anywhere is damaged" {
+  file = sample("420-progressive.jpg")
+  for size in 2..file.size { expect decode(file[..size]) fails :damaged }
+}
+
 test "kinds that aren't supported are named" {
   expect decode(sample(each("cmyk.jpg", "arithmetic.jpg"))) fails :unusual_jpeg
   expect decode("GIF89a") fails :other_format
@@ -47,10 +57,11 @@ test "a small file can't claim to be huge" {
   expect decode(file) fails :damaged
 }
 
-table Victim | file: Str {
-  plain      | "420.jpg"
-  gray       | "gray.jpg"
-  restarts   | "420-restarts.jpg"
+table Victim  | file: Str {
+  plain       | "420.jpg"
+  gray        | "gray.jpg"
+  restarts    | "420-restarts.jpg"
+  progressive | "420-progressive.jpg"
 }
 
 test "no damage makes it panic" (victim: Victim, changes: [(u16, u8); 3]) {

@@ -7,8 +7,15 @@ import ./problem { Problem }
 // A component's position in the frame, and the codes for its first coefficient and for the rest.
 pub data Member { component: Size, dc: PrefixCode?, ac: PrefixCode? }
 
+// A progressive file sends the first coefficient (DC) apart from bands of the rest (AC), and sends
+// each one's top bits before it refines them a bit at a time.
+pub type Pass = whole | first_dc | finer_dc | first_ac | finer_ac
+
+// The coefficients that a scan covers, in zigzag order, and the lowest of their bits that it sends.
+pub data Band { first: u8, last: u8, low_bit: u8 } where first <= last <= 63, low_bit <= 13
+
 // If `restart_interval` isn't 0, the data starts afresh after that many units.
-pub data Scan { members: List<Member>, restart_interval: Size }
+pub data Scan { members: List<Member>, pass: Pass, band: Band, restart_interval: Size }
 
 // The data up to a marker, with its escapes removed. A block can read past the end, into padding,
 // so the end only has to be tested once for each block.
@@ -76,7 +83,7 @@ pub fn decode(file: [u8], start: Size, scan: Scan, edit frame: Frame) -> Size {
     if first_unit > 0 { at = after_restart(file, at, first_unit / interval - 1) }
 
     var (bits, end) = read_to_marker(file, at)
-    var last_dc = [i16(0); 3]
+    var last_dc = [i16(0); 3], blocks_to_skip: Size = 0
     for unit in first_unit..min(first_unit + interval, units) {
       for member in scan.members {
         edit component = frame.components[member.component]
@@ -86,7 +93,19 @@ pub fn decode(file: [u8], start: Size, scan: Scan, edit frame: Frame) -> Size {
         for y in 0..down {
           for x in 0..across {
             edit block = component.blocks[corner + y * stride + x]
-            read_block(edit bits, member, edit last_dc[member.component], edit block)
+            edit dc = last_dc[member.component]
+            match scan.pass {
+              :whole => read_block(edit bits, member, edit dc, edit block)
+              :first_dc => {
+                read_dc(edit bits, member, edit dc)
+                block[0] = coefficient(Int(dc) * (1 << scan.band.low_bit))
+              }
+              :finer_dc => block[0] |= i16(bits.number(1) << scan.band.low_bit)
+              :first_ac => read_band(edit bits, member, scan.band, edit blocks_to_skip, edit block)
+              :finer_ac =>
+                refine_band(edit bits, member, scan.band, edit blocks_to_skip, edit block)
+            }
+
             if bits.at > bits.size { fail Problem.damaged }
           }
         }
@@ -129,4 +148,84 @@ fn read_block(edit bits: Bits, member: Member, edit last_dc: i16, edit block: Bl
     block[zigzag[k]] = coefficient(bits.signed(symbol & 15))
     k += 1
   }
+}
+
+// `blocks_to_skip` counts the blocks ahead that have no new coefficients in this band.
+fn read_band(
+  edit bits: Bits,
+  member: Member,
+  band: Band,
+  edit blocks_to_skip: Size,
+  edit block: Block,
+) {
+  some(code) = member.ac else fail Problem.damaged
+  var k = Int(band.first)
+  while k <= band.last and blocks_to_skip == 0 {
+    symbol = bits.symbol(code)
+    (zeros, size) = ((symbol >> 4) & 15, symbol & 15)
+    if size == 0 and zeros < 15 {
+      blocks_to_skip = (1 << zeros) + bits.number(zeros)
+    } else {
+      k += zeros
+      if k > band.last { fail Problem.damaged }
+      block[zigzag[k]] = coefficient(bits.signed(size) * (1 << band.low_bit))
+      k += 1
+    }
+  }
+
+  if blocks_to_skip > 0 { blocks_to_skip -= 1 }
+}
+
+fn refine_band(
+  edit bits: Bits,
+  member: Member,
+  band: Band,
+  edit blocks_to_skip: Size,
+  edit block: Block,
+) {
+  some(code) = member.ac else fail Problem.damaged
+  var k = Int(band.first)
+  while k <= band.last and blocks_to_skip == 0 {
+    symbol = bits.symbol(code)
+    (zeros, size) = ((symbol >> 4) & 15, symbol & 15)
+    if size > 1 { fail Problem.damaged }
+    if size == 0 and zeros < 15 {
+      blocks_to_skip = (1 << zeros) + bits.number(zeros)
+    } else {
+      value = coefficient(bits.signed(size) * (1 << band.low_bit))
+      k = refine_past_zeros(edit bits, band, k, zeros, edit block)
+      if k > band.last { fail Problem.damaged }
+      block[zigzag[k]] = value
+      k += 1
+    }
+  }
+
+  if blocks_to_skip > 0 {
+    _ = refine_past_zeros(edit bits, band, k, 64, edit block)
+    blocks_to_skip -= 1
+  }
+}
+
+// Passes over `zeros` coefficients that are still zero, and reads one more bit of each other one on
+// the way. Returns the position of the next zero, or of the band's end.
+inline fn refine_past_zeros(
+  edit bits: Bits,
+  band: Band,
+  from: Int,
+  zeros: Int,
+  edit block: Block,
+) -> Int {
+  var zeros_left = zeros
+  for k in from..=Int(band.last) {
+    edit value = block[zigzag[k]]
+    if value != 0 {
+      value = coefficient(Int(value) + Int(value).sign() * (bits.number(1) << band.low_bit))
+    } else if zeros_left == 0 {
+      return k
+    } else {
+      zeros_left -= 1
+    }
+  }
+
+  Int(band.last) + 1
 }
