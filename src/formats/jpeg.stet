@@ -1,6 +1,7 @@
 // Reads a JPEG file (ITU T.81), a segment at a time.
 import /src/pictures { Picture, Side }
 import ./dct { Matrix, zigzag }
+import ./exif { Orientation }
 import ./jpeg_frame { Component, Frame, Sampling }
 import ./jpeg_scan { Band, Member, Pass, Scan }
 import ./prefix_code { PrefixCode }
@@ -14,6 +15,7 @@ type Decoder {
   steps: Map<u8, Matrix> = Map(),
   codes: Map<u8, PrefixCode> = Map(),
   restart_interval: u16 = 0,
+  orientation: Orientation = :upright,
   is_rgb: Bool = false,
   is_progressive: Bool = false,
 }
@@ -45,13 +47,16 @@ pub fn decode(file: [u8]) -> Picture {
       0xda => at = decoder.read_scan(segment, file, at)
       0xdb => decoder.read_steps(segment)
       0xdd => decoder.restart_interval = segment.be16(0) else fail Problem.damaged
+      0xe1 if segment.starts_with("Exif\0\0") => {
+        decoder.orientation = exif.read_orientation(segment[6..]) else :upright
+      }
       0xee if segment.starts_with("Adobe") => decoder.is_rgb = segment.get(11) == 0
       else => {}
     }
   }
 
   frame = take decoder.frame else fail Problem.damaged
-  frame.into_picture(decoder.is_rgb)
+  decoder.orientation.apply(frame.into_picture(decoder.is_rgb))
 }
 
 // Some cameras leave stray bytes between segments, so this passes over anything but a marker.

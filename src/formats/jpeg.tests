@@ -39,6 +39,14 @@ test "a progressive file that's cut short anywhere is damaged" {
   for size in 2..file.size { expect decode(file[..size]) fails :damaged }
 }
 
+test "a photo is turned as its Exif data says" {
+  file = sample("444.jpg")
+  tiff = concat(["MM", [0, 42, 0, 0, 0, 8, 0, 1, 1, 0x12, 0, 3, 0, 0, 0, 1, 0, 6, 0, 0]])
+  turned = decode(concat([file[..2], [0xff, 0xe1, 0, 30], "Exif\0\0", tiff, file[2..]]))
+  expect (turned.width(), turned.height()) == (29, 37)
+  expect turned.green.at(28, 5) == decode(file).green.at(5, 0)
+}
+
 test "kinds that aren't supported are named" {
   expect decode(sample(each("cmyk.jpg", "arithmetic.jpg"))) fails :unusual_jpeg
   expect decode("GIF89a") fails :other_format
