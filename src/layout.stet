@@ -1,0 +1,140 @@
+// Works out where each photo of a group goes in its wide view, and how large that view is.
+import ./formats/jpeg_writer
+import ./geometry { Point, Similarity, Tie, best_fit, turn_between }
+import ./overlaps { Overlap }
+import ./pictures { Side }
+
+// A photo's number, and its size in pixels.
+pub data Shot { photo: Size, width: Side, height: Side }
+
+// `onto_view` carries a place in the photo to a pixel of the view.
+pub data Placement { shot: Shot, onto_view: Similarity }
+
+// The placements go from left to right.
+pub data Layout { width: Side, height: Side, placements: List<Placement> }
+
+// `joins` has to connect all of the shots, and nothing else.
+pub fn arrange(shots: [Shot], joins: [Overlap]) -> Layout {
+  require shots.size > 0
+
+  var poses = chained(shots[0].photo, joins)
+  settle(edit poses, joins)
+
+  var placements = shots.map(shot => Placement { shot, onto_view: pose_of(poses, shot.photo) })
+  move_all(edit placements, leveling(placements))
+  move_all(edit placements, Similarity { cos: fitting_scale(placements) })
+
+  (low, high) = bounds(placements)
+  move_all(edit placements, Similarity { shift: Point { x: -0.5 - low.x, y: -0.5 - low.y } })
+  Layout {
+    width: (high.x - low.x).round().to_int_clamped(1),
+    height: (high.y - low.y).round().to_int_clamped(1),
+    placements: placements.sorted_by(each => each.onto_view.shift.x),
+  }
+}
+
+// Each photo's position in a plane that they all share.
+type Poses = Map<Size, Similarity>
+
+fn pose_of(poses: Poses, photo: Size) -> Similarity {
+  poses.get(photo) else panic("a group's joins reach all of its photos")
+}
+
+// Adds one photo at a time, by the strongest join that leads to a new one.
+fn chained(start: Size, joins: [Overlap]) -> Poses {
+  var poses: Poses = Map.of_pairs([(start, Similarity {})])
+  strongest_first = joins.sorted_by(join => -join.spots())
+  while strongest_first.first_where(each => poses.has(each.first) != poses.has(each.second))
+      is some(join) {
+    motion = join.consensus.motion
+    if poses.has(join.second) {
+      poses[join.first] = motion.then(pose_of(poses, join.second))
+    } else {
+      poses[join.second] = motion.inverse().then(pose_of(poses, join.first))
+    }
+  }
+
+  poses
+}
+
+// A join that misses by more than this, in long sides, contradicts stronger ones and is left out.
+const max_miss = 0.1
+const settling_rounds = 100
+
+// Small errors add up along a chain. Fitting each photo to all its neighbors in turn shares them
+// out.
+fn settle(edit poses: Poses, joins: [Overlap]) {
+  agreeing = joins.filter(join => {
+    across = pose_of(poses, join.first).then(pose_of(poses, join.second).inverse())
+    join.consensus.ties.all(
+      tie => across.apply(tie.from).squared_distance(tie.to) < max_miss * max_miss
+    )
+  })
+
+  photos = poses.keys()
+  for _ in 0..settling_rounds {
+    for photo in photos {
+      var pulls = List<Tie>()
+      for join in agreeing {
+        if join.first != photo and join.second != photo { continue }
+        neighbor = pose_of(poses, if join.first == photo { join.second } else { join.first })
+        for tie in join.consensus.ties {
+          own = if join.first == photo { tie } else { tie.reversed() }
+          pulls.push(Tie { from: own.from, to: neighbor.apply(own.to) })
+        }
+      }
+
+      if best_fit(pulls) is some(pose) { poses[photo] = pose }
+    }
+  }
+}
+
+fn move_all(edit placements: [Placement], motion: Similarity) {
+  for edit each in placements { each.onto_view = each.onto_view.then(motion) }
+}
+
+// Most photos were meant to be level, so this undoes their mean turn. One that's far from the rest,
+// as when the camera was on its side, doesn't count.
+fn leveling(placements: [Placement]) -> Similarity {
+  turns = placements.map(each => each.onto_view.turn())
+  typical = turns.min_by(turn => turns.sum(other => turn_between(turn, other).abs())) else 0.0
+  near = turns.map(turn => turn_between(typical, turn)).filter(apart => apart.abs() < 0.7)
+  Similarity(Point { x: 0.0, y: 0.0 }, -(typical + near.sum() / F64(near.size)), 1.0)
+}
+
+// How many of the view's pixels one of this photo's spans.
+pub fn Placement.magnification(self) -> F64 {
+  @onto_view.scale() / F64(max(@shot.width, @shot.height))
+}
+
+// The middle photo, by magnification, keeps its own resolution. The view is smaller if a JPEG
+// couldn't hold it, or if close-ups would blow it up to over four times the photos' pixels.
+fn fitting_scale(placements: [Placement]) -> F64 {
+  middle = placements.map(each => each.magnification()).sorted_by(each => each)[placements.size / 2]
+  (low, high) = bounds(placements)
+  (width, height) = (high.x - low.x, high.y - low.y)
+  pixels = placements.sum(each => F64(each.shot.width * each.shot.height))
+  by_side = F64(jpeg_writer.max_side) / max(width, height)
+  min(1.0 / middle, min(by_side, (4.0 * pixels / (width * height)).sqrt()))
+}
+
+// Returns the top left and the bottom right of a box around all the photos.
+pub fn bounds(placements: [Placement]) -> (Point, Point) {
+  var low = Point { x: F64.infinity(), y: F64.infinity() }
+  var high = Point { x: -F64.infinity(), y: -F64.infinity() }
+  for each in placements {
+    for p in each.outline() {
+      low = Point { x: min(low.x, p.x), y: min(low.y, p.y) }
+      high = Point { x: max(high.x, p.x), y: max(high.y, p.y) }
+    }
+  }
+
+  (low, high)
+}
+
+fn Placement.outline(self) -> List<Point> {
+  corner = Point.of_pixel(-0.5, -0.5, @shot.width, @shot.height)
+  [(1.0, 1.0), (1.0, -1.0), (-1.0, 1.0), (-1.0, -1.0)].map(((x, y)) => {
+    @onto_view.apply(Point { x: corner.x * x, y: corner.y * y })
+  })
+}
