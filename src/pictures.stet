@@ -91,6 +91,14 @@ pub data Picture { red: Plane, green: Plane, blue: Plane }
   where green.width == red.width and green.height == red.height,
     blue.width == red.width and blue.height == red.height
 
+pub fn Picture.blank(width: Side, height: Side) -> Picture {
+  Picture {
+    red: Plane.blank(width, height),
+    green: Plane.blank(width, height),
+    blue: Plane.blank(width, height),
+  }
+}
+
 pub fn Picture.width(self) -> Side { @red.width }
 
 pub fn Picture.height(self) -> Side { @red.height }

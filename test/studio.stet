@@ -1,7 +1,7 @@
 // Paints made-up walls and photographs them, so that tests know where every shot was taken.
 import random { Rng }
 import /src/geometry { Point, Similarity }
-import /src/pictures { Picture, Plane, Side, to_pixel }
+import /src/pictures { Picture, Side, to_pixel }
 
 type Color = [u8; 3]
 
@@ -23,8 +23,7 @@ fn paint(edit wall: Picture, left: Int, top: Int, width: Int, height: Int, color
 }
 
 pub fn bare_wall(width: Side, height: Side) -> Picture {
-  plane = Plane.blank(width, height)
-  var wall = Picture { red: plane, green: plane, blue: plane }
+  var wall = Picture.blank(width, height)
   paint(edit wall, 0, 0, width, height, [214, 206, 190])
   wall
 }

@@ -1,6 +1,6 @@
 // Reads a PNG file of any depth and color type. Transparency is ignored, as a photo has none.
 import crc
-import /src/pictures { Picture, Plane, Side }
+import /src/pictures { Picture, Side }
 import ./exif { Orientation }
 import ./inflate
 import ./problem { Problem }
@@ -115,8 +115,7 @@ fn Header.read_pixels(self, compressed: [u8], palette: [u8]) -> Picture {
     Size.of(passes.sum(pass => i128(pass.rows) * (1 + pass.row_size))) else fail Problem.damaged
   var data = inflate.inflate(compressed, size), at = 0
 
-  blank = Plane.blank(@width, @height)
-  var picture = Picture { red: blank, green: blank, blue: blank }
+  var picture = Picture.blank(@width, @height)
   for pass in passes {
     var above = List.filled(pass.row_size, u8(0))
     for y in 0..pass.rows {
