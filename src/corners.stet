@@ -9,6 +9,9 @@ import ./signatures { Signature, Signatures }
 // `look_alike` is the distance to the most similar corner elsewhere in the same photo.
 pub data Corner { place: Point, direction: F64, size: F64, look_alike: u16 }
 
+// Whether its look-alike would spoil even a perfect match.
+pub fn Corner.repeats(self) -> Bool { @look_alike < matching.clearly_worse_than(0) }
+
 pub data Features { corners: List<Corner>, signatures: Signatures }
   where corners.size == signatures.items.size
 

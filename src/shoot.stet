@@ -1,0 +1,58 @@
+// A folder's worth of photos, sorted into rooms.
+import ./grouping { Grouping, Join }
+import ./layout { Layout, Shot }
+import ./overlaps { Overlap, Survey }
+
+// A file that couldn't be read has the reason in place of a survey.
+pub type Reading = surveyed(Survey) | unreadable(Text)
+
+pub data Photo { name: Text, reading: Reading }
+
+pub fn Photo.survey(self) -> Survey? {
+  if @reading is :surveyed(survey) { survey } else { none }
+}
+
+// A photo's number is its position in `photos`.
+pub type Shoot {
+  pub readonly photos: List<Photo>,
+  pub readonly overlaps: List<Overlap>,
+  pub readonly rooms: Grouping,
+}
+  // Every photo appears in exactly one group or in the unmatched list.
+  claim every photo in 0..@photos.size {
+    grouping.appearances(@rooms.groups, @rooms.unmatched, photo) == 1
+  }
+
+pub fn Shoot.new(take photos: List<Photo>) -> Shoot {
+  claim identical(result.photos, old photos)
+
+  found = overlaps.find_all(photos.map(photo => photo.survey()))
+  rooms = grouped_by(photos.size, found.filter(overlap => overlap.joins()))
+  Shoot { photos, overlaps: found, rooms }
+}
+
+fn grouped_by(count: Size, joins: [Overlap]) -> Grouping {
+  grouping.group(count, joins.map(each => Join { first: each.first, second: each.second }))
+}
+
+// Returns a layout for each group.
+pub fn Shoot.layouts(self) -> List<Layout> {
+  @rooms.groups.map(members => {
+    shots = members.map(photo => {
+      survey = @photos[photo].survey() else panic("only a photo that was read can overlap another")
+      Shot { photo, width: survey.width, height: survey.height }
+    })
+
+    layout.arrange(shots, @overlaps.filter(each => each.joins() and members.has(each.first)))
+  })
+}
+
+// Returns the thin overlaps that matter: those that left two photos apart, and those that a group
+// depends on. Two shots that barely meet don't matter if a third one covers both.
+pub fn Shoot.thin_overlaps(self) -> List<Overlap> {
+  firmly = grouped_by(@photos.size, @overlaps.filter(overlap => overlap.is_firm()))
+  @overlaps.filter(overlap => {
+    held = if overlap.joins() { firmly } else { @rooms }
+    not held.are_together(overlap.first, overlap.second)
+  })
+}
