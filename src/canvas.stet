@@ -59,7 +59,8 @@ fn paint_row(
   back = placement.onto_view.inverse()
   (width, height) = (photo.width(), photo.height())
   for i in 0..weights.size {
-    (x, y) = back.apply(Point { x: start.x + F64(i), y: start.y }).to_pixel(width, height)
+    (x, y) = placement.lens.flattened(back.apply(Point { x: start.x + F64(i), y: start.y }))
+      .to_pixel(width, height)
     weight = weight_at(nearness(x, width), nearness(y, height))
     if weight == 0.0 { continue }
 

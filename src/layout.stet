@@ -1,26 +1,30 @@
 // Works out where each photo of a group goes in its wide view, and how large that view is.
 import ./formats/jpeg_writer
 import ./geometry { Point, Similarity, Tie, best_fit, turn_between }
+import ./lens { Lens }
 import ./overlaps { Overlap }
 import ./pictures { Side }
 
 // A photo's number, and its size in pixels.
 pub data Shot { photo: Size, width: Side, height: Side }
 
-// `onto_view` carries a place in the photo to a pixel of the view.
-pub data Placement { shot: Shot, onto_view: Similarity }
+// `onto_view` carries a place in the photo, once `lens` has bent it, to a pixel of the view.
+pub data Placement { shot: Shot, lens: Lens = Lens {}, onto_view: Similarity }
 
 // The placements go from left to right.
 pub data Layout { width: Side, height: Side, placements: List<Placement> }
 
-// `joins` has to connect all of the shots, and nothing else.
-pub fn arrange(shots: [Shot], joins: [Overlap]) -> Layout {
+// `found` has to connect all of the shots, and nothing else.
+pub fn arrange(shots: [Shot], found: [Overlap]) -> Layout {
   require shots.size > 0
 
+  shared_lens = lens.best_for(found.map(each => each.consensus.ties))
+  joins = found.map(each => Join(each, shared_lens))
   var poses = chained(shots[0].photo, joins)
   settle(edit poses, joins)
 
-  var placements = shots.map(shot => Placement { shot, onto_view: pose_of(poses, shot.photo) })
+  var placements =
+    shots.map(shot => Placement { shot, lens: shared_lens, onto_view: pose_of(poses, shot.photo) })
   move_all(edit placements, leveling(placements))
   move_all(edit placements, Similarity { cos: fitting_scale(placements) })
 
@@ -33,6 +37,15 @@ pub fn arrange(shots: [Shot], joins: [Overlap]) -> Layout {
   }
 }
 
+// An overlap as it is under the whole group's lens, which has bent its ties.
+data Join { first: Size, second: Size, motion: Similarity, ties: List<Tie> }
+
+fn Join.new(overlap: Overlap, shared_lens: Lens) -> Join {
+  ties = shared_lens.bent_ties(overlap.consensus.ties)
+  motion = best_fit(ties) else panic("a join's spots are apart, and agree on a motion")
+  Join { first: overlap.first, second: overlap.second, motion, ties }
+}
+
 // Each photo's position in a plane that they all share.
 type Poses = Map<Size, Similarity>
 
@@ -41,16 +54,15 @@ fn pose_of(poses: Poses, photo: Size) -> Similarity {
 }
 
 // Adds one photo at a time, by the strongest join that leads to a new one.
-fn chained(start: Size, joins: [Overlap]) -> Poses {
+fn chained(start: Size, joins: [Join]) -> Poses {
   var poses: Poses = Map.of_pairs([(start, Similarity {})])
-  strongest_first = joins.sorted_by(join => -join.spots())
+  strongest_first = joins.sorted_by(join => -join.ties.size)
   while strongest_first.first_where(each => poses.has(each.first) != poses.has(each.second))
       is some(join) {
-    motion = join.consensus.motion
     if poses.has(join.second) {
-      poses[join.first] = motion.then(pose_of(poses, join.second))
+      poses[join.first] = join.motion.then(pose_of(poses, join.second))
     } else {
-      poses[join.second] = motion.inverse().then(pose_of(poses, join.first))
+      poses[join.second] = join.motion.inverse().then(pose_of(poses, join.first))
     }
   }
 
@@ -58,17 +70,16 @@ fn chained(start: Size, joins: [Overlap]) -> Poses {
 }
 
 // A join that misses by more than this, in long sides, contradicts stronger ones and is left out.
+// So is the one that closes a full circle, which is how the circle gets unrolled.
 const max_miss = 0.1
 const settling_rounds = 100
 
 // Small errors add up along a chain. Fitting each photo to all its neighbors in turn shares them
 // out.
-fn settle(edit poses: Poses, joins: [Overlap]) {
+fn settle(edit poses: Poses, joins: [Join]) {
   agreeing = joins.filter(join => {
     across = pose_of(poses, join.first).then(pose_of(poses, join.second).inverse())
-    join.consensus.ties.all(
-      tie => across.apply(tie.from).squared_distance(tie.to) < max_miss * max_miss
-    )
+    join.ties.all(tie => across.apply(tie.from).squared_distance(tie.to) < max_miss * max_miss)
   })
 
   photos = poses.keys()
@@ -78,7 +89,7 @@ fn settle(edit poses: Poses, joins: [Overlap]) {
       for join in agreeing {
         if join.first != photo and join.second != photo { continue }
         neighbor = pose_of(poses, if join.first == photo { join.second } else { join.first })
-        for tie in join.consensus.ties {
+        for tie in join.ties {
           own = if join.first == photo { tie } else { tie.reversed() }
           pulls.push(Tie { from: own.from, to: neighbor.apply(own.to) })
         }
@@ -132,9 +143,15 @@ pub fn bounds(placements: [Placement]) -> (Point, Point) {
   (low, high)
 }
 
+// Returns points along the photo's top and bottom, which a lens makes into curves.
 fn Placement.outline(self) -> List<Point> {
   corner = Point.of_pixel(-0.5, -0.5, @shot.width, @shot.height)
-  [(1.0, 1.0), (1.0, -1.0), (-1.0, 1.0), (-1.0, -1.0)].map(((x, y)) => {
-    @onto_view.apply(Point { x: corner.x * x, y: corner.y * y })
-  })
+  var points = List<Point>()
+  for step in -64..=64 {
+    for y in [corner.y, -corner.y] {
+      points.push(@onto_view.apply(@lens.bent(Point { x: corner.x * F64(step) / 64.0, y })))
+    }
+  }
+
+  points
 }

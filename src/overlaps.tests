@@ -67,3 +67,13 @@ test "every pair is compared, apart from photos that weren't read" {
 
   expect find_all(surveys).map(found => (found.first, found.second)) == [(0, 3), (2, 3)]
 }
+
+test "shots from a tripod are joined, though their perspective differs" {
+  walls = furnished_wall(1, 1600, 500)
+  (field, yaw) = each((55.0, 30.0), (74.0, 40.0), (90.0, 45.0))
+  (left, right) =
+    (studio.pan(walls, 20.0, field), studio.pan(walls, 20.0 + yaw, field, Camera { seed: 1 }))
+  found = overlap_of(left, right) else panic("no overlap")
+  expect found.is_firm()
+  expect found.consensus.lens.bend.is_near(2.0 * (field / 2.0).to_radians().tan(), 0.15)
+}

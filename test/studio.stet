@@ -127,3 +127,31 @@ pub fn pasted(take onto: Picture, poster: Picture, left: Size, top: Size) -> Pic
 
   onto
 }
+
+// The camera stands in the middle of a square room, whose four walls are the quarters of `walls`.
+// It's turned `yaw` to the right and `pitch` down, and sees `field` across its long side, in
+// degrees.
+pub fn pan(
+  walls: Picture,
+  yaw: F64,
+  field: F64,
+  camera: Camera = Camera {},
+  pitch: F64 = 0.0,
+) -> Picture {
+  focal_length = 0.5 / (field / 2.0).to_radians().tan()
+  tilt = Similarity(Point { x: 0.0, y: 0.0 }, pitch.to_radians(), 1.0)
+  swing = Similarity(Point { x: 0.0, y: 0.0 }, yaw.to_radians(), 1.0)
+  reach = F64(walls.width()) / 8.0
+  expose(walls, camera, place => {
+    Point { x: ahead, y: down } = tilt.apply(Point { x: focal_length, y: place.y })
+    Point { x: north, y: east } = swing.apply(Point { x: ahead, y: place.x })
+    distance = max(north.abs(), east.abs())
+    around = if north.abs() >= east.abs() {
+      east / north + if north > 0.0 { 1.0 } else { 5.0 }
+    } else {
+      -north / east + if east > 0.0 { 3.0 } else { 7.0 }
+    }
+
+    Point { x: around * reach, y: F64(walls.height()) / 2.0 + down / distance * reach }
+  })
+}
