@@ -56,7 +56,7 @@ fn paint_row(
 ) {
   require red.size == weights.size, green.size == weights.size, blue.size == weights.size
 
-  back = placement.onto_view.inverse()
+  (back, gain) = (placement.onto_view.inverse(), placement.shot.gain)
   (width, height) = (photo.width(), photo.height())
   for i in 0..weights.size {
     (x, y) = placement.lens.flattened(back.apply(Point { x: start.x + F64(i), y: start.y }))
@@ -66,9 +66,9 @@ fn paint_row(
 
     weights[i] += weight
     share = weight / weights[i]
-    red[i] = to_pixel(mix(F32(red[i]), photo.red.sample(x, y), share))
-    green[i] = to_pixel(mix(F32(green[i]), photo.green.sample(x, y), share))
-    blue[i] = to_pixel(mix(F32(blue[i]), photo.blue.sample(x, y), share))
+    red[i] = to_pixel(mix(F32(red[i]), photo.red.sample(x, y) * gain[0], share))
+    green[i] = to_pixel(mix(F32(green[i]), photo.green.sample(x, y) * gain[1], share))
+    blue[i] = to_pixel(mix(F32(blue[i]), photo.blue.sample(x, y) * gain[2], share))
   }
 }
 

@@ -46,3 +46,11 @@ test "turned and zoomed photos give back the wall" {
   error = List.filled_by(80_000, i => (Int(view.red.pixels[i]) - wall.red.pixels[i]).abs()).sum()
   expect error < 8 * 80_000
 }
+
+test "each color gets its own gain, up to white" {
+  var canvas = Canvas(Layout { width: 100, height: 20, placements: [] })
+  shot = Shot { photo: 0, width: 100, height: 20, gain: [0.5, 1.5, 3.0] }
+  canvas.add(all_of(100), Placement { shot, onto_view: facing(49.5, 9.5, span: 100.0) })
+  view = canvas.finish()
+  expect (view.red.at(9, 9), view.green.at(9, 9), view.blue.at(9, 9)) == (50, 150, 255)
+}

@@ -1,12 +1,13 @@
 // Works out where each photo of a group goes in its wide view, and how large that view is.
+import ./exposure { Gain }
 import ./formats/jpeg_writer
 import ./geometry { Point, Similarity, Tie, best_fit, turn_between }
 import ./lens { Lens }
 import ./overlaps { Overlap }
 import ./pictures { Side }
 
-// A photo's number, and its size in pixels.
-pub data Shot { photo: Size, width: Side, height: Side }
+// A photo's number, its size in pixels, and how its colors are to be corrected.
+pub data Shot { photo: Size, width: Side, height: Side, gain: Gain = [1.0; 3] }
 
 // `onto_view` carries a place in the photo, once `lens` has bent it, to a pixel of the view.
 pub data Placement { shot: Shot, lens: Lens = Lens {}, onto_view: Similarity }

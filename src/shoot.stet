@@ -1,4 +1,5 @@
 // A folder's worth of photos, sorted into rooms.
+import ./exposure
 import ./grouping { Grouping, Join }
 import ./layout { Layout, Shot }
 import ./overlaps { Overlap, Survey }
@@ -36,15 +37,22 @@ fn grouped_by(count: Size, joins: [Overlap]) -> Grouping {
 }
 
 // Returns a layout for each group.
-pub fn Shoot.layouts(self) -> List<Layout> {
-  @rooms.groups.map(members => {
-    shots = members.map(photo => {
-      survey = @photos[photo].survey() else panic("only a photo that was read can overlap another")
-      Shot { photo, width: survey.width, height: survey.height }
-    })
+pub fn Shoot.layouts(self) -> List<Layout> { @rooms.groups.map(members => @layout_of(members)) }
 
-    layout.arrange(shots, @overlaps.filter(each => each.joins() and members.has(each.first)))
+fn Shoot.layout_of(self, members: [Size]) -> Layout {
+  joins = @overlaps.filter(each => each.joins() and members.has(each.first))
+  gains = exposure.gains(Map.of(members, photo => (photo, @survey_of(photo).thumbnail)), joins)
+  shots = members.map(photo => {
+    survey = @survey_of(photo)
+    gain = gains.get(photo) else panic("every thumbnail gets a gain")
+    Shot { photo, width: survey.width, height: survey.height, gain }
   })
+
+  layout.arrange(shots, joins)
+}
+
+fn Shoot.survey_of(self, photo: Size) -> Survey {
+  @photos[photo].survey() else panic("only a photo that was read can overlap another")
 }
 
 // Returns the thin overlaps that matter: those that left two photos apart, and those that a group
