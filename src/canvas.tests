@@ -1,7 +1,5 @@
 import /test/studio { Camera, facing, photograph }
-import ./geometry { Similarity }
 import ./layout { Shot }
-import ./pictures { Plane }
 
 fn blended(width: Int, height: Int, photos: [(Picture, Similarity)]) -> Picture {
   var canvas = Canvas(Layout { width, height, placements: [] })
@@ -53,4 +51,24 @@ test "each color gets its own gain, up to white" {
   canvas.add(all_of(100), Placement { shot, onto_view: facing(49.5, 9.5, span: 100.0) })
   view = canvas.finish()
   expect (view.red.at(9, 9), view.green.at(9, 9), view.blue.at(9, 9)) == (50, 150, 255)
+}
+
+test "the vector code paints what a plain lookup of each pixel finds" (bend: u8, turn: i8) {
+  photo = studio.furnished_wall(1, 120, 90)
+  placement = Placement {
+    shot: Shot { photo: 0, width: 120, height: 90 },
+    lens: Lens { bend: F64(bend) / 85.0 },
+    onto_view: facing(70.3, 50.6, turn: F64(turn) / 41.0, span: 130.0),
+  }
+
+  var canvas = Canvas(Layout { width: 150, height: 100, placements: [] })
+  canvas.add(photo, placement)
+  back = placement.onto_view.inverse()
+  for at, painted in canvas.finish().red.pixels {
+    place = placement.lens.flattened(back.apply(Point { x: F64(at % 150), y: F64(at / 150) }))
+    (x, y) = place.to_pixel(120, 90)
+    inside = min(min(x + 0.5, 119.5 - x), min(y + 0.5, 89.5 - y))
+    if inside > 0.05 { expect (F32(painted) - photo.red.sample(x, y)).abs() < 0.6 }
+    if inside < -0.05 { expect painted == 0 }
+  }
 }

@@ -115,6 +115,10 @@ pub fn size_within(width: Side, height: Side, long_side: Side) -> (Side, Side) {
 
 pub fn Picture.shrunk_to(self, long_side: Side) -> Picture {
   (width, height) = size_within(@width(), @height(), long_side)
+  @resized(width, height)
+}
+
+pub fn Picture.resized(self, width: Side, height: Side) -> Picture {
   Picture {
     red: @red.resized(width, height),
     green: @green.resized(width, height),
