@@ -5,3 +5,9 @@ limits src/main.stet
   may read $1
   may edit $2
   only src/main may use files
+
+// This script makes photos in its own empty folder, and runs the built program on them.
+limits test/whole_house.stet
+  may edit .
+  may run $PROGRAM *
+  only test/whole_house may use files
