@@ -36,15 +36,12 @@ fn channel_of(thumbnails: Map<Size, Picture>, photo: Size, channel: Int) -> Plan
 // The logarithm of the first photo's gain should be `rise` above that of the second's.
 data Step { first: Size, second: Size, rise: F64 }
 
-// A pixel this bright may have been clipped, as in a window, and says nothing about exposure.
-const clipped: F32 = 245.0
-
 fn step_between(first: Plane, second: Plane, join: Overlap) -> Step {
   // Starting above 0 means that an overlap with nothing to go on asks for no change.
   var own_total = 255.0, other_total = 255.0
   for at, seen in overlaps.seen_in(first, second, join.consensus) {
     own = F32(first.pixels[at])
-    if seen is some(other) and max(own, other) < clipped {
+    if seen is some(other) and max(own, other) < pictures.burnt_out {
       own_total += F64(own)
       other_total += F64(other)
     }

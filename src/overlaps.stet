@@ -30,8 +30,10 @@ pub const spots_to_join = 12
 const spots_to_be_firm = 20
 const share_to_be_firm = 0.15
 
-// The same poster can hang in two rooms, so the rest of the overlap has to look alike too.
-const min_likeness = 0.5
+// Two rooms can have the same door and floor, so the rest of the overlap has to look alike too.
+// A few spots give only a rough motion, so less is asked of an overlap that's merely reported.
+const likeness_to_join = 0.85
+const likeness_to_suspect = 0.7
 
 // `first` and `second` are photos' numbers. `share` is how much of one photo the other covers,
 // whichever way round is larger, and `middle` is the middle of the overlap in the first photo.
@@ -68,7 +70,8 @@ fn find(surveys: [Survey?], first: Size, second: Size) -> Overlap? {
 
     (gray, other) = (a.thumbnail.gray(), b.thumbnail.gray())
     seen = seen_in(gray, other, agreed)
-    if likeness(gray, seen) >= min_likeness {
+    needed = if agreed.ties.size >= spots_to_join { likeness_to_join } else { likeness_to_suspect }
+    if likeness(gray, seen) >= needed {
       (share, middle) = extent(gray, other, seen, agreed.motion.scale())
       return Overlap { first, second, consensus: agreed, share, middle }
     }
@@ -86,29 +89,67 @@ pub fn seen_in(plane: Plane, other: Plane, agreed: Consensus) -> List<F32?> {
   })
 }
 
-// Correlates the edges in two views of an overlap, which gives 1 if they're the same and about 0 if
-// they're unrelated. Brightness wouldn't do, since most rooms have a light wall over a dark floor.
+// Two views of an overlap are compared in squares of this many thumbnail pixels. Each may be off by
+// a little, since near furniture shifts against the wall when the camera moves.
+const patch_side = 6
+const patch_slack = 2
+
+// Returns the share of the patches with some detail that show the same thing in both views. Bare
+// wall counts neither way, so a painting that's in only one view isn't drowned out.
 fn likeness(plane: Plane, seen: [F32?]) -> F64 {
-  var both = 0.0, own_total = 0.0, other_total = 0.0
-  for y in 1..plane.height - 1 {
-    for x in 1..plane.width - 1 {
-      at = y * plane.width + x
-      for step in [1, plane.width] {
-        (some(before), some(after)) = (seen[at - step], seen[at + step]) else continue
-        own = softened(F64(plane.pixels[at + step]) - F64(plane.pixels[at - step]))
-        other = softened(F64(after - before))
-        both += own * other
-        own_total += own * own
-        other_total += other * other
-      }
+  var detailed = 0, alike = 0
+  for top in 0..plane.height by patch_side {
+    for left in 0..plane.width by patch_side {
+      centered = compare_patch(plane, seen, left, top, 0, 0) else continue
+      if not centered.has_detail { continue }
+      detailed += 1
+      if centered.is_alike or is_alike_nearby(plane, seen, left, top) { alike += 1 }
     }
   }
 
-  if both > 0.0 { both / (own_total * other_total).sqrt() } else { 0.0 }
+  if detailed == 0 { 0.0 } else { F64(alike) / F64(detailed) }
 }
 
-// Makes all clear edges count about the same, so that one bold thing can't speak for a whole wall.
-fn softened(edge: F64) -> F64 { edge / (edge.abs() + 8.0) }
+fn is_alike_nearby(plane: Plane, seen: [F32?], left: Int, top: Int) -> Bool {
+  for dy in -patch_slack..=patch_slack {
+    for dx in -patch_slack..=patch_slack {
+      if compare_patch(plane, seen, left, top, dx, dy)?.is_alike == true { return true }
+    }
+  }
+
+  false
+}
+
+data Comparison { has_detail: Bool, is_alike: Bool }
+
+// Correlates a patch with the other view, moved by (dx, dy), so that exposure doesn't matter.
+// Returns none if most of it is outside the overlap, or burnt out, as a window can be.
+fn compare_patch(plane: Plane, seen: [F32?], left: Int, top: Int, dx: Int, dy: Int) -> Comparison? {
+  var count = 0.0, own_sum = 0.0, other_sum = 0.0
+  var own_squares = 0.0, other_squares = 0.0, products = 0.0
+  for y in max(top, -dy)..min(top + patch_side, plane.height - max(dy, 0)) {
+    for x in max(left, -dx)..min(left + patch_side, plane.width - max(dx, 0)) {
+      own = F64(plane.at(x, y))
+      other = F64(seen[(y + dy) * plane.width + x + dx] else continue)
+      if max(own, other) >= F64(pictures.burnt_out) { continue }
+      (count, own_sum, other_sum) = (count + 1.0, own_sum + own, other_sum + other)
+      own_squares += own * own
+      other_squares += other * other
+      products += own * other
+    }
+  }
+
+  if count < F64(patch_side * patch_side / 2) { return none }
+
+  (own_mean, other_mean) = (own_sum / count, other_sum / count)
+  own_variance = own_squares / count - own_mean * own_mean
+  other_variance = other_squares / count - other_mean * other_mean
+  covariance = products / count - own_mean * other_mean
+  Comparison {
+    has_detail: max(own_variance, other_variance) > 25.0,
+    is_alike: covariance > 0.75 * (own_variance * other_variance + 1.0).sqrt(),
+  }
+}
 
 // Returns an overlap's share and its middle.
 fn extent(plane: Plane, other: Plane, seen: [F32?], scale: F64) -> (F64, Point) {

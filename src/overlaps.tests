@@ -48,12 +48,19 @@ test "the same poster doesn't join two rooms" {
 }
 
 test "a watermark that outvotes the room doesn't hide the real overlap" {
-  mark = furnished_wall(9, 250, 80)
+  mark = furnished_wall(9, 120, 200)
   wall = furnished_wall(1, 600, 300)
   (one, other) =
-    (pasted(shot(wall, 200.0), mark, 35, 145), pasted(shot(wall, 370.0), mark, 35, 145))
+    (pasted(shot(wall, 200.0), mark, 100, 20), pasted(shot(wall, 420.0), mark, 100, 20))
+  (a, b) = (Survey(one).features, Survey(other).features)
+  matches = corners.evidence(a, b)
+  on_mark = matches.count(
+    each => a.corners[each.first].place.squared_distance(b.corners[each.second].place) < 1e-4
+  )
+  expect on_mark * 2 > matches.size
+
   found = overlap_of(one, other) else panic("no overlap")
-  expect found.consensus.motion.shift.x.is_near(-170.0 / 320.0, 0.003)
+  expect found.consensus.motion.shift.x.is_near(-220.0 / 320.0, 0.003)
 }
 
 test "every pair is compared, apart from photos that weren't read" {
@@ -76,4 +83,20 @@ test "shots from a tripod are joined, though their perspective differs" {
   found = overlap_of(left, right) else panic("no overlap")
   expect found.is_firm()
   expect found.consensus.lens.bend.is_near(2.0 * (field / 2.0).to_radians().tan(), 0.15)
+}
+
+test "two bare rooms with the same door and floor are told apart by their paintings" {
+  floor = studio.tiled_wall(23, 400, 90)
+  shell =
+    pasted(pasted(studio.bare_wall(400, 300), floor, 0, 210), furnished_wall(9, 100, 150), 150, 60)
+  one = shot(pasted(shell, furnished_wall(1, 70, 90), 60, 70), 200.0)
+  other = shot(pasted(shell, furnished_wall(2, 70, 90), 270, 90), 201.0)
+  expect overlap_of(one, other) is none
+  expect overlap_of(shot(shell, 200.0), shot(shell, 201.0)) is not none
+}
+
+test "furniture that shifts a little against the wall doesn't spoil a join" {
+  (wall, sofa) = (furnished_wall(1, 600, 300), furnished_wall(2, 130, 90))
+  (one, other) = (pasted(wall, sofa, 215, 170), pasted(wall, sofa, 220, 170))
+  expect overlap_of(shot(one, 200.0), shot(other, 360.0)) is some(found) and found.is_firm()
 }

@@ -43,6 +43,9 @@ pub fn Plane.sample_place(self, place: Point) -> F32? {
 
 pub inline fn mix(from: F32, to: F32, share: F32) -> F32 { from + (to - from) * share }
 
+// A pixel this bright may have been clipped, and says little about what was there.
+pub const burnt_out: F32 = 245.0
+
 // Rounds a brightness to the nearest that a pixel can hold.
 pub inline fn to_pixel(value: F32) -> u8 { u8((value + 0.5).to_int_clamped(0, 255)) }
 
