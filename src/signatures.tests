@@ -1,4 +1,3 @@
-import arrays
 import random
 
 fn count_bit_by_bit(a: Signature, b: Signature) -> Int {
@@ -31,7 +30,10 @@ test "distances match counting bit by bit" (query: Signature, items: List<Signat
 
 test "distances match on either side of a block's end" {
   count = each(1, 15, 16, 17, 32, 33, 2000)
-  var rng = random.new(count), items = List<Signature>()
-  for _ in 0..count { items.push(arrays.map([0; 8], _ => u32.wrap(rng.next()))) }
+  var rng = random.new(count), items = List<Signature>.filled(count, [0; 8])
+  for edit item in items {
+    for edit word in item { word = u32.wrap(rng.next()) }
+  }
+
   expect measured(items[0], items) == items.map(item => count_bit_by_bit(items[0], item))
 }
