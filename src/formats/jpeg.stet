@@ -120,13 +120,17 @@ fn Decoder.read_frame(edit self, segment: [u8], bytes_left: Size) {
   })
 
   var frame = Frame { width, height, components }
-  units = frame.units_across() * frame.units_down()
-  for i in 0..frame.components.size {
-    // A block takes at least a bit, so a small file can't ask for a huge allocation.
-    (own_width, own_height) = frame.size_of(frame.components[i])
-    if own_width.ceil_div(8) * own_height.ceil_div(8) > 8 * bytes_left { fail Problem.damaged }
 
-    edit component = frame.components[i]
+  // A block takes at least a bit, so a small file can't ask for a huge allocation.
+  blocks = frame.components.sum(component => {
+    (own_width, own_height) = frame.size_of(component)
+    own_width.ceil_div(8) * own_height.ceil_div(8)
+  })
+
+  if blocks > 8 * bytes_left { fail Problem.damaged }
+
+  units = frame.units_across() * frame.units_down()
+  for edit component in frame.components {
     component.blocks = List.filled(units * component.across * component.down, [0; 64])
   }
 
