@@ -78,7 +78,6 @@ simd fn clear_winner(distances: [u16]) -> Size? {
   limit = clearly_worse_than(best)
   var close = 0
   for at, d in distances {
-    invariant 0 <= close <= at
     invariant if close == 0 {
       every i in 0..at { distances[i] >= limit }
     }

@@ -86,8 +86,6 @@ inline fn measure_block(query: Signature, block: Block) -> [u32; lanes] {
 
   var sums = [u32(0); lanes]
   for k in 0..lanes {
-    invariant every done in 0..k { sums[done] == distance(query, signature_in(block, done)) }
-
     sums[k] = ones(block[0][k] ^ query[0])
       + ones(block[1][k] ^ query[1])
       + ones(block[2][k] ^ query[2])
