@@ -35,7 +35,7 @@ On four cores with AVX-512, 48 photos of 24 megapixels took 20 s and 1.2 GB. Com
 
 ## What's proved
 - The vector code's distance between two signatures is exactly the number of bits in which they differ.
-- No match that's given as evidence has a nearly equal rival among the corners of either photo that it could have been matched with. That the clear matches are all found, and the search for look-alikes within one photo, are only tested.
+- A corner that has two nearly equal matches in the other photo is never among the evidence. That the clear matches are all found, that later steps use only those, and the search for look-alikes within one photo are only tested.
 - The grouping puts every photo in exactly one group or in the unmatched list, and a group has at least two photos. Listing the folder and printing the report are only tested.
 - The program only lists and reads files, makes folders, and saves under names that are free. As it runs, it's also confined to the two folders that it's given.
 
