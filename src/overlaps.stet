@@ -55,6 +55,24 @@ pub fn find_all(surveys: [Survey?]) -> List<Overlap> {
   parallel.map(pairs, ((first, second)) => find(surveys, first, second)).filter_map(found => found)
 }
 
+// Renaming two photos so that they sort the other way round doesn't change how many spots they're
+// found to share, which is all that a join depends on.
+pub proof fn names_are_ignored(
+  surveys: [Survey?],
+  first: Size,
+  second: Size,
+  renamed: [Survey?],
+  new_first: Size,
+  new_second: Size,
+) {
+  require first < surveys.size, second < surveys.size
+  require new_first < renamed.size, new_second < renamed.size
+  require identical(surveys[first], renamed[new_second])
+  require identical(surveys[second], renamed[new_first])
+
+  claim find(surveys, first, second)?.spots() == find(renamed, new_first, new_second)?.spots()
+}
+
 fn find(surveys: [Survey?], first: Size, second: Size) -> Overlap? {
   a = try surveys[first]
   b = try surveys[second]
