@@ -13,6 +13,7 @@
 4. Shots of different rooms aren't put in one picture, and shots that overlap well are.
 5. No file that I already have is changed or removed.
 6. The same folder always gives the same groups and the same pictures.
+7. Renaming my photos never changes which ones are put together.
 
 ## Other rules
 - A corner's look-alike in its own photo counts as a second match.

@@ -58,6 +58,11 @@ pub fn Consensus.carry(self, place: Point) -> Point {
   @lens.flattened(@motion.apply(@lens.bent(place)))
 }
 
+// Returns the same consensus, from the second photo to the first.
+pub fn Consensus.reversed(self) -> Consensus {
+  Consensus { lens: @lens, motion: @motion.inverse(), ties: @ties.map(tie => tie.reversed()) }
+}
+
 pub fn Consensus.explains(self, pairing: Pairing) -> Bool {
   pairing.bent(@lens).agrees_with(@motion)
 }

@@ -1,4 +1,5 @@
 // Decides whether two photos overlap, and whether that's enough to join them.
+import crc
 import parallel
 import ./consensus { Consensus, Pairing }
 import ./corners { Features }
@@ -76,6 +77,24 @@ pub proof fn names_are_ignored(
 fn find(surveys: [Survey?], first: Size, second: Size) -> Overlap? {
   a = try surveys[first]
   b = try surveys[second]
+  agreed = try agreement(a, b)
+  (share, middle) = extent(a, b, agreed)
+  (other_share, _) = extent(b, a, agreed.reversed())
+  Overlap { first, second, consensus: agreed, share: max(share, other_share), middle }
+}
+
+// A search finds slightly different things each way round, so the pictures choose the way, and
+// their names have no say. If their checksums are equal, both ways are tried.
+fn agreement(a: Survey, b: Survey) -> Consensus? {
+  (rank, other_rank) = (a.checksum(), b.checksum())
+  forward = if rank <= other_rank { search(a, b) } else { none }
+  backward = if other_rank <= rank { search(b, a)?.reversed() } else { none }
+  if (backward?.ties.size else -1) > (forward?.ties.size else -1) { backward } else { forward }
+}
+
+fn Survey.checksum(self) -> u32 { crc.crc32(0, @thumbnail.green.pixels) }
+
+fn search(a: Survey, b: Survey) -> Consensus? {
   var pairings = corners.evidence(a.features, b.features).map(found => Pairing {
     from: a.features.corners[found.first],
     to: b.features.corners[found.second],
@@ -89,10 +108,7 @@ fn find(surveys: [Survey?], first: Size, second: Size) -> Overlap? {
     (gray, other) = (a.thumbnail.gray(), b.thumbnail.gray())
     seen = seen_in(gray, other, agreed)
     needed = if agreed.ties.size >= spots_to_join { likeness_to_join } else { likeness_to_suspect }
-    if likeness(gray, seen) >= needed {
-      (share, middle) = extent(gray, other, seen, agreed.motion.scale())
-      return Overlap { first, second, consensus: agreed, share, middle }
-    }
+    if likeness(gray, seen) >= needed { return agreed }
 
     pairings.retain(pairing => not agreed.explains(pairing))
   }
@@ -169,20 +185,15 @@ fn compare_patch(plane: Plane, seen: [F32?], left: Int, top: Int, dx: Int, dy: I
   }
 }
 
-// Returns an overlap's share and its middle.
-fn extent(plane: Plane, other: Plane, seen: [F32?], scale: F64) -> (F64, Point) {
+// Returns the share of the first photo that's in an overlap, and the middle of that part.
+fn extent(a: Survey, b: Survey, agreed: Consensus) -> (F64, Point) {
+  plane = a.thumbnail.green
   var count = 0.0, x = 0.0, y = 0.0
-  for at, value in seen {
+  for at, value in seen_in(plane, b.thumbnail.green, agreed) {
     if value is none { continue }
     place = plane.place_of(at % plane.width, at / plane.width)
     (count, x, y) = (count + 1.0, x + place.x, y + place.y)
   }
 
-  own_share = count / F64(seen.size)
-  other_share = own_share * area(plane) * scale * scale / area(other)
-  (min(max(own_share, other_share), 1.0), Point { x: x / count, y: y / count })
-}
-
-fn area(plane: Plane) -> F64 {
-  F64(min(plane.width, plane.height)) / F64(max(plane.width, plane.height))
+  (count / F64(plane.pixels.size), Point { x: x / count, y: y / count })
 }
