@@ -25,3 +25,33 @@ for shoot in two-rooms empty-house hand-held white-balance; do
   groups_in "$shoot.txt" > groups
   groups_in "$shoot-renamed.txt" | diff groups - || { echo "renaming changed $shoot"; exit 1; }
 done
+
+# Compares a shoot's report, without its views' sizes, with standard input.
+expect_report() {
+  sed 's/, [0-9]* x [0-9]*$//' "$1.txt" > report
+  diff - report || { echo "the report on $1 is wrong"; exit 1; }
+  [ "$(ls "$1-views")" = "$(grep '^room-' report)" ] || { echo "$1 has the wrong views"; exit 1; }
+}
+
+expect_report two-rooms <<END
+Unmatched
+  a.jpg: no overlap was found
+  b.jpg: no overlap was found
+END
+
+expect_report empty-house <<END
+room-1.jpg
+  peach-1.jpg
+  peach-2.jpg
+
+Unmatched
+  cream.jpg: no overlap was found
+  green.jpg: no overlap was found
+  lilac.jpg: no overlap was found
+END
+
+expect_report white-balance <<END
+room-1.jpg
+  cool.jpg
+  warm.jpg
+END
