@@ -1,0 +1,89 @@
+// Draws whole shoots of made-up rooms, and checks which of their photos are put together. This is a
+// script because it's too slow unless it's optimized.
+import error
+import parallel
+import random
+import /src/geometry { Point }
+import /src/overlaps { Survey }
+import /src/shoot { Photo, Shoot }
+import ./rooms { Fixture, Paint, Room, Shot }
+
+// `room` is the same for shots of one room, and different for any others.
+data Take { room: Text, scene: Room, shot: Shot }
+
+fn sort(takes: [Take]) -> Shoot {
+  Shoot(parallel.map(takes, each => Photo {
+    name: "{each.room} at {each.shot.yaw.round()} degrees",
+    reading: :surveyed(Survey(each.scene.photograph(each.shot))),
+  }))
+}
+
+fn check(holds: Bool, sorted: Shoot, first: Size, second: Size, what: Str) {
+  if holds { return }
+  fail error.other("expected {sorted.photos[first].name} and {sorted.photos[second].name} {what}")
+}
+
+fn check_no_view_is_mixed(takes: [Take], sorted: Shoot) {
+  for members in sorted.rooms.groups {
+    for each in members {
+      check(takes[each].room == takes[members[0]].room, sorted, members[0], each, "to stay apart")
+    }
+  }
+}
+
+// The rooms of a house differ only in their paint, and even have the same view from their windows.
+fn check_empty_house(seed: Int) {
+  var rng = random.new(seed), takes = List<Take>()
+  for paint in Paint.all {
+    scene = rooms.empty(seed, paint)
+    for fixture in scene.fixtures.first_items(3) {
+      shot = rooms.hand_held(edit rng, scene.yaw_toward(fixture) + 30.0 * (rng.float() - 0.5))
+      takes.push(Take { room: "house {seed}, {paint.name}", scene, shot })
+    }
+  }
+
+  sorted = sort(takes)
+  check_no_view_is_mixed(takes, sorted)
+  for each in sorted.thin_overlaps() {
+    is_one_room = takes[each.first].room == takes[each.second].room
+    check(is_one_room, sorted, each.first, each.second, "not to be listed as a thin overlap")
+  }
+}
+
+// Each shot is closer than the last, until the door fills the frame and hides the paint.
+fn check_close_ups_of_doors() {
+  var rng = random.new(1), takes = List<Take>()
+  for paint in Paint.all {
+    scene = Room { side: 4.0, paint, fixtures: [Fixture { kind: :door, along: 1.525 }] }
+    for field in [60.0, 40.0, 30.0, 25.0] {
+      feet = Point { x: 0.1 * rng.float(), y: 0.1 * rng.float() }
+      takes.push(Take {
+        room: paint.name,
+        scene,
+        shot: Shot { yaw: 0.0, pitch: 10.0, field, feet },
+      })
+    }
+  }
+
+  check_no_view_is_mixed(takes, sort(takes))
+}
+
+// One shot is cool, and the other is warm and a stop darker.
+fn check_change_of_light(paint: Paint) {
+  for seed, kind in [rooms.Kind.window, :painting, :bookcase] {
+    scene = Room { side: 4.5, paint, fixtures: [Fixture { kind, along: 1.8, seed }] }
+    room = "a {paint.name} room with a {kind.name}"
+    sorted = sort([
+      Take { room, scene, shot: Shot { yaw: -18.0, light: [0.8, 1.0, 1.25] } },
+      Take { room, scene, shot: Shot { yaw: 18.0, light: [0.65, 0.5, 0.38] } },
+    ])
+
+    check(sorted.rooms.are_together(0, 1), sorted, 0, 1, "to be joined")
+  }
+}
+
+fn main() {
+  for paint in Paint.all { check_change_of_light(paint) }
+  for seed in 0..4 { check_empty_house(seed) }
+  check_close_ups_of_doors()
+}
