@@ -27,7 +27,8 @@ For the best views, keep the camera level, turn it on the spot or move it along 
 |-|-|
 | Find about 2,000 corners in each photo, and give each 256 bits of brightness comparisons | corners |
 | Compare every signature with every other, 16 at a time, and keep the clear matches | signatures, matching |
-| Find the shift, turn and scale that most matches agree on, and check it against the pixels | consensus, lens, overlaps |
+| Find the shift, turn and scale that most matches agree on | consensus, lens |
+| Check that the overlap shows the same paint and the same detail | overlaps, paint |
 | Group the photos | grouping, shoot |
 | Place them, even out their exposure, and blend them | layout, exposure, canvas |
 
@@ -37,10 +38,14 @@ On four cores with AVX-512, 48 photos of 24 megapixels took 20 s and 1.2 GB. Com
 - The vector code's distance between two signatures is exactly the number of bits in which they differ.
 - A corner that has two nearly equal matches in the other photo is never among the evidence. That the clear matches are all found, that later steps use only those, and the search for look-alikes within one photo are only tested.
 - The grouping puts every photo in exactly one group or in the unmatched list, and a group has at least two photos. Listing the folder and printing the report are only tested.
+- Whether two photos overlap, and in how many spots, doesn't depend on which one's name sorts first. That the groups then come out the same under any names is only tested.
 - The program only lists and reads files, makes folders, and saves under names that are free. As it runs, it's also confined to the two folders that it's given.
 
 ## What's only tested
-- Finding corners and motions, telling rooms apart, the warnings of thin overlap, blending, and getting the same result each time. All of that is tested on made-up rooms, and none on real photos.
+- Finding corners and motions, telling rooms apart by their paint and their detail, the warnings of thin overlap, blending, and getting the same result each time. All of that is tested on made-up rooms, and none on real photos.
 - Reading JPEG, against libjpeg's pixels, and reading PNG and writing JPEG. The readers are tested on damaged files, but aren't proved never to panic.
 
-Two rooms whose overlapping parts really look the same can't be told apart. On a tiled wall, a stray corner that shows on only one tile can still be matched, but a join takes twelve that agree.
+## Limits
+- Rooms with the same door and the same paint can't always be told apart, and nor can any two whose overlapping parts really look the same.
+- An overlap that shows only bare wall or a plain door may be missed.
+- On a tiled wall, a stray corner that shows on only one tile can still be matched, but a join takes twelve that agree.

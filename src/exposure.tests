@@ -4,7 +4,8 @@ import ./overlaps { Survey }
 fn gains_for(photos: [Picture]) -> List<Gain> {
   surveys = photos.map(photo => Survey(photo))
   joins = overlaps.find_all(surveys.map(survey => some(survey)))
-  thumbnails = Map.of_pairs(List.filled_by(photos.size, i => (Size(i), surveys[i].thumbnail)))
+  thumbnails =
+    Map.of_pairs(List.filled_by(photos.size, i => (Size(i), surveys[i].thumbnail.picture)))
   gains(thumbnails, joins).values()
 }
 

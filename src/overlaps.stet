@@ -4,14 +4,15 @@ import parallel
 import ./consensus { Consensus, Pairing }
 import ./corners { Features }
 import ./geometry { Point }
-import ./pictures { Picture, Plane, Side }
+import ./paint
+import ./pictures { Picture, Plane, Side, Thumbnail }
 
 // Corners are found at this size, however large the photo is.
 const working_side = 1280
 const thumbnail_side = 128
 
 // All that's kept of a photo while it's compared with the others. It's about 200 KB.
-pub data Survey { width: Side, height: Side, features: Features, thumbnail: Picture }
+pub data Survey { width: Side, height: Side, features: Features, thumbnail: Thumbnail }
 
 pub fn Survey.new(photo: Picture) -> Survey {
   working = photo.shrunk_to(working_side)
@@ -19,7 +20,7 @@ pub fn Survey.new(photo: Picture) -> Survey {
     width: photo.width(),
     height: photo.height(),
     features: corners.find(working.gray()),
-    thumbnail: working.shrunk_to(thumbnail_side),
+    thumbnail: Thumbnail(working, thumbnail_side),
   }
 }
 
@@ -92,7 +93,7 @@ fn agreement(a: Survey, b: Survey) -> Consensus? {
   if (backward?.ties.size else -1) > (forward?.ties.size else -1) { backward } else { forward }
 }
 
-fn Survey.checksum(self) -> u32 { crc.crc32(0, @thumbnail.green.pixels) }
+fn Survey.checksum(self) -> u32 { crc.crc32(0, @thumbnail.picture.green.pixels) }
 
 fn search(a: Survey, b: Survey) -> Consensus? {
   var pairings = corners.evidence(a.features, b.features).map(found => Pairing {
@@ -104,16 +105,20 @@ fn search(a: Survey, b: Survey) -> Consensus? {
   while pairings.size >= spots_to_suspect {
     agreed = try consensus.find(pairings)
     if agreed.ties.size < spots_to_suspect { return none }
-
-    (gray, other) = (a.thumbnail.gray(), b.thumbnail.gray())
-    seen = seen_in(gray, other, agreed)
-    needed = if agreed.ties.size >= spots_to_join { likeness_to_join } else { likeness_to_suspect }
-    if likeness(gray, seen) >= needed { return agreed }
+    if looks_the_same(a.thumbnail, b.thumbnail, agreed) { return agreed }
 
     pairings.retain(pairing => not agreed.explains(pairing))
   }
 
   none
+}
+
+fn looks_the_same(a: Thumbnail, b: Thumbnail, agreed: Consensus) -> Bool {
+  if not paint.is_same(a, b, agreed) { return false }
+
+  gray = a.picture.gray()
+  needed = if agreed.ties.size >= spots_to_join { likeness_to_join } else { likeness_to_suspect }
+  likeness(gray, seen_in(gray, b.picture.gray(), agreed)) >= needed
 }
 
 // For each pixel of `plane`, returns what `other` shows at the same spot, if it reaches that far.
@@ -187,9 +192,9 @@ fn compare_patch(plane: Plane, seen: [F32?], left: Int, top: Int, dx: Int, dy: I
 
 // Returns the share of the first photo that's in an overlap, and the middle of that part.
 fn extent(a: Survey, b: Survey, agreed: Consensus) -> (F64, Point) {
-  plane = a.thumbnail.green
+  plane = a.thumbnail.picture.green
   var count = 0.0, x = 0.0, y = 0.0
-  for at, value in seen_in(plane, b.thumbnail.green, agreed) {
+  for at, value in seen_in(plane, b.thumbnail.picture.green, agreed) {
     if value is none { continue }
     place = plane.place_of(at % plane.width, at / plane.width)
     (count, x, y) = (count + 1.0, x + place.x, y + place.y)

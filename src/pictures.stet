@@ -138,3 +138,27 @@ pub simd fn Picture.gray(self) -> Plane {
 
   gray
 }
+
+// Returns the red, green and blue at a place, or none if it's outside the picture.
+pub fn Picture.sample_place(self, place: Point) -> [F32; 3]? {
+  [try @red.sample_place(place), try @green.sample_place(place), try @blue.sample_place(place)]
+}
+
+// A small copy of a photo. `glare` says how much of each pixel was burnt out in some color, from 0
+// to 255, which can't be told from the pixel once it's mixed with darker ones.
+pub data Thumbnail { picture: Picture, glare: Plane }
+
+pub fn Thumbnail.new(photo: Picture, long_side: Side) -> Thumbnail {
+  picture = photo.shrunk_to(long_side)
+  Thumbnail { picture, glare: photo.glare().resized(picture.width(), picture.height()) }
+}
+
+simd fn Picture.glare(self) -> Plane {
+  var glare = Plane.blank(@width(), @height())
+  for i in 0..glare.pixels.size {
+    brightest = max(@red.pixels[i], max(@green.pixels[i], @blue.pixels[i]))
+    glare.pixels[i] = if F32(brightest) >= burnt_out { 255 } else { 0 }
+  }
+
+  glare
+}

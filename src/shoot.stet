@@ -41,7 +41,8 @@ pub fn Shoot.layouts(self) -> List<Layout> { @rooms.groups.map(members => @layou
 
 fn Shoot.layout_of(self, members: [Size]) -> Layout {
   joins = @overlaps.filter(each => each.joins() and members.has(each.first))
-  gains = exposure.gains(Map.of(members, photo => (photo, @survey_of(photo).thumbnail)), joins)
+  gains =
+    exposure.gains(Map.of(members, photo => (photo, @survey_of(photo).thumbnail.picture)), joins)
   shots = members.map(photo => {
     survey = @survey_of(photo)
     gain = gains.get(photo) else panic("every thumbnail gets a gain")

@@ -1,0 +1,143 @@
+// Tells a change of paint from a change of light. Exposure and white balance act on a whole photo,
+// so the spots that matched show how much they differ, and the walls have to differ by just that.
+import arrays
+import ./consensus { Consensus }
+import ./geometry { Point }
+import ./pictures { Picture, Thumbnail, burnt_out }
+
+// A door alone seldom gives this many matching spots. A painting, a window or a bookcase usually
+// does.
+const plenty_of_spots = 30
+
+// The light is measured at no fewer places than this, so that one odd place is outvoted.
+const min_samples = 3
+
+// Whether an overlap shows the same paint in both photos.
+pub fn is_same(first: Thumbnail, second: Thumbnail, agreed: Consensus) -> Bool {
+  may_be_door = agreed.ties.size < plenty_of_spots
+  plain = plain_places(first.picture, second.picture, agreed)
+  spots = agreed.ties.filter_map(tie => Seen {
+    own: try unburnt_color(first, tie.from),
+    other: try unburnt_color(second, tie.to),
+  })
+
+  // If a bright window's spots are all burnt out, the walls themselves have to show the light.
+  samples = if spots.size >= min_samples or may_be_door { spots } else { plain }
+  lighting = Lighting.measured(samples) else return false
+  different = plain.count(each => not lighting.explains(each))
+  same = plain.count(each => lighting.explains(each) and not has_tint_of(spots, each))
+
+  // Near furniture that has shifted leaves a strip that differs.
+  if different > max(same / 2, plain.size / 20) { return false }
+
+  // A close-up of a door hides the paint, and would join every room that has that door.
+  not may_be_door or same >= plain.size / 5
+}
+
+// The logarithms of red, green and blue, so that a change of light adds the same to every color.
+type Color = [F32; 3]
+
+// The offset keeps noise in the shadows from counting, and is near that of the sRGB curve.
+fn logarithm(value: F32) -> F32 { (value + 7.0).ln() }
+
+fn color_of(values: [F32; 3]) -> Color { arrays.map(values, logarithm) }
+
+// Two colors are plainly different if red, green and blue differ unevenly by more than this.
+const tint_tolerance: F32 = 0.03
+
+// They may differ evenly by this much, since a lens darkens the edges of a photo.
+const brightness_tolerance: F32 = 0.2
+
+fn has_same_tint(a: Color, b: Color) -> Bool {
+  (red, green, blue) = (a[0] - b[0], a[1] - b[1], a[2] - b[2])
+  max(red, max(green, blue)) - min(red, min(green, blue)) < tint_tolerance
+}
+
+// One place, as the first photo shows it and as the second does.
+data Seen { own: Color, other: Color }
+
+// Whether a place has the tint of over a quarter of the spots. If so, it may be more of the door
+// that they're on, or its frame or the ceiling, which are the same in every room.
+fn has_tint_of(spots: [Seen], place: Seen) -> Bool {
+  4 * spots.count(spot => has_same_tint(spot.own, place.own)) > spots.size
+}
+
+// `change` is what to add to a color in the second photo to get the first's. It was measured on
+// colors around `typical`.
+data Lighting { change: Color, typical: Color }
+
+fn Lighting.measured(places: [Seen]) -> Lighting? {
+  if places.size < min_samples { return none }
+
+  // Red and blue are measured against green, so that a spot's shading doesn't blur its tint.
+  green = median(places.map(each => each.own[1] - each.other[1]))
+  var lighting = Lighting { change: [0.0; 3], typical: [0.0; 3] }
+  for channel in 0..3 {
+    beyond_green =
+      places.map(each => each.own[channel] - each.other[channel] - each.own[1] + each.other[1])
+    lighting.change[channel] = green + median(beyond_green)
+    lighting.typical[channel] = median(places.map(each => each.own[channel]))
+  }
+
+  lighting
+}
+
+fn median(values: [F32]) -> F32 { values.sorted_by(each => each)[values.size / 2] }
+
+fn Lighting.explains(self, place: Seen) -> Bool {
+  var most = -F32.infinity(), least = F32.infinity(), strength = F32(0), distance = F32(0)
+  for channel in 0..3 {
+    // A channel that's burnt out may have been any amount brighter.
+    left_over = place.own[channel] - place.other[channel] - @change[channel]
+    if place.other[channel] < logarithm(burnt_out) { most = max(most, left_over) }
+    if place.own[channel] < logarithm(burnt_out) { least = min(least, left_over) }
+
+    strength = max(strength, @change[channel].abs())
+    distance = max(distance, (place.own[channel] - @typical[channel]).abs())
+  }
+
+  // A camera's tone curve makes a strong change uneven, for colors far from those measured.
+  unevenness = strength * (distance - 0.2).clamp(0.0, 0.25)
+  most - least < tint_tolerance + unevenness
+    and max(most, -least) < brightness_tolerance + unevenness
+}
+
+// Returns none if more than a twentieth of the place was burnt out.
+fn unburnt_color(thumbnail: Thumbnail, place: Point) -> Color? {
+  glare = try thumbnail.glare.sample_place(place)
+  if glare > 255.0 / 20.0 { none } else { color_of(try thumbnail.picture.sample_place(place)) }
+}
+
+// An overlap is sampled at this many places along the first photo's long side.
+const grid = 40
+
+// Returns the places where neither photo has any detail, which are mostly wall.
+fn plain_places(first: Picture, second: Picture, agreed: Consensus) -> List<Seen> {
+  places =
+    List.filled_by(grid * grid, at => Point.of_pixel(F64(at % grid), F64(at / grid), grid, grid))
+  places.filter_map(place => {
+    Seen { own: try plain_color(first, place), other: try plain_color(second, agreed.carry(place)) }
+  })
+}
+
+// A place is plain if it has the same color this far away on every side, in long sides.
+const plain_reach = 0.008
+
+fn plain_color(picture: Picture, place: Point) -> Color? {
+  middle = try picture.sample_place(place)
+  var mean = [F32(0); 3]
+  for (dx, dy) in [
+    (plain_reach, 0.0),
+    (-plain_reach, 0.0),
+    (0.0, plain_reach),
+    (0.0, -plain_reach),
+  ] {
+    beside = try picture.sample_place(Point { x: place.x + dx, y: place.y + dy })
+    for channel in 0..3 {
+      if (beside[channel] - middle[channel]).abs() > 2.0 + 0.02 * middle[channel] { return none }
+      mean[channel] += beside[channel] / 4.0
+    }
+  }
+
+  color_of(mean)
+}

@@ -1,0 +1,69 @@
+import /test/studio { pasted }
+import ./geometry { Similarity, Tie }
+import ./pictures { Plane, to_pixel }
+
+type Rgb = [F32; 3]
+
+const lilac: Rgb = [178.0, 165.0, 185.0]
+const cream: Rgb = [185.0, 180.0, 155.0]
+const peach: Rgb = [192.0, 178.0, 160.0]
+const white: Rgb = [190.0, 190.0, 188.0]
+const gray: Rgb = [130.0, 130.0, 129.0]
+
+fn filled(width: Size, height: Size, color: Rgb) -> Picture {
+  [red, green, blue] = arrays.map(color, value => Plane {
+    width,
+    height,
+    pixels: List.filled(width * height, to_pixel(value)),
+  })
+
+  Picture { red, green, blue }
+}
+
+// A wall with a white door in its middle, under some light.
+fn wall(color: Rgb, light: Rgb = [1.0; 3], door_width: Size = 30) -> Thumbnail {
+  var picture =
+    pasted(filled(120, 80, color), filled(door_width, 80, white), 60 - door_width / 2, 0)
+  for edit pixel in picture.red.pixels { pixel = to_pixel(F32(pixel) * light[0]) }
+  for edit pixel in picture.green.pixels { pixel = to_pixel(F32(pixel) * light[1]) }
+  for edit pixel in picture.blue.pixels { pixel = to_pixel(F32(pixel) * light[2]) }
+  Thumbnail(picture, 120)
+}
+
+// The photos line up, and this many spots down the middle of the door have matched.
+fn on_door(count: Size) -> Consensus {
+  ties = List.filled_by(count, i => {
+    place = Point { x: 0.0, y: 0.5 * F64(i) / F64(count) - 0.25 }
+    Tie { from: place, to: place }
+  })
+
+  Consensus { motion: Similarity {}, ties }
+}
+
+test "only the same paint is the same, whatever the light" {
+  (one, other) = (each(lilac, cream, peach, white, gray), each(lilac, cream, peach, white, gray))
+  light: Rgb = each([1.0, 1.0, 1.0], [0.7, 0.7, 0.7], [1.1, 1.0, 0.85], [0.6, 0.7, 0.8])
+  expect is_same(wall(one), wall(other, light), on_door(40)) == (one == other)
+}
+
+test "a door with few spots needs some paint beside it" {
+  expect is_same(wall(lilac), wall(lilac), on_door(15))
+  expect not is_same(wall(lilac, door_width: 110), wall(lilac, door_width: 110), on_door(15))
+  expect not is_same(wall(white), wall(white), on_door(15))
+}
+
+test "a little wall of another color is enough, though the door has plenty of spots" {
+  expect not is_same(wall(lilac, door_width: 100), wall(cream, door_width: 100), on_door(40))
+}
+
+test "a door that's burnt out says nothing about the light" {
+  bright: Rgb = [1.3; 3]
+  expect not is_same(wall(lilac, bright), wall(cream, bright), on_door(15))
+  expect is_same(wall(cream, bright), wall(cream, [1.0, 0.9, 0.8]), on_door(40))
+}
+
+test "a wall that's burnt out in one color is judged by the others" {
+  yellow: Rgb = [230.0, 200.0, 120.0]
+  expect is_same(wall(yellow), wall(yellow, [1.25; 3]), on_door(15))
+  expect not is_same(wall(peach), wall(yellow, [1.25; 3]), on_door(15))
+}
