@@ -55,3 +55,17 @@ room-1.jpg
   cool.jpg
   warm.jpg
 END
+
+expect_report hand-held <<END
+room-1.jpg
+  bedroom-1.jpg
+  bedroom-2.jpg
+
+room-2.jpg
+  lounge-1.jpg
+  lounge-2.jpg
+
+room-3.jpg
+  study-1.jpg
+  study-2.jpg
+END
