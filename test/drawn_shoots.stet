@@ -82,8 +82,44 @@ fn check_change_of_light(paint: Paint) {
   }
 }
 
+// Each pair shares from a third to two fifths of its view, with a painting or a bookcase in the
+// middle of that, and cabinets in front.
+fn check_hand_held(seed: Int) {
+  var rng = random.new(seed), takes = List<Take>()
+  for paint in Paint.all {
+    scene = rooms.furnished(rng.below(1 << 30), paint)
+    fixture = scene.fixtures.first_where(each => each.kind is :painting | :bookcase) else continue
+    half_turn = 22.0 + 2.5 * rng.float()
+    for turn in [-half_turn, half_turn] {
+      shot = Shot { ..rooms.hand_held(edit rng, scene.yaw_toward(fixture) + turn), width: 900 }
+      takes.push(Take { room: "furnished house {seed}, {paint.name}", scene, shot })
+    }
+  }
+
+  sorted = sort(takes)
+  check_no_view_is_mixed(takes, sorted)
+  for left in 0..takes.size by 2 {
+    check(sorted.rooms.are_together(left, left + 1), sorted, left, left + 1, "to be joined")
+  }
+}
+
+// The rooms have the same paint, door and floor, and a painting each, in about the same place.
+fn check_other_paintings(paint: Paint) {
+  var rng = random.new(Int(paint)), takes = List<Take>()
+  for _ in 0..8 {
+    painting = Fixture { kind: :painting, along: 2.4 + 0.3 * rng.float(), seed: rng.below(1 << 30) }
+    scene = Room { side: 5.5, paint, fixtures: [Fixture { kind: :door, along: 1.2 }, painting] }
+    shot = Shot { ..rooms.hand_held(edit rng, -10.0 + 5.0 * rng.float()), pitch: 12.0 }
+    takes.push(Take { room: "a {paint.name} room with painting {painting.seed}", scene, shot })
+  }
+
+  check_no_view_is_mixed(takes, sort(takes))
+}
+
 fn main() {
   for paint in Paint.all { check_change_of_light(paint) }
   for seed in 0..4 { check_empty_house(seed) }
   check_close_ups_of_doors()
+  for seed in 0..4 { check_hand_held(seed) }
+  for paint in [Paint.cream, :blue] { check_other_paintings(paint) }
 }

@@ -64,6 +64,25 @@ pub fn empty(seed: Int, paint: Paint) -> Room {
   fitted(edit rng, paint, [:door, :door, :window], 3.5)
 }
 
+// Its cabinets stand a step or two from the middle of the floor.
+pub fn furnished(seed: Int, paint: Paint) -> Room {
+  var rng = random.new(seed)
+  var room =
+    fitted(edit rng, paint, [:painting, :painting, :painting, :bookcase, :window, :door], 0.9)
+  for step in 0..5 {
+    (angle, away) = (1.25 * F64(step) + 0.6 * rng.float(), any_between(edit rng, 1.3, 1.8))
+    (x, z) = (away * angle.sin(), away * angle.cos())
+    (across, deep) = (any_between(edit rng, 0.2, 0.45), any_between(edit rng, 0.2, 0.3))
+    room.cabinets.push(Cabinet {
+      low: [x - across, 0.0, z - deep],
+      high: [x + across, any_between(edit rng, 0.7, 1.25), z + deep],
+      color: any_color(rng.below(1 << 30)),
+    })
+  }
+
+  room
+}
+
 // Returns which way to turn, in the middle of the floor, to face a fixture.
 pub fn Room.yaw_toward(self, fixture: Fixture) -> F64 {
   walls = (fixture.along + fixture.kind.width / 2.0) / @side
