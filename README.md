@@ -20,7 +20,7 @@ It reads the JPEG and PNG files in the folder PHOTOS, saves room-1.jpg, room-2.j
 
 It won't start if OUT already has views in it. The exit code is 0 if all went well, even with photos unmatched, 1 if some file couldn't be read as a photo, 2 if it couldn't start, and 3 if a view or the report couldn't be written.
 
-For the best views, keep the camera level, turn it on the spot or move it along a wall, and overlap each shot by a third or more. A camera that's tilted up or down gives a view that arches.
+For the best views, keep the camera level, turn it on the spot or move it along a wall, and overlap each shot by a third or more. It can be hand-held, though near furniture may then blur at a seam. A camera that's tilted up or down gives a view that arches.
 
 ## How it works
 | Step | In src/ |
@@ -28,7 +28,7 @@ For the best views, keep the camera level, turn it on the spot or move it along 
 | Find about 2,000 corners in each photo, and give each 256 bits of brightness comparisons | corners |
 | Compare every signature with every other, 16 at a time, and keep the clear matches | signatures, matching |
 | Find the shift, turn and scale that most matches agree on | consensus, lens |
-| Check that the overlap shows the same paint and the same detail | overlaps, paint |
+| Check that the overlap shows the same paint and the same detail | overlaps, paint, likeness |
 | Group the photos | grouping, shoot |
 | Place them, even out their exposure, and blend them | layout, exposure, canvas |
 

@@ -4,14 +4,15 @@ import parallel
 import ./consensus { Consensus, Pairing }
 import ./corners { Features }
 import ./geometry { Point }
+import ./likeness { Slack }
 import ./paint
 import ./pictures { Picture, Plane, Side, Thumbnail }
 
 // Corners are found at this size, however large the photo is.
 const working_side = 1280
-const thumbnail_side = 128
+const thumbnail_side = 192
 
-// All that's kept of a photo while it's compared with the others. It's about 200 KB.
+// All that's kept of a photo while it's compared with the others. It's about 300 KB.
 pub data Survey { width: Side, height: Side, features: Features, thumbnail: Thumbnail }
 
 pub fn Survey.new(photo: Picture) -> Survey {
@@ -33,9 +34,15 @@ const spots_to_be_firm = 20
 const share_to_be_firm = 0.15
 
 // Two rooms can have the same door and floor, so the rest of the overlap has to look alike too.
+// These are the shares of its detail and of its texture that have to be in both photos.
+data Standard { slack: Slack, detail: F64, texture: F64 }
+
+// When a camera is held out in front and turned, near furniture shifts against the wall by up to a
+// tenth of the photo, mostly sideways.
+const to_join = Standard { slack: Slack { across: 18, down: 8 }, detail: 0.7, texture: 0.85 }
+
 // A few spots give only a rough motion, so less is asked of an overlap that's merely reported.
-const likeness_to_join = 0.85
-const likeness_to_suspect = 0.7
+const to_suspect = Standard { slack: Slack { across: 3, down: 3 }, detail: 0.6, texture: 0.6 }
 
 // `first` and `second` are photos' numbers. `share` is how much of one photo the other covers,
 // whichever way round is larger, and `middle` is the middle of the overlap in the first photo.
@@ -114,11 +121,10 @@ fn search(a: Survey, b: Survey) -> Consensus? {
 }
 
 fn looks_the_same(a: Thumbnail, b: Thumbnail, agreed: Consensus) -> Bool {
-  if not paint.is_same(a, b, agreed) { return false }
-
-  gray = a.picture.gray()
-  needed = if agreed.ties.size >= spots_to_join { likeness_to_join } else { likeness_to_suspect }
-  likeness(gray, seen_in(gray, b.picture.gray(), agreed)) >= needed
+  gain = paint.gain_if_same(a, b, agreed) else return false
+  needed = if agreed.ties.size >= spots_to_join { to_join } else { to_suspect }
+  found = likeness.measure(a.picture, b.picture, agreed, gain, needed.slack)
+  found.detail >= needed.detail and found.texture >= needed.texture
 }
 
 // For each pixel of `plane`, returns what `other` shows at the same spot, if it reaches that far.
@@ -126,68 +132,6 @@ pub fn seen_in(plane: Plane, other: Plane, agreed: Consensus) -> List<F32?> {
   List.filled_by(plane.pixels.size, at => {
     other.sample_place(agreed.carry(plane.place_of(at % plane.width, at / plane.width)))
   })
-}
-
-// Two views of an overlap are compared in squares of this many thumbnail pixels. Each may be off by
-// a little, since near furniture shifts against the wall when the camera moves.
-const patch_side = 6
-const patch_slack = 2
-
-// Returns the share of the patches with some detail that show the same thing in both views. Bare
-// wall counts neither way, so a painting that's in only one view isn't drowned out.
-fn likeness(plane: Plane, seen: [F32?]) -> F64 {
-  var detailed = 0, alike = 0
-  for top in 0..plane.height by patch_side {
-    for left in 0..plane.width by patch_side {
-      centered = compare_patch(plane, seen, left, top, 0, 0) else continue
-      if not centered.has_detail { continue }
-      detailed += 1
-      if centered.is_alike or is_alike_nearby(plane, seen, left, top) { alike += 1 }
-    }
-  }
-
-  if detailed == 0 { 0.0 } else { F64(alike) / F64(detailed) }
-}
-
-fn is_alike_nearby(plane: Plane, seen: [F32?], left: Int, top: Int) -> Bool {
-  for dy in -patch_slack..=patch_slack {
-    for dx in -patch_slack..=patch_slack {
-      if compare_patch(plane, seen, left, top, dx, dy)?.is_alike == true { return true }
-    }
-  }
-
-  false
-}
-
-data Comparison { has_detail: Bool, is_alike: Bool }
-
-// Correlates a patch with the other view, moved by (dx, dy), so that exposure doesn't matter.
-// Returns none if most of it is outside the overlap, or burnt out, as a window can be.
-fn compare_patch(plane: Plane, seen: [F32?], left: Int, top: Int, dx: Int, dy: Int) -> Comparison? {
-  var count = 0.0, own_sum = 0.0, other_sum = 0.0
-  var own_squares = 0.0, other_squares = 0.0, products = 0.0
-  for y in max(top, -dy)..min(top + patch_side, plane.height - max(dy, 0)) {
-    for x in max(left, -dx)..min(left + patch_side, plane.width - max(dx, 0)) {
-      own = F64(plane.at(x, y))
-      other = F64(seen[(y + dy) * plane.width + x + dx] else continue)
-      if max(own, other) >= F64(pictures.burnt_out) { continue }
-      (count, own_sum, other_sum) = (count + 1.0, own_sum + own, other_sum + other)
-      own_squares += own * own
-      other_squares += other * other
-      products += own * other
-    }
-  }
-
-  if count < F64(patch_side * patch_side / 2) { return none }
-
-  (own_mean, other_mean) = (own_sum / count, other_sum / count)
-  own_variance = own_squares / count - own_mean * own_mean
-  other_variance = other_squares / count - other_mean * other_mean
-  covariance = products / count - own_mean * other_mean
-  Comparison {
-    has_detail: max(own_variance, other_variance) > 25.0,
-    is_alike: covariance > 0.75 * (own_variance * other_variance + 1.0).sqrt(),
-  }
 }
 
 // Returns the share of the first photo that's in an overlap, and the middle of that part.

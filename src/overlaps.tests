@@ -97,6 +97,6 @@ test "two bare rooms with the same door and floor are told apart by their painti
 
 test "furniture that shifts a little against the wall doesn't spoil a join" {
   (wall, sofa) = (furnished_wall(1, 600, 300), furnished_wall(2, 130, 90))
-  (one, other) = (pasted(wall, sofa, 215, 170), pasted(wall, sofa, 220, 170))
+  (one, other) = (pasted(wall, sofa, 215, 170), pasted(wall, sofa, each(220, 230, 240), 170))
   expect overlap_of(shot(one, 200.0), shot(other, 360.0)) is some(found) and found.is_firm()
 }

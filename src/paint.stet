@@ -12,8 +12,9 @@ const plenty_of_spots = 30
 // The light is measured at no fewer places than this, so that one odd place is outvoted.
 const min_samples = 3
 
-// Whether an overlap shows the same paint in both photos.
-pub fn is_same(first: Thumbnail, second: Thumbnail, agreed: Consensus) -> Bool {
+// Returns what the second photo's red, green and blue are multiplied by to get the first's, or none
+// unless their overlap shows the same paint.
+pub fn gain_if_same(first: Thumbnail, second: Thumbnail, agreed: Consensus) -> [F32; 3]? {
   may_be_door = agreed.ties.size < plenty_of_spots
   plain = plain_places(first.picture, second.picture, agreed)
   spots = agreed.ties.filter_map(tie => Seen {
@@ -23,15 +24,17 @@ pub fn is_same(first: Thumbnail, second: Thumbnail, agreed: Consensus) -> Bool {
 
   // If a bright window's spots are all burnt out, the walls themselves have to show the light.
   samples = if spots.size >= min_samples or may_be_door { spots } else { plain }
-  lighting = Lighting.measured(samples) else return false
+  lighting = try Lighting.measured(samples)
   different = plain.count(each => not lighting.explains(each))
   same = plain.count(each => lighting.explains(each) and not has_tint_of(spots, each))
 
   // Near furniture that has shifted leaves a strip that differs.
-  if different > max(same / 2, plain.size / 20) { return false }
+  if different > max(same / 2, plain.size / 20) { return none }
 
   // A close-up of a door hides the paint, and would join every room that has that door.
-  not may_be_door or same >= plain.size / 5
+  if may_be_door and same < plain.size / 5 { return none }
+
+  arrays.map(lighting.change, each => each.exp())
 }
 
 // The logarithms of red, green and blue, so that a change of light adds the same to every color.

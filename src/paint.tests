@@ -40,6 +40,16 @@ fn on_door(count: Size) -> Consensus {
   Consensus { motion: Similarity {}, ties }
 }
 
+fn is_same(first: Thumbnail, second: Thumbnail, agreed: Consensus) -> Bool {
+  gain_if_same(first, second, agreed) is not none
+}
+
+test "the gain undoes the change of light" {
+  light: Rgb = [0.6, 0.7, 0.8]
+  gain = gain_if_same(wall(lilac), wall(lilac, light), on_door(15)) else panic("other paint")
+  for channel in 0..3 { expect (gain[channel] * light[channel]).is_near(1.0, 0.03) }
+}
+
 test "only the same paint is the same, whatever the light" {
   (one, other) = (each(lilac, cream, peach, white, gray), each(lilac, cream, peach, white, gray))
   light: Rgb = each([1.0, 1.0, 1.0], [0.7, 0.7, 0.7], [1.1, 1.0, 0.85], [0.6, 0.7, 0.8])

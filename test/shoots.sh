@@ -69,3 +69,11 @@ room-3.jpg
   study-1.jpg
   study-2.jpg
 END
+
+# These are the widths of views that were looked at, and show each painting once. Lining the shots
+# up on a near cabinet would change them.
+for view in 1:1213 2:1220 3:1232; do
+  width=$(sed -n "s/^room-${view%:*}.jpg, \([0-9]*\) x .*/\1/p" hand-held.txt)
+  [ $((width - ${view#*:})) -le 8 ] && [ $((${view#*:} - width)) -le 8 ] ||
+    { echo "hand-held's view ${view%:*} is $width pixels wide"; exit 1; }
+done
