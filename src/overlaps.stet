@@ -120,7 +120,15 @@ fn search(a: Survey, b: Survey) -> Consensus? {
   none
 }
 
-fn looks_the_same(a: Thumbnail, b: Thumbnail, agreed: Consensus) -> Bool {
+// Thumbnails whose scales differ by less than this are compared as they are.
+const max_zoom = 1.25
+
+fn looks_the_same(first: Thumbnail, second: Thumbnail, agreed: Consensus) -> Bool {
+  // A close-up has finer detail than a wider shot can show, so it's shrunk to that one's scale.
+  zoom = agreed.motion.scale()
+  a = if zoom < 1.0 / max_zoom { first.shrunk_by(1.0 / zoom) } else { first }
+  b = if zoom > max_zoom { second.shrunk_by(zoom) } else { second }
+
   gain = paint.gain_if_same(a, b, agreed) else return false
   needed = if agreed.ties.size >= spots_to_join { to_join } else { to_suspect }
   found = likeness.measure(a.picture, b.picture, agreed, gain, needed.slack)

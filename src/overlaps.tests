@@ -23,6 +23,14 @@ test "a close-up is wholly inside the wider shot" {
   expect overlap_of(close, wide) is some(back) and back.joins() and back.share > 0.98
 }
 
+test "a much closer shot is joined too, though it shows finer detail" {
+  wall = furnished_wall(each(1, 2, 3), 1000, 750)
+  camera = Camera { width: 800, height: 600 }
+  wide = photograph(wall, facing(500.0, 375.0, span: 960.0), camera)
+  close = photograph(wall, facing(520.0, 360.0, span: 300.0), camera)
+  expect overlap_of(wide, close) is some(found) and found.joins()
+}
+
 test "a sliver of overlap is noticed, but doesn't join" {
   wall = furnished_wall(1, 700, 300)
   found = overlap_of(shot(wall, 200.0), shot(wall, 470.0)) else panic("no overlap")

@@ -153,6 +153,12 @@ pub fn Thumbnail.new(photo: Picture, long_side: Side) -> Thumbnail {
   Thumbnail { picture, glare: photo.glare().resized(picture.width(), picture.height()) }
 }
 
+pub fn Thumbnail.shrunk_by(self, factor: F64) -> Thumbnail {
+  long_side = F64(max(@picture.width(), @picture.height())) / factor
+  picture = @picture.shrunk_to(long_side.round().to_int_clamped(1))
+  Thumbnail { picture, glare: @glare.resized(picture.width(), picture.height()) }
+}
+
 simd fn Picture.glare(self) -> Plane {
   var glare = Plane.blank(@width(), @height())
   for i in 0..glare.pixels.size {
