@@ -20,10 +20,9 @@ fn filled(width: Size, height: Size, color: Rgb) -> Picture {
   Picture { red, green, blue }
 }
 
-// A wall with a white door in its middle, under some light.
-fn wall(color: Rgb, light: Rgb = [1.0; 3], door_width: Size = 30) -> Thumbnail {
-  var picture =
-    pasted(filled(120, 80, color), filled(door_width, 80, white), 60 - door_width / 2, 0)
+// A wall with a door in its middle, under some light.
+fn wall(color: Rgb, light: Rgb = [1.0; 3], door_width: Size = 30, door: Rgb = white) -> Thumbnail {
+  var picture = pasted(filled(120, 80, color), filled(door_width, 80, door), 60 - door_width / 2, 0)
   for edit pixel in picture.red.pixels { pixel = to_pixel(F32(pixel) * light[0]) }
   for edit pixel in picture.green.pixels { pixel = to_pixel(F32(pixel) * light[1]) }
   for edit pixel in picture.blue.pixels { pixel = to_pixel(F32(pixel) * light[2]) }
@@ -76,4 +75,17 @@ test "a wall that's burnt out in one color is judged by the others" {
   yellow: Rgb = [230.0, 200.0, 120.0]
   expect is_same(wall(yellow), wall(yellow, [1.25; 3]), on_door(15))
   expect not is_same(wall(peach), wall(yellow, [1.25; 3]), on_door(15))
+}
+
+test "a few spots on dark wood don't excuse other paint under a strong change of light" {
+  wood: Rgb = [130.0, 95.0, 60.0]
+  light: Rgb = each([0.6, 0.6, 0.6], [0.6, 0.7, 0.8])
+  other = each(cream, peach)
+  found = is_same(wall(cream, door: wood), wall(other, light, door: wood), on_door(15))
+  expect found == (other == cream)
+}
+
+test "a wall that's like the door in either photo doesn't count as paint" {
+  (cool, warm) = (wall([190.0, 190.0, 192.0]), wall([190.0, 190.0, 196.0]))
+  expect not is_same(cool, warm, on_door(15)) and not is_same(warm, cool, on_door(15))
 }
