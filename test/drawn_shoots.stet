@@ -31,6 +31,15 @@ fn check_no_view_is_mixed(takes: [Take], sorted: Shoot) {
   }
 }
 
+fn check_no_rooms_are_paired(takes: [Take]) {
+  sorted = sort(takes)
+  check_no_view_is_mixed(takes, sorted)
+  for each in sorted.thin_overlaps() {
+    is_one_room = takes[each.first].room == takes[each.second].room
+    check(is_one_room, sorted, each.first, each.second, "not to be listed as a thin overlap")
+  }
+}
+
 // The rooms of a house differ only in their paint, and even have the same view from their windows.
 fn check_empty_house(seed: Int) {
   var rng = random.new(seed), takes = List<Take>()
@@ -42,12 +51,7 @@ fn check_empty_house(seed: Int) {
     }
   }
 
-  sorted = sort(takes)
-  check_no_view_is_mixed(takes, sorted)
-  for each in sorted.thin_overlaps() {
-    is_one_room = takes[each.first].room == takes[each.second].room
-    check(is_one_room, sorted, each.first, each.second, "not to be listed as a thin overlap")
-  }
+  check_no_rooms_are_paired(takes)
 }
 
 // Each shot is closer than the last, until the door fills the frame and hides the paint.
@@ -66,6 +70,23 @@ fn check_close_ups_of_doors() {
   }
 
   check_no_view_is_mixed(takes, sort(takes))
+}
+
+// With nothing on the walls, the spots that match are on the floor.
+fn check_bare_corners() {
+  var rng = random.new(2), takes = List<Take>()
+  for paint in Paint.all {
+    scene = Room { side: 6.5, paint, fixtures: [] }
+    for light in [[0.8, 1.0, 1.25], [0.55, 0.42, 0.32]] {
+      takes.push(Take {
+        room: paint.name,
+        scene,
+        shot: Shot { yaw: 40.0 + 10.0 * rng.float(), pitch: 6.0, light },
+      })
+    }
+  }
+
+  check_no_rooms_are_paired(takes)
 }
 
 // One shot is cool, and the other is warm and a stop darker.
@@ -120,6 +141,7 @@ fn main() {
   for paint in Paint.all { check_change_of_light(paint) }
   for seed in 0..4 { check_empty_house(seed) }
   check_close_ups_of_doors()
+  check_bare_corners()
   for seed in 0..4 { check_hand_held(seed) }
   for paint in [Paint.cream, :blue] { check_other_paintings(paint) }
 }
