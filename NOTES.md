@@ -17,7 +17,7 @@
 - A rival match is nearly equal unless it's at least 12 bits and a third farther away than the best.
 - A corner's look-alike in its own photo counts as a second match.
 - Two photos are joined if at least 12 separate spots agree on one motion, and 85% of the texture and 70% of all the detail in their overlap is in both. A detail may have shifted by up to a tenth of the photo sideways, and a twenty-fifth up or down.
-- Two photos whose overlap shows different paint are neither joined nor listed under "Thin overlap". The matched spots show how exposure and white balance changed. Paint differs if, after that, its red, green and blue are 3% out of step, or its brightness is a fifth off. A strong change of light is allowed somewhat more.
+- Two photos whose overlap shows different paint are neither joined nor listed under "Thin overlap". The matched spots show how exposure and white balance changed. Paint differs if, after that, its red, green and blue are 3% out of step, or its brightness is a fifth off. With 30 spots or more above the bottom third of the photo, a strong change of light is allowed somewhat more. A quarter of the plain area may differ, for furniture that has shifted.
 - An overlap with under 30 spots may be just a door, so it only counts if a fifth of its plain area is the same paint, in a tint other than the door's. It doesn't count if its spots are burnt out. So a door alone doesn't join shots of a white or gray room.
 - An overlap with 4 to 11 spots is reported as too thin, unless the two photos ended up in one group anyway.
 - A join with under 20 spots, or under 15% of a photo, gets a warning, unless firmer joins connect the same photos.

@@ -25,16 +25,27 @@ pub fn gain_if_same(first: Thumbnail, second: Thumbnail, agreed: Consensus) -> [
   // If a bright window's spots are all burnt out, the walls themselves have to show the light.
   samples = if spots.size >= min_samples or may_be_door { spots } else { plain }
   lighting = try Lighting.measured(samples)
-  different = plain.count(each => not lighting.explains(each))
-  same = plain.count(each => lighting.explains(each) and not has_tint_of(spots, each))
+  is_lenient = agreed.ties.count(tie => is_above_floor(first.picture, tie.from)) >= plenty_of_spots
+  explained = plain.filter(each => lighting.explains(each, is_lenient))
+  different = plain.size - explained.size
+
+  // What has the tint of many spots may be more of the door that they're on, or its frame or the
+  // ceiling, which are the same in every room. Of a few spots, half can be on the door's knob.
+  many = spots.size / if may_be_door { 4 } else { 2 }
+  same = explained.count(each => spots.count(spot => spot.has_tint_of(each)) <= many)
 
   // Near furniture that has shifted leaves a strip that differs.
-  if different > max(same / 2, plain.size / 20) { return none }
+  if different > max(same / 3, plain.size / 20) { return none }
 
   // A close-up of a door hides the paint, and would join every room that has that door.
   if may_be_door and same < plain.size / 5 { return none }
 
   arrays.map(lighting.change, each => each.exp())
+}
+
+// The floor, which every room of a house may have, is taken to be the bottom third of a photo.
+fn is_above_floor(picture: Picture, place: Point) -> Bool {
+  place.y < picture.red.place_of(0, picture.height() * 2 / 3).y
 }
 
 // The logarithms of red, green and blue, so that a change of light adds the same to every color.
@@ -59,10 +70,8 @@ fn has_same_tint(a: Color, b: Color) -> Bool {
 // One place, as the first photo shows it and as the second does.
 data Seen { own: Color, other: Color }
 
-// Whether a place has the tint of over a quarter of the spots. If so, it may be more of the door
-// that they're on, or its frame or the ceiling, which are the same in every room.
-fn has_tint_of(spots: [Seen], place: Seen) -> Bool {
-  4 * spots.count(spot => has_same_tint(spot.own, place.own)) > spots.size
+fn Seen.has_tint_of(self, place: Seen) -> Bool {
+  has_same_tint(@own, place.own) or has_same_tint(@other, place.other)
 }
 
 // `change` is what to add to a color in the second photo to get the first's. It was measured on
@@ -87,7 +96,9 @@ fn Lighting.measured(places: [Seen]) -> Lighting? {
 
 fn median(values: [F32]) -> F32 { values.sorted_by(each => each)[values.size / 2] }
 
-fn Lighting.explains(self, place: Seen) -> Bool {
+// A camera's tone curve makes a strong change uneven, for colors far from those measured. Allowing
+// for that lets other paint through too, so only be lenient if more than a door or a floor matched.
+fn Lighting.explains(self, place: Seen, is_lenient: Bool) -> Bool {
   var most = -F32.infinity(), least = F32.infinity(), strength = F32(0), distance = F32(0)
   for channel in 0..3 {
     // A channel that's burnt out may have been any amount brighter.
@@ -99,8 +110,7 @@ fn Lighting.explains(self, place: Seen) -> Bool {
     distance = max(distance, (place.own[channel] - @typical[channel]).abs())
   }
 
-  // A camera's tone curve makes a strong change uneven, for colors far from those measured.
-  unevenness = strength * (distance - 0.2).clamp(0.0, 0.25)
+  unevenness = if is_lenient { strength * (distance - 0.2).clamp(0.0, 0.25) } else { 0.0 }
   most - least < tint_tolerance + unevenness
     and max(most, -least) < brightness_tolerance + unevenness
 }

@@ -142,6 +142,8 @@ fn main() {
   for seed in 0..4 { check_empty_house(seed) }
   check_close_ups_of_doors()
   check_bare_corners()
-  for seed in 0..4 { check_hand_held(seed) }
+
+  // In house 5 a cabinet hides part of a painting, and house 12 has a gray one on a white wall.
+  for seed in [0, 1, 2, 3, 5, 12] { check_hand_held(seed) }
   for paint in [Paint.cream, :blue] { check_other_paintings(paint) }
 }
