@@ -46,16 +46,50 @@ fn share_found(patches: [Patch]) -> F64 {
   if missing == 0.0 { 1.0 } else { found / (found + missing) }
 }
 
-// Rows of colors, with none where a photo doesn't reach.
-data Sheet { width: Size, colors: List<Color?> }
+// A picture's red, green and blue, row by row. They're NaN where it doesn't reach, and so is every
+// sum that includes such a pixel, which keeps tests out of the vector loops.
+data Sheet { width: Size, planes: [List<F32>; 3] }
 
-type Square = [Color; patch_side * patch_side]
+// What's brighter than `brightest` is cut off there.
+fn Sheet.new(
+  width: Size,
+  height: Size,
+  brightest: Color,
+  color_at: fn(Int, Int) -> Color?,
+) -> Sheet {
+  blank = List.filled(width * height, F32.nan())
+  var planes = [blank, blank, blank]
+  for y in 0..height {
+    for x in 0..width {
+      color = color_at(x, y) else continue
+      for channel in 0..3 {
+        planes[channel][y * width + x] = min(color[channel], brightest[channel])
+      }
+    }
+  }
 
-fn Sheet.square_at(self, left: Int, top: Int) -> Square? {
-  var square: Square = [[0.0; 3]; patch_side * patch_side]
-  for y in 0..patch_side {
-    for x in 0..patch_side {
-      square[y * patch_side + x] = try @colors[(top + y) * @width + left + x]
+  Sheet { width, planes }
+}
+
+type Row = [F32; patch_side]
+
+// A patch's mean color, and how far each pixel of each of its three planes is from that.
+data Square { mean: Color, rows: [[Row; patch_side]; 3] }
+
+simd fn Sheet.square_at(self, left: Int, top: Int) -> Square? {
+  var square = Square { mean: [0.0; 3], rows: [[[0.0; patch_side]; patch_side]; 3] }
+  for channel, edit rows in square.rows {
+    var sums: Row = [0.0; patch_side]
+    for y, edit row in rows {
+      row.copy_from(@planes[channel][(top + y) * @width + left..][..patch_side])
+      for x in 0..patch_side { sums[x] += row[x] }
+    }
+
+    mean = sums.sum() / F32(patch_side * patch_side)
+    if mean.is_nan() { return none }
+    square.mean[channel] = mean
+    for edit row in rows {
+      for x in 0..patch_side { row[x] -= mean }
     }
   }
 
@@ -72,23 +106,22 @@ fn sought(
 ) -> List<Patch> {
   // What's burnt out in one photo is cut off at the same brightness in the other.
   brightest = arrays.map(gain, factor => min(factor, 1.0) * burnt_out)
+  sheet = Sheet(own.width(), own.height(), brightest, (x, y) => {
+    [F32(own.red.at(x, y)), F32(own.green.at(x, y)), F32(own.blue.at(x, y))]
+  })
 
   // This is the other photo as the first would have seen it, with a margin all around.
-  (width, height) = (own.width() + 2 * slack.across, own.height() + 2 * slack.down)
-  seen = Sheet {
-    width,
-    colors: List.filled_by(width * height, at => {
-      place = own.red.place_of(at % width - slack.across, at / width - slack.down)
-      [red, green, blue] = try other.sample_place(agreed.carry(place))
-      capped([red * gain[0], green * gain[1], blue * gain[2]], brightest)
-    }),
-  }
+  seen = Sheet(own.width() + 2 * slack.across, own.height() + 2 * slack.down, brightest, (x, y) => {
+    place = own.red.place_of(x - slack.across, y - slack.down)
+    [red, green, blue] = try other.sample_place(agreed.carry(place))
+    [red * gain[0], green * gain[1], blue * gain[2]]
+  })
 
   var patches = List<Patch>()
   for top in 0..=own.height() - patch_side by patch_step {
     for left in 0..=own.width() - patch_side by patch_step {
       expected = seen.square_at(left + slack.across, top + slack.down) else continue
-      square = square_of(own, left, top, brightest)
+      square = sheet.square_at(left, top) else panic("a patch is inside its own photo")
       detail = detail_in(square) else continue
       is_found = has_same_pattern(square, expected) or seen.has_nearby(square, left, top, slack)
 
@@ -100,23 +133,6 @@ fn sought(
   }
 
   patches
-}
-
-fn capped(color: Color, brightest: Color) -> Color {
-  [min(color[0], brightest[0]), min(color[1], brightest[1]), min(color[2], brightest[2])]
-}
-
-fn square_of(picture: Picture, left: Int, top: Int, brightest: Color) -> Square {
-  var square: Square = [[0.0; 3]; patch_side * patch_side]
-  for at, edit color in square {
-    (x, y) = (left + at % patch_side, top + at / patch_side)
-    color = capped(
-      [F32(picture.red.at(x, y)), F32(picture.green.at(x, y)), F32(picture.blue.at(x, y))],
-      brightest,
-    )
-  }
-
-  square
 }
 
 // Among hundreds of places, some would have the same pattern by chance, so the color counts too.
@@ -140,9 +156,12 @@ const min_variance: F32 = 25.0
 const min_texture: F32 = 12.0
 
 fn detail_in(square: Square) -> Detail? {
-  gray = arrays.map(square, color => color.sum() / 3.0)
-  mean = gray.sum() / F32(gray.size)
-  if gray.sum(each => (each - mean) * (each - mean)) < min_variance * F32(gray.size) { return none }
+  var gray = [F32(0); patch_side * patch_side]
+  for rows in square.rows {
+    for at, edit each in gray { each += rows[at / patch_side][at % patch_side] / 3.0 }
+  }
+
+  if gray.sum(each => each * each) < min_variance * F32(gray.size) { return none }
 
   var xx = F32(0), yy = F32(0), xy = F32(0)
   for y in 1..patch_side {
@@ -159,18 +178,9 @@ fn detail_in(square: Square) -> Detail? {
   if weakest > min_texture * F32((patch_side - 1) * (patch_side - 1)) { :texture } else { :edge }
 }
 
-fn mean_color(square: Square) -> Color {
-  var mean: Color = [0.0; 3]
-  for color in square {
-    for channel in 0..3 { mean[channel] += color[channel] / F32(square.size) }
-  }
-
-  mean
-}
-
 // One may be a little darker, as the edge of a photo is.
 fn has_same_color(own: Square, other: Square) -> Bool {
-  (a, b) = (mean_color(own), mean_color(other))
+  (a, b) = (own.mean, other.mean)
   scale = ((a.sum() + 1.0) / (b.sum() + 1.0)).clamp(0.8, 1.25)
   [0, 1, 2].all(channel => (a[channel] - scale * b[channel]).abs() < 8.0)
 }
@@ -180,17 +190,17 @@ const noise_variance: F32 = 9.0
 
 // Correlates two squares, so that their contrast doesn't matter.
 fn has_same_pattern(own: Square, other: Square) -> Bool {
-  (own_mean, other_mean) = (mean_color(own), mean_color(other))
-  var own_squares = F32(0), other_squares = F32(0), products = F32(0)
-  for at in 0..own.size {
-    for channel in 0..3 {
-      (a, b) = (own[at][channel] - own_mean[channel], other[at][channel] - other_mean[channel])
-      own_squares += a * a
-      other_squares += b * b
-      products += a * b
+  noise = noise_variance * F32(3 * patch_side * patch_side)
+  dot(own, other) > 0.75 * (dot(own, own) * dot(other, other) + noise * noise).sqrt()
+}
+
+simd fn dot(a: Square, b: Square) -> F32 {
+  var sums: Row = [0.0; patch_side]
+  for channel in 0..3 {
+    for y in 0..patch_side {
+      for x in 0..patch_side { sums[x] += a.rows[channel][y][x] * b.rows[channel][y][x] }
     }
   }
 
-  noise = noise_variance * F32(3 * own.size)
-  products > 0.75 * (own_squares * other_squares + noise * noise).sqrt()
+  sums.sum()
 }
