@@ -68,6 +68,32 @@ test "a file that can't be read is listed, and doesn't stop the rest" with scena
   })
 }
 
+test "a folder with no photo that can be read gets just the unmatched list" with scenarios {
+  scenarios.run(main, autostart: false, () => {
+    write_file("empty/notes.txt", "Kitchen first.\n")
+    write_file("empty/a.jpg", "")
+    write_file("text/z.jpg", "not a photo\n")
+    write_file("text/.DS_Store", "x")
+    write_file("text/old/b.jpg", "x")
+    (reason, stderr) =
+      ("it isn't a JPEG or a PNG", "wideroom: some files couldn't be read as photos\n")
+    expect run_command("empty out") == CommandResult {
+      exit_code: 1,
+      stdout: "Unmatched\n  a.jpg: {reason}\n  notes.txt: {reason}\n",
+      stderr,
+    }
+
+    expect run_command("text out")
+      == CommandResult { exit_code: 1, stdout: "Unmatched\n  z.jpg: {reason}\n", stderr }
+
+    write_file("out/room-3.jpg", "an earlier view\n")
+    expect run_command("text out") == CommandResult {
+      exit_code: 2,
+      stderr: "wideroom: the output folder already has room-3.jpg, so choose another or move that\n",
+    }
+  })
+}
+
 test "a second run gives the same view, and never replaces the first" with scenarios {
   with_pair(() => {
     expect run_command("in one") == CommandResult { stdout: pair_report }

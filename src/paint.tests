@@ -89,3 +89,12 @@ test "a wall that's like the door in either photo doesn't count as paint" {
   (cool, warm) = (wall([190.0, 190.0, 192.0]), wall([190.0, 190.0, 196.0]))
   expect not is_same(cool, warm, on_door(15)) and not is_same(warm, cool, on_door(15))
 }
+
+test "plenty of spots on a dark painting allow for a tone curve, unless they're on the floor" {
+  // The darker shot is on a steeper part of the curve, where the wall's color is stronger.
+  dark: Rgb = [130.0, 95.0, 60.0]
+  (one, other) = (wall(cream, door: dark), wall([185.0, 180.0, 145.0], [0.6; 3], door: dark))
+  high = on_door(90)
+  low = Consensus { ..high, ties: high.ties.last_items(45).map(tie => tie) }
+  expect is_same(one, other, high) and not is_same(one, other, low)
+}
