@@ -2,6 +2,7 @@
 
 ## Open questions
 - How different is "plainly different" paint? The limits below keep the ticket's closest pair, cream and peach, apart. They were all set on made-up rooms, and should be checked against a real shoot.
+- A real camera's tone curve changes a wall's color along with the exposure, which can look like other paint. In doubt the shots are split, as mixing is worse. With a strong curve and uneven light, a trial lost one good join in five. Is that too many?
 
 ## Rules that must always hold
 1. The fast comparison of two signatures gives exactly the distance that counting bit by bit does.

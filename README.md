@@ -32,7 +32,7 @@ For the best views, keep the camera level, turn it on the spot or move it along 
 | Group the photos | grouping, shoot |
 | Place them, even out their exposure, and blend them | layout, exposure, canvas |
 
-On four cores with AVX-512, 48 photos of 24 megapixels took 20 s and 1.2 GB. Comparing takes time in proportion to the square of the number of photos, and 400 small ones took 100 s. Two signatures are compared in 0.6 ns, or 2.7 ns with only AVX2.
+On four cores with AVX-512, 48 photos of 24 megapixels took 25 s and 1.1 GB. Comparing takes time in proportion to the square of the number of photos, and 384 small ones took 45 s. Two signatures are compared in 0.6 ns, or 2.7 ns with only AVX2.
 
 ## What's proved
 - The vector code's distance between two signatures is exactly the number of bits in which they differ.
@@ -48,4 +48,6 @@ On four cores with AVX-512, 48 photos of 24 megapixels took 20 s and 1.2 GB. Com
 ## Limits
 - Rooms with the same door and the same paint can't always be told apart, and nor can any two whose overlapping parts really look the same.
 - An overlap that shows only bare wall or a plain door may be missed.
+- A large change of exposure or white balance can be taken for other paint, and split a room, if the overlap has little detail or is burnt out. Lock both on the camera if you can.
+- Near furniture that hides much of an overlap's detail in one shot can split a room too.
 - On a tiled wall, a stray corner that shows on only one tile can still be matched, but a join takes twelve that agree.
