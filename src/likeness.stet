@@ -1,5 +1,4 @@
 // Measures how much of the detail in an overlap looks the same in both photos.
-import arrays
 import ./consensus { Consensus }
 import ./pictures { Picture, burnt_out }
 
@@ -27,7 +26,7 @@ pub fn measure(
 ) -> Likeness {
   // Bare wall can be found anywhere, so each photo's detail has to be sought in the other.
   patches = sought(first, second, agreed, gain, slack)
-    + sought(second, first, agreed.reversed(), arrays.map(gain, factor => 1.0 / factor), slack)
+    + sought(second, first, agreed.reversed(), [1.0 / gain[0], 1.0 / gain[1], 1.0 / gain[2]], slack)
   Likeness {
     detail: if patches.is_empty() { 0.0 } else { share_found(patches) },
     texture: share_found(patches.filter(each => each.detail is :texture)),
@@ -105,7 +104,9 @@ fn sought(
   slack: Slack,
 ) -> List<Patch> {
   // What's burnt out in one photo is cut off at the same brightness in the other.
-  brightest = arrays.map(gain, factor => min(factor, 1.0) * burnt_out)
+  var brightest = [burnt_out; 3]
+  for channel in 0..3 { brightest[channel] *= min(gain[channel], 1.0) }
+
   sheet = Sheet(own.width(), own.height(), brightest, (x, y) => {
     [F32(own.red.at(x, y)), F32(own.green.at(x, y)), F32(own.blue.at(x, y))]
   })

@@ -1,6 +1,5 @@
 // Tells a change of paint from a change of light. Exposure and white balance act on a whole photo,
 // so the spots that matched show how much they differ, and the walls have to differ by just that.
-import arrays
 import ./consensus { Consensus }
 import ./geometry { Point }
 import ./pictures { Picture, Thumbnail, burnt_out }
@@ -40,7 +39,8 @@ pub fn gain_if_same(first: Thumbnail, second: Thumbnail, agreed: Consensus) -> [
   // A close-up of a door hides the paint, and would join every room that has that door.
   if may_be_door and same < plain.size / 5 { return none }
 
-  arrays.map(lighting.change, each => each.exp())
+  [red, green, blue] = lighting.change
+  [red.exp(), green.exp(), blue.exp()]
 }
 
 // The floor, which every room of a house may have, is taken to be the bottom third of a photo.
@@ -54,7 +54,9 @@ type Color = [F32; 3]
 // The offset keeps noise in the shadows from counting, and is near that of the sRGB curve.
 fn logarithm(value: F32) -> F32 { (value + 7.0).ln() }
 
-fn color_of(values: [F32; 3]) -> Color { arrays.map(values, logarithm) }
+fn color_of(values: [F32; 3]) -> Color {
+  [logarithm(values[0]), logarithm(values[1]), logarithm(values[2])]
+}
 
 // Two colors are plainly different if red, green and blue differ unevenly by more than this.
 const tint_tolerance: F32 = 0.03

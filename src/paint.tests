@@ -1,6 +1,6 @@
 import /test/studio { pasted }
 import ./geometry { Similarity, Tie }
-import ./pictures { Plane, to_pixel }
+import ./pictures { to_pixel }
 
 type Rgb = [F32; 3]
 
@@ -11,13 +11,11 @@ const white: Rgb = [190.0, 190.0, 188.0]
 const gray: Rgb = [130.0, 130.0, 129.0]
 
 fn filled(width: Size, height: Size, color: Rgb) -> Picture {
-  [red, green, blue] = arrays.map(color, value => Plane {
-    width,
-    height,
-    pixels: List.filled(width * height, to_pixel(value)),
-  })
-
-  Picture { red, green, blue }
+  var picture = Picture.blank(width, height)
+  picture.red.pixels.fill(to_pixel(color[0]))
+  picture.green.pixels.fill(to_pixel(color[1]))
+  picture.blue.pixels.fill(to_pixel(color[2]))
+  picture
 }
 
 // A wall with a door in its middle, under some light.
