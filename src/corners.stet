@@ -3,6 +3,7 @@ import random
 import ./geometry { Point, Similarity }
 import ./matching { Match }
 import ./pictures { Plane, mix }
+import ./shortlist { Shortlist }
 import ./signatures { Signature, Signatures }
 
 // `direction` points to the corner's brighter side, and `size` is how far its signature looks.
@@ -12,8 +13,18 @@ pub data Corner { place: Point, direction: F64, size: F64, look_alike: u16 }
 // Whether its look-alike would spoil even a perfect match.
 pub fn Corner.repeats(self) -> Bool { @look_alike < matching.clearly_worse_than(0) }
 
-pub data Features { corners: List<Corner>, signatures: Signatures }
-  where corners.size == signatures.items.size
+pub type Features {
+  pub readonly corners: List<Corner>,
+  pub readonly signatures: Signatures,
+  shortlist: Shortlist,
+} where corners.size == signatures.size
+
+pub fn Features.new(take corners: List<Corner>, items: [Signature]) -> Features {
+  all = Signatures(items)
+  listed = Shortlist(all, corners.map(corner => corner.look_alike))
+  corners.shrink_to_fit()
+  Features { corners, signatures: all, shortlist: listed }
+}
 
 // Returns the matches that may be used as evidence that two photos overlap. A corner's look-alike
 // in its own photo counts as a rival too.
@@ -24,7 +35,9 @@ pub fn evidence(first: Features, second: Features) -> List<Match> {
       and not matching.is_nearly_equal(second.corners[found.second].look_alike, found.distance)
   }
 
-  matching.clear_matches(first.signatures, second.signatures).filter(found => {
+  suspects =
+    shortlist.suspects(first.shortlist, first.signatures, second.shortlist, second.signatures)
+  matching.clear_matches(first.signatures, second.signatures, suspects).filter(found => {
     look_alike = min(first.corners[found.first].look_alike, second.corners[found.second].look_alike)
     look_alike >= matching.clearly_worse_than(found.distance)
   })
@@ -73,7 +86,7 @@ pub fn find(gray: Plane) -> Features {
     }
   }
 
-  Features { corners, signatures: Signatures(signatures) }
+  Features(corners, signatures)
 }
 
 // On a tiled wall, one corner can seem unique just because its twins weren't kept, or were given

@@ -49,3 +49,46 @@ test "of the hundreds of corners on repeating tiles, at most a stray one is matc
   expect first.corners.size > 300
   expect evidence(first, second).size <= 1
 }
+
+// This measures every signature against every other in full.
+fn plain_evidence(first: Features, second: Features) -> List<Match> {
+  all = List<Size>.filled_by(first.corners.size, i => i)
+  matching.clear_matches(first.signatures, second.signatures, all).filter(found => {
+    look_alike = min(first.corners[found.first].look_alike, second.corners[found.second].look_alike)
+    look_alike >= matching.clearly_worse_than(found.distance)
+  })
+}
+
+test "the shortlist loses none of the evidence in two photos" {
+  wall = studio.furnished_wall(each(1, 2), 500, 500)
+  first = find(photograph(wall, facing(250.0, 250.0)).gray())
+  second = find(photograph(wall, facing(290.0, 240.0, turn: each(0.0, 0.7))).gray())
+  expect evidence(first, second) == plain_evidence(first, second)
+  expect evidence(first, first) == plain_evidence(first, first)
+}
+
+// Each signature is one of the originals with some bits flipped, so there are matches and rivals at
+// every distance.
+fn any_features(edit rng: random.Rng, originals: [Signature], count: Size) -> Features {
+  var items = List<Signature>(), corners = List<Corner>()
+  for _ in 0..count {
+    var item = originals[rng.below(originals.size)]
+    for _ in 0..rng.below(1 + rng.below(70)) { item[rng.below(8)] ^= u32(1) << rng.below(32) }
+    items.push(item)
+    look_alike = u16(rng.below(120))
+    corners.push(Corner { place: Point { x: 0.0, y: 0.0 }, direction: 0.0, size: 1.0, look_alike })
+  }
+
+  Features(corners, items)
+}
+
+test "the shortlist loses no evidence at any distance" (seed: u16, counts: (u8, u8), kinds: u8) {
+  var rng = random.new(seed), originals = List<Signature>.filled(Int(kinds) + 1, [0; 8])
+  for edit original in originals[1..] {
+    for edit word in original { word = u32.wrap(rng.next()) }
+  }
+
+  first = any_features(edit rng, originals, counts.0)
+  second = any_features(edit rng, originals, counts.1)
+  expect evidence(first, second) == plain_evidence(first, second)
+}

@@ -2,7 +2,7 @@
 import ./signatures { Signature, Signatures, distance }
 
 // Signatures that are farther apart than this don't describe the same corner.
-const max_distance = 64
+pub const max_distance = 64
 
 // A rival is nearly equal unless it's at least 12 bits and a third farther away than the best.
 pub spec fn is_nearly_equal(rival: Int, best: Int) -> Bool {
@@ -14,13 +14,13 @@ pub inline fn clearly_worse_than(best: u16) -> u16 { best + max(12, (best + 2) /
 
 // Whether the signature at `chosen` is near `query`, and has no rival that's nearly as near.
 pub spec fn stands_out(query: Signature, among: Signatures, chosen: Int) -> Bool {
-  0 <= chosen < among.items.size
-    and distance(query, among.items[chosen]) <= max_distance
-    and every rival in 0..among.items.size {
+  0 <= chosen < among.size
+    and distance(query, among.item(chosen)) <= max_distance
+    and every rival in 0..among.size {
       rival == chosen
         or not is_nearly_equal(
-          distance(query, among.items[rival]),
-          distance(query, among.items[chosen]),
+          distance(query, among.item(rival)),
+          distance(query, among.item(chosen)),
         )
     }
 }
@@ -30,23 +30,23 @@ pub spec fn stands_out(query: Signature, among: Signatures, chosen: Int) -> Bool
 pub data Match { first: Size, second: Size, distance: u16 }
 
 pub spec fn is_clear(first: Signatures, second: Signatures, i: Int, j: Int) -> Bool {
-  0 <= i < first.items.size
-    and stands_out(first.items[i], second, j)
-    and stands_out(second.items[j], first, i)
+  0 <= i < first.size
+    and stands_out(first.item(i), second, j)
+    and stands_out(second.item(j), first, i)
 }
 
-// Compares every signature with every other, and returns the pairs that are each other's only good
-// match. Nothing else is ever used as evidence.
-pub fn clear_matches(first: Signatures, second: Signatures) -> List<Match> {
+// Compares the first photo's `suspects` with every signature of the second, and returns the pairs
+// that are each other's only good match. Nothing else is ever used as evidence.
+pub fn clear_matches(first: Signatures, second: Signatures, suspects: [Size]) -> List<Match> {
   claim every found in result {
     is_clear(first, second, found.first, found.second)
-      and found.distance == distance(first.items[found.first], second.items[found.second])
+      and found.distance == distance(first.item(found.first), second.item(found.second))
   }
 
   var matches = List<Match>(), distances = List<u16>()
-  for i, signature in first.items {
-    j = only_good_match(signature, second, edit distances) else continue
-    if only_good_match(second.items[j], first, edit distances) == i {
+  for i in suspects {
+    j = only_good_match(first.item(i), second, edit distances) else continue
+    if only_good_match(second.item(j), first, edit distances) == i {
       matches.push(Match { first: i, second: j, distance: distances[i] })
     }
   }
@@ -56,7 +56,7 @@ pub fn clear_matches(first: Signatures, second: Signatures) -> List<Match> {
 
 fn only_good_match(query: Signature, among: Signatures, edit scratch: List<u16>) -> Size? {
   claim if result is some(chosen) {
-    stands_out(query, among, chosen) and scratch[chosen] == distance(query, among.items[chosen])
+    stands_out(query, among, chosen) and scratch[chosen] == distance(query, among.item(chosen))
   }
 
   among.measure(query, edit scratch)

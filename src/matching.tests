@@ -8,7 +8,8 @@ fn with_ones(count: Int) -> Signature {
 }
 
 fn matches_of(first: [Int], second: [Int]) -> List<(Int, Int)> {
-  found = clear_matches(Signatures(first.map(with_ones)), Signatures(second.map(with_ones)))
+  all = List<Size>.filled_by(first.size, i => i)
+  found = clear_matches(Signatures(first.map(with_ones)), Signatures(second.map(with_ones)), all)
   found.map(pair => (Int(pair.first), Int(pair.second)))
 }
 

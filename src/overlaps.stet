@@ -13,15 +13,23 @@ const working_side = 1280
 const thumbnail_side = 192
 
 // All that's kept of a photo while it's compared with the others. It's about 300 KB.
-pub data Survey { width: Side, height: Side, features: Features, thumbnail: Thumbnail }
+pub data Survey {
+  width: Side,
+  height: Side,
+  features: Features,
+  thumbnail: Thumbnail,
+  checksum: u32,
+}
 
 pub fn Survey.new(photo: Picture) -> Survey {
   working = photo.shrunk_to(working_side)
+  thumbnail = Thumbnail(working, thumbnail_side)
   Survey {
     width: photo.width(),
     height: photo.height(),
     features: corners.find(working.gray()),
-    thumbnail: Thumbnail(working, thumbnail_side),
+    checksum: crc.crc32(0, thumbnail.picture.green.pixels),
+    thumbnail,
   }
 }
 
@@ -56,12 +64,16 @@ pub fn Overlap.is_firm(self) -> Bool { @spots() >= spots_to_be_firm and @share >
 
 // Compares every photo with every other. A photo that couldn't be read has no survey.
 pub fn find_all(surveys: [Survey?]) -> List<Overlap> {
-  var pairs = List<(Size, Size)>()
-  for first in 0..surveys.size {
-    for second in first + 1..surveys.size { pairs.push((first, second)) }
-  }
+  parallel
+    .filled_by(surveys.size, first => {
+      var found = List<Overlap>()
+      for second in first + 1..surveys.size {
+        if find(surveys, first, second) is some(overlap) { found.push(overlap) }
+      }
 
-  parallel.map(pairs, ((first, second)) => find(surveys, first, second)).filter_map(found => found)
+      found
+    })
+    .flatten()
 }
 
 // Renaming two photos so that they sort the other way round doesn't change how many spots they're
@@ -94,13 +106,11 @@ fn find(surveys: [Survey?], first: Size, second: Size) -> Overlap? {
 // A search finds slightly different things each way round, so the pictures choose the way, and
 // their names have no say. If their checksums are equal, both ways are tried.
 fn agreement(a: Survey, b: Survey) -> Consensus? {
-  (rank, other_rank) = (a.checksum(), b.checksum())
+  (rank, other_rank) = (a.checksum, b.checksum)
   forward = if rank <= other_rank { search(a, b) } else { none }
   backward = if other_rank <= rank { search(b, a)?.reversed() } else { none }
   if (backward?.ties.size else -1) > (forward?.ties.size else -1) { backward } else { forward }
 }
-
-fn Survey.checksum(self) -> u32 { crc.crc32(0, @thumbnail.picture.green.pixels) }
 
 fn search(a: Survey, b: Survey) -> Consensus? {
   var pairings = corners.evidence(a.features, b.features).map(found => Pairing {

@@ -4,7 +4,7 @@
 pub type Signature = [u32; 8]
 
 // The number of bits in which two signatures differ. This is the plain version.
-pub spec fn distance(a: Signature, b: Signature) -> Int {
+pub inline fn distance(a: Signature, b: Signature) -> Int {
   (a[0] ^ b[0]).count_ones()
     + (a[1] ^ b[1]).count_ones()
     + (a[2] ^ b[2]).count_ones()
@@ -15,42 +15,55 @@ pub spec fn distance(a: Signature, b: Signature) -> Int {
     + (a[7] ^ b[7]).count_ones()
 }
 
-const lanes = 16
+pub const lanes = 16
 
 // Sixteen signatures on their sides, so that one vector holds the same word of them all.
-type Block = [[u32; lanes]; 8]
+pub type Block = [[u32; lanes]; 8]
 
-// A photo's signatures, both as a list and in blocks. The last block is padded with zeros.
-pub type Signatures { pub readonly items: List<Signature>, blocks: List<Block> }
-  claim @blocks.size == (@items.size + lanes - 1) / lanes
-  claim every i in 0..@items.size {
-    every word in 0..8 { @blocks[i / lanes][word][i % lanes] == @items[i][word] }
-  }
+// A photo's signatures. The last block is padded with zeros.
+pub type Signatures { pub readonly size: Size, blocks: List<Block> }
+  claim @blocks.size == (@size + lanes - 1) / lanes
 
 pub fn Signatures.new(items: [Signature]) -> Signatures {
-  claim result.items == items
+  claim result.size == items.size
+  claim every i in 0..items.size { result.item(i) == items[i] }
+
+  Signatures { size: items.size, blocks: in_blocks(items) }
+}
+
+pub fn in_blocks(items: [Signature]) -> List<Block> {
+  claim result.size == (items.size + lanes - 1) / lanes
+  claim every i in 0..items.size {
+    every word in 0..8 { result[i / lanes][word][i % lanes] == items[i][word] }
+  }
 
   var blocks = List<Block>.filled((items.size + lanes - 1) / lanes, [[0; lanes]; 8])
   for i, item in items {
     for word in 0..8 { blocks[i / lanes][word][i % lanes] = item[word] }
   }
 
-  Signatures { items, blocks }
+  blocks
+}
+
+pub inline fn Signatures.item(self, at: Int) -> Signature {
+  require 0 <= at < @size
+
+  signature_in(@blocks[at / lanes], at % lanes)
 }
 
 // Replaces `distances` with the distance from `query` to each signature. The caller keeps the list,
 // so that millions of calls can share one allocation.
 pub fn Signatures.measure(self, query: Signature, edit distances: List<u16>) {
-  claim distances.size == @items.size
-  claim every i in 0..@items.size { distances[i] == distance(query, @items[i]) }
+  claim distances.size == @size
+  claim every i in 0..@size { distances[i] == distance(query, @item(i)) }
 
   distances.truncate(@blocks.size * lanes)
   distances.grow_to(@blocks.size * lanes, 0)
   measure_blocks(query, @blocks, edit distances)
-  distances.truncate(@items.size)
+  distances.truncate(@size)
 }
 
-spec fn signature_in(block: Block, lane: Int) -> Signature {
+pub inline fn signature_in(block: Block, lane: Int) -> Signature {
   require 0 <= lane < lanes
 
   [
@@ -81,7 +94,7 @@ simd fn measure_blocks(query: Signature, blocks: [Block], edit distances: [u16])
   }
 }
 
-inline fn measure_block(query: Signature, block: Block) -> [u32; lanes] {
+pub inline fn measure_block(query: Signature, block: Block) -> [u32; lanes] {
   claim every k in 0..lanes { result[k] == distance(query, signature_in(block, k)) }
 
   var sums = [u32(0); lanes]
@@ -99,4 +112,11 @@ inline fn measure_block(query: Signature, block: Block) -> [u32; lanes] {
   sums
 }
 
-inline fn ones(word: u32) -> u32 { u32(word.count_ones()) }
+pub inline fn ones(word: u32) -> u32 { u32(word.count_ones()) }
+
+// Returns the least of some distances, or the largest u16 if there are none.
+pub simd fn least(distances: [u16]) -> u16 {
+  var found = u16.max_value()
+  for each in distances { found = min(found, each) }
+  found
+}
