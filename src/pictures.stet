@@ -1,5 +1,6 @@
 // Pictures in memory. Each color has a plane of its own, so that loops over a row vectorize.
 import ./geometry { Point }
+import ./resizing { Resizer }
 
 // PNG's limit, which is above JPEG's.
 pub type Side = Int where 1 <= it < 1 << 31
@@ -49,44 +50,14 @@ pub const burnt_out: F32 = 245.0
 // Rounds a brightness to the nearest that a pixel can hold.
 pub inline fn to_pixel(value: F32) -> u8 { u8((value + 0.5).to_int_clamped(0, 255)) }
 
-// The old pixels that one new pixel is made from, and how much each counts.
-data Taps { first: Int, weights: List<F32> }
-
-// A triangular filter that's two new pixels wide, so that fine patterns blur and don't alias.
-fn taps(from: Side, to: Side) -> List<Taps> {
-  step = F64(from) / F64(to)
-  reach = max(step, 1.0)
-  List.filled_by(to, i => {
-    center = (F64(i) + 0.5) * step - 0.5
-    first = (center - reach + 1.0).to_int_clamped(0, from - 1)
-    last = (center + reach).to_int_clamped(first, from - 1)
-    weights = List.filled_by(last - first + 1, k => reach - (F64(first + k) - center).abs())
-    total = weights.sum()
-    Taps { first, weights: weights.map(weight => F32(weight / total)) }
-  })
-}
-
-simd fn add_weighted(edit sums: [F32], row: [u8], weight: F32) {
-  require sums.size == row.size
-
-  for x in 0..row.size { sums[x] += F32(row[x]) * weight }
-}
-
 pub fn Plane.resized(self, width: Side, height: Side) -> Plane {
-  columns = taps(@width, width)
-  var resized = Plane.blank(width, height), sums = List.filled(@width, F32(0))
-  for y, rows in taps(@height, height) {
-    sums.fill(0.0)
-    for k, weight in rows.weights { add_weighted(edit sums, @row(rows.first + k), weight) }
+  var resizer = Resizer((@width, @height), (width, height))
+  @resized_by(edit resizer, width, height)
+}
 
-    edit row = resized.row(y)
-    for x, column in columns {
-      var sum = F32(0)
-      for k, weight in column.weights { sum += sums[column.first + k] * weight }
-      row[x] = to_pixel(sum)
-    }
-  }
-
+fn Plane.resized_by(self, edit resizer: Resizer, width: Side, height: Side) -> Plane {
+  var resized = Plane.blank(width, height)
+  for y in 0..height { resizer.make_row(@pixels, @width, y, edit resized.row(y)) }
   resized
 }
 
@@ -122,10 +93,11 @@ pub fn Picture.shrunk_to(self, long_side: Side) -> Picture {
 }
 
 pub fn Picture.resized(self, width: Side, height: Side) -> Picture {
+  var resizer = Resizer((@width(), @height()), (width, height))
   Picture {
-    red: @red.resized(width, height),
-    green: @green.resized(width, height),
-    blue: @blue.resized(width, height),
+    red: @red.resized_by(edit resizer, width, height),
+    green: @green.resized_by(edit resizer, width, height),
+    blue: @blue.resized_by(edit resizer, width, height),
   }
 }
 

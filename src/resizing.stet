@@ -1,0 +1,187 @@
+// Changes a plane's size a row at a time: first down its columns, and then along the row.
+//
+// The filter is a triangle that's two new pixels wide, so that fine patterns blur and don't alias.
+import ./pictures { Side, to_pixel }
+import ./vectors { Floats, Words, lanes }
+
+// The old pixels that one new pixel is made from. Their weights begin at `at` in a filter's list.
+data Taps { first: Size, count: Size, at: Size }
+
+data Filter { taps: List<Taps>, weights: List<F32> }
+
+fn Filter.new(from: Side, to: Side) -> Filter {
+  step = F64(from) / F64(to)
+  reach = max(step, 1.0)
+  var weights = List<F32>()
+  taps = List.filled_by(to, i => {
+    center = (F64(i) + 0.5) * step - 0.5
+    first = (center - reach + 1.0).to_int_clamped(0, from - 1)
+    last = (center + reach).to_int_clamped(first, from - 1)
+    var total = 0.0
+    for x in first..=last { total += reach - (F64(x) - center).abs() }
+
+    at = weights.size
+    for x in first..=last { weights.push(F32((reach - (F64(x) - center).abs()) / total)) }
+    Taps { first, count: last - first + 1, at }
+  })
+
+  Filter { taps, weights }
+}
+
+// Sixteen new pixels are made side by side. Each one's taps begin this far after the first's.
+data Group { first: Size, offsets: Words }
+
+pub type Resizer {
+  down: Filter,
+  groups: List<Group>,
+
+  // Each group has `depth` rows of weights, which are 0 beyond a pixel's own taps.
+  weights: List<Floats>,
+  depth: Size,
+  is_narrow: Bool,
+
+  // One row at its old width, and at its new one.
+  old_width: Side,
+  sums: List<F32>,
+  pixels: List<u8>,
+}
+
+// If a group's taps begin within this many pixels, a shuffle can pick them out.
+const window = 2 * lanes
+const narrow_depth = 3
+
+pub fn Resizer.new(from: (Side, Side), to: (Side, Side)) -> Resizer {
+  across = Filter(from.0, to.0)
+  most = across.taps.map(each => each.count).max() else 1
+  var groups = List<Group>()
+  for taps in across.taps.chunks(lanes) {
+    var offsets: Words = [0; lanes]
+    for k, each in taps { offsets[k] = u32(each.first - taps[0].first) }
+    groups.push(Group { first: taps[0].first, offsets })
+  }
+
+  is_narrow = most <= narrow_depth
+    and groups.all(group => group.offsets.all(offset => offset + narrow_depth <= window))
+  depth = if is_narrow { narrow_depth } else { most.round_up(lanes) }
+  var weights = List<Floats>.filled(groups.size * depth, [0.0; lanes])
+  for x, each in across.taps {
+    for tap in 0..each.count {
+      weights[x / lanes * depth + tap][x % lanes] = across.weights[each.at + tap]
+    }
+  }
+
+  Resizer {
+    down: Filter(from.1, to.1),
+    groups,
+    weights,
+    depth,
+    is_narrow,
+    old_width: from.0,
+    sums: List.filled(from.0 + window + depth, 0.0),
+    pixels: List.filled(groups.size * lanes, 0),
+  }
+}
+
+// Returns how many of the old rows have to be known before this new one can be made.
+pub fn Resizer.rows_needed(self, y: Size) -> Size { @down.taps[y].first + @down.taps[y].count }
+
+// Returns the most old rows that any new one is made from.
+pub fn Resizer.most_rows(self) -> Size { @down.taps.map(each => each.count).max() else 1 }
+
+// Makes row `y`. The old rows are `stride` apart, and if `source` can't hold them all, each is at
+// its number modulo as many as it does hold.
+pub fn Resizer.make_row(edit self, source: [u8], stride: Side, y: Size, edit row: [u8]) {
+  taps = @down.taps[y]
+  start = taps.first * stride % source.size
+  weights = @down.weights[taps.at..][..taps.count]
+  add_down(source, stride, start, weights, edit @sums[..@old_width])
+  if @is_narrow {
+    add_across_narrow(@sums, @groups, @weights, edit @pixels)
+  } else {
+    add_across(@sums, @groups, @weights, @depth, edit @pixels)
+  }
+
+  row.copy_from(@pixels[..row.size])
+}
+
+// This many columns are added up at once, in registers.
+const span = 8 * lanes
+
+simd fn add_down(source: [u8], stride: Side, start: Size, weights: [F32], edit sums: [F32]) {
+  if sums.size < span {
+    sums.fill(0.0)
+    for tap, weight in weights {
+      row = source[(start + tap * stride) % source.size..][..sums.size]
+      for x, pixel in row { sums[x] += F32(pixel) * weight }
+    }
+
+    return
+  }
+
+  for from in 0..sums.size by span {
+    // The last span overlaps the one before it.
+    left = min(from, sums.size - span)
+    var totals = [[F32(0); lanes]; span / lanes], at = start + left
+    for weight in weights {
+      row = source[at..][..span]
+      for part in 0..span / lanes {
+        for k in 0..lanes { totals[part][k] += F32(row[part * lanes + k]) * weight }
+      }
+
+      at += stride
+      if at >= source.size { at -= source.size }
+    }
+
+    edit out = sums[left..][..span]
+    for part in 0..span / lanes {
+      for k in 0..lanes { out[part * lanes + k] = totals[part][k] }
+    }
+  }
+}
+
+simd fn add_across_narrow(sums: [F32], groups: [Group], weights: [Floats], edit pixels: [u8]) {
+  require weights.size == groups.size * narrow_depth, pixels.size == groups.size * lanes
+
+  for at, group in groups {
+    var near = [F32(0); window], totals: Floats = [0.0; lanes]
+    from = sums[group.first..][..window]
+    for k in 0..window { near[k] = from[k] }
+    for tap in 0..narrow_depth {
+      for k in 0..lanes {
+        value = near[(group.offsets[k] +% u32(tap)) % window] * weights[at * narrow_depth + tap][k]
+        totals[k] = if tap == 0 { value } else { totals[k] + value }
+      }
+    }
+
+    for k in 0..lanes { pixels[at * lanes + k] = to_pixel(totals[k]) }
+  }
+}
+
+// Each new pixel's taps are loaded as a row, and the square of those is turned on its side.
+simd fn add_across(
+  sums: [F32],
+  groups: [Group],
+  weights: [Floats],
+  depth: Size,
+  edit pixels: [u8],
+) {
+  require pixels.size == groups.size * lanes
+
+  for at, group in groups {
+    var totals: Floats = [0.0; lanes]
+    for first_tap in 0..depth by lanes {
+      var square = [[F32(0); lanes]; lanes]
+      for k in 0..lanes {
+        from = sums[group.first + first_tap + group.offsets[k]..][..lanes]
+        for tap in 0..lanes { square[k][tap] = from[tap] }
+      }
+
+      own = weights[at * depth + first_tap..][..lanes]
+      for tap in 0..lanes {
+        for k in 0..lanes { totals[k] += square[k][tap] * own[tap][k] }
+      }
+    }
+
+    for k in 0..lanes { pixels[at * lanes + k] = to_pixel(totals[k]) }
+  }
+}
