@@ -1,10 +1,13 @@
 // Finds the corners in a photo, at several sizes, and gives each a signature.
+import masks
 import random
 import ./geometry { Point, Similarity }
 import ./matching { Match }
+import ./peaks { Blurred, Peak, border, grid, margin }
 import ./pictures { Plane, mix }
 import ./shortlist { Shortlist }
 import ./signatures { Signature, Signatures }
+import ./vectors { Floats, each_lane, greater, lanes, lesser }
 
 // `direction` points to the corner's brighter side, and `size` is how far its signature looks.
 // `look_alike` is the distance to the most similar corner elsewhere in the same photo.
@@ -46,9 +49,6 @@ pub fn evidence(first: Features, second: Features) -> List<Match> {
 // A signature looks this many pixels around its corner.
 const radius = 15
 
-// Corners keep this far from the edges, which leaves room for the blur too.
-const margin = radius + 5
-
 // Each level is this much smaller than the last, so any zoom is near that of some level.
 const level_ratio = 1.26
 const max_levels = 8
@@ -56,197 +56,209 @@ const max_levels = 8
 // With each level keeping fewer than the last, a photo has about 2,000 corners in all.
 const first_level_corners = 500.0
 
-// The squared gradient that a corner needs in its weakest direction. Sensor noise stays below it.
-const min_strength: F32 = 1.5
-
-pub fn find(gray: Plane) -> Features {
-  var corners = List<Corner>(), signatures = List<Signature>(), level = gray
+pub fn find(take gray: Plane) -> Features {
+  (full_width, full_height) = (gray.width, gray.height)
+  var corners = List<Corner>(), items = List<Signature>(), level = gray, blurred = Blurred {}
+  var samples = Samples {}, distances = List<u16>()
   for depth in 0..max_levels {
     shrink = level_ratio.powi(depth)
-    width = (F64(gray.width) / shrink).round().to_int_clamped(0, gray.width)
-    height = (F64(gray.height) / shrink).round().to_int_clamped(0, gray.height)
+    width = (F64(full_width) / shrink).round().to_int_clamped(0, full_width)
+    height = (F64(full_height) / shrink).round().to_int_clamped(0, full_height)
     if min(width, height) <= 2 * margin { break }
     if depth > 0 { level = level.resized(width, height) }
 
-    smooth = blurred(level.pixels.map(pixel => F32(pixel)), width)
-    smoother = blurred(smooth, width)
-    peaks = find_peaks(strengths(smooth, width), width, height)
-    upright = Signatures(peaks.map(peak => signature_at(smoother, width, peak, 0.0)))
-    for peak in spread_out(peaks, (first_level_corners / shrink).to_int_clamped(0)) {
-      direction = brighter_side(smoother, width, peak)
-      signatures.push(signature_at(smoother, width, peak, direction))
+    found = peaks.find(level, edit blurred)
+    chosen = spread_out(found, (first_level_corners / shrink).to_int_clamped(0))
+
+    // Going through the peaks in order keeps their surroundings in the cache.
+    var upright = List<Signature>(), turned = Map<Size, (F64, Signature)>()
+    var is_chosen = List.filled(found.size, false)
+    for at in chosen { is_chosen[at] = true }
+    for at, peak in found {
+      upright.push(samples.upright_signature(blurred, peak))
+      if not is_chosen[at] { continue }
+      direction = samples.brighter_side(blurred, peak)
+      turned[at] = (direction, samples.turned_signature(blurred, peak, direction))
+    }
+
+    all_upright = Signatures(upright)
+    for at in chosen {
+      (direction, signature) = turned.get(at) else panic("a chosen peak has been turned")
+      items.push(signature)
 
       // A level's sides are rounded, so each has a ratio of its own.
-      x = (peak.x + 0.5) * F64(gray.width) / F64(width) - 0.5
-      y = (peak.y + 0.5) * F64(gray.height) / F64(height) - 0.5
-      place = Point.of_pixel(x, y, gray.width, gray.height)
+      x = (found[at].x + 0.5) * F64(full_width) / F64(width) - 0.5
+      y = (found[at].y + 0.5) * F64(full_height) / F64(height) - 0.5
+      place = Point.of_pixel(x, y, full_width, full_height)
       size = F64(radius) / F64(max(width, height))
-      look_alike = nearest_other(upright, signature_at(smoother, width, peak, 0.0))
-      corners.push(Corner { place, direction, size, look_alike })
+
+      // On a tiled wall, one corner can seem unique just because its twins weren't kept, or were
+      // given other directions. So each is also compared, unturned, with every peak of its level.
+      all_upright.measure(upright[at], edit distances)
+      distances[at] = 256
+      corners.push(Corner { place, direction, size, look_alike: signatures.least(distances) })
     }
   }
 
-  Features(corners, signatures)
-}
-
-// On a tiled wall, one corner can seem unique just because its twins weren't kept, or were given
-// other directions. So each is also compared, unturned, with every peak of its level.
-fn nearest_other(upright: Signatures, own: Signature) -> u16 {
-  var distances = List<u16>()
-  upright.measure(own, edit distances)
-  itself = distances.find(0) else panic("a corner is one of its level's peaks")
-  distances[itself] = 256
-  distances.min() else 256
-}
-
-// The filters treat a picture as one long row. That spoils only pixels inside the margin.
-fn blurred(values: [F32], width: Size) -> List<F32> {
-  blurred_along(blurred_along(values, 1), width)
-}
-
-simd fn blurred_along(values: [F32], step: Size) -> List<F32> {
-  count = values.size - 4 * step
-  var out = List.filled(values.size, F32(0))
-  edit middle = out[2 * step..][..count]
-  (a, b, c) = (values[..count], values[step..][..count], values[2 * step..][..count])
-  (d, e) = (values[3 * step..][..count], values[4 * step..][..count])
-  for i in 0..count {
-    middle[i] = (a[i] + e[i] + 4.0 * (b[i] + d[i]) + 6.0 * c[i]) * 0.0625
-  }
-
-  out
-}
-
-// Shi and Tomasi's measure: how much the brightness changes in the direction where it changes
-// least.
-simd fn strengths(values: [F32], width: Size) -> List<F32> {
-  count = values.size - 2 * width
-  (above, below) = (values[..count], values[2 * width..][..count])
-  (left, right) = (values[width - 1..][..count], values[width + 1..][..count])
-  var across = List.filled(values.size, F32(0))
-  var down = List.filled(values.size, F32(0)), both = List.filled(values.size, F32(0))
-  for i in 0..count {
-    (dx, dy) = ((right[i] - left[i]) * 0.5, (below[i] - above[i]) * 0.5)
-    across[width + i] = dx * dx
-    down[width + i] = dy * dy
-    both[width + i] = dx * dy
-  }
-
-  (xx, yy, xy) = (blurred(across, width), blurred(down, width), blurred(both, width))
-  List.filled_by(values.size, i => {
-    half_difference = (xx[i] - yy[i]) * 0.5
-    (xx[i] + yy[i]) * 0.5 - (half_difference * half_difference + xy[i] * xy[i]).sqrt()
-  })
-}
-
-// `cell` says which square of a coarse grid the peak is in.
-data Peak { x: F64, y: F64, strength: F32, cell: Int }
-
-const grid = 10
-
-fn find_peaks(strength: [F32], width: Size, height: Size) -> List<Peak> {
-  var peaks = List<Peak>()
-  for y in margin..height - margin {
-    for x in margin..width - margin {
-      at = y * width + x
-      here = strength[at]
-      if here < min_strength or not is_peak(strength, width, at) { continue }
-      peaks.push(Peak {
-        x: F64(x) + summit(strength[at - 1], here, strength[at + 1]),
-        y: F64(y) + summit(strength[at - width], here, strength[at + width]),
-        strength: here,
-        cell: y * grid / height * grid + x * grid / width,
-      })
-    }
-  }
-
-  peaks
-}
-
-// Of two neighbors that are equally strong, the earlier one is the peak.
-fn is_peak(strength: [F32], width: Size, at: Int) -> Bool {
-  for dy in -2..=2 {
-    for dx in -2..=2 {
-      other = at + dy * width + dx
-      if strength[other] > strength[at] or (other < at and strength[other] == strength[at]) {
-        return false
-      }
-    }
-  }
-
-  true
-}
-
-// Returns where a parabola through three values peaks, which is within half a step of the middle.
-fn summit(before: F32, here: F32, after: F32) -> F64 {
-  (rise, fall) = (F64(here) - F64(before), F64(here) - F64(after))
-  0.5 * (rise - fall) / (rise + fall)
+  Features(corners, items)
 }
 
 // Takes each cell's strongest peak, then each cell's next, and so on. Otherwise one bookcase could
-// use up the allowance, and leave none for the edges where photos overlap.
-fn spread_out(peaks: [Peak], allowance: Size) -> List<Peak> {
-  var taken = [0; grid * grid], ranked = List<(Int, Peak)>()
-  for peak in peaks.sorted_by(peak => -peak.strength) {
-    ranked.push((taken[peak.cell], peak))
-    taken[peak.cell] += 1
+// use up the allowance, and leave none for the edges where photos overlap. Returns their positions.
+fn spread_out(found: [Peak], allowance: Size) -> List<Size> {
+  var order = List<Size>.filled_by(found.size, at => at)
+  order.sort_by_int(at => -Int(found[at].strength.ordered_bits()))
+
+  var taken = [0; grid * grid], ranks = List.filled(found.size, 0)
+  for at in order {
+    ranks[at] = taken[found[at].cell]
+    taken[found[at].cell] += 1
   }
 
-  ranked.sort_by_int(entry => entry.0)
-  ranked.first_items(allowance).map(entry => entry.1)
+  order.sort_by_int(at => ranks[at])
+  order.truncate(allowance)
+  order
 }
 
-inline fn brightness(values: [F32], width: Size, x: F64, y: F64) -> F32 {
-  (left, top) = (x.to_int_clamped(), y.to_int_clamped())
-  at = top * width + left
-  across = F32(x - F64(left))
-  above = mix(values[at], values[at + 1], across)
-  mix(above, mix(values[at + width], values[at + width + 1], across), F32(y - F64(top)))
-}
+const most_spots = 512
 
-fn brighter_side(values: [F32], width: Size, peak: Peak) -> F64 {
-  var right = 0.0, down = 0.0
-  for dy in -14..=14 by 2 {
-    for dx in -14..=14 by 2 {
-      weight = radius * radius - dx * dx - dy * dy
-      if weight <= 0 { continue }
-      value = F64(brightness(values, width, peak.x + F64(dx), peak.y + F64(dy))) * F64(weight)
-      right += value * F64(dx)
-      down += value * F64(dy)
-    }
-  }
+// Places around a corner, in pixels.
+data Spots { x: [F64; most_spots] = [0.0; most_spots], y: [F64; most_spots] = [0.0; most_spots] }
 
-  down.atan2(right)
-}
-
-// Bit n of a signature compares spots 2n and 2n + 1. They're scattered about the corner, as in
+// Bit n of a signature compares spots n and n + 256. They're scattered about the corner, as in
 // BRIEF.
-const spots: List<Point> = scatter_spots()
+const spots = scatter_spots()
 
-fn scatter_spots() -> List<Point> {
-  var rng = random.new(1), scattered = List<Point>()
-  while scattered.size < 512 {
-    spot = Point { x: rng.normal() * 7.0, y: rng.normal() * 7.0 }
-    if spot.x.hypot(spot.y) < F64(radius) { scattered.push(spot) }
+fn scatter_spots() -> Spots {
+  var rng = random.new(1), scattered = Spots {}, count = 0
+  while count < most_spots {
+    (x, y) = (rng.normal() * 7.0, rng.normal() * 7.0)
+    if x.hypot(y) >= F64(radius) { continue }
+    scattered.x[count % 2 * 256 + count / 2] = x
+    scattered.y[count % 2 * 256 + count / 2] = y
+    count += 1
   }
 
   scattered
 }
 
-fn signature_at(values: [F32], width: Size, peak: Peak, direction: F64) -> Signature {
+// A corner's direction is measured at every other pixel of a disc, whose middle counts most.
+data Disc { spots: Spots, weights: List<F64> }
+
+const disc = make_disc()
+
+fn make_disc() -> Disc {
+  var made = Disc { spots: Spots {}, weights: [] }
+  for dy in -14..=14 by 2 {
+    for dx in -14..=14 by 2 {
+      weight = radius * radius - dx * dx - dy * dy
+      if weight <= 0 { continue }
+      made.spots.x[made.weights.size] = F64(dx)
+      made.spots.y[made.weights.size] = F64(dy)
+      made.weights.push(F64(weight))
+    }
+  }
+
+  made
+}
+
+// The brightness at each of some spots, and the scratch space for finding it: where the spot's top
+// left pixel is, how far it is from there, and the pairs of pixels above and below it.
+type Samples {
+  seen: [F32; most_spots] = [0.0; most_spots],
+  at: [u32; most_spots] = [0; most_spots],
+  across: [F32; most_spots] = [0.0; most_spots],
+  down: [F32; most_spots] = [0.0; most_spots],
+  above: [[F32; 2]; most_spots] = [[0.0; 2]; most_spots],
+  below: [[F32; 2]; most_spots] = [[0.0; 2]; most_spots],
+}
+
+// Each stage is a loop of its own, so that all but the reading of the pixels are vector code.
+inline fn Samples.take_at(edit self, blurred: Blurred, rows: Size, place_of: fn(Int) -> Point) {
+  require rows * lanes <= most_spots
+
+  stride = F64(blurred.stride)
+  origin = F64(border * blurred.stride + border)
+  each_lane(rows, i => {
+    place = place_of(i)
+    (left, top) = (place.x.floor(), place.y.floor())
+    @at[i] = u32((top * stride + left - origin).to_int_clamped(0, 1 << 30))
+    @across[i] = F32(place.x - left)
+    @down[i] = F32(place.y - top)
+  })
+
+  lower = blurred.values[blurred.stride..]
+  upper = blurred.values[..lower.size]
+  for i in 0..rows * lanes {
+    at = Int(@at[i])
+    @above[i].copy_from(upper[at..at + 2])
+    @below[i].copy_from(lower[at..at + 2])
+  }
+
+  each_lane(rows, i => {
+    above = mix(@above[i][0], @above[i][1], @across[i])
+    @seen[i] = mix(above, mix(@below[i][0], @below[i][1], @across[i]), @down[i])
+  })
+}
+
+simd fn Samples.brighter_side(edit self, blurred: Blurred, peak: Peak) -> F64 {
+  rows = disc.weights.size.ceil_div(lanes)
+  @take_at(blurred, rows, i => Point { x: peak.x + disc.spots.x[i], y: peak.y + disc.spots.y[i] })
+
+  var right = 0.0, down = 0.0
+  for i, weight in disc.weights {
+    value = F64(@seen[i]) * weight
+    right += value * disc.spots.x[i]
+    down += value * disc.spots.y[i]
+  }
+
+  down.atan2(right)
+}
+
+simd fn Samples.upright_signature(edit self, blurred: Blurred, peak: Peak) -> Signature {
+  @take_at(blurred, most_spots / lanes, i => Point {
+    x: spots.x[i] + peak.x,
+    y: spots.y[i] + peak.y,
+  })
+
+  @signature()
+}
+
+simd fn Samples.turned_signature(
+  edit self,
+  blurred: Blurred,
+  peak: Peak,
+  direction: F64,
+) -> Signature {
   onto_photo = Similarity(Point { x: peak.x, y: peak.y }, direction, 1.0)
-  var seen = [F32(0); 512], darkest = F32(255), brightest = F32(0)
-  for i, spot in spots {
-    place = onto_photo.apply(spot)
-    seen[i] = brightness(values, width, place.x, place.y)
-    (darkest, brightest) = (min(darkest, seen[i]), max(brightest, seen[i]))
+  @take_at(blurred, most_spots / lanes, i => onto_photo.apply(Point {
+    x: spots.x[i],
+    y: spots.y[i],
+  }))
+
+  @signature()
+}
+
+inline fn Samples.signature(self) -> Signature {
+  var darkest: Floats = [255.0; lanes], brightest: Floats = [0.0; lanes]
+  for row in 0..most_spots / lanes {
+    for k in 0..lanes {
+      darkest[k] = lesser(darkest[k], @seen[row * lanes + k])
+      brightest[k] = greater(brightest[k], @seen[row * lanes + k])
+    }
+  }
+
+  var low = darkest[0], high = brightest[0]
+  for k in 1..lanes {
+    (low, high) = (lesser(low, darkest[k]), greater(high, brightest[k]))
   }
 
   // Without this allowance, two spots on the same plain paint would give a bit of pure noise.
-  clearly = (brightest - darkest) * 0.05
+  clearly = (high - low) * 0.05
   var signature: Signature = [0; 8]
-  for bit in 0..256 {
-    if seen[2 * bit] + clearly < seen[2 * bit + 1] { signature[bit / 32] |= u32(1) << (bit % 32) }
+  for word in 0..8 {
+    (first, second) = (@seen[word * 32..][..32], @seen[256 + word * 32..][..32])
+    signature[word] = masks.bitmask_x32(k => first[k] + clearly < second[k])
   }
 
   signature

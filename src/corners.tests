@@ -1,3 +1,4 @@
+import /test/plain/corners as plain
 import /test/studio { Camera, facing, photograph }
 
 test "a square has corners only at its corners" {
@@ -91,4 +92,31 @@ test "the shortlist loses no evidence at any distance" (seed: u16, counts: (u8, 
   first = any_features(edit rng, originals, counts.0)
   second = any_features(edit rng, originals, counts.1)
   expect evidence(first, second) == plain_evidence(first, second)
+}
+
+fn expect_plain_corners(gray: Plane) {
+  found = find(gray)
+  items = List.filled_by(found.signatures.size, i => found.signatures.item(i))
+  expect (found.corners, items) == plain.find(gray)
+}
+
+test "a photo's corners and signatures are the plain version's" {
+  wall = each(studio.furnished_wall(1, 400, 300), studio.tiled_wall(23, 400, 300))
+  expect_plain_corners(photograph(wall, facing(200.0, 150.0)).gray())
+
+  // With no noise, many neighbors are equally strong.
+  expect_plain_corners(wall.gray())
+}
+
+type SmallSide = Int where 38 <= it <= 90
+
+test "so are those of harsh noise, up to its edges" (
+  width: SmallSide,
+  height: SmallSide,
+  seed: u8,
+) {
+  var rng = random.new(seed)
+  pixels =
+    rng.bytes(width * height).map(byte => if seed % 2 == 0 { byte } else { byte / 128 * 255 })
+  expect_plain_corners(Plane { width, height, pixels })
 }
