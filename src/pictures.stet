@@ -5,6 +5,9 @@ import ./resizing { Resizer }
 // PNG's limit, which is above JPEG's.
 pub type Side = Int where 1 <= it < 1 << 31
 
+// A rectangle of pixels.
+pub data Area { left: Size, top: Size, width: Side, height: Side }
+
 pub data Plane { width: Side, height: Side, pixels: List<u8> } where pixels.size == width * height
 
 pub fn Plane.blank(width: Side, height: Side) -> Plane {

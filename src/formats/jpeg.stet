@@ -1,9 +1,12 @@
 // Reads a JPEG file (ITU T.81), a segment at a time.
-import /src/pictures { Picture, Side }
+import /src/pictures { Area, Picture, Side }
+import /src/vectors { lanes }
+import ./colors
 import ./dct { Matrix, zigzag }
 import ./exif { Orientation }
-import ./jpeg_frame { Component, Frame, Sampling }
+import ./jpeg_frame { Component, Frame, Sampling, Slot }
 import ./jpeg_scan { Band, Member, Pass, Scan }
+import ./jpeg_window { Window, slack }
 import ./prefix_code { PrefixCode }
 import ./problem { Problem }
 
@@ -20,7 +23,50 @@ type Decoder {
   is_progressive: Bool = false,
 }
 
-pub fn decode(file: [u8]) -> Picture {
+// A file whose segments have been read. Unless `is_rgb`, three components are YCbCr.
+pub type Jpeg { frame: Frame, slots: List<Slot>, is_rgb: Bool, orientation: Orientation }
+
+pub fn decode(file: [u8]) -> Picture { open(file).picture() }
+
+fn Jpeg.picture(self) -> Picture {
+  var picture = Picture.blank(@frame.width, @frame.height)
+  @each_row((y, red, green, blue) => {
+    picture.red.row(y).copy_from(red)
+    picture.green.row(y).copy_from(green)
+    picture.blue.row(y).copy_from(blue)
+  })
+
+  @orientation.apply(picture)
+}
+
+// Passes on the red, green and blue of each row as it's stored, from the top.
+fn Jpeg.each_row(self, add: fn(Size, [u8], [u8], [u8])) {
+  width = @frame.width
+  var window = Window(), first = List.filled(width + slack, u8(0))
+  var second = copy first, third = copy first
+  for y in 0..@frame.height {
+    area = Area { left: 0, top: y, width, height: 1 }
+    window.load(@frame, area, 16 * @frame.most_down, (column, row, edit chunk) => {
+      @frame.read_chunk(@slots, column, row, edit chunk)
+    })
+
+    window.enlarge(@frame, 0, area, 0, edit first)
+    if @frame.components.size == 1 {
+      add(y, first[..width], first[..width], first[..width])
+      continue
+    }
+
+    window.enlarge(@frame, 1, area, 0, edit second)
+    window.enlarge(@frame, 2, area, 0, edit third)
+    if not @is_rgb {
+      colors.to_rgb(width.ceil_div(lanes), edit first, edit second, edit third)
+    }
+
+    add(y, first[..width], second[..width], third[..width])
+  }
+}
+
+pub fn open(file: [u8]) -> Jpeg {
   if not is_jpeg(file) { fail Problem.other_format }
 
   var decoder = Decoder {}, at: Size = 2
@@ -56,7 +102,8 @@ pub fn decode(file: [u8]) -> Picture {
   }
 
   frame = take decoder.frame else fail Problem.damaged
-  decoder.orientation.apply(frame.into_picture(decoder.is_rgb))
+  if frame.components.any(each => each.steps is none) { fail Problem.damaged }
+  Jpeg { slots: frame.slots(), frame, is_rgb: decoder.is_rgb, orientation: decoder.orientation }
 }
 
 // Some cameras leave stray bytes between segments, so this passes over anything but a marker.
@@ -119,7 +166,7 @@ fn Decoder.read_frame(edit self, segment: [u8], bytes_left: Size) {
     steps_table: entry[2],
   })
 
-  var frame = Frame { width, height, components }
+  var frame = Frame(width, height, components)
 
   // A block takes at least a bit, so a small file can't ask for a huge allocation.
   blocks = frame.components.sum(component => {

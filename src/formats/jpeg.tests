@@ -1,3 +1,6 @@
+import random
+import /test/plain/jpeg_pixels as plain
+
 // libjpeg made these. A .rgb file has the pixels that it reads from the JPEG of the same name.
 const samples = embed "../../test/samples/"
 
@@ -76,4 +79,41 @@ test "no damage makes it panic" (victim: Victim, changes: [(u16, u8); 3]) {
   var file = copy sample(victim.file)
   for (position, byte) in changes { file[Int(position) % file.size] = byte }
   _ = decode(file) catch _ { return }
+}
+
+fn plain_picture(jpeg: Jpeg) -> Picture {
+  jpeg.orientation.apply(plain.picture_of(jpeg.frame, jpeg.is_rgb))
+}
+
+type Width = Int where 1 <= it <= 600
+type Height = Int where 1 <= it <= 40
+
+// A frame's blocks have detail up to some level, since coarse ones take a shorter way.
+test "any coefficients give the plain version's pixels" (
+  width: Width,
+  height: Height,
+  samplings: [(Sampling, Sampling); 3],
+  is_rgb: Bool,
+  seed: u16,
+) {
+  var rng = random.new(seed)
+  var frame = Frame(width, height, samplings.map(((across, down)) => Component {
+    id: 0,
+    across,
+    down,
+    steps_table: 0,
+    steps: [[F32(1 + rng.below(9)); 8]; 8],
+  }))
+
+  units = frame.units_across() * frame.units_down()
+  for edit component in frame.components {
+    used = [1, 10, 11, 22, 23, 64][rng.below(6)]
+    component.blocks = List.filled(units * component.across * component.down, [0; 64])
+    for edit block in component.blocks {
+      for k in 0..used { block[zigzag[k]] = i16(rng.below(61) - 30) }
+    }
+  }
+
+  jpeg = Jpeg { slots: frame.slots(), frame, is_rgb, orientation: :upright }
+  expect jpeg.picture() == plain_picture(jpeg)
 }

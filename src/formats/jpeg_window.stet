@@ -1,0 +1,196 @@
+// Holds the part of a JPEG that's being looked at, so that a photo is never decoded whole.
+//
+// It's decoded a chunk at a time, which is sixteen units side by side. A chunk is kept until
+// another takes its place.
+import /src/pictures { Area, Side }
+import /src/vectors { lanes }
+import ./dct
+import ./jpeg_frame { Chunk, Component, Frame }
+
+// One component's pixels. Row y is at y modulo `rows`, and a column that's beyond `stride` runs on
+// into the next row's place. So any `stride` columns can be held at once, each row in one piece.
+type Samples {
+  component: Component,
+  width: Side,
+  height: Side,
+  stride: Size,
+  rows: Size,
+  pixels: List<u8>,
+}
+
+// Vector loops may read or write this far beyond the pixels that they're for.
+pub const slack = 64
+
+inline fn Samples.start_of(self, y: Size) -> Size { slack + (y & (@rows - 1)) * @stride }
+
+pub type Window {
+  // How many chunks it holds each way, which are powers of two.
+  across: Size = 0,
+  down: Size = 0,
+
+  // The column of chunks that's in each place, and the row that's in each place of that.
+  columns: List<Int> = [],
+  rows: List<Int> = [],
+  samples: List<Samples> = [],
+  chunk: Chunk = Chunk.new(),
+}
+
+pub fn Window.new() -> Window { Window {} }
+
+// Makes sure that it holds an area, and the pixels around it that colors are interpolated from.
+// `read` fills in the chunk at a column and a row. `least_rows` is how many rows are worth keeping.
+pub fn Window.load<E>(
+  edit self,
+  frame: Frame,
+  area: Area,
+  least_rows: Size,
+  read: fn(Size, Size, edit Chunk) fails E,
+) {
+  (chunk_width, chunk_height) = (8 * lanes * frame.most_across, 8 * frame.most_down)
+  (beside, over) = (Int(frame.most_across > 1), Int(frame.most_down > 1))
+  left = max(area.left - beside, 0) / chunk_width
+  right = min(area.left + area.width - 1 + beside, frame.width - 1) / chunk_width
+  top = max(area.top - over, 0) / chunk_height
+  bottom = min(area.top + area.height - 1 + over, frame.height - 1) / chunk_height
+  if right - left >= @across or bottom - top >= @down {
+    down = max(bottom - top + 1, min(least_rows, frame.height).ceil_div(chunk_height))
+    @grow(frame, max(right - left + 1, @across), max(down, @down))
+  }
+
+  for column in left..=right {
+    place = column & (@across - 1)
+    if @columns[place] != column {
+      @columns[place] = column
+      @rows.chunk(place, @down).fill(-1)
+    }
+  }
+
+  for row in top..=bottom {
+    for column in left..=right {
+      place = (column & (@across - 1)) * @down + (row & (@down - 1))
+      if @rows[place] == row { continue }
+      read(column, row, edit @chunk)
+      @transform(column, row)
+      @rows[place] = row
+    }
+  }
+}
+
+fn power_of_two_from(least: Size) -> Size { 1 << (least - 1).bit_width() }
+
+fn Window.grow(edit self, frame: Frame, across: Size, down: Size) {
+  (@across, @down) = (power_of_two_from(across), power_of_two_from(down))
+  @columns = List.filled(@across, -1)
+  @rows = List.filled(@across * @down, -1)
+  @samples.clear()
+  for component in frame.components {
+    (width, height) = frame.size_of(component)
+    chunk_width = 8 * lanes * component.across
+
+    // The extra cache line keeps the rows from all competing for one part of the cache.
+    stride = min(@across, frame.chunks_across()) * chunk_width + 64
+    rows = power_of_two_from(@down * 8 * component.down)
+    size = rows * stride + frame.chunks_across() * chunk_width + 2 * slack
+    @samples.push(Samples { component, width, height, stride, rows, pixels: List.filled(size, 0) })
+  }
+}
+
+fn Window.transform(edit self, column: Size, row: Size) {
+  var group = 0
+  for edit samples in @samples {
+    (across, down) = (samples.component.across, samples.component.down)
+    some(steps) = samples.component.steps else panic("a frame that was opened has its steps")
+    for y in 0..down {
+      start = samples.start_of((row * down + y) * 8)
+      for x in 0..across {
+        corner = start + (column * across + x) * 8 * lanes
+        dct.take_pixels(
+          edit @chunk.group(group),
+          steps,
+          samples.stride,
+          edit samples.pixels[corner..],
+        )
+        group += 1
+      }
+    }
+  }
+}
+
+// Writes one component of an area that has been loaded, at the frame's size, in rows that are
+// `stride` apart. As in libjpeg, a component of half the size is interpolated, and at the rarer
+// ratios its pixels are repeated. The area has to begin at an even column.
+pub simd fn Window.enlarge(
+  self,
+  frame: Frame,
+  component: Size,
+  area: Area,
+  stride: Size,
+  edit out: [u8],
+) {
+  require area.left % 2 == 0
+
+  samples = @samples[component]
+  (across, down) = (samples.component.across, samples.component.down)
+  is_whole = across == frame.most_across
+  is_halved = 2 * across == frame.most_across
+  (is_tall, is_short) = (down == frame.most_down, 2 * down == frame.most_down)
+  runs = area.width.ceil_div(run)
+  for y in area.top..area.top + area.height {
+    near_y = if is_tall { y } else if is_short { y / 2 } else { y * down / frame.most_down }
+    far_y = if is_short { (near_y + y % 2 * 2 - 1).clamp(0, samples.height - 1) } else { near_y }
+
+    // These begin a pixel to the left of the row.
+    near = samples.pixels[samples.start_of(near_y) - 1..]
+    far = samples.pixels[samples.start_of(far_y) - 1..]
+    edit row = out[(y - area.top) * stride..]
+    if is_whole and not is_short {
+      copy_runs(runs, near[1 + area.left..], edit row)
+    } else if is_halved {
+      widen(runs, near[area.left / 2..], far[area.left / 2..], edit row)
+      if area.left == 0 { row[0] = unwidened(near[1], far[1]) }
+      if area.left + area.width == 2 * samples.width {
+        row[area.width - 1] = unwidened(near[samples.width], far[samples.width])
+      }
+    } else if is_whole {
+      (above, below) = (near[1 + area.left..][..area.width], far[1 + area.left..][..area.width])
+      for x, edit pixel in row[..area.width] { pixel = unwidened(above[x], below[x]) }
+    } else {
+      for x, edit pixel in row[..area.width] {
+        from = 1 + (area.left + x) * across / frame.most_across
+        pixel = unwidened(near[from], far[from])
+      }
+    }
+  }
+}
+
+const run = 64
+
+inline fn copy_runs(runs: Size, source: [u8], edit out: [u8]) {
+  from = source[..runs * run]
+  edit row = out[..runs * run]
+  for at in 0..runs {
+    for k in 0..run { row[at * run + k] = from[at * run + k] }
+  }
+}
+
+// A pixel between two rows, in quarters of a shade.
+inline fn quarters(near: u8, far: u8) -> u16 { 3 * u16(near) + u16(far) }
+
+inline fn unwidened(near: u8, far: u8) -> u8 { u8((quarters(near, far) + 2) >> 2) }
+
+inline fn widen(runs: Size, near: [u8], far: [u8], edit out: [u8]) {
+  pairs = run / 2
+  (a, b) = (near[..runs * pairs + 2], far[..runs * pairs + 2])
+  edit row = out[..runs * run]
+  for at in 0..runs {
+    var both = [u16(0); run / 2]
+    for k in 0..run / 2 {
+      x = at * pairs + k
+      middle = 3 * quarters(a[x + 1], b[x + 1]) + 8
+      left = (middle + quarters(a[x], b[x])) >> 4
+      both[k] = left | (((middle + quarters(a[x + 2], b[x + 2])) >> 4) << 8)
+    }
+
+    for k in 0..run / 2 { row.store_le16(at * run + 2 * k, both[k]) }
+  }
+}
