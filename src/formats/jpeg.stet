@@ -4,8 +4,9 @@ import /src/vectors { lanes }
 import ./colors
 import ./dct { Matrix, zigzag }
 import ./exif { Orientation }
-import ./jpeg_frame { Component, Frame, Sampling, Slot }
+import ./jpeg_frame { Chunk, Component, Frame, Sampling, Slot }
 import ./jpeg_scan { Band, Member, Pass, Scan }
+import ./jpeg_stream { Mark, Stream }
 import ./jpeg_window { Window, slack }
 import ./prefix_code { PrefixCode }
 import ./problem { Problem }
@@ -15,6 +16,8 @@ pub fn is_jpeg(file: [u8]) -> Bool { file.starts_with([0xff, 0xd8]) }
 // What the segments so far have said. Tables are kept under the numbers that the file gives them.
 type Decoder {
   frame: Frame? = none,
+  stream: Stream? = none,
+  may_stream: Bool,
   steps: Map<u8, Matrix> = Map(),
   codes: Map<u8, PrefixCode> = Map(),
   restart_interval: u16 = 0,
@@ -23,8 +26,15 @@ type Decoder {
   is_progressive: Bool = false,
 }
 
-// A file whose segments have been read. Unless `is_rgb`, three components are YCbCr.
-pub type Jpeg { frame: Frame, slots: List<Slot>, is_rgb: Bool, orientation: Orientation }
+// A file whose segments have been read. Unless there's a stream, the frame holds its coefficients.
+// Unless `is_rgb`, three components are YCbCr.
+pub type Jpeg {
+  frame: Frame,
+  stream: Stream?,
+  slots: List<Slot>,
+  is_rgb: Bool,
+  orientation: Orientation,
+}
 
 pub fn decode(file: [u8]) -> Picture { open(file).picture() }
 
@@ -43,11 +53,11 @@ fn Jpeg.picture(self) -> Picture {
 fn Jpeg.each_row(self, add: fn(Size, [u8], [u8], [u8])) {
   width = @frame.width
   var window = Window(), first = List.filled(width + slack, u8(0))
-  var second = copy first, third = copy first
+  var second = copy first, third = copy first, mark = Mark {}
   for y in 0..@frame.height {
     area = Area { left: 0, top: y, width, height: 1 }
     window.load(@frame, area, 16 * @frame.most_down, (column, row, edit chunk) => {
-      @frame.read_chunk(@slots, column, row, edit chunk)
+      @read_chunk(column, row, edit mark, edit chunk)
     })
 
     window.enlarge(@frame, 0, area, 0, edit first)
@@ -66,10 +76,19 @@ fn Jpeg.each_row(self, add: fn(Size, [u8], [u8], [u8])) {
   }
 }
 
-pub fn open(file: [u8]) -> Jpeg {
+fn Jpeg.read_chunk(self, column: Size, row: Size, edit mark: Mark, edit chunk: Chunk) {
+  if @stream is some(stream) {
+    stream.read_chunk(@frame, column, row, edit mark, edit chunk)
+  } else {
+    @frame.read_chunk(@slots, column, row, edit chunk)
+  }
+}
+
+// Damage in a stream isn't found until it's read.
+pub fn open(file: [u8], may_stream: Bool = true) -> Jpeg {
   if not is_jpeg(file) { fail Problem.other_format }
 
-  var decoder = Decoder {}, at: Size = 2
+  var decoder = Decoder { may_stream }, at: Size = 2
   loop {
     marker = next_marker(file, edit at) else {
       // Only the end marker shows that a progressive file has no more scans to come.
@@ -103,7 +122,13 @@ pub fn open(file: [u8]) -> Jpeg {
 
   frame = take decoder.frame else fail Problem.damaged
   if frame.components.any(each => each.steps is none) { fail Problem.damaged }
-  Jpeg { slots: frame.slots(), frame, is_rgb: decoder.is_rgb, orientation: decoder.orientation }
+  Jpeg {
+    slots: frame.slots(),
+    frame,
+    stream: take decoder.stream,
+    is_rgb: decoder.is_rgb,
+    orientation: decoder.orientation,
+  }
 }
 
 // Some cameras leave stray bytes between segments, so this passes over anything but a marker.
@@ -166,7 +191,7 @@ fn Decoder.read_frame(edit self, segment: [u8], bytes_left: Size) {
     steps_table: entry[2],
   })
 
-  var frame = Frame(width, height, components)
+  frame = Frame(width, height, components)
 
   // A block takes at least a bit, so a small file can't ask for a huge allocation.
   blocks = frame.components.sum(component => {
@@ -175,11 +200,6 @@ fn Decoder.read_frame(edit self, segment: [u8], bytes_left: Size) {
   })
 
   if blocks > 8 * bytes_left { fail Problem.damaged }
-
-  units = frame.units_across() * frame.units_down()
-  for edit component in frame.components {
-    component.blocks = List.filled(units * component.across * component.down, [0; 64])
-  }
 
   if frame.components.map(each => each.id) == "RGB".bytes { @is_rgb = true }
   @frame = frame
@@ -210,6 +230,21 @@ fn Decoder.read_scan(edit self, header: [u8], file: [u8], start: Size) -> Size {
   }
 
   scan = Scan { members, pass, band, restart_interval: @restart_interval }
+  if @may_stream and jpeg_stream.open(file, start, scan, frame) is some((stream, end)) {
+    // Whatever else follows a scan may change it, or have to be reported after its damage.
+    var after = end
+    if next_marker(file, edit after) is none | some(0xd9) {
+      @stream = stream
+      return end
+    }
+  }
+
+  @may_stream = false
+  units = frame.units_across() * frame.units_down()
+  for edit component in frame.components {
+    component.blocks.grow_to(units * component.across * component.down, [0; 64])
+  }
+
   jpeg_scan.decode(file, start, scan, edit frame)
 }
 

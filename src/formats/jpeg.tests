@@ -1,4 +1,5 @@
 import random
+import /test/jpeg_maker
 import /test/plain/jpeg_pixels as plain
 
 // libjpeg made these. A .rgb file has the pixels that it reads from the JPEG of the same name.
@@ -114,6 +115,43 @@ test "any coefficients give the plain version's pixels" (
     }
   }
 
-  jpeg = Jpeg { slots: frame.slots(), frame, is_rgb, orientation: :upright }
+  jpeg = Jpeg { slots: frame.slots(), frame, stream: none, is_rgb, orientation: :upright }
   expect jpeg.picture() == plain_picture(jpeg)
+}
+
+// Returns the picture, or why there's none.
+fn outcome(read: fn() -> Picture fails Problem) -> (Picture?, Problem?) {
+  (read() catch problem { return (none, problem) }, none)
+}
+
+fn expect_plain_outcome(file: [u8]) {
+  expect outcome(() => decode(file)) == outcome(() => plain_picture(open(file, may_stream: false)))
+}
+
+test "a stream gives the pixels that decoding the whole scan does" (
+  width: Width,
+  height: Height,
+  seed: u16,
+) {
+  file = jpeg_maker.any_jpeg(width, height, seed)
+  expect open(file).stream is not none
+  expect decode(file) == plain_picture(open(file, may_stream: false))
+}
+
+test "and it's damaged just when that is" (victim: Victim, changes: [(u16, u8); 2], seed: u16) {
+  var file = if seed % 2 == 0 {
+    copy sample(victim.file)
+  } else {
+    jpeg_maker.any_jpeg(40, 20, seed)
+  }
+
+  for (position, byte) in changes { file[Int(position) % file.size] = byte }
+  expect_plain_outcome(file)
+}
+
+test "what follows the scan still counts" {
+  file = sample("444.jpg")
+  scan = file[file.find_bytes([0xff, 0xda]) else panic("no scan")..file.size - 2]
+  adobe = concat([[0xff, 0xee, 0, 14], "Adobe", [0; 7]])
+  expect_plain_outcome(concat([file[..file.size - 2], each(copy scan, adobe), [0xff, 0xd9]]))
 }

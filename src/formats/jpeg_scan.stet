@@ -22,23 +22,27 @@ pub data Scan { members: List<Member>, pass: Pass, band: Band, restart_interval:
 type Bits { bytes: List<u8>, size: Size, at: Size = 0 }
 
 // This is more than one block can take: 64 codes of 16 bits, each with 16 bits more.
-const padding = 512
+pub const padding = 512
 
-// Returns the data that starts at `start`, and where the marker after it is.
-fn read_to_marker(file: [u8], start: Size) -> (Bits, Size) {
-  var bytes = List<u8>(), at = start
+// Adds the data that starts at `start` to `bytes`, and returns where the marker after it is.
+pub fn read_to_marker(file: [u8], start: Size, edit bytes: List<u8>) -> Size {
+  var at = start
   loop {
     run = file[at..].find_or_end(0xff)
     bytes.extend(file[at..at + run])
     at += run
-    if file.get(at + 1) != 0 { break }
+    if file.get(at + 1) != 0 { return at }
     bytes.push(0xff)
     at += 2
   }
+}
 
+fn Bits.new(file: [u8], edit at: Size) -> Bits {
+  var bytes = List<u8>()
+  at = read_to_marker(file, at, edit bytes)
   size = bytes.size * 8
   bytes.grow_by(padding, 0)
-  (Bits { bytes, size }, at)
+  Bits { bytes, size }
 }
 
 // Returns the next bits, at the top of a word. At least 57 are real.
@@ -66,7 +70,15 @@ inline fn Bits.signed(edit self, count: u16) -> Int {
   value - Int(2 * value < 1 << count) * ((1 << count) - 1)
 }
 
-inline fn coefficient(value: Int) -> i16 { i16.of(value) else fail Problem.damaged }
+// This is `signed`, for bits that are at the top of a word.
+pub inline fn extended(bits: u64, count: u16) -> Int {
+  require count <= 16
+
+  value = Int((bits >> 48) >> (16 - count))
+  value - Int(2 * value < 1 << count) * ((1 << count) - 1)
+}
+
+pub inline fn coefficient(value: Int) -> i16 { i16.of(value) else fail Problem.damaged }
 
 // Decodes the scan whose data begins at `start`, and returns where it ends.
 pub fn decode(file: [u8], start: Size, scan: Scan, edit frame: Frame) -> Size {
@@ -82,7 +94,7 @@ pub fn decode(file: [u8], start: Size, scan: Scan, edit frame: Frame) -> Size {
   for first_unit in 0..units by interval {
     if first_unit > 0 { at = after_restart(file, at, first_unit / interval - 1) }
 
-    var (bits, end) = read_to_marker(file, at)
+    var bits = Bits(file, edit at)
     var last_dc = [i16(0); 3], blocks_to_skip: Size = 0
     for unit in first_unit..min(first_unit + interval, units) {
       for member in scan.members {
@@ -111,15 +123,13 @@ pub fn decode(file: [u8], start: Size, scan: Scan, edit frame: Frame) -> Size {
         }
       }
     }
-
-    at = end
   }
 
   at
 }
 
 // Restart markers count from 0 to 7 and around again, so a lost piece of the file is noticed.
-fn after_restart(file: [u8], start: Size, number: Size) -> Size {
+pub fn after_restart(file: [u8], start: Size, number: Size) -> Size {
   var at = start
   while file.get(at) == 0xff { at += 1 }
   if file.get(at) != u8(0xd0 + number % 8) { fail Problem.damaged }

@@ -38,8 +38,13 @@ pub fn PrefixCode.new(counts: [u16; 16], symbols: [u16]) -> PrefixCode {
 
 // Returns the symbol whose code is at the top of `bits`, and that code's length.
 pub inline fn PrefixCode.decode(self, bits: u16) -> (u16, Length) {
+  @decode_short(bits) else @decode_long(bits)
+}
+
+// Returns none unless the code is one of those that take a single lookup.
+pub inline fn PrefixCode.decode_short(self, bits: u16) -> (u16, Length)? {
   entry = @quick[bits >> (16 - quick_bits)]
-  if (entry & 15) != 0 { (entry >> 4, Int(entry & 15)) } else { @decode_long(bits) }
+  if (entry & 15) != 0 { (entry >> 4, Int(entry & 15)) } else { none }
 }
 
 fn PrefixCode.decode_long(self, bits: u16) -> (u16, Length) {
