@@ -9,7 +9,7 @@ import io
 import system
 import ./canvas { Canvas }
 import ./formats/jpeg_writer
-import ./formats/photo
+import ./formats/photo { Source }
 import ./layout { Layout }
 import ./overlaps { Survey }
 import ./pictures { Picture }
@@ -102,12 +102,18 @@ fn survey(folder: Path, name: Str) -> (Photo, u32)? {
     return (Photo { name, reading: :unreadable(e.unquoted()) }, 0)
   }
 
-  reading = Reading.surveyed(Survey(photo.decode(file))) catch problem {
+  reading = Reading.surveyed(survey_of(photo.open(file))) catch problem {
     if problem is :other_format and name.starts_with(".") { return none }
     Reading.unreadable(problem.message)
   }
 
   (Photo { name, reading }, crc.crc32(0, file))
+}
+
+fn survey_of(source: Source) -> Survey {
+  (width, height) = source.size()
+  (small_width, small_height) = pictures.size_within(width, height, overlaps.working_side)
+  Survey.of_working(width, height, source.resized(small_width, small_height).0)
 }
 
 fn stitch(folder: Path, sorted: Shoot, checksums: [u32], plan: Layout) -> Picture {

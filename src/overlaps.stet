@@ -9,7 +9,7 @@ import ./paint
 import ./pictures { Picture, Plane, Side, Thumbnail }
 
 // Corners are found at this size, however large the photo is.
-const working_side = 1280
+pub const working_side = 1280
 const thumbnail_side = 192
 
 // All that's kept of a photo while it's compared with the others. It's about 300 KB.
@@ -22,15 +22,24 @@ pub data Survey {
 }
 
 pub fn Survey.new(photo: Picture) -> Survey {
-  working = photo.shrunk_to(working_side)
-  thumbnail = Thumbnail(working, thumbnail_side)
+  Survey.of_working(photo.width(), photo.height(), photo.shrunk_to(working_side))
+}
+
+// `working` is a photo of this size, shrunk to `working_side`.
+pub fn Survey.of_working(width: Side, height: Side, take working: Picture) -> Survey {
+  (thumbnail, gray) = small_copies(working)
   Survey {
-    width: photo.width(),
-    height: photo.height(),
-    features: corners.find(working.gray()),
+    width,
+    height,
+    features: corners.find(gray),
     checksum: crc.crc32(0, thumbnail.picture.green.pixels),
     thumbnail,
   }
+}
+
+// The picture is freed before corners are sought, which takes the most memory.
+fn small_copies(take working: Picture) -> (Thumbnail, Plane) {
+  (Thumbnail(working, thumbnail_side), working.gray())
 }
 
 // With fewer spots than this in agreement, an overlap isn't even suspected.

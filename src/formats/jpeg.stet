@@ -1,5 +1,6 @@
 // Reads a JPEG file (ITU T.81), a segment at a time.
 import /src/pictures { Area, Picture, Side }
+import /src/resizing { Resizer }
 import /src/vectors { lanes }
 import ./colors
 import ./dct { Matrix, zigzag }
@@ -36,27 +37,61 @@ pub type Jpeg {
   orientation: Orientation,
 }
 
-pub fn decode(file: [u8]) -> Picture { open(file).picture() }
+pub fn decode(file: [u8]) -> Picture { open(file).picture().0 }
 
-fn Jpeg.picture(self) -> Picture {
+// The size once it's upright.
+pub fn Jpeg.size(self) -> (Side, Side) {
+  if @orientation.swaps { (@frame.height, @frame.width) } else { (@frame.width, @frame.height) }
+}
+
+fn Jpeg.picture(self) -> (Picture, List<Mark>) {
   var picture = Picture.blank(@frame.width, @frame.height)
-  @each_row((y, red, green, blue) => {
+  marks = @each_row((y, red, green, blue) => {
     picture.red.row(y).copy_from(red)
     picture.green.row(y).copy_from(green)
     picture.blue.row(y).copy_from(blue)
   })
 
-  @orientation.apply(picture)
+  (@orientation.apply(picture), marks)
 }
 
-// Passes on the red, green and blue of each row as it's stored, from the top.
-fn Jpeg.each_row(self, add: fn(Size, [u8], [u8], [u8])) {
+// An upright photo is resized as it's decoded. Any other has to be turned first.
+pub fn Jpeg.resized(self, width: Side, height: Side) -> (Picture, List<Mark>) {
+  if @orientation is not :upright {
+    (picture, marks) = @picture()
+    return (picture.resized(width, height), marks)
+  }
+
+  var resizer = Resizer((@frame.width, @frame.height), (width, height))
+  (stride, kept) = (@frame.width.round_up(64), resizer.most_rows())
+  var resized = Picture.blank(width, height), next = 0
+  var reds = List.filled(kept * stride, u8(0)), greens = copy reds, blues = copy reds
+  marks = @each_row((y, red, green, blue) => {
+    reds[y % kept * stride..][..red.size].copy_from(red)
+    greens[y % kept * stride..][..green.size].copy_from(green)
+    blues[y % kept * stride..][..blue.size].copy_from(blue)
+    while next < height and resizer.rows_needed(next) <= y + 1 {
+      resizer.make_row(reds, stride, next, edit resized.red.row(next))
+      resizer.make_row(greens, stride, next, edit resized.green.row(next))
+      resizer.make_row(blues, stride, next, edit resized.blue.row(next))
+      next += 1
+    }
+  })
+
+  (resized, marks)
+}
+
+// Passes on the red, green and blue of each row as it's stored, from the top. Returns a mark for
+// each chunk.
+fn Jpeg.each_row(self, add: fn(Size, [u8], [u8], [u8])) -> List<Mark> {
   width = @frame.width
   var window = Window(), first = List.filled(width + slack, u8(0))
-  var second = copy first, third = copy first, mark = Mark {}
+  var second = copy first, third = copy first, mark = Mark {}, marks = List<Mark>()
+  marks.reserve_exact(@frame.chunks_across() * @frame.units_down())
   for y in 0..@frame.height {
     area = Area { left: 0, top: y, width, height: 1 }
     window.load(@frame, area, 16 * @frame.most_down, (column, row, edit chunk) => {
+      marks.push(mark)
       @read_chunk(column, row, edit mark, edit chunk)
     })
 
@@ -74,6 +109,8 @@ fn Jpeg.each_row(self, add: fn(Size, [u8], [u8], [u8])) {
 
     add(y, first[..width], second[..width], third[..width])
   }
+
+  marks
 }
 
 fn Jpeg.read_chunk(self, column: Size, row: Size, edit mark: Mark, edit chunk: Chunk) {

@@ -116,7 +116,7 @@ test "any coefficients give the plain version's pixels" (
   }
 
   jpeg = Jpeg { slots: frame.slots(), frame, stream: none, is_rgb, orientation: :upright }
-  expect jpeg.picture() == plain_picture(jpeg)
+  expect jpeg.picture().0 == plain_picture(jpeg)
 }
 
 // Returns the picture, or why there's none.
@@ -154,4 +154,13 @@ test "what follows the scan still counts" {
   scan = file[file.find_bytes([0xff, 0xda]) else panic("no scan")..file.size - 2]
   adobe = concat([[0xff, 0xee, 0, 14], "Adobe", [0; 7]])
   expect_plain_outcome(concat([file[..file.size - 2], each(copy scan, adobe), [0xff, 0xd9]]))
+}
+
+test "resizing as it's decoded is the same as resizing afterward" (
+  from: (Width, Height),
+  to: (Width, Height),
+  seed: u16,
+) {
+  file = jpeg_maker.any_jpeg(from.0, from.1, seed)
+  expect open(file).resized(to.0, to.1).0 == decode(file).resized(to.0, to.1)
 }
