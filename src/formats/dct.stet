@@ -1,4 +1,4 @@
-// JPEG's cosine transform of an 8 by 8 block, as two products of matrices. A row is one vector.
+// JPEG's cosine transform of an 8 by 8 block.
 import masks
 import math { pi }
 import /src/vectors { Floats, Words, lanes }
@@ -13,43 +13,18 @@ pub const zigzag: [u8; 64] = [
   58, 59, 52, 45, 38, 31, 39, 46, 53, 60, 61, 54, 47, 55, 62, 63,
 ]
 
-const waves: Matrix = make_waves(transposed: false)
-const waves_transposed: Matrix = make_waves(transposed: true)
+const waves: Matrix = make_waves()
 
-fn make_waves(transposed: Bool) -> Matrix {
+fn make_waves() -> Matrix {
   var matrix: Matrix = [[0.0; 8]; 8]
   for frequency in 0..8 {
     height = if frequency == 0 { F64(0.125).sqrt() } else { 0.5 }
     for x in 0..8 {
-      value = F32(height * (F64((2 * x + 1) * frequency) * pi / 16.0).cos())
-      if transposed { matrix[x][frequency] = value } else { matrix[frequency][x] = value }
+      matrix[frequency][x] = F32(height * (F64((2 * x + 1) * frequency) * pi / 16.0).cos())
     }
   }
 
   matrix
-}
-
-inline fn product(a: Matrix, b: Matrix) -> Matrix {
-  var out: Matrix = [[0.0; 8]; 8]
-  for row in 0..8 {
-    var sums = [F32(0); 8]
-    for inner in 0..8 {
-      factor = a[row][inner]
-      for k in 0..8 { sums[k] += factor * b[inner][k] }
-    }
-
-    out[row] = sums
-  }
-
-  out
-}
-
-pub inline fn to_frequencies(pixels: Matrix) -> Matrix {
-  product(waves, product(pixels, waves_transposed))
-}
-
-pub inline fn to_pixels(frequencies: Matrix) -> Matrix {
-  product(waves_transposed, product(frequencies, waves))
 }
 
 // Sixteen blocks are transformed side by side, one in each lane. The sums are those of a product of
@@ -58,7 +33,8 @@ pub inline fn to_pixels(frequencies: Matrix) -> Matrix {
 // The coefficients of sixteen blocks, in zigzag order.
 pub const group_size = 64 * lanes
 
-const places: [u8; 64] = find_places()
+// Where each coefficient is in zigzag order.
+pub const places: [u8; 64] = find_places()
 
 fn find_places() -> [u8; 64] {
   var found = [u8(0); 64]
@@ -66,13 +42,24 @@ fn find_places() -> [u8; 64] {
   found
 }
 
-type Line = [Floats; 8]
+pub type Line = [Floats; 8]
 
 inline fn add_term(edit sums: Floats, values: Floats, wave: F32, is_first: Bool) {
   for k in 0..lanes {
     term = values[k] * wave.abs()
     sums[k] = if is_first { term } else if wave < 0.0 { sums[k] - term } else { sums[k] + term }
   }
+}
+
+pub inline fn line_to_frequencies(pixels: Line) -> Line {
+  var line: Line = [[0.0; lanes]; 8]
+  for x in 0..8 {
+    for frequency in 0..8 {
+      add_term(edit line[frequency], pixels[x], waves[frequency][x], x == 0)
+    }
+  }
+
+  line
 }
 
 // Only the first `count` frequencies are used.

@@ -1,17 +1,20 @@
 // Writes a baseline JPEG, with color at full resolution. Each row of blocks is a restart interval,
 // so the rows can be coded on different cores.
+import masks
 import parallel
-import /src/pictures { Picture, Plane }
-import ./dct { Matrix, zigzag }
+import /src/pictures { Picture, Side }
+import /src/strips { Squares, Strip, strip_height, strip_width }
+import /src/vectors { Floats, Words, lanes }
+import ./dct { Line, places, zigzag }
 
 // The format allows 65,535, but libjpeg, which most viewers use, refuses more than this.
 pub const max_side = 65_500
 
 // What a coefficient is divided by. This is about what libjpeg calls quality 93.
-inline fn step_at(x: Int, y: Int) -> Int { 2 + x + y }
+pub inline fn step_at(x: Int, y: Int) -> Int { 2 + x + y }
 
 // `counts[n]` codes are n + 1 bits long. `codes` has each symbol's code and that code's length.
-data Codebook { counts: [u8; 16], symbols: List<u8>, codes: [(u16, u8); 256] }
+pub data Codebook { counts: [u8; 16], symbols: List<u8>, codes: [(u16, u8); 256] }
 
 fn Codebook.new(counts: [u8; 16], symbols: [u8]) -> Codebook {
   var codes = [(u16(0), u8(0)); 256], code = 0, next = 0
@@ -24,10 +27,10 @@ fn Codebook.new(counts: [u8; 16], symbols: [u8]) -> Codebook {
 }
 
 // These are the standard's tables K.3 and K.5, which here serve for color as well as brightness.
-const dc_book =
+pub const dc_book =
   Codebook([0, 1, 5, 1, 1, 1, 1, 1, 1, 0, 0, 0, 0, 0, 0, 0], [0, 1, 2, 3, 4, 5, 6, 7, 8, 9, 10, 11])
 
-const ac_book = Codebook([0, 2, 1, 3, 3, 2, 4, 3, 5, 5, 4, 4, 0, 0, 1, 125], ac_symbols())
+pub const ac_book = Codebook([0, 2, 1, 3, 3, 2, 4, 3, 5, 5, 4, 4, 0, 0, 1, 125], ac_symbols())
 
 // The common symbols come first, and then all the others in order.
 fn ac_symbols() -> List<u8> {
@@ -45,20 +48,29 @@ fn ac_symbols() -> List<u8> {
 }
 
 pub fn encode(picture: Picture) -> List<u8> {
-  require picture.width() <= max_side, picture.height() <= max_side
+  (width, height) = (picture.width(), picture.height())
+  assemble(width, height, parallel.filled_by(height.ceil_div(strip_height), number => {
+    var row = Row(width, height, number), strip = Strip {}, encoder = Encoder()
+    for left in 0..width by strip_width {
+      strip.read(picture, left, number * strip_height)
+      encoder.add(edit strip, edit row)
+    }
 
-  var file = header(u16(picture.width()), u16(picture.height()))
-  rows = parallel.filled_by(picture.height().ceil_div(8), row => encode_row(picture, row * 8))
-  for i, row in rows {
-    if i > 0 { file.extend([0xff, u8(0xd0 + (i - 1) % 8)]) }
-    file.extend(row)
-  }
+    row.finish()
+  }))
+}
 
-  file.extend([0xff, 0xd9])
+// Makes a file of its finished rows.
+pub fn assemble(width: Side, height: Side, take rows: List<List<u8>>) -> List<u8> {
+  require width <= max_side, height <= max_side
+
+  var file = header(u16(width), u16(height))
+  file.reserve_exact(rows.sum(row => row.size))
+  for row in take rows { file.append(row) }
   file
 }
 
-fn header(width: u16, height: u16) -> List<u8> {
+pub fn header(width: u16, height: u16) -> List<u8> {
   steps = zigzag.map(place => u8(step_at(place % 8, place / 8)))
   concat([
     [0xff, 0xd8],
@@ -81,98 +93,211 @@ fn segment(marker: u8, body: [u8]) -> List<u8> {
   concat([[0xff, marker], u16(body.size + 2).be_bytes(), body])
 }
 
-simd fn encode_row(picture: Picture, top: Int) -> List<u8> {
-  var writer = Writer {}, last_dc = [0; 3]
-  for left in 0..picture.width() by 8 {
-    red = block_at(picture.red, left, top)
-    green = block_at(picture.green, left, top)
-    blue = block_at(picture.blue, left, top)
-    var blocks: [Matrix; 3] = [[[0.0; 8]; 8]; 3]
-    for y in 0..8 {
-      for k in 0..8 {
-        luma = 0.299 * red[y][k] + 0.587 * green[y][k] + 0.114 * blue[y][k]
-        blocks[0][y][k] = luma - 128.0
-        blocks[1][y][k] = (blue[y][k] - luma) * 0.564334
-        blocks[2][y][k] = (red[y][k] - luma) * 0.713267
+// A row of blocks, which is coded a strip at a time from the left.
+pub type Row {
+  width_left: Int,
+  height: Size,
+
+  // The marker that follows it.
+  marker: u8,
+
+  // Its bytes haven't been escaped yet, and the low `count` bits of `pending` are still to come.
+  bytes: List<u8> = [],
+  pending: u64 = 0,
+  count: Size = 0,
+  last_dc: [i32; 3] = [0; 3],
+}
+
+pub fn Row.new(width: Side, height: Side, number: Size) -> Row {
+  height_left = height - number * strip_height
+  marker = if height_left <= strip_height { 0xd9 } else { u8(0xd0 + number % 8) }
+  Row { width_left: width, height: min(height_left, strip_height), marker }
+}
+
+pub fn Row.finish(take self) -> List<u8> {
+  // The last byte is filled with ones.
+  if @count > 0 {
+    @bytes.push(u8.wrap((@pending <<% (8 - @count)) | (0xff >> @count)))
+  }
+
+  var escaped = List<u8>(), rest = @bytes[..]
+  escaped.reserve_exact(rest.size + rest.count(byte => byte == 0xff) + 2)
+  while rest.find(0xff) is some(at) {
+    escaped.extend(rest[..at + 1])
+    escaped.push(0)  // Otherwise it would begin a marker.
+    rest = rest[at + 1..]
+  }
+
+  escaped.extend(rest)
+  escaped.extend([0xff, @marker])
+  escaped
+}
+
+// One component of sixteen blocks, in zigzag order. `used` has a bit for each coefficient that
+// isn't 0, in two halves. Those are the only ones in `values` that mean anything, apart from the
+// first.
+data Quantized { values: [[i32; lanes]; 64] = [[0; lanes]; 64], used: [Words; 2] = [[0; lanes]; 2] }
+
+// A coefficient takes at most 27 bits, and a word is written at a time.
+const most_strip_bytes = 3 * lanes * 64 * 27 / 8 + 16
+
+// Scratch space for coding strips.
+pub type Encoder {
+  turned: Squares = [[[0.0; lanes]; lanes]; 4],
+  across: [Line; 8] = [[[0.0; lanes]; 8]; 8],
+  components: [Quantized; 3] = [Quantized {}; 3],
+  bytes: [u8; most_strip_bytes] = [0; most_strip_bytes],
+}
+
+pub fn Encoder.new() -> Encoder { Encoder {} }
+
+// Adds a row's next strip, which is left spoiled.
+pub fn Encoder.add(edit self, edit strip: Strip, edit row: Row) {
+  strip.pad(row.width_left, row.height)
+  to_ycbcr(edit strip)
+  for i, squares in strip.colors {
+    turn(squares, edit @turned)
+    transform_across(@turned, edit @across)
+    transform_down(@across, edit @components[i])
+  }
+
+  size = put_blocks(@components, min(row.width_left.ceil_div(8), lanes), edit row, edit @bytes)
+  row.bytes.extend(@bytes[..size])
+  row.width_left -= strip_width
+}
+
+simd fn to_ycbcr(edit strip: Strip) {
+  for at in 0..4 * lanes {
+    (part, block) = (at / lanes, at % lanes)
+    var colors = [[F32(0); lanes]; 3]
+    for k in 0..lanes {
+      (red, blue) = (strip.colors[0][part][block][k], strip.colors[2][part][block][k])
+      luma = 0.299 * red + 0.587 * strip.colors[1][part][block][k] + 0.114 * blue
+      colors[0][k] = luma - 128.0
+      colors[1][k] = (blue - luma) * 0.564334
+      colors[2][k] = (red - luma) * 0.713267
+    }
+
+    for color in 0..3 { strip.colors[color][part][block] = colors[color] }
+  }
+}
+
+// Puts each block in a lane of its own.
+simd fn turn(squares: [[Floats; lanes]], edit turned: [[Floats; lanes]]) {
+  require turned.size == squares.size
+
+  for part in 0..squares.size {
+    for place in 0..lanes {
+      for k in 0..lanes { turned[part][place][k] = squares[part][k][place] }
+    }
+  }
+}
+
+// `across[x][y]` is frequency x of row y.
+simd fn transform_across(turned: Squares, edit across: [Line; 8]) {
+  for y in 0..8 {
+    var pixels: Line = [[0.0; lanes]; 8]
+    for x in 0..8 {
+      for k in 0..lanes {
+        pixels[x][k] = turned[y / 4 * 2 + x / 4][y % 4 * 4 + x % 4][k]
       }
     }
 
-    for i, block in blocks { writer.put_block(quantized(block), edit last_dc[i]) }
+    frequencies = dct.line_to_frequencies(pixels)
+    for x in 0..8 {
+      for k in 0..lanes { across[x][y][k] = frequencies[x][k] }
+    }
   }
-
-  writer.finish()
 }
 
-// The last row and column are repeated to fill a block that hangs over the edge.
-inline fn block_at(plane: Plane, left: Int, top: Int) -> Matrix {
-  var block: Matrix = [[0.0; 8]; 8]
-  for y in 0..8 {
-    row = plane.row(min(top + y, plane.height - 1))[left..]
-    if row.size >= 8 {
-      for k in 0..8 { block[y][k] = F32(row[k]) }
-    } else {
-      for k in 0..8 { block[y][k] = F32(row[min(k, row.size - 1)]) }
+simd fn transform_down(across: [Line; 8], edit out: Quantized) {
+  var used: [Words; 2] = [[0; lanes]; 2]
+  for x in 0..8 {
+    if x > 0 and is_faint(across[x], F32(step_at(x, 0))) { continue }
+
+    frequencies = dct.line_to_frequencies(across[x])
+    for y in 0..8 {
+      place = Int(places[y * 8 + x])
+      var values = [i32(0); lanes]
+      for k in 0..lanes {
+        steps = (frequencies[y][k] / F32(step_at(x, y))).round_half_even()
+        values[k] = i32(steps.to_int_clamped(-1023, 1023))
+      }
+
+      for k in 0..lanes {
+        used[place / 32][k] |= if values[k] != 0 { u32(1) << (place % 32) } else { 0 }
+      }
+
+      out.values[place] = values
     }
   }
 
-  block
+  out.used = used
 }
 
-inline fn quantized(pixels: Matrix) -> [i32; 64] {
-  frequencies = dct.to_frequencies(pixels)
-  var block = [i32(0); 64]
+// The transform keeps a line's sum of squares, so if that's small enough every frequency rounds to
+// 0. The margin below a half is far more than rounding errors come to.
+inline fn is_faint(line: Line, least_step: F32) -> Bool {
+  var sums: Floats = [0.0; lanes]
   for y in 0..8 {
-    for k in 0..8 {
-      steps = (frequencies[y][k] / F32(step_at(k, y))).round_half_even()
-      block[y * 8 + k] = i32(steps.to_int_clamped(-1023, 1023))
-    }
+    for k in 0..lanes { sums[k] += line[y][k] * line[y][k] }
   }
 
-  block
+  masks.bitmask_x16(k => sums[k] >= 0.249 * least_step * least_step) == 0
 }
 
-// The low `count` bits of `pending` haven't been written yet.
-type Writer { bytes: List<u8> = [], pending: u64 = 0, count: Int = 0 }
+// Where the next byte goes, and the low `count` bits of `pending`, which are still to be written.
+data Pen { at: Size, pending: u64, count: Size }
 
-inline fn Writer.put(edit self, bits: u64, count: Int) {
-  @pending = (@pending <<% count) | bits
+inline fn Pen.put(edit self, bits: u64, count: Size, edit bytes: [u8]) {
+  @pending = (@pending <<% (count & 63)) | bits
   @count += count
-  while @count >= 8 {
-    @count -= 8
-    byte = u8.wrap(@pending >> @count)
-    @bytes.push(byte)
-    if byte == 0xff { @bytes.push(0) }  // Otherwise it would begin a marker.
-  }
+  bytes.store_be64(@at, @pending <<% (-@count & 63))
+  (@at, @count) = (@at + (@count >> 3), @count & 7)
 }
 
 // Writes the code for a run of zeros and a number's size, and then the number.
-inline fn Writer.put_number(edit self, book: Codebook, zeros: Int, number: Int) {
+inline fn Pen.put_number(edit self, book: Codebook, zeros: Int, number: Int, edit bytes: [u8]) {
   size = u64(number.abs()).bit_width()
   (code, length) = book.codes[zeros * 16 + size]
-  bits = if number < 0 { number + (1 << size) - 1 } else { number }
-  @put((u64(code) << size) | u64(bits), length + size)
+  bits = u64.wrap(number + (number >> 63)) & ((u64(1) << size) - 1)
+  @put((u64(code) << size) | bits, length + size, edit bytes)
 }
 
-fn Writer.put_block(edit self, block: [i32; 64], edit last_dc: Int) {
-  @put_number(dc_book, 0, block[0] - last_dc)
-  last_dc = block[0]
+// Returns how many whole bytes it wrote.
+simd fn put_blocks(
+  components: [Quantized; 3],
+  blocks: Size,
+  edit row: Row,
+  edit bytes: [u8; most_strip_bytes],
+) -> Size {
+  require blocks <= lanes
 
-  var zeros = 0
-  for place in zigzag[1..] {
-    if block[place] == 0 {
-      zeros += 1
-      continue
+  var pen = Pen { at: 0, pending: row.pending, count: row.count }
+  for block in 0..blocks {
+    for i, component in components {
+      dc = component.values[0][block]
+      pen.put_number(dc_book, 0, Int(dc) - row.last_dc[i], edit bytes)
+      row.last_dc[i] = dc
+
+      var used = (u64(component.used[0][block]) | (u64(component.used[1][block]) << 32)) & ~1
+      var next = 1
+      while used != 0 {
+        place = masks.first_set_bit(used)
+        used = masks.clear_first_set_bit(used)
+        while place - next >= 16 {
+          pen.put_number(ac_book, 15, 0, edit bytes)
+          next += 16
+        }
+
+        pen.put_number(ac_book, place - next, component.values[place][block], edit bytes)
+        next = place + 1
+      }
+
+      if next < 64 { pen.put_number(ac_book, 0, 0, edit bytes) }
     }
-
-    for _ in 0..zeros / 16 { @put_number(ac_book, 15, 0) }
-    @put_number(ac_book, zeros % 16, block[place])
-    zeros = 0
   }
 
-  if zeros > 0 { @put_number(ac_book, 0, 0) }
-}
-
-fn Writer.finish(take self) -> List<u8> {
-  @put(0x7f, 7)  // This fills the last byte with ones.
-  @bytes
+  (row.pending, row.count) = (pen.pending, pen.count)
+  pen.at
 }

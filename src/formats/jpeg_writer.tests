@@ -1,10 +1,15 @@
 import random
+import /test/plain/jpeg_writer as plain
 import /test/studio
+import /src/pictures { Plane }
 import ./jpeg
 
 // Returns the mean and the largest change that saving makes to a pixel's value.
 fn loss(picture: Picture) -> (F64, Int) {
-  back = jpeg.decode(encode(picture))
+  file = encode(picture)
+  expect file == plain.encode(picture)
+
+  back = jpeg.decode(file)
   expect (back.width(), back.height()) == (picture.width(), picture.height())
 
   before = concat([picture.red.pixels, picture.green.pixels, picture.blue.pixels])
@@ -37,4 +42,23 @@ test "a long run of zeros before a fine pattern is kept" {
   }
 
   expect loss(Picture { red: plane, green: plane, blue: plane }).1 <= 2
+}
+
+type Width = Int where 1 <= it <= 300
+type Height = Int where 1 <= it <= 20
+
+// Faint noise has many coefficients that only just round to 0, or only just don't.
+test "the bytes are the plain version's" (width: Width, height: Height, seed: u8) {
+  var rng = random.new(seed), planes = List<Plane>()
+  depth = [1, 2, 3, 5, 9, 256][seed % 6]
+  for _ in 0..3 {
+    planes.push(Plane {
+      width,
+      height,
+      pixels: List.filled_by(width * height, _ => u8(rng.below(depth))),
+    })
+  }
+
+  picture = Picture { red: planes[0], green: planes[1], blue: planes[2] }
+  expect encode(picture) == plain.encode(picture)
 }

@@ -3,6 +3,7 @@ import /src/formats/dct { Matrix }
 import /src/formats/jpeg_frame { Block, Component, Frame, Sampling }
 import /src/formats/problem { Problem }
 import /src/pictures { Picture, Plane, Side, to_pixel }
+import ./dct as plain_dct
 
 // Unless `is_rgb`, three components are brightness and two differences of color (YCbCr).
 pub fn picture_of(frame: Frame, is_rgb: Bool) -> Picture {
@@ -34,7 +35,7 @@ fn transformed(blocks: [Block], steps: Matrix, stride: Side) -> Plane {
       for k in 0..8 { frequencies[y][k] = F32(block[y * 8 + k]) * steps[y][k] }
     }
 
-    pixels = dct.to_pixels(frequencies)
+    pixels = plain_dct.to_pixels(frequencies)
     corner = at / stride * 8 * plane.width + at % stride * 8
     for y in 0..8 {
       edit row = plane.pixels[corner + y * plane.width..][..8]
