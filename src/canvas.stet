@@ -1,158 +1,78 @@
-// Blends photos into a wide view, one at a time, so that only the view has to stay in memory.
+// Blends photos into a wide view a tile at a time, and codes each tile as soon as it's painted. So
+// neither the view nor a camera's photo is ever in memory whole.
 import parallel
-import ./geometry { Point, Similarity }
-import ./layout { Layout, Placement }
-import ./lens { Lens }
-import ./pictures { Picture, Plane, mix, to_pixel }
+import ./brush { Projection, Tile, tile_height }
+import ./formats/jpeg_stream { Mark }
+import ./formats/jpeg_window { Window }
+import ./formats/jpeg_writer { Encoder, Row }
+import ./formats/photo { Source }
+import ./layout { Placement }
+import ./patches { Patch }
+import ./pictures { Side }
+import ./strips { strip_height, strip_width }
 
-// Each pixel is the weighted mean of the photos so far. One that no photo covers stays black.
-pub type Canvas { view: Picture, weights: List<F32> }
+// A photo that's ready to be painted.
+pub type Layer { source: Source, marks: List<Mark>, projection: Projection }
 
-pub fn Canvas.new(plan: Layout) -> Canvas {
-  (width, height) = (plan.width, plan.height)
-  Canvas { view: Picture.blank(width, height), weights: List.filled(width * height, 0.0) }
-}
-
-pub fn Canvas.finish(take self) -> Picture { @view }
-
-pub fn Canvas.add(edit self, photo: Picture, placement: Placement) {
+pub fn Layer.new(take source: Source, take marks: List<Mark>, placement: Placement) -> Layer {
   // Sampling a photo that's much finer than the view would make patterns shimmer.
   if placement.magnification() < 0.7 {
+    (own_width, own_height) = source.size()
     long_side = placement.onto_view.scale().to_int_clamped(1)
-    (width, height) = pictures.size_within(photo.width(), photo.height(), long_side)
-    @paint(photo.resized(max(width, 2), max(height, 2)), placement)
-  } else {
-    @paint(photo, placement)
+    (width, height) = pictures.size_within(own_width, own_height, long_side)
+    source = :whole(source.resized(max(width, 2), max(height, 2)).0)
   }
+
+  (width, height) = source.size()
+  Layer { source, marks, projection: Projection(placement, width, height) }
 }
 
-fn Canvas.paint(edit self, photo: Picture, placement: Placement) {
-  require photo.width() >= 2, photo.height() >= 2
+// Each core paints a band of this many rows. The photos' blocks along its edges are decoded twice.
+const band_height = 8 * tile_height
 
-  (width, height) = (@view.width(), @view.height())
-  (low, high) = layout.bounds([placement])
-  (left, right) = (low.x.to_int_clamped(0, width), (high.x + 1.0).to_int_clamped(0, width))
-  edit weights = @weights[..]
-  edit red = @view.red.pixels[..]
-  edit green = @view.green.pixels[..]
-  edit blue = @view.blue.pixels[..]
-  parallel.each_index(height, y => {
-    if F64(y) < low.y or F64(y) > high.y { return }
-    paint_row(
-      photo,
-      placement,
-      Point { x: F64(left), y: F64(y) },
-      edit weights.chunk(y, width)[left..right],
-      edit red.chunk(y, width)[left..right],
-      edit green.chunk(y, width)[left..right],
-      edit blue.chunk(y, width)[left..right],
-    )
+// Returns the view as a JPEG.
+pub fn paint(width: Side, height: Side, layers: [Layer]) -> List<u8> {
+  bands = parallel.filled_by(height.ceil_div(band_height), band => {
+    (top, bottom) = (band * band_height, min((band + 1) * band_height, height))
+    var encoder = Encoder()
+    var rows = List.filled_by((bottom - top).ceil_div(strip_height), i => {
+      Row(width, height, top / strip_height + i)
+    })
+
+    paint_band(width, top, bottom, layers, (edit tile) => {
+      first = (tile.top - top) / strip_height
+      for i, edit row in rows[first..].first_items(tile.strips.size) {
+        encoder.add(edit tile.strips[i], edit row)
+      }
+    })
+
+    var bytes = List<u8>()
+    for row in take rows { bytes.append(row.finish()) }
+    bytes
   })
+
+  jpeg_writer.assemble(width, height, bands)
 }
 
-// A row is painted in runs of this many pixels, and each stage of a run is a loop of its own. That
-// lets all but the reading of the photo's pixels be vectorized.
-const run = 64
+// Paints the tiles from left to right, a column at a time, and passes on each.
+fn paint_band(width: Side, top: Size, bottom: Size, layers: [Layer], finish: fn(edit Tile)) {
+  var tile = Tile(), patch = Patch(), windows = List<Window?>.filled(layers.size, none)
+  for left in 0..width by strip_width {
+    for tile_top in top..bottom by tile_height {
+      tile.clear(left, tile_top, bottom)
+      for i, layer in layers {
+        area = layer.projection.area_under(tile) else continue
+        if windows[i] is none { windows[i] = Window() }
+        edit window = windows[i] else panic("it was just made")
+        layer.source.cut(layer.marks, area, bottom - top, edit window, edit patch)
+        tile.paint(layer.projection, patch)
+      }
 
-// For each pixel of a run: the top left of the four photo pixels around it, how far it is across
-// and down from there, and its weight.
-data Samples {
-  left: [i32; run] = [0; run],
-  top: [i32; run] = [0; run],
-  across: [F32; run] = [0.0; run],
-  down: [F32; run] = [0.0; run],
-  weight: [F32; run] = [0.0; run],
-}
-
-simd fn paint_row(
-  photo: Picture,
-  placement: Placement,
-  start: Point,
-  edit weights: [F32],
-  edit red: [u8],
-  edit green: [u8],
-  edit blue: [u8],
-) {
-  (back, gain) = (placement.onto_view.inverse(), placement.shot.gain)
-  var samples = Samples {}, shares = [F32(0); run]
-  for from in 0..weights.size by run {
-    count = min(run, weights.size - from)
-    locate(
-      photo.red,
-      placement.lens,
-      back,
-      Point { x: start.x + F64(from), y: start.y },
-      edit samples,
-    )
-
-    edit totals = weights[from..][..count]
-    for k in 0..count {
-      totals[k] += samples.weight[k]
-      shares[k] = if samples.weight[k] > 0.0 { samples.weight[k] / totals[k] } else { 0.0 }
+      finish(edit tile)
     }
 
-    blend(photo.red, samples, gain[0], shares, edit red[from..][..count])
-    blend(photo.green, samples, gain[1], shares, edit green[from..][..count])
-    blend(photo.blue, samples, gain[2], shares, edit blue[from..][..count])
+    for i, layer in layers {
+      if layer.projection.right <= left + strip_width { windows[i] = none }
+    }
   }
-}
-
-// This is `lens.flattened` for a run of pixels, which starts at `start` in the view.
-simd fn locate(plane: Plane, lens: Lens, back: Similarity, start: Point, edit samples: Samples) {
-  origin = back.apply(start)
-  (first_u, first_v, step_u, step_v) = (F32(origin.x), F32(origin.y), F32(back.cos), F32(back.sin))
-  (width, height, bend) = (F32(plane.width), F32(plane.height), F32(lens.bend))
-  unit = max(width, height)
-  for k in 0..run {
-    u = first_u + F32(i32(k)) * step_u
-    angle = (u * bend).clamp(-1.5, 1.5)
-    stretch = tan_ratio(angle)
-    slope = angle * stretch
-    from_center_x = u * stretch * unit
-    from_center_y = (first_v + F32(i32(k)) * step_v) * (1.0 + slope * slope).sqrt() * unit
-    samples.weight[k] = weight_at(nearness(from_center_x, width), nearness(from_center_y, height))
-
-    x = (from_center_x + width * 0.5 - 0.5).clamp(0.0, width - 1.0)
-    y = (from_center_y + height * 0.5 - 0.5).clamp(0.0, height - 1.0)
-    (left, top) = (min(x.floor(), width - 2.0), min(y.floor(), height - 2.0))
-    samples.left[k] = i32(left.to_int_clamped(0, 1 << 30))
-    samples.top[k] = i32(top.to_int_clamped(0, 1 << 30))
-    samples.across[k] = x - left
-    samples.down[k] = y - top
-  }
-}
-
-// tan(angle) / angle, by a continued fraction. It's right to six places within any photo.
-inline fn tan_ratio(angle: F32) -> F32 {
-  squared = angle * angle
-  (945.0 + squared * (squared - 105.0)) / (945.0 + squared * (15.0 * squared - 420.0))
-}
-
-simd fn blend(plane: Plane, samples: Samples, gain: F32, shares: [F32; run], edit out: [u8]) {
-  require out.size <= run
-
-  var upper = [u16(0); run], lower = [u16(0); run]
-  for k in 0..out.size {
-    at = Int(samples.top[k]) * plane.width + samples.left[k]
-    upper[k] = plane.pixels.load_le16(at)
-    lower[k] = plane.pixels.load_le16(at + plane.width)
-  }
-
-  for k in 0..out.size {
-    above = mix(F32(upper[k] & 255), F32(upper[k] >> 8), samples.across[k])
-    below = mix(F32(lower[k] & 255), F32(lower[k] >> 8), samples.across[k])
-    out[k] = to_pixel(mix(F32(out[k]), mix(above, below, samples.down[k]) * gain, shares[k]))
-  }
-}
-
-// This is 1 in the middle of a photo's side, and falls to 0 at its edges.
-inline fn nearness(from_center: F32, side: F32) -> F32 {
-  max(1.0 - (from_center * 2.0 / side).abs(), 0.0)
-}
-
-// The fourth power keeps the fade to the middle of an overlap. In a wider fade, furniture that the
-// two photos disagree about would show twice.
-inline fn weight_at(across: F32, down: F32) -> F32 {
-  squared = across * across * down * down
-  squared * squared
 }

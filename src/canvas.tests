@@ -1,14 +1,36 @@
+import random
+import /test/jpeg_maker
+import /test/plain/canvas as plain
+import /test/plain/jpeg_writer as plain_writer
 import /test/studio { Camera, facing, photograph }
-import ./layout { Shot }
+import ./formats/jpeg
+import ./geometry { Point, Similarity }
+import ./layout { Layout, Shot }
+import ./lens { Lens }
+import ./pictures { Picture, Plane }
+
+// Returns a view's pixels, as they are before they're coded.
+fn painted(width: Int, height: Int, layers: [Layer]) -> Picture {
+  var view = Picture.blank(width, height)
+  paint_band(width, 0, height, layers, (edit tile) => {
+    for y in tile.top..min(tile.top + tile_height, height) {
+      strip = tile.strips[(y - tile.top) / strip_height]
+      for x in tile.left..min(tile.left + strip_width, width) {
+        view.red.row(y)[x] = pictures.to_pixel(strip.pixel(0, x - tile.left, y % strip_height))
+        view.green.row(y)[x] = pictures.to_pixel(strip.pixel(1, x - tile.left, y % strip_height))
+        view.blue.row(y)[x] = pictures.to_pixel(strip.pixel(2, x - tile.left, y % strip_height))
+      }
+    }
+  })
+
+  view
+}
 
 fn blended(width: Int, height: Int, photos: [(Picture, Similarity)]) -> Picture {
-  var canvas = Canvas(Layout { width, height, placements: [] })
-  for (photo, onto_view) in photos {
-    shot = Shot { photo: 0, width: photo.width(), height: photo.height() }
-    canvas.add(photo, Placement { shot, onto_view })
-  }
-
-  canvas.finish()
+  painted(width, height, photos.map(((picture, onto_view)) => {
+    shot = Shot { photo: 0, width: picture.width(), height: picture.height() }
+    Layer(:whole(picture), [], Placement { shot, onto_view })
+  }))
 }
 
 fn all_of(shade: u8) -> Picture {
@@ -17,8 +39,8 @@ fn all_of(shade: u8) -> Picture {
 }
 
 test "a photo by itself is copied exactly, up to its corners" {
-  photo = studio.furnished_wall(1, 320, 240)
-  expect blended(320, 240, [(photo, facing(159.5, 119.5))]) == photo
+  picture = studio.furnished_wall(1, 320, 240)
+  expect blended(320, 240, [(picture, facing(159.5, 119.5))]) == picture
 }
 
 test "one photo fades into the next with no step, and what neither covers is black" {
@@ -46,29 +68,70 @@ test "turned and zoomed photos give back the wall" {
 }
 
 test "each color gets its own gain, up to white" {
-  var canvas = Canvas(Layout { width: 100, height: 20, placements: [] })
   shot = Shot { photo: 0, width: 100, height: 20, gain: [0.5, 1.5, 3.0] }
-  canvas.add(all_of(100), Placement { shot, onto_view: facing(49.5, 9.5, span: 100.0) })
-  view = canvas.finish()
+  placement = Placement { shot, onto_view: facing(49.5, 9.5, span: 100.0) }
+  view = painted(100, 20, [Layer(:whole(all_of(100)), [], placement)])
   expect (view.red.at(9, 9), view.green.at(9, 9), view.blue.at(9, 9)) == (50, 150, 255)
 }
 
 test "the vector code paints what a plain lookup of each pixel finds" (bend: u8, turn: i8) {
-  photo = studio.furnished_wall(1, 120, 90)
+  picture = studio.furnished_wall(1, 120, 90)
   placement = Placement {
     shot: Shot { photo: 0, width: 120, height: 90 },
     lens: Lens { bend: F64(bend) / 85.0 },
     onto_view: facing(70.3, 50.6, turn: F64(turn) / 41.0, span: 130.0),
   }
 
-  var canvas = Canvas(Layout { width: 150, height: 100, placements: [] })
-  canvas.add(photo, placement)
+  view = painted(150, 100, [Layer(:whole(picture), [], placement)])
   back = placement.onto_view.inverse()
-  for at, painted in canvas.finish().red.pixels {
+  for at, shade in view.red.pixels {
     place = placement.lens.flattened(back.apply(Point { x: F64(at % 150), y: F64(at / 150) }))
     (x, y) = place.to_pixel(120, 90)
     inside = min(min(x + 0.5, 119.5 - x), min(y + 0.5, 89.5 - y))
-    if inside > 0.05 { expect (F32(painted) - photo.red.sample(x, y)).abs() < 0.6 }
-    if inside < -0.05 { expect painted == 0 }
+    if inside > 0.05 { expect (F32(shade) - picture.red.sample(x, y)).abs() < 0.6 }
+    if inside < -0.05 { expect shade == 0 }
   }
+}
+
+fn with_orientation(file: [u8], value: u8) -> List<u8> {
+  tiff = concat(["MM", [0, 42, 0, 0, 0, 8, 0, 1, 1, 0x12, 0, 3, 0, 0, 0, 1, 0, value, 0, 0]])
+  concat([file[..2], [0xff, 0xe1, 0, 30], "Exif\0\0", tiff, file[2..]])
+}
+
+// Photos of any kind and orientation are bent, turned and zoomed at random, and some are partly
+// outside the view.
+fn expect_plain_view(width: Side, height: Side, longest: Side, seed: Int) {
+  var rng = random.new(seed), layers = List<Layer>()
+  var expected = plain.Canvas(Layout { width, height, placements: [] })
+  for _ in 0..3 {
+    stored = jpeg_maker.any_jpeg(rng.between(2, longest), rng.between(2, 60), rng.below(1 << 30))
+    file = with_orientation(stored, u8(if rng.chance(0.5) { 1 } else { rng.between(2, 8) }))
+    picture = jpeg.decode(file)
+    middle = Point { x: F64(width) * rng.float(), y: F64(height) * rng.float() }
+    turn = [0.0, 0.1, 6.3][rng.below(3)] * (rng.float() - 0.5)
+    span = F64(max(picture.width(), picture.height())) * (0.4 + 2.0 * rng.float() * rng.float())
+    gain = [F32(0.5 + rng.float()), 1.0, F32(3.0 * rng.float())]
+    placement = Placement {
+      shot: Shot { photo: 0, width: picture.width(), height: picture.height(), gain },
+      lens: Lens { bend: F64(rng.below(4)) },
+      onto_view: Similarity(middle, turn, span),
+    }
+
+    expected.add(picture, placement)
+    source = photo.open(file)
+    layers.push(Layer(source, source.resized(1, 1).1, placement))
+  }
+
+  expect paint(width, height, layers) == plain_writer.encode(expected.finish())
+}
+
+type SmallSide = Int where 1 <= it <= 150
+
+test "a view's bytes are the plain version's" (width: SmallSide, height: SmallSide, seed: u16) {
+  expect_plain_view(width, height, 150, seed)
+}
+
+test "they are too when it has several bands, or its photos have many chunks" {
+  (width, height) = each((70, band_height + 75), (1300, 70))
+  expect_plain_view(width, height, 1500, each(0..4))
 }

@@ -6,13 +6,14 @@ import cli
 import cores
 import crc
 import io
+import parallel
 import system
-import ./canvas { Canvas }
-import ./formats/jpeg_writer
+import ./canvas { Layer }
+import ./formats/jpeg_stream { Mark }
 import ./formats/photo { Source }
 import ./layout { Layout }
 import ./overlaps { Survey }
-import ./pictures { Picture }
+import ./pictures { Picture, Side }
 import ./report { View }
 import ./shoot { Photo, Reading, Shoot }
 
@@ -39,22 +40,32 @@ fn main() -> u8 {
   (folder, out) = (options.photos.path(), options.out.path())
   names = prepare(folder, out) catch e { return complain(:not_started, e.reason) }
 
-  surveyed = cores.map(names, name => survey(folder, name)).filter_map(each => each)
-  if surveyed.is_empty() {
+  var photos = List<Photo>(), visits = List<Visit>()
+  for each in take cores.map(names, name => survey(folder, name)) {
+    some((found, visit)) = take each else continue
+    photos.push(found)
+    visits.push(visit)
+  }
+
+  if photos.is_empty() {
     return complain(:not_started, "there are no photos in {options.photos}")
   }
 
-  checksums = surveyed.map(each => each.1)
-  sorted = Shoot(surveyed.map(each => each.0))
+  sorted = Shoot(photos)
   var views = List<View>()
   for i, plan in sorted.layouts() {
-    var view = View { file_name: "room-{i + 1}.jpg", layout: plan }
-    save(stitch(folder, sorted, checksums, plan), "{out}/{view.file_name}") catch e {
-      view.problem = e.reason
+    views.push(View { file_name: "room-{i + 1}.jpg", layout: plan })
+  }
+
+  problems = cores.map(views, view => {
+    save(stitch(folder, sorted, visits, view.layout), "{out}/{view.file_name}") catch e {
+      return some(e.reason)
     }
 
-    views.push(view)
-  }
+    none
+  })
+
+  for i, edit view in views { view.problem = problems[i] }
 
   io.write_stdout(report.write(sorted, views)) catch e {
     return complain(:output_lost, "the report was lost: {e}")
@@ -96,46 +107,61 @@ fn prepare(folder: Path, out: Path) -> List<Text> {
   }
 }
 
-// Returns a photo and its file's checksum, or none for a hidden file such as .DS_Store.
-fn survey(folder: Path, name: Str) -> (Photo, u32)? {
+// What a file's first reading leaves for its second.
+data Visit { checksum: u32 = 0, marks: List<Mark> = [] }
+
+// Returns none for a hidden file such as .DS_Store.
+fn survey(folder: Path, name: Str) -> (Photo, Visit)? {
   file = io.read("{folder}/{name}") catch e {
-    return (Photo { name, reading: :unreadable(e.unquoted()) }, 0)
+    return (Photo { name, reading: :unreadable(e.unquoted()) }, Visit {})
   }
 
-  reading = Reading.surveyed(survey_of(photo.open(file))) catch problem {
+  checksum = crc.crc32(0, file)
+  (width, height, working, marks) = shrink(photo.open(file)) catch problem {
     if problem is :other_format and name.starts_with(".") { return none }
-    Reading.unreadable(problem.message)
+    return (Photo { name, reading: :unreadable(problem.message) }, Visit {})
   }
 
-  (Photo { name, reading }, crc.crc32(0, file))
+  (
+    Photo { name, reading: :surveyed(Survey.of_working(width, height, working)) },
+    Visit { checksum, marks },
+  )
 }
 
-fn survey_of(source: Source) -> Survey {
+// Returns a photo's own size, its working copy and its marks.
+fn shrink(source: Source) -> (Side, Side, Picture, List<Mark>) {
   (width, height) = source.size()
   (small_width, small_height) = pictures.size_within(width, height, overlaps.working_side)
-  Survey.of_working(width, height, source.resized(small_width, small_height).0)
+  (working, marks) = source.resized(small_width, small_height)
+  (width, height, working, marks)
 }
 
-fn stitch(folder: Path, sorted: Shoot, checksums: [u32], plan: Layout) -> Picture {
-  var canvas = Canvas(plan)
+fn stitch(folder: Path, sorted: Shoot, visits: [Visit], plan: Layout) -> List<u8> {
+  var layers = List<Layer>()
   for batch in plan.placements.chunks(cores.count()) {
-    pictures = cores.map(batch, each => {
-      read_again(folder, sorted.photos[each.shot.photo].name, checksums[each.shot.photo])
+    files = batch.map(each => {
+      read_again(folder, sorted.photos[each.shot.photo].name, visits[each.shot.photo].checksum)
     })
 
-    for i, picture in pictures { canvas.add(picture, batch[i]) }
+    layers.append(parallel.filled_by(batch.size, i => {
+      number = batch[i].shot.photo
+      Layer(photo.open(files[i]), visits[number].marks, batch[i]) catch _ {
+        fail changed(sorted.photos[number].name)
+      }
+    }))
   }
 
-  canvas.finish()
+  canvas.paint(plan.width, plan.height, layers) catch _ { fail changed("a photo") }
 }
 
-fn read_again(folder: Path, name: Str, checksum: u32) -> Picture {
+fn read_again(folder: Path, name: Str, checksum: u32) -> List<u8> {
   file = io.read("{folder}/{name}") catch e { fail Refusal { reason: e.unquoted() } }
-  changed = Refusal { reason: "{name} changed while it was being used" }
-  if crc.crc32(0, file) != checksum { fail changed }
-  photo.decode(file) catch _ { fail changed }
+  if crc.crc32(0, file) != checksum { fail changed(name) }
+  file
 }
 
-fn save(view: Picture, path: Path) {
-  io.save_new(path, jpeg_writer.encode(view)) catch e { fail Refusal { reason: e.unquoted() } }
+fn changed(name: Str) -> Refusal { Refusal { reason: "{name} changed while it was being used" } }
+
+fn save(view: [u8], path: Path) {
+  io.save_new(path, view) catch e { fail Refusal { reason: e.unquoted() } }
 }

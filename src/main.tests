@@ -1,6 +1,8 @@
 // These tests run the real main on a simulated machine.
 import server/scenarios { CommandResult, read_file_bytes, run_command, start_command, write_file }
 import /test/studio { Camera, facing, furnished_wall, photograph }
+import ./formats/jpeg
+import ./formats/jpeg_writer
 
 // The photo's pixels line up with the wall's, so that a view can be compared with the wall.
 fn shot(room: Int, x: F64) -> List<u8> {
@@ -43,7 +45,7 @@ test "an unsorted folder becomes a view of each room" with scenarios {
         """,
     }
 
-    view = photo.decode(read_file_bytes("out/room-1.jpg") else panic("no view"))
+    view = jpeg.decode(read_file_bytes("out/room-1.jpg") else panic("no view"))
     wall = furnished_wall(2, 500, 200)
     var error = 0
     for y in 0..150 {
@@ -113,7 +115,7 @@ test "of two runs into one folder, only one succeeds" with scenarios {
     (first, second) = (start_command("in out"), start_command("in out"))
     codes = [first.wait_for_exit(1m), second.wait_for_exit(1m)]
     expect codes.count(code => code == 0) == 1
-    expect photo.decode(read_file_bytes("out/room-1.jpg") else panic("no view")).width() == 280
+    expect jpeg.decode(read_file_bytes("out/room-1.jpg") else panic("no view")).width() == 280
   })
 }
 

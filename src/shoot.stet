@@ -1,4 +1,5 @@
 // A folder's worth of photos, sorted into rooms.
+import parallel
 import ./exposure
 import ./grouping { Grouping, Join }
 import ./layout { Layout, Shot }
@@ -37,7 +38,9 @@ fn grouped_by(count: Size, joins: [Overlap]) -> Grouping {
 }
 
 // Returns a layout for each group.
-pub fn Shoot.layouts(self) -> List<Layout> { @rooms.groups.map(members => @layout_of(members)) }
+pub fn Shoot.layouts(self) -> List<Layout> {
+  parallel.map(@rooms.groups, members => @layout_of(members))
+}
 
 fn Shoot.layout_of(self, members: [Size]) -> Layout {
   joins = @overlaps.filter(each => each.joins() and members.has(each.first))

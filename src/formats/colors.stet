@@ -32,3 +32,29 @@ pub simd fn to_rgb(rows: Size, edit first: [u8], edit second: [u8], edit third: 
     }
   }
 }
+
+// These two put each pixel's red, green and blue in one word, from the low byte up.
+pub simd fn pack_ycbcr(rows: Size, luma: [u8], blueness: [u8], redness: [u8], edit words: [u32]) {
+  require rows * lanes <= luma.size, rows * lanes <= blueness.size, rows * lanes <= redness.size
+  require rows * lanes <= words.size
+
+  for row in 0..rows {
+    at = row * lanes
+    [red, green, blue] =
+      from_ycbcr(luma[at..][..lanes], blueness[at..][..lanes], redness[at..][..lanes])
+    for k in 0..lanes {
+      words[at + k] = packed(shade(red[k]), shade(green[k]), shade(blue[k]))
+    }
+  }
+}
+
+pub simd fn pack_rgb(rows: Size, red: [u8], green: [u8], blue: [u8], edit words: [u32]) {
+  require rows * lanes <= red.size, rows * lanes <= green.size, rows * lanes <= blue.size
+  require rows * lanes <= words.size
+
+  for i in 0..rows * lanes { words[i] = packed(red[i], green[i], blue[i]) }
+}
+
+inline fn packed(red: u8, green: u8, blue: u8) -> u32 {
+  u32(red) | (u32(green) << 8) | (u32(blue) << 16)
+}

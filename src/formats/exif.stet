@@ -39,6 +39,15 @@ pub fn Orientation.apply(self, take stored: Picture) -> Picture {
   Picture { red: @turned(stored.red), green: @turned(stored.green), blue: @turned(stored.blue) }
 }
 
+// Returns where a pixel that's shown at (x, y) is, in a picture that's stored at this size.
+pub fn Orientation.stored_place(self, x: Int, y: Int, width: Size, height: Size) -> (Int, Int) {
+  (across, down) = if @swaps { (y, x) } else { (x, y) }
+  (
+    if @mirrors_x { width - 1 - across } else { across },
+    if @mirrors_y { height - 1 - down } else { down },
+  )
+}
+
 // Going through a strip of columns at a time keeps the rows that a swap writes in the cache.
 const strip = 32
 

@@ -1,4 +1,5 @@
 // Reads a JPEG file (ITU T.81), a segment at a time.
+import /src/patches { Patch }
 import /src/pictures { Area, Picture, Side }
 import /src/resizing { Resizer }
 import /src/vectors { lanes }
@@ -111,6 +112,47 @@ fn Jpeg.each_row(self, add: fn(Size, [u8], [u8], [u8])) -> List<Mark> {
   }
 
   marks
+}
+
+// Moves a patch to an area of the upright photo. `window` has to be kept for this photo alone, and
+// `least_rows` is how many rows of it are worth keeping there.
+pub fn Jpeg.cut(
+  self,
+  marks: [Mark],
+  shown: Area,
+  least_rows: Size,
+  edit window: Window,
+  edit patch: Patch,
+) {
+  (width, height) = (@frame.width, @frame.height)
+  first = @orientation.stored_place(shown.left, shown.top, width, height)
+  last = @orientation.stored_place(
+    shown.left + shown.width - 1,
+    shown.top + shown.height - 1,
+    width,
+    height,
+  )
+  (left, top) = (min(first.0, last.0).round_down(2), min(first.1, last.1))
+  area = Area {
+    left,
+    top,
+    width: max(first.0, last.0) + 1 - left,
+    height: max(first.1, last.1) + 1 - top,
+  }
+
+  chunks_across = @frame.chunks_across()
+  window.load(@frame, area, least_rows, (column, row, edit chunk) => {
+    var mark = marks[row * chunks_across + column]
+    @read_chunk(column, row, edit mark, edit chunk)
+  })
+
+  patch.move_to(area)
+  for i, edit plane in patch.planes {
+    window.enlarge(@frame, i % @frame.components.size, area, patch.stride, edit plane)
+  }
+
+  patch.pack(@is_rgb or @frame.components.size == 1)
+  if @orientation is not :upright { patch.turn(@orientation, width, height, shown) }
 }
 
 fn Jpeg.read_chunk(self, column: Size, row: Size, edit mark: Mark, edit chunk: Chunk) {

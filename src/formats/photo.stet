@@ -1,7 +1,9 @@
 // Reads a photo in whichever format its first bytes say, whatever its name is.
-import /src/pictures { Picture, Side }
+import /src/patches { Patch }
+import /src/pictures { Area, Picture, Side }
 import ./jpeg { Jpeg }
 import ./jpeg_stream { Mark }
+import ./jpeg_window { Window }
 import ./png
 
 // A JPEG's pixels are worked out as they're needed.
@@ -26,6 +28,17 @@ pub fn Source.resized(self, width: Side, height: Side) -> (Picture, List<Mark>) 
   }
 }
 
-pub fn decode(file: [u8]) -> Picture {
-  if png.is_png(file) { png.decode(file) } else { jpeg.decode(file) }
+// Moves a patch to an area of the photo.
+pub fn Source.cut(
+  self,
+  marks: [Mark],
+  area: Area,
+  least_rows: Size,
+  edit window: Window,
+  edit patch: Patch,
+) {
+  match self {
+    :jpeg(opened) => opened.cut(marks, area, least_rows, edit window, edit patch)
+    :whole(picture) => patch.cut_from(picture, area)
+  }
 }

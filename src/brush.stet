@@ -1,0 +1,300 @@
+// Paints one photo onto one tile of a view. Each pixel is the weighted mean of the photos so far,
+// and one that no photo covers stays black.
+import masks
+import ./geometry { Point, Similarity }
+import ./layout { Placement }
+import ./patches { Patch, lead, spare_side }
+import ./pictures { Area, Side, mix }
+import ./strips { Squares, Strip, strip_height, strip_width }
+import ./vectors { Floats, Words, greater, lanes, lesser }
+
+// How a view's pixels are found in a photo of this size. It covers the view's columns from `left`
+// up to `right`, and its rows from `top` up to `bottom`.
+pub data Projection {
+  back: Similarity,
+  bend: F64,
+  gain: [F32; 3],
+  width: Side,
+  height: Side,
+  left: Size,
+  right: Size,
+  top: Size,
+  bottom: Size,
+}
+
+pub fn Projection.new(placement: Placement, width: Side, height: Side) -> Projection {
+  require width >= 2, height >= 2
+
+  (low, high) = layout.bounds([placement])
+  Projection {
+    back: placement.onto_view.inverse(),
+    bend: placement.lens.bend,
+    gain: placement.shot.gain,
+    width,
+    height,
+    left: low.x.to_int_clamped(0, 1 << 30),
+    right: (high.x + 1.0).to_int_clamped(0, 1 << 30),
+    top: low.y.ceil().to_int_clamped(0, 1 << 30),
+    bottom: (high.y.floor() + 1.0).to_int_clamped(0, 1 << 30),
+  }
+}
+
+const tile_strips = 8
+pub const tile_height = tile_strips * strip_height
+
+pub type Tile {
+  pub readonly left: Size = 0,
+  pub readonly top: Size = 0,
+  pub strips: List<Strip> = [],
+  weights: List<Squares> = [],
+  samples: List<Samples> = List.filled(2 * lanes, Samples {}),
+}
+
+pub fn Tile.new() -> Tile { Tile {} }
+
+// Makes it a black tile at another place, with no strips from `bottom` on.
+pub fn Tile.clear(edit self, left: Size, top: Size, bottom: Size) {
+  count = min((bottom - top).ceil_div(strip_height), tile_strips)
+  (@left, @top) = (left, top)
+  @strips.truncate(count)
+  @strips.grow_to(count, Strip {})
+  @weights.grow_to(count, [[[0.0; lanes]; lanes]; 4])
+  for i, edit strip in @strips {
+    for edit squares in strip.colors { clear(edit squares) }
+    clear(edit @weights[i])
+  }
+}
+
+simd fn clear(edit squares: Squares) {
+  for part in 0..4 {
+    for block in 0..lanes {
+      for k in 0..lanes { squares[part][block][k] = 0.0 }
+    }
+  }
+}
+
+// Returns the part of the photo that painting a tile reads, or none if it would change nothing.
+pub fn Projection.area_under(self, tile: Tile) -> Area? {
+  (right, bottom) = (tile.left + strip_width, tile.top + tile.strips.size * strip_height)
+  if right <= @left or tile.left >= @right or bottom <= @top or tile.top >= @bottom { return none }
+
+  // On the cylinder the tile is a rectangle, so its corners are its extremes.
+  var low = Point { x: F64.infinity(), y: F64.infinity() }
+  var high = Point { x: -F64.infinity(), y: -F64.infinity() }
+  for corner in 0..4 {
+    (x, y) = ([tile.left, right - 1][corner % 2], [tile.top, bottom - 1][corner / 2])
+    place = @back.apply(Point { x: F64(x), y: F64(y) })
+    low = Point { x: min(low.x, place.x), y: min(low.y, place.y) }
+    high = Point { x: max(high.x, place.x), y: max(high.y, place.y) }
+  }
+
+  // Flattening stretches a column more, the farther it is from the middle.
+  (first, last) = (@flattened(low.x), @flattened(high.x))
+  (least, most) = (@flattened(F64(0).clamp(low.x, high.x)).1, max(first.1, last.1))
+  (highest, lowest) = (min(low.y * least, low.y * most), max(high.y * least, high.y * most))
+  (left, width) = try @pixels_between(first.0, last.0, @width)
+  (top, height) = try @pixels_between(highest, lowest, @height)
+  Area { left, top, width, height }
+}
+
+// Returns where a column of the cylinder is in the photo, and how much taller it is there.
+fn Projection.flattened(self, u: F64) -> (F64, F64) {
+  angle = F32((u * @bend).clamp(-1.5, 1.5))
+  stretch = F64(tan_ratio(angle))
+  (u * stretch, (1.0 + F64(angle) * stretch * F64(angle) * stretch).sqrt())
+}
+
+// Returns the first pixel and the count, along a side of the photo, that two places need.
+fn Projection.pixels_between(self, from: F64, to: F64, side: Side) -> (Size, Side)? {
+  unit = F64(max(@width, @height))
+
+  // This is far more than the painting's rounding errors.
+  spare = 0.25 + unit * 2e-5
+  middle = F64(side) * 0.5 - 0.5
+  (low, high) = (from * unit + middle - spare, to * unit + middle + spare)
+  if high < -0.5 or low > F64(side) - 0.5 { return none }
+
+  first = low.to_int_clamped(0, side - 2)
+  (first, high.to_int_clamped(first, side - 2) + 2 - first)
+}
+
+// For each pixel of a square: the top left of the four photo pixels around it, how far it is across
+// and down from there, and its share of the new color.
+data Samples {
+  left: [i32; lanes] = [0; lanes],
+  top: [i32; lanes] = [0; lanes],
+  across: Floats = [0.0; lanes],
+  down: Floats = [0.0; lanes],
+  share: Floats = [0.0; lanes],
+}
+
+// `patch` has to hold the projection's area under this tile.
+pub fn Tile.paint(edit self, projection: Projection, patch: Patch) {
+  for i, edit strip in @strips {
+    for half in 0..2 {
+      top = @top + i * strip_height + half * 4
+      if top + 4 <= projection.top or top >= projection.bottom { continue }
+      locate(projection, @left, top, edit @weights[i][half * 2..][..2], edit @samples)
+      blend(patch, @samples, projection.gain, half, edit strip)
+    }
+  }
+}
+
+// Places are exact at the start of each run of this many pixels, counting from the projection's
+// left, and are worked out from there in single precision.
+const run = 64
+
+const columns: [i32; lanes] = [0, 1, 2, 3, 0, 1, 2, 3, 0, 1, 2, 3, 0, 1, 2, 3]
+const rows: [i32; lanes] = [0, 0, 0, 0, 1, 1, 1, 1, 2, 2, 2, 2, 3, 3, 3, 3]
+
+// This is `lens.flattened` for a row of squares, whose weights it adds to.
+simd fn locate(
+  projection: Projection,
+  left: Size,
+  top: Size,
+  edit weights: [[Floats; lanes]],
+  edit samples: [Samples],
+) {
+  require weights.size == 2
+
+  back = projection.back
+  skipped = (left - projection.left).floor_mod(run)
+  var starts = [[[F32(0); lanes]; 2]; 4], spans = [u32(0); lanes]
+  for i in 0..4 {
+    x = F64(left - skipped + i * run)
+    for k in 0..lanes {
+      origin = back.apply(Point { x, y: F64(i32(top) +% rows[k]) })
+      (starts[i][0][k], starts[i][1][k]) = (F32(origin.x), F32(origin.y))
+    }
+  }
+
+  (first_row, end_row) = (i32(projection.top - top), i32(projection.bottom - top))
+  span = u32(projection.right - projection.left)
+  for k in 0..lanes {
+    spans[k] = if first_row <= rows[k] and rows[k] < end_row { span } else { 0 }
+  }
+
+  (step_u, step_v, bend) = (F32(back.cos), F32(back.sin), F32(projection.bend))
+  (width, height) = (F32(projection.width), F32(projection.height))
+  (unit, half_width, half_height) = (max(width, height), width * 0.5, height * 0.5)
+  for square, edit out in samples {
+    number = (skipped + 4 * square) / run
+    (in_run, in_span) =
+      (i32((skipped + 4 * square) % run), i32(left + 4 * square - projection.left))
+    (own, next) = (starts[number], starts[number + 1])
+    edit totals = weights[square % 2][square / 2]
+    for k in 0..lanes {
+      place = in_run +% columns[k]
+      steps = F32(place & (run - 1))
+      u = (if place < run { own[0][k] } else { next[0][k] }) + steps * step_u
+      v = (if place < run { own[1][k] } else { next[1][k] }) + steps * step_v
+      angle = lesser(greater(u * bend, -1.5), 1.5)
+      stretch = tan_ratio(angle)
+      slope = angle * stretch
+      from_center_x = u * stretch * unit
+      from_center_y = v * (1.0 + slope * slope).sqrt() * unit
+      inside = weight_at(nearness(from_center_x, half_width), nearness(from_center_y, half_height))
+      weight = if u32.wrap(in_span +% columns[k]) < spans[k] { inside } else { 0.0 }
+      total = totals[k] + weight
+      totals[k] = total
+      out.share[k] = if weight > 0.0 { weight / total } else { 0.0 }
+
+      x = lesser(greater(from_center_x + half_width - 0.5, 0.0), width - 1.0)
+      y = lesser(greater(from_center_y + half_height - 0.5, 0.0), height - 1.0)
+      out.left[k] = i32(lesser(x, width - 2.0).to_int_clamped(0, 1 << 30))
+      out.top[k] = i32(lesser(y, height - 2.0).to_int_clamped(0, 1 << 30))
+      out.across[k] = x - F32(out.left[k])
+      out.down[k] = y - F32(out.top[k])
+    }
+  }
+}
+
+// tan(angle) / angle, by a continued fraction. It's right to six places within any photo.
+inline fn tan_ratio(angle: F32) -> F32 {
+  squared = angle * angle
+  (945.0 + squared * (squared - 105.0)) / (945.0 + squared * (15.0 * squared - 420.0))
+}
+
+// This is 1 in the middle of a photo's side, and falls to 0 at its edges.
+inline fn nearness(from_center: F32, half_side: F32) -> F32 {
+  greater(1.0 - (from_center / half_side).abs(), 0.0)
+}
+
+// The fourth power keeps the fade to the middle of an overlap. In a wider fade, furniture that the
+// two photos disagree about would show twice.
+inline fn weight_at(across: F32, down: F32) -> F32 {
+  squared = across * across * down * down
+  squared * squared
+}
+
+// This is the second pixel of a square's second row.
+const anchor = 5
+
+simd fn blend(patch: Patch, samples: [Samples], gain: [F32; 3], half: Size, edit strip: Strip) {
+  require half < 2, samples.size <= 2 * lanes
+
+  (pixels, origin, stride) = (patch.pixels[..], patch.origin(), patch.stride)
+
+  // With a share below this, no pixel would change by half a shade.
+  least_share = 0.49 / (255.0 * max(max(gain[0], gain[1]), max(gain[2], 1.0)))
+  for square, each in samples {
+    if masks.bitmask_x16(k => each.share[k] < least_share) == 0xffff { continue }
+
+    // The pixels that a square needs are nearly always within eight by eight, and then shuffles can
+    // pick them out.
+    (left, top) = (each.left[anchor] -% lead, each.top[anchor] -% lead)
+    var places: Words = [0; lanes], farthest: Words = [0; lanes], corners = [[u32(0); lanes]; 4]
+    for k in 0..lanes {
+      (x, y) = (u32.wrap(each.left[k] -% left), u32.wrap(each.top[k] -% top))
+      (places[k], farthest[k]) = (y *% spare_side +% x, max(x, y))
+    }
+
+    if masks.bitmask_x16(k => farthest[k] >= spare_side - 1) == 0 {
+      at = origin + Int(top) * stride + left
+      (upper, lower) = (four_rows(pixels, at, stride), four_rows(pixels, at + 4 * stride, stride))
+      for corner in 0..4 {
+        for k in 0..lanes {
+          place = places[k] +% u32(corner / 2 * spare_side + corner % 2)
+          corners[corner][k] = if place < 32 { upper[place % 32] } else { lower[place % 32] }
+        }
+      }
+    } else {
+      corners = gather(pixels, origin, stride, each)
+    }
+
+    for color in 0..3 {
+      // A color is left where it is in its word, and the gain makes up for that exactly.
+      (mask, factor) = (u32(255) << (8 * color), gain[color] / F32(1 << (8 * color)))
+      edit out = strip.colors[color][half * 2 + square % 2][square / 2]
+      for k in 0..lanes {
+        above = mix(part(corners[0][k], mask), part(corners[1][k], mask), each.across[k])
+        below = mix(part(corners[2][k], mask), part(corners[3][k], mask), each.across[k])
+        mixed = mix(out[k], mix(above, below, each.down[k]) * factor, each.share[k])
+        out[k] = lesser(mixed + 0.5, 255.0).floor()
+      }
+    }
+  }
+}
+
+inline fn part(pixel: u32, mask: u32) -> F32 { F32(i32.wrap(pixel & mask)) }
+
+inline fn four_rows(pixels: [u32], at: Int, stride: Size) -> [u32; 4 * spare_side] {
+  var found = [u32(0); 4 * spare_side]
+  for y in 0..4 {
+    row = pixels[at + y * stride..][..spare_side]
+    for x in 0..spare_side { found[y * spare_side + x] = row[x] }
+  }
+
+  found
+}
+
+fn gather(pixels: [u32], origin: Int, stride: Size, samples: Samples) -> [Words; 4] {
+  var corners = [[u32(0); lanes]; 4]
+  for k in 0..lanes {
+    at = origin + Int(samples.top[k]) * stride + samples.left[k]
+    (corners[0][k], corners[1][k]) = (pixels[at], pixels[at + 1])
+    (corners[2][k], corners[3][k]) = (pixels[at + stride], pixels[at + stride + 1])
+  }
+
+  corners
+}
