@@ -1,4 +1,5 @@
 import random { Rng }
+import /test/plain/consensus as plain
 
 fn any_corner(edit rng: Rng) -> Corner {
   place = Point { x: rng.float() - 0.5, y: 0.7 * (rng.float() - 0.5) }
@@ -59,4 +60,32 @@ test "too few matches, or corners that face the wrong way, agree on nothing" {
     ..p,
     to: Corner { ..p.to, direction: p.to.direction + 2.0 },
   })) is none
+}
+
+type Count = Int where 0 <= it <= 16
+
+// The right matches are off by up to about the tolerance, so refining changes which of them agree.
+test "the consensus is the plain version's" (right: Count, wrong: Count, bend: u8, seed: u16) {
+  var rng = random.new(seed), pairings = List<Pairing>()
+  truth = Consensus {
+    lens: Lens { bend: F64(bend) / 128.0 },
+    motion: Similarity(Point { x: 0.1, y: 0.05 }, 0.2 * rng.float(), 1.0),
+  }
+
+  for _ in 0..right {
+    from = any_corner(edit rng)
+    place = truth.carry(Point { x: from.place.x + 0.01 * rng.float(), y: from.place.y })
+    pairings.push(Pairing { from, to: Corner { ..from, place } })
+  }
+
+  for _ in 0..wrong {
+    pairings.push(Pairing { from: any_corner(edit rng), to: any_corner(edit rng) })
+  }
+
+  rng.shuffle(edit pairings)
+  expect find(pairings) == plain.find(pairings)
+
+  ties = pairings.map(each => each.tie())
+  halves = [ties[..ties.size / 2].list(), ties[ties.size / 2..].list()]
+  expect lens.best_for(halves) == plain.best_lens(halves)
 }

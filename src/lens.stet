@@ -29,18 +29,34 @@ pub fn Lens.bent_ties(self, ties: [Tie]) -> List<Tie> {
 
 // Returns the lens under which these overlaps fit best. A bend has to be clearly better than none.
 pub fn best_for(overlaps: [List<Tie>]) -> Lens {
-  var best = Lens {}, least = 0.7 * overlaps.sum(ties => best.misfit(ties))
+  var best = Lens {}, bent = List<Tie>()
+  var least = 0.7 * best.misfit(overlaps, F64.infinity(), edit bent)
   for step in 1..=bend_steps {
     lens = Lens { bend: max_bend * F64(step) / F64(bend_steps) }
-    misfit = overlaps.sum(ties => lens.misfit(ties))
+    misfit = lens.misfit(overlaps, least, edit bent)
     if misfit < least { (best, least) = (lens, misfit) }
   }
 
   best
 }
 
-// This is measured in the flat photo, since a bend shrinks every distance and would always win.
-fn Lens.misfit(self, ties: [Tie]) -> F64 {
-  motion = best_fit(@bent_ties(ties)) else return F64.infinity()
-  ties.sum(tie => @flattened(motion.apply(@bent(tie.from))).squared_distance(tie.to))
+// This is measured in the flat photo, since a bend shrinks every distance and would always win. It
+// stops adding once it has reached `enough`. `bent` is scratch space.
+fn Lens.misfit(self, overlaps: [List<Tie>], enough: F64, edit bent: List<Tie>) -> F64 {
+  var total = 0.0
+  for ties in overlaps {
+    bent.clear()
+    for tie in ties { bent.push(Tie { from: @bent(tie.from), to: @bent(tie.to) }) }
+
+    motion = best_fit(bent) else return F64.infinity()
+    var sum = 0.0
+    for i, tie in ties {
+      sum += @flattened(motion.apply(bent[i].from)).squared_distance(tie.to)
+      if total + sum >= enough { return total + sum }
+    }
+
+    total += sum
+  }
+
+  total
 }
