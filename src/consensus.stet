@@ -54,7 +54,7 @@ pub fn find(pairings: [Pairing]) -> Consensus? {
   // Two corners give only a rough answer. A fit to all that agree is better, and may win over more.
   var ties = best.spots_among(pairings)
   for _ in 0..3 {
-    refined = lens.best_for([ties])
+    refined = lens.best_for([copy ties])
     best = Consensus { lens: refined, motion: try best_fit(refined.bent_ties(ties)) }
     agreeing = best.spots_among(pairings)
     if agreeing == ties { break }

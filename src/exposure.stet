@@ -1,6 +1,7 @@
 // Evens out exposure and white balance, so that one wall has one color across a view.
+import ./carrying { Carrier }
 import ./overlaps { Overlap }
-import ./pictures { Picture, Plane }
+import ./pictures { Picture }
 
 // What a photo's red, green and blue are multiplied by.
 pub type Gain = [F32; 3]
@@ -9,14 +10,13 @@ const rounds = 200
 
 // Returns a gain for each photo, by its number. A group as a whole gets no brighter or darker.
 pub fn gains(thumbnails: Map<Size, Picture>, joins: [Overlap]) -> Map<Size, Gain> {
+  steps = joins.map(join => {
+    steps_between(thumbnail_of(thumbnails, join.first), thumbnail_of(thumbnails, join.second), join)
+  })
+
   var found = Map<Size, Gain>()
   for channel in 0..3 {
-    steps = joins.map(join => {
-      first = channel_of(thumbnails, join.first, channel)
-      step_between(first, channel_of(thumbnails, join.second, channel), join)
-    })
-
-    for photo, level in solve(thumbnails.keys(), steps) {
+    for photo, level in solve(thumbnails.keys(), steps.map(each => each[channel])) {
       found.get_or_insert(photo, [1.0; 3])[channel] = F32(level.exp())
     }
   }
@@ -24,30 +24,36 @@ pub fn gains(thumbnails: Map<Size, Picture>, joins: [Overlap]) -> Map<Size, Gain
   found
 }
 
-fn channel_of(thumbnails: Map<Size, Picture>, photo: Size, channel: Int) -> Plane {
-  picture = thumbnails.get(photo) else panic("a group's joins are between its own photos")
-  match channel {
-    0 => picture.red
-    1 => picture.green
-    else => picture.blue
-  }
+fn thumbnail_of(thumbnails: Map<Size, Picture>, photo: Size) -> read Picture {
+  thumbnails.get(photo) else panic("a group's joins are between its own photos")
 }
 
 // The logarithm of the first photo's gain should be `rise` above that of the second's.
 data Step { first: Size, second: Size, rise: F64 }
 
-fn step_between(first: Plane, second: Plane, join: Overlap) -> Step {
+// Returns a step for each of red, green and blue.
+fn steps_between(first: Picture, second: Picture, join: Overlap) -> List<Step> {
   // Starting above 0 means that an overlap with nothing to go on asks for no change.
-  var own_total = 255.0, other_total = 255.0
-  for at, seen in overlaps.seen_in(first, second, join.consensus) {
-    own = F32(first.pixels[at])
-    if seen is some(other) and max(own, other) < pictures.burnt_out {
-      own_total += F64(own)
-      other_total += F64(other)
+  var own_totals = [255.0; 3], other_totals = [255.0; 3]
+  carrier = Carrier(join.consensus, first.red.column_places(), second.red)
+  for y in 0..first.height() {
+    place_y = first.red.place_of(0, y).y
+    for x in 0..first.width() {
+      place = carrier.carry(x, place_y) else continue
+      other = second.sample_place(place) else continue
+      own = [F32(first.red.at(x, y)), F32(first.green.at(x, y)), F32(first.blue.at(x, y))]
+      for channel in 0..3 {
+        if max(own[channel], other[channel]) >= pictures.burnt_out { continue }
+        own_totals[channel] += F64(own[channel])
+        other_totals[channel] += F64(other[channel])
+      }
     }
   }
 
-  Step { first: join.first, second: join.second, rise: (other_total / own_total).ln() }
+  List.filled_by(3, channel => {
+    rise = (other_totals[channel] / own_totals[channel]).ln()
+    Step { first: join.first, second: join.second, rise }
+  })
 }
 
 // Each step in turn moves its two photos toward agreement. They move equally, so the mean stays 0.

@@ -1,4 +1,5 @@
 // Measures how much of the detail in an overlap looks the same in both photos.
+import ./carrying { Carrier }
 import ./consensus { Consensus }
 import ./pictures { Picture, burnt_out }
 
@@ -111,10 +112,12 @@ fn sought(
     [F32(own.red.at(x, y)), F32(own.green.at(x, y)), F32(own.blue.at(x, y))]
   })
 
+  carrier = Carrier(agreed, own.red.column_places(slack.across), other.red)
+  ys = List.filled_by(own.height() + 2 * slack.down, y => own.red.place_of(0, y - slack.down).y)
+
   // This is the other photo as the first would have seen it, with a margin all around.
   seen = Sheet(own.width() + 2 * slack.across, own.height() + 2 * slack.down, brightest, (x, y) => {
-    place = own.red.place_of(x - slack.across, y - slack.down)
-    [red, green, blue] = try other.sample_place(agreed.carry(place))
+    [red, green, blue] = try other.sample_place(try carrier.carry(x, ys[y]))
     [red * gain[0], green * gain[1], blue * gain[2]]
   })
 

@@ -1,6 +1,7 @@
 // Decides whether two photos overlap, and whether that's enough to join them.
 import crc
 import parallel
+import ./carrying { Carrier }
 import ./consensus { Consensus, Pairing }
 import ./corners { Features }
 import ./geometry { Point }
@@ -154,21 +155,17 @@ fn looks_the_same(first: Thumbnail, second: Thumbnail, agreed: Consensus) -> Boo
   found.detail >= needed.detail and found.texture >= needed.texture
 }
 
-// For each pixel of `plane`, returns what `other` shows at the same spot, if it reaches that far.
-pub fn seen_in(plane: Plane, other: Plane, agreed: Consensus) -> List<F32?> {
-  List.filled_by(plane.pixels.size, at => {
-    other.sample_place(agreed.carry(plane.place_of(at % plane.width, at / plane.width)))
-  })
-}
-
 // Returns the share of the first photo that's in an overlap, and the middle of that part.
 fn extent(a: Survey, b: Survey, agreed: Consensus) -> (F64, Point) {
   plane = a.thumbnail.picture.green
+  xs = plane.column_places()
+  carrier = Carrier(agreed, xs, b.thumbnail.picture.green)
   var count = 0.0, x = 0.0, y = 0.0
-  for at, value in seen_in(plane, b.thumbnail.picture.green, agreed) {
-    if value is none { continue }
-    place = plane.place_of(at % plane.width, at / plane.width)
-    (count, x, y) = (count + 1.0, x + place.x, y + place.y)
+  for row in 0..plane.height {
+    own_y = plane.place_of(0, row).y
+    for column, own_x in xs {
+      if carrier.lands_inside(column, own_y) { (count, x, y) = (count + 1.0, x + own_x, y + own_y) }
+    }
   }
 
   (count / F64(plane.pixels.size), Point { x: x / count, y: y / count })

@@ -1,5 +1,6 @@
 // Tells a change of paint from a change of light. Exposure and white balance act on a whole photo,
 // so the spots that matched show how much they differ, and the walls have to differ by just that.
+import ./carrying { Carrier }
 import ./consensus { Consensus }
 import ./geometry { Point }
 import ./pictures { Picture, Thumbnail, burnt_out }
@@ -128,17 +129,26 @@ const grid = 40
 
 // Returns the places where neither photo has any detail, which are mostly wall.
 fn plain_places(first: Picture, second: Picture, agreed: Consensus) -> List<Seen> {
-  places =
-    List.filled_by(grid * grid, at => Point.of_pixel(F64(at % grid), F64(at / grid), grid, grid))
-  places.filter_map(place => {
-    Seen { own: try plain_color(first, place), other: try plain_color(second, agreed.carry(place)) }
-  })
+  steps = List.filled_by(grid, at => Point.of_pixel(F64(at), 0.0, grid, grid).x)
+  carrier = Carrier(agreed, steps, second.red)
+  var plain = List<Seen>()
+  for y in steps {
+    for column, x in steps {
+      if first.red.spot_at(Point { x, y }) is none { continue }
+      place = carrier.carry(column, y) else continue
+      own = plain_color(first, Point { x, y }) else continue
+      other = plain_color(second, place) else continue
+      plain.push(Seen { own: color_of(own), other: color_of(other) })
+    }
+  }
+
+  plain
 }
 
 // A place is plain if it has the same color this far away on every side, in long sides.
 const plain_reach = 0.008
 
-fn plain_color(picture: Picture, place: Point) -> Color? {
+fn plain_color(picture: Picture, place: Point) -> [F32; 3]? {
   middle = try picture.sample_place(place)
   var mean = [F32(0); 3]
   for (dx, dy) in [
@@ -154,5 +164,5 @@ fn plain_color(picture: Picture, place: Point) -> Color? {
     }
   }
 
-  color_of(mean)
+  mean
 }

@@ -18,31 +18,52 @@ pub inline fn Plane.row(self, y: Int) -> edit [u8] { @pixels[y * @width..(y + 1)
 
 pub inline fn Plane.at(self, x: Int, y: Int) -> u8 { @pixels[y * @width + x] }
 
-// Returns the brightness between pixels, whose centers are at whole numbers. The edge pixels
-// continue outward.
-pub inline fn Plane.sample(self, x: F64, y: F64) -> F32 {
+// A place between four pixels: where the top left one is, how far on the others are, and how far it
+// is across and down.
+pub data Spot { at: Size, right: Size, below: Size, across: F32, down: F32 }
+
+// Pixels' centers are at whole numbers. The edge pixels continue outward.
+inline fn Plane.spot_between(self, x: F64, y: F64) -> Spot {
   left = x.to_int_clamped(0, @width - 1)
   top = y.to_int_clamped(0, @height - 1)
-  right = min(left + 1, @width - 1)
-  bottom = min(top + 1, @height - 1)
-  across = F32(x - F64(left)).clamp(0.0, 1.0)
-  above = mix(F32(@at(left, top)), F32(@at(right, top)), across)
-  below = mix(F32(@at(left, bottom)), F32(@at(right, bottom)), across)
-  mix(above, below, F32(y - F64(top)).clamp(0.0, 1.0))
+  Spot {
+    at: top * @width + left,
+    right: Int(left + 1 < @width),
+    below: if top + 1 < @height { @width } else { 0 },
+    across: F32(x - F64(left)).clamp(0.0, 1.0),
+    down: F32(y - F64(top)).clamp(0.0, 1.0),
+  }
 }
+
+// Returns none for a place that's outside the plane.
+pub inline fn Plane.spot_at(self, place: Point) -> Spot? {
+  (x, y) = place.to_pixel(@width, @height)
+  if -0.5 <= x <= F64(@width) - 0.5 and -0.5 <= y <= F64(@height) - 0.5 {
+    @spot_between(x, y)
+  } else {
+    none
+  }
+}
+
+inline fn Plane.sample_spot(self, spot: Spot) -> F32 {
+  (top, bottom) = (spot.at, spot.at + spot.below)
+  above = mix(F32(@pixels[top]), F32(@pixels[top + spot.right]), spot.across)
+  below = mix(F32(@pixels[bottom]), F32(@pixels[bottom + spot.right]), spot.across)
+  mix(above, below, spot.down)
+}
+
+// Returns the brightness between pixels.
+pub inline fn Plane.sample(self, x: F64, y: F64) -> F32 { @sample_spot(@spot_between(x, y)) }
+
+pub fn Plane.sample_place(self, place: Point) -> F32? { @sample_spot(try @spot_at(place)) }
 
 pub fn Plane.place_of(self, x: Int, y: Int) -> Point {
   Point.of_pixel(F64(x), F64(y), @width, @height)
 }
 
-// Returns none for a place that's outside the plane.
-pub fn Plane.sample_place(self, place: Point) -> F32? {
-  (x, y) = place.to_pixel(@width, @height)
-  if -0.5 <= x <= F64(@width) - 0.5 and -0.5 <= y <= F64(@height) - 0.5 {
-    @sample(x, y)
-  } else {
-    none
-  }
+// Returns the place of each column, and of so many more on either side.
+pub fn Plane.column_places(self, margin: Size = 0) -> List<F64> {
+  List.filled_by(@width + 2 * margin, x => @place_of(x - margin, 0).x)
 }
 
 pub inline fn mix(from: F32, to: F32, share: F32) -> F32 { from + (to - from) * share }
@@ -115,8 +136,9 @@ pub simd fn Picture.gray(self) -> Plane {
 }
 
 // Returns the red, green and blue at a place, or none if it's outside the picture.
-pub fn Picture.sample_place(self, place: Point) -> [F32; 3]? {
-  [try @red.sample_place(place), try @green.sample_place(place), try @blue.sample_place(place)]
+pub inline fn Picture.sample_place(self, place: Point) -> [F32; 3]? {
+  spot = try @red.spot_at(place)
+  [@red.sample_spot(spot), @green.sample_spot(spot), @blue.sample_spot(spot)]
 }
 
 // A small copy of a photo. `glare` says how much of each pixel was burnt out in some color, from 0
