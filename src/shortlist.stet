@@ -5,7 +5,12 @@
 // decides a match: `matching` measures each corner that's proposed against every other.
 import masks
 import ./matching { clearly_worse_than, max_distance }
-import ./signatures { Block, Signature, Signatures, lanes, measure_block, ones }
+import ./signatures { Signature, Signatures, ones }
+
+// This many corners are compared with another at once, in two vectors.
+const lanes = 32
+
+type Block = [[u32; lanes]; 8]
 
 // A corner's position in its photo's list, the signature there that's most like its own, and the
 // position of the next most like it.
@@ -19,13 +24,12 @@ pub type Shortlist { entries: List<Entry>, items: List<Signature>, reaches: List
 pub fn Shortlist.new(all: Signatures, look_alikes: [u16]) -> Shortlist {
   var kept = List<(i8, Entry)>(), distances = List<u16>()
   for corner, look_alike in look_alikes {
-    reach = reach_within(look_alike) else continue
+    if look_alike < clearly_worse_than(0) { continue }
     all.measure(all.item(corner), edit distances)
     distances[corner] = left_out
     (nearest, apart) = take_nearest(edit distances)
 
-    // Whatever is near this corner would be nearly as near that one.
-    if apart < clearly_worse_than(0) { continue }
+    reach = reach_within(look_alike, apart) else continue
     cousin = u32(take_nearest(edit distances).0)
     kept.push((reach, Entry { corner: u32(corner), twin: all.item(nearest), cousin }))
   }
@@ -46,29 +50,40 @@ pub fn Shortlist.new(all: Signatures, look_alikes: [u16]) -> Shortlist {
 // This is farther than any two signatures can be.
 const left_out: u16 = 257
 
-// Returns the longest distance at which this look-alike wouldn't spoil a match.
-fn reach_within(look_alike: u16) -> i8? {
-  for reach in reverse 0..=max_distance {
-    if clearly_worse_than(u16(reach)) <= look_alike { return i8(reach) }
+// Returns the longest distance at which a match isn't sure to be spoiled, by the corner's
+// look-alike or by its twin. That's `apart` from the corner, so at most that much farther from the
+// match.
+fn reach_within(look_alike: u16, apart: u16) -> i8? {
+  var reach: i8? = none
+  for distance in 0..=max_distance {
+    if clearly_worse_than(u16(distance)) > min(look_alike, u16(distance) + apart) { break }
+    reach = i8(distance)
   }
 
-  none
+  reach
 }
 
 // Returns the position of the least distance, and that distance, and leaves it out from then on.
-fn take_nearest(edit distances: [u16]) -> (Size, u16) {
+simd fn take_nearest(edit distances: [u16]) -> (Size, u16) {
   least = signatures.least(distances)
-  at = distances.find_unit(least) else panic("a corner is among its own photo's")
+  var from = 0
+  while from + 64 <= distances.size {
+    run = distances[from..][..64]
+    if masks.bitmask_x64(k => run[k] == least) != 0 { break }
+    from += 64
+  }
+
+  at = from + (distances[from..].find(least) else panic("a corner is among its own photo's"))
   distances[at] = left_out
   (at, least)
 }
 
-// Positions in two shortlists, and the distance between their signatures.
-data Near { own: Size, other: Size, distance: u16 }
+// Positions in two shortlists.
+data Near { own: Size, other: Size }
 
 // Returns, in order, every corner of the first photo that has a match which is evidence, and
 // perhaps a few more.
-pub fn suspects(
+pub simd fn suspects(
   first: Shortlist,
   all_of_first: Signatures,
   second: Shortlist,
@@ -76,13 +91,15 @@ pub fn suspects(
 ) -> List<Size> {
   // Each pair is tried from the side of the corner that has the shorter reach.
   var near = first.near(second, 0)
-  for each in second.near(first, 1) { near.push(Near { ..each, own: each.other, other: each.own }) }
+  for each in second.near(first, 1) { near.push(Near { own: each.other, other: each.own }) }
 
   var found = List<Size>()
   for each in near {
     (own, other) = (first.entries[each.own], second.entries[each.other])
-    if not own.has_rival(all_of_first, second.items[each.other], each.distance)
-        and not other.has_rival(all_of_second, first.items[each.own], each.distance) {
+    (own_item, other_item) = (first.items[each.own], second.items[each.other])
+    distance = u16(signatures.distance(own_item, other_item))
+    if not own.has_rival(all_of_first, other_item, distance)
+        and not other.has_rival(all_of_second, own_item, distance) {
       found.push(own.corner)
     }
   }
@@ -94,11 +111,11 @@ pub fn suspects(
 
 // If a match has a rival, it's nearly always one of these two. In a photo with too few corners,
 // they may be the corner itself.
-fn Entry.has_rival(self, all: Signatures, query: Signature, best: u16) -> Bool {
+inline fn Entry.has_rival(self, all: Signatures, query: Signature, best: u16) -> Bool {
   all.size > 2 and (is_rival(query, @twin, best) or is_rival(query, all.item(@cousin), best))
 }
 
-simd fn is_rival(query: Signature, rival: Signature, best: u16) -> Bool {
+inline fn is_rival(query: Signature, rival: Signature, best: u16) -> Bool {
   signatures.distance(query, rival) < clearly_worse_than(best)
 }
 
@@ -121,7 +138,9 @@ simd fn Shortlist.near(self, other: Shortlist, margin: i8) -> List<Near> {
     item[3] ^ item[7],
   ])
   var near = List<Near>(), count = 0
+  near.reserve(other.entries.size)
   var passed = List.filled(other.entries.size.round_up(64), u16(0))
+  var hits = List.filled(passed.size + 4, u32(0))
   for first in 0..@entries.size by lanes {
     (items, own_reaches) = (@items[first..][..lanes], @reaches[first..][..lanes])
     var block: Block = [[0; lanes]; 8], reaches: Reaches = [0; lanes]
@@ -142,26 +161,50 @@ simd fn Shortlist.near(self, other: Shortlist, margin: i8) -> List<Near> {
       sift_long(block, reaches, other.items[..count], edit passed[..count])
     }
 
-    for from in 0..count by 64 {
-      run = passed[from..][..64]
-      var hits = masks.bitmask_x64(k => run[k] != 0)
-      while hits != 0 {
-        hit = from + masks.first_set_bit(hits)
-        hits = masks.clear_first_set_bit(hits)
-        distances = measure_block(other.items[hit], block)
-        var within = u64(masks.bitmask_x16(k => i32.wrap(distances[k]) <= reaches[k]))
-        while within != 0 {
-          k = masks.first_set_bit(within)
-          within = masks.clear_first_set_bit(within)
-          if other.reaches[hit] >= own_reaches[k] + margin {
-            near.push(Near { own: first + k, other: hit, distance: u16(distances[k]) })
-          }
+    for hit in hits[..list_hits(passed[..count.round_up(64)], edit hits)] {
+      query = other.items[hit]
+      var found = u64(masks.bitmask_x32(k => i32.wrap(distance_in(block, k, query)) <= reaches[k]))
+      while found != 0 {
+        k = masks.first_set_bit(found)
+        found = masks.clear_first_set_bit(found)
+        if other.reaches[hit] >= own_reaches[k] + margin {
+          @entries.prefetch(first + k)
+          other.entries.prefetch(hit)
+          near.push(Near { own: first + k, other: hit })
         }
       }
     }
   }
 
   near
+}
+
+// Lists the positions of the masks that aren't 0, and returns how many there are. Four are written
+// at a time whether or not there are that many, since a loop for each would often be mispredicted.
+inline fn list_hits(passed: [u16], edit hits: [u32]) -> Size {
+  var count = 0
+  for from in 0..passed.size by 64 {
+    run = passed[from..][..64]
+    var found = masks.bitmask_x64(k => run[k] != 0), at = count
+    count += found.count_ones()
+    loop {
+      for edit hit in hits[at..][..4] {
+        hit = u32(from + masks.first_set_bit(found))
+        found = masks.clear_first_set_bit(found)
+      }
+
+      at += 4
+      if found == 0 { break }
+    }
+  }
+
+  count
+}
+
+inline fn distance_in(rows: Block, k: Int, query: Signature) -> u32 {
+  var total: u32 = 0
+  for word in 0..8 { total = total +% ones(rows[word][k] ^ query[word]) }
+  total
 }
 
 inline fn fold(block: Block) -> [[u32; lanes]; 4] {
@@ -173,17 +216,16 @@ inline fn fold(block: Block) -> [[u32; lanes]; 4] {
   folded
 }
 
-// These three give a mask, for each of the other signatures, of the sixteen that may be in reach of
-// it. Bits in the same place of several words count only once, so no count is above the distance.
+// These three mark each of the other signatures that may be in reach of some corner in the block.
+// Bits in the same place of several words count only once, so no count is above the distance.
 inline fn sift_short(own: Block, reaches: Reaches, others: [Folded], edit passed: [u16]) {
   require passed.size == others.size
 
   rows = fold(own)
   for at, other in others {
     [a, b, c, d] = other
-    passed[at] = masks.bitmask_x16(k => {
-      differing = (rows[0][k] ^ a) | (rows[1][k] ^ b) | (rows[2][k] ^ c) | (rows[3][k] ^ d)
-      i32.wrap(ones(differing)) <= reaches[k]
+    passed[at] = within(reaches, k => {
+      ones((rows[0][k] ^ a) | (rows[1][k] ^ b) | (rows[2][k] ^ c) | (rows[3][k] ^ d))
     })
   }
 }
@@ -194,9 +236,8 @@ inline fn sift_middling(own: Block, reaches: Reaches, others: [Folded], edit pas
   rows = fold(own)
   for at, other in others {
     [a, b, c, d] = other
-    passed[at] = masks.bitmask_x16(k => {
-      count = ones((rows[0][k] ^ a) | (rows[1][k] ^ b)) + ones((rows[2][k] ^ c) | (rows[3][k] ^ d))
-      i32.wrap(count) <= reaches[k]
+    passed[at] = within(reaches, k => {
+      ones((rows[0][k] ^ a) | (rows[1][k] ^ b)) + ones((rows[2][k] ^ c) | (rows[3][k] ^ d))
     })
   }
 }
@@ -206,11 +247,16 @@ inline fn sift_long(rows: Block, reaches: Reaches, others: [Signature], edit pas
 
   for at, other in others {
     [a, b, c, d, e, f, g, h] = other
-    passed[at] = masks.bitmask_x16(k => {
-      count = ones((rows[0][k] ^ a) | (rows[1][k] ^ b) | (rows[2][k] ^ c))
+    passed[at] = within(reaches, k => {
+      ones((rows[0][k] ^ a) | (rows[1][k] ^ b) | (rows[2][k] ^ c))
         + ones((rows[3][k] ^ d) | (rows[4][k] ^ e) | (rows[5][k] ^ f))
         + ones((rows[6][k] ^ g) | (rows[7][k] ^ h))
-      i32.wrap(count) <= reaches[k]
     })
   }
+}
+
+// Returns 0 if no count is within its reach. A block's first half has the longer reaches, so one
+// comparison does for both.
+inline fn within(reaches: Reaches, count: fn(Int) -> u32) -> u16 {
+  masks.bitmask_x16(k => i32.wrap(min(count(k), count(k + lanes / 2))) <= reaches[k])
 }

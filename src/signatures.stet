@@ -94,7 +94,7 @@ simd fn measure_blocks(query: Signature, blocks: [Block], edit distances: [u16])
   }
 }
 
-pub inline fn measure_block(query: Signature, block: Block) -> [u32; lanes] {
+inline fn measure_block(query: Signature, block: Block) -> [u32; lanes] {
   claim every k in 0..lanes { result[k] == distance(query, signature_in(block, k)) }
 
   var sums = [u32(0); lanes]
