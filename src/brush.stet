@@ -4,9 +4,9 @@ import masks
 import ./geometry { Point, Similarity }
 import ./layout { Placement }
 import ./patches { Patch, lead, spare_side }
-import ./pictures { Area, Side, mix }
+import ./pictures { Area, Side }
 import ./strips { Squares, Strip, strip_height, strip_width }
-import ./vectors { Floats, Words, greater, lanes, lesser }
+import ./vectors { Floats, Words, fused_sum, greater, lanes, lesser }
 
 // How a view's pixels are found in a photo of this size. It covers the view's columns from `left`
 // up to `right`, and its rows from `top` up to `bottom`.
@@ -48,6 +48,7 @@ pub type Tile {
   pub strips: List<Strip> = [],
   weights: List<Squares> = [],
   samples: List<Samples> = List.filled(2 * lanes, Samples {}),
+  corners: List<[Words; 4]> = List.filled(2 * lanes, [[0; lanes]; 4]),
 }
 
 pub fn Tile.new() -> Tile { Tile {} }
@@ -135,7 +136,7 @@ pub fn Tile.paint(edit self, projection: Projection, patch: Patch) {
       top = @top + i * strip_height + half * 4
       if top + 4 <= projection.top or top >= projection.bottom { continue }
       locate(projection, @left, top, edit @weights[i][half * 2..][..2], edit @samples)
-      blend(patch, @samples, projection.gain, half, edit strip)
+      blend(patch, @samples, edit @corners, projection.gain, half, edit strip)
     }
   }
 }
@@ -176,13 +177,13 @@ simd fn locate(
 
   (step_u, step_v, bend) = (F32(back.cos), F32(back.sin), F32(projection.bend))
   (width, height) = (F32(projection.width), F32(projection.height))
+  (last_left, last_top) =
+    (i32((width - 2.0).to_int_clamped(0, 1 << 30)), i32((height - 2.0).to_int_clamped(0, 1 << 30)))
   (unit, half_width, half_height) = (max(width, height), width * 0.5, height * 0.5)
   for square, edit out in samples {
     number = (skipped + 4 * square) / run
-    (in_run, in_span) =
-      (i32((skipped + 4 * square) % run), i32(left + 4 * square - projection.left))
+    in_run = i32((skipped + 4 * square) % run)
     (own, next) = (starts[number], starts[number + 1])
-    edit totals = weights[square % 2][square / 2]
     for k in 0..lanes {
       place = in_run +% columns[k]
       steps = F32(place & (run - 1))
@@ -191,18 +192,34 @@ simd fn locate(
       angle = lesser(greater(u * bend, -1.5), 1.5)
       stretch = tan_ratio(angle)
       slope = angle * stretch
-      from_center_x = u * stretch * unit
-      from_center_y = v * (1.0 + slope * slope).sqrt() * unit
+      out.across[k] = u * stretch * unit
+      out.down[k] = v
+      out.share[k] = slope
+    }
+  }
+
+  // The stages are loops of their own, so that several squares can be under way at once.
+  for edit out in samples {
+    for k in 0..lanes {
+      out.down[k] = out.down[k] * (1.0 + out.share[k] * out.share[k]).sqrt() * unit
+    }
+  }
+
+  for square, edit out in samples {
+    in_span = i32(left + 4 * square - projection.left)
+    edit totals = weights[square % 2][square / 2]
+    for k in 0..lanes {
+      (from_center_x, from_center_y) = (out.across[k], out.down[k])
       inside = weight_at(nearness(from_center_x, half_width), nearness(from_center_y, half_height))
       weight = if u32.wrap(in_span +% columns[k]) < spans[k] { inside } else { 0.0 }
       total = totals[k] + weight
       totals[k] = total
       out.share[k] = if weight > 0.0 { weight / total } else { 0.0 }
 
-      x = lesser(greater(from_center_x + half_width - 0.5, 0.0), width - 1.0)
-      y = lesser(greater(from_center_y + half_height - 0.5, 0.0), height - 1.0)
-      out.left[k] = i32(lesser(x, width - 2.0).to_int_clamped(0, 1 << 30))
-      out.top[k] = i32(lesser(y, height - 2.0).to_int_clamped(0, 1 << 30))
+      x = lesser(greater(fused_sum(from_center_x, half_width) - 0.5, 0.0), width - 1.0)
+      y = lesser(greater(fused_sum(from_center_y, half_height) - 0.5, 0.0), height - 1.0)
+      out.left[k] = min(i32(x.to_int_clamped(0, 1 << 30)), last_left)
+      out.top[k] = min(i32(y.to_int_clamped(0, 1 << 30)), last_top)
       out.across[k] = x - F32(out.left[k])
       out.down[k] = y - F32(out.top[k])
     }
@@ -230,58 +247,106 @@ inline fn weight_at(across: F32, down: F32) -> F32 {
 // This is the second pixel of a square's second row.
 const anchor = 5
 
-simd fn blend(patch: Patch, samples: [Samples], gain: [F32; 3], half: Size, edit strip: Strip) {
-  require half < 2, samples.size <= 2 * lanes
+// Finds the four photo pixels around each of the view's. Returns a bit for each square that
+// matters.
+inline fn pick_corners(
+  patch: Patch,
+  samples: [Samples],
+  gain: [F32; 3],
+  edit corners: [[Words; 4]],
+) -> u64 {
+  require samples.size <= 2 * lanes, corners.size == samples.size
 
-  (pixels, origin, stride) = (patch.pixels[..], patch.origin(), patch.stride)
+  (origin, stride) = (patch.origin(), patch.stride)
 
   // With a share below this, no pixel would change by half a shade.
   least_share = 0.49 / (255.0 * max(max(gain[0], gain[1]), max(gain[2], 1.0)))
+  var matter: u64 = 0, scattered: u64 = 0
   for square, each in samples {
     if masks.bitmask_x16(k => each.share[k] < least_share) == 0xffff { continue }
+    matter |= u64(1) << square
 
     // The pixels that a square needs are nearly always within eight by eight, and then shuffles can
     // pick them out.
     (left, top) = (each.left[anchor] -% lead, each.top[anchor] -% lead)
-    var places: Words = [0; lanes], farthest: Words = [0; lanes], corners = [[u32(0); lanes]; 4]
+    var places: Words = [0; lanes], farthest: Words = [0; lanes]
     for k in 0..lanes {
       (x, y) = (u32.wrap(each.left[k] -% left), u32.wrap(each.top[k] -% top))
       (places[k], farthest[k]) = (y *% spare_side +% x, max(x, y))
     }
 
-    if masks.bitmask_x16(k => farthest[k] >= spare_side - 1) == 0 {
-      at = origin + Int(top) * stride + left
-      (upper, lower) = (four_rows(pixels, at, stride), four_rows(pixels, at + 4 * stride, stride))
-      for corner in 0..4 {
-        for k in 0..lanes {
-          place = places[k] +% u32(corner / 2 * spare_side + corner % 2)
-          corners[corner][k] = if place < 32 { upper[place % 32] } else { lower[place % 32] }
-        }
+    if masks.bitmask_x16(k => farthest[k] >= spare_side - 1) != 0 {
+      scattered |= u64(1) << square
+      continue
+    }
+
+    near = patch.pixels[origin + Int(top) * stride + left..][..7 * stride + spare_side]
+    (upper, lower) = (four_rows(near, 0, stride), four_rows(near, 4, stride))
+    var picked = [[u32(0); lanes]; 4]
+    for corner in 0..4 {
+      for k in 0..lanes {
+        place = places[k] +% u32(corner / 2 * spare_side + corner % 2)
+        picked[corner][k] = if place < 32 { upper[place % 32] } else { lower[place % 32] }
       }
-    } else {
-      corners = gather(pixels, origin, stride, each)
+    }
+
+    corners[square] = picked
+  }
+
+  while scattered != 0 {
+    square = masks.first_set_bit(scattered)
+    scattered = masks.clear_first_set_bit(scattered)
+    corners[square] = gather(patch.pixels, origin, stride, samples[square])
+  }
+
+  matter
+}
+
+simd fn blend(
+  patch: Patch,
+  samples: [Samples],
+  edit corners: [[Words; 4]],
+  gain: [F32; 3],
+  half: Size,
+  edit strip: Strip,
+) {
+  require half < 2, samples.size <= 2 * lanes, corners.size == samples.size
+
+  matter = pick_corners(patch, samples, gain, edit corners)
+
+  // A color is left where it is in its word, and the gain makes up for that exactly.
+  factors = [gain[0], gain[1] / 256.0, gain[2] / 65536.0]
+  for square, each in samples {
+    if ((matter >> square) & 1) == 0 { continue }
+
+    [a, b, c, d] = corners[square]
+    var colors = [[F32(0); lanes]; 3]
+    for color in 0..3 {
+      mask = u32(255) << (8 * color)
+      old_color = strip.colors[color][half * 2 + square % 2][square / 2]
+      for k in 0..lanes {
+        above = mix_whole(i32.wrap(a[k] & mask), i32.wrap(b[k] & mask), each.across[k])
+        below = mix_whole(i32.wrap(c[k] & mask), i32.wrap(d[k] & mask), each.across[k])
+        new_color = fused_sum(above, (below - above) * each.down[k]) * factors[color]
+        mixed = fused_sum(old_color[k], (new_color - old_color[k]) * each.share[k])
+        colors[color][k] = lesser(mixed + 0.5, 255.0).floor()
+      }
     }
 
     for color in 0..3 {
-      // A color is left where it is in its word, and the gain makes up for that exactly.
-      (mask, factor) = (u32(255) << (8 * color), gain[color] / F32(1 << (8 * color)))
-      edit out = strip.colors[color][half * 2 + square % 2][square / 2]
-      for k in 0..lanes {
-        above = mix(part(corners[0][k], mask), part(corners[1][k], mask), each.across[k])
-        below = mix(part(corners[2][k], mask), part(corners[3][k], mask), each.across[k])
-        mixed = mix(out[k], mix(above, below, each.down[k]) * factor, each.share[k])
-        out[k] = lesser(mixed + 0.5, 255.0).floor()
-      }
+      strip.colors[color][half * 2 + square % 2][square / 2] = colors[color]
     }
   }
 }
 
-inline fn part(pixel: u32, mask: u32) -> F32 { F32(i32.wrap(pixel & mask)) }
+inline fn mix_whole(from: i32, to: i32, share: F32) -> F32 {
+  fused_sum(F32(from), F32(to -% from) * share)
+}
 
-inline fn four_rows(pixels: [u32], at: Int, stride: Size) -> [u32; 4 * spare_side] {
+inline fn four_rows(pixels: [u32], first: Int, stride: Size) -> [u32; 4 * spare_side] {
   var found = [u32(0); 4 * spare_side]
   for y in 0..4 {
-    row = pixels[at + y * stride..][..spare_side]
+    row = pixels[(first + y) * stride..][..spare_side]
     for x in 0..spare_side { found[y * spare_side + x] = row[x] }
   }
 

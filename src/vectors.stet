@@ -20,3 +20,9 @@ pub inline fn lesser(a: F32, b: F32) -> F32 {
 pub inline fn greater(a: F32, b: F32) -> F32 {
   if a > b { a } else { b }
 }
+
+// This is `a + b`, done by a multiplier. Some processors add and multiply in separate units, and
+// most of the loops here would otherwise leave the multipliers idle.
+pub inline fn fused_sum(a: F32, b: F32) -> F32 { a.mul_add(1.0, b) }
+
+pub inline fn fused_difference(a: F32, b: F32) -> F32 { b.mul_add(-1.0, a) }

@@ -1,5 +1,5 @@
 // Turns a JPEG's brightness and differences of color (YCbCr) into red, green and blue.
-import /src/vectors { Floats, lanes }
+import /src/vectors { Floats, fused_difference, fused_sum, lanes }
 
 // Each of these has had a half added, so that cutting off its fraction rounds it.
 inline fn from_ycbcr(luma: [u8], blueness: [u8], redness: [u8]) -> [Floats; 3] {
@@ -7,10 +7,11 @@ inline fn from_ycbcr(luma: [u8], blueness: [u8], redness: [u8]) -> [Floats; 3] {
 
   var colors = [[F32(0); lanes]; 3]
   for k in 0..lanes {
-    (y, cb, cr) = (F32(luma[k]) + 0.5, F32(blueness[k]) - 128.0, F32(redness[k]) - 128.0)
-    colors[0][k] = y + 1.402 * cr
-    colors[1][k] = y - 0.344136 * cb - 0.714136 * cr
-    colors[2][k] = y + 1.772 * cb
+    (y, cb, cr) =
+      (fused_sum(F32(luma[k]), 0.5), F32(i32(blueness[k]) - 128), F32(i32(redness[k]) - 128))
+    colors[0][k] = cr.mul_add(1.402, y)
+    colors[1][k] = fused_difference(fused_difference(y, 0.344136 * cb), 0.714136 * cr)
+    colors[2][k] = cb.mul_add(1.772, y)
   }
 
   colors

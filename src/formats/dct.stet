@@ -1,7 +1,7 @@
 // JPEG's cosine transform of an 8 by 8 block.
 import masks
 import math { pi }
-import /src/vectors { Floats, Words, lanes }
+import /src/vectors { Floats, Words, fused_difference, fused_sum, lanes }
 
 pub type Matrix = [[F32; 8]; 8]
 
@@ -44,10 +44,24 @@ fn find_places() -> [u8; 64] {
 
 pub type Line = [Floats; 8]
 
-inline fn add_term(edit sums: Floats, values: Floats, wave: F32, is_first: Bool) {
+inline fn add_term(
+  edit sums: Floats,
+  values: Floats,
+  wave: F32,
+  is_first: Bool,
+  is_fused: Bool = false,
+) {
   for k in 0..lanes {
     term = values[k] * wave.abs()
-    sums[k] = if is_first { term } else if wave < 0.0 { sums[k] - term } else { sums[k] + term }
+    sums[k] = if is_first {
+      term
+    } else if is_fused {
+      if wave < 0.0 { fused_difference(sums[k], term) } else { fused_sum(sums[k], term) }
+    } else if wave < 0.0 {
+      sums[k] - term
+    } else {
+      sums[k] + term
+    }
   }
 }
 
@@ -63,92 +77,138 @@ pub inline fn line_to_frequencies(pixels: Line) -> Line {
 }
 
 // Only the first `count` frequencies are used.
-inline fn line_to_pixels(frequencies: Line, count: Int) -> Line {
+inline fn line_to_pixels(count: Int, frequency_at: fn(Int, Int) -> F32) -> Line {
   var line: Line = [[0.0; lanes]; 8]
   for frequency in 0..count {
+    var values: Floats = [0.0; lanes]
+    for k in 0..lanes { values[k] = frequency_at(frequency, k) }
     for x in 0..8 {
-      add_term(edit line[x], frequencies[frequency], waves[frequency][x], frequency == 0)
+      add_term(edit line[x], values, waves[frequency][x], frequency == 0, x % 4 == 0)
     }
   }
 
   line
 }
 
-// Writes a group's blocks side by side, in rows that are `stride` apart, and clears the group.
-pub simd fn take_pixels(edit group: [i16], steps: Matrix, stride: Size, edit pixels: [u8]) {
-  require group.size == group_size
-
-  // Most blocks have only coarse detail. In zigzag order, the first 10 coefficients are within
-  // four rows and columns, and the first 22 within seven.
-  if is_zero_from(group, 22) {
-    if is_zero_from(group, 10) {
-      write_pixels(group, 4, 10, steps, stride, edit pixels)
-    } else {
-      write_pixels(group, 7, 22, steps, stride, edit pixels)
-    }
-  } else {
-    write_pixels(group, 8, 64, steps, stride, edit pixels)
-  }
-
-  for pair in 0..32 {
-    for k in 0..2 * lanes { group[pair * 2 * lanes + k] = 0 }
-  }
+// Scratch space. `columns[x][y]` is row y once it has been transformed across, and `pixels` is
+// indexed the same way.
+pub data Workspace {
+  columns: List<Line> = List.filled(8, [[0.0; lanes]; 8]),
+  pixels: List<[Words; 8]> = List.filled(8, [[0; lanes]; 8]),
 }
 
-inline fn is_zero_from(group: [i16], first: Int) -> Bool {
-  require group.size == group_size, 0 <= first <= 64
+// Writes a group's blocks side by side, in rows that are `stride` apart, and clears the group.
+pub fn take_pixels(
+  edit group: [i16],
+  steps: Matrix,
+  edit space: Workspace,
+  stride: Size,
+  edit pixels: [u8],
+) {
+  side = side_in_use(group)
+  transform_rows(group, steps, side, edit space.columns)
+  transform_columns(space.columns, side, edit space.pixels)
+  write_pixels(space.pixels, stride, edit pixels)
+  clear(edit group[..used_within(side) * lanes])
+}
+
+// Most blocks have only coarse detail. In zigzag order, this many coefficients come before any
+// whose row and column add up to `side`, or more. They're rounded up to whole vectors.
+inline fn used_within(side: Size) -> Size {
+  if side == 8 { 64 } else { (side * (side + 1) / 2).round_up(2) }
+}
+
+// Returns 4, 6 or 8. All coefficients beyond that many rows or columns are 0.
+simd fn side_in_use(group: [i16]) -> Size {
+  require group.size == group_size
+
+  if not is_zero(group, 21, 64) { 8 } else if not is_zero(group, 10, 21) { 6 } else { 4 }
+}
+
+inline fn is_zero(group: [i16], first: Int, end: Int) -> Bool {
+  require group.size == group_size, 0 <= first < end - 1, end <= 64
 
   var bits = [i16(0); 2 * lanes]
-  for pair in first / 2..32 {
-    for k in 0..2 * lanes { bits[k] |= group[pair * 2 * lanes + k] }
+  for pair in 0..(end - first + 1) / 2 {
+    for k in 0..2 * lanes { bits[k] |= group[max(end - 2 - 2 * pair, first) * lanes + k] }
   }
 
   masks.bitmask_x32(k => bits[k] != 0) == 0
 }
 
-// Only the first `used` coefficients may be other than 0, and they're all within `side` rows.
-inline fn write_pixels(
-  group: [i16],
-  side: Int,
-  used: Int,
-  steps: Matrix,
-  stride: Size,
-  edit pixels: [u8],
-) {
-  require group.size == group_size, 0 <= side <= 8
+simd fn clear(edit values: [i16]) {
+  zeros = [i16(0); 2 * lanes]
+  for pair in 0..values.size / (2 * lanes) {
+    for k in 0..2 * lanes { values[pair * 2 * lanes + k] = zeros[k] }
+  }
+}
 
-  var rows: [Line; 8] = [[[0.0; lanes]; 8]; 8]
+simd fn transform_rows(group: [i16], steps: Matrix, side: Size, edit columns: [Line]) {
+  require group.size == group_size, side <= 8, columns.size == 8
+
   for y in 0..side {
-    for x in 0..side {
-      if places[y * 8 + x] >= used { continue }
-      var values: Floats = [0.0; lanes]
-      for k in 0..lanes {
-        values[k] = F32(group[Int(places[y * 8 + x]) * lanes + k]) * steps[y][x]
-      }
-
-      for to in 0..8 { add_term(edit rows[y][to], values, waves[x][to], x == 0) }
+    if side < 8 and side - y <= 3 {
+      transform_row(group, steps, y, 3, edit columns)
+    } else if side < 8 {
+      transform_row(group, steps, y, 6, edit columns)
+    } else {
+      transform_row(group, steps, y, 8, edit columns)
     }
   }
+}
 
-  // Each word has four pixels of a row.
-  var words: [[Words; 8]; 2] = [[[0; lanes]; 8]; 2]
+inline fn transform_row(group: [i16], steps: Matrix, y: Size, count: Int, edit columns: [Line]) {
+  require group.size == group_size, y < 8, columns.size == 8
+
+  line = line_to_pixels(
+    count,
+    (x, k) => F32(group[Int(places[y * 8 + x] % 64) * lanes + k]) * steps[y][x],
+  )
   for x in 0..8 {
-    var column: Line = [[0.0; lanes]; 8]
-    for y in 0..side { column[y] = rows[y][x] }
+    for k in 0..lanes { columns[x][y][k] = line[x][k] }
+  }
+}
 
-    line = line_to_pixels(column, side)
+simd fn transform_columns(columns: [Line], side: Size, edit pixels: [[Words; 8]]) {
+  if side == 4 {
+    transform_each_column(columns, 4, edit pixels)
+  } else if side == 6 {
+    transform_each_column(columns, 6, edit pixels)
+  } else {
+    transform_each_column(columns, 8, edit pixels)
+  }
+}
+
+inline fn transform_each_column(columns: [Line], count: Int, edit pixels: [[Words; 8]]) {
+  require pixels.size == columns.size
+
+  for x, column in columns {
+    line = line_to_pixels(count, (y, k) => column[y][k])
+    var shades: [Words; 8] = [[0; lanes]; 8]
     for y in 0..8 {
       for k in 0..lanes {
-        words[x / 4][y][k] |= u32((line[y][k] + 128.5).to_int_clamped(0, 255)) << (x % 4 * 8)
+        shades[y][k] = u32(fused_sum(line[y][k], 128.5).to_int_clamped(0, 255))
       }
     }
+
+    pixels[x] = shades
   }
+}
+
+simd fn write_pixels(columns: [[Words; 8]], stride: Size, edit pixels: [u8]) {
+  require columns.size == 8
 
   for y in 0..8 {
+    // Each word has four pixels of a row.
+    var words: [Words; 2] = [[0; lanes]; 2]
+    for x in 0..8 {
+      for k in 0..lanes { words[x / 4][k] |= columns[x][y][k] <<% (x % 4 * 8) }
+    }
+
     edit row = pixels[y * stride..][..8 * lanes]
     for k in 0..lanes {
-      row.store_le32(8 * k, words[0][y][k])
-      row.store_le32(8 * k + 4, words[1][y][k])
+      row.store_le32(8 * k, words[0][k])
+      row.store_le32(8 * k + 4, words[1][k])
     }
   }
 }

@@ -142,7 +142,14 @@ pub fn Jpeg.cut(
 
   chunks_across = @frame.chunks_across()
   window.load(@frame, area, least_rows, (column, row, edit chunk) => {
-    var mark = marks[row * chunks_across + column]
+    // The chunks below are wanted next, and are far apart in memory.
+    at = row * chunks_across + column
+    marks.prefetch(at + 4 * chunks_across)
+    if @stream is some(stream) and marks.get(at + 2 * chunks_across) is some(below) {
+      stream.prefetch(below)
+    }
+
+    var mark = marks[at]
     @read_chunk(column, row, edit mark, edit chunk)
   })
 

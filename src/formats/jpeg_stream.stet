@@ -83,6 +83,10 @@ pub fn Stream.read_chunk(
   }
 }
 
+pub fn Stream.prefetch(self, mark: Mark) {
+  for line in 0..5 { @bytes.prefetch(mark.at / 8 + 64 * line) }
+}
+
 // One lookup of this many bits reads a DC coefficient, or up to two others and their block's end.
 const dc_bits = 9
 const ac_bits = 11

@@ -33,6 +33,7 @@ pub type Window {
   rows: List<Int> = [],
   samples: List<Samples> = [],
   chunk: Chunk = Chunk.new(),
+  space: dct.Workspace = dct.Workspace {},
 }
 
 pub fn Window.new() -> Window { Window {} }
@@ -107,6 +108,7 @@ fn Window.transform(edit self, column: Size, row: Size) {
         dct.take_pixels(
           edit @chunk.group(group),
           steps,
+          edit @space,
           samples.stride,
           edit samples.pixels[corner..],
         )
