@@ -169,8 +169,8 @@ type Samples {
   at: [u32; most_spots] = [0; most_spots],
   across: [F32; most_spots] = [0.0; most_spots],
   down: [F32; most_spots] = [0.0; most_spots],
-  above: [[F32; 2]; most_spots] = [[0.0; 2]; most_spots],
-  below: [[F32; 2]; most_spots] = [[0.0; 2]; most_spots],
+  above: [u64; most_spots] = [0; most_spots],
+  below: [u64; most_spots] = [0; most_spots],
 }
 
 // Each stage is a loop of its own, so that all but the reading of the pixels are vector code.
@@ -182,23 +182,35 @@ inline fn Samples.take_at(edit self, blurred: Blurred, rows: Size, place_of: fn(
   each_lane(rows, i => {
     place = place_of(i)
     (left, top) = (place.x.floor(), place.y.floor())
-    @at[i] = u32((top * stride + left - origin).to_int_clamped(0, 1 << 30))
+    @at[i] = u32((top.mul_add(stride, left) - origin).to_int_clamped(0, 1 << 30))
     @across[i] = F32(place.x - left)
     @down[i] = F32(place.y - top)
   })
 
+  @look_up(blurred, rows)
+}
+
+simd fn Samples.look_up(edit self, blurred: Blurred, rows: Size) {
+  require rows * lanes <= most_spots
+
   lower = blurred.values[blurred.stride..]
   upper = blurred.values[..lower.size]
-  for i in 0..rows * lanes {
-    at = Int(@at[i])
-    @above[i].copy_from(upper[at..at + 2])
-    @below[i].copy_from(lower[at..at + 2])
+  for i, each in @at[..rows * lanes] {
+    at = Int(each)
+    (@above[i], @below[i]) = (pair_at(upper, at), pair_at(lower, at))
   }
 
   each_lane(rows, i => {
-    above = mix(@above[i][0], @above[i][1], @across[i])
-    @seen[i] = mix(above, mix(@below[i][0], @below[i][1], @across[i]), @down[i])
+    (above, below) = (between(@above[i], @across[i]), between(@below[i], @across[i]))
+    @seen[i] = mix(above, below, @down[i]) * peaks.blurred_unit
   })
+}
+
+// This is a single load.
+inline fn pair_at(values: [u32], at: Size) -> u64 { u64(values[at]) | (u64(values[at + 1]) << 32) }
+
+inline fn between(pair: u64, share: F32) -> F32 {
+  mix(F32(i32.wrap(pair)), F32(i32.wrap(pair >> 32)), share)
 }
 
 simd fn Samples.brighter_side(edit self, blurred: Blurred, peak: Peak) -> F64 {

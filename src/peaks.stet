@@ -20,7 +20,10 @@ const min_strength: F32 = 1.5
 // A picture that has been blurred twice, which loses this many pixels along each edge.
 pub const border = 4
 
-pub data Blurred { stride: Size = 0, values: List<F32> = [] }
+// Its values are whole numbers, in these fractions of a shade.
+pub const blurred_unit: F32 = 1.0 / 65536.0
+
+pub data Blurred { stride: Size = 0, values: List<u32> = [] }
 
 // The latest rows of some stage, each under its number modulo `kept`.
 type Ring { stride: Size, values: List<F32> }
@@ -40,7 +43,7 @@ pub fn find(plane: Plane, edit blurred: Blurred) -> List<Peak> {
   rows = width.ceil_div(lanes)
   stride = (rows + 1) * lanes
   blurred.stride = stride
-  blurred.values.grow_to(stride * (height - 2 * border), 0.0)
+  blurred.values.grow_to(stride * (height - 2 * border), 0)
 
   var smooth = Ring(stride), strengths = Ring(stride), peaks = List<Peak>()
   var across = Ring(stride), down = Ring(stride), both = Ring(stride)
@@ -51,14 +54,14 @@ pub fn find(plane: Plane, edit blurred: Blurred) -> List<Peak> {
     if y >= 6 {
       edit row = blurred.values[(y - 2 - border) * stride..][..stride]
       blur_down(smooth, y - 2, rows, edit xx)
-      blur_across(xx, rows, 1.0 / 65536.0, edit row)
+      blur_across_whole(xx, rows, edit row)
     }
 
     if y < margin - 3 or y > height - margin + 4 { continue }
     multiply_gradients(smooth, y - 1, rows, edit xx, edit yy, edit xy)
-    blur_across(xx, rows, 1.0, edit across.row(y - 1))
-    blur_across(yy, rows, 1.0, edit down.row(y - 1))
-    blur_across(xy, rows, 1.0, edit both.row(y - 1))
+    blur_across(xx, rows, edit across.row(y - 1))
+    blur_across(yy, rows, edit down.row(y - 1))
+    blur_across(xy, rows, edit both.row(y - 1))
     if y <= margin { continue }
 
     blur_down(across, y - 3, rows, edit xx)
@@ -72,7 +75,9 @@ pub fn find(plane: Plane, edit blurred: Blurred) -> List<Peak> {
 }
 
 // The weights are 1, 4, 6, 4 and 1. Dividing by their sum is exact, so it's left for later.
-inline fn blur(a: F32, b: F32, c: F32, d: F32, e: F32) -> F32 { a + e + 4.0 * (b + d) + 6.0 * c }
+inline fn blur(a: F32, b: F32, c: F32, d: F32, e: F32) -> F32 {
+  (b + d).mul_add(4.0, a + e) + 6.0 * c
+}
 
 // Nothing wraps, since two of these make a pixel at most 256 times as large.
 inline fn blur_whole(a: u16, b: u16, c: u16, d: u16, e: u16) -> u16 {
@@ -101,11 +106,21 @@ simd fn blur_down(ring: Ring, y: Size, rows: Size, edit blurred: [F32]) {
   each_lane(rows, x => { out[x] = blur(a[x], b[x], c[x], d[x], e[x]) })
 }
 
-simd fn blur_across(values: [F32], rows: Size, scale: F32, edit blurred: [F32]) {
+simd fn blur_across(values: [F32], rows: Size, edit blurred: [F32]) {
   from = values[..rows * lanes + 4]
   edit out = blurred[..rows * lanes]
   each_lane(rows, x => {
-    out[x] = blur(from[x], from[x + 1], from[x + 2], from[x + 3], from[x + 4]) * scale
+    out[x] = blur(from[x], from[x + 1], from[x + 2], from[x + 3], from[x + 4])
+  })
+}
+
+simd fn blur_across_whole(values: [F32], rows: Size, edit blurred: [u32]) {
+  from = values[..rows * lanes + 4]
+  edit out = blurred[..rows * lanes]
+  each_lane(rows, x => {
+    out[x] = u32(
+      blur(from[x], from[x + 1], from[x + 2], from[x + 3], from[x + 4]).to_int_clamped(0, 1 << 24)
+    )
   })
 }
 

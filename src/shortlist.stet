@@ -121,7 +121,7 @@ inline fn is_rival(query: Signature, rival: Signature, best: u16) -> Bool {
 
 // Up to these reaches, one count of bits or two is enough to rule out nearly every pair.
 const short_reach = 15
-const middling_reach = 30
+const middling_reach = 29
 
 type Reaches = [i32; lanes]
 
