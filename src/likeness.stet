@@ -47,28 +47,41 @@ fn share_found(patches: [Patch]) -> F64 {
 }
 
 // A picture's red, green and blue, row by row. They're NaN where it doesn't reach, and so is every
-// sum that includes such a pixel, which keeps tests out of the vector loops.
-data Sheet { width: Size, planes: [List<F32>; 3] }
+// sum that includes such a pixel, which keeps tests out of the vector loops. Most of an overlap is
+// bare wall that's never looked at, so it's filled in a cell at a time as it's needed.
+data Sheet { width: Size, height: Size, planes: [List<F32>; 3], is_filled: List<Bool> }
 
-// What's brighter than `brightest` is cut off there.
-fn Sheet.new(
-  width: Size,
-  height: Size,
+const cell_side = 4
+
+fn Sheet.new(width: Size, height: Size) -> Sheet {
+  blank = List.filled(width * height, F32.nan())
+  cells = width.ceil_div(cell_side) * height.ceil_div(cell_side)
+  Sheet { width, height, planes: [blank, blank, blank], is_filled: List.filled(cells, false) }
+}
+
+// Fills in a patch, and those up to `slack` around it. What's brighter than `brightest` is cut off.
+inline fn Sheet.fill(
+  edit self,
+  left: Size,
+  top: Size,
+  slack: Slack,
   brightest: Color,
   color_at: fn(Int, Int) -> Color?,
-) -> Sheet {
-  blank = List.filled(width * height, F32.nan())
-  var planes = [blank, blank, blank]
-  for y in 0..height {
-    for x in 0..width {
-      color = color_at(x, y) else continue
-      for channel in 0..3 {
-        planes[channel][y * width + x] = min(color[channel], brightest[channel])
+) {
+  (right, bottom) = (left + slack.across + patch_side, top + slack.down + patch_side)
+  for row in (top - slack.down) / cell_side..bottom.ceil_div(cell_side) {
+    for column in (left - slack.across) / cell_side..right.ceil_div(cell_side) {
+      if replace(edit @is_filled[row * @width.ceil_div(cell_side) + column], true) { continue }
+      for y in row * cell_side..min((row + 1) * cell_side, @height) {
+        for x in column * cell_side..min((column + 1) * cell_side, @width) {
+          color = color_at(x, y) else continue
+          for channel in 0..3 {
+            @planes[channel][y * @width + x] = min(color[channel], brightest[channel])
+          }
+        }
       }
     }
   }
-
-  Sheet { width, planes }
 }
 
 type Row = [F32; patch_side]
@@ -108,35 +121,64 @@ fn sought(
   var brightest = [burnt_out; 3]
   for channel in 0..3 { brightest[channel] *= min(gain[channel], 1.0) }
 
-  sheet = Sheet(own.width(), own.height(), brightest, (x, y) => {
-    [F32(own.red.at(x, y)), F32(own.green.at(x, y)), F32(own.blue.at(x, y))]
-  })
-
   carrier = Carrier(agreed, own.red.column_places(slack.across), other.red)
   ys = List.filled_by(own.height() + 2 * slack.down, y => own.red.place_of(0, y - slack.down).y)
 
-  // This is the other photo as the first would have seen it, with a margin all around.
-  seen = Sheet(own.width() + 2 * slack.across, own.height() + 2 * slack.down, brightest, (x, y) => {
-    [red, green, blue] = try other.sample_place(try carrier.carry(x, ys[y]))
-    [red * gain[0], green * gain[1], blue * gain[2]]
-  })
-
+  // `seen` is the other photo as the first would have seen it, with a margin all around.
+  var sheet = Sheet(own.width(), own.height())
+  var seen = Sheet(own.width() + 2 * slack.across, ys.size)
   var patches = List<Patch>()
   for top in 0..=own.height() - patch_side by patch_step {
     for left in 0..=own.width() - patch_side by patch_step {
-      expected = seen.square_at(left + slack.across, top + slack.down) else continue
+      (x, y) = (left + slack.across, top + slack.down)
+      if not carrier.lands_inside(x, ys[y]) { continue }
+
+      sheet.fill(left, top, no_slack, brightest, (column, row) => {
+        [
+          F32(own.red.at(column, row)),
+          F32(own.green.at(column, row)),
+          F32(own.blue.at(column, row)),
+        ]
+      })
+
       square = sheet.square_at(left, top) else panic("a patch is inside its own photo")
       detail = detail_in(square) else continue
-      is_found = has_same_pattern(square, expected) or seen.has_nearby(square, left, top, slack)
+      seen.fill(
+        x,
+        y,
+        no_slack,
+        brightest,
+        (column, row) => seen_at(other, carrier, column, ys[row], gain),
+      )
+      expected = seen.square_at(x, y) else continue
+      if has_same_pattern(square, expected) {
+        patches.push(Patch { detail, is_found: true })
+        continue
+      }
+
+      seen.fill(
+        x,
+        y,
+        slack,
+        brightest,
+        (column, row) => seen_at(other, carrier, column, ys[row], gain),
+      )
+      is_found = seen.has_nearby(square, left, top, slack)
 
       // What's near the other photo's edge may have shifted out of it.
-      is_near_edge =
-        [left, left + 2 * slack.across].any(x => seen.square_at(x, top + slack.down) is none)
+      is_near_edge = [left, x + slack.across].any(beside => seen.square_at(beside, y) is none)
       if is_found or not is_near_edge { patches.push(Patch { detail, is_found }) }
     }
   }
 
   patches
+}
+
+const no_slack = Slack { across: 0, down: 0 }
+
+inline fn seen_at(other: Picture, carrier: Carrier, column: Size, y: F64, gain: Color) -> Color? {
+  [red, green, blue] = try other.sample_place(try carrier.carry(column, y))
+  [red * gain[0], green * gain[1], blue * gain[2]]
 }
 
 // Among hundreds of places, some would have the same pattern by chance, so the color counts too.

@@ -1,0 +1,22 @@
+import /test/plain/likeness as plain
+import /test/studio { Camera, facing, furnished_wall, pasted, photograph }
+import ./geometry { Point, Similarity }
+import ./lens { Lens }
+
+// The motion is only roughly right, and a poster has moved, so patches are found in their places,
+// nearby and not at all.
+test "the likeness is the plain version's" (seed: u8, bend: u8, error: i8, is_wide: Bool) {
+  (wall, poster) = (furnished_wall(seed, 300, 200), furnished_wall(1, 60, 60))
+  camera = Camera { width: 62, height: 45 }
+  first = photograph(pasted(wall, poster, 120, 60), facing(110.0, 100.0, span: 200.0), camera)
+  second = photograph(pasted(wall, poster, 140, 60), facing(170.0, 100.0, span: 200.0), camera)
+  agreed = Consensus {
+    lens: Lens { bend: F64(bend) / 128.0 },
+    motion: Similarity(Point { x: -0.3, y: 0.0 }, F64(error) / 500.0, 1.0),
+  }
+
+  gain: Color = [0.9, 1.0, 1.1]
+  slack = Slack { across: if is_wide { 9 } else { 3 }, down: 3 }
+  expect measure(first, second, agreed, gain, slack)
+    == plain.measure(first, second, agreed, gain, slack)
+}
