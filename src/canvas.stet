@@ -30,9 +30,11 @@ pub fn Layer.new(take source: Source, take marks: List<Mark>, placement: Placeme
 // Each core paints a band of this many rows. The photos' blocks along its edges are decoded twice.
 const band_height = 8 * tile_height
 
+pub fn band_count(height: Side) -> Side { height.ceil_div(band_height) }
+
 // Returns the view as a JPEG.
 pub fn paint(width: Side, height: Side, layers: [Layer]) -> List<u8> {
-  bands = parallel.filled_by(height.ceil_div(band_height), band => {
+  bands = parallel.filled_by(band_count(height), band => {
     (top, bottom) = (band * band_height, min((band + 1) * band_height, height))
     var encoder = Encoder()
     var rows = List.filled_by((bottom - top).ceil_div(strip_height), i => {

@@ -57,16 +57,7 @@ fn main() -> u8 {
     views.push(View { file_name: "room-{i + 1}.jpg", layout: plan })
   }
 
-  problems = cores.map(views, view => {
-    save(stitch(folder, sorted, visits, view.layout), "{out}/{view.file_name}") catch e {
-      return some(e.reason)
-    }
-
-    none
-  })
-
-  for i, edit view in views { view.problem = problems[i] }
-
+  save_views(folder, out, sorted, visits, edit views)
   io.write_stdout(report.write(sorted, views)) catch e {
     return complain(:output_lost, "the report was lost: {e}")
   }
@@ -117,7 +108,7 @@ fn survey(folder: Path, name: Str) -> (Photo, Visit)? {
   }
 
   checksum = crc.crc32(0, file)
-  (width, height, working, marks) = shrink(photo.open(file)) catch problem {
+  (width, height, working, marks) = shrink(opened(file)) catch problem {
     if problem is :other_format and name.starts_with(".") { return none }
     return (Photo { name, reading: :unreadable(problem.message) }, Visit {})
   }
@@ -128,12 +119,34 @@ fn survey(folder: Path, name: Str) -> (Photo, Visit)? {
   )
 }
 
+// The file's bytes are freed before its pixels are worked out.
+fn opened(take file: List<u8>) -> Source { photo.open(file) }
+
 // Returns a photo's own size, its working copy and its marks.
-fn shrink(source: Source) -> (Side, Side, Picture, List<Mark>) {
+fn shrink(take source: Source) -> (Side, Side, Picture, List<Mark>) {
   (width, height) = source.size()
   (small_width, small_height) = pictures.size_within(width, height, overlaps.working_side)
   (working, marks) = source.resized(small_width, small_height)
   (width, height, working, marks)
+}
+
+// Each crew makes its share of the views in turn, and idle cores help to paint their bands. A crew
+// holds a room's photos, so there are no more than it takes to keep the cores busy.
+fn save_views(folder: Path, out: Path, sorted: Shoot, visits: [Visit], edit views: [View]) {
+  tallest = views.map(view => view.layout.height).max() else return
+  count = min((4 * cores.count()).ceil_div(canvas.band_count(tallest)), cores.count())
+  problems = cores.map(List.filled_by(count, crew => crew), crew => {
+    List.filled_by(views.size.ceil_div(count), turn => {
+      view = try views.get(turn * count + crew)
+      save(stitch(folder, sorted, visits, view.layout), "{out}/{view.file_name}") catch e {
+        return some(e.reason)
+      }
+
+      none
+    })
+  })
+
+  for i, edit view in views { view.problem = problems[i % count][i / count] }
 }
 
 fn stitch(folder: Path, sorted: Shoot, visits: [Visit], plan: Layout) -> List<u8> {

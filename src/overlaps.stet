@@ -13,12 +13,13 @@ import ./pictures { Picture, Plane, Side, Thumbnail }
 pub const working_side = 1280
 const thumbnail_side = 192
 
-// All that's kept of a photo while it's compared with the others. It's about 300 KB.
+// All that's kept of a photo while it's compared with the others. It's about 300 KB, which
+// its copies share.
 pub data Survey {
   width: Side,
   height: Side,
-  features: Features,
-  thumbnail: Thumbnail,
+  features: Frozen<Features>,
+  thumbnail: Frozen<Thumbnail>,
   checksum: u32,
 }
 
@@ -32,9 +33,9 @@ pub fn Survey.of_working(width: Side, height: Side, take working: Picture) -> Su
   Survey {
     width,
     height,
-    features: corners.find(gray),
+    features: Frozen.of(corners.find(gray)),
     checksum: crc.crc32(0, thumbnail.picture.green.pixels),
-    thumbnail,
+    thumbnail: Frozen.of(thumbnail),
   }
 }
 
