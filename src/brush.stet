@@ -74,6 +74,33 @@ simd fn clear(edit squares: Squares) {
   }
 }
 
+// A tile that's to be painted some more later, with its colors as bytes.
+pub type SavedTile { colors: List<[[u8; lanes]; lanes]>, weights: List<Squares> }
+
+pub const saved_pixel_size = 7
+
+pub simd fn Tile.saved(self) -> SavedTile {
+  var colors = List.filled(@strips.size * 12, [[u8(0); lanes]; lanes])
+  for at, edit squares in colors {
+    own = @strips[at / 12].colors[at / 4 % 3][at % 4]
+    for block in 0..lanes {
+      for k in 0..lanes { squares[block][k] = u8(own[block][k].to_int_clamped(0, 255)) }
+    }
+  }
+
+  SavedTile { colors, weights: @weights[..@strips.size] }
+}
+
+pub simd fn Tile.restore(edit self, saved: SavedTile) {
+  @weights[..@strips.size].copy_from(saved.weights)
+  for at, squares in saved.colors {
+    edit own = @strips[at / 12].colors[at / 4 % 3][at % 4]
+    for block in 0..lanes {
+      for k in 0..lanes { own[block][k] = F32(squares[block][k]) }
+    }
+  }
+}
+
 // Returns the part of the photo that painting a tile reads, or none if it would change nothing.
 pub fn Projection.area_under(self, tile: Tile) -> Area? {
   (right, bottom) = (tile.left + strip_width, tile.top + tile.strips.size * strip_height)

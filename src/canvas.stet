@@ -1,7 +1,7 @@
 // Blends photos into a wide view a tile at a time, and codes each tile as soon as it's painted. So
 // neither the view nor a camera's photo is ever in memory whole.
 import parallel
-import ./brush { Projection, Tile, tile_height }
+import ./brush { Projection, SavedTile, Tile, tile_height }
 import ./formats/jpeg_stream { Mark }
 import ./formats/jpeg_window { Window }
 import ./formats/jpeg_writer { Encoder, Row }
@@ -32,8 +32,46 @@ const band_height = 8 * tile_height
 
 pub fn band_count(height: Side) -> Side { height.ceil_div(band_height) }
 
+// A PNG or a progressive JPEG has to be held decoded, and a room may have any number of them. So
+// once they'd take more memory than the whole view, they're painted onto a draft of it and let go.
+// The draft has each band's tiles, in the order that they're painted.
+pub type Canvas {
+  width: Side,
+  height: Side,
+  layers: List<Layer> = [],
+  draft: List<List<SavedTile>> = [],
+}
+
+pub fn Canvas.new(width: Side, height: Side) -> Canvas { Canvas { width, height } }
+
+// Call this before reading more photos.
+pub fn Canvas.make_room(edit self) {
+  if @layers.sum(layer => layer.source.decoded_size())
+      <= brush.saved_pixel_size * @width * @height {
+    return
+  }
+
+  (width, height, layers) = (@width, @height, @layers.take())
+  @draft.grow_to(band_count(height), [])
+  @draft.parallel_each((band, edit saved) => {
+    earlier = saved.take()
+    paint_band(
+      width,
+      band * band_height,
+      min((band + 1) * band_height, height),
+      earlier,
+      layers,
+      (edit tile) => { saved.push(tile.saved()) },
+    )
+  })
+}
+
+pub fn Canvas.add(edit self, take layer: Layer) { @layers.push(layer) }
+
 // Returns the view as a JPEG.
-pub fn paint(width: Side, height: Side, layers: [Layer]) -> List<u8> {
+pub fn Canvas.finish(take self) -> List<u8> {
+  (width, height) = (@width, @height)
+  @draft.grow_to(band_count(height), [])
   bands = parallel.filled_by(band_count(height), band => {
     (top, bottom) = (band * band_height, min((band + 1) * band_height, height))
     var encoder = Encoder()
@@ -41,7 +79,7 @@ pub fn paint(width: Side, height: Side, layers: [Layer]) -> List<u8> {
       Row(width, height, top / strip_height + i)
     })
 
-    paint_band(width, top, bottom, layers, (edit tile) => {
+    paint_band(width, top, bottom, @draft[band], @layers, (edit tile) => {
       first = (tile.top - top) / strip_height
       for i, edit row in rows[first..].first_items(tile.strips.size) {
         encoder.add(edit tile.strips[i], edit row)
@@ -57,11 +95,20 @@ pub fn paint(width: Side, height: Side, layers: [Layer]) -> List<u8> {
 }
 
 // Paints the tiles from left to right, a column at a time, and passes on each.
-fn paint_band(width: Side, top: Size, bottom: Size, layers: [Layer], finish: fn(edit Tile)) {
-  var tile = Tile(), patch = Patch(), windows = List<Window?>.filled(layers.size, none)
+fn paint_band(
+  width: Side,
+  top: Size,
+  bottom: Size,
+  draft: [SavedTile],
+  layers: [Layer],
+  finish: fn(edit Tile),
+) {
+  var tile = Tile(), patch = Patch(), windows = List<Window?>.filled(layers.size, none), done = 0
   for left in 0..width by strip_width {
     for tile_top in top..bottom by tile_height {
       tile.clear(left, tile_top, bottom)
+      if draft.get(done) is some(saved) { tile.restore(saved) }
+      done += 1
       for i, layer in layers {
         area = layer.projection.area_under(tile) else continue
         if windows[i] is none { windows[i] = Window() }

@@ -12,7 +12,7 @@ import ./pictures { Picture, Plane }
 // Returns a view's pixels, as they are before they're coded.
 fn painted(width: Int, height: Int, layers: [Layer]) -> Picture {
   var view = Picture.blank(width, height)
-  paint_band(width, 0, height, layers, (edit tile) => {
+  paint_band(width, 0, height, [], layers, (edit tile) => {
     for y in tile.top..min(tile.top + tile_height, height) {
       strip = tile.strips[(y - tile.top) / strip_height]
       for x in tile.left..min(tile.left + strip_width, width) {
@@ -101,7 +101,7 @@ fn with_orientation(file: [u8], value: u8) -> List<u8> {
 // Photos of any kind and orientation are bent, turned and zoomed at random, and some are partly
 // outside the view.
 fn expect_plain_view(width: Side, height: Side, longest: Side, seed: Int) {
-  var rng = random.new(seed), layers = List<Layer>()
+  var rng = random.new(seed), view = Canvas(width, height)
   var expected = plain.Canvas(Layout { width, height, placements: [] })
   for _ in 0..3 {
     stored = jpeg_maker.any_jpeg(rng.between(2, longest), rng.between(2, 60), rng.below(1 << 30))
@@ -118,11 +118,12 @@ fn expect_plain_view(width: Side, height: Side, longest: Side, seed: Int) {
     }
 
     expected.add(picture, placement)
-    source = photo.open(file)
-    layers.push(Layer(source, source.resized(1, 1).1, placement))
+    source = if rng.chance(0.7) { photo.open(file) } else { Source.whole(picture) }
+    view.make_room()
+    view.add(Layer(source, source.resized(1, 1).1, placement))
   }
 
-  expect paint(width, height, layers) == plain_writer.encode(expected.finish())
+  expect view.finish() == plain_writer.encode(expected.finish())
 }
 
 type SmallSide = Int where 1 <= it <= 150
@@ -134,4 +135,21 @@ test "a view's bytes are the plain version's" (width: SmallSide, height: SmallSi
 test "they are too when it has several bands, or its photos have many chunks" {
   (width, height) = each((70, band_height + 75), (1300, 70))
   expect_plain_view(width, height, 1500, each(0..4))
+}
+
+test "a pile of decoded photos is let go as it's painted, and gives the same view" {
+  (width, height) = each((140, 70), (30, band_height + 10))
+  var view = Canvas(width, height)
+  var expected = plain.Canvas(Layout { width, height, placements: [] })
+  for seed in 0..9 {
+    picture = studio.furnished_wall(seed, width, height)
+    middle = facing(F64(width / 2 + seed), F64(height / 2), span: F64(max(width, height)))
+    placement = Placement { shot: Shot { photo: 0, width, height }, onto_view: middle }
+    expected.add(picture, placement)
+    view.make_room()
+    view.add(Layer(:whole(picture), [], placement))
+    expect view.layers.size <= 3
+  }
+
+  expect view.finish() == plain_writer.encode(expected.finish())
 }

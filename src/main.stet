@@ -8,9 +8,10 @@ import crc
 import io
 import parallel
 import system
-import ./canvas { Layer }
+import ./canvas { Canvas, Layer }
 import ./formats/jpeg_stream { Mark }
 import ./formats/photo { Source }
+import ./formats/problem { Problem }
 import ./layout { Layout }
 import ./overlaps { Survey }
 import ./pictures { Picture, Side }
@@ -108,9 +109,9 @@ fn survey(folder: Path, name: Str) -> (Photo, Visit)? {
   }
 
   checksum = crc.crc32(0, file)
-  (width, height, working, marks) = shrink(opened(file)) catch problem {
-    if problem is :other_format and name.starts_with(".") { return none }
-    return (Photo { name, reading: :unreadable(problem.message) }, Visit {})
+  (width, height, working, marks) = shrink(opened(file)) catch reason {
+    if reason is :other_format and name.starts_with(".") { return none }
+    return (Photo { name, reading: :unreadable(reason.message) }, Visit {})
   }
 
   (
@@ -150,21 +151,26 @@ fn save_views(folder: Path, out: Path, sorted: Shoot, visits: [Visit], edit view
 }
 
 fn stitch(folder: Path, sorted: Shoot, visits: [Visit], plan: Layout) -> List<u8> {
-  var layers = List<Layer>()
-  for batch in plan.placements.chunks(cores.count()) {
-    files = batch.map(each => {
-      read_again(folder, sorted.photos[each.shot.photo].name, visits[each.shot.photo].checksum)
-    })
+  var view = Canvas(plan.width, plan.height)
+  {
+    for batch in plan.placements.chunks(cores.count()) {
+      view.make_room()
+      files = batch.map(each => {
+        read_again(folder, sorted.photos[each.shot.photo].name, visits[each.shot.photo].checksum)
+      })
 
-    layers.append(parallel.filled_by(batch.size, i => {
-      number = batch[i].shot.photo
-      Layer(photo.open(files[i]), visits[number].marks, batch[i]) catch _ {
-        fail changed(sorted.photos[number].name)
-      }
-    }))
+      layers = parallel.filled_by(batch.size, i => {
+        Layer(photo.open(files[i]), visits[batch[i].shot.photo].marks, batch[i])
+      })
+
+      for layer in take layers { view.add(layer) }
+    }
+
+    view.finish()
+  } catch Problem(_) {
+    // The same bytes were read without a problem the first time.
+    fail changed("a photo")
   }
-
-  canvas.paint(plan.width, plan.height, layers) catch _ { fail changed("a photo") }
 }
 
 fn read_again(folder: Path, name: Str, checksum: u32) -> List<u8> {

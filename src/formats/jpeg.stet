@@ -45,6 +45,8 @@ pub fn Jpeg.size(self) -> (Side, Side) {
   if @orientation.swaps { (@frame.height, @frame.width) } else { (@frame.width, @frame.height) }
 }
 
+pub fn Jpeg.decoded_size(self) -> Size { @frame.components.sum(each => each.blocks.size * 128) }
+
 fn Jpeg.picture(self) -> (Picture, List<Mark>) {
   var picture = Picture.blank(@frame.width, @frame.height)
   marks = @each_row((y, red, green, blue) => {

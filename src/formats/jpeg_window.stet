@@ -4,13 +4,15 @@
 // another takes its place.
 import /src/pictures { Area, Side }
 import /src/vectors { lanes }
-import ./dct
-import ./jpeg_frame { Chunk, Component, Frame }
+import ./dct { Matrix }
+import ./jpeg_frame { Chunk, Frame, Sampling }
 
 // One component's pixels. Row y is at y modulo `rows`, and a column that's beyond `stride` runs on
 // into the next row's place. So any `stride` columns can be held at once, each row in one piece.
 type Samples {
-  component: Component,
+  across: Sampling,
+  down: Sampling,
+  steps: Matrix,
   width: Side,
   height: Side,
   stride: Size,
@@ -85,6 +87,7 @@ fn Window.grow(edit self, frame: Frame, across: Size, down: Size) {
   @rows = List.filled(@across * @down, -1)
   @samples.clear()
   for component in frame.components {
+    some(steps) = component.steps else panic("a frame that was opened has its steps")
     (width, height) = frame.size_of(component)
     chunk_width = 8 * lanes * component.across
 
@@ -92,22 +95,30 @@ fn Window.grow(edit self, frame: Frame, across: Size, down: Size) {
     stride = min(@across, frame.chunks_across()) * chunk_width + 64
     rows = power_of_two_from(@down * 8 * component.down)
     size = rows * stride + frame.chunks_across() * chunk_width + 2 * slack
-    @samples.push(Samples { component, width, height, stride, rows, pixels: List.filled(size, 0) })
+    @samples.push(Samples {
+      across: component.across,
+      down: component.down,
+      steps,
+      width,
+      height,
+      stride,
+      rows,
+      pixels: List.filled(size, 0),
+    })
   }
 }
 
 fn Window.transform(edit self, column: Size, row: Size) {
   var group = 0
   for edit samples in @samples {
-    (across, down) = (samples.component.across, samples.component.down)
-    some(steps) = samples.component.steps else panic("a frame that was opened has its steps")
+    (across, down) = (samples.across, samples.down)
     for y in 0..down {
       start = samples.start_of((row * down + y) * 8)
       for x in 0..across {
         corner = start + (column * across + x) * 8 * lanes
         dct.take_pixels(
           edit @chunk.group(group),
-          steps,
+          samples.steps,
           edit @space,
           samples.stride,
           edit samples.pixels[corner..],
@@ -132,7 +143,7 @@ pub simd fn Window.enlarge(
   require area.left % 2 == 0
 
   samples = @samples[component]
-  (across, down) = (samples.component.across, samples.component.down)
+  (across, down) = (samples.across, samples.down)
   is_whole = across == frame.most_across
   is_halved = 2 * across == frame.most_across
   (is_tall, is_short) = (down == frame.most_down, 2 * down == frame.most_down)

@@ -20,6 +20,14 @@ pub fn Source.size(self) -> (Side, Side) {
   }
 }
 
+// How many bytes it holds, apart from any that are still compressed.
+pub fn Source.decoded_size(self) -> Size {
+  match self {
+    :jpeg(opened) => opened.decoded_size()
+    :whole(picture) => 3 * picture.red.pixels.size
+  }
+}
+
 // Reads all of the photo. The marks let any part of it be found again.
 pub fn Source.resized(self, width: Side, height: Side) -> (Picture, List<Mark>) {
   match self {
