@@ -97,7 +97,7 @@ pub simd fn suspects(
   for each in near {
     (own, other) = (first.entries[each.own], second.entries[each.other])
     (own_item, other_item) = (first.items[each.own], second.items[each.other])
-    distance = u16(signatures.distance(own_item, other_item))
+    distance = bits_apart(own_item, other_item)
     if not own.has_rival(all_of_first, other_item, distance)
         and not other.has_rival(all_of_second, own_item, distance) {
       found.push(own.corner)
@@ -116,7 +116,20 @@ inline fn Entry.has_rival(self, all: Signatures, query: Signature, best: u16) ->
 }
 
 inline fn is_rival(query: Signature, rival: Signature, best: u16) -> Bool {
-  signatures.distance(query, rival) < clearly_worse_than(best)
+  bits_apart(query, rival) < clearly_worse_than(best)
+}
+
+inline fn bits_apart(a: Signature, b: Signature) -> u16 {
+  var count = 0
+  for pair in 0..4 {
+    count += (two_words(a, pair) ^ two_words(b, pair)).count_ones()
+  }
+
+  u16(count)
+}
+
+inline fn two_words(signature: Signature, pair: Int) -> u64 {
+  u64(signature[2 * pair]) | (u64(signature[2 * pair + 1]) << 32)
 }
 
 // Up to these reaches, one count of bits or two is enough to rule out nearly every pair.

@@ -4,7 +4,7 @@
 pub type Signature = [u32; 8]
 
 // The number of bits in which two signatures differ. This is the plain version.
-pub inline fn distance(a: Signature, b: Signature) -> Int {
+pub spec fn distance(a: Signature, b: Signature) -> Int {
   (a[0] ^ b[0]).count_ones()
     + (a[1] ^ b[1]).count_ones()
     + (a[2] ^ b[2]).count_ones()
