@@ -1,8 +1,8 @@
 // These tests run the real main on a simulated machine.
 import server/scenarios { CommandResult, read_file_bytes, run_command, start_command, write_file }
+import /test/plain/jpeg_writer
 import /test/studio { Camera, facing, furnished_wall, photograph }
 import ./formats/jpeg
-import ./formats/jpeg_writer
 
 // The photo's pixels line up with the wall's, so that a view can be compared with the wall.
 fn shot(room: Int, x: F64) -> List<u8> {

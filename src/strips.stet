@@ -1,6 +1,5 @@
 // A piece of a view that's sixteen JPEG blocks side by side, in the form that vector code paints
 // it.
-import ./pictures { Picture }
 import ./vectors { Floats, lanes }
 
 pub const strip_width = 8 * lanes
@@ -26,17 +25,6 @@ pub fn Strip.pad(edit self, width: Size, height: Size) {
       for x in first..min(width.round_up(8), strip_width) {
         @pixel(color, x, y) = @pixel(color, min(x, width - 1), min(y, height - 1))
       }
-    }
-  }
-}
-
-// Copies as much of the strip at this place as the picture has.
-pub fn Strip.read(edit self, picture: Picture, left: Size, top: Size) {
-  for y in top..min(top + strip_height, picture.height()) {
-    for x in left..min(left + strip_width, picture.width()) {
-      @pixel(0, x - left, y - top) = F32(picture.red.at(x, y))
-      @pixel(1, x - left, y - top) = F32(picture.green.at(x, y))
-      @pixel(2, x - left, y - top) = F32(picture.blue.at(x, y))
     }
   }
 }

@@ -3,7 +3,7 @@ import cores
 import error
 import exec
 import io
-import /src/formats/jpeg_writer
+import ./plain/jpeg_writer
 import ./studio { Camera }
 
 fn check(holds: Bool, what: Str) {

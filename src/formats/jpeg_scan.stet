@@ -66,8 +66,9 @@ inline fn Bits.symbol(edit self, code: PrefixCode) -> u16 {
 inline fn Bits.signed(edit self, count: u16) -> Int {
   require count <= 16
 
-  value = @number(count)
-  value - Int(2 * value < 1 << count) * ((1 << count) - 1)
+  value = extended(@peek(), count)
+  @at += count
+  value
 }
 
 // This is `signed`, for bits that are at the top of a word.

@@ -1,8 +1,7 @@
 // Writes a baseline JPEG, with color at full resolution. Each row of blocks is a restart interval,
 // so the rows can be coded on different cores.
 import masks
-import parallel
-import /src/pictures { Picture, Side }
+import /src/pictures { Side }
 import /src/strips { Squares, Strip, strip_height, strip_width }
 import /src/vectors { Floats, Words, lanes }
 import ./dct { Line, places, zigzag }
@@ -45,19 +44,6 @@ fn ac_symbols() -> List<u8> {
   }
 
   symbols
-}
-
-pub fn encode(picture: Picture) -> List<u8> {
-  (width, height) = (picture.width(), picture.height())
-  assemble(width, height, parallel.filled_by(height.ceil_div(strip_height), number => {
-    var row = Row(width, height, number), strip = Strip {}, encoder = Encoder()
-    for left in 0..width by strip_width {
-      strip.read(picture, left, number * strip_height)
-      encoder.add(edit strip, edit row)
-    }
-
-    row.finish()
-  }))
 }
 
 // Makes a file of its finished rows.

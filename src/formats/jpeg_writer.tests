@@ -1,8 +1,31 @@
 import random
 import /test/plain/jpeg_writer as plain
 import /test/studio
-import /src/pictures { Plane }
+import /src/pictures { Picture, Plane }
 import ./jpeg
+
+fn encode(picture: Picture) -> List<u8> {
+  (width, height) = (picture.width(), picture.height())
+  planes = [picture.red, picture.green, picture.blue]
+  var strip = Strip {}, encoder = Encoder()
+  assemble(width, height, List.filled_by(height.ceil_div(strip_height), number => {
+    top = number * strip_height
+    var row = Row(width, height, number)
+    for left in 0..width by strip_width {
+      for color, plane in planes {
+        for y in top..min(top + strip_height, height) {
+          for x, pixel in plane.row(y)[left..].first_items(strip_width) {
+            strip.pixel(color, x, y - top) = F32(pixel)
+          }
+        }
+      }
+
+      encoder.add(edit strip, edit row)
+    }
+
+    row.finish()
+  }))
+}
 
 // Returns the mean and the largest change that saving makes to a pixel's value.
 fn loss(picture: Picture) -> (F64, Int) {
