@@ -25,17 +25,26 @@ For the best views, keep the camera level, turn it on the spot or move it along 
 ## How it works
 | Step | In src/ |
 |-|-|
-| Find about 2,000 corners in each photo, and give each 256 bits of brightness comparisons | corners |
-| Compare every signature with every other, 16 at a time, and keep the clear matches | signatures, matching |
+| Read each photo, and shrink it as it's decoded | formats/, resizing |
+| Find about 2,000 corners in each photo, and give each 256 bits of brightness comparisons | peaks, corners |
+| Compare signatures 32 at a time, by a rough count of bits that rules out most pairs. Measure the corners that are left against every signature in full, and keep the clear matches | shortlist, signatures, matching |
 | Find the shift, turn and scale that most matches agree on | consensus, lens |
-| Check that the overlap shows the same paint and the same detail | overlaps, paint, likeness |
+| Check that the overlap shows the same paint and the same detail | overlaps, carrying, paint, likeness |
 | Group the photos | grouping, shoot |
-| Place them, even out their exposure, and blend them | layout, exposure, canvas |
+| Place them and even out their exposure | layout, exposure |
+| Read them again, and blend and save the view a tile at a time | canvas, brush, patches, strips |
 
-On four cores with AVX-512, 48 photos of 24 megapixels took 25 s and 1.1 GB. Comparing takes time in proportion to the square of the number of photos, and 384 small ones took 45 s. Two signatures are compared in 0.6 ns, or 2.7 ns with only AVX2.
+These times are for made-up rooms, on four cores:
+
+| Folder | With AVX-512 | With only AVX2 | Memory |
+|-|-|-|-|
+| 60 JPEGs of 6000 x 4000 and 3 MB, in 10 rooms | 3.3 s | 5.5 s | 145 MB |
+| 400 JPEGs of 1728 x 1152, in 80 rooms | 6.6 s | 22 s | 185 MB |
+
+Comparing takes time in proportion to the square of the number of photos. PNGs, progressive JPEGs and photos that their Exif tag turns are decoded whole, so six of 24 megapixels take about 500 MB. An x86 processor from before AVX2 has no fused multiply-add, and may be much slower.
 
 ## What's proved
-- The vector code's distance between two signatures is exactly the number of bits in which they differ.
+- The vector code's distance between two signatures is exactly the number of bits in which they differ. Every match is measured that way. That the rough count before it never loses a match is only tested.
 - A corner that has two nearly equal matches in the other photo is never among the evidence. That the clear matches are all found, that later steps use only those, and the search for look-alikes within one photo are only tested.
 - The grouping puts every photo in exactly one group or in the unmatched list, and a group has at least two photos. Listing the folder and printing the report are only tested.
 - Whether two photos overlap, and in how many spots, doesn't depend on which one's name sorts first. That the groups then come out the same under any names is only tested.
@@ -43,6 +52,7 @@ On four cores with AVX-512, 48 photos of 24 megapixels took 25 s and 1.1 GB. Com
 
 ## What's only tested
 - Finding corners and motions, telling rooms apart by their paint and their detail, the warnings of thin overlap, blending, and getting the same result each time. All of that is tested on made-up rooms, and none on real photos.
+- That the fast code gives exactly what the plain versions in test/plain/ do: the same corners, motions and likeness, the same pixels from a JPEG, and the same bytes in a view.
 - Reading JPEG, against libjpeg's pixels, and reading PNG and writing JPEG. The readers are tested on damaged files, but aren't proved never to panic.
 
 ## Limits
