@@ -164,3 +164,25 @@ test "resizing as it's decoded is the same as resizing afterward" (
   file = jpeg_maker.any_jpeg(from.0, from.1, seed)
   expect open(file).resized(to.0, to.1).0 == decode(file).resized(to.0, to.1)
 }
+
+// A window is far smaller than the photo, so a chunk often takes the place of one that's wanted
+// again later.
+test "patches can be cut in any order" {
+  (width, height) = each((2600, 9), (9, 400))
+  seed = each(0..40)
+  jpeg = open(jpeg_maker.any_jpeg(width, height, seed))
+  (picture, marks) = jpeg.picture()
+  var rng = random.new(seed), window = Window(), found = Patch(), expected = Patch()
+  for _ in 0..60 {
+    area = Area { left: rng.below(width - 8), top: rng.below(height - 3), width: 9, height: 4 }
+    jpeg.cut(marks, area, 1, edit window, edit found)
+    expected.cut_from(picture, area)
+    expect pixels_in(found, area) == pixels_in(expected, area)
+  }
+}
+
+fn pixels_in(patch: Patch, area: Area) -> List<List<u32>> {
+  List.filled_by(area.height, y => {
+    patch.pixels[patch.origin() + (area.top + y) * patch.stride + area.left..][..area.width].list()
+  })
+}

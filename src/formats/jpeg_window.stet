@@ -23,7 +23,9 @@ type Samples {
 // Vector loops may read or write this far beyond the pixels that they're for.
 pub const slack = 64
 
-inline fn Samples.start_of(self, y: Size) -> Size { slack + (y & (@rows - 1)) * @stride }
+inline fn Samples.start_of(self, y: Size) -> Size {
+  slack + (if @rows.is_power_of_two() { y & (@rows - 1) } else { y % @rows }) * @stride
+}
 
 pub type Window {
   // How many chunks it holds each way, which are powers of two.
@@ -60,6 +62,11 @@ pub fn Window.load<E>(
     @grow(frame, max(right - left + 1, @across), max(down, @down))
   }
 
+  // Columns that are too far apart would run into each other, even from different places.
+  for edit held in @columns {
+    if held <= right - @across or held >= left + @across { held = -1 }
+  }
+
   for column in left..=right {
     place = column & (@across - 1)
     if @columns[place] != column {
@@ -93,7 +100,7 @@ fn Window.grow(edit self, frame: Frame, across: Size, down: Size) {
 
     // The extra cache line keeps the rows from all competing for one part of the cache.
     stride = min(@across, frame.chunks_across()) * chunk_width + 64
-    rows = power_of_two_from(@down * 8 * component.down)
+    rows = @down * 8 * component.down
     size = rows * stride + frame.chunks_across() * chunk_width + 2 * slack
     @samples.push(Samples {
       across: component.across,
