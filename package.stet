@@ -11,3 +11,9 @@ limits test/whole_house.stet
   may edit .
   may run $PROGRAM *
   only test/whole_house may use files
+
+// So does this one.
+limits test/any_cores.stet
+  may edit .
+  may run $PROGRAM *
+  only test/any_cores may use files

@@ -58,7 +58,7 @@ fn main() -> u8 {
     views.push(View { file_name: "room-{i + 1}.jpg", layout: plan })
   }
 
-  save_views(folder, out, sorted, visits, edit views)
+  save_views(folder, out, sorted, visits, cores.count(), edit views)
   io.write_stdout(report.write(sorted, views)) catch e {
     return complain(:output_lost, "the report was lost: {e}")
   }
@@ -131,15 +131,27 @@ fn shrink(take source: Source) -> (Side, Side, Picture, List<Mark>) {
   (width, height, working, marks)
 }
 
+type CoreCount = Int where 1 <= it <= 256
+
 // Each crew makes its share of the views in turn, and idle cores help to paint their bands. A crew
 // holds a room's photos, so there are no more than it takes to keep the cores busy.
-fn save_views(folder: Path, out: Path, sorted: Shoot, visits: [Visit], edit views: [View]) {
+fn save_views(
+  folder: Path,
+  out: Path,
+  sorted: Shoot,
+  visits: [Visit],
+  core_count: CoreCount,
+  edit views: [View],
+) {
   tallest = views.map(view => view.layout.height).max() else return
-  count = min((4 * cores.count()).ceil_div(canvas.band_count(tallest)), cores.count())
+  count = min((4 * core_count).ceil_div(canvas.band_count(tallest)), core_count)
   problems = cores.map(List.filled_by(count, crew => crew), crew => {
     List.filled_by(views.size.ceil_div(count), turn => {
       view = try views.get(turn * count + crew)
-      save(stitch(folder, sorted, visits, view.layout), "{out}/{view.file_name}") catch e {
+      save(
+        stitch(folder, sorted, visits, core_count, view.layout),
+        "{out}/{view.file_name}",
+      ) catch e {
         return some(e.reason)
       }
 
@@ -150,10 +162,16 @@ fn save_views(folder: Path, out: Path, sorted: Shoot, visits: [Visit], edit view
   for i, edit view in views { view.problem = problems[i % count][i / count] }
 }
 
-fn stitch(folder: Path, sorted: Shoot, visits: [Visit], plan: Layout) -> List<u8> {
+fn stitch(
+  folder: Path,
+  sorted: Shoot,
+  visits: [Visit],
+  core_count: CoreCount,
+  plan: Layout,
+) -> List<u8> {
   var view = Canvas(plan.width, plan.height)
   {
-    for batch in plan.placements.chunks(cores.count()) {
+    for batch in plan.placements.chunks(core_count) {
       view.make_room()
       files = batch.map(each => {
         read_again(folder, sorted.photos[each.shot.photo].name, visits[each.shot.photo].checksum)

@@ -127,6 +127,27 @@ test "a photo that changes between its two readings isn't blended" with scenario
   })
 }
 
+test "only that photo's room loses its view, whichever crew makes it" with scenarios {
+  core_count = each(1, 2, 5)
+  names = ["1a", "1b", "2a", "2b", "3a", "3b"]
+  scenarios.run(main, autostart: false, () => {
+    for i, name in names {
+      write_file("in/{name}", shot(1 + i / 2, 110.0 + 80.0 * F64(i % 2)))
+    }
+
+    io.make_folders("out")
+    found = names.filter_map(name => survey("in", name))
+    sorted = Shoot(found.map(each => each.0))
+    var views = sorted.layouts()
+      .map(plan => View { file_name: "{plan.placements[0].shot.photo}.jpg", layout: plan })
+
+    write_file("in/2b", shot(2, 200.0))
+    save_views("in", "out", sorted, found.map(each => each.1), core_count, edit views)
+    expect views.map(view => view.problem else "") == ["", "2b changed while it was being used", ""]
+    expect io.list_names("out") == ["0.jpg", "4.jpg"]
+  })
+}
+
 test "a run that can't start says why" with scenarios {
   with_pair(() => {
     write_file("none/.DS_Store", "")

@@ -1,0 +1,96 @@
+// Runs the built program on one folder with several numbers of cores. The number decides which crew
+// makes each view, how many photos are read at once, and so when decoded ones are let go.
+import crc
+import error
+import exec
+import io
+import /src/pictures { Picture }
+import ./plain/jpeg_writer
+import ./studio { Camera, facing, photograph }
+
+fn check(holds: Bool, what: Str) {
+  if not holds { fail error.other("expected {what}") }
+}
+
+fn png_chunk(name: Str, body: [u8]) -> List<u8> {
+  named = concat([name, body])
+  concat([u32(body.size).be_bytes(), named, crc.crc32(0, named).be_bytes()])
+}
+
+// Each row is a stored block of its own.
+fn png_of(picture: Picture) -> List<u8> {
+  (width, height) = (picture.width(), picture.height())
+  var data: List<u8> = [0x78, 1]
+  for y in 0..height {
+    size = u16(1 + 3 * width)
+    data.append(concat([[u8(Int(y + 1 == height))], size.le_bytes(), (~size).le_bytes(), [0]]))
+    for x in 0..width {
+      data.extend([picture.red.at(x, y), picture.green.at(x, y), picture.blue.at(x, y)])
+    }
+  }
+
+  concat([
+    [0x89, 'P', 'N', 'G', '\r', '\n', 0x1a, '\n'],
+    png_chunk("IHDR", concat([u32(width).be_bytes(), u32(height).be_bytes(), [8, 2, 0, 0, 0]])),
+    png_chunk("IDAT", data + [0, 0, 0, 0]),
+    png_chunk("IEND", []),
+  ])
+}
+
+// A room's shots are `step` pixels apart, and every third one is a JPEG. A PNG is held decoded, so
+// many of them close together outweigh their view.
+fn shoot_room(folder: Path, room: Int, shots: Int, step: F64, width: Int, height: Int) {
+  wall = studio.furnished_wall(room, 700, 600)
+  for shot in 0..shots {
+    exposure = 0.7 + 0.1 * F32(shot % 4)
+    camera = Camera { width, height, exposure, seed: 100 * room + shot }
+    framing = facing(200.0 + step * F64(shot), 300.0, turn: 0.01 * F64(shot % 3))
+    picture = photograph(wall, framing, camera)
+    file = if shot % 3 == 2 { jpeg_writer.encode(picture) } else { png_of(picture) }
+    io.save("{folder}/{shot.zero_pad(2)}-{room}", file, durable: false)
+  }
+}
+
+// Returns the report, and then each view.
+fn outputs(name: Str, cores: Int) -> List<List<u8>> {
+  program = Env.get("PROGRAM") else fail error.other("PROGRAM isn't set")
+  out = "{name}-on-{cores}"
+  run = exec.run(
+    "{program} {exec.any_argument(name)} {exec.any_argument(out)}",
+    exec.Start { settings: [exec.any_env("STET_CORES", "{cores}")] },
+    timeout: 5m,
+  )
+
+  report = run.output_if_ok() else fail error.other("it failed on {cores} cores")
+  [copy report] + io.list_names("./{out}").map(view => io.read("./{out}/{view}"))
+}
+
+fn check_shoot(name: Str, rooms: Size) {
+  on_one = outputs(name, 1)
+  report = on_one[0].utf8_lossy()
+  check(on_one.size == 1 + rooms, "{rooms} views of {name}, but got {report}")
+  check(not report.contains("Unmatched"), "all of {name} to be matched, but got {report}")
+  for cores in [2, 3, 4, 7, 16] {
+    check(outputs(name, cores) == on_one, "{name} to be the same on {cores} cores as on one")
+  }
+}
+
+fn main() {
+  // Every core has a crew, and the crews' shares are uneven.
+  io.make_folders("small")
+  shoot_room("small", 0, shots: 15, step: 3.0, width: 320, height: 240)
+  for room in 1..5 {
+    shoot_room("small", room, shots: 1 + room, step: 60.0, width: 320, height: 240)
+  }
+
+  check_shoot("small", rooms: 5)
+
+  // A view of many bands takes several cores, so there are fewer crews than cores.
+  io.make_folders("tall")
+  shoot_room("tall", 5, shots: 6, step: 2.0, width: 800, height: 2100)
+  for room in 6..8 {
+    shoot_room("tall", room, shots: 3, step: 60.0, width: 320, height: 240)
+  }
+
+  check_shoot("tall", rooms: 3)
+}
