@@ -9,6 +9,25 @@ pub spec fn appearances(groups: [List<Size>], unmatched: [Size], photo: Int) -> 
   groups.sum(group => group.count(each => each == photo)) + unmatched.count(each => each == photo)
 }
 
+pub spec fn share_a_group(groups: [List<Size>], first: Int, second: Int) -> Bool {
+  any members in groups {
+    (any each in members { each == first }) and (any each in members { each == second })
+  }
+}
+
+// `rooms` is any way of giving each photo a room. Whether no join leads from one room to another.
+pub spec fn joins_keep_to(rooms: [Int], joins: [Join]) -> Bool {
+  every join in joins { rooms.get(join.first) == rooms.get(join.second) }
+}
+
+pub spec fn groups_keep_to(rooms: [Int], groups: [List<Size>]) -> Bool {
+  every members in groups {
+    every first in members {
+      every second in members { rooms.get(first) == rooms.get(second) }
+    }
+  }
+}
+
 // A group is all the photos that a chain of joins connects. Groups are in the order of their first
 // photos, and each is in order too.
 pub fn group(count: Size, joins: [Join]) -> Grouping {
@@ -21,12 +40,32 @@ pub fn group(count: Size, joins: [Join]) -> Grouping {
 
   claim every members in result.groups { members.size >= 2 }
 
+  // Photos that are joined are in one group.
+  claim every join in joins {
+    join.first == join.second or share_a_group(result.groups, join.first, join.second)
+  }
+
+  // Photos that no chain of joins connects stay apart: only a join can mix two rooms.
+  claim every rooms: List<Int> {
+    if joins_keep_to(rooms, joins) { groups_keep_to(rooms, result.groups) }
+  }
+
   labels = label(count, joins)
   var groups = List<List<Size>>(), unmatched = List<Size>()
   for leader in 0..count {
     invariant every photo: Int {
       appearances(groups, unmatched, photo)
         == if 0 <= photo < count and labels[photo] < leader { 1 } else { 0 }
+    }
+
+    invariant every join in joins {
+      if join.first != join.second and labels[join.first] < leader {
+        share_a_group(groups, join.first, join.second)
+      }
+    }
+
+    invariant every rooms: List<Int> {
+      if joins_keep_to(rooms, joins) { groups_keep_to(rooms, groups) }
     }
 
     members = labeled(labels, leader)
@@ -42,9 +81,20 @@ fn label(count: Size, joins: [Join]) -> List<Size> {
   claim result.size == count
   claim every each in result { each < count }
   claim every join in joins { result[join.first] == result[join.second] }
+  claim every rooms: List<Int> {
+    if joins_keep_to(rooms, joins) {
+      every photo, leader in result { rooms.get(photo) == rooms.get(leader) }
+    }
+  }
 
   var labels = List<Size>.filled_by(count, photo => photo)
   for join in joins {
+    invariant every rooms: List<Int> {
+      if joins_keep_to(rooms, joins) {
+        every photo, leader in labels { rooms.get(photo) == rooms.get(leader) }
+      }
+    }
+
     low = min(labels[join.first], labels[join.second])
     high = max(labels[join.first], labels[join.second])
     labels = labels.map(each => if each == high { low } else { each })
@@ -59,6 +109,11 @@ fn labeled(labels: [Size], leader: Size) -> List<Size> {
       == if 0 <= photo < labels.size and labels[photo] == leader { 1 } else { 0 }
   }
 
+  claim every photo in result { photo < labels.size and labels[photo] == leader }
+  claim every photo, own in labels {
+    if own == leader { result.has(photo) }
+  }
+
   var members = List<Size>()
   for photo, each in labels {
     if each == leader { members.push(photo) }
@@ -68,5 +123,7 @@ fn labeled(labels: [Size], leader: Size) -> List<Size> {
 }
 
 pub fn Grouping.are_together(self, first: Size, second: Size) -> Bool {
+  claim result == share_a_group(@groups, first, second)
+
   @groups.any(members => members.has(first) and members.has(second))
 }

@@ -21,8 +21,25 @@ pub type Shoot {
   pub readonly rooms: Grouping,
 }
   // Every photo appears in exactly one group or in the unmatched list.
-  claim every photo in 0..@photos.size {
-    grouping.appearances(@rooms.groups, @rooms.unmatched, photo) == 1
+  claim every photo: Int {
+    grouping.appearances(@rooms.groups, @rooms.unmatched, photo)
+      == if 0 <= photo < @photos.size { 1 } else { 0 }
+  }
+
+  // Two photos whose overlap is enough to join them are in one group.
+  claim every overlap in @overlaps {
+    if overlap.joins() and overlap.first != overlap.second {
+      grouping.share_a_group(@rooms.groups, overlap.first, overlap.second)
+    }
+  }
+
+  // Whichever room each photo is really of, no group mixes rooms unless such an overlap does.
+  claim every rooms: List<Int> {
+    if every overlap in @overlaps {
+      if overlap.joins() { rooms.get(overlap.first) == rooms.get(overlap.second) }
+    } {
+      grouping.groups_keep_to(rooms, @rooms.groups)
+    }
   }
 
 pub fn Shoot.new(take photos: List<Photo>) -> Shoot {
