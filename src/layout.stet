@@ -15,9 +15,16 @@ pub data Placement { shot: Shot, lens: Lens = Lens {}, onto_view: Similarity }
 // The placements go from left to right.
 pub data Layout { width: Side, height: Side, placements: List<Placement> }
 
+pub spec fn Layout.times_placed(self, photo: Int) -> Int {
+  @placements.count(each => each.shot.photo == photo)
+}
+
 // `found` has to connect all of the shots, and nothing else.
 pub fn arrange(shots: [Shot], found: [Overlap]) -> Layout {
   require shots.size > 0
+  claim every photo: Int {
+    result.times_placed(photo) == shots.count(shot => shot.photo == photo)
+  }
 
   shared_lens = lens.best_for(found.map(each => each.consensus.ties))
   joins = found.map(each => Join(each, shared_lens))
@@ -102,6 +109,11 @@ fn settle(edit poses: Poses, joins: [Join]) {
 }
 
 fn move_all(edit placements: [Placement], motion: Similarity) {
+  claim every photo: Int {
+    placements.count(each => each.shot.photo == photo)
+      == (old placements).count(each => each.shot.photo == photo)
+  }
+
   for edit each in placements { each.onto_view = each.onto_view.then(motion) }
 }
 

@@ -37,17 +37,20 @@ table Outcome | exit_code: u8 {
 type Refusal { reason: Text }
 
 fn main() -> u8 {
+  // What's printed is the report, and that's on all the files that were found in the folder.
+  claim before io.write_stdout(text) {
+    last report.write returned written and text == written.bytes
+  }
+
+  claim before report.write(shoot, _) {
+    last prepare returned names and accounts_for(shoot.photos, names)
+  }
+
   options = cli.read<Options>("wideroom") catch e { return cli.report(e) }
   (folder, out) = (options.photos.path(), options.out.path())
   names = prepare(folder, out) catch e { return complain(:not_started, e.reason) }
 
-  var photos = List<Photo>(), visits = List<Visit>()
-  for each in take cores.map(names, name => survey(folder, name)) {
-    some((found, visit)) = take each else continue
-    photos.push(found)
-    visits.push(visit)
-  }
-
+  (photos, visits) = survey_all(folder, names)
   if photos.is_empty() {
     return complain(:not_started, "there are no photos in {options.photos}")
   }
@@ -102,8 +105,34 @@ fn prepare(folder: Path, out: Path) -> List<Text> {
 // What a file's first reading leaves for its second.
 data Visit { checksum: u32 = 0, marks: List<Mark> = [] }
 
+// Whether each name is that of as many photos as files, unless it's a hidden file that's left out.
+spec fn accounts_for(photos: [Photo], names: [Text]) -> Bool {
+  every name: Text {
+    photos.count(each => each.name == name) == names.count(each => each == name)
+      or name.starts_with(".")
+        and photos.count(each => each.name == name) < names.count(each => each == name)
+  }
+}
+
+fn survey_all(folder: Path, names: [Text]) -> (List<Photo>, List<Visit>) {
+  claim accounts_for(result.0, names)
+
+  var photos = List<Photo>(), visits = List<Visit>()
+  for at, each in take cores.map(names, name => survey(folder, name)) {
+    invariant accounts_for(photos, names[..at])
+
+    some((found, visit)) = take each else continue
+    photos.push(found)
+    visits.push(visit)
+  }
+
+  (photos, visits)
+}
+
 // Returns none for a hidden file such as .DS_Store.
 fn survey(folder: Path, name: Str) -> (Photo, Visit)? {
+  claim if result is some((found, _)) { found.name == name } else { name.starts_with(".") }
+
   file = io.read("{folder}/{name}") catch e {
     return (Photo { name, reading: :unreadable(e.unquoted()) }, Visit {})
   }
@@ -143,6 +172,8 @@ fn save_views(
   core_count: CoreCount,
   edit views: [View],
 ) {
+  claim every i, view in views { identical(view.layout, (old views)[i].layout) }
+
   tallest = views.map(view => view.layout.height).max() else return
   count = min((4 * core_count).ceil_div(canvas.band_count(tallest)), core_count)
   problems = cores.map(List.filled_by(count, crew => crew), crew => {

@@ -3,34 +3,109 @@ import printf
 import ./geometry { Point }
 import ./layout { Layout }
 import ./overlaps { Overlap, spots_to_join }
-import ./shoot { Shoot }
+import ./shoot { Shoot, shows }
 
 // `problem` says why the view wasn't saved, if it wasn't.
 pub data View { file_name: Text, layout: Layout, problem: Text? = none }
 
-pub fn write(shoot: Shoot, views: [View]) -> Text {
-  var sections = views.map(
-    view => section(
-      heading(view),
-      view.layout.placements.map(each => name_of(shoot, each.shot.photo)),
-    )
-  )
-
-  unmatched =
-    shoot.rooms.unmatched.map(photo => "{name_of(shoot, photo)}: {why_unmatched(shoot, photo)}")
-  if not unmatched.is_empty() { sections.push(section("Unmatched", unmatched)) }
-
-  thin = shoot.thin_overlaps().map(overlap => describe(shoot, overlap))
-  if not thin.is_empty() { sections.push(section("Thin overlap", thin)) }
-
-  sections.join("\n")
+// Whether there's a view of each group, in order.
+pub spec fn are_views_of(views: [View], shoot: Shoot) -> Bool {
+  views.size == shoot.rooms.groups.size
+    and every i, view in views { shows(view.layout, shoot.rooms.groups[i]) }
 }
 
-// A file's name can hold a line break, which mustn't pass for another line of the report.
-fn section(title: Str, lines: [Text]) -> Text {
-  var text = "{printf.replace_control_chars(title)}\n"
-  for line in lines { text.add("  {printf.replace_control_chars(line)}\n") }
+pub fn write(shoot: Shoot, views: [View]) -> Text {
+  proved require are_views_of(views, shoot)
+
+  // No section is left out or repeated.
+  claim result == outline(shoot, views).map(section => section.text(shoot)).join("\n")
+
+  outline(shoot, views).map(section => section.text(shoot)).join("\n")
+}
+
+data Section { title: Text, lines: List<Line> }
+
+type Line = placed(Size) | unmatched(Size) | thin(Overlap)
+
+spec fn Line.lists(self, photo: Int) -> Bool {
+  self is :placed(own) | :unmatched(own) and own == photo
+}
+
+spec fn Section.times_listed(self, photo: Int) -> Int { @lines.count(line => line.lists(photo)) }
+
+fn outline(shoot: Shoot, views: [View]) -> List<Section> {
+  // The report lists every photo exactly once, and nothing else.
+  claim if are_views_of(views, shoot) {
+    every photo: Int {
+      result.sum(section => section.times_listed(photo))
+        == if 0 <= photo < shoot.photos.size { 1 } else { 0 }
+    }
+  }
+
+  // Under each view's heading are the photos that are in that view.
+  claim result.size >= views.size and every i, view in views {
+    result[i].title == heading(view) and every photo: Int {
+      result[i].times_listed(photo) == view.layout.times_placed(photo)
+    }
+  }
+
+  var sections = views.map(view => Section {
+    title: heading(view),
+    lines: view.layout.placements.map(each => Line.placed(each.shot.photo)),
+  })
+
+  prove if are_views_of(views, shoot) {
+    every photo: Int {
+      sections.sum(section => section.times_listed(photo))
+        == shoot.rooms.groups.sum(group => group.count(each => each == photo))
+    }
+  }
+
+  unmatched = shoot.rooms.unmatched.map(photo => Line.unmatched(photo))
+  prove every photo: Int {
+    unmatched.count(line => line.lists(photo)) == shoot.rooms.unmatched.count(each => each == photo)
+  }
+
+  if not unmatched.is_empty() {
+    sections.push(Section { title: "Unmatched", lines: unmatched })
+  }
+
+  thin = shoot.thin_overlaps().map(overlap => Line.thin(overlap))
+  prove every photo: Int { thin.count(line => line.lists(photo)) == 0 }
+  if not thin.is_empty() {
+    sections.push(Section { title: "Thin overlap", lines: thin })
+  }
+
+  sections
+}
+
+fn Section.text(self, shoot: Shoot) -> Text {
+  claim result.bytes
+    == one_line(@title).bytes + @lines.flat_map(line => indented(line.text(shoot)).bytes)
+
+  var text = one_line(@title)
+  for line in @lines { text.add(indented(line.text(shoot))) }
   text
+}
+
+fn indented(text: Str) -> Text { "  {one_line(text)}" }
+
+// A file's name can hold a line break, which mustn't pass for another line of the report.
+fn one_line(text: Str) -> Text {
+  claim result.bytes.find('\n') == result.size - 1
+
+  "{printf.replace_control_chars(text)}\n"
+}
+
+fn Line.text(self, shoot: Shoot) -> Text {
+  claim if self is :placed(photo) { result == shoot.photos[photo].name }
+  claim if self is :unmatched(photo) { result.starts_with("{shoot.photos[photo].name}: ") }
+
+  match self {
+    :placed(photo) => name_of(shoot, photo)
+    :unmatched(photo) => "{name_of(shoot, photo)}: {why_unmatched(shoot, photo)}"
+    :thin(overlap) => describe(shoot, overlap)
+  }
 }
 
 fn heading(view: View) -> Text {

@@ -54,12 +54,24 @@ fn grouped_by(count: Size, joins: [Overlap]) -> Grouping {
   grouping.group(count, joins.map(each => Join { first: each.first, second: each.second }))
 }
 
+// Whether a layout places each of a group's photos, and no others.
+pub spec fn shows(plan: Layout, members: [Size]) -> Bool {
+  every photo: Int {
+    plan.times_placed(photo) == members.count(each => each == photo)
+  }
+}
+
 // Returns a layout for each group.
 pub fn Shoot.layouts(self) -> List<Layout> {
+  claim result.size == @rooms.groups.size
+  claim every i, members in @rooms.groups { shows(result[i], members) }
+
   parallel.map(@rooms.groups, members => @layout_of(members))
 }
 
 fn Shoot.layout_of(self, members: [Size]) -> Layout {
+  claim shows(result, members)
+
   joins = @overlaps.filter(each => each.joins() and members.has(each.first))
   gains =
     exposure.gains(Map.of(members, photo => (photo, @survey_of(photo).thumbnail.picture)), joins)
