@@ -10,7 +10,11 @@ pub spec fn is_nearly_equal(rival: Int, best: Int) -> Bool {
 }
 
 // Returns the least distance that isn't nearly equal to `best`.
-pub inline fn clearly_worse_than(best: u16) -> u16 { best + max(12, (best + 2) / 3) }
+pub inline fn clearly_worse_than(best: u16) -> u16 {
+  claim every rival: u16 { is_nearly_equal(rival, best) == (rival < result) }
+
+  best + max(12, (best + 2) / 3)
+}
 
 // Whether the signature at `chosen` is near `query`, and has no rival that's nearly as near.
 pub spec fn stands_out(query: Signature, among: Signatures, chosen: Int) -> Bool {
@@ -35,6 +39,10 @@ pub spec fn is_clear(first: Signatures, second: Signatures, i: Int, j: Int) -> B
     and stands_out(second.item(j), first, i)
 }
 
+pub spec fn has_match(matches: [Match], i: Int, j: Int) -> Bool {
+  any found in matches { found.first == i and found.second == j }
+}
+
 // Compares the first photo's `suspects` with every signature of the second, and returns the pairs
 // that are each other's only good match. Nothing else is ever used as evidence.
 pub fn clear_matches(first: Signatures, second: Signatures, suspects: [Size]) -> List<Match> {
@@ -43,8 +51,21 @@ pub fn clear_matches(first: Signatures, second: Signatures, suspects: [Size]) ->
       and found.distance == distance(first.item(found.first), second.item(found.second))
   }
 
+  // No suspect's clear match is missed.
+  claim every i in suspects {
+    every j in 0..second.size {
+      if is_clear(first, second, i, j) { has_match(result, i, j) }
+    }
+  }
+
   var matches = List<Match>(), distances = List<u16>()
-  for i in suspects {
+  for at, i in suspects {
+    invariant every done in suspects[..at] {
+      every j in 0..second.size {
+        if is_clear(first, second, done, j) { has_match(matches, done, j) }
+      }
+    }
+
     j = only_good_match(first.item(i), second, edit distances) else continue
     if only_good_match(second.item(j), first, edit distances) == i {
       matches.push(Match { first: i, second: j, distance: distances[i] })
@@ -59,21 +80,39 @@ fn only_good_match(query: Signature, among: Signatures, edit scratch: List<u16>)
     stands_out(query, among, chosen) and scratch[chosen] == distance(query, among.item(chosen))
   }
 
+  claim every chosen in 0..among.size {
+    if stands_out(query, among, chosen) { result == chosen }
+  }
+
   among.measure(query, edit scratch)
   clear_winner(scratch)
 }
 
+spec fn wins_clearly(distances: [u16], at: Int) -> Bool {
+  0 <= at < distances.size and distances[at] <= max_distance and every rival in 0..distances.size {
+    rival == at or not is_nearly_equal(distances[rival], distances[at])
+  }
+}
+
 // Returns the position of the least distance, if it's small and no other is nearly equal.
 simd fn clear_winner(distances: [u16]) -> Size? {
-  claim if result is some(at) {
-    at < distances.size and distances[at] <= max_distance and every rival in 0..distances.size {
-      rival == at or not is_nearly_equal(distances[rival], distances[at])
-    }
+  claim if result is some(at) { wins_clearly(distances, at) }
+  claim every at in 0..distances.size {
+    if wins_clearly(distances, at) { result == at }
   }
 
   var best: u16 = max_distance + 1
-  for d in distances { best = min(best, d) }
+  for at, d in distances {
+    invariant best == max_distance + 1 or distances[..at].has(best)
+
+    best = min(best, d)
+  }
+
   if best > max_distance { return none }
+
+  prove every at in 0..distances.size {
+    if wins_clearly(distances, at) { distances[at] == best }
+  }
 
   limit = clearly_worse_than(best)
   var close = 0
@@ -86,6 +125,10 @@ simd fn clear_winner(distances: [u16]) -> Size? {
       every i in 0..at {
         every j in 0..i { distances[i] >= limit or distances[j] >= limit }
       }
+    }
+
+    invariant every winner in 0..distances.size {
+      if wins_clearly(distances, winner) { close == Int(winner < at) }
     }
 
     close += Int(d < limit)

@@ -116,6 +116,9 @@ pub inline fn ones(word: u32) -> u32 { u32(word.count_ones()) }
 
 // Returns the least of some distances, or the largest u16 if there are none.
 pub simd fn least(distances: [u16]) -> u16 {
+  claim every each in distances { result <= each }
+  claim distances.has(result) or distances.is_empty() and result == u16.max_value()
+
   var found = u16.max_value()
   for each in distances { found = min(found, each) }
   found
