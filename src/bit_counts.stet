@@ -1,5 +1,6 @@
 // Facts about counting bits, which show that a rough count is never above the exact one.
 import masks
+import ./signatures { Signature, distance }
 
 proof fn covered_below(word: u32, a: u32, b: u32, bits: Int) {
   require word & ~(a | b) == 0, 0 <= bits <= 32
@@ -36,4 +37,16 @@ pub proof fn side_by_side(low: u32, high: u32, other_low: u32, other_high: u32) 
 pub proof fn one_cleared(mask: u64) {
   claim masks.clear_first_set_bit(mask).count_ones() == max(mask.count_ones() - 1, 0)
   claim (mask.count_ones() == 0) == (mask == 0)
+}
+
+// Going by way of a third signature is never shorter.
+pub proof fn triangle(a: Signature, via: Signature, b: Signature) {
+  claim distance(a, b) <= distance(a, via) + distance(via, b)
+
+  prove every word in 0..8 {
+    (a[word] ^ b[word]).count_ones()
+      <= (a[word] ^ via[word]).count_ones() + (via[word] ^ b[word]).count_ones()
+  } by {
+    covered(a[word] ^ b[word], a[word] ^ via[word], via[word] ^ b[word])
+  }
 }

@@ -21,6 +21,13 @@ pub type Features {
   pub readonly signatures: Signatures,
   shortlist: Shortlist,
 } where corners.size == signatures.size
+  claim every i, corner in @corners {
+    every distance in 0..=matching.max_distance {
+      if shortlist.may_match(@signatures, corner.look_alike, i, distance) {
+        @shortlist.lists(@signatures, i, distance)
+      }
+    }
+  }
 
 pub fn Features.new(take corners: List<Corner>, items: [Signature]) -> Features {
   all = Signatures(items)
@@ -29,18 +36,72 @@ pub fn Features.new(take corners: List<Corner>, items: [Signature]) -> Features 
   Features { corners, signatures: all, shortlist: listed }
 }
 
-// Returns the matches that may be used as evidence that two photos overlap. A corner's look-alike
-// in its own photo counts as a rival too.
+pub spec fn apart(first: Features, second: Features, i: Int, j: Int) -> Int {
+  require 0 <= i < first.corners.size, 0 <= j < second.corners.size
+
+  signatures.distance(first.signatures.item(i), second.signatures.item(j))
+}
+
+// Whether two corners are each other's only good match. A corner's look-alike in its own photo
+// counts as a rival too.
+pub spec fn is_evidence(first: Features, second: Features, i: Int, j: Int) -> Bool {
+  matching.is_clear(first.signatures, second.signatures, i, j)
+    and not matching.is_nearly_equal(first.corners[i].look_alike, apart(first, second, i, j))
+    and not matching.is_nearly_equal(second.corners[j].look_alike, apart(first, second, i, j))
+}
+
+// Returns the matches that may be used as evidence that two photos overlap.
 pub fn evidence(first: Features, second: Features) -> List<Match> {
   claim every found in result {
-    matching.is_clear(first.signatures, second.signatures, found.first, found.second)
-      and not matching.is_nearly_equal(first.corners[found.first].look_alike, found.distance)
-      and not matching.is_nearly_equal(second.corners[found.second].look_alike, found.distance)
+    is_evidence(first, second, found.first, found.second)
+      and found.distance == apart(first, second, found.first, found.second)
+  }
+
+  // Every clear match is found, though most pairs are never compared in full.
+  claim every i in 0..first.corners.size {
+    every j in 0..second.corners.size {
+      if is_evidence(first, second, i, j) { matching.has_match(result, i, j) }
+    }
+  }
+
+  prove every i in 0..first.corners.size {
+    every j in 0..second.corners.size {
+      if is_evidence(first, second, i, j) {
+        first.shortlist.lists(first.signatures, i, apart(first, second, i, j))
+          and second.shortlist.lists(second.signatures, j, apart(first, second, i, j))
+      }
+    }
+  } by {
+    shortlist.clear_match_may_match(
+      first.signatures,
+      first.corners[i].look_alike,
+      i,
+      second.signatures.item(j),
+    )
+    shortlist.clear_match_may_match(
+      second.signatures,
+      second.corners[j].look_alike,
+      j,
+      first.signatures.item(i),
+    )
   }
 
   suspects =
     shortlist.suspects(first.shortlist, first.signatures, second.shortlist, second.signatures)
-  matching.clear_matches(first.signatures, second.signatures, suspects).filter(found => {
+  clear = matching.clear_matches(first.signatures, second.signatures, suspects)
+  prove every i in 0..first.corners.size {
+    every j in 0..second.corners.size {
+      if is_evidence(first, second, i, j) { suspects.has(i) }
+    }
+  }
+
+  prove every i in 0..first.corners.size {
+    every j in 0..second.corners.size {
+      if is_evidence(first, second, i, j) { matching.has_match(clear, i, j) }
+    }
+  }
+
+  clear.filter(found => {
     look_alike = min(first.corners[found.first].look_alike, second.corners[found.second].look_alike)
     look_alike >= matching.clearly_worse_than(found.distance)
   })

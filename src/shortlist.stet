@@ -5,7 +5,7 @@
 // decides a match: `matching` measures each corner that's proposed against every other.
 import masks
 import ./bit_counts
-import ./matching { clearly_worse_than, is_nearly_equal, max_distance }
+import ./matching { clearly_worse_than, is_clear, is_nearly_equal, max_distance, stands_out }
 import ./signatures { Signature, Signatures, ones }
 
 // This many corners are compared with another at once, in two vectors.
@@ -25,16 +25,99 @@ pub type Shortlist { entries: List<Entry>, items: List<Signature>, reaches: List
     every earlier in 0..later { @reaches[earlier] >= @reaches[later] }
   }
 
+// Whether a corner could be evidence, as the match of some signature at this distance from it.
+pub spec fn may_match(all: Signatures, look_alike: Int, corner: Int, distance: Int) -> Bool {
+  0 <= corner < all.size
+    and 0 <= distance <= max_distance
+    and not is_nearly_equal(look_alike, distance)
+    and every other in 0..all.size {
+      other == corner
+        or not is_nearly_equal(
+          distance + signatures.distance(all.item(corner), all.item(other)),
+          distance,
+        )
+    }
+}
+
+// Its twin and its cousin are other corners of the same photo, if that has enough.
+spec fn Entry.is_of(self, all: Signatures) -> Bool {
+  @corner < all.size
+    and (all.size <= 2
+      or @cousin < all.size
+        and @cousin != @corner
+        and any other in 0..all.size { other != @corner and @twin == all.item(other) })
+}
+
+// Whether the entry at some position, and its signature, are those of a corner in this photo.
+spec fn Shortlist.holds(self, at: Int, all: Signatures) -> Bool {
+  opaque
+  0 <= at < @entries.size
+    and @entries[at].is_of(all)
+    and @items[at] == all.item(@entries[at].corner)
+}
+
+// Whether it has a corner of this photo, with a reach of at least `distance`.
+pub spec fn Shortlist.lists(self, all: Signatures, corner: Int, distance: Int) -> Bool {
+  any at, entry in @entries {
+    entry.corner == corner and @holds(at, all) and @reaches[at] >= distance
+  }
+}
+
+// A corner's reach loses nothing: a signature that it stands out for is always within it.
+pub proof fn clear_match_may_match(
+  all: Signatures,
+  look_alike: Int,
+  corner: Int,
+  query: Signature,
+) {
+  require stands_out(query, all, corner)
+  require not is_nearly_equal(look_alike, signatures.distance(query, all.item(corner)))
+  claim may_match(all, look_alike, corner, signatures.distance(query, all.item(corner)))
+
+  prove every other in 0..all.size {
+    signatures.distance(query, all.item(other))
+      <= signatures.distance(query, all.item(corner))
+        + signatures.distance(all.item(corner), all.item(other))
+  } by {
+    bit_counts.triangle(query, all.item(corner), all.item(other))
+  }
+}
+
+spec fn keeps(kept: [(i8, Entry)], corner: Int, distance: Int) -> Bool {
+  any each in kept { each.1.corner == corner and each.0 >= distance }
+}
+
 // `look_alikes` has each corner's distance from its look-alike.
 pub fn Shortlist.new(all: Signatures, look_alikes: [u16]) -> Shortlist {
+  claim every corner, look_alike in look_alikes {
+    every distance in 0..=max_distance {
+      if may_match(all, look_alike, corner, distance) { result.lists(all, corner, distance) }
+    }
+  }
+
   var kept = List<(i8, Entry)>(), distances = List<u16>()
   for corner, look_alike in look_alikes {
-    invariant every each in kept { each.0 >= 0 }
+    invariant every each in kept { each.0 >= 0 and each.1.is_of(all) }
+    invariant every done in 0..corner {
+      every distance in 0..=max_distance {
+        if may_match(all, look_alikes[done], done, distance) { keeps(kept, done, distance) }
+      }
+    }
 
     if look_alike < clearly_worse_than(0) { continue }
     all.measure(all.item(corner), edit distances)
+    prove every each in distances { each < left_out }
     distances[corner] = left_out
     (nearest, apart) = take_nearest(edit distances)
+    prove all.size == 1
+      or nearest != corner and apart == signatures.distance(all.item(corner), all.item(nearest))
+    prove every distance in 0..=max_distance {
+      if may_match(all, look_alike, corner, distance) {
+        not is_nearly_equal(distance + apart, distance)
+      }
+    }
+
+    prove all.size <= 2 or any other in 0..3 { distances[other] < left_out }
 
     reach = reach_within(look_alike, apart) else continue
     cousin = u32(take_nearest(edit distances).0)
@@ -80,6 +163,10 @@ fn reach_within(look_alike: u16, apart: u16) -> i8? {
 
 // Returns the position of the least distance, and that distance, and leaves it out from then on.
 simd fn take_nearest(edit distances: [u16]) -> (Size, u16) {
+  claim result.0 < distances.size and (old distances)[result.0] == result.1
+  claim every each in old distances { result.1 <= each }
+  claim distances == (old distances).with_item_at(result.0, left_out)
+
   least = signatures.least(distances)
   var from = 0
   while from + 64 <= distances.size {
@@ -96,6 +183,27 @@ simd fn take_nearest(edit distances: [u16]) -> (Size, u16) {
 // Positions in two shortlists.
 data Near { own: Size, other: Size }
 
+// Whether two entries are of corners that are a clear match, within the reach of both.
+spec fn is_clear_pair(
+  first: Shortlist,
+  all_of_first: Signatures,
+  second: Shortlist,
+  all_of_second: Signatures,
+  own: Int,
+  other: Int,
+) -> Bool {
+  first.holds(own, all_of_first)
+    and second.holds(other, all_of_second)
+    and is_clear(
+      all_of_first,
+      all_of_second,
+      first.entries[own].corner,
+      second.entries[other].corner,
+    )
+    and signatures.distance(first.items[own], second.items[other])
+      <= min(first.reaches[own], second.reaches[other])
+}
+
 // Returns, in order, every corner of the first photo that has a match which is evidence, and
 // perhaps a few more.
 pub simd fn suspects(
@@ -104,12 +212,44 @@ pub simd fn suspects(
   second: Shortlist,
   all_of_second: Signatures,
 ) -> List<Size> {
+  claim every i in 0..all_of_first.size {
+    every j in 0..all_of_second.size {
+      if is_clear(all_of_first, all_of_second, i, j)
+          and first.lists(
+            all_of_first,
+            i,
+            signatures.distance(all_of_first.item(i), all_of_second.item(j)),
+          )
+          and second.lists(
+            all_of_second,
+            j,
+            signatures.distance(all_of_first.item(i), all_of_second.item(j)),
+          ) {
+        result.has(i)
+      }
+    }
+  }
+
   // Each pair is tried from the side of the corner that has the shorter reach.
   var near = first.near(second, 0)
   for each in second.near(first, 1) { near.push(Near { own: each.other, other: each.own }) }
 
+  prove every own in 0..first.entries.size {
+    every other in 0..second.entries.size {
+      if is_clear_pair(first, all_of_first, second, all_of_second, own, other) {
+        has_pair(near, own, other)
+      }
+    }
+  }
+
   var found = List<Size>()
-  for each in near {
+  for at, each in near {
+    invariant every done in near[..at] {
+      if is_clear_pair(first, all_of_first, second, all_of_second, done.own, done.other) {
+        found.has(first.entries[done.own].corner)
+      }
+    }
+
     (own, other) = (first.entries[each.own], second.entries[each.other])
     (own_item, other_item) = (first.items[each.own], second.items[each.other])
     distance = bits_apart(own_item, other_item)
@@ -121,12 +261,40 @@ pub simd fn suspects(
 
   found.sort()
   found.dedup()
+  prove every own, entry in first.entries {
+    every other in 0..second.entries.size {
+      if is_clear_pair(first, all_of_first, second, all_of_second, own, other) {
+        found.has(entry.corner)
+      }
+    }
+  }
+
+  prove every own, entry in first.entries {
+    every other, other_entry in second.entries {
+      if first.holds(own, all_of_first)
+          and second.holds(other, all_of_second)
+          and is_clear(all_of_first, all_of_second, entry.corner, other_entry.corner)
+          and signatures.distance(
+            all_of_first.item(entry.corner),
+            all_of_second.item(other_entry.corner),
+          ) <= min(first.reaches[own], second.reaches[other]) {
+        found.has(entry.corner)
+      }
+    }
+  }
+
   found
 }
 
 // If a match has a rival, it's nearly always one of these two. In a photo with too few corners,
 // they may be the corner itself.
 inline fn Entry.has_rival(self, all: Signatures, query: Signature, best: u16) -> Bool {
+  claim if @is_of(all)
+      and stands_out(query, all, @corner)
+      and best == signatures.distance(query, all.item(@corner)) {
+    not result
+  }
+
   all.size > 2 and (is_rival(query, @twin, best) or is_rival(query, all.item(@cousin), best))
 }
 
