@@ -30,6 +30,9 @@ pub type Features {
   }
 
 pub fn Features.new(take corners: List<Corner>, items: [Signature]) -> Features {
+  claim identical(result.corners, old corners)
+  claim every i, item in items { result.signatures.item(i) == item }
+
   all = Signatures(items)
   listed = Shortlist(all, corners.map(corner => corner.look_alike))
   corners.shrink_to_fit()
@@ -118,10 +121,21 @@ const max_levels = 8
 const first_level_corners = 500.0
 
 pub fn find(take gray: Plane) -> Features {
+  // A corner's look-alike is sought among all of its level's peaks, and is kept as it was found.
+  claim before look_alikes(upright, _) {
+    last peaks.find returned found and upright.size == found.size
+  }
+
+  claim result.corners.map(corner => corner.look_alike)
+    == look_alikes.calls.flat_map(call => call.result else [])
+
   (full_width, full_height) = (gray.width, gray.height)
   var corners = List<Corner>(), items = List<Signature>(), level = gray, blurred = Blurred {}
-  var samples = Samples {}, distances = List<u16>()
+  var samples = Samples {}
   for depth in 0..max_levels {
+    invariant corners.map(corner => corner.look_alike)
+      == look_alikes.calls.flat_map(call => call.result else [])
+
     shrink = level_ratio.powi(depth)
     width = (F64(full_width) / shrink).round().to_int_clamped(0, full_width)
     height = (F64(full_height) / shrink).round().to_int_clamped(0, full_height)
@@ -142,8 +156,11 @@ pub fn find(take gray: Plane) -> Features {
       turned[at] = (direction, samples.turned_signature(blurred, peak, direction))
     }
 
-    all_upright = Signatures(upright)
-    for at in chosen {
+    spec earlier = corners.map(corner => corner.look_alike)
+    nearest = look_alikes(upright, chosen)
+    for n, at in chosen {
+      invariant corners.map(corner => corner.look_alike) == earlier + nearest[..n]
+
       (direction, signature) = turned.get(at) else panic("a chosen peak has been turned")
       items.push(signature)
 
@@ -152,16 +169,49 @@ pub fn find(take gray: Plane) -> Features {
       y = (found[at].y + 0.5) * F64(full_height) / F64(height) - 0.5
       place = Point.of_pixel(x, y, full_width, full_height)
       size = F64(radius) / F64(max(width, height))
-
-      // On a tiled wall, one corner can seem unique just because its twins weren't kept, or were
-      // given other directions. So each is also compared, unturned, with every peak of its level.
-      all_upright.measure(upright[at], edit distances)
-      distances[at] = 256
-      corners.push(Corner { place, direction, size, look_alike: signatures.least(distances) })
+      corners.push(Corner { place, direction, size, look_alike: nearest[n] })
     }
   }
 
   Features(corners, items)
+}
+
+// Whether `least` is the distance from one signature to the most similar of the others. With no
+// others, it's the greatest distance that there is.
+spec fn is_nearest_other(all: [Signature], at: Int, least: Int) -> Bool {
+  0 <= at < all.size
+    and (every other in 0..all.size {
+      other == at or least <= signatures.distance(all[at], all[other])
+    })
+    and (least == 256 or any other in 0..all.size {
+      other != at and least == signatures.distance(all[at], all[other])
+    })
+}
+
+// On a tiled wall, one corner can seem unique just because its twins weren't kept, or were given
+// other directions. So each that's chosen is also compared, unturned, with every peak of its level.
+fn look_alikes(upright: [Signature], chosen: [Size]) -> List<u16> {
+  claim result.size == chosen.size
+  claim every n, at in chosen { is_nearest_other(upright, at, result[n]) }
+
+  all = Signatures(upright)
+  var nearest = List<u16>(), distances = List<u16>()
+  for n, at in chosen {
+    invariant nearest.size == n
+      and every done in 0..n { is_nearest_other(upright, chosen[done], nearest[done]) }
+
+    all.measure(upright[at], edit distances)
+    distances[at] = 256
+    prove every other in 0..upright.size {
+      other == at or distances[other] == signatures.distance(upright[at], upright[other])
+    }
+
+    least = signatures.least(distances)
+    prove is_nearest_other(upright, at, least)
+    nearest.push(least)
+  }
+
+  nearest
 }
 
 // Takes each cell's strongest peak, then each cell's next, and so on. Otherwise one bookcase could
