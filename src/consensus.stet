@@ -42,7 +42,18 @@ fn draw_trials(matches: Size) -> List<List<Trial>> {
 // Photos of different rooms have only a few matches, and their trials are drawn in advance.
 const trials_for_few: List<List<List<Trial>>> = List.filled_by(20, i => draw_trials(i + 2))
 
+// Whether each tie is between the places of one of the pairings.
+pub spec fn are_among(ties: [Tie], pairings: [Pairing]) -> Bool {
+  every tie in ties {
+    any pairing in pairings {
+      identical(tie.from, pairing.from.place) and identical(tie.to, pairing.to.place)
+    }
+  }
+}
+
 pub fn find(pairings: [Pairing]) -> Consensus? {
+  claim if result is some(agreed) { are_among(agreed.ties, pairings) }
+
   if pairings.size < 2 { return none }
 
   var best = try if trials_for_few.get(pairings.size - 2) is some(drawn) {
@@ -108,6 +119,8 @@ pub fn Consensus.explains(self, pairing: Pairing) -> Bool {
 
 // One spot is often found at several sizes, and it only counts once.
 fn Consensus.spots_among(self, pairings: [Pairing]) -> List<Tie> {
+  claim are_among(result, pairings)
+
   (scale, turn) = (@motion.scale(), @motion.turn())
   var ties = List<Tie>()
   for pairing in pairings {

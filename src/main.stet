@@ -9,6 +9,7 @@ import io
 import parallel
 import system
 import ./canvas { Canvas, Layer }
+import ./consensus
 import ./formats/jpeg_stream { Mark }
 import ./formats/photo { Source }
 import ./formats/problem { Problem }
@@ -20,6 +21,9 @@ import ./shoot { Photo, Reading, Shoot }
 
 // No file that's already there is changed or removed.
 claim never uses files except [io.list, io.list_names, io.read, io.make_folders, io.save_new]
+
+// The trials are only run by the one function that's proved to give them nothing but evidence.
+claim never uses consensus.find except [overlaps.search]
 
 // Sorts the photos in the folder PHOTOS by room, and saves a wide view of each room in OUT.
 data Options { photos: cli.File, out: cli.File }

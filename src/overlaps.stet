@@ -4,7 +4,7 @@ import parallel
 import ./carrying { Carrier }
 import ./consensus { Consensus, Pairing }
 import ./corners { Features }
-import ./geometry { Point }
+import ./geometry { Point, Tie }
 import ./likeness { Slack }
 import ./paint
 import ./pictures { Picture, Plane, Side, Thumbnail }
@@ -73,18 +73,56 @@ pub fn Overlap.joins(self) -> Bool { @spots() >= spots_to_join }
 
 pub fn Overlap.is_firm(self) -> Bool { @spots() >= spots_to_be_firm and @share >= share_to_be_firm }
 
+// Whether each spot is a match that's evidence, between a corner of one photo and one of the other.
+pub spec fn rest_on_evidence(spots: [Tie], first: Features, second: Features) -> Bool {
+  every spot in spots {
+    any i, from in first.corners {
+      any j, to in second.corners {
+        corners.is_evidence(first, second, i, j)
+          and identical(spot.from, from.place)
+          and identical(spot.to, to.place)
+      }
+    }
+  }
+}
+
+pub spec fn Overlap.is_between(self, surveys: [Survey?]) -> Bool {
+  @first < @second < surveys.size
+    and surveys[@first] is some(a)
+    and surveys[@second] is some(b)
+    and rest_on_evidence(@consensus.ties, a.features, b.features)
+}
+
 // Compares every photo with every other. A photo that couldn't be read has no survey.
 pub fn find_all(surveys: [Survey?]) -> List<Overlap> {
-  parallel
-    .filled_by(surveys.size, first => {
-      var found = List<Overlap>()
-      for second in first + 1..surveys.size {
-        if find(surveys, first, second) is some(overlap) { found.push(overlap) }
-      }
+  claim every overlap in result { overlap.is_between(surveys) }
 
-      found
-    })
-    .flatten()
+  // No pair is passed over.
+  claim every first in 0..surveys.size {
+    every second in first + 1..surveys.size {
+      if find(surveys, first, second) is some(overlap) {
+        any each in result { identical(each, overlap) }
+      }
+    }
+  }
+
+  parallel.filled_by(surveys.size, first => find_with_later(surveys, first)).flatten()
+}
+
+fn find_with_later(surveys: [Survey?], first: Size) -> List<Overlap> {
+  claim every overlap in result { overlap.is_between(surveys) }
+  claim every second in first + 1..surveys.size {
+    if find(surveys, first, second) is some(overlap) {
+      any each in result { identical(each, overlap) }
+    }
+  }
+
+  var found = List<Overlap>()
+  for second in first + 1..surveys.size {
+    if find(surveys, first, second) is some(overlap) { found.push(overlap) }
+  }
+
+  found
 }
 
 // Renaming two photos so that they sort the other way round doesn't change how many spots they're
@@ -106,6 +144,8 @@ pub proof fn names_are_ignored(
 }
 
 fn find(surveys: [Survey?], first: Size, second: Size) -> Overlap? {
+  claim if result is some(overlap) and first < second { overlap.is_between(surveys) }
+
   a = try surveys[first]
   b = try surveys[second]
   agreed = try agreement(a, b)
@@ -117,20 +157,52 @@ fn find(surveys: [Survey?], first: Size, second: Size) -> Overlap? {
 // A search finds slightly different things each way round, so the pictures choose the way, and
 // their names have no say. If their checksums are equal, both ways are tried.
 fn agreement(a: Survey, b: Survey) -> Consensus? {
+  claim if result is some(agreed) { rest_on_evidence(agreed.ties, a.features, b.features) }
+
   (rank, other_rank) = (a.checksum, b.checksum)
   forward = if rank <= other_rank { search(a, b) } else { none }
   backward = if other_rank <= rank { search(b, a)?.reversed() } else { none }
   if (backward?.ties.size else -1) > (forward?.ties.size else -1) { backward } else { forward }
 }
 
+spec fn is_evidence(pairing: Pairing, first: Features, second: Features) -> Bool {
+  any i, from in first.corners {
+    any j, to in second.corners {
+      corners.is_evidence(first, second, i, j)
+        and identical(pairing.from, from)
+        and identical(pairing.to, to)
+    }
+  }
+}
+
+fn pairings_of(first: Features, second: Features) -> List<Pairing> {
+  claim every pairing in result { is_evidence(pairing, first, second) }
+  claim every i, from in first.corners {
+    every j, to in second.corners {
+      if corners.is_evidence(first, second, i, j) {
+        any pairing in result { identical(pairing.from, from) and identical(pairing.to, to) }
+      }
+    }
+  }
+
+  corners.evidence(first, second)
+    .map(found => Pairing { from: first.corners[found.first], to: second.corners[found.second] })
+}
+
 fn search(a: Survey, b: Survey) -> Consensus? {
-  var pairings = corners.evidence(a.features, b.features).map(found => Pairing {
-    from: a.features.corners[found.first],
-    to: b.features.corners[found.second],
-  })
+  // Only evidence reaches the trials.
+  claim before consensus.find(tried) {
+    every pairing in tried { is_evidence(pairing, a.features, b.features) }
+  }
+
+  claim if result is some(agreed) { rest_on_evidence(agreed.ties, a.features, b.features) }
+
+  var pairings = pairings_of(a.features, b.features)
 
   // A watermark can outvote the room, so a motion that fails leaves the other matches to try again.
   while pairings.size >= spots_to_suspect {
+    invariant every pairing in pairings { is_evidence(pairing, a.features, b.features) }
+
     agreed = try consensus.find(pairings)
     if agreed.ties.size < spots_to_suspect { return none }
     if looks_the_same(a.thumbnail, b.thumbnail, agreed) { return agreed }

@@ -26,9 +26,12 @@ pub type Shoot {
       == if 0 <= photo < @photos.size { 1 } else { 0 }
   }
 
+  // Every spot of every overlap is evidence, so none is a corner with two nearly equal matches.
+  claim every overlap in @overlaps { overlap.is_between(@photos.map(photo => photo.survey())) }
+
   // Two photos whose overlap is enough to join them are in one group.
   claim every overlap in @overlaps {
-    if overlap.joins() and overlap.first != overlap.second {
+    if overlap.joins() {
       grouping.share_a_group(@rooms.groups, overlap.first, overlap.second)
     }
   }
