@@ -28,11 +28,17 @@ inline fn Bits.symbol(edit self, code: PrefixCode) -> Int {
 
 // The data has to hold exactly `size` bytes. Its own checksum isn't tested, since PNG has another.
 pub fn inflate(data: [u8], size: Size) -> List<u8> {
+  claim never panics
+  claim terminates
+  claim if succeeds { result.size == size }
+
   header = data.be16(0) else fail Problem.damaged
   if header % 31 != 0 or (header & 0x0f20) != 0x0800 { fail Problem.damaged }
 
   var bits = Bits { bytes: data[2..] }, out = List<u8>(), is_last = false
   while not is_last {
+    decreases max(8 * bits.bytes.size - bits.at, 0)
+
     is_last = bits.number(1) == 1
     match bits.number(2) {
       0 => copy_stored(edit bits, edit out)
@@ -50,6 +56,8 @@ pub fn inflate(data: [u8], size: Size) -> List<u8> {
 }
 
 fn copy_stored(edit bits: Bits, edit out: List<u8>) {
+  claim bits.bytes == old bits.bytes and bits.at >= old bits.at
+
   bits.at = bits.at.round_up(8)
   size = bits.number(16)
   if bits.number(16) != 0xffff - size { fail Problem.damaged }
@@ -62,9 +70,20 @@ data Codes { literals: PrefixCode, distances: PrefixCode }
 
 // A length of 0 means that the symbol isn't used.
 fn code_of(lengths: [u8]) -> PrefixCode {
+  require lengths.size <= 288
+  claim never panics
+  claim if succeeds {
+    every symbol in result.symbols { symbol < lengths.size }
+  }
+
   var counts = [u16(0); 16], symbols = List<u16>()
-  for length in 1..=15 {
+  for length in 1..16 {
+    invariant counts.sum(count => Int(count)) == symbols.size
+    invariant every later in length - 1..16 { counts[later] == 0 }
+
     for symbol, own in lengths {
+      invariant counts.sum(count => Int(count)) == symbols.size and counts[length - 1] <= symbol
+
       if own != length { continue }
       counts[length - 1] += 1
       symbols.push(u16(symbol))
@@ -87,6 +106,8 @@ fn fixed_codes() -> Codes {
 const length_order = [16, 17, 18, 0, 8, 7, 9, 6, 10, 5, 11, 4, 12, 3, 13, 2, 14, 1, 15]
 
 fn read_codes(edit bits: Bits) -> Codes {
+  claim bits.bytes == old bits.bytes and bits.at >= old bits.at
+
   literals = bits.number(5) + 257
   total = literals + bits.number(5) + 1
   var lengths_of_lengths = [u8(0); 19]
@@ -113,6 +134,8 @@ fn read_codes(edit bits: Bits) -> Codes {
 }
 
 fn decode_block(edit bits: Bits, codes: Codes, size: Size, edit out: List<u8>) {
+  claim bits.bytes == old bits.bytes and bits.at >= old bits.at
+
   loop {
     if out.size > size { fail Problem.damaged }
 

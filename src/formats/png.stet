@@ -26,6 +26,7 @@ table allows_depth(color: Color, depth: u8) -> Bool {
 }
 
 data Header { width: Side, height: Side, depth: u8, color: Color, is_interlaced: Bool }
+  where allows_depth(color, depth)
 
 fn read_header(body: [u8]) -> Header? {
   if body.size != 13 or body[10] != 0 or body[11] != 0 or body[12] > 1 { return none }
@@ -51,6 +52,9 @@ fn next_chunk(file: [u8], edit at: Size) -> ([u8], [u8]) {
 }
 
 pub fn decode(file: [u8]) -> Picture {
+  claim never panics
+  claim terminates
+
   if not is_png(file) { fail Problem.other_format }
 
   var at: Size = signature.size
@@ -72,7 +76,26 @@ pub fn decode(file: [u8]) -> Picture {
 }
 
 // A lattice of pixels. An interlaced file sends seven, and any other file just one.
-data Pass { left: Int, top: Int, step_x: Int, step_y: Int, columns: Int, rows: Int, row_size: Int }
+data Pass {
+  left: Size,
+  top: Size,
+  step_x: Side,
+  step_y: Side,
+  columns: Side,
+  rows: Side,
+  row_size: Size,
+}
+
+// Whether a pass's pixels are inside the picture, and a row of it has room for them.
+spec fn Pass.fits(self, header: Header) -> Bool {
+  @left + (@columns - 1) * @step_x < header.width
+    and @top + (@rows - 1) * @step_y < header.height
+    and @columns * header.pixel_bits() <= 8 * @row_size
+    and @row_size < 1 << 35
+}
+
+// The bytes that it takes, with a filter for each row.
+fn Pass.size(self) -> i128 { i128(@rows) * (1 + @row_size) }
 
 const interlacing = [
   (0, 0, 8, 8),
@@ -87,6 +110,9 @@ const interlacing = [
 fn Header.pixel_bits(self) -> Int { @color.channels * @depth }
 
 fn Header.passes(self) -> List<Pass> {
+  claim never panics
+  claim result.size <= 7 and every pass in result { pass.fits(self) }
+
   lattices: List<(Int, Int, Int, Int)> = if @is_interlaced {
     copy interlacing[..]
   } else {
@@ -109,21 +135,34 @@ fn Header.passes(self) -> List<Pass> {
 }
 
 fn Header.read_pixels(self, compressed: [u8], palette: [u8]) -> Picture {
+  claim never panics
+
   // The picture isn't allocated until the data has been shown to fill it.
   passes = @passes()
-  size =
-    Size.of(passes.sum(pass => i128(pass.rows) * (1 + pass.row_size))) else fail Problem.damaged
+  size = Size.of(passes.sum(pass => pass.size())) else fail Problem.damaged
   var data = inflate.inflate(compressed, size), at = 0
 
   var picture = Picture.blank(@width, @height)
-  for pass in passes {
+  for done, pass in passes {
+    invariant at == passes[..done].sum(each => each.size()) and data.size == size
+    invariant picture.width() == @width and picture.height() == @height
+
+    spec first = at
+    prove first + pass.size() <= size
     var above = List.filled(pass.row_size, u8(0))
     for y in 0..pass.rows {
+      invariant at == first + y * (1 + pass.row_size) and data.size == size
+      invariant picture.width() == @width and picture.height() == @height
+
+      prove (y + 1) * (1 + pass.row_size) <= pass.size()
+      prove 0 <= pass.top + y * pass.step_y < @height
       filter = data[at]
       edit row = data[at + 1..][..pass.row_size]
       unfilter(filter, @pixel_bits().ceil_div(8), above, edit row)
       start = (pass.top + y * pass.step_y) * @width + pass.left
       for x in 0..pass.columns {
+        prove 0 <= pass.left + x * pass.step_x < @width
+        prove 0 <= start + x * pass.step_x < @width * @height
         (red, green, blue) = @color_at(row, x, palette)
         picture.red.pixels[start + x * pass.step_x] = red
         picture.green.pixels[start + x * pass.step_x] = green
@@ -174,6 +213,9 @@ inline fn paeth(left: u8, above: u8, corner: u8) -> u8 {
 }
 
 inline fn Header.color_at(self, row: [u8], x: Int, palette: [u8]) -> (u8, u8, u8) {
+  proved require 0 <= x < @width and (x + 1) * @pixel_bits() <= 8 * row.size
+  claim never panics
+
   first = @sample_at(row, x * @color.channels)
   match @color {
     :rgb | :rgb_alpha => {
