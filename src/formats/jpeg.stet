@@ -6,7 +6,7 @@ import /src/vectors { lanes }
 import ./colors
 import ./dct { Matrix, zigzag }
 import ./exif { Orientation }
-import ./jpeg_frame { Chunk, Component, Frame, Sampling, Slot }
+import ./jpeg_frame { Chunk, Component, Frame, FrameSide, Sampling, Slot }
 import ./jpeg_scan { Band, Member, Pass, Scan }
 import ./jpeg_stream { Mark, Stream }
 import ./jpeg_window { Window, slack }
@@ -26,6 +26,15 @@ type Decoder {
   orientation: Orientation = :upright,
   is_rgb: Bool = false,
   is_progressive: Bool = false,
+}
+
+// Whether any frame is sound, and has a stream or its blocks once a scan has named a component.
+spec fn Decoder.is_sound(self) -> Bool {
+  some(frame) = @frame else return @stream is none
+  frame.is_sound()
+    and (@stream is not none
+      or frame.has_blocks()
+      or every each in frame.components { each.steps is none })
 }
 
 // A file whose segments have been read. Unless there's a stream, the frame holds its coefficients.
@@ -174,10 +183,16 @@ fn Jpeg.read_chunk(self, column: Size, row: Size, edit mark: Mark, edit chunk: C
 
 // Damage in a stream isn't found until it's read.
 pub fn open(file: [u8], may_stream: Bool = true) -> Jpeg {
+  claim never panics
+  claim terminates
+
   if not is_jpeg(file) { fail Problem.other_format }
 
   var decoder = Decoder { may_stream }, at: Size = 2
   loop {
+    invariant decoder.is_sound() and at <= file.size
+    decreases file.size - at
+
     marker = next_marker(file, edit at) else {
       // Only the end marker shows that a progressive file has no more scans to come.
       if decoder.is_progressive { fail Problem.damaged }
@@ -221,6 +236,8 @@ pub fn open(file: [u8], may_stream: Bool = true) -> Jpeg {
 
 // Some cameras leave stray bytes between segments, so this passes over anything but a marker.
 fn next_marker(file: [u8], edit at: Size) -> u8? {
+  claim if result is not none { old at < at <= file.size }
+
   while at + 1 < file.size {
     at += 1
     if file[at - 1] == 0xff and file[at] is 0x01..=0xfe {
@@ -233,6 +250,9 @@ fn next_marker(file: [u8], edit at: Size) -> u8? {
 }
 
 fn Decoder.read_steps(edit self, segment: [u8]) {
+  claim never panics
+  claim identical(@frame, old @frame) and identical(@stream, old @stream)
+
   var rest = segment
   while rest.first() is some(header) {
     is_wide = header >= 16
@@ -252,6 +272,9 @@ fn Decoder.read_steps(edit self, segment: [u8]) {
 }
 
 fn Decoder.read_codes(edit self, segment: [u8]) {
+  claim never panics
+  claim identical(@frame, old @frame) and identical(@stream, old @stream)
+
   var rest = segment
   while rest.first() is some(header) {
     if rest.size < 17 { fail Problem.damaged }
@@ -266,12 +289,16 @@ fn Decoder.read_codes(edit self, segment: [u8]) {
 }
 
 fn Decoder.read_frame(edit self, segment: [u8], bytes_left: Size) {
+  proved require @is_sound()
+  claim never panics
+  claim if succeeds { @is_sound() }
+
   if @frame is not none or segment.size < 6 { fail Problem.damaged }
   if segment[0] != 8 or segment[5] == 4 { fail Problem.unusual_jpeg }
   if segment[5] is not 1 | 3 or segment.size != 6 + 3 * Int(segment[5]) { fail Problem.damaged }
 
-  height = Side.of(segment.load_be16(1)) else fail Problem.damaged
-  width = Side.of(segment.load_be16(3)) else fail Problem.damaged
+  height = FrameSide.of(segment.load_be16(1)) else fail Problem.damaged
+  width = FrameSide.of(segment.load_be16(3)) else fail Problem.damaged
   components = segment[6..].chunks(3).map(entry => Component {
     id: entry[0],
     across: Sampling.of(entry[1] >> 4) else fail Problem.damaged,
@@ -295,12 +322,21 @@ fn Decoder.read_frame(edit self, segment: [u8], bytes_left: Size) {
 
 // Returns where the scan's data ends.
 fn Decoder.read_scan(edit self, header: [u8], file: [u8], start: Size) -> Size {
+  proved require @is_sound() and start <= file.size
+  claim never panics
+  claim if succeeds { @is_sound() and start <= result <= file.size }
+
   edit frame = @frame else fail Problem.damaged
   count = header.first() else fail Problem.damaged
   if count is not 1..=3 or header.size != 4 + 2 * Int(count) { fail Problem.damaged }
 
+  spec shape = frame
   var members = List<Member>()
   for entry in header[1..header.size - 3].chunks(2) {
+    invariant frame.has_shape_of(shape)
+    invariant every member in members { member.component < frame.components.size }
+    invariant members.size + _rest.remaining().size == count
+
     position = frame.components.find_where(each => each.id == entry[0]) else fail Problem.damaged
     edit component = frame.components[position]
     if component.steps is none { component.steps = @steps.get(component.steps_table) }
@@ -329,7 +365,12 @@ fn Decoder.read_scan(edit self, header: [u8], file: [u8], start: Size) -> Size {
 
   @may_stream = false
   units = frame.units_across() * frame.units_down()
-  for edit component in frame.components {
+  for at, edit component in frame.components {
+    invariant frame.has_shape_of(shape)
+    invariant every each in frame.components[..at] {
+      each.blocks.size >= units * each.across * each.down
+    }
+
     component.blocks.grow_to(units * component.across * component.down, [0; 64])
   }
 

@@ -1,4 +1,5 @@
 // Decodes the Huffman-coded data of one JPEG scan into a frame's blocks.
+import /src/grids { index_is_inside }
 import ./dct { zigzag }
 import ./jpeg_frame { Block, Frame }
 import ./prefix_code { PrefixCode }
@@ -17,15 +18,31 @@ pub data Band { first: u8, last: u8, low_bit: u8 } where first <= last <= 63, lo
 // If `restart_interval` isn't 0, the data starts afresh after that many units.
 pub data Scan { members: List<Member>, pass: Pass, band: Band, restart_interval: Size }
 
+pub spec fn Scan.is_of(self, frame: Frame) -> Bool {
+  @members.size > 0 and every member in @members { member.component < frame.components.size }
+}
+
 // The data up to a marker, with its escapes removed. A block can read past the end, into padding,
 // so the end only has to be tested once for each block.
 type Bits { bytes: List<u8>, size: Size, at: Size = 0 }
+
+// Whether only `at` has changed, and it has gone on by at most so many bits.
+spec fn Bits.is_within(self, most: Int, start: Bits) -> Bool {
+  @bytes.size == start.bytes.size and @size == start.size and start.at <= @at <= start.at + most
+}
+
+// Whether a whole block can be read, however damaged it is.
+spec fn Bits.has_room(self) -> Bool { @at <= @size and @size / 8 + padding <= @bytes.size }
 
 // This is more than one block can take: 64 codes of 16 bits, each with 16 bits more.
 pub const padding = 512
 
 // Adds the data that starts at `start` to `bytes`, and returns where the marker after it is.
 pub fn read_to_marker(file: [u8], start: Size, edit bytes: List<u8>) -> Size {
+  require start <= file.size
+  claim never panics
+  claim start <= result <= file.size and bytes.size >= old bytes.size
+
   var at = start
   loop {
     run = file[at..].find_or_end(0xff)
@@ -38,6 +55,10 @@ pub fn read_to_marker(file: [u8], start: Size, edit bytes: List<u8>) -> Size {
 }
 
 fn Bits.new(file: [u8], edit at: Size) -> Bits {
+  require at <= file.size
+  claim never panics
+  claim result.has_room() and old at <= at <= file.size
+
   var bytes = List<u8>()
   at = read_to_marker(file, at, edit bytes)
   size = bytes.size * 8
@@ -83,6 +104,14 @@ pub inline fn coefficient(value: Int) -> i16 { i16.of(value) else fail Problem.d
 
 // Decodes the scan whose data begins at `start`, and returns where it ends.
 pub fn decode(file: [u8], start: Size, scan: Scan, edit frame: Frame) -> Size {
+  proved require start <= file.size
+    and scan.is_of(frame)
+    and frame.is_sound()
+    and frame.has_blocks()
+  claim never panics
+  claim frame.has_shape_of(old frame) and frame.has_blocks()
+  claim if succeeds { start <= result <= file.size }
+
   // A scan of one component goes a block at a time, and leaves out the padding.
   is_alone = scan.members.size == 1
   (width, height) = frame.size_of(frame.components[scan.members[0].component])
@@ -90,21 +119,44 @@ pub fn decode(file: [u8], start: Size, scan: Scan, edit frame: Frame) -> Size {
   units = columns * if is_alone { height.ceil_div(8) } else { frame.units_down() }
   interval = if scan.restart_interval == 0 { units } else { scan.restart_interval }
   units_across = frame.units_across()
+  spec frame_rows = frame.units_down()
 
   var at = start
   for first_unit in 0..units by interval {
+    invariant frame.has_shape_of(old frame) and frame.has_blocks()
+    invariant start <= at <= file.size
+
     if first_unit > 0 { at = after_restart(file, at, first_unit / interval - 1) }
 
     var bits = Bits(file, edit at)
     var last_dc = [i16(0); 3], blocks_to_skip: Size = 0
     for unit in first_unit..min(first_unit + interval, units) {
+      invariant frame.has_shape_of(old frame) and frame.has_blocks()
+      invariant bits.has_room()
+
       for member in scan.members {
+        invariant frame.has_shape_of(old frame) and frame.has_blocks()
+        invariant bits.has_room()
+
         edit component = frame.components[member.component]
         (across, down) = if is_alone { (1, 1) } else { (component.across, component.down) }
         stride = units_across * component.across
         corner = unit / columns * down * stride + unit % columns * across
+        prove unit / columns < if is_alone { height.ceil_div(8) } else { frame_rows }
+        prove (unit / columns + 1) * down <= frame_rows * component.down
+        prove (unit % columns + 1) * across <= stride
         for y in 0..down {
+          invariant bits.has_room()
+
           for x in 0..across {
+            invariant bits.has_room()
+
+            proof index_is_inside(
+              unit / columns * down + y,
+              unit % columns * across + x,
+              frame_rows * component.down,
+              stride,
+            )
             edit block = component.blocks[corner + y * stride + x]
             edit dc = last_dc[member.component]
             match scan.pass {
@@ -131,6 +183,9 @@ pub fn decode(file: [u8], start: Size, scan: Scan, edit frame: Frame) -> Size {
 
 // Restart markers count from 0 to 7 and around again, so a lost piece of the file is noticed.
 pub fn after_restart(file: [u8], start: Size, number: Size) -> Size {
+  claim never panics
+  claim if succeeds { start < result <= file.size }
+
   var at = start
   while file.get(at) == 0xff { at += 1 }
   if file.get(at) != u8(0xd0 + number % 8) { fail Problem.damaged }
@@ -145,12 +200,18 @@ inline fn read_dc(edit bits: Bits, member: Member, edit last_dc: i16) {
 }
 
 fn read_block(edit bits: Bits, member: Member, edit last_dc: i16, edit block: Block) {
+  proved require bits.has_room()
+  claim never panics
+  claim bits.is_within(8 * padding, old bits)
+
   read_dc(edit bits, member, edit last_dc)
   block[0] = last_dc
 
   some(code) = member.ac else fail Problem.damaged
   var k = 1
   while k < 64 {
+    invariant 1 <= k <= 64 and bits.is_within(32 * k, old bits)
+
     // A symbol is a run of zeros and the size of the number after it. 0xf0 is sixteen zeros.
     symbol = bits.symbol(code)
     if (symbol & 15) == 0 and symbol != 0xf0 { return }
@@ -169,9 +230,15 @@ fn read_band(
   edit blocks_to_skip: Size,
   edit block: Block,
 ) {
+  proved require bits.has_room()
+  claim never panics
+  claim bits.is_within(8 * padding, old bits)
+
   some(code) = member.ac else fail Problem.damaged
   var k = Int(band.first)
   while k <= band.last and blocks_to_skip == 0 {
+    invariant 0 <= k <= 64 and bits.is_within(32 * (k + Int(blocks_to_skip > 0)), old bits)
+
     symbol = bits.symbol(code)
     (zeros, size) = ((symbol >> 4) & 15, symbol & 15)
     if size == 0 and zeros < 15 {
@@ -194,9 +261,15 @@ fn refine_band(
   edit blocks_to_skip: Size,
   edit block: Block,
 ) {
+  proved require bits.has_room()
+  claim never panics
+  claim bits.is_within(8 * padding, old bits)
+
   some(code) = member.ac else fail Problem.damaged
   var k = Int(band.first)
   while k <= band.last and blocks_to_skip == 0 {
+    invariant 0 <= k <= 64 and bits.is_within(32 * (k + Int(blocks_to_skip > 0)), old bits)
+
     symbol = bits.symbol(code)
     (zeros, size) = ((symbol >> 4) & 15, symbol & 15)
     if size > 1 { fail Problem.damaged }
@@ -226,8 +299,17 @@ inline fn refine_past_zeros(
   zeros: Int,
   edit block: Block,
 ) -> Int {
+  proved require 0 <= from <= 64 and 0 <= zeros and bits.at / 8 + 24 <= bits.bytes.size
+  claim never panics
+  claim bits.is_within(64, old bits)
+  claim if succeeds and from <= band.last {
+    from <= result <= band.last + 1 and bits.at <= old bits.at + result - from
+  }
+
   var zeros_left = zeros
   for k in from..=Int(band.last) {
+    invariant bits.is_within(k - from, old bits) and zeros_left >= 0
+
     edit value = block[zigzag[k]]
     if value != 0 {
       value = coefficient(Int(value) + Int(value).sign() * (bits.number(1) << band.low_bit))

@@ -29,10 +29,16 @@ type Position = u8 where it < 3
 
 // Returns the stream and where its scan ends, or none if that's any other kind of scan.
 pub fn open(file: [u8], start: Size, scan: Scan, frame: Frame) -> (Stream, Size)? {
+  require start <= file.size
+  claim never panics
+  claim if succeeds and result is some((_, end)) { start <= end <= file.size }
+
   if scan.pass is not :whole or scan.members.size != frame.components.size { return none }
 
   var codes = List<Codes>(), codes_of: [Size; 3] = [0; 3]
   for i, member in scan.members {
+    invariant codes.size <= i and every each in codes_of { each < 3 }
+
     if member.component != i { return none }
     (dc, ac) = (try member.dc, try member.ac)
     codes_of[i] = codes.find_where(each => each.dc == dc and each.ac == ac) else codes.size
@@ -44,6 +50,8 @@ pub fn open(file: [u8], start: Size, scan: Scan, frame: Frame) -> (Stream, Size)
   var bytes = List<u8>(), ends = List<Size>(), at = start
   bytes.reserve_exact(file.size - start + jpeg_scan.padding)
   for number in 0..units.ceil_div(interval) {
+    invariant start <= at <= file.size
+
     if number > 0 { at = jpeg_scan.after_restart(file, at, number - 1) }
     at = jpeg_scan.read_to_marker(file, at, edit bytes)
     ends.push(bytes.size * 8)
@@ -119,14 +127,20 @@ fn Codes.new(dc: PrefixCode, ac: PrefixCode) -> Codes {
 }
 
 fn dc_entry(code: PrefixCode, bits: u64) -> DcEntry {
+  claim never panics
+
   (size, length) = code.decode_short(u16(bits >> 48)) else return DcEntry {}
   if length + size > dc_bits { return DcEntry {} }
   DcEntry { change: i16(extended(bits <<% length, size)), length: u16(length) + size }
 }
 
 fn ac_entry(code: PrefixCode, bits: u64) -> AcEntry {
+  claim never panics
+
   var entry = AcEntry {}, next: u16 = 0
   for count in 0..=2 {
+    invariant entry.length <= ac_bits and next <= 4096 * count
+
     rest = bits <<% entry.length
     (symbol, length) = code.decode_short(u16(rest >> 48)) else break
     size = symbol & 15
