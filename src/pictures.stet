@@ -80,8 +80,18 @@ pub fn Plane.resized(self, width: Side, height: Side) -> Plane {
 }
 
 fn Plane.resized_by(self, edit resizer: Resizer, width: Side, height: Side) -> Plane {
+  proved require resizer.old_width == @width and resizer.makes(width, height)
+  claim never panics
+  claim resizer.old_width == @width and resizer.makes(width, height)
+  claim result.width == width and result.height == height
+
   var resized = Plane.blank(width, height)
-  for y in 0..height { resizer.make_row(@pixels, @width, y, edit resized.row(y)) }
+  for y in 0..height {
+    invariant resizer.old_width == @width and resizer.makes(width, height)
+
+    resizer.make_row(@pixels, @width, y, edit resized.row(y))
+  }
+
   resized
 }
 
@@ -117,6 +127,8 @@ pub fn Picture.shrunk_to(self, long_side: Side) -> Picture {
 }
 
 pub fn Picture.resized(self, width: Side, height: Side) -> Picture {
+  claim never panics
+
   var resizer = Resizer((@width(), @height()), (width, height))
   Picture {
     red: @red.resized_by(edit resizer, width, height),
