@@ -32,9 +32,11 @@ type Decoder {
 spec fn Decoder.is_sound(self) -> Bool {
   some(frame) = @frame else return @stream is none
   frame.is_sound()
-    and (@stream is not none
-      or frame.has_blocks()
-      or every each in frame.components { each.steps is none })
+    and if @stream is some(stream) {
+      stream.covers(frame)
+    } else {
+      frame.has_blocks() or every each in frame.components { each.steps is none }
+    }
 }
 
 // A file whose segments have been read. Unless there's a stream, the frame holds its coefficients.
@@ -46,6 +48,9 @@ pub type Jpeg {
   is_rgb: Bool,
   orientation: Orientation,
 }
+  claim @frame.is_sound() and every each in @frame.components { each.steps is not none }
+  claim if @stream is some(stream) { stream.covers(@frame) } else { @frame.has_blocks() }
+  claim every slot in @slots { slot.is_in(@frame) }
 
 pub fn decode(file: [u8]) -> Picture { open(file).picture().0 }
 
@@ -174,6 +179,10 @@ pub fn Jpeg.cut(
 }
 
 fn Jpeg.read_chunk(self, column: Size, row: Size, edit mark: Mark, edit chunk: Chunk) {
+  require column < @frame.chunks_across(), row < @frame.units_down()
+  claim never panics
+  claim terminates
+
   if @stream is some(stream) {
     stream.read_chunk(@frame, column, row, edit mark, edit chunk)
   } else {

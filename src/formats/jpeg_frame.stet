@@ -1,4 +1,5 @@
 // A JPEG's size and components, and the coefficients that its scans fill in.
+import /src/grids { index_is_inside }
 import /src/vectors { lanes }
 import ./dct { Matrix, group_size, zigzag }
 
@@ -89,7 +90,7 @@ pub fn Frame.size_of(self, component: Component) -> (FrameSide, FrameSide) {
 
 // The coefficients of sixteen units that are side by side. They're in groups of sixteen blocks that
 // are side by side too: each component's in turn, row by row.
-pub type Chunk { pub values: List<i16> }
+pub type Chunk { pub values: List<i16> } where values.size == chunk_size
 
 // Three components can have 48 groups. With room for 64, any u16 is an index.
 pub const most_groups = 48
@@ -138,6 +139,10 @@ pub fn Frame.slots(self) -> List<Slot> {
 
 // Fills a chunk from the blocks that the frame holds.
 pub fn Frame.read_chunk(self, slots: [Slot], column: Size, row: Size, edit chunk: Chunk) {
+  proved require @has_blocks() and column < @chunks_across() and row < @units_down()
+  proved require every slot in slots { slot.is_in(self) }
+  claim never panics
+
   units_across = @units_across()
   for slot in slots {
     unit = column * lanes + slot.unit
@@ -145,6 +150,14 @@ pub fn Frame.read_chunk(self, slots: [Slot], column: Size, row: Size, edit chunk
 
     component = @components[slot.component]
     stride = units_across * component.across
+    prove (row + 1) * component.down <= @units_down() * component.down
+      and (unit + 1) * component.across <= stride
+    proof index_is_inside(
+      row * component.down + slot.y,
+      unit * component.across + slot.x,
+      @units_down() * component.down,
+      stride,
+    )
     block =
       component.blocks[(row * component.down + slot.y) * stride + unit * component.across + slot.x]
     edit values = chunk.values[slot.at..][..63 * lanes + 1]

@@ -16,7 +16,7 @@ pub type Pass = whole | first_dc | finer_dc | first_ac | finer_ac
 pub data Band { first: u8, last: u8, low_bit: u8 } where first <= last <= 63, low_bit <= 13
 
 // If `restart_interval` isn't 0, the data starts afresh after that many units.
-pub data Scan { members: List<Member>, pass: Pass, band: Band, restart_interval: Size }
+pub data Scan { members: List<Member>, pass: Pass, band: Band, restart_interval: u16 }
 
 pub spec fn Scan.is_of(self, frame: Frame) -> Bool {
   @members.size > 0 and every member in @members { member.component < frame.components.size }
@@ -117,7 +117,7 @@ pub fn decode(file: [u8], start: Size, scan: Scan, edit frame: Frame) -> Size {
   (width, height) = frame.size_of(frame.components[scan.members[0].component])
   columns = if is_alone { width.ceil_div(8) } else { frame.units_across() }
   units = columns * if is_alone { height.ceil_div(8) } else { frame.units_down() }
-  interval = if scan.restart_interval == 0 { units } else { scan.restart_interval }
+  interval = if scan.restart_interval == 0 { units } else { Int(scan.restart_interval) }
   units_across = frame.units_across()
   spec frame_rows = frame.units_down()
 

@@ -2,7 +2,8 @@
 //
 // Going through it once gives a mark for each chunk, and after that they can be read in any order.
 import /src/vectors { lanes }
-import ./jpeg_frame { Chunk, Frame, chunk_size }
+import ./dct { group_size }
+import ./jpeg_frame { Chunk, Frame, chunk_size, most_groups }
 import ./jpeg_scan { Scan, coefficient, extended }
 import ./prefix_code { PrefixCode }
 import ./problem { Problem }
@@ -21,6 +22,16 @@ pub type Stream {
   codes: List<Codes>,
   blocks: List<BlockPlan>,
 }
+  claim every end in @ends { end / 8 + jpeg_scan.padding <= @bytes.size }
+  claim 0 < @interval < 1 << 32
+  claim every block in @blocks {
+    block.at < most_groups * group_size and block.codes < @codes.size
+  }
+
+// Whether it has an interval for each of a frame's units.
+pub spec fn Stream.covers(self, frame: Frame) -> Bool {
+  frame.units_across() * frame.units_down() <= @ends.size * @interval
+}
 
 // For each block of a chunk in turn: where it goes, and whose DC coefficient and codes it uses.
 data BlockPlan { at: u16, component: Position, codes: Position }
@@ -31,13 +42,15 @@ type Position = u8 where it < 3
 pub fn open(file: [u8], start: Size, scan: Scan, frame: Frame) -> (Stream, Size)? {
   require start <= file.size
   claim never panics
-  claim if succeeds and result is some((_, end)) { start <= end <= file.size }
+  claim if succeeds and result is some((stream, end)) {
+    start <= end <= file.size and stream.covers(frame)
+  }
 
   if scan.pass is not :whole or scan.members.size != frame.components.size { return none }
 
   var codes = List<Codes>(), codes_of: [Size; 3] = [0; 3]
   for i, member in scan.members {
-    invariant codes.size <= i and every each in codes_of { each < 3 }
+    invariant codes.size <= i and every done in 0..i { codes_of[done] < codes.size }
 
     if member.component != i { return none }
     (dc, ac) = (try member.dc, try member.ac)
@@ -46,11 +59,12 @@ pub fn open(file: [u8], start: Size, scan: Scan, frame: Frame) -> (Stream, Size)
   }
 
   units = frame.units_across() * frame.units_down()
-  interval = if scan.restart_interval == 0 { units } else { scan.restart_interval }
+  interval = if scan.restart_interval == 0 { units } else { Int(scan.restart_interval) }
   var bytes = List<u8>(), ends = List<Size>(), at = start
   bytes.reserve_exact(file.size - start + jpeg_scan.padding)
   for number in 0..units.ceil_div(interval) {
-    invariant start <= at <= file.size
+    invariant start <= at <= file.size and ends.size == number
+    invariant every end in ends { end <= 8 * bytes.size }
 
     if number > 0 { at = jpeg_scan.after_restart(file, at, number - 1) }
     at = jpeg_scan.read_to_marker(file, at, edit bytes)
@@ -76,15 +90,24 @@ pub fn Stream.read_chunk(
   edit mark: Mark,
   edit chunk: Chunk,
 ) {
+  proved require @covers(frame) and column < frame.chunks_across() and row < frame.units_down()
+  claim never panics
+  claim terminates
+
   first = row * frame.units_across() + column * lanes
   end = min(first + lanes, (row + 1) * frame.units_across())
   blocks_in_unit = @blocks.size / lanes
   var unit = first
   while unit < end {
+    invariant first <= unit
+    decreases max(end - unit, 0)
+
     number = unit / @interval
+    prove number < @ends.size
     if number > 0 and unit == number * @interval { mark = Mark { at: @ends[number - 1] } }
 
     next = min((number + 1) * @interval, end)
+    prove unit < next and (next - first) * blocks_in_unit <= lanes * blocks_in_unit
     blocks = @blocks[(unit - first) * blocks_in_unit..(next - first) * blocks_in_unit]
     @read_blocks(blocks, @ends[number], edit mark, edit chunk.values)
     unit = next
@@ -118,6 +141,11 @@ type Codes {
   dc_entries: [DcEntry; 1 << dc_bits],
   ac_entries: [AcEntry; 1 << ac_bits],
 }
+  claim every entry in @dc_entries { entry.length <= dc_bits }
+  claim every entry in @ac_entries { entry.is_short() }
+
+// Whether it moves only a little way through the bits, and not so far in the chunk as to wrap.
+spec fn AcEntry.is_short(self) -> Bool { @length <= ac_bits and @places[1] <= 8192 }
 
 fn Codes.new(dc: PrefixCode, ac: PrefixCode) -> Codes {
   var dc_entries = [DcEntry {}; 1 << dc_bits], ac_entries = [AcEntry {}; 1 << ac_bits]
@@ -128,6 +156,7 @@ fn Codes.new(dc: PrefixCode, ac: PrefixCode) -> Codes {
 
 fn dc_entry(code: PrefixCode, bits: u64) -> DcEntry {
   claim never panics
+  claim result.length <= dc_bits
 
   (size, length) = code.decode_short(u16(bits >> 48)) else return DcEntry {}
   if length + size > dc_bits { return DcEntry {} }
@@ -136,10 +165,11 @@ fn dc_entry(code: PrefixCode, bits: u64) -> DcEntry {
 
 fn ac_entry(code: PrefixCode, bits: u64) -> AcEntry {
   claim never panics
+  claim result.is_short()
 
   var entry = AcEntry {}, next: u16 = 0
   for count in 0..=2 {
-    invariant entry.length <= ac_bits and next <= 4096 * count
+    invariant entry.is_short() and next <= 4096 * count
 
     rest = bits <<% entry.length
     (symbol, length) = code.decode_short(u16(rest >> 48)) else break
@@ -173,10 +203,23 @@ simd fn Stream.read_blocks(
   edit mark: Mark,
   edit chunk: [i16],
 ) {
+  proved require end / 8 + jpeg_scan.padding <= @bytes.size and chunk.size == chunk_size
+  proved require every block in blocks {
+    block.at < most_groups * group_size and block.codes < @codes.size
+  }
+
+  claim never panics
+  claim terminates
+
+  // A mark comes from an earlier reading of the file.
+  if mark.at > end { fail Problem.damaged }
+
   (bytes, all_codes) = (@bytes[..], @codes[..])
   edit values = chunk[..chunk_size]
   var at = mark.at, bits = peek(bytes, at)
   for block in blocks {
+    invariant at <= end
+
     codes = all_codes[block.codes]
     dc = codes.dc_entries[bits >> (64 - dc_bits)]
     var change = Int(dc.change), length = Int(dc.length)
@@ -195,6 +238,10 @@ simd fn Stream.read_blocks(
     last = block.at +% 63 * lanes
     var next = block.at +% lanes
     loop {
+      // A coefficient takes at most 32 bits, so a block can't run past the padding.
+      invariant block.at < next <= last + lanes and at <= end + 2 * (next - block.at)
+      decreases last + lanes - next
+
       entry = codes.ac_entries[bits >> (64 - ac_bits)]
       fresh = peek(bytes, at)
 
