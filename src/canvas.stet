@@ -94,6 +94,13 @@ pub fn Canvas.finish(take self) -> List<u8> {
   jpeg_writer.assemble(width, height, bands)
 }
 
+// Each window is only ever used for its own photo.
+spec fn are_windows_on(windows: [Window?], layers: [Layer]) -> Bool {
+  windows.size == layers.size and every i, layer in layers {
+    if windows[i] is some(window) { layer.source.suits(window) }
+  }
+}
+
 // Paints the tiles from left to right, a column at a time, and passes on each.
 fn paint_band(
   width: Side,
@@ -105,11 +112,17 @@ fn paint_band(
 ) {
   var tile = Tile(), patch = Patch(), windows = List<Window?>.filled(layers.size, none), done = 0
   for left in 0..width by strip_width {
+    invariant are_windows_on(windows, layers)
+
     for tile_top in top..bottom by tile_height {
+      invariant are_windows_on(windows, layers)
+
       tile.clear(left, tile_top, bottom)
       if draft.get(done) is some(saved) { tile.restore(saved) }
       done += 1
       for i, layer in layers {
+        invariant are_windows_on(windows, layers)
+
         area = layer.projection.area_under(tile) else continue
         if windows[i] is none { windows[i] = Window() }
         edit window = windows[i] else panic("it was just made")
@@ -121,6 +134,8 @@ fn paint_band(
     }
 
     for i, layer in layers {
+      invariant are_windows_on(windows, layers)
+
       if layer.projection.right <= left + strip_width { windows[i] = none }
     }
   }

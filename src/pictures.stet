@@ -8,6 +8,10 @@ pub type Side = Int where 1 <= it < 1 << 31
 // A rectangle of pixels.
 pub data Area { left: Size, top: Size, width: Side, height: Side }
 
+pub fn Area.is_within(self, width: Side, height: Side) -> Bool {
+  @left + @width <= width and @top + @height <= height
+}
+
 pub data Plane { width: Side, height: Side, pixels: List<u8> } where pixels.size == width * height
 
 pub fn Plane.blank(width: Side, height: Side) -> Plane {

@@ -95,7 +95,7 @@ inline fn line_to_pixels(count: Int, frequency_at: fn(Int, Int) -> F32) -> Line 
 pub data Workspace {
   columns: List<Line> = List.filled(8, [[0.0; lanes]; 8]),
   pixels: List<[Words; 8]> = List.filled(8, [[0; lanes]; 8]),
-}
+} where columns.size == 8, pixels.size == 8
 
 // Writes a group's blocks side by side, in rows that are `stride` apart, and clears the group.
 pub fn take_pixels(
@@ -105,6 +105,9 @@ pub fn take_pixels(
   stride: Size,
   edit pixels: [u8],
 ) {
+  proved require group.size == group_size and 7 * stride + 8 * lanes <= pixels.size
+  claim never panics
+
   side = side_in_use(group)
   transform_rows(group, steps, side, edit space.columns)
   transform_columns(space.columns, side, edit space.pixels)

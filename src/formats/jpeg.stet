@@ -1,4 +1,5 @@
 // Reads a JPEG file (ITU T.81), a segment at a time.
+import /src/grids { index_is_inside }
 import /src/patches { Patch }
 import /src/pictures { Area, Picture, Side }
 import /src/resizing { Resizer }
@@ -48,7 +49,7 @@ pub type Jpeg {
   is_rgb: Bool,
   orientation: Orientation,
 }
-  claim @frame.is_sound() and every each in @frame.components { each.steps is not none }
+  claim @frame.can_be_shown()
   claim if @stream is some(stream) { stream.covers(@frame) } else { @frame.has_blocks() }
   claim every slot in @slots { slot.is_in(@frame) }
 
@@ -62,8 +63,12 @@ pub fn Jpeg.size(self) -> (Side, Side) {
 pub fn Jpeg.decoded_size(self) -> Size { @frame.components.sum(each => each.blocks.size * 128) }
 
 fn Jpeg.picture(self) -> (Picture, List<Mark>) {
+  claim never panics
+
   var picture = Picture.blank(@frame.width, @frame.height)
   marks = @each_row((y, red, green, blue) => {
+    invariant picture.width() == @frame.width and picture.height() == @frame.height
+
     picture.red.row(y).copy_from(red)
     picture.green.row(y).copy_from(green)
     picture.blue.row(y).copy_from(blue)
@@ -74,6 +79,8 @@ fn Jpeg.picture(self) -> (Picture, List<Mark>) {
 
 // An upright photo is resized as it's decoded. Any other has to be turned first.
 pub fn Jpeg.resized(self, width: Side, height: Side) -> (Picture, List<Mark>) {
+  claim never panics
+
   if @orientation is not :upright {
     (picture, marks) = @picture()
     return (picture.resized(width, height), marks)
@@ -84,10 +91,18 @@ pub fn Jpeg.resized(self, width: Side, height: Side) -> (Picture, List<Mark>) {
   var resized = Picture.blank(width, height), next = 0
   var reds = List.filled(kept * stride, u8(0)), greens = copy reds, blues = copy reds
   marks = @each_row((y, red, green, blue) => {
+    invariant resizer.old_width == @frame.width and resizer.makes(width, height)
+    invariant resized.width() == width and resized.height() == height and next >= 0
+    invariant reds.size == kept * stride and greens.size == reds.size and blues.size == reds.size
+
+    proof index_is_inside(y % kept, stride - 1, kept, stride)
     reds[y % kept * stride..][..red.size].copy_from(red)
     greens[y % kept * stride..][..green.size].copy_from(green)
     blues[y % kept * stride..][..blue.size].copy_from(blue)
     while next < height and resizer.rows_needed(next) <= y + 1 {
+      invariant resizer.old_width == @frame.width and resizer.makes(width, height)
+      invariant resized.width() == width and resized.height() == height and next >= 0
+
       resizer.make_row(reds, stride, next, edit resized.red.row(next))
       resizer.make_row(greens, stride, next, edit resized.green.row(next))
       resizer.make_row(blues, stride, next, edit resized.blue.row(next))
@@ -106,6 +121,8 @@ fn Jpeg.each_row(self, add: fn(Size, [u8], [u8], [u8])) -> List<Mark> {
   var second = copy first, third = copy first, mark = Mark {}, marks = List<Mark>()
   marks.reserve_exact(@frame.chunks_across() * @frame.units_down())
   for y in 0..@frame.height {
+    invariant window.is_new() or window.is_for(@frame)
+
     area = Area { left: 0, top: y, width, height: 1 }
     window.load(@frame, area, 16 * @frame.most_down, (column, row, edit chunk) => {
       marks.push(mark)
@@ -130,6 +147,9 @@ fn Jpeg.each_row(self, add: fn(Size, [u8], [u8], [u8])) -> List<Mark> {
   marks
 }
 
+// Whether a window is unused, or has been used for a photo like this one.
+pub spec fn Jpeg.suits(self, window: Window) -> Bool { window.is_new() or window.is_for(@frame) }
+
 // Moves a patch to an area of the upright photo. `window` has to be kept for this photo alone, and
 // `least_rows` is how many rows of it are worth keeping there.
 pub fn Jpeg.cut(
@@ -140,6 +160,10 @@ pub fn Jpeg.cut(
   edit window: Window,
   edit patch: Patch,
 ) {
+  require shown.is_within(@size().0, @size().1)
+  proved require @suits(window)
+  claim @suits(window)
+
   (width, height) = (@frame.width, @frame.height)
   first = @orientation.stored_place(shown.left, shown.top, width, height)
   last = @orientation.stored_place(

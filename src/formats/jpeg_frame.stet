@@ -36,6 +36,10 @@ pub spec fn Frame.is_sound(self) -> Bool {
   every each in @components { each.across <= @most_across and each.down <= @most_down }
 }
 
+pub spec fn Frame.can_be_shown(self) -> Bool {
+  @is_sound() and every each in @components { each.steps is not none }
+}
+
 // Whether it holds the blocks of every unit.
 pub spec fn Frame.has_blocks(self) -> Bool {
   every each in @components {

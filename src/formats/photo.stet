@@ -10,6 +10,9 @@ import ./png
 pub type Source = jpeg(Jpeg) | whole(Picture)
 
 pub fn open(file: [u8]) -> Source {
+  claim never panics
+  claim terminates
+
   if png.is_png(file) { :whole(png.decode(file)) } else { :jpeg(jpeg.open(file)) }
 }
 
@@ -30,10 +33,17 @@ pub fn Source.decoded_size(self) -> Size {
 
 // Reads all of the photo. The marks let any part of it be found again.
 pub fn Source.resized(self, width: Side, height: Side) -> (Picture, List<Mark>) {
+  claim never panics
+  claim terminates
+
   match self {
     :jpeg(opened) => opened.resized(width, height)
     :whole(picture) => (picture.resized(width, height), [])
   }
+}
+
+pub spec fn Source.suits(self, window: Window) -> Bool {
+  self is not :jpeg(_) or self is :jpeg(opened) and opened.suits(window)
 }
 
 // Moves a patch to an area of the photo.
@@ -45,6 +55,9 @@ pub fn Source.cut(
   edit window: Window,
   edit patch: Patch,
 ) {
+  proved require @suits(window)
+  claim @suits(window)
+
   match self {
     :jpeg(opened) => opened.cut(marks, area, least_rows, edit window, edit patch)
     :whole(picture) => patch.cut_from(picture, area)
