@@ -103,6 +103,8 @@ pub simd fn Tile.restore(edit self, saved: SavedTile) {
 
 // Returns the part of the photo that painting a tile reads, or none if it would change nothing.
 pub fn Projection.area_under(self, tile: Tile) -> Area? {
+  claim if result is some(area) { area.is_within(@width, @height) }
+
   (right, bottom) = (tile.left + strip_width, tile.top + tile.strips.size * strip_height)
   if right <= @left or tile.left >= @right or bottom <= @top or tile.top >= @bottom { return none }
 

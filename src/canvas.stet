@@ -13,6 +13,7 @@ import ./strips { strip_height, strip_width }
 
 // A photo that's ready to be painted.
 pub type Layer { source: Source, marks: List<Mark>, projection: Projection }
+  claim @source.size() == (@projection.width, @projection.height)
 
 pub fn Layer.new(take source: Source, take marks: List<Mark>, placement: Placement) -> Layer {
   // Sampling a photo that's much finer than the view would make patterns shimmer.

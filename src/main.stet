@@ -154,10 +154,16 @@ fn survey(folder: Path, name: Str) -> (Photo, Visit)? {
 }
 
 // The file's bytes are freed before its pixels are worked out.
-fn opened(take file: List<u8>) -> Source { photo.open(file) }
+fn opened(take file: List<u8>) -> Source {
+  claim never panics
+
+  photo.open(file)
+}
 
 // Returns a photo's own size, its working copy and its marks.
 fn shrink(take source: Source) -> (Side, Side, Picture, List<Mark>) {
+  claim never panics
+
   (width, height) = source.size()
   (small_width, small_height) = pictures.size_within(width, height, overlaps.working_side)
   (working, marks) = source.resized(small_width, small_height)

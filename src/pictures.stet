@@ -8,8 +8,12 @@ pub type Side = Int where 1 <= it < 1 << 31
 // A rectangle of pixels.
 pub data Area { left: Size, top: Size, width: Side, height: Side }
 
-pub fn Area.is_within(self, width: Side, height: Side) -> Bool {
+pub spec fn Area.is_within(self, width: Int, height: Int) -> Bool {
   @left + @width <= width and @top + @height <= height
+}
+
+pub spec fn Area.has(self, place: (Int, Int)) -> Bool {
+  @left <= place.0 < @left + @width and @top <= place.1 < @top + @height
 }
 
 pub data Plane { width: Side, height: Side, pixels: List<u8> } where pixels.size == width * height

@@ -160,8 +160,9 @@ pub fn Jpeg.cut(
   edit window: Window,
   edit patch: Patch,
 ) {
-  require shown.is_within(@size().0, @size().1)
+  proved require shown.is_within(@size().0, @size().1)
   proved require @suits(window)
+  claim never panics
   claim @suits(window)
 
   (width, height) = (@frame.width, @frame.height)
@@ -189,12 +190,14 @@ pub fn Jpeg.cut(
       stream.prefetch(below)
     }
 
-    var mark = marks[at]
+    var mark = marks.get(at) else fail Problem.damaged
     @read_chunk(column, row, edit mark, edit chunk)
   })
 
   patch.move_to(area)
   for i, edit plane in patch.planes {
+    invariant patch.is_at(area)
+
     window.enlarge(@frame, i % @frame.components.size, area, patch.stride, edit plane)
   }
 

@@ -181,10 +181,10 @@ test "patches can be cut in any order" {
   }
 }
 
-test "a mark from another file is damage, and isn't followed out of the data" {
+test "marks from another file are damage, and aren't followed out of the data" {
   var window = Window(), patch = Patch()
   area = Area { left: 0, top: 0, width: 8, height: 8 }
-  marks = List.filled(2, Mark { at: 1 << 20 })
+  marks = List.filled(each(0, 2), Mark { at: 1 << 20 })
   expect open(sample("420.jpg")).cut(marks, area, 1, edit window, edit patch) fails :damaged
 }
 

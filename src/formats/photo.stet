@@ -55,7 +55,10 @@ pub fn Source.cut(
   edit window: Window,
   edit patch: Patch,
 ) {
+  proved require area.is_within(@size().0, @size().1)
   proved require @suits(window)
+  claim never panics
+  claim terminates
   claim @suits(window)
 
   match self {
