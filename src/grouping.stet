@@ -127,3 +127,30 @@ pub fn Grouping.are_together(self, first: Size, second: Size) -> Bool {
 
   @groups.any(members => members.has(first) and members.has(second))
 }
+
+// A number that two photos have in common just when they share a group.
+pub spec fn room_of(groups: [List<Size>], photo: Int) -> Int {
+  groups.find_where(members => any each in members { each == photo }) else groups.size + photo
+}
+
+pub proof fn rooms_are_groups(groups: [List<Size>], unmatched: [Size], first: Size, second: Size) {
+  require appearances(groups, unmatched, first) <= 1, appearances(groups, unmatched, second) <= 1
+  claim (room_of(groups, first) == room_of(groups, second))
+    == (first == second or share_a_group(groups, first, second))
+
+  is_in_one_group(groups, unmatched, first)
+  is_in_one_group(groups, unmatched, second)
+}
+
+proof fn is_in_one_group(groups: [List<Size>], unmatched: [Size], photo: Size) {
+  require appearances(groups, unmatched, photo) <= 1
+  claim every at, members in groups {
+    if members.has(photo) { room_of(groups, photo) == at }
+  }
+
+  prove every at, members in groups {
+    if members.has(photo) {
+      groups[..at].sum(group => group.count(each => each == photo)) == 0
+    }
+  }
+}

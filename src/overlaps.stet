@@ -97,6 +97,10 @@ pub spec fn Overlap.is_between(self, surveys: [Survey?]) -> Bool {
 pub fn find_all(surveys: [Survey?]) -> List<Overlap> {
   claim every overlap in result { overlap.is_between(surveys) }
 
+  claim every each in result {
+    identical(find(surveys, each.first, each.second), some(each))
+  }
+
   // No pair is passed over.
   claim every first in 0..surveys.size {
     every second in first + 1..surveys.size {
@@ -110,6 +114,10 @@ pub fn find_all(surveys: [Survey?]) -> List<Overlap> {
 }
 
 fn find_with_later(surveys: [Survey?], first: Size) -> List<Overlap> {
+  claim every each in result {
+    identical(find(surveys, each.first, each.second), some(each))
+  }
+
   claim every overlap in result { overlap.is_between(surveys) }
   claim every second in first + 1..surveys.size {
     if find(surveys, first, second) is some(overlap) {
@@ -143,8 +151,48 @@ pub proof fn names_are_ignored(
   claim find(surveys, first, second)?.spots() == find(renamed, new_first, new_second)?.spots()
 }
 
+pub spec fn are_joined(found: [Overlap], first: Int, second: Int) -> Bool {
+  any each in found {
+    each.joins()
+      and (each.first == first and each.second == second
+        or each.first == second and each.second == first)
+  }
+}
+
+// Whether `moved` gives each photo's place in another list, and no two have the same one.
+pub spec fn are_reordered(surveys: [Survey?], renamed: [Survey?], moved: [Size]) -> Bool {
+  moved.size == surveys.size
+    and renamed.size == surveys.size
+    and (every photo, place in moved {
+      place < renamed.size and identical(renamed[place], surveys[photo])
+    })
+    and every second in 0..moved.size {
+      every first in 0..second { moved[first] != moved[second] }
+    }
+}
+
+pub proof fn joins_ignore_names(surveys: [Survey?], renamed: [Survey?], moved: [Size]) {
+  require are_reordered(surveys, renamed, moved)
+  require find_all(surveys) returns _, find_all(renamed) returns _
+  claim every each in find_all(surveys) {
+    if each.joins() {
+      are_joined(find_all(renamed), moved[each.first], moved[each.second])
+    }
+  } by {
+    names_are_ignored(
+      surveys,
+      each.first,
+      each.second,
+      renamed,
+      moved[each.second],
+      moved[each.first],
+    )
+  }
+}
+
 fn find(surveys: [Survey?], first: Size, second: Size) -> Overlap? {
   claim if result is some(overlap) and first < second { overlap.is_between(surveys) }
+  claim if result is some(overlap) { overlap.first == first and overlap.second == second }
 
   a = try surveys[first]
   b = try surveys[second]

@@ -47,10 +47,70 @@ pub type Shoot {
 
 pub fn Shoot.new(take photos: List<Photo>) -> Shoot {
   claim identical(result.photos, old photos)
+  claim identical(result.overlaps, overlaps.find_all((old photos).map(photo => photo.survey())))
 
   found = overlaps.find_all(photos.map(photo => photo.survey()))
   rooms = grouped_by(photos.size, found.filter(overlap => overlap.joins()))
   Shoot { photos, overlaps: found, rooms }
+}
+
+// Renaming photos only changes their order, and two that are together stay together. It holds the
+// other way round too, so two that are apart stay apart.
+pub proof fn groups_ignore_names(
+  photos: List<Photo>,
+  renamed: List<Photo>,
+  moved: [Size],
+  first: Size,
+  second: Size,
+) {
+  require overlaps.are_reordered(
+    photos.map(photo => photo.survey()),
+    renamed.map(photo => photo.survey()),
+    moved,
+  )
+  require first < moved.size, second < moved.size, first != second
+  require Shoot(photos).rooms.are_together(first, second), Shoot(renamed) returns _
+  claim Shoot(renamed).rooms.are_together(moved[first], moved[second])
+
+  overlaps.joins_ignore_names(
+    photos.map(photo => photo.survey()),
+    renamed.map(photo => photo.survey()),
+    moved,
+  )
+  same_joins_make_same_groups(Shoot(photos), Shoot(renamed), moved, first, second)
+}
+
+proof fn same_joins_make_same_groups(
+  before: Shoot,
+  after: Shoot,
+  moved: [Size],
+  first: Size,
+  second: Size,
+) {
+  require moved.size == before.photos.size,
+    first < moved.size,
+    second < moved.size,
+    moved[first] != moved[second]
+  require every each in before.overlaps {
+    if each.joins() {
+      overlaps.are_joined(after.overlaps, moved[each.first], moved[each.second])
+    }
+  }
+
+  claim if grouping.share_a_group(before.rooms.groups, first, second) {
+    grouping.share_a_group(after.rooms.groups, moved[first], moved[second])
+  }
+
+  (groups, unmatched) = (after.rooms.groups, after.rooms.unmatched)
+  rooms = moved.map(photo => grouping.room_of(groups, photo))
+  prove every each in before.overlaps {
+    if each.joins() { rooms.get(each.first) == rooms.get(each.second) }
+  } by {
+    grouping.rooms_are_groups(groups, unmatched, moved[each.first], moved[each.second])
+  }
+
+  prove grouping.groups_keep_to(rooms, before.rooms.groups)
+  grouping.rooms_are_groups(groups, unmatched, moved[first], moved[second])
 }
 
 fn grouped_by(count: Size, joins: [Overlap]) -> Grouping {
