@@ -17,3 +17,9 @@ limits test/any_cores.stet
   may edit .
   may run $PROGRAM *
   only test/any_cores may use files
+
+// And this one.
+limits test/odd_photos.stet
+  may edit .
+  may run $PROGRAM *
+  only test/odd_photos may use files

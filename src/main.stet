@@ -22,6 +22,10 @@ import ./shoot { Photo, Reading, Shoot }
 // No file that's already there is changed or removed.
 claim never uses files except [io.list, io.list_names, io.read, io.make_folders, io.save_new]
 
+// No group or view depends on the time or on chance. A save uses both for its temporary file.
+claim never uses Clock except [io.save_new]
+claim never uses Random except [io.save_new]
+
 // The trials are only run by the one function that's proved to give them nothing but evidence.
 claim never uses consensus.find except [overlaps.search]
 

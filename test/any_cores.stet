@@ -1,40 +1,14 @@
 // Runs the built program on one folder with several numbers of cores. The number decides which crew
 // makes each view, how many photos are read at once, and so when decoded ones are let go.
-import crc
 import error
 import exec
 import io
-import /src/pictures { Picture }
 import ./plain/jpeg_writer
+import ./png_maker { png_of }
 import ./studio { Camera, facing, photograph }
 
 fn check(holds: Bool, what: Str) {
   if not holds { fail error.other("expected {what}") }
-}
-
-fn png_chunk(name: Str, body: [u8]) -> List<u8> {
-  named = concat([name, body])
-  concat([u32(body.size).be_bytes(), named, crc.crc32(0, named).be_bytes()])
-}
-
-// Each row is a stored block of its own.
-fn png_of(picture: Picture) -> List<u8> {
-  (width, height) = (picture.width(), picture.height())
-  var data: List<u8> = [0x78, 1]
-  for y in 0..height {
-    size = u16(1 + 3 * width)
-    data.append(concat([[u8(Int(y + 1 == height))], size.le_bytes(), (~size).le_bytes(), [0]]))
-    for x in 0..width {
-      data.extend([picture.red.at(x, y), picture.green.at(x, y), picture.blue.at(x, y)])
-    }
-  }
-
-  concat([
-    [0x89, 'P', 'N', 'G', '\r', '\n', 0x1a, '\n'],
-    png_chunk("IHDR", concat([u32(width).be_bytes(), u32(height).be_bytes(), [8, 2, 0, 0, 0]])),
-    png_chunk("IDAT", data + [0, 0, 0, 0]),
-    png_chunk("IEND", []),
-  ])
 }
 
 // A room's shots are `step` pixels apart, and every third one is a JPEG. A PNG is held decoded, so

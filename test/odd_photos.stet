@@ -1,0 +1,112 @@
+// The readers are proved not to panic, but a damaged file often still gives a picture, and what's
+// done with that isn't. So this runs the built program on pictures that no camera would take.
+import error
+import exec
+import io
+import random { Rng }
+import /src/pictures { Picture, Plane }
+import ./jpeg_maker
+import ./plain/jpeg_writer
+import ./png_maker { png_of }
+import ./studio { Camera, facing, photograph }
+
+fn check(holds: Bool, what: Str) {
+  if not holds { fail error.other("expected {what}") }
+}
+
+// A picture needs 41 pixels each way to have a corner, and is shrunk if it has over 1,280.
+const shapes = [
+  (1, 1),
+  (1, 3000),
+  (9000, 2),
+  (41, 41),
+  (1280, 41),
+  (43, 1281),
+  (2000, 90),
+  (64, 64),
+  (250, 200),
+]
+
+fn blotches(edit rng: Rng, width: Int, height: Int) -> Picture {
+  (side, darkest, brightest) = (1 + rng.below(7), [0, 0, 120, 250][rng.below(4)], 255)
+  var plane = Plane.blank(width, height)
+  shades = rng.bytes((width / side + 1) * (height / side + 1))
+  for y in 0..height {
+    for x, edit pixel in plane.row(y) {
+      shade = Int(shades[y / side * (width / side + 1) + x / side])
+      pixel = u8(darkest + shade * (brightest - darkest) / 255)
+    }
+  }
+
+  other = if rng.chance(0.3) { Plane.blank(width, height) } else { plane }
+  Picture { red: other, green: plane, blue: other }
+}
+
+// Returns a picture, and others that overlap it: the same again, and ones that are moved, turned,
+// zoomed, or of another shape.
+fn family(edit rng: Rng, width: Int, height: Int) -> List<List<u8>> {
+  picture = blotches(edit rng, width, height)
+  var files = [png_of(picture), jpeg_writer.encode(picture)].list()
+  for _ in 0..3 {
+    (own_width, own_height) = if rng.chance(0.6) {
+      (width, height)
+    } else {
+      shapes[rng.below(shapes.size)]
+    }
+
+    framing = facing(
+      F64(width) * (0.3 + 0.4 * rng.float()),
+      F64(height) * 0.5,
+      turn: [0.0, 0.0, 0.05, 1.57, 3.14][rng.below(5)],
+      span: F64(max(own_width, own_height)) * [1.0, 1.0, 0.25, 0.5, 2.0][rng.below(5)],
+    )
+    files.push(jpeg_writer.encode(photograph(picture, framing, Camera {
+      width: own_width,
+      height: own_height,
+    })))
+  }
+
+  files
+}
+
+fn check_folder(seed: Int) {
+  var rng = random.new(seed)
+  (width, height) = shapes[seed % shapes.size]
+  var files = family(edit rng, width, height)
+  files.push(jpeg_maker.any_jpeg(1 + rng.below(200), 1 + rng.below(100), seed))
+
+  // Each JPEG also has a copy with a byte changed, often in its header.
+  for original in 1..files.size {
+    var damaged = copy files[original]
+    damaged[rng.below(if rng.chance(0.5) { min(200, damaged.size) } else { damaged.size })] ^= u8(
+      1 << rng.below(8)
+    )
+    files.push(damaged)
+  }
+
+  (folder, names) = ("odd-{seed}", List.filled_by(files.size, i => "photo-{i.zero_pad(2)}"))
+  io.make_folders("./{folder}")
+  for i, file in files { io.save("./{folder}/{names[i]}", file, durable: false) }
+
+  program = Env.get("PROGRAM") else fail error.other("PROGRAM isn't set")
+  run = exec.run(
+    "{program} {exec.any_argument(folder)} {exec.any_argument("{folder}-views")}",
+    timeout: 5m,
+  )
+  report = run.unchecked_output.utf8_lossy()
+  expected_code = Int(report.contains(": it's ") or report.contains(": it isn't "))
+  check(
+    run.status == :exited(expected_code),
+    "{folder} to exit with {expected_code}, but got {run.error.utf8_lossy()}",
+  )
+
+  listed = report.cut_text("Thin overlap").0.lines().filter(line => line.starts_with("  "))
+  check(
+    listed.map(line => "{line.trim().cut(':').0}").sorted() == names,
+    "each of {folder} once, but got {report}",
+  )
+}
+
+fn main() {
+  for seed in 0..4 * shapes.size { check_folder(seed) }
+}
