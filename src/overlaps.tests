@@ -1,4 +1,5 @@
 import /test/studio { Camera, facing, furnished_wall, pasted, photograph }
+import ./geometry { Similarity }
 
 fn overlap_of(first: Picture, second: Picture) -> Overlap? {
   find_all([Survey(first), Survey(second)]).first()
@@ -35,6 +36,27 @@ test "a sliver of overlap is noticed, but doesn't join" {
   wall = furnished_wall(1, 700, 300)
   found = overlap_of(shot(wall, 200.0), shot(wall, 470.0)) else panic("no overlap")
   expect not found.joins() and found.share.is_near(0.15, 0.02)
+}
+
+// Returns whether an overlap joins its photos, and whether that's firm.
+fn verdict(spots: Size, share: F64) -> (Bool, Bool) {
+  middle = Point { x: 0.0, y: 0.0 }
+  agreed = Consensus {
+    motion: Similarity {},
+    ties: List.filled(spots, Tie { from: middle, to: middle }),
+  }
+
+  overlap = Overlap { first: 0, second: 1, consensus: agreed, share, middle }
+  (overlap.joins(), overlap.is_firm())
+}
+
+// The claims about groups take these limits on trust.
+test verdict {
+  11, 1.0   => (false, false)
+  12, 0.01  => (true, false)
+  19, 1.0   => (true, false)
+  20, 0.149 => (true, false)
+  20, 0.15  => (true, true)
 }
 
 test "different rooms don't overlap" (seed: u8) {

@@ -88,11 +88,17 @@ fn Section.text(self, shoot: Shoot) -> Text {
   text
 }
 
-fn indented(text: Str) -> Text { "  {one_line(text)}" }
+fn indented(text: Str) -> Text {
+  claim result.bytes == "  ".bytes + one_line(text).bytes
+
+  "  {one_line(text)}"
+}
 
 // A file's name can hold a line break, which mustn't pass for another line of the report.
 fn one_line(text: Str) -> Text {
   claim result.bytes.find('\n') == result.size - 1
+  claim result.bytes == text.bytes + "\n".bytes
+    or text.chars.remaining().any(c => c.is_unsafe_to_print())
 
   "{printf.replace_control_chars(text)}\n"
 }
