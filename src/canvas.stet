@@ -116,14 +116,10 @@ fn paint_band(
     invariant are_windows_on(windows, layers)
 
     for tile_top in top..bottom by tile_height {
-      invariant are_windows_on(windows, layers)
-
       tile.clear(left, tile_top, bottom)
       if draft.get(done) is some(saved) { tile.restore(saved) }
       done += 1
       for i, layer in layers {
-        invariant are_windows_on(windows, layers)
-
         area = layer.projection.area_under(tile) else continue
         if windows[i] is none { windows[i] = Window() }
         edit window = windows[i] else panic("it was just made")
@@ -135,8 +131,6 @@ fn paint_band(
     }
 
     for i, layer in layers {
-      invariant are_windows_on(windows, layers)
-
       if layer.projection.right <= left + strip_width { windows[i] = none }
     }
   }

@@ -64,10 +64,6 @@ pub fn group(count: Size, joins: [Join]) -> Grouping {
       }
     }
 
-    invariant every rooms: List<Int> {
-      if joins_keep_to(rooms, joins) { groups_keep_to(rooms, groups) }
-    }
-
     members = labeled(labels, leader)
     if members.size >= 2 { groups.push(members) } else { unmatched.append(members) }
   }
@@ -89,6 +85,7 @@ fn label(count: Size, joins: [Join]) -> List<Size> {
 
   var labels = List<Size>.filled_by(count, photo => photo)
   for join in joins {
+    // A label only spreads along joins, so it's always a photo of the same room.
     invariant every rooms: List<Int> {
       if joins_keep_to(rooms, joins) {
         every photo, leader in labels { rooms.get(photo) == rooms.get(leader) }
@@ -146,11 +143,5 @@ proof fn is_in_one_group(groups: [List<Size>], unmatched: [Size], photo: Size) {
   require appearances(groups, unmatched, photo) <= 1
   claim every at, members in groups {
     if members.has(photo) { room_of(groups, photo) == at }
-  }
-
-  prove every at, members in groups {
-    if members.has(photo) {
-      groups[..at].sum(group => group.count(each => each == photo)) == 0
-    }
   }
 }

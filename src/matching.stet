@@ -59,13 +59,7 @@ pub fn clear_matches(first: Signatures, second: Signatures, suspects: [Size]) ->
   }
 
   var matches = List<Match>(), distances = List<u16>()
-  for at, i in suspects {
-    invariant every done in suspects[..at] {
-      every j in 0..second.size {
-        if is_clear(first, second, done, j) { has_match(matches, done, j) }
-      }
-    }
-
+  for i in suspects {
     j = only_good_match(first.item(i), second, edit distances) else continue
     if only_good_match(second.item(j), first, edit distances) == i {
       matches.push(Match { first: i, second: j, distance: distances[i] })

@@ -69,8 +69,6 @@ pub fn Patch.cut_from(edit self, picture: Picture, area: Area) {
 
   @move_to(area)
   for y in 0..area.height {
-    invariant @is_at(area)
-
     proof index_is_inside(y, area.width - 1, area.height, @stride)
     at = y * @stride
     @planes[0][at..][..area.width].copy_from(

@@ -94,11 +94,7 @@ fn Plane.resized_by(self, edit resizer: Resizer, width: Side, height: Side) -> P
   claim result.width == width and result.height == height
 
   var resized = Plane.blank(width, height)
-  for y in 0..height {
-    invariant resizer.old_width == @width and resizer.makes(width, height)
-
-    resizer.make_row(@pixels, @width, y, edit resized.row(y))
-  }
+  for y in 0..height { resizer.make_row(@pixels, @width, y, edit resized.row(y)) }
 
   resized
 }

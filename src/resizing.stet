@@ -27,8 +27,6 @@ fn Filter.new(from: Side, to: Side) -> Filter {
   var taps = List<Taps>()
   taps.reserve_exact(to)
   for i in 0..to {
-    invariant taps.size == i and Filter { taps, weights }.is_from(from)
-
     center = (F64(i) + 0.5) * step - 0.5
     first = (center - reach + 1.0).to_int_clamped(0, from - 1)
     last = (center + reach).to_int_clamped(first, from - 1)
@@ -165,9 +163,7 @@ simd fn add_down(source: [u8], stride: Side, start: Size, weights: [F32], edit s
   if sums.size < span {
     sums.fill(0.0)
     for tap, weight in weights {
-      proof steps_by_rows(start, tap, stride)
       proof wraps_by_rows(start + tap * stride, source.size, stride)
-      proof row_is_inside((start + tap * stride) % source.size, source.size, stride)
       row = source[(start + tap * stride) % source.size..][..sums.size]
       for x, pixel in row { sums[x] += F32(pixel) * weight }
     }
@@ -182,7 +178,6 @@ simd fn add_down(source: [u8], stride: Side, start: Size, weights: [F32], edit s
     for weight in weights {
       invariant left <= at < source.size + left and (at - left) % stride == 0
 
-      proof row_is_inside(at - left, source.size, stride)
       proof steps_by_rows(at - left, 1, stride)
       row = source[at..][..span]
       for part in 0..span / lanes {

@@ -108,9 +108,6 @@ proof fn same_joins_make_same_groups(
   } by {
     grouping.rooms_are_groups(groups, unmatched, moved[each.first], moved[each.second])
   }
-
-  prove grouping.groups_keep_to(rooms, before.rooms.groups)
-  grouping.rooms_are_groups(groups, unmatched, moved[first], moved[second])
 }
 
 fn grouped_by(count: Size, joins: [Overlap]) -> Grouping {

@@ -109,8 +109,6 @@ pub fn Shortlist.new(all: Signatures, look_alikes: [u16]) -> Shortlist {
     prove every each in distances { each < left_out }
     distances[corner] = left_out
     (nearest, apart) = take_nearest(edit distances)
-    prove all.size == 1
-      or nearest != corner and apart == signatures.distance(all.item(corner), all.item(nearest))
     prove every distance in 0..=max_distance {
       if may_match(all, look_alike, corner, distance) {
         not is_nearly_equal(distance + apart, distance)
@@ -264,20 +262,6 @@ pub simd fn suspects(
   prove every own, entry in first.entries {
     every other in 0..second.entries.size {
       if is_clear_pair(first, all_of_first, second, all_of_second, own, other) {
-        found.has(entry.corner)
-      }
-    }
-  }
-
-  prove every own, entry in first.entries {
-    every other, other_entry in second.entries {
-      if first.holds(own, all_of_first)
-          and second.holds(other, all_of_second)
-          and is_clear(all_of_first, all_of_second, entry.corner, other_entry.corner)
-          and signatures.distance(
-            all_of_first.item(entry.corner),
-            all_of_second.item(other_entry.corner),
-          ) <= min(first.reaches[own], second.reaches[other]) {
         found.has(entry.corner)
       }
     }
@@ -577,12 +561,8 @@ proof fn counts_are_low(a: Signature, b: Signature) {
   bit_counts.merged(x[0] ^ y[0], x[1] ^ y[1])
   bit_counts.merged(x[2] ^ y[2], x[3] ^ y[3])
   bit_counts.merged((x[0] ^ y[0]) | (x[1] ^ y[1]), x[2] ^ y[2])
-  bit_counts.merged((x[0] ^ y[0]) | (x[1] ^ y[1]) | (x[2] ^ y[2]), x[3] ^ y[3])
   bit_counts.merged(a[0] ^ b[0], a[1] ^ b[1])
-  bit_counts.merged((a[0] ^ b[0]) | (a[1] ^ b[1]), a[2] ^ b[2])
   bit_counts.merged(a[3] ^ b[3], a[4] ^ b[4])
-  bit_counts.merged((a[3] ^ b[3]) | (a[4] ^ b[4]), a[5] ^ b[5])
-  bit_counts.merged(a[6] ^ b[6], a[7] ^ b[7])
 }
 
 // These three mark each of the other signatures that may be in reach of some corner in the block.
@@ -650,12 +630,6 @@ inline fn sift_long(rows: Block, reaches: Reaches, others: [Signature], edit pas
   }
 
   for at, other in others {
-    invariant every done in 0..at {
-      every k in 0..lanes {
-        if long_count(signature_in(rows, k), others[done]) <= reaches[k] { passed[done] != 0 }
-      }
-    }
-
     [a, b, c, d, e, f, g, h] = other
     passed[at] = within(reaches, k => {
       ones((rows[0][k] ^ a) | (rows[1][k] ^ b) | (rows[2][k] ^ c))

@@ -85,6 +85,7 @@ simd fn measure_blocks(query: Signature, blocks: [Block], edit distances: [u16])
   }
 
   for at, block in blocks {
+    // The blocks so far have been measured.
     invariant every i in 0..at * lanes {
       distances[i] == distance(query, signature_in(blocks[i / lanes], i % lanes))
     }

@@ -67,8 +67,6 @@ fn Jpeg.picture(self) -> (Picture, List<Mark>) {
 
   var picture = Picture.blank(@frame.width, @frame.height)
   marks = @each_row((y, red, green, blue) => {
-    invariant picture.width() == @frame.width and picture.height() == @frame.height
-
     picture.red.row(y).copy_from(red)
     picture.green.row(y).copy_from(green)
     picture.blue.row(y).copy_from(blue)
@@ -226,7 +224,6 @@ pub fn open(file: [u8], may_stream: Bool = true) -> Jpeg {
 
   var decoder = Decoder { may_stream }, at: Size = 2
   loop {
-    invariant decoder.is_sound() and at <= file.size
     decreases file.size - at
 
     marker = next_marker(file, edit at) else {

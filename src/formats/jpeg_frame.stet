@@ -124,8 +124,6 @@ pub fn Frame.slots(self) -> List<Slot> {
   for unit in 0..lanes {
     var first_group = 0
     for component, each in @components {
-      invariant 0 <= first_group <= 16 * component
-
       for y in 0..each.down {
         for x in 0..each.across {
           column = unit * each.across + x
@@ -154,8 +152,6 @@ pub fn Frame.read_chunk(self, slots: [Slot], column: Size, row: Size, edit chunk
 
     component = @components[slot.component]
     stride = units_across * component.across
-    prove (row + 1) * component.down <= @units_down() * component.down
-      and (unit + 1) * component.across <= stride
     proof index_is_inside(
       row * component.down + slot.y,
       unit * component.across + slot.x,

@@ -124,20 +124,15 @@ pub fn decode(file: [u8], start: Size, scan: Scan, edit frame: Frame) -> Size {
   var at = start
   for first_unit in 0..units by interval {
     invariant frame.has_shape_of(old frame) and frame.has_blocks()
-    invariant start <= at <= file.size
 
     if first_unit > 0 { at = after_restart(file, at, first_unit / interval - 1) }
 
     var bits = Bits(file, edit at)
     var last_dc = [i16(0); 3], blocks_to_skip: Size = 0
     for unit in first_unit..min(first_unit + interval, units) {
-      invariant frame.has_shape_of(old frame) and frame.has_blocks()
       invariant bits.has_room()
 
       for member in scan.members {
-        invariant frame.has_shape_of(old frame) and frame.has_blocks()
-        invariant bits.has_room()
-
         edit component = frame.components[member.component]
         (across, down) = if is_alone { (1, 1) } else { (component.across, component.down) }
         stride = units_across * component.across
@@ -146,11 +141,7 @@ pub fn decode(file: [u8], start: Size, scan: Scan, edit frame: Frame) -> Size {
         prove (unit / columns + 1) * down <= frame_rows * component.down
         prove (unit % columns + 1) * across <= stride
         for y in 0..down {
-          invariant bits.has_room()
-
           for x in 0..across {
-            invariant bits.has_room()
-
             proof index_is_inside(
               unit / columns * down + y,
               unit % columns * across + x,
@@ -308,8 +299,6 @@ inline fn refine_past_zeros(
 
   var zeros_left = zeros
   for k in from..=Int(band.last) {
-    invariant bits.is_within(k - from, old bits) and zeros_left >= 0
-
     edit value = block[zigzag[k]]
     if value != 0 {
       value = coefficient(Int(value) + Int(value).sign() * (bits.number(1) << band.low_bit))

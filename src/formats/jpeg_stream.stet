@@ -63,9 +63,6 @@ pub fn open(file: [u8], start: Size, scan: Scan, frame: Frame) -> (Stream, Size)
   var bytes = List<u8>(), ends = List<Size>(), at = start
   bytes.reserve_exact(file.size - start + jpeg_scan.padding)
   for number in 0..units.ceil_div(interval) {
-    invariant start <= at <= file.size and ends.size == number
-    invariant every end in ends { end <= 8 * bytes.size }
-
     if number > 0 { at = jpeg_scan.after_restart(file, at, number - 1) }
     at = jpeg_scan.read_to_marker(file, at, edit bytes)
     ends.push(bytes.size * 8)
@@ -107,7 +104,6 @@ pub fn Stream.read_chunk(
     if number > 0 and unit == number * @interval { mark = Mark { at: @ends[number - 1] } }
 
     next = min((number + 1) * @interval, end)
-    prove unit < next and (next - first) * blocks_in_unit <= lanes * blocks_in_unit
     blocks = @blocks[(unit - first) * blocks_in_unit..(next - first) * blocks_in_unit]
     @read_blocks(blocks, @ends[number], edit mark, edit chunk.values)
     unit = next

@@ -181,17 +181,11 @@ fn Window.transform(edit self, frame: ProofOnly<Frame>, column: Size, row: Size)
   claim @is_for(frame) and @across == old @across and @down == old @down
 
   var group = 0
-  for i, edit samples in @samples {
-    invariant @is_for(frame) and 0 <= group <= 16 * i
-
+  for edit samples in @samples {
     (across, down) = (samples.across, samples.down)
     for y in 0..down {
-      invariant samples.suit(frame, frame.components[i]) and 0 <= group <= 16 * i + 4 * y
-
       start = samples.start_of((row * down + y) * 8)
       for x in 0..across {
-        invariant samples.suit(frame, frame.components[i]) and 0 <= group <= 16 * i + 4 * y + x
-
         proof index_is_inside(column, x, frame.chunks_across(), across)
         corner = start + (column * across + x) * 8 * lanes
         dct.take_pixels(
@@ -241,7 +235,6 @@ pub simd fn Window.enlarge(
     // These begin a pixel to the left of the row.
     near = samples.pixels[samples.start_of(near_y) - 1..]
     far = samples.pixels[samples.start_of(far_y) - 1..]
-    prove 0 <= (y - area.top) * stride <= (area.height - 1) * stride
     edit row = out[(y - area.top) * stride..]
     if is_whole and not is_short {
       copy_runs(runs, near[1 + area.left..], edit row)

@@ -25,17 +25,12 @@ pub fn PrefixCode.new(counts: [u16; 16], symbols: [u16]) -> PrefixCode {
   var quick = [u16(0); 1 << quick_bits], code = 0, next = 0
   for length in 1..17 {
     invariant next == counts[..length - 1].sum(count => Int(count)) and 0 <= code <= 1 << length
-    invariant every entry in quick { entry == 0 or symbols.has(entry >> 4) }
 
     count = Int(counts[length - 1])
-    prove next + count <= symbols.size
     if code + count > 1 << length { fail Problem.damaged }
     if length <= quick_bits {
       spare = quick_bits - length
       for k in 0..count {
-        invariant every entry in quick { entry == 0 or symbols.has(entry >> 4) }
-
-        prove (code + k + 1) << spare <= 1 << quick_bits by { cases length }
         quick[(code + k) << spare..(code + k + 1) << spare].fill(
           symbols[next + k] * 16 + u16(length)
         )
@@ -68,10 +63,8 @@ fn PrefixCode.decode_long(self, bits: u16) -> (u16, Length) {
   var first_code = 0, next = 0
   for length in 1..=16 {
     invariant next == @counts[..length - 1].sum(count => Int(count))
-    invariant 0 <= first_code <= bits >> (16 - length)
 
     count = Int(@counts[length - 1])
-    prove next + count <= @symbols.size
     offset = Int(bits >> (16 - length)) - first_code
     if offset < count { return (@symbols[next + offset], length) }
     (first_code, next) = ((first_code + count) * 2, next + count)
