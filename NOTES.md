@@ -3,6 +3,7 @@
 ## Open questions
 - How different is "plainly different" paint? The limits below keep the ticket's closest pair, cream and peach, apart. They were all set on made-up rooms, and should be checked against a real shoot.
 - A real camera's tone curve changes a wall's color along with the exposure, which can look like other paint. In doubt the shots are split, as mixing is worse. With a strong curve and uneven light, a trial lost one good join in five. Is that too many?
+- Should a photo over some number of pixels be refused? The spec gives no limit, so none is set. But a small PNG or progressive JPEG can decode to many gigabytes, and running out of memory ends the whole run.
 
 ## Rules that must always hold
 1. The fast comparison of two signatures gives exactly the distance that counting bit by bit does.
@@ -10,9 +11,10 @@
 3. Every photo appears in exactly one group or in the unmatched list, even if it can't be read.
 4. Shots of different rooms aren't put in one picture, and shots that overlap well are. Joining two rooms by mistake is worse than splitting one.
 5. No file that I already have is changed or removed.
-6. The same folder always gives the same groups and the same pictures.
+6. The same folder always gives the same groups and the same pictures, on any number of cores.
 7. Renaming my photos never changes which ones are put together.
 8. Rooms that are plainly painted different colors never share a picture because of a door that they both have.
+9. A damaged file never stops the rest of the folder from being sorted.
 
 ## Other rules
 - A rival match is nearly equal unless it's at least 12 bits and a third farther away than the best.

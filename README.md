@@ -44,16 +44,28 @@ These times are for made-up rooms, on four cores:
 Comparing takes time in proportion to the square of the number of photos. PNGs, progressive JPEGs and photos that their Exif tag turns are decoded whole, so six of 24 megapixels take about 500 MB. An x86 processor from before AVX2 has no fused multiply-add, and may be much slower.
 
 ## What's proved
-- The vector code's distance between two signatures is exactly the number of bits in which they differ. Every match is measured that way. That the rough count before it never loses a match is only tested.
-- A corner that has two nearly equal matches in the other photo is never among the evidence. That the clear matches are all found, that later steps use only those, and the search for look-alikes within one photo are only tested.
-- The grouping puts every photo in exactly one group or in the unmatched list, and a group has at least two photos. Listing the folder and printing the report are only tested.
-- Whether two photos overlap, and in how many spots, doesn't depend on which one's name sorts first. That the groups then come out the same under any names is only tested.
-- The program only lists and reads files, makes folders, and saves under names that are free. As it runs, it's also confined to the two folders that it's given.
+Apart from the one about the readers, these are about runs that finish: they don't rule out a panic.
+
+- **Distances are exact.** Every vector or word-at-a-time distance between two signatures is the number of bits in which they differ.
+- **The evidence is exactly the clear matches.** A corner with two nearly equal matches, or with a look-alike that's nearly as near, is never among it. Every other match within 64 bits is, so the shortlist and its rough counts of bits lose none.
+- **Only evidence is used.** Nothing else reaches the trials, and every spot of every overlap is one of those matches. A corner's look-alike is the most similar of all the other peaks found at its size. Finding the peaks and making their signatures are only tested.
+- **Groups follow the joins.** Every pair of photos that could be read is searched. Two that are joined share a group, and two that no chain of joins connects don't. Whether the search judges a pair rightly is only tested.
+- **The report lists every file exactly once,** on a line of its own, under the view that its group was laid out in or under "Unmatched". Only a file whose name starts with a dot can be left out. "Thin overlap" may name a photo again. Listing the folder, and that a view's pixels show all of its photos, are only tested.
+- **The order of the photos never changes which are put together,** so nor does renaming them. The proof starts from each photo's corners and thumbnail. That those don't depend on its name is only tested.
+- **No file makes the JPEG or PNG reader panic or loop forever,** by either way of decoding a scan, when it's shrunk or when it's read again for a view. That doesn't cover running out of memory or taking long, or the steps after the reading.
+- **The program only lists and reads files, makes folders, and saves under names that are free.** It uses the clock and the system's random numbers only in saving.
+
+## What's checked as it runs
+- It's confined to the two folders that it's given.
+- A photo's checksum has to be the same at its second reading, or its room's view isn't saved.
+- Outside the readers, an index or a sum that isn't proved safe is checked. One that failed would end the whole run.
 
 ## What's only tested
-- Finding corners and motions, telling rooms apart by their paint and their detail, the warnings of thin overlap, blending, and getting the same result each time. All of that is tested on made-up rooms, and none on real photos.
+- Finding corners and motions, telling rooms apart by their paint and their detail, the warnings of thin overlap, and blending. All of that is tested on made-up rooms, and none on real photos.
+- That the report and the views are the same each time, and on any number of cores. Six numbers from 1 to 16 are tried.
+- That the steps after the reading don't panic, on pictures of odd shapes and on damaged files that still decode.
 - That the fast code gives exactly what the plain versions in test/plain/ do: the same corners, motions and likeness, the same pixels from a JPEG, and the same bytes in a view.
-- Reading JPEG, against libjpeg's pixels, and reading PNG and writing JPEG. The readers are tested on damaged files, but aren't proved never to panic.
+- That good files are accepted and give the right pixels: reading JPEG, against libjpeg's pixels, and reading PNG and writing JPEG.
 
 ## Limits
 - Rooms with the same door and the same paint can't always be told apart, and nor can any two whose overlapping parts really look the same.
@@ -61,3 +73,4 @@ Comparing takes time in proportion to the square of the number of photos. PNGs, 
 - A large change of exposure or white balance can be taken for other paint, and split a room, if the overlap has little detail or is burnt out. Lock both on the camera if you can.
 - Near furniture that hides much of an overlap's detail in one shot can split a room too.
 - On a tiled wall, a stray corner that shows on only one tile can still be matched, but a join takes twelve that agree.
+- A PNG or a progressive JPEG that decodes to more than the machine's memory ends the whole run, however small its file is.
