@@ -77,7 +77,7 @@ fn code_of(lengths: [u8]) -> PrefixCode {
   }
 
   var counts = [u16(0); 16], symbols = List<u16>()
-  for length in 1..16 {
+  for length in 1..=15 {
     invariant every later in length - 1..16 { counts[later] == 0 }
 
     for symbol, own in lengths {

@@ -23,7 +23,7 @@ pub fn PrefixCode.new(counts: [u16; 16], symbols: [u16]) -> PrefixCode {
   claim if succeeds { result.symbols == symbols }
 
   var quick = [u16(0); 1 << quick_bits], code = 0, next = 0
-  for length in 1..17 {
+  for length in 1..=16 {
     invariant next == counts[..length - 1].sum(count => Int(count)) and 0 <= code <= 1 << length
 
     count = Int(counts[length - 1])
