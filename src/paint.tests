@@ -96,3 +96,36 @@ test "plenty of spots on a dark painting allow for a tone curve, unless they're 
   low = Consensus { ..high, ties: high.ties.last_items(45).map(tie => tie) }
   expect is_same(one, other, high) and not is_same(one, other, low)
 }
+
+test "a burnt-out door with plenty of spots doesn't make any two paints the same" {
+  burnt: Rgb = [255.0; 3]
+  navy: Rgb = [70.0, 85.0, 135.0]
+  other = each(cream, lilac, navy, gray)
+  expect is_same(wall(cream, door: burnt), wall(other, door: burnt), on_door(40))
+    == (other == cream)
+}
+
+test "plenty of spots on dark wood don't excuse other paint either" {
+  wood: Rgb = [130.0, 95.0, 60.0]
+  other = each(cream, peach)
+  found = is_same(wall(cream, door: wood), wall(other, [0.85; 3], door: wood), on_door(90))
+  expect found == (other == cream)
+}
+
+test "a white wall that's burnt out isn't every pale paint" {
+  wood: Rgb = [160.0, 120.0, 80.0]
+  pale: Rgb = each([222.0, 208.0, 230.0], [244.0, 236.0, 252.0])
+  (one, other) = (wall(pale, door: wood), wall([246.0; 3], door: wood))
+  expect not is_same(one, other, on_door(40)) and not is_same(other, one, on_door(40))
+}
+
+// A white door nearly fills the picture, and its spots are on the green glass in its middle.
+fn close_up(color: Rgb) -> Thumbnail {
+  door = pasted(filled(108, 80, white), filled(20, 80, [90.0, 160.0, 130.0]), 44, 0)
+  Thumbnail(pasted(filled(120, 80, color), door, 6, 0), 120)
+}
+
+test "a sliver of other paint beside a door isn't furniture that has shifted" {
+  other = each(lilac, cream)
+  expect is_same(close_up(lilac), close_up(other), on_door(40)) == (other == lilac)
+}
