@@ -40,6 +40,15 @@ fn check_no_rooms_are_paired(takes: [Take]) {
   }
 }
 
+// Each room has two takes in a row.
+fn check_pairs_are_joined(takes: [Take]) {
+  sorted = sort(takes)
+  check_no_view_is_mixed(takes, sorted)
+  for left in 0..takes.size by 2 {
+    check(sorted.rooms.are_together(left, left + 1), sorted, left, left + 1, "to be joined")
+  }
+}
+
 // The rooms of a house differ only in their paint, and even have the same view from their windows.
 fn check_empty_house(seed: Int) {
   var rng = random.new(seed), takes = List<Take>()
@@ -70,6 +79,27 @@ fn check_close_ups_of_doors() {
   }
 
   check_no_view_is_mixed(takes, sort(takes))
+}
+
+// These doors give plenty of spots. Each room has two shots of its door, which have to be joined to
+// each other and to no more. The light changes from shot to shot, unless parts are burnt out.
+fn check_detailed_doors(kind: rooms.Kind, exposure: F64, field: F64) {
+  var rng = random.new(Int(kind)), takes = List<Take>()
+  for paint in Paint.all {
+    // This is one of README.md's limits: a sliver of white wall passes for more of a white door.
+    if kind is :stained_door and paint is :white and field < 40.0 { continue }
+
+    scene = Room { side: 4.5, paint, fixtures: [Fixture { kind, along: 1.775 }] }
+    room = "a {paint.name} room's {kind.name}, exposed {exposure} and {field} wide,"
+    for turn in [-0.08, 0.08] {
+      yaw = field * turn * (0.5 + rng.float())
+      drift = if exposure > 1.0 { [1.0; 3] } else { rooms.hand_held(edit rng, yaw).light }
+      light = [exposure * drift[0], exposure * drift[1], exposure * drift[2]]
+      takes.push(Take { room, scene, shot: Shot { yaw, field, light } })
+    }
+  }
+
+  check_pairs_are_joined(takes)
 }
 
 // With nothing on the walls, the spots that match are on the floor.
@@ -117,11 +147,7 @@ fn check_hand_held(seed: Int) {
     }
   }
 
-  sorted = sort(takes)
-  check_no_view_is_mixed(takes, sorted)
-  for left in 0..takes.size by 2 {
-    check(sorted.rooms.are_together(left, left + 1), sorted, left, left + 1, "to be joined")
-  }
+  check_pairs_are_joined(takes)
 }
 
 // The rooms have the same paint, door and floor, and a painting each, in about the same place.
@@ -142,6 +168,11 @@ fn main() {
   for seed in 0..4 { check_empty_house(seed) }
   check_close_ups_of_doors()
   check_bare_corners()
+  for kind in [rooms.Kind.oak_door, :leaded_door, :stained_door] {
+    for exposure in [0.6, 1.7] {
+      for field in [60.0, 36.0] { check_detailed_doors(kind, exposure, field) }
+    }
+  }
 
   // In house 5 a cabinet hides part of a painting, and house 12 has a gray one on a white wall.
   for seed in [0, 1, 2, 3, 5, 12] { check_hand_held(seed) }

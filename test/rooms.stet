@@ -23,10 +23,13 @@ pub table Kind | width: F64 | bottom: F64 | top: F64 {
   window       | 1.1        | 1.0         | 2.1
   painting     | 0.75       | 1.3         | 1.95
   bookcase     | 0.8        | 0.0         | 1.85
+  oak_door     | 0.95       | 0.0         | 2.1
+  leaded_door  | 0.95       | 0.0         | 2.1
+  stained_door | 0.95       | 0.0         | 2.1
 }
 
 // `along` is how far its left edge is around the walls, from the north wall's left end. All doors
-// are alike, and the seed chooses what the others show.
+// of a kind are alike, and the seed chooses what the others show.
 pub data Fixture { kind: Kind, along: F64, seed: Int = 0 }
 
 // A place is east, up and north of the middle of the floor.
@@ -138,6 +141,18 @@ fn Fixture.color_at(self, x: F64, y: F64) -> Color {
         woodwork,
         if 0.06 < inset < 0.075 { 0.15 } else if 0.0 < panel < 0.025 { 0.55 } else { 1.0 },
       )
+    }
+    :oak_door => {
+      if inset < 0.07 { return woodwork }
+      shaded([0.35, 0.19, 0.09], 0.4 + 0.9 * bumps(5, x * 40.0, y * 15.0))
+    }
+    :leaded_door => {
+      // Its frosted glass is lit from behind.
+      is_lead = inset > 0.15 and (bumps(9, x * 12.0, y * 12.0) - 0.5).abs() < 0.03
+      if is_lead { [0.05; 3] } else { [1.1; 3] }
+    }
+    :stained_door => {
+      if inset < 0.18 { woodwork } else { any_color(whole(6.0 * bumps(9, x * 12.0, y * 12.0))) }
     }
     :window => {
       if inset < 0.06 or min((x - width / 2.0).abs(), (y - height / 2.0).abs()) < 0.025 {
