@@ -17,14 +17,13 @@ const min_samples = 3
 pub fn gain_if_same(first: Thumbnail, second: Thumbnail, agreed: Consensus) -> [F32; 3]? {
   may_be_door = agreed.ties.size < plenty_of_spots
   plain = plain_places(first.picture, second.picture, agreed)
-  spots = agreed.ties.filter_map(tie => Seen {
-    own: try unburnt_color(first, tie.from),
-    other: try unburnt_color(second, tie.to),
-  })
+  (all_spots, unburnt) = spots_by_glare(first, second, agreed)
+  spots = all_spots[..unburnt]
 
-  // If a bright window's spots are all burnt out, the walls themselves have to show the light.
-  samples = if spots.size >= min_samples or may_be_door { spots } else { plain }
-  lighting = try Lighting.measured(samples)
+  // If nearly all of a bright window's spots are burnt out, the least burnt have to do. The walls
+  // can't show the light, since any two paints would then be the same.
+  samples = if may_be_door { unburnt } else { max(unburnt, all_spots.size / 4) }
+  lighting = try Lighting.measured(all_spots[..samples])
   is_lenient = agreed.ties.count(tie => is_above_floor(first.picture, tie.from)) >= plenty_of_spots
   explained = plain.filter(each => lighting.explains(each, is_lenient))
   different = plain.size - explained.size
@@ -118,10 +117,18 @@ fn Lighting.explains(self, place: Seen, is_lenient: Bool) -> Bool {
     and max(most, -least) < brightness_tolerance + unevenness
 }
 
-// Returns none if more than a twentieth of the place was burnt out.
-fn unburnt_color(thumbnail: Thumbnail, place: Point) -> Color? {
-  glare = try thumbnail.glare.sample_place(place)
-  if glare > 255.0 / 20.0 { none } else { color_of(try thumbnail.picture.sample_place(place)) }
+// Returns the spots' colors from the least burnt out to the most, and how many of them are no more
+// than a twentieth burnt out in either photo.
+fn spots_by_glare(first: Thumbnail, second: Thumbnail, agreed: Consensus) -> (List<Seen>, Size) {
+  var spots = agreed.ties.filter_map(tie => {
+    own = color_of(try first.picture.sample_place(tie.from))
+    other = color_of(try second.picture.sample_place(tie.to))
+    glare = max(try first.glare.sample_place(tie.from), try second.glare.sample_place(tie.to))
+    (Seen { own, other }, glare)
+  })
+
+  spots.sort_by(((_, glare)) => glare)
+  (spots.map(((seen, _)) => seen), spots.count(((_, glare)) => glare <= 255.0 / 20.0))
 }
 
 // An overlap is sampled at this many places along the first photo's long side.
