@@ -23,9 +23,14 @@ pub fn gain_if_same(first: Thumbnail, second: Thumbnail, agreed: Consensus) -> [
   // If nearly all of a bright window's spots are burnt out, the least burnt have to do. The walls
   // can't show the light, since any two paints would then be the same.
   samples = if may_be_door { unburnt } else { max(unburnt, all_spots.size / 4) }
-  lighting = try Lighting.measured(all_spots[..samples])
-  is_lenient = agreed.ties.count(tie => is_above_floor(first.picture, tie.from)) >= plenty_of_spots
-  explained = plain.filter(each => lighting.explains(each, is_lenient))
+  var lighting = try Lighting.measured(all_spots[..samples])
+
+  // A tone curve can explain some other paints too, so it takes more than a plain door or a floor.
+  if agreed.ties.count(tie => is_above_floor(first.picture, tie.from)) >= plenty_of_spots {
+    lighting = lighting.curved_to_fit(plain)
+  }
+
+  explained = plain.filter(each => lighting.explains(each))
   different = plain.size - explained.size
 
   // What has the tint of many spots may be more of the door that they're on, or its frame or the
@@ -76,9 +81,13 @@ fn Seen.has_tint_of(self, place: Seen) -> Bool {
   has_same_tint(@own, place.own) or has_same_tint(@other, place.other)
 }
 
-// `change` is what to add to a color in the second photo to get the first's. It was measured on
-// colors around `typical`.
-data Lighting { change: Color, typical: Color }
+// How bright one of its colors is in the two photos together, from about 0 to 1.
+fn Seen.level(self, channel: Int) -> F32 { ((@own[channel] + @other[channel]) / 2.0).exp() / 255.0 }
+
+// `change` is what to add to a color in the second photo to get the first's, at the `typical`
+// levels that it was measured on. A camera's tone curve squeezes the highlights, so that they
+// change less, and `curve` is the share of the change that's lost between black and white.
+data Lighting { change: Color, typical: [F32; 3], curve: F32 = 0.0 }
 
 fn Lighting.measured(places: [Seen]) -> Lighting? {
   if places.size < min_samples { return none }
@@ -90,7 +99,7 @@ fn Lighting.measured(places: [Seen]) -> Lighting? {
     beyond_green =
       places.map(each => each.own[channel] - each.other[channel] - each.own[1] + each.other[1])
     lighting.change[channel] = green + median(beyond_green)
-    lighting.typical[channel] = median(places.map(each => each.own[channel]))
+    lighting.typical[channel] = median(places.map(each => each.level(channel)))
   }
 
   lighting
@@ -98,23 +107,36 @@ fn Lighting.measured(places: [Seen]) -> Lighting? {
 
 fn median(values: [F32]) -> F32 { values.sorted_by(each => each)[values.size / 2] }
 
-// A camera's tone curve makes a strong change uneven, for colors far from those measured. Allowing
-// for that lets other paint through too, so only be lenient if more than a door or a floor matched.
-fn Lighting.explains(self, place: Seen, is_lenient: Bool) -> Bool {
-  var most = -F32.infinity(), least = F32.infinity(), strength = F32(0), distance = F32(0)
-  for channel in 0..3 {
-    // A channel that's burnt out may have been any amount brighter.
-    left_over = place.own[channel] - place.other[channel] - @change[channel]
-    if place.other[channel] < logarithm(burnt_out) { most = max(most, left_over) }
-    if place.own[channel] < logarithm(burnt_out) { least = min(least, left_over) }
+const curves: [F32; 9] = [0.0, 0.25, -0.25, 0.5, -0.5, 0.75, 1.0, 1.25, 1.5]
 
-    strength = max(strength, @change[channel].abs())
-    distance = max(distance, (place.own[channel] - @typical[channel]).abs())
+// One curve has to do for all of the places, and for red, green and blue alike.
+fn Lighting.curved_to_fit(self, places: [Seen]) -> Lighting {
+  curves
+      .map(curve => Lighting { ..self, curve })
+      .max_by(curved => places.count(each => curved.explains(each)))
+    else panic("there are curves")
+}
+
+// Returns how much brighter a place is in the first photo than the light accounts for.
+fn Lighting.left_over(self, place: Seen) -> Color {
+  var rest = [F32(0); 3]
+  for channel in 0..3 {
+    kept = 1.0 - @curve * (place.level(channel) - @typical[channel])
+    rest[channel] = place.own[channel] - place.other[channel] - kept * @change[channel]
   }
 
-  unevenness = if is_lenient { strength * (distance - 0.2).clamp(0.0, 0.25) } else { 0.0 }
-  most - least < tint_tolerance + unevenness
-    and max(most, -least) < brightness_tolerance + unevenness
+  rest
+}
+
+fn Lighting.explains(self, place: Seen) -> Bool {
+  var most = -F32.infinity(), least = F32.infinity()
+  for channel, rest in @left_over(place) {
+    // A channel that's burnt out may have been any amount brighter.
+    if place.other[channel] < logarithm(burnt_out) { most = max(most, rest) }
+    if place.own[channel] < logarithm(burnt_out) { least = min(least, rest) }
+  }
+
+  most - least < tint_tolerance and max(most, -least) < brightness_tolerance
 }
 
 // Returns the spots' colors from the least burnt out to the most, and how many of them are no more

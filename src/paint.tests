@@ -88,10 +88,21 @@ test "a wall that's like the door in either photo doesn't count as paint" {
   expect not is_same(cool, warm, on_door(15)) and not is_same(warm, cool, on_door(15))
 }
 
+// A tone curve that squeezes the highlights.
+fn toned(color: Rgb, exposure: F32) -> Rgb {
+  var shown = color
+  for edit value in shown {
+    value = 2.0 * value * exposure / (1.0 + value * exposure / 255.0)
+  }
+
+  shown
+}
+
 test "plenty of spots on a dark painting allow for a tone curve, unless they're on the floor" {
   // The darker shot is on a steeper part of the curve, where the wall's color is stronger.
   dark: Rgb = [130.0, 95.0, 60.0]
-  (one, other) = (wall(cream, door: dark), wall([185.0, 180.0, 145.0], [0.6; 3], door: dark))
+  one = wall(toned(lilac, 1.0), door: toned(dark, 1.0))
+  other = wall(toned(lilac, 0.5), door: toned(dark, 0.5))
   high = on_door(90)
   low = Consensus { ..high, ties: high.ties.last_items(45).map(tie => tie) }
   expect is_same(one, other, high) and not is_same(one, other, low)
