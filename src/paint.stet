@@ -44,6 +44,15 @@ pub fn gain_if_same(first: Thumbnail, second: Thumbnail, agreed: Consensus) -> [
   // A close-up of a door hides the paint, and would join every room that has that door.
   if may_be_door and same < plain.size / 5 { return none }
 
+  // So would a wall that's burnt to pure white, which passes for any pale paint. Less than half
+  // may be the sky in a window.
+  bleached = plain.count(each => {
+    is_white(each.own) != is_white(each.other)
+      and not has_same_tint(lighting.left_over(each), [0.0; 3])
+  })
+
+  if bleached > plain.size / 2 { return none }
+
   [red, green, blue] = lighting.change
   [red.exp(), green.exp(), blue.exp()]
 }
@@ -131,13 +140,20 @@ fn Lighting.left_over(self, place: Seen) -> Color {
 fn Lighting.explains(self, place: Seen) -> Bool {
   var most = -F32.infinity(), least = F32.infinity()
   for channel, rest in @left_over(place) {
-    // A channel that's burnt out may have been any amount brighter.
-    if place.other[channel] < logarithm(burnt_out) { most = max(most, rest) }
-    if place.own[channel] < logarithm(burnt_out) { least = min(least, rest) }
+    if not may_be_brighter(place.other[channel], rest) { most = max(most, rest) }
+    if not may_be_brighter(place.own[channel], -rest) { least = min(least, rest) }
   }
 
   most - least < tint_tolerance and max(most, -least) < brightness_tolerance
 }
+
+const burnt = logarithm(burnt_out)
+
+fn is_white(color: Color) -> Bool { color.all(channel => channel >= burnt) }
+
+// A channel that's burnt out may have been any amount brighter, but only if the other photo says
+// that it should be about that bright. `shortfall` is how much brighter that photo says it is.
+fn may_be_brighter(channel: F32, shortfall: F32) -> Bool { channel >= burnt and shortfall > -0.05 }
 
 // Returns the spots' colors from the least burnt out to the most, and how many of them are no more
 // than a twentieth burnt out in either photo.
