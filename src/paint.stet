@@ -12,6 +12,9 @@ const plenty_of_spots = 30
 // The light is measured at no fewer places than this, so that one odd place is outvoted.
 const min_samples = 3
 
+// This many places may show other paint by chance, which is half a percent of a photo.
+const max_repainted = 5
+
 // Returns what the second photo's red, green and blue are multiplied by to get the first's, or none
 // unless their overlap shows the same paint.
 pub fn gain_if_same(first: Thumbnail, second: Thumbnail, agreed: Consensus) -> [F32; 3]? {
@@ -40,6 +43,16 @@ pub fn gain_if_same(first: Thumbnail, second: Thumbnail, agreed: Consensus) -> [
 
   // Near furniture that has shifted leaves a strip that differs.
   if different > max(same / 3, plain.size / 20) { return none }
+
+  // In one photo or the other, such a strip has the color of something that both show. If it has
+  // in neither, it's two different paints, however little of them there is.
+  repainted = plain.count(each => {
+    not lighting.explains(each)
+      and not is_slight(lighting.left_over(each))
+      and not explained.any(known => known.is_like(each))
+  })
+
+  if repainted > max_repainted { return none }
 
   // A close-up of a door hides the paint, and would join every room that has that door.
   if may_be_door and same < plain.size / 5 { return none }
@@ -78,9 +91,18 @@ const tint_tolerance: F32 = 0.03
 // They may differ evenly by this much, since a lens darkens the edges of a photo.
 const brightness_tolerance: F32 = 0.2
 
-fn has_same_tint(a: Color, b: Color) -> Bool {
-  (red, green, blue) = (a[0] - b[0], a[1] - b[1], a[2] - b[2])
-  max(red, max(green, blue)) - min(red, min(green, blue)) < tint_tolerance
+fn difference(a: Color, b: Color) -> Color { [a[0] - b[0], a[1] - b[1], a[2] - b[2]] }
+
+fn unevenness(change: Color) -> F32 {
+  [red, green, blue] = change
+  max(red, max(green, blue)) - min(red, min(green, blue))
+}
+
+fn has_same_tint(a: Color, b: Color) -> Bool { unevenness(difference(a, b)) < tint_tolerance }
+
+// Whether uneven light could make one paint differ by this much from place to place.
+fn is_slight(change: Color) -> Bool {
+  unevenness(change) < 2.0 * tint_tolerance and change[1].abs() < 2.0 * brightness_tolerance
 }
 
 // One place, as the first photo shows it and as the second does.
@@ -88,6 +110,10 @@ data Seen { own: Color, other: Color }
 
 fn Seen.has_tint_of(self, place: Seen) -> Bool {
   has_same_tint(@own, place.own) or has_same_tint(@other, place.other)
+}
+
+fn Seen.is_like(self, place: Seen) -> Bool {
+  is_slight(difference(@own, place.own)) or is_slight(difference(@other, place.other))
 }
 
 // How bright one of its colors is in the two photos together, from about 0 to 1.
