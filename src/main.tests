@@ -1,4 +1,5 @@
 // These tests run the real main on a simulated machine.
+import system { FakeDisk }
 import server/scenarios { CommandResult, read_file_bytes, run_command, start_command, write_file }
 import /test/plain/jpeg_writer
 import /test/studio { Camera, facing, furnished_wall, photograph }
@@ -68,6 +69,13 @@ test "a file that can't be read is listed, and doesn't stop the rest" with scena
       stderr: "wideroom: some files couldn't be read as photos\n",
     }
   })
+}
+
+test "a video isn't read whole" with Fs, Disk, FileInfo, FileControl = FakeDisk.new() {
+  Fs.files["in/tour.mov"] = concat([[0, 0, 0, 20], "ftypqt  ", List.filled(100_000, u8(7))])
+  (found, _) = survey("in", "tour.mov") else panic("it was left out")
+  expect found.reading is :unreadable("it isn't a JPEG or a PNG")
+  expect Fs.read.calls.size == 0
 }
 
 test "a folder with no photo that can be read gets just the unmatched list" with scenarios {
