@@ -22,6 +22,9 @@ import ./shoot { Photo, Reading, Shoot }
 // No file that's already there is changed or removed.
 claim never uses files except [io.list, io.list_names, io.read, io.make_folders, io.save_new]
 
+// However large a file is, it can't take more memory than this.
+claim before io.read(_, most) { most <= 1 << 32 }
+
 // No group or view depends on the time or on chance. A save uses both for its temporary file.
 claim never uses Clock except [io.save_new]
 claim never uses Random except [io.save_new]
