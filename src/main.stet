@@ -20,7 +20,15 @@ import ./report { View }
 import ./shoot { Photo, Reading, Shoot }
 
 // No file that's already there is changed or removed.
-claim never uses files except [io.list, io.list_names, io.read, io.make_folders, io.save_new]
+claim never uses files except [
+  io.list,
+  io.list_names,
+  io.open,
+  io.File.read_at,
+  io.read,
+  io.make_folders,
+  io.save_new,
+]
 
 // However large a file is, it can't take more memory than this.
 claim before io.read(_, most) { most <= 1 << 32 }
@@ -144,7 +152,7 @@ fn survey_all(folder: Path, names: [Text]) -> (List<Photo>, List<Visit>) {
 fn survey(folder: Path, name: Str) -> (Photo, Visit)? {
   claim if result is some((found, _)) { found.name == name } else { name.starts_with(".") }
 
-  file = io.read("{folder}/{name}") catch e {
+  file = read_if_photo("{folder}/{name}") catch e {
     return (Photo { name, reading: :unreadable(e.unquoted()) }, Visit {})
   }
 
@@ -158,6 +166,17 @@ fn survey(folder: Path, name: Str) -> (Photo, Visit)? {
     Photo { name, reading: :surveyed(Survey.of_working(width, height, working)) },
     Visit { checksum, marks },
   )
+}
+
+// Even uncompressed, at eight bytes a pixel, this is more than any camera's photo takes.
+const max_file_size = 1 << 32
+
+// Returns only the first bytes of any other file, since a video may not fit in memory.
+fn read_if_photo(path: Path) -> List<u8> {
+  var start = List.filled(photo.signature_size, u8(0))
+  size = io.open(path).read_at(0, edit start)
+  start.truncate(size)
+  if photo.is_photo(start) { io.read(path, max_file_size) } else { start }
 }
 
 // The file's bytes are freed before its pixels are worked out.
@@ -240,7 +259,7 @@ fn stitch(
 }
 
 fn read_again(folder: Path, name: Str, checksum: u32) -> List<u8> {
-  file = io.read("{folder}/{name}") catch e { fail Refusal { reason: e.unquoted() } }
+  file = read_if_photo("{folder}/{name}") catch e { fail Refusal { reason: e.unquoted() } }
   if crc.crc32(0, file) != checksum { fail changed(name) }
   file
 }

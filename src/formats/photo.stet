@@ -9,6 +9,11 @@ import ./png
 // A JPEG's pixels are worked out as they're needed.
 pub type Source = jpeg(Jpeg) | whole(Picture)
 
+// This many of a file's first bytes say which format it's in.
+pub const signature_size = 8
+
+pub fn is_photo(start: [u8]) -> Bool { png.is_png(start) or jpeg.is_jpeg(start) }
+
 pub fn open(file: [u8]) -> Source {
   claim never panics
   claim terminates
