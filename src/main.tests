@@ -71,6 +71,18 @@ test "a file that can't be read is listed, and doesn't stop the rest" with scena
   })
 }
 
+test "nor does a file that can't even be looked up" with scenarios {
+  with_pair(() => {
+    write_file("in/bad.jpg", "")
+    scenarios.main_host().edit_disk(disk => { disk.denied = ["in/bad.jpg"] })
+    expect run_command("in out") == CommandResult {
+      exit_code: 1,
+      stdout: "{pair_report}\nUnmatched\n  bad.jpg: in/bad.jpg: access is denied\n",
+      stderr: "wideroom: some files couldn't be read as photos\n",
+    }
+  })
+}
+
 test "a video isn't read whole" with Fs, Disk, FileInfo, FileControl = FakeDisk.new() {
   Fs.files["in/tour.mov"] = concat([[0, 0, 0, 20], "ftypqt  ", List.filled(100_000, u8(7))])
   (found, _) = survey("in", "tour.mov") else panic("it was left out")
