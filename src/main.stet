@@ -21,8 +21,8 @@ import ./shoot { Photo, Reading, Shoot }
 
 // No file that's already there is changed or removed.
 claim never uses files except [
-  io.list,
   io.list_names,
+  io.stat_no_follow,
   io.open,
   io.File.read_at,
   io.read,
@@ -103,7 +103,7 @@ fn complain(outcome: Outcome, message: Str) -> u8 {
 // Makes the output folder, and returns the names of the files to read.
 fn prepare(folder: Path, out: Path) -> List<Text> {
   {
-    entries = io.list(folder)
+    names = io.list_names(folder)
     io.make_folders(out)
 
     // Views from an earlier run would get mixed up with this one's.
@@ -115,10 +115,16 @@ fn prepare(folder: Path, out: Path) -> List<Text> {
       }
     }
 
-    entries.filter(entry => entry.stat.kind is :file | :link).map(entry => entry.name)
+    names.filter(name => may_be_file("{folder}/{name}"))
   } catch io.Error(e) {
     fail Refusal { reason: e.unquoted() }
   }
+}
+
+// A damaged card may list a name that it can't look up. Reading that file will say why.
+fn may_be_file(path: Path) -> Bool {
+  found = io.stat_no_follow(path) catch _ { return true }
+  found?.kind is none | some(:file | :link)
 }
 
 // What a file's first reading leaves for its second.
