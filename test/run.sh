@@ -22,7 +22,7 @@ samples=$(dirname "$0")/samples
 
 # A pipe would block forever if it were read, and a link mustn't lead out of the folder.
 mkdir photos
-cp "$samples/420.jpg" "$samples/cmyk.jpg" photos
+cp "$samples/420.jpg" "$samples/cmyk.jpg" "$samples/600-megapixels.png" photos
 cp "$samples/444.jpg" outside.jpg
 mkfifo photos/pipe
 ln -s pipe photos/to-pipe
@@ -35,6 +35,7 @@ expect_exit 1 timeout 60 "$PROGRAM" photos views
 expect_text out '  420.jpg: it has too few corners'
 expect_text out '  inside.jpg: it has too few corners'
 expect_text out "  cmyk.jpg: it's a CMYK"
+expect_text out "  600-megapixels.png: it's over 500 megapixels"
 expect_text out '  outside.jpg: photos/outside.jpg: '
 expect_text out '  broken.jpg: photos/broken.jpg: no such file'
 [ "$(grep -c 'too few corners' out)" = 3 ]
