@@ -5,6 +5,11 @@ import ./resizing { Resizer }
 // PNG's limit, which is above JPEG's.
 pub type Side = Int where 1 <= it < 1 << 31
 
+// A small file can hold a picture that no memory could. These limits are above any camera's.
+pub fn is_photo_size(width: Side, height: Side) -> Bool {
+  width < 1 << 16 and height < 1 << 16 and width * height <= 500_000_000
+}
+
 // A rectangle of pixels.
 pub data Area { left: Size, top: Size, width: Side, height: Side }
 

@@ -17,6 +17,7 @@ pub fn is_photo(start: [u8]) -> Bool { png.is_png(start) or jpeg.is_jpeg(start) 
 pub fn open(file: [u8]) -> Source {
   claim never panics
   claim terminates
+  claim if succeeds { pictures.is_photo_size(result.size().0, result.size().1) }
 
   if png.is_png(file) { :whole(png.decode(file)) } else { :jpeg(jpeg.open(file)) }
 }
