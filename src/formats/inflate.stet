@@ -26,6 +26,9 @@ inline fn Bits.symbol(edit self, code: PrefixCode) -> Int {
   symbol
 }
 
+// At best, two bits stand for 258 bytes.
+pub const max_ratio = 1032
+
 // The data has to hold exactly `size` bytes. Its own checksum isn't tested, since PNG has another.
 pub fn inflate(data: [u8], size: Size) -> List<u8> {
   claim never panics

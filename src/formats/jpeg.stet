@@ -1,7 +1,7 @@
 // Reads a JPEG file (ITU T.81), a segment at a time.
 import /src/grids { index_is_inside }
 import /src/patches { Patch }
-import /src/pictures { Area, Picture, Side }
+import /src/pictures { Area, Picture, Side, is_photo_size }
 import /src/resizing { Resizer }
 import /src/vectors { lanes }
 import ./colors
@@ -33,6 +33,7 @@ type Decoder {
 spec fn Decoder.is_sound(self) -> Bool {
   some(frame) = @frame else return @stream is none
   frame.is_sound()
+    and is_photo_size(frame.width, frame.height)
     and if @stream is some(stream) {
       stream.covers(frame)
     } else {
@@ -49,7 +50,7 @@ pub type Jpeg {
   is_rgb: Bool,
   orientation: Orientation,
 }
-  claim @frame.can_be_shown()
+  claim @frame.can_be_shown() and is_photo_size(@frame.width, @frame.height)
   claim if @stream is some(stream) { stream.covers(@frame) } else { @frame.has_blocks() }
   claim every slot in @slots { slot.is_in(@frame) }
 
@@ -341,13 +342,14 @@ fn Decoder.read_frame(edit self, segment: [u8], bytes_left: Size) {
 
   frame = Frame(width, height, components)
 
-  // A block takes at least a bit, so a small file can't ask for a huge allocation.
+  // A block takes at least a bit, so a frame with more than that is damaged.
   blocks = frame.components.sum(component => {
     (own_width, own_height) = frame.size_of(component)
     own_width.ceil_div(8) * own_height.ceil_div(8)
   })
 
   if blocks > 8 * bytes_left { fail Problem.damaged }
+  if not is_photo_size(width, height) { fail Problem.too_large }
 
   if frame.components.map(each => each.id) == "RGB".bytes { @is_rgb = true }
   @frame = frame

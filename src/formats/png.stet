@@ -1,6 +1,6 @@
 // Reads a PNG file of any depth and color type. Transparency is ignored, as a photo has none.
 import crc
-import /src/pictures { Picture, Side }
+import /src/pictures { Picture, Side, is_photo_size }
 import ./exif { Orientation }
 import ./inflate
 import ./problem { Problem }
@@ -54,6 +54,7 @@ fn next_chunk(file: [u8], edit at: Size) -> ([u8], [u8]) {
 pub fn decode(file: [u8]) -> Picture {
   claim never panics
   claim terminates
+  claim if succeeds { is_photo_size(result.width(), result.height()) }
 
   if not is_png(file) { fail Problem.other_format }
 
@@ -136,10 +137,15 @@ fn Header.passes(self) -> List<Pass> {
 
 fn Header.read_pixels(self, compressed: [u8], palette: [u8]) -> Picture {
   claim never panics
+  claim if succeeds { is_photo_size(result.width(), result.height()) }
+  claim before inflate.inflate(_, _) { is_photo_size(@width, @height) }
 
   // The picture isn't allocated until the data has been shown to fill it.
   passes = @passes()
   size = Size.of(passes.sum(pass => pass.size())) else fail Problem.damaged
+  if size / inflate.max_ratio > compressed.size { fail Problem.damaged }
+  if not is_photo_size(@width, @height) { fail Problem.too_large }
+
   var data = inflate.inflate(compressed, size), at = 0
 
   var picture = Picture.blank(@width, @height)
