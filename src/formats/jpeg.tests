@@ -69,6 +69,22 @@ test "a small file can't claim to be huge" {
   expect decode(file) fails :damaged
 }
 
+// A gray progressive file of one block. After its first scan comes one more, so many times over.
+fn with_scans(first: u8, last: u8, bits: u8, times: Size) -> List<u8> {
+  concat([
+    concat([[0xff, 0xd8, 0xff, 0xdb, 0, 67, 0], [1; 64]]),
+    [0xff, 0xc2, 0, 11, 8, 0, 8, 0, 8, 1, 1, 0x11, 0],
+    concat([[0xff, 0xc4, 0, 38, 0x00, 1], [0; 16], [0x10, 1], [0; 16]]),
+    [0xff, 0xda, 0, 8, 1, 1, 0, 0, 0, 0, 0x7f],
+    List.filled(times, concat([[0xff, 0xda, 0, 8, 1, 1, 0, first, last, bits, 0x7f]])).flatten(),
+    [0xff, 0xd9],
+  ])
+}
+
+test "a small file can't ask for thousands of passes over its picture" {
+  expect decode(with_scans(1, 63, 0x10, 2000)) fails :damaged
+}
+
 table Victim  | file: Str {
   plain       | "420.jpg"
   gray        | "gray.jpg"
