@@ -85,6 +85,17 @@ test "a small file can't ask for thousands of passes over its picture" {
   expect decode(with_scans(1, 63, 0x10, 2000)) fails :damaged
 }
 
+type Coefficient = u8 where it < 64
+
+// The standard lets each of a block's 64 coefficients be sent 14 times, a bit at a time.
+test "no kind of scan can make more work than a valid file could" (a: Coefficient, b: Coefficient) {
+  (first, last) = if min(a, b) == 0 { (u8(0), u8(0)) } else { (u8(min(a, b)), u8(max(a, b))) }
+  bits: u8 = each(0x00, 0x10)
+  too_many = 14 * 64 / (Int(last) - first + 1) + 1
+  expect decode(with_scans(first, last, bits, 14)).width() == 8
+  expect decode(with_scans(first, last, bits, too_many)) fails :damaged
+}
+
 table Victim  | file: Str {
   plain       | "420.jpg"
   gray        | "gray.jpg"
