@@ -27,6 +27,7 @@ type Decoder {
   orientation: Orientation = :upright,
   is_rgb: Bool = false,
   is_progressive: Bool = false,
+  coefficients_sent: u16 = 0,
 }
 
 // Whether any frame is sound, and has a stream or its blocks once a scan has named a component.
@@ -355,6 +356,9 @@ fn Decoder.read_frame(edit self, segment: [u8], bytes_left: Size) {
   @frame = frame
 }
 
+// A coefficient's top bits are sent once, and then up to 13 more, one at a time.
+const most_passes = 14
+
 // Returns where the scan's data ends.
 fn Decoder.read_scan(edit self, header: [u8], file: [u8], start: Size) -> Size {
   proved require @is_sound() and start <= file.size
@@ -387,6 +391,11 @@ fn Decoder.read_scan(edit self, header: [u8], file: [u8], start: Size) -> Size {
   } else {
     (Pass.whole, Band { first: 0, last: 63, low_bit: 0 })
   }
+
+  // A scan of a few bytes can go over every block, so endless scans could take hours.
+  sent = @coefficients_sent + members.size * (Int(band.last) - band.first + 1)
+  if sent > most_passes * 64 * frame.components.size { fail Problem.damaged }
+  @coefficients_sent = u16(sent)
 
   scan = Scan { members, pass, band, restart_interval: @restart_interval }
   if @may_stream and jpeg_stream.open(file, start, scan, frame) is some((stream, end)) {
