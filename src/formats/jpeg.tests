@@ -45,10 +45,32 @@ test "a progressive file that's cut short anywhere is damaged" {
 
 test "a photo is turned as its Exif data says" {
   file = sample("444.jpg")
-  tiff = concat(["MM", [0, 42, 0, 0, 0, 8, 0, 1, 1, 0x12, 0, 3, 0, 0, 0, 1, 0, 6, 0, 0]])
-  turned = decode(concat([file[..2], [0xff, 0xe1, 0, 30], "Exif\0\0", tiff, file[2..]]))
+  turned = decode(concat([file[..2], exif_segment(6), file[2..]]))
   expect (turned.width(), turned.height()) == (29, 37)
   expect turned.green.at(28, 5) == decode(file).green.at(5, 0)
+}
+
+fn segment(marker: u8, body: [u8]) -> List<u8> {
+  concat([[0xff, marker], u16(body.size + 2).be_bytes(), body])
+}
+
+fn exif_segment(value: u8) -> List<u8> {
+  tiff = concat(["MM", [0, 42, 0, 0, 0, 8, 0, 1, 1, 0x12, 0, 3, 0, 0, 0, 1, 0, value, 0, 0]])
+  segment(0xe1, concat(["Exif\0\0", tiff]))
+}
+
+fn adobe_segment(transform: u8) -> List<u8> {
+  segment(0xee, concat(["Adobe", [0; 6], [transform]]))
+}
+
+test "Exif data that runs on into a second segment still turns it" {
+  (file, rest) = (sample("444.jpg"), segment(0xe1, "Exif\0\0the rest of a long note"))
+  expect open(concat([file[..2], exif_segment(6), rest, file[2..]])).size() == (29, 37)
+}
+
+test "a stray Adobe segment doesn't change a JFIF file's colors" {
+  file = sample("444.jpg")
+  expect decode(concat([file[..20], adobe_segment(0), file[20..]])) == decode(file)
 }
 
 test "kinds that aren't supported are named" {
