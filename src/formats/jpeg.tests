@@ -73,6 +73,40 @@ test "a stray Adobe segment doesn't change a JFIF file's colors" {
   expect decode(concat([file[..20], adobe_segment(0), file[20..]])) == decode(file)
 }
 
+test "of any two Exif segments, the first counts" {
+  (file, first, second) = (sample("444.jpg"), each(1..=8), each(0..=8))
+  both = concat([file[..2], exif_segment(u8(first)), exif_segment(u8(second)), file[2..]])
+  expect open(both).orientation == Orientation.all[first - 1]
+}
+
+// The sample's own first segment is replaced, by the others in either order. The components of
+// "rgb" are named R, G and B.
+fn is_read_as_rgb(name: Str, has_jfif: Bool, transform: u8?) -> Bool {
+  file = sample("{name}.jpg")
+  jfif = sample("444.jpg")[2..if has_jfif { 20 } else { 2 }]
+  adobe = transform.map(value => adobe_segment(value)) else []
+  rest = file[4 + file.load_be16(4)..]
+  is_rgb = open(concat([file[..2], jfif, adobe, rest])).is_rgb
+  expect open(concat([file[..2], adobe, jfif, rest])).is_rgb == is_rgb
+  is_rgb
+}
+
+// These are libjpeg's answers.
+test is_read_as_rgb {
+  "444", false, none => false
+  "444", false, 0    => true
+  "444", false, 1    => false
+  "444", true, none  => false
+  "444", true, 0     => false
+  "444", true, 1     => false
+  "rgb", false, none => true
+  "rgb", false, 0    => true
+  "rgb", false, 1    => false
+  "rgb", true, none  => false
+  "rgb", true, 0     => false
+  "rgb", true, 1     => false
+}
+
 test "kinds that aren't supported are named" {
   expect decode(sample(each("cmyk.jpg", "arithmetic.jpg"))) fails :unusual_jpeg
   expect decode("GIF89a") fails :other_format
