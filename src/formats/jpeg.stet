@@ -24,8 +24,9 @@ type Decoder {
   steps: Map<u8, Matrix> = Map(),
   codes: Map<u8, PrefixCode> = Map(),
   restart_interval: u16 = 0,
-  orientation: Orientation = :upright,
-  is_rgb: Bool = false,
+  orientation: Orientation? = none,
+  is_jfif: Bool = false,
+  adobe_transform: u8? = none,
   is_progressive: Bool = false,
   coefficients_sent: u16 = 0,
 }
@@ -250,22 +251,32 @@ pub fn open(file: [u8], may_stream: Bool = true) -> Jpeg {
       0xda => at = decoder.read_scan(segment, file, at)
       0xdb => decoder.read_steps(segment)
       0xdd => decoder.restart_interval = segment.be16(0) else fail Problem.damaged
+      0xe0 if segment.starts_with("JFIF\0") => decoder.is_jfif = true
       0xe1 if segment.starts_with("Exif\0\0") => {
-        decoder.orientation = exif.read_orientation(segment[6..]) else :upright
+        decoder.orientation = decoder.orientation else exif.read_orientation(segment[6..])
       }
-      0xee if segment.starts_with("Adobe") => decoder.is_rgb = segment.get(11) == 0
+      0xee if segment.starts_with("Adobe") => decoder.adobe_transform = segment.get(11)
       else => {}
     }
   }
 
   frame = take decoder.frame else fail Problem.damaged
   if frame.components.any(each => each.steps is none) { fail Problem.damaged }
+
+  // As in libjpeg, a JFIF segment outranks an Adobe one, and that outranks the components' names.
+  is_rgb = not decoder.is_jfif
+    and if decoder.adobe_transform is some(transform) {
+      transform == 0
+    } else {
+      frame.components.map(each => each.id) == "RGB".bytes
+    }
+
   Jpeg {
     slots: frame.slots(),
     frame,
     stream: take decoder.stream,
-    is_rgb: decoder.is_rgb,
-    orientation: decoder.orientation,
+    is_rgb,
+    orientation: decoder.orientation else :upright,
   }
 }
 
@@ -352,7 +363,6 @@ fn Decoder.read_frame(edit self, segment: [u8], bytes_left: Size) {
   if blocks > 8 * bytes_left { fail Problem.damaged }
   if not is_photo_size(width, height) { fail Problem.too_large }
 
-  if frame.components.map(each => each.id) == "RGB".bytes { @is_rgb = true }
   @frame = frame
 }
 
