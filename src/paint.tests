@@ -140,3 +140,7 @@ test "a sliver of other paint beside a door isn't furniture that has shifted" {
   other = each(lilac, cream)
   expect is_same(close_up(lilac), close_up(other), on_door(40)) == (other == lilac)
 }
+
+test "a deep red wall is the same paint, though its faint blue is a shade off" {
+  expect is_same(wall([130.0, 48.0, 5.0]), wall([130.0, 48.0, 6.0]), on_door(40))
+}
