@@ -144,3 +144,15 @@ test "a sliver of other paint beside a door isn't furniture that has shifted" {
 test "a deep red wall is the same paint, though its faint blue is a shade off" {
   expect is_same(wall([130.0, 48.0, 5.0]), wall([130.0, 48.0, 6.0]), on_door(40))
 }
+
+type Shade = Int where 1 <= it <= 240
+type Rounding = Int where -1 <= it <= 1
+
+test "no paint is made different by rounding its colors" (shades: [(Shade, Rounding); 3]) {
+  var one: Rgb = [0.0; 3], other: Rgb = [0.0; 3]
+  for channel, (shade, rounding) in shades {
+    (one[channel], other[channel]) = (F32(shade), F32(shade + rounding))
+  }
+
+  expect is_same(wall(one), wall(other), on_door(40))
+}
