@@ -163,11 +163,16 @@ fn Lighting.left_over(self, place: Seen) -> Color {
   rest
 }
 
+// Rounding, and a JPEG's coarse colors, can put a plain area this far off.
+const noise: F32 = 2.0 / 255.0
+
 fn Lighting.explains(self, place: Seen) -> Bool {
   var most = -F32.infinity(), least = F32.infinity()
   for channel, rest in @left_over(place) {
-    if not may_be_brighter(place.other[channel], rest) { most = max(most, rest) }
-    if not may_be_brighter(place.own[channel], -rest) { least = min(least, rest) }
+    // The tolerance covers noise in a bright channel, but a deep paint has a faint one.
+    doubt = max(noise / place.level(channel) - tint_tolerance / 2.0, 0.0)
+    if not may_be_brighter(place.other[channel], rest) { most = max(most, rest - doubt) }
+    if not may_be_brighter(place.own[channel], -rest) { least = min(least, rest + doubt) }
   }
 
   most - least < tint_tolerance and max(most, -least) < brightness_tolerance
