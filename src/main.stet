@@ -65,6 +65,11 @@ fn main() -> u8 {
     last prepare returned names and accounts_for(shoot.photos, names)
   }
 
+  // Those would hold if nothing were printed. A run that sorts a folder and ends well has printed.
+  claim if result <= 1 {
+    after prepare(_, _) returned _ { io.write_stdout returned _ }
+  }
+
   options = cli.read<Options>("wideroom") catch e { return cli.report(e) }
   (folder, out) = (options.photos.path(), options.out.path())
   names = prepare(folder, out) catch e { return complain(:not_started, e.reason) }
@@ -97,6 +102,8 @@ fn main() -> u8 {
 }
 
 fn complain(outcome: Outcome, message: Str) -> u8 {
+  claim result == outcome.exit_code
+
   io.report(outcome.exit_code, "wideroom: {system.unquoted_line(message)}")
 }
 
