@@ -2,8 +2,9 @@
 
 ## Open questions
 - How different is "plainly different" paint? The limits below keep the ticket's closest pair, cream and peach, apart. They were all set on made-up rooms, and should be checked against a real shoot.
-- A real camera's tone curve changes a wall's color along with the exposure, which can look like other paint. In doubt the shots are split, as mixing is worse. With a strong curve and uneven light, a trial lost one good join in five. Is that too many?
-- Should a photo over some number of pixels be refused? The spec gives no limit, so none is set. But a small PNG or progressive JPEG can decode to many gigabytes, and running out of memory ends the whole run.
+- Should an overlap that shows no paint ever join? It does if it has 30 spots, as a bookcase must. But then a patterned door can break rule 8, when the walls are out of the overlap, or are a sliver of the door's own white, or are burnt out. Comparing the walls outside the overlap helps little, and in a trial under mixed lighting it split 13 good pairs of 30.
+- Should exposure brackets be merged? They're blended like any other shots, so an overexposed one turns the walls gray.
+- Is 500 megapixels the right limit for a photo? The spec gives none, but without one a small file can use up the memory. A lower one would suit a small machine better.
 
 ## Rules that must always hold
 1. The fast comparison of two signatures gives exactly the distance that counting bit by bit does.
@@ -20,13 +21,15 @@
 - A rival match is nearly equal unless it's at least 12 bits and a third farther away than the best.
 - A corner's look-alike in its own photo counts as a second match.
 - Two photos are joined if at least 12 separate spots agree on one motion, and 85% of the texture and 70% of all the detail in their overlap is in both. A detail may have shifted by up to a tenth of the photo sideways, and a twenty-fifth up or down.
-- Two photos whose overlap shows different paint are neither joined nor listed under "Thin overlap". The matched spots show how exposure and white balance changed. Paint differs if, after that, its red, green and blue are 3% out of step, or its brightness is a fifth off. With 30 spots or more above the bottom third of the photo, a strong change of light is allowed somewhat more. A quarter of the plain area may differ, for furniture that has shifted.
+- Two photos whose overlap shows different paint are neither joined nor listed under "Thin overlap". The matched spots show how exposure and white balance changed. Paint differs if, after that, its red, green and blue are 3% out of step, or its brightness is a fifth off. With 30 spots or more above the bottom third of the photo, the change may follow a camera's tone curve. A faint color may be two shades off. A quarter of the plain area may differ, for furniture that has shifted, if in one photo or the other it has the color of something that both show.
+- An overlap doesn't count if most of its plain area is burnt to white in one photo and tinted in the other.
 - An overlap with under 30 spots may be just a door, so it only counts if a fifth of its plain area is the same paint, in a tint other than the door's. It doesn't count if its spots are burnt out. So a door alone doesn't join shots of a white or gray room.
 - An overlap with 4 to 11 spots is reported as too thin, unless the two photos ended up in one group anyway.
 - A join with under 20 spots, or under 15% of a photo, gets a warning, unless firmer joins connect the same photos.
 - Rooms are numbered in the order of their first files' names, and a room's photos are listed from left to right.
 - Subfolders, pipes, devices and hidden files that aren't pictures are ignored. Any other file that can't be read is unmatched, with the reason. So is a link that leads out of the folder.
-- A photo is turned upright by its Exif tag. Transparency and color profiles are ignored, and a view has no metadata.
+- A photo can't be read if it's over 500 megapixels, 65,535 pixels a side or 4 GiB. A JPEG whose scans send more than a valid one's could is damaged.
+- A photo is turned upright by its Exif tag, the first if a JPEG has several. Transparency and color profiles are ignored, and a view has no metadata.
 - Photos are bent onto a cylinder when that fits their matches clearly better, so straight lines may curve.
 - A view has its photos' resolution, unless that would pass JPEG's 65,500 pixels a side, or four times the photos' pixels. It isn't cropped, and what no photo covers is black.
 - A full circle is unrolled, so its two ends show the same wall.

@@ -41,18 +41,19 @@ These times are for made-up rooms, on four cores:
 | 60 JPEGs of 6000 x 4000 and 3 MB, in 10 rooms | 3.3 s | 5.5 s | 145 MB |
 | 400 JPEGs of 1728 x 1152, in 80 rooms | 6.6 s | 22 s | 185 MB |
 
-Comparing takes time in proportion to the square of the number of photos. PNGs, progressive JPEGs and photos that their Exif tag turns are decoded whole, so six of 24 megapixels take about 500 MB. An x86 processor from before AVX2 has no fused multiply-add, and may be much slower.
+Comparing takes time in proportion to the square of the number of photos, and a pair that overlaps takes far longer than one that doesn't: 120 shots of one wall take over half a minute. PNGs, progressive JPEGs and photos that their Exif tag turns are decoded whole, so six of 24 megapixels take about 500 MB. An x86 processor from before AVX2 has no fused multiply-add, and may be much slower.
 
 ## What's proved
 Apart from the one about the readers, these are about runs that finish: they don't rule out a panic.
 
 - **Distances are exact.** Every vector or word-at-a-time distance between two signatures is the number of bits in which they differ.
 - **The evidence is exactly the clear matches.** A corner with two nearly equal matches, or with a look-alike that's nearly as near, is never among it. Every other match within 64 bits is, so the shortlist and its rough counts of bits lose none.
-- **Only evidence is used.** Nothing else reaches the trials, and every spot of every overlap is one of those matches. A corner's look-alike is the most similar of all the other peaks found at its size. Finding the peaks and making their signatures are only tested.
+- **Only evidence is used.** Nothing else reaches the trials, and every spot of every overlap is one of those matches. A corner's look-alike is the most similar of all the other peaks found at its size. Finding the peaks, making their signatures and giving each corner its own peak's are only tested.
 - **Groups follow the joins.** Every pair of photos that could be read is searched. Two that are joined share a group, and two that no chain of joins connects don't. Whether the search judges a pair rightly is only tested.
-- **The report lists every file exactly once,** on a line of its own, under the view that its group was laid out in or under "Unmatched". Only a file whose name starts with a dot can be left out. "Thin overlap" may name a photo again. Listing the folder, and that a view's pixels show all of its photos, are only tested.
+- **The report lists every file exactly once,** on a line of its own, under the view that its group was laid out in or under "Unmatched". Only a file whose name starts with a dot can be left out. "Thin overlap" may name a photo again. A run that sorts a folder and exits with 0 or 1 has printed the report. Listing the folder, and that a view's pixels show all of its photos, are only tested.
 - **The order of the photos never changes which are put together,** so nor does renaming them. The proof starts from each photo's corners and thumbnail. That those don't depend on its name is only tested.
 - **No file makes the JPEG or PNG reader panic or loop forever,** by either way of decoding a scan, when it's shrunk or when it's read again for a view. That doesn't cover running out of memory or taking long, or the steps after the reading.
+- **No photo that's opened is over 500 megapixels,** or 65,535 pixels a side, and no file over 4 GiB is read whole. That a video isn't read whole, and the limit on a JPEG's scans, are only tested.
 - **The program only lists and reads files, makes folders, and saves under names that are free.** It uses the clock and the system's random numbers only in saving.
 
 ## What's checked as it runs
@@ -69,8 +70,11 @@ Apart from the one about the readers, these are about runs that finish: they don
 
 ## Limits
 - Rooms with the same door and the same paint can't always be told apart, and nor can any two whose overlapping parts really look the same.
+- A patterned door, or a window with the same view, can still join rooms of different paint if the overlap hides that: when it shows no wall, or only a sliver that in one room is the door's own white, or walls that are burnt out.
 - An overlap that shows only bare wall or a plain door may be missed.
 - A large change of exposure or white balance can be taken for other paint, and split a room, if the overlap has little detail or is burnt out. Lock both on the camera if you can.
+- In black-and-white photos, an overlap with under 30 matching spots is neither joined nor listed as thin.
+- Exposure brackets aren't merged, and an overexposed one turns a view's walls gray. Use one shot of each.
 - Near furniture that hides much of an overlap's detail in one shot can split a room too.
 - On a tiled wall, a stray corner that shows on only one tile can still be matched, but a join takes twelve that agree.
-- A PNG or a progressive JPEG that decodes to more than the machine's memory ends the whole run, however small its file is.
+- A PNG or a progressive JPEG of near 500 megapixels takes from 1.5 GB to several, and each core may be reading one. Running out of memory ends the whole run.

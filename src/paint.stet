@@ -5,7 +5,7 @@ import ./consensus { Consensus }
 import ./geometry { Point }
 import ./pictures { Picture, Thumbnail, burnt_out }
 
-// A door alone seldom gives this many matching spots. A painting, a window or a bookcase usually
+// A plain door seldom gives this many matching spots. A painting, a window or a bookcase usually
 // does.
 const plenty_of_spots = 30
 
