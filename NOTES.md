@@ -1,10 +1,7 @@
 # Notes
 
 ## Open questions
-- How different is "plainly different" paint? The limits below keep the ticket's closest pair, cream and peach, apart. They were all set on made-up rooms, and should be checked against a real shoot.
-- Should an overlap that shows no paint ever join? It does if it has 30 spots, as a bookcase must. But then a patterned door can break rule 8, when the walls are out of the overlap, or are a sliver of the door's own white, or are burnt out. Comparing the walls outside the overlap helps little, and in a trial under mixed lighting it split 13 good pairs of 30.
-- Should exposure brackets be merged? They're blended like any other shots, so an overexposed one turns the walls gray.
-- Is 500 megapixels the right limit for a photo? The spec gives none, but without one a small file can use up the memory. A lower one would suit a small machine better.
+- Should a full circle be kept however thin its band is? The ticket says so, so one steep shot in a circle can leave a strip.
 
 ## Rules that must always hold
 1. The fast comparison of two signatures gives exactly the distance that counting bit by bit does.
@@ -16,6 +13,8 @@
 7. Renaming my photos never changes which ones are put together.
 8. Rooms that are plainly painted different colors never share a picture because of a door that they both have.
 9. A damaged file never stops the rest of the folder from being sorted.
+10. Every pixel of a listing view comes from a photo of that group. There's never an uncovered edge, corner or hole, at any size.
+11. Asking for listing views never changes which photos are put together, and every group still gets its view.
 
 ## Other rules
 - A rival match is nearly equal unless it's at least 12 bits and a third farther away than the best.
@@ -30,7 +29,11 @@
 - Subfolders, pipes, devices and hidden files that aren't pictures are ignored. Any other file that can't be read is unmatched, with the reason. So is a link that leads out of the folder.
 - A photo can't be read if it's over 500 megapixels, 65,535 pixels a side or 4 GiB. A JPEG whose scans send more than a valid one's could is damaged.
 - A photo is turned upright by its Exif tag, the first if a JPEG has several. Transparency and color profiles are ignored, and a view has no metadata.
-- Photos are bent onto a cylinder when that fits their matches clearly better, so straight lines may curve.
-- A view has its photos' resolution, unless that would pass JPEG's 65,500 pixels a side, or four times the photos' pixels. It isn't cropped, and what no photo covers is black.
-- A full circle is unrolled, so its two ends show the same wall.
+- Without `--listing`, photos are bent onto a cylinder when that fits their matches clearly better, so straight lines may curve.
+- A view has its photos' resolution, unless that would pass JPEG's 65,500 pixels a side, or four times the photos' pixels. A listing view is held to those limits before it's cropped.
+- Without `--listing`, a view isn't cropped, and what no photo covers is black. A full circle is unrolled, so its two ends show the same wall.
+- A listing view is an upright cylinder if a camera that turned on the spot fits the matches clearly better than one that moved along a wall. Otherwise it's flat. A cylinder ends 60 degrees above and below the horizon.
+- A listing view is cut to the largest level rectangle that its photos cover, to within 2%, and is never more than one turn wide. A photo is "mostly cropped out" if under half of its own pixels are in that.
+- A listing view is a full circle, exactly one turn wide, if its joins and a covered level band both go all the way round. It's cut halfway between the middle of the photo whose name sorts first and that of the next one to its left.
+- `--max-side` shrinks a listing view after it's cropped, and never enlarges one.
 - If a photo changes during a run, its room's view isn't saved.
