@@ -1,0 +1,106 @@
+// Turns and zooms all of a group's cameras at once, until their ties meet (bundle adjustment).
+import vectors { vec3 }
+import ./cameras { Camera, Link, rotation_by, typical_length }
+import ./geometry { Point }
+
+// A camera can turn about three axes, and zoom.
+const freedoms = 4
+
+fn nudged(camera: Camera, amounts: [F64]) -> Camera {
+  turned = camera.turned(rotation_by(vec3(amounts[0], amounts[1], amounts[2])))
+  Camera { ..turned, focal: camera.focal * amounts[3].exp() }
+}
+
+const max_rounds = 30
+
+// In radians. A longer step may overshoot, and a shorter one moves nothing by a pixel.
+const longest_step = 0.4
+const shortest_step = 1e-5
+
+// Each round is a step of the Gauss-Newton method.
+pub fn adjusted(take found: List<Camera>, links: [Link]) -> List<Camera> {
+  for _ in 0..max_rounds {
+    var equations = Equations(found.size * freedoms)
+    for link in links { equations.add(link, found[link.first], found[link.second]) }
+
+    step = equations.solve()
+    length = step.map(each => each.abs()).max_by(each => each) else break
+    if length < shortest_step { break }
+    amounts = step.map(each => each * min(longest_step / length, 1.0))
+    for i, edit camera in found { camera = nudged(camera, amounts.chunk(i, freedoms)) }
+  }
+
+  found
+}
+
+// The normal equations. Each row ends with its right-hand side.
+type Equations { rows: List<List<F64>> }
+
+// Turning every camera alike changes nothing. This keeps them still in any such direction.
+const stiffness = 1e-6
+
+fn Equations.new(size: Size) -> Equations {
+  var rows = List.filled(size, List.filled(size + 1, 0.0))
+  for i, edit row in rows { row[i] = stiffness }
+  Equations { rows }
+}
+
+// Slopes are measured over a nudge of this size.
+const nudge = 1e-7
+
+fn Equations.add(edit self, link: Link, first: Camera, second: Camera) {
+  misses = link.misses(first, second)
+  slopes = List.filled_by(2 * freedoms, freedom => {
+    var amounts = [0.0; freedoms], pair = [first, second]
+    amounts[freedom % freedoms] = nudge
+    pair[freedom / freedoms] = nudged(pair[freedom / freedoms], amounts)
+    moved = link.misses(pair[0], pair[1])
+    List.filled_by(misses.size, i => {
+      Point { x: (moved[i].x - misses[i].x) / nudge, y: (moved[i].y - misses[i].y) / nudge }
+    })
+  })
+
+  // A tie that misses by far more than the link's others, as on near furniture, counts for little.
+  usual = 2.0 * typical_length(misses) + shortest_step
+  weights = misses.map(miss => 1.0 / (1.0 + dot(miss, miss) / (usual * usual)))
+  starts = [link.first * freedoms, link.second * freedoms]
+  for a, own in slopes {
+    edit row = @rows[starts[a / freedoms] + a % freedoms]
+    for b, other in slopes {
+      row[starts[b / freedoms] + b % freedoms] += weighted_dot(weights, own, other)
+    }
+
+    row[row.size - 1] -= weighted_dot(weights, own, misses)
+  }
+}
+
+fn dot(a: Point, b: Point) -> F64 { a.x * b.x + a.y * b.y }
+
+fn weighted_dot(weights: [F64], a: [Point], b: [Point]) -> F64 {
+  var total = 0.0
+  for i, weight in weights { total += weight * dot(a[i], b[i]) }
+  total
+}
+
+// Gaussian elimination. The matrix is positive definite, so no rows need to be swapped.
+fn Equations.solve(take self) -> List<F64> {
+  size = @rows.size
+  for i in 0..size {
+    pivot = copy @rows[i]
+    for edit row in @rows[i + 1..] {
+      // Most pairs of photos have no link.
+      if row[i] == 0.0 { continue }
+      factor = row[i] / pivot[i]
+      for k in i..=size { row[k] -= factor * pivot[k] }
+    }
+  }
+
+  var answer = List.filled(size, 0.0)
+  for i, row in reverse @rows {
+    var rest = row[size]
+    for k in i + 1..size { rest -= row[k] * answer[k] }
+    answer[i] = rest / row[i]
+  }
+
+  answer
+}
