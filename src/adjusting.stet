@@ -21,7 +21,10 @@ const shortest_step = 1e-5
 pub fn adjusted(take found: List<Camera>, links: [Link]) -> List<Camera> {
   for _ in 0..max_rounds {
     var equations = Equations(found.size * freedoms)
-    for link in links { equations.add(link, found[link.first], found[link.second]) }
+    for link in links {
+      equations.add_ties(link, found[link.first], found[link.second])
+      equations.add_zoom(link, (found[link.first].focal / found[link.second].focal).ln())
+    }
 
     step = equations.solve()
     length = step.map(each => each.abs()).max_by(each => each) else break
@@ -48,7 +51,7 @@ fn Equations.new(size: Size) -> Equations {
 // Slopes are measured over a nudge of this size.
 const nudge = 1e-7
 
-fn Equations.add(edit self, link: Link, first: Camera, second: Camera) {
+fn Equations.add_ties(edit self, link: Link, first: Camera, second: Camera) {
   misses = link.misses(first, second)
   slopes = List.filled_by(2 * freedoms, freedom => {
     var amounts = [0.0; freedoms], pair = [first, second]
@@ -71,6 +74,22 @@ fn Equations.add(edit self, link: Link, first: Camera, second: Camera) {
     }
 
     row[row.size - 1] -= weighted_dot(weights, own, misses)
+  }
+}
+
+// Photos whose focal lengths are within about this share of each other likely had the same one.
+const same_zoom = 0.005
+
+// Ties that are all on one painting say little about the zoom, so a small one is pulled to nothing.
+// Ties that are well spread outweigh this, so a lens can still zoom a little as it focuses.
+fn Equations.add_zoom(edit self, link: Link, zoom: F64) {
+  weight = 1.0 / (1.0 + (zoom / same_zoom).powi(2)).powi(2)
+  (first, second) = (link.first * freedoms + 3, link.second * freedoms + 3)
+  for (own, other, excess) in [(first, second, zoom), (second, first, -zoom)] {
+    edit row = @rows[own]
+    row[own] += weight
+    row[other] -= weight
+    row[row.size - 1] -= weight * excess
   }
 }
 

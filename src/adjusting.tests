@@ -15,3 +15,11 @@ test "a few wrong matches hardly count" {
   for edit tie in link.ties[..link.ties.size / 8] { tie.to.y += 0.05 }
   expect worst_error(adjusted([aimed(0.0), aimed(30.0)], [link]), truth) < 0.2
 }
+
+test "photos that weren't zoomed get one focal length, though their ties are close together" {
+  truth = [aimed(0.0, 10.0), aimed(35.0, 10.0)]
+  var link = link_between(truth, 0, 1)
+  link.ties.retain(tie => tie.from.squared_distance(Point { x: 0.3, y: 0.2 }) < 0.015)
+  found = adjusted(truth, [link])
+  expect found[0].focal.is_near(found[1].focal, 1e-4)
+}

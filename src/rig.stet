@@ -1,0 +1,93 @@
+// Works out whether a group was shot by turning on the spot, and if so where each photo points.
+import vectors { Vec3 }
+import extra/space { Mat3, Quat }
+import ./adjusting { adjusted }
+import ./cameras { Camera, Link, Ray, rotation_by, typical_length }
+import ./geometry { Point, Similarity, best_fit }
+
+// `links` has those that the cameras agree with. Each leads from the first photo, or from one that
+// an earlier link led to.
+pub data Rig { cameras: List<Camera>, links: List<Link> }
+
+// Returns none if the camera seems to have moved along a wall. `links` has to connect the photos.
+pub fn fit(count: Size, links: [Link]) -> Rig? {
+  var spare = links.sorted_by(link => -link.ties.size)
+  var rig = chained(count, edit spare)
+  rig.add_agreeing(edit spare)
+  if rig.is_turned() { rig } else { none }
+}
+
+// Adds one photo at a time, by the first spare link that leads to a new one.
+fn chained(count: Size, edit spare: List<Link>) -> Rig {
+  var rig = Rig { cameras: List.filled(count, Camera {}), links: [] }, reached = Set<Size>.of([0])
+  while spare.find_where(each => reached.has(each.first) != reached.has(each.second)) is some(at) {
+    var link = spare.remove(at)
+    if reached.has(link.second) { link = link.reversed() }
+    rig.cameras[link.second] = guess_second(link, rig.cameras[link.first])
+    reached.add(link.second)
+    rig.links.push(link)
+  }
+
+  Rig { ..rig, cameras: adjusted(rig.cameras, rig.links) }
+}
+
+// Lines up the middles of the ties, and then turns about that.
+fn guess_second(link: Link, first: Camera) -> Camera {
+  motion = flat_motion(link)
+  second = Camera { ..first, focal: first.focal * motion.scale() }
+  var from: Ray = Vec3.zero(), to: Ray = Vec3.zero()
+  for tie in link.ties {
+    (from, to) = (from + first.ray(tie.from), to + second.ray(tie.to))
+  }
+
+  swing = Quat.rotation_between(to, from) else panic("a photo's rays all point ahead")
+  second
+    .turned(Mat3.from_quat(swing))
+    .turned(rotation_by(from.scale(-motion.turn() / from.length())))
+}
+
+fn flat_motion(link: Link) -> Similarity {
+  best_fit(link.ties) else panic("a join's spots are apart, and agree on a motion")
+}
+
+fn Rig.add(edit self, more: [Link]) {
+  @links.extend(more)
+  @cameras = adjusted(@cameras.take(), @links)
+}
+
+// A link that misses by this many times what's usual contradicts stronger ones, and is left out.
+const contradiction = 30.0
+
+fn Rig.add_agreeing(edit self, edit spare: List<Link>) {
+  loop {
+    limit = contradiction * @usual_miss()
+    agreeing = spare.filter(link => @typical_miss(link) < limit)
+    if agreeing.is_empty() { return }
+    spare.retain(link => @typical_miss(link) >= limit)
+    @add(agreeing)
+  }
+}
+
+fn Rig.typical_miss(self, link: Link) -> F64 {
+  typical_length(link.misses(@cameras[link.first], @cameras[link.second]))
+}
+
+// In long sides. Two copies of a photo match exactly, which says nothing about the camera.
+const least_miss = 5e-5
+
+fn Rig.usual_miss(self) -> F64 {
+  least_miss + @links.sum(link => @typical_miss(link)) / F64(@links.size)
+}
+
+// Turning a very long lens is the same as moving along a wall, so it has to fit clearly better.
+fn Rig.is_turned(self) -> Bool {
+  @usual_miss() < 0.7 * @links.sum(flat_miss) / F64(@links.size)
+}
+
+fn flat_miss(link: Link) -> F64 {
+  motion = flat_motion(link)
+  typical_length(link.ties.map(tie => {
+    landed = motion.apply(tie.from)
+    Point { x: landed.x - tie.to.x, y: landed.y - tie.to.y }
+  }))
+}

@@ -1,0 +1,36 @@
+import /test/tripod { aimed, link_between, worst_error }
+import ./geometry { Tie }
+
+fn in_a_row(truth: [Camera]) -> List<Link> {
+  List.filled_by(truth.size - 1, i => link_between(truth, i, i + 1))
+}
+
+test "a camera on a tripod is found, whatever its lens and its tilt" {
+  (focal, pitch) = (each(0.35, 0.67, 1.4), each(-20.0, 0.0, 20.0))
+  truth = List.filled_by(4, i => aimed(F64(i) * 20.0 / focal, pitch, 0.0, focal))
+  found = fit(4, in_a_row(truth)) else panic("it was taken for a wall")
+  expect worst_error(found.cameras, truth) < 0.5
+}
+
+test "so is a shot that's zoomed, on its side or upside down" {
+  odd = aimed(20.0, 5.0, each(0.0, 90.0, 180.0), each(0.67, 1.2))
+  truth = [aimed(0.0), odd, aimed(40.0)]
+  found = fit(3, in_a_row(truth)) else panic("it was taken for a wall")
+  expect worst_error(found.cameras, truth) < 0.3
+}
+
+test "a link that contradicts stronger ones is left out" {
+  truth = [aimed(0.0), aimed(25.0), aimed(50.0)]
+  (claimed, kept) = each((50.0, 3), (55.0, 2))
+  across = link_between([truth[0], truth[1], aimed(claimed)], 0, 2)
+  found = fit(3, in_a_row(truth) + [across]) else panic("it was taken for a wall")
+  expect found.links.size == kept and worst_error(found.cameras, truth) < 0.2
+}
+
+test "a camera that moved along a wall, or didn't move, wasn't turned" {
+  step = each(0.0, 0.4)
+  ties = link_between([aimed(0.0), aimed(0.0)], 0, 1).ties
+  moved = ties.map(tie => Tie { ..tie, to: Point { ..tie.to, x: tie.to.x - step } })
+  copied = ties.map(tie => Tie { ..tie, to: tie.from })
+  expect fit(2, [Link { first: 0, second: 1, ties: each(moved, copied) }]) is none
+}
