@@ -2,7 +2,7 @@
 // and one that no photo covers stays black.
 import masks
 import ./geometry { Point, Similarity }
-import ./layout { Placement }
+import ./layout { Placement, Reach }
 import ./patches { Patch, lead, spare_side }
 import ./pictures { Area, Side }
 import ./strips { Squares, Strip, strip_height, strip_width }
@@ -25,17 +25,17 @@ pub data Projection {
 pub fn Projection.new(placement: Placement, width: Side, height: Side) -> Projection {
   require width >= 2, height >= 2
 
-  (low, high) = layout.bounds([placement])
+  Reach { left, right, top, bottom } = placement.reach()
   Projection {
     back: placement.onto_view.inverse(),
     bend: placement.lens.bend,
     gain: placement.shot.gain,
     width,
     height,
-    left: low.x.to_int_clamped(0, 1 << 30),
-    right: (high.x + 1.0).to_int_clamped(0, 1 << 30),
-    top: low.y.ceil().to_int_clamped(0, 1 << 30),
-    bottom: (high.y.floor() + 1.0).to_int_clamped(0, 1 << 30),
+    left,
+    right,
+    top,
+    bottom,
   }
 }
 

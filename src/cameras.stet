@@ -1,6 +1,6 @@
 // A camera that's turned on the spot, and how well two of its positions explain their ties.
-import extra/space { Mat3, Quat }
 import vectors { Vec3, vec3 }
+import extra/space { Mat3, Quat }
 import ./geometry { Point, Tie }
 
 // A direction from the camera, with x to the right, y down and z ahead.

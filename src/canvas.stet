@@ -16,12 +16,9 @@ pub type Layer { source: Source, marks: List<Mark>, projection: Projection }
   claim @source.size() == (@projection.width, @projection.height)
 
 pub fn Layer.new(take source: Source, take marks: List<Mark>, placement: Placement) -> Layer {
-  // Sampling a photo that's much finer than the view would make patterns shimmer.
-  if placement.magnification() < 0.7 {
-    (own_width, own_height) = source.size()
-    long_side = placement.onto_view.scale().to_int_clamped(1)
-    (width, height) = pictures.size_within(own_width, own_height, long_side)
-    source = :whole(source.resized(max(width, 2), max(height, 2)).0)
+  if placement.needs_shrinking() {
+    (width, height) = placement.painted_size(source.size().0, source.size().1)
+    source = :whole(source.resized(width, height).0)
   }
 
   (width, height) = source.size()

@@ -10,6 +10,11 @@ pub fn Point.of_pixel(x: F64, y: F64, width: Int, height: Int) -> Point {
   Point { x: (x + 0.5 - F64(width) / 2.0) / unit, y: (y + 0.5 - F64(height) / 2.0) / unit }
 }
 
+// The bottom right of a photo of this size.
+pub fn Point.corner_of(width: Int, height: Int) -> Point {
+  Point.of_pixel(F64(width) - 0.5, F64(height) - 0.5, width, height)
+}
+
 pub fn Point.to_pixel(self, width: Int, height: Int) -> (F64, F64) {
   unit = F64(max(width, height))
   (@x * unit + F64(width) / 2.0 - 0.5, @y * unit + F64(height) / 2.0 - 0.5)

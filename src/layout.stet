@@ -1,4 +1,6 @@
 // Works out where each photo of a group goes in its wide view, and how large that view is.
+import ./cameras { Camera }
+import ./cylinder
 import ./exposure { Gain }
 import ./formats/jpeg_writer
 import ./geometry { Point, Similarity, Tie, best_fit, turn_between }
@@ -9,8 +11,15 @@ import ./pictures { Side }
 // A photo's number, its size in pixels, and how its colors are to be corrected.
 pub data Shot { photo: Size, width: Side, height: Side, gain: Gain = [1.0; 3] }
 
-// `onto_view` carries a place in the photo, once `lens` has bent it, to a pixel of the view.
-pub data Placement { shot: Shot, lens: Lens = Lens {}, onto_view: Similarity }
+// `onto_view` carries a place in the photo, once `lens` has bent it, to a pixel of the view. If
+// there's a `camera`, the place is unrolled from an upright cylinder around that instead, and
+// `onto_view` doesn't turn it.
+pub data Placement {
+  shot: Shot,
+  lens: Lens = Lens {},
+  camera: Camera? = none,
+  onto_view: Similarity,
+}
 
 // The placements go from left to right.
 pub data Layout { width: Side, height: Side, placements: List<Placement> }
@@ -131,6 +140,17 @@ pub fn Placement.magnification(self) -> F64 {
   @onto_view.scale() / F64(max(@shot.width, @shot.height))
 }
 
+// Sampling a photo that's much finer than the view would make patterns shimmer, so it's shrunk
+// first.
+pub fn Placement.needs_shrinking(self) -> Bool { @magnification() < 0.7 }
+
+// Returns the size that a photo of this size is painted from.
+pub fn Placement.painted_size(self, width: Side, height: Side) -> (Side, Side) {
+  if not @needs_shrinking() { return (width, height) }
+  shrunk = pictures.size_within(width, height, @onto_view.scale().to_int_clamped(1))
+  (max(shrunk.0, 2), max(shrunk.1, 2))
+}
+
 // The middle photo, by magnification, keeps its own resolution. The view is smaller if a JPEG
 // couldn't hold it, or if close-ups would blow it up to over four times the photos' pixels.
 fn fitting_scale(placements: [Placement]) -> F64 {
@@ -156,8 +176,27 @@ pub fn bounds(placements: [Placement]) -> (Point, Point) {
   (low, high)
 }
 
+// A photo is only painted in the view's columns from `left` up to `right`, and its rows from `top`
+// up to `bottom`.
+pub data Reach { left: Size, right: Size, top: Size, bottom: Size }
+
+pub fn Placement.reach(self) -> Reach {
+  (low, high) = bounds([self])
+  Reach {
+    left: low.x.to_int_clamped(0, 1 << 30),
+    right: (high.x + 1.0).to_int_clamped(0, 1 << 30),
+    top: low.y.ceil().to_int_clamped(0, 1 << 30),
+    bottom: (high.y.floor() + 1.0).to_int_clamped(0, 1 << 30),
+  }
+}
+
 // Returns points along the photo's top and bottom, which a lens makes into curves.
 fn Placement.outline(self) -> List<Point> {
+  if @camera is some(camera) {
+    return cylinder.outline(camera, Point.corner_of(@shot.width, @shot.height))
+      .map(point => @onto_view.apply(point))
+  }
+
   corner = Point.of_pixel(-0.5, -0.5, @shot.width, @shot.height)
   var points = List<Point>()
   for step in -64..=64 {
