@@ -1,6 +1,9 @@
 // Paints one photo onto one tile of a view. Each pixel is the weighted mean of the photos so far,
 // and one that no photo covers stays black.
 import masks
+import ./cameras { Camera }
+import ./coverage { Line }
+import ./cropping { Span }
 import ./geometry { Point, Similarity }
 import ./layout { Placement, Reach }
 import ./patches { Patch, lead, spare_side }
@@ -13,6 +16,7 @@ import ./vectors { Floats, Words, fused_sum, greater, lanes, lesser }
 pub data Projection {
   back: Similarity,
   bend: F64,
+  camera: Camera?,
   gain: [F32; 3],
   width: Side,
   height: Side,
@@ -29,6 +33,7 @@ pub fn Projection.new(placement: Placement, width: Side, height: Side) -> Projec
   Projection {
     back: placement.onto_view.inverse(),
     bend: placement.lens.bend,
+    camera: placement.camera,
     gain: placement.shot.gain,
     width,
     height,
@@ -48,6 +53,7 @@ pub type Tile {
   pub strips: List<Strip> = [],
   weights: List<Squares> = [],
   samples: List<Samples> = List.filled(2 * lanes, Samples {}),
+  sights: List<Sights> = List.filled(2 * lanes, Sights {}),
   corners: List<[Words; 4]> = List.filled(2 * lanes, [[0; lanes]; 4]),
 }
 
@@ -108,6 +114,19 @@ pub fn Projection.area_under(self, tile: Tile) -> Area? {
   (right, bottom) = (tile.left + strip_width, tile.top + tile.strips.size * strip_height)
   if right <= @left or tile.left >= @right or bottom <= @top or tile.top >= @bottom { return none }
 
+  (low, high) = if @camera is none {
+    @bent_bounds(tile, right, bottom)
+  } else {
+    try @upright_bounds(tile, right, bottom)
+  }
+
+  (left, width) = try @pixels_between(low.x, high.x, @width)
+  (top, height) = try @pixels_between(low.y, high.y, @height)
+  Area { left, top, width, height }
+}
+
+// Returns the top left and the bottom right of a box in the photo that holds the tile.
+fn Projection.bent_bounds(self, tile: Tile, right: Size, bottom: Size) -> (Point, Point) {
   // On the cylinder the tile is a rectangle, so its corners are its extremes.
   var low = Point { x: F64.infinity(), y: F64.infinity() }
   var high = Point { x: -F64.infinity(), y: -F64.infinity() }
@@ -122,9 +141,24 @@ pub fn Projection.area_under(self, tile: Tile) -> Area? {
   (first, last) = (@flattened(low.x), @flattened(high.x))
   (least, most) = (@flattened(F64(0).clamp(low.x, high.x)).1, max(first.1, last.1))
   (highest, lowest) = (min(low.y * least, low.y * most), max(high.y * least, high.y * most))
-  (left, width) = try @pixels_between(first.0, last.0, @width)
-  (top, height) = try @pixels_between(highest, lowest, @height)
-  Area { left, top, width, height }
+  (Point { x: first.0, y: highest }, Point { x: last.0, y: lowest })
+}
+
+// Part of the tile may be behind the camera, so this box only holds the part that's in the photo.
+fn Projection.upright_bounds(self, tile: Tile, right: Size, bottom: Size) -> (Point, Point)? {
+  corner = Point.corner_of(@width, @height)
+  var low = Point { x: F64.infinity(), y: F64.infinity() }
+  var high = Point { x: -F64.infinity(), y: -F64.infinity() }
+  for x in max(tile.left, @left)..min(right, @right) {
+    line = Line.of_column(x, @back, @camera)
+    span = line.rows_within(corner, Span { top: tile.top, bottom }) else continue
+    for place in [line.place_at(span.top), line.place_at(span.bottom - 1)] {
+      low = Point { x: min(low.x, place.x), y: min(low.y, place.y) }
+      high = Point { x: max(high.x, place.x), y: max(high.y, place.y) }
+    }
+  }
+
+  if low.x <= high.x { (low, high) } else { none }
 }
 
 // Returns where a column of the cylinder is in the photo, and how much taller it is there.
@@ -160,11 +194,18 @@ data Samples {
 
 // `patch` has to hold the projection's area under this tile.
 pub fn Tile.paint(edit self, projection: Projection, patch: Patch) {
+  if projection.camera is not none { projection.aim(@left, @top, edit @sights) }
   for i, edit strip in @strips {
     for half in 0..2 {
       top = @top + i * strip_height + half * 4
       if top + 4 <= projection.top or top >= projection.bottom { continue }
-      locate(projection, @left, top, edit @weights[i][half * 2..][..2], edit @samples)
+      edit weights = @weights[i][half * 2..][..2]
+      if projection.camera is none {
+        locate(projection, @left, top, edit weights, edit @samples)
+      } else {
+        locate_upright(projection, @sights, top - @top, patch.area, edit weights, edit @samples)
+      }
+
       blend(patch, @samples, edit @corners, projection.gain, half, edit strip)
     }
   }
@@ -247,6 +288,77 @@ simd fn locate(
 
       x = lesser(greater(fused_sum(from_center_x, half_width) - 0.5, 0.0), width - 1.0)
       y = lesser(greater(fused_sum(from_center_y, half_height) - 0.5, 0.0), height - 1.0)
+      out.left[k] = min(i32(x.to_int_clamped(0, 1 << 30)), last_left)
+      out.top[k] = min(i32(y.to_int_clamped(0, 1 << 30)), last_top)
+      out.across[k] = x - F32(out.left[k])
+      out.down[k] = y - F32(out.top[k])
+    }
+  }
+}
+
+// For each pixel of a square, the x, y and z of its column's `Line`, in the photo's pixels.
+data Sights { start: [Floats; 3] = [[0.0; lanes]; 3], step: [Floats; 3] = [[0.0; lanes]; 3] }
+
+// The lines start at the row `top`.
+fn Projection.aim(self, left: Size, top: Size, edit sights: [Sights]) {
+  unit = F64(max(@width, @height))
+  for square, edit out in sights {
+    // A column that's out of reach has no depth, or it might see the photo again a turn away.
+    out = Sights {}
+    for column in 0..4 {
+      x = left + 4 * square + column
+      if x < @left or x >= @right { continue }
+      line = Line.of_column(x, @back, @camera)
+      (start, step) = (line.ray_at(top), line.step)
+      for axis, scale in [unit, unit, 1.0] {
+        for k in column..lanes by 4 {
+          out.start[axis][k] = F32(start.component(axis) * scale)
+          out.step[axis][k] = F32(step.component(axis) * scale)
+        }
+      }
+    }
+  }
+}
+
+// This is `locate` for an upright cylinder, so many rows `below` the start of the sights. A pixel
+// that's outside the photo has no weight, and is sampled from the edge of `area`.
+simd fn locate_upright(
+  projection: Projection,
+  sights: [Sights],
+  below: Size,
+  area: Area,
+  edit weights: [[Floats; lanes]],
+  edit samples: [Samples],
+) {
+  require weights.size == 2, sights.size == samples.size, samples.size <= 2 * lanes
+
+  (half_width, half_height) = (F32(projection.width) * 0.5, F32(projection.height) * 0.5)
+  (first_x, first_y) = (F32(area.left), F32(area.top))
+  (last_left, last_top) = (i32(area.left + area.width - 2), i32(area.top + area.height - 2))
+  for square, edit out in samples {
+    Sights { start, step } = sights[square]
+    for k in 0..lanes {
+      y = F32(below) + F32(rows[k])
+      depth = start[2][k] + y * step[2][k]
+      scale = 1.0 / greater(depth, 1e-6)
+      out.across[k] = (start[0][k] + y * step[0][k]) * scale
+      out.down[k] = (start[1][k] + y * step[1][k]) * scale
+      out.share[k] = depth
+    }
+  }
+
+  for square, edit out in samples {
+    edit totals = weights[square % 2][square / 2]
+    for k in 0..lanes {
+      (from_center_x, from_center_y, depth) = (out.across[k], out.down[k], out.share[k])
+      inside = weight_at(nearness(from_center_x, half_width), nearness(from_center_y, half_height))
+      weight = if depth > 0.0 { inside } else { 0.0 }
+      total = totals[k] + weight
+      totals[k] = total
+      out.share[k] = if weight > 0.0 { weight / total } else { 0.0 }
+
+      x = lesser(greater(from_center_x + half_width - 0.5, first_x), F32(last_left) + 1.0)
+      y = lesser(greater(from_center_y + half_height - 0.5, first_y), F32(last_top) + 1.0)
       out.left[k] = min(i32(x.to_int_clamped(0, 1 << 30)), last_left)
       out.top[k] = min(i32(y.to_int_clamped(0, 1 << 30)), last_top)
       out.across[k] = x - F32(out.left[k])

@@ -1,8 +1,11 @@
 import random
+import vectors { vec3 }
 import /test/jpeg_maker
 import /test/plain/canvas as plain
 import /test/plain/jpeg_writer as plain_writer
 import /test/studio { Camera, facing, photograph }
+import /test/tripod
+import ./coverage
 import ./formats/jpeg
 import ./geometry { Point, Similarity }
 import ./layout { Layout, Shot }
@@ -90,6 +93,51 @@ test "the vector code paints what a plain lookup of each pixel finds" (bend: u8,
     inside = min(min(x + 0.5, 119.5 - x), min(y + 0.5, 89.5 - y))
     if inside > 0.05 { expect (F32(shade) - picture.red.sample(x, y)).abs() < 0.6 }
     if inside < -0.05 { expect shade == 0 }
+  }
+}
+
+test "it does on an upright cylinder too" (pitch: i8, roll: i8, is_jpeg: Bool) {
+  file = plain_writer.encode(studio.furnished_wall(1, 120, 90))
+  picture = jpeg.decode(file)
+  camera = tripod.aimed(0.0, F64(pitch) * 90.0 / 128.0, F64(roll), focal: 0.4)
+  placement = Placement {
+    shot: Shot { photo: 0, width: 120, height: 90 },
+    camera,
+    onto_view: facing(150.3, 80.6, span: 125.0),
+  }
+
+  source = if is_jpeg { photo.open(file) } else { Source.whole(picture) }
+  view = painted(300, 160, [Layer(source, source.resized(1, 1).1, placement)])
+  for at, shade in view.red.pixels {
+    (angle, below) = ((F64(at % 300) - 150.3) / 50.0, (F64(at / 300) - 80.6) / 50.0)
+    place = tripod.place_of(vec3(angle.sin(), below, angle.cos()), camera)
+    (x, y) = place?.to_pixel(120, 90) else (-9.0, -9.0)
+    inside = min(min(x + 0.5, 119.5 - x), min(y + 0.5, 89.5 - y))
+    if inside > 0.05 { expect (F32(shade) - picture.red.sample(x, y)).abs() < 0.6 }
+    if inside < -0.05 { expect shade == 0 }
+  }
+}
+
+test "every pixel that counts as covered gets painted" (seed: u16, is_flat: Bool) {
+  var rng = random.new(seed)
+  (turn, span) = (6.3 * rng.float(), 5.0 + 300.0 * rng.float() * rng.float())
+  camera = tripod.aimed(0.0, 180.0 * rng.float() - 90.0, turn.to_degrees(), 0.2 + rng.float())
+  placement = Placement {
+    shot: Shot { photo: 0, width: 100, height: 20 },
+    camera: if is_flat { none } else { camera },
+    onto_view: facing(
+      150.0 * rng.float(),
+      90.0 * rng.float(),
+      if is_flat { turn } else { 0.0 },
+      span,
+    ),
+  }
+
+  view = painted(150, 90, [Layer(:whole(all_of(200)), [], placement)])
+  for x, column in coverage.columns(Layout { width: 150, height: 90, placements: [placement] }) {
+    for rows in column {
+      for y in rows.top..rows.bottom { expect view.red.at(x, y) == 200 }
+    }
   }
 }
 
