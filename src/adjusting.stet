@@ -27,6 +27,10 @@ pub fn adjusted(take found: List<Camera>, links: [Link]) -> List<Camera> {
     }
 
     step = equations.solve()
+
+    // Shots along a wall drive the focal length up without end, until rounding swamps the
+    // equations.
+    if not step.all(each => each.is_finite()) { break }
     length = step.map(each => each.abs()).max_by(each => each) else break
     if length < shortest_step { break }
     amounts = step.map(each => each * min(longest_step / length, 1.0))

@@ -21,6 +21,9 @@ pub fn Camera.ray(self, place: Point) -> Ray {
   @axes.apply(ray.scale(1.0 / ray.length()))
 }
 
+// How far it's turned to the right, in radians.
+pub fn Camera.heading(self) -> F64 { @axes.z.x.atan2(@axes.z.z) }
+
 pub fn Camera.turned(self, rotation: Rotation) -> Camera {
   Camera { ..self, axes: rotation.times(@axes) }
 }

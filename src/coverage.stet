@@ -3,8 +3,9 @@
 import vectors { vec3 }
 import ./cameras { Camera, Ray }
 import ./cropping { Column, Span }
+import ./cylinder
 import ./geometry { Point, Similarity }
-import ./layout { Layout }
+import ./layout { Layout, Placement }
 
 // A column of a flat view or of an upright cylinder is a straight line in a photo. Row y is at
 // `start` plus y times `step`, once that's divided by its z.
@@ -75,4 +76,22 @@ pub fn columns(plan: Layout) -> List<Column> {
   }
 
   found.map(spans => cropping.merged(spans))
+}
+
+// A photo's share is measured at this many places each way.
+const samples = 100
+
+// Returns the share of a photo's own pixels that are within a view.
+pub fn share_shown(placement: Placement, plan: Layout) -> F64 {
+  corner = Point.corner_of(placement.shot.width, placement.shot.height)
+  var shown = 0
+  for at in 0..samples * samples {
+    sample = Point.of_pixel(F64(at % samples), F64(at / samples), samples, samples)
+    place = Point { x: 2.0 * corner.x * sample.x, y: 2.0 * corner.y * sample.y }
+    unrolled = placement.camera.map(camera => cylinder.unrolled(camera, place)) else place
+    Point { x, y } = placement.onto_view.apply(unrolled)
+    if 0.0 <= x + 0.5 < F64(plan.width) and 0.0 <= y + 0.5 < F64(plan.height) { shown += 1 }
+  }
+
+  F64(shown) / F64(samples * samples)
 }

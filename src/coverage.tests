@@ -1,5 +1,5 @@
 import /test/tripod { aimed, place_of }
-import ./layout { Placement, Shot }
+import ./layout { Shot }
 
 test "a pixel of a cylinder is covered just if its ray is in the photo" (pitch: i8, roll: i8) {
   camera = aimed(0.0, F64(pitch) * 90.0 / 128.0, F64(roll), focal: 0.5)

@@ -21,8 +21,14 @@ pub data Placement {
   onto_view: Similarity,
 }
 
-// The placements go from left to right.
-pub data Layout { width: Side, height: Side, placements: List<Placement> }
+// The placements go from left to right. `cropped_out` has the photos that are mostly outside the
+// view.
+pub data Layout {
+  width: Side,
+  height: Side,
+  placements: List<Placement>,
+  cropped_out: List<Size> = [],
+}
 
 pub spec fn Layout.times_placed(self, photo: Int) -> Int {
   @placements.count(each => each.shot.photo == photo)
@@ -35,7 +41,15 @@ pub fn arrange(shots: [Shot], found: [Overlap]) -> Layout {
     result.times_placed(photo) == shots.count(shot => shot.photo == photo)
   }
 
-  shared_lens = lens.best_for(found.map(each => each.consensus.ties))
+  arrange_under(lens.best_for(found.map(each => each.consensus.ties)), shots, found)
+}
+
+pub fn arrange_under(shared_lens: Lens, shots: [Shot], found: [Overlap]) -> Layout {
+  require shots.size > 0
+  claim every photo: Int {
+    result.times_placed(photo) == shots.count(shot => shot.photo == photo)
+  }
+
   joins = found.map(each => Join(each, shared_lens))
   var poses = chained(shots[0].photo, joins)
   settle(edit poses, joins)
@@ -43,6 +57,15 @@ pub fn arrange(shots: [Shot], found: [Overlap]) -> Layout {
   var placements =
     shots.map(shot => Placement { shot, lens: shared_lens, onto_view: pose_of(poses, shot.photo) })
   move_all(edit placements, leveling(placements))
+  framed(placements)
+}
+
+// Scales the photos to their own resolution, and makes a view that just holds them.
+pub fn framed(take placements: List<Placement>) -> Layout {
+  claim every photo: Int {
+    result.times_placed(photo) == (old placements).count(each => each.shot.photo == photo)
+  }
+
   move_all(edit placements, Similarity { cos: fitting_scale(placements) })
 
   (low, high) = bounds(placements)
@@ -117,7 +140,7 @@ fn settle(edit poses: Poses, joins: [Join]) {
   }
 }
 
-fn move_all(edit placements: [Placement], motion: Similarity) {
+pub fn move_all(edit placements: [Placement], motion: Similarity) {
   claim every photo: Int {
     placements.count(each => each.shot.photo == photo)
       == (old placements).count(each => each.shot.photo == photo)

@@ -17,7 +17,7 @@ import ./layout { Layout }
 import ./overlaps { Survey }
 import ./pictures { Picture, Side }
 import ./report { View }
-import ./shoot { Photo, Reading, Shoot }
+import ./shoot { Photo, Reading, Shoot, Style }
 
 // No file that's already there is changed or removed.
 claim never uses files except [
@@ -41,9 +41,17 @@ claim never uses Random except [io.save_new]
 claim never uses consensus.find except [overlaps.search]
 
 // Sorts the photos in the folder PHOTOS by room, and saves a wide view of each room in OUT.
-data Options { photos: cli.File, out: cli.File }
+data Options {
+  photos: cli.File,
+  out: cli.File,
+  listing: Bool,  // make each view upright, and crop it to what its photos cover
+}
 
 Options is cli.Cli { photos as "PHOTOS", out as "OUT" }
+
+fn Options.style(self) -> Style {
+  if @listing { :listing } else { :whole }
+}
 
 table Outcome | exit_code: u8 {
   done        | 0
@@ -81,7 +89,7 @@ fn main() -> u8 {
 
   sorted = Shoot(photos)
   var views = List<View>()
-  for i, plan in sorted.layouts() {
+  for i, plan in sorted.layouts(options.style()) {
     views.push(View { file_name: "room-{i + 1}.jpg", layout: plan })
   }
 

@@ -191,3 +191,20 @@ test "a view that can't be saved is reported, with its photos" with scenarios {
     expect read_file_bytes("out/room-1.jpg") is none
   })
 }
+
+test "a listing view is cropped, and something black in it is kept" with scenarios {
+  wall = studio.pasted(furnished_wall(1, 500, 200), Picture.blank(30, 200), 0, 0)
+  files = [("in/a.jpg", 109.5, 89.5), ("in/b.jpg", 189.5, 109.5)].map(((name, x, y)) => {
+    picture = photograph(wall, facing(x, y, span: 200.0), Camera { width: 200, height: 150 })
+    (name, jpeg_writer.encode(picture))
+  })
+
+  scenarios.run(main, autostart: false, () => {
+    for (name, file) in files { write_file(name, file) }
+    expect run_command("in whole") == CommandResult { stdout: pair_report.replace("150", "170") }
+    expect run_command("--listing in out")
+      == CommandResult { stdout: pair_report.replace("150", "130") }
+    view = jpeg.decode(read_file_bytes("out/room-1.jpg") else panic("no view"))
+    expect (view.width(), view.height(), view.green.at(0, 0) < 9) == (280, 130, true)
+  })
+}

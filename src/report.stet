@@ -25,10 +25,10 @@ pub fn write(shoot: Shoot, views: [View]) -> Text {
 
 data Section { title: Text, lines: List<Line> }
 
-type Line = placed(Size) | unmatched(Size) | thin(Overlap)
+type Line = placed(Size) | cropped_out(Size) | unmatched(Size) | thin(Overlap)
 
 spec fn Line.lists(self, photo: Int) -> Bool {
-  self is :placed(own) | :unmatched(own) and own == photo
+  self is :placed(own) | :cropped_out(own) | :unmatched(own) and own == photo
 }
 
 spec fn Section.times_listed(self, photo: Int) -> Int { @lines.count(line => line.lists(photo)) }
@@ -51,7 +51,7 @@ fn outline(shoot: Shoot, views: [View]) -> List<Section> {
 
   var sections = views.map(view => Section {
     title: heading(view),
-    lines: view.layout.placements.map(each => Line.placed(each.shot.photo)),
+    lines: view.layout.placements.map(each => line_in(view.layout, each.shot.photo)),
   })
 
   prove if are_views_of(views, shoot) {
@@ -77,6 +77,10 @@ fn outline(shoot: Shoot, views: [View]) -> List<Section> {
   }
 
   sections
+}
+
+fn line_in(plan: Layout, photo: Size) -> Line {
+  if plan.cropped_out.has(photo) { :cropped_out(photo) } else { :placed(photo) }
 }
 
 fn Section.text(self, shoot: Shoot) -> Text {
@@ -105,10 +109,15 @@ fn one_line(text: Str) -> Text {
 
 fn Line.text(self, shoot: Shoot) -> Text {
   claim if self is :placed(photo) { result == shoot.photos[photo].name }
+  claim if self is :cropped_out(photo) {
+    result == "{shoot.photos[photo].name}: mostly cropped out"
+  }
+
   claim if self is :unmatched(photo) { result.starts_with("{shoot.photos[photo].name}: ") }
 
   match self {
     :placed(photo) => name_of(shoot, photo)
+    :cropped_out(photo) => "{name_of(shoot, photo)}: mostly cropped out"
     :unmatched(photo) => "{name_of(shoot, photo)}: {why_unmatched(shoot, photo)}"
     :thin(overlap) => describe(shoot, overlap)
   }

@@ -3,10 +3,10 @@ import vectors { Vec3 }
 import extra/space { Mat3, Quat }
 import ./adjusting { adjusted }
 import ./cameras { Camera, Link, Ray, rotation_by, typical_length }
-import ./geometry { Point, Similarity, best_fit }
+import ./geometry { Point, Similarity, best_fit, turn_between }
 
-// `links` has those that the cameras agree with. Each leads from the first photo, or from one that
-// an earlier link led to.
+// `links` has those that the cameras agree with. It begins with one that leads to each photo after
+// the first, from one that has been reached already.
 pub data Rig { cameras: List<Camera>, links: List<Link> }
 
 // Returns none if the camera seems to have moved along a wall. `links` has to connect the photos.
@@ -15,6 +15,17 @@ pub fn fit(count: Size, links: [Link]) -> Rig? {
   var rig = chained(count, edit spare)
   rig.add_agreeing(edit spare)
   if rig.is_turned() { rig } else { none }
+}
+
+// Returns how far each camera is turned to the right. It follows the links, so it may pass a full
+// turn.
+pub fn Rig.headings(self) -> List<F64> {
+  var found = @cameras.map(camera => camera.heading())
+  for link in @links[..@cameras.size - 1] {
+    found[link.second] = found[link.first] + turn_between(found[link.first], found[link.second])
+  }
+
+  found
 }
 
 // Adds one photo at a time, by the first spare link that leads to a new one.
@@ -79,9 +90,14 @@ fn Rig.usual_miss(self) -> F64 {
   least_miss + @links.sum(link => @typical_miss(link)) / F64(@links.size)
 }
 
-// Turning a very long lens is the same as moving along a wall, so it has to fit clearly better.
+// In long sides, which is 180 mm on a full-frame camera.
+const very_long_lens = 5.0
+
+// Turning a very long lens is the same as moving along a wall, and any other has to fit clearly
+// better.
 fn Rig.is_turned(self) -> Bool {
-  @usual_miss() < 0.7 * @links.sum(flat_miss) / F64(@links.size)
+  @cameras.any(camera => camera.focal < very_long_lens)
+    and @usual_miss() < 0.7 * @links.sum(flat_miss) / F64(@links.size)
 }
 
 fn flat_miss(link: Link) -> F64 {

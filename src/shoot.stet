@@ -1,8 +1,10 @@
 // A folder's worth of photos, sorted into rooms.
 import parallel
+import ./edges
 import ./exposure
 import ./grouping { Grouping, Join }
 import ./layout { Layout, Shot }
+import ./listing
 import ./overlaps { Overlap, Survey }
 
 // A file that couldn't be read has the reason in place of a survey.
@@ -121,15 +123,18 @@ pub spec fn shows(plan: Layout, members: [Size]) -> Bool {
   }
 }
 
+// A view shows the whole of every photo, or is made ready for a listing.
+pub type Style = whole | listing
+
 // Returns a layout for each group.
-pub fn Shoot.layouts(self) -> List<Layout> {
+pub fn Shoot.layouts(self, style: Style = :whole) -> List<Layout> {
   claim result.size == @rooms.groups.size
   claim every i, members in @rooms.groups { shows(result[i], members) }
 
-  parallel.map(@rooms.groups, members => @layout_of(members))
+  parallel.map(@rooms.groups, members => @layout_of(members, style))
 }
 
-fn Shoot.layout_of(self, members: [Size]) -> Layout {
+fn Shoot.layout_of(self, members: [Size], style: Style) -> Layout {
   claim shows(result, members)
 
   joins = @overlaps.filter(each => each.joins() and members.has(each.first))
@@ -141,7 +146,13 @@ fn Shoot.layout_of(self, members: [Size]) -> Layout {
     Shot { photo, width: survey.width, height: survey.height, gain }
   })
 
-  layout.arrange(shots, joins)
+  match style {
+    :whole => layout.arrange(shots, joins)
+    :listing => {
+      seen = members.map(photo => edges.find(@survey_of(photo).thumbnail.picture.green))
+      listing.arrange(shots, joins, seen)
+    }
+  }
 }
 
 fn Shoot.survey_of(self, photo: Size) -> Survey {

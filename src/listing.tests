@@ -1,0 +1,46 @@
+import /test/tripod { aimed, link_between }
+import ./consensus { Consensus }
+
+// Every two photos that have enough ties are joined. A 24 mm lens has a radius of 200 pixels.
+fn plan_for(truth: [Camera], width: Int = 300) -> Layout {
+  var found = List<Overlap>()
+  for second in 0..truth.size {
+    for first in 0..second {
+      consensus = Consensus { motion: Similarity {}, ties: link_between(truth, first, second).ties }
+      found.push(Overlap { first, second, consensus, share: 0.5, middle: Point { x: 0.0, y: 0.0 } })
+    }
+  }
+
+  shots = List.filled_by(truth.size, photo => Shot { photo, width, height: width * 2 / 3 })
+  arrange(shots, found.filter(each => each.joins()), [])
+}
+
+fn order_of(plan: Layout) -> List<Size> { plan.placements.map(each => each.shot.photo) }
+
+test "level shots are cropped to their corners, at their own resolution" {
+  plan = plan_for([aimed(40.0), aimed(80.0), aimed(0.0)])
+  expect order_of(plan) == [2, 0, 1] and plan.cropped_out.is_empty()
+
+  // They span 153.7 degrees, and a photo's side is 5/4 as far away as its middle.
+  expect 530 <= plan.width <= 538 and 159 <= plan.height <= 162
+}
+
+test "a shot that's mostly outside the largest rectangle keeps its place" {
+  truth = [aimed(0.0), aimed(40.0), aimed(80.0), aimed(30.0, 32.0), aimed(50.0, 15.0)].list()
+  tall = plan_for(truth)
+  expect order_of(tall) == [0, 3, 1, 4, 2] and tall.cropped_out == [2]
+  expect tall.width * tall.height > 538 * 162
+
+  wide = plan_for(truth + [aimed(120.0)])
+  expect order_of(wide) == [0, 3, 1, 4, 2, 5] and wide.cropped_out == [3]
+}
+
+test "a view ends 60 degrees above and below the horizon" {
+  plan = plan_for(List.filled_by(15, i => aimed(35.0 * F64(i / 5), 30.0 * F64(i % 5 - 2))))
+  expect F64(plan.height).is_near(2.0 * 200.0 * F64(60).to_radians().tan(), 2.0)
+}
+
+test "shots that are all above that still get a view" {
+  plan = plan_for(List.filled_by(3, i => aimed(25.0 * F64(i), -80.0, 0.0, focal: 2.0)))
+  expect plan.placements.size == 3 and plan.width * plan.height > 40_000
+}
