@@ -60,7 +60,7 @@ const margin = 1e-4
 // Returns the covered rows of each column. A photo that has no camera has to be flat.
 pub fn columns(plan: Layout) -> List<Column> {
   var found = List.filled(plan.width, Column())
-  for each in plan.placements {
+  for each in plan.to_paint() {
     // A photo that's shrunk to be painted may change its shape a little.
     (width, height) = each.painted_size(each.shot.width, each.shot.height)
     (own, painted) =
@@ -84,13 +84,16 @@ const samples = 100
 // Returns the share of a photo's own pixels that are within a view.
 pub fn share_shown(placement: Placement, plan: Layout) -> F64 {
   corner = Point.corner_of(placement.shot.width, placement.shot.height)
+  appearances = plan.appearances(placement)
   var shown = 0
   for at in 0..samples * samples {
     sample = Point.of_pixel(F64(at % samples), F64(at / samples), samples, samples)
     place = Point { x: 2.0 * corner.x * sample.x, y: 2.0 * corner.y * sample.y }
     unrolled = placement.camera.map(camera => cylinder.unrolled(camera, place)) else place
-    Point { x, y } = placement.onto_view.apply(unrolled)
-    if 0.0 <= x + 0.5 < F64(plan.width) and 0.0 <= y + 0.5 < F64(plan.height) { shown += 1 }
+    shown += appearances.count(each => {
+      Point { x, y } = each.onto_view.apply(unrolled)
+      0.0 <= x + 0.5 < F64(plan.width) and 0.0 <= y + 0.5 < F64(plan.height)
+    })
   }
 
   F64(shown) / F64(samples * samples)

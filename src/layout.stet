@@ -21,14 +21,34 @@ pub data Placement {
   onto_view: Similarity,
 }
 
-// The placements go from left to right. `cropped_out` has the photos that are mostly outside the
-// view.
+// The placements go from left to right.
 pub data Layout {
   width: Side,
   height: Side,
   placements: List<Placement>,
+
+  // The photos that are mostly outside the view.
   cropped_out: List<Size> = [],
+
+  // If the joins go all the way round, the photos come again after this many columns.
+  turn: Side? = none,
 }
+
+pub fn Layout.is_full_circle(self) -> Bool { @turn == @width }
+
+// Returns a placement, and any that's a turn away from it and reaches the view.
+pub fn Layout.appearances(self, placement: Placement) -> List<Placement> {
+  turn = @turn else return [placement]
+  others = [-turn, turn].map(by => {
+    var moved = placement
+    moved.onto_view.shift.x += F64(by)
+    moved
+  })
+
+  [placement] + others.filter(each => each.reach().right > 0 and each.reach().left < @width)
+}
+
+pub fn Layout.to_paint(self) -> List<Placement> { @placements.flat_map(each => @appearances(each)) }
 
 pub spec fn Layout.times_placed(self, photo: Int) -> Int {
   @placements.count(each => each.shot.photo == photo)

@@ -1,15 +1,16 @@
 // Lays out a view that's ready for a listing: upright, and cropped to what its photos cover.
+import math { tau }
 import vectors { vec3 }
 import ./cameras { Camera, Link, rotation_by }
 import ./coverage
 import ./cropping
 import ./edges { Edge }
+import ./formats/jpeg_writer
 import ./geometry { Point, Similarity }
 import ./layout { Layout, Placement, Shot }
 import ./lens { Lens }
 import ./overlaps { Overlap }
 import ./pictures { Area }
-import ./plumb
 import ./rig { Rig }
 
 // `found` has to connect all of the shots, and nothing else. `seen` has each shot's edges.
@@ -26,12 +27,12 @@ pub fn arrange(shots: [Shot], found: [Overlap], seen: [List<Edge>]) -> Layout {
   })
 
   // Shots of a ceiling may have nothing on the cylinder, and then they stay flat too.
-  if rig.fit(shots.size, links) is some(turned) {
-    upright = Rig { ..turned, cameras: plumb.upright(turned.cameras, seen) }
-    if on_cylinder(shots, upright) is some(plan) { return plan }
+  if rig.fit(shots.size, links, seen) is some(turned) and on_cylinder(shots, turned) is some(plan) {
+    return plan
   }
 
-  cropped(layout.arrange_under(Lens {}, shots, found)) else panic("a flat photo covers some pixel")
+  flat = layout.arrange_under(Lens {}, shots, found)
+  cropped(flat, flat.width) else panic("a flat photo covers some pixel")
 }
 
 fn position_of(shots: [Shot], photo: Size) -> Size {
@@ -46,7 +47,11 @@ fn on_cylinder(shots: [Shot], turned: Rig) -> Layout? {
     }
   }
 
-  cropped(layout.framed(placed(shots, turned.cameras, turned.headings())))
+  if turned.goes_round() { return cropped_turn(one_turn(shots, turned.cameras)) }
+
+  // Ends that aren't joined may still overlap, and then over one turn would show something twice.
+  whole = layout.framed(placed(shots, turned.cameras, turned.headings()))
+  cropped(whole, turn_width(whole).to_int_clamped(1, whole.width))
 }
 
 // Puts each shot at its heading, on a cylinder whose radius is 1.
@@ -65,12 +70,62 @@ fn placed(shots: [Shot], held: [Camera], headings: [F64]) -> List<Placement> {
   placements
 }
 
-fn cropped(whole: Layout) -> Layout? {
+fn cropped(whole: Layout, widest: Size) -> Layout? {
   claim if result is some(plan) {
     every photo: Int { plan.times_placed(photo) == whole.times_placed(photo) }
   }
 
-  cut(whole, try cropping.largest(coverage.columns(whole), whole.width))
+  cut(whole, try cropping.largest(coverage.columns(whole), widest))
+}
+
+// Lays out exactly one turn, which starts halfway between the first shot and the one before it.
+fn one_turn(shots: [Shot], held: [Camera]) -> Layout {
+  claim every photo: Int {
+    result.times_placed(photo) == shots.count(shot => shot.photo == photo)
+  }
+
+  headings = held.map(camera => {
+    past_first = camera.heading() - held[0].heading()
+    if past_first < 0.0 { past_first + tau } else { past_first }
+  })
+
+  last = headings.max_by(each => each) else panic("a group has photos")
+  var plan = layout.framed(placed(shots, held, headings))
+
+  // A turn has to be a whole number of pixels.
+  own_width = turn_width(plan)
+  plan.width = own_width.round().to_int_clamped(1, jpeg_writer.max_side)
+  scale = F64(plan.width) / own_width
+  lead = (1.0 - last / tau) / 2.0 * F64(plan.width)
+  shift = Point { x: lead - 0.5 - scale * plan.placements[0].onto_view.shift.x, y: 0.0 }
+  layout.move_all(edit plan.placements, Similarity { cos: scale, shift })
+  Layout { ..plan, turn: plan.width }
+}
+
+// How many pixels it is around the cylinder.
+fn turn_width(plan: Layout) -> F64 {
+  first = plan.placements[0]
+  camera = first.camera else panic("the view is on a cylinder")
+  tau * camera.focal * first.onto_view.scale()
+}
+
+fn cropped_turn(take whole: Layout) -> Layout? {
+  claim if result is some(plan) {
+    every photo: Int { plan.times_placed(photo) == (old whole).times_placed(photo) }
+  }
+
+  columns = coverage.columns(whole)
+  if cropping.band(columns, 0, whole.width) is some(area) { return cut(whole, area) }
+
+  // The largest rectangle may cross the cut, so each photo goes to the turn that's nearest to it.
+  area = try cropping.largest(columns + columns, whole.width)
+  (middle, turn) = (F64(area.left) + F64(area.width) / 2.0, F64(whole.width))
+  for edit each in whole.placements {
+    each.onto_view.shift.x += turn * ((middle - each.onto_view.shift.x) / turn).round()
+  }
+
+  whole.placements.sort_by(each => each.onto_view.shift.x)
+  cut(whole, area)
 }
 
 fn cut(whole: Layout, area: Area) -> Layout {

@@ -259,7 +259,7 @@ fn stitch(
 ) -> List<u8> {
   var view = Canvas(plan.width, plan.height)
   {
-    for batch in plan.placements.chunks(core_count) {
+    for batch in plan.to_paint().chunks(core_count) {
       view.make_room()
       files = batch.map(each => {
         read_again(folder, sorted.photos[each.shot.photo].name, visits[each.shot.photo].checksum)

@@ -125,7 +125,8 @@ fn Line.text(self, shoot: Shoot) -> Text {
 
 fn heading(view: View) -> Text {
   if view.problem is some(problem) { return "{view.file_name} wasn't saved: {problem}" }
-  "{view.file_name}, {view.layout.width} x {view.layout.height}"
+  ending = if view.layout.is_full_circle() { ", full circle" } else { "" }
+  "{view.file_name}, {view.layout.width} x {view.layout.height}{ending}"
 }
 
 fn name_of(shoot: Shoot, photo: Size) -> Text { shoot.photos[photo].name }

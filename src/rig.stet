@@ -1,20 +1,27 @@
 // Works out whether a group was shot by turning on the spot, and if so where each photo points.
+import math { pi }
 import vectors { Vec3 }
 import extra/space { Mat3, Quat }
 import ./adjusting { adjusted }
 import ./cameras { Camera, Link, Ray, rotation_by, typical_length }
+import ./edges { Edge }
 import ./geometry { Point, Similarity, best_fit, turn_between }
+import ./plumb
 
 // `links` has those that the cameras agree with. It begins with one that leads to each photo after
 // the first, from one that has been reached already.
 pub data Rig { cameras: List<Camera>, links: List<Link> }
 
-// Returns none if the camera seems to have moved along a wall. `links` has to connect the photos.
-pub fn fit(count: Size, links: [Link]) -> Rig? {
+// Returns none if the camera seems to have moved along a wall. `links` has to connect the photos,
+// and `seen` has each one's edges.
+pub fn fit(count: Size, links: [Link], seen: [List<Edge>] = []) -> Rig? {
   var spare = links.sorted_by(link => -link.ties.size)
   var rig = chained(count, edit spare)
   rig.add_agreeing(edit spare)
-  if rig.is_turned() { rig } else { none }
+  if not rig.is_turned() { return none }
+
+  rig.cameras = plumb.upright(rig.cameras, seen)
+  rig.closed(spare, seen) else rig
 }
 
 // Returns how far each camera is turned to the right. It follows the links, so it may pass a full
@@ -26,6 +33,35 @@ pub fn Rig.headings(self) -> List<F64> {
   }
 
   found
+}
+
+pub fn Rig.goes_round(self) -> Bool { @closing(@links) is not none }
+
+// Returns the first link whose photos are most of a turn apart, by way of the others.
+fn Rig.closing(self, links: [Link]) -> Size? {
+  headings = @headings()
+  links.find_where(link => (headings[link.first] - headings[link.second]).abs() > pi)
+}
+
+// Closing a circle may make the ties miss by this many times as much. If it takes more, the link is
+// between things that only look alike, such as two doors.
+const most_strain = 2.5
+
+// A camera that's held out in front seems to turn farther than it does, so the link that closes a
+// circle can miss widely. Returns the rig with that pulled shut, or none if there's no such link.
+fn Rig.closed(self, take spare: List<Link>, seen: [List<Edge>]) -> Rig? {
+  if @goes_round() { return none }
+
+  while @closing(spare) is some(at) {
+    var rig = copy self
+    rig.add([spare.remove(at)])
+    if rig.usual_miss() < most_strain * @usual_miss() {
+      rig.add_agreeing(edit spare)
+      return Rig { ..rig, cameras: plumb.upright(rig.cameras, seen) }
+    }
+  }
+
+  none
 }
 
 // Adds one photo at a time, by the first spare link that leads to a new one.

@@ -34,3 +34,20 @@ test "a camera that moved along a wall, or didn't move, wasn't turned" {
   copied = ties.map(tie => Tie { ..tie, to: tie.from })
   expect fit(2, [Link { first: 0, second: 1, ties: each(moved, copied) }]) is none
 }
+
+test "a circle is closed, though each step seems longer than it was" {
+  truth = List.filled_by(10, i => aimed(36.0 * F64(i), 8.0))
+  reach = each(0.0, 0.25)
+  links = List.filled_by(10, i => link_between(truth, i, (i + 1) % 10, reach))
+  closed = fit(10, links) else panic("it was taken for a wall")
+  expect closed.goes_round() and closed.links.all(link => closed.typical_miss(link) < 0.006)
+  expect fit(10, links[..9])?.goes_round() == false
+}
+
+test "two doors that look alike don't close a circle" {
+  truth = List.filled_by(each(6, 9), i => aimed(36.0 * F64(i)))
+  ties = link_between(truth, 0, 1).ties[..30]
+  false_link = Link { first: truth.size - 1, second: 0, ties }
+  found = fit(truth.size, in_a_row(truth) + [false_link]) else panic("it was taken for a wall")
+  expect not found.goes_round() and found.links.size == truth.size - 1
+}

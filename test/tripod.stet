@@ -19,11 +19,14 @@ pub fn place_of(ray: Ray, camera: Camera) -> Point? {
 }
 
 // The photos are three by two, and each match is off by about a third of a pixel in a thousand.
-pub fn link_between(truth: [Camera], first: Size, second: Size) -> Link {
+// The camera is held `reach` meters out in front, and what it sees is a little over two away.
+pub fn link_between(truth: [Camera], first: Size, second: Size, reach: F64 = 0.0) -> Link {
   var rng = random.new(100 * first + second), ties = List<Tie>()
-  for _ in 0..200 {
+  moved = (truth[second].axes.z - truth[first].axes.z).scale(reach)
+  for i in 0..200 {
     from = Point { x: rng.float() - 0.5, y: (rng.float() - 0.5) / 1.5 }
-    to = place_of(truth[first].ray(from), truth[second]) else continue
+    seen = truth[first].ray(from).scale(2.0 + 0.05 * F64(i % 5))
+    to = place_of(seen - moved, truth[second]) else continue
     if to.x.abs() > 0.5 or to.y.abs() > 0.5 / 1.5 { continue }
     ties.push(Tie {
       from,
