@@ -2,6 +2,7 @@
 // neither the view nor a camera's photo is ever in memory whole.
 import parallel
 import ./brush { Projection, SavedTile, Tile, tile_height }
+import ./cropping { Span }
 import ./formats/jpeg_stream { Mark }
 import ./formats/jpeg_window { Window }
 import ./formats/jpeg_writer { Encoder, Row }
@@ -9,7 +10,8 @@ import ./formats/photo { Source }
 import ./layout { Placement }
 import ./patches { Patch }
 import ./pictures { Side }
-import ./strips { strip_height, strip_width }
+import ./shrinking { Band, Shrinker }
+import ./strips { Strip, strip_height, strip_width }
 
 // A photo that's ready to be painted.
 pub type Layer { source: Source, marks: List<Mark>, projection: Projection }
@@ -36,11 +38,24 @@ pub fn band_count(height: Side) -> Side { height.ceil_div(band_height) }
 pub type Canvas {
   width: Side,
   height: Side,
+  saved_size: (Side, Side),
   layers: List<Layer> = [],
   draft: List<List<SavedTile>> = [],
 }
 
-pub fn Canvas.new(width: Side, height: Side) -> Canvas { Canvas { width, height } }
+// It's painted at this size, and then shrunk if either side is over `max_side`.
+pub fn Canvas.new(width: Side, height: Side, max_side: Side = jpeg_writer.max_side) -> Canvas {
+  Canvas { width, height, saved_size: pictures.size_within(width, height, max_side) }
+}
+
+// Each has about `band_height` rows as it's painted.
+fn Canvas.bands(self) -> List<Band> {
+  saved_height = @saved_size.1
+  rows = (band_height * saved_height).ceil_div(@height).round_up(strip_height)
+  List.filled_by(saved_height.ceil_div(rows), i => {
+    Band(Span { top: i * rows, bottom: min((i + 1) * rows, saved_height) }, @height, saved_height)
+  })
+}
 
 // Call this before reading more photos.
 pub fn Canvas.make_room(edit self) {
@@ -49,18 +64,13 @@ pub fn Canvas.make_room(edit self) {
     return
   }
 
-  (width, height, layers) = (@width, @height, @layers.take())
-  @draft.grow_to(band_count(height), [])
+  (width, bands, layers) = (@width, @bands(), @layers.take())
+  @draft.grow_to(bands.size, [])
   @draft.parallel_each((band, edit saved) => {
-    earlier = saved.take()
-    paint_band(
-      width,
-      band * band_height,
-      min((band + 1) * band_height, height),
-      earlier,
-      layers,
-      (edit tile) => { saved.push(tile.saved()) },
-    )
+    (earlier, rows) = (saved.take(), bands[band].painted)
+    paint_band(width, rows.top, rows.bottom, earlier, layers, (edit tile) => {
+      saved.push(tile.saved())
+    })
   })
 }
 
@@ -68,20 +78,17 @@ pub fn Canvas.add(edit self, take layer: Layer) { @layers.push(layer) }
 
 // Returns the view as a JPEG.
 pub fn Canvas.finish(take self) -> List<u8> {
-  (width, height) = (@width, @height)
-  @draft.grow_to(band_count(height), [])
-  bands = parallel.filled_by(band_count(height), band => {
-    (top, bottom) = (band * band_height, min((band + 1) * band_height, height))
+  ((width, height), bands) = (@saved_size, @bands())
+  @draft.grow_to(bands.size, [])
+  coded = parallel.filled_by(bands.size, number => {
+    band = bands[number]
     var encoder = Encoder()
-    var rows = List.filled_by((bottom - top).ceil_div(strip_height), i => {
-      Row(width, height, top / strip_height + i)
+    var rows = List.filled_by(band.saved.height().ceil_div(strip_height), i => {
+      Row(width, height, band.saved.top / strip_height + i)
     })
 
-    paint_band(width, top, bottom, @draft[band], @layers, (edit tile) => {
-      first = (tile.top - top) / strip_height
-      for i, edit row in rows[first..].first_items(tile.strips.size) {
-        encoder.add(edit tile.strips[i], edit row)
-      }
+    @make_band(band, @draft[number], (first, edit made) => {
+      for i, edit strip in made { encoder.add(edit strip, edit rows[first + i]) }
     })
 
     var bytes = List<u8>()
@@ -89,7 +96,21 @@ pub fn Canvas.finish(take self) -> List<u8> {
     bytes
   })
 
-  jpeg_writer.assemble(width, height, bands)
+  jpeg_writer.assemble(width, height, coded)
+}
+
+// Passes on the strips that are to be saved, from left to right. They come a few at a time, one
+// below another, with the first one's row in the band.
+fn Canvas.make_band(self, band: Band, draft: [SavedTile], finish: fn(Size, edit [Strip])) {
+  size = (@width, @height)
+  var shrinker = if @saved_size == size { none } else { some(Shrinker(size, @saved_size, band)) }
+  paint_band(@width, band.painted.top, band.painted.bottom, draft, @layers, (edit tile) => {
+    if edit shrinker is some(own) {
+      own.add(tile, (edit made) => finish(0, edit made))
+    } else {
+      finish((tile.top - band.painted.top) / strip_height, edit tile.strips)
+    }
+  })
 }
 
 // Each window is only ever used for its own photo.

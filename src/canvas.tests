@@ -201,3 +201,61 @@ test "a pile of decoded photos is let go as it's painted, and gives the same vie
 
   expect view.finish() == plain_writer.encode(expected.finish())
 }
+
+fn expect_shrunk_whole(width: Side, height: Side, max_side: Side) {
+  var rng = random.new(width), view = Canvas(width, height, max_side)
+  planes = List.filled_by(3, _ => Plane { width, height, pixels: rng.bytes(width * height) })
+  middle = facing(F64(width - 1) / 2.0, F64(height - 1) / 2.0, span: F64(max(width, height)))
+  placement = Placement { shot: Shot { photo: 0, width, height }, onto_view: middle }
+  view.add(
+    Layer(:whole(Picture { red: planes[0], green: planes[1], blue: planes[2] }), [], placement)
+  )
+
+  (saved_width, saved_height) = view.saved_size
+  expected = planes.map(plane => plane.resized(saved_width, saved_height))
+  var done = List.filled(saved_height, 0)
+  for band in view.bands() {
+    view.make_band(band, [], (first, edit made) => {
+      top = band.saved.top + first * strip_height
+      for y in top..min(top + made.size * strip_height, saved_height) {
+        for x in done[y]..min(done[y] + strip_width, saved_width) {
+          for color, plane in expected {
+            shade = made[(y - top) / strip_height].pixel(color, x % strip_width, y % strip_height)
+            expect (shade - F32(plane.at(x, y))).abs() <= 1.0
+          }
+        }
+
+        done[y] += strip_width
+      }
+    })
+  }
+
+  expect done.all(each => each == saved_width.round_up(strip_width))
+}
+
+test "a view is shrunk as if it were whole" (width: SmallSide, height: SmallSide, side: SmallSide) {
+  expect_shrunk_whole(2 * width, height + 1, side)
+}
+
+test "it is too when it has several bands, or is one row high, or hardly shrinks" {
+  (width, height, max_side) =
+    each((140, 1200, 700), (40, 1200, 1199), (900, 3, 100), (385, 20, 384))
+  expect_shrunk_whole(width, height, max_side)
+}
+
+test "letting photos go doesn't change a shrunk view" {
+  files = [false, true].map(lets_go => {
+    var view = Canvas(30, 700, max_side: 333)
+    for seed in 0..6 {
+      middle = facing(F64(15 + seed), 350.0, span: 700.0)
+      placement = Placement { shot: Shot { photo: 0, width: 30, height: 700 }, onto_view: middle }
+      if lets_go { view.make_room() }
+      view.add(Layer(:whole(studio.furnished_wall(seed, 30, 700)), [], placement))
+    }
+
+    expect view.draft.is_empty() != lets_go
+    view.finish()
+  })
+
+  expect files[0] == files[1]
+}

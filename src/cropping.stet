@@ -4,7 +4,7 @@ import ./pictures { Area }
 // The rows from `top` up to `bottom`.
 pub data Span { top: Size, bottom: Size }
 
-fn Span.height(self) -> Int { @bottom - @top }
+pub fn Span.height(self) -> Int { @bottom - @top }
 
 pub type Column = List<Span>
 

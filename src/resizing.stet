@@ -17,17 +17,22 @@ spec fn Filter.is_from(self, from: Int) -> Bool {
   }
 }
 
-fn Filter.new(from: Side, to: Side) -> Filter {
+// New pixels are `step` old ones wide, and the first begins `start` old ones in.
+pub data Spacing { step: F64, start: F64 = 0.0 }
+
+fn Spacing.to_fill(from: Side, to: Side) -> Spacing { Spacing { step: F64(from) / F64(to) } }
+
+fn Filter.new(from: Side, to: Side, spacing: Spacing) -> Filter {
   claim never panics
   claim result.taps.size == to and result.is_from(from)
 
-  step = F64(from) / F64(to)
+  Spacing { step, start } = spacing
   reach = max(step, 1.0)
   var weights = List<F32>()
   var taps = List<Taps>()
   taps.reserve_exact(to)
   for i in 0..to {
-    center = (F64(i) + 0.5) * step - 0.5
+    center = (F64(i) + 0.5) * step - 0.5 + start
     first = (center - reach + 1.0).to_int_clamped(0, from - 1)
     last = (center + reach).to_int_clamped(first, from - 1)
     var total = 0.0
@@ -82,7 +87,15 @@ pub fn Resizer.new(from: (Side, Side), to: (Side, Side)) -> Resizer {
   claim never panics
   claim result.old_width == from.0 and result.makes(to.0, to.1)
 
-  across = Filter(from.0, to.0)
+  Resizer.spaced(from, to, Spacing.to_fill(from.0, to.0))
+}
+
+// Makes one for part of a wider plane, whose new pixels don't line up with the ends of its rows.
+pub fn Resizer.spaced(from: (Side, Side), to: (Side, Side), along_row: Spacing) -> Resizer {
+  claim never panics
+  claim result.old_width == from.0 and result.makes(to.0, to.1)
+
+  across = Filter(from.0, to.0, along_row)
   most = across.taps.map(each => each.count).max() else 1
   var groups = List<Group>()
   for taps in across.taps.chunks(lanes) {
@@ -107,7 +120,7 @@ pub fn Resizer.new(from: (Side, Side), to: (Side, Side)) -> Resizer {
   }
 
   Resizer {
-    down: Filter(from.1, to.1),
+    down: Filter(from.1, to.1, Spacing.to_fill(from.1, to.1)),
     groups,
     weights,
     depth,
