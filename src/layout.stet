@@ -32,7 +32,12 @@ pub data Layout {
 
   // If the joins go all the way round, the photos come again after this many columns.
   turn: Side? = none,
+
+  // The view is shrunk to this after it's painted.
+  max_side: Side = jpeg_writer.max_side,
 }
+
+pub fn Layout.saved_size(self) -> (Side, Side) { pictures.size_within(@width, @height, @max_side) }
 
 pub fn Layout.is_full_circle(self) -> Bool { @turn == @width }
 

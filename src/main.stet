@@ -1,4 +1,4 @@
-// wideroom PHOTOS OUT
+// wideroom [--listing [--max-side N]] PHOTOS OUT
 //
 // Every photo is read twice: once to find what it overlaps, and again to be blended. That way a
 // whole shoot never has to fit in memory. Only this module touches files.
@@ -11,6 +11,7 @@ import system
 import ./canvas { Canvas, Layer }
 import ./consensus
 import ./formats/jpeg_stream { Mark }
+import ./formats/jpeg_writer
 import ./formats/photo { Source }
 import ./formats/problem { Problem }
 import ./layout { Layout }
@@ -44,13 +45,16 @@ claim never uses consensus.find except [overlaps.search]
 data Options {
   photos: cli.File,
   out: cli.File,
-  listing: Bool,  // make each view upright, and crop it to what its photos cover
-}
+  listing: Bool,       // make each view upright, and crop it to what its photos cover
+  max_side: MaxSide?,  // with --listing, shrink a view until its longer side is at most N
+} where listing or max_side is none, "--max-side needs --listing"
 
-Options is cli.Cli { photos as "PHOTOS", out as "OUT" }
+type MaxSide = Int where 100 <= it <= jpeg_writer.max_side
+
+Options is cli.Cli { photos as "PHOTOS", out as "OUT", max_side as "--max-side N" }
 
 fn Options.style(self) -> Style {
-  if @listing { :listing } else { :whole }
+  if @listing { :listing(@max_side else jpeg_writer.max_side) } else { :whole }
 }
 
 table Outcome | exit_code: u8 {
@@ -257,7 +261,7 @@ fn stitch(
   core_count: CoreCount,
   plan: Layout,
 ) -> List<u8> {
-  var view = Canvas(plan.width, plan.height)
+  var view = Canvas(plan.width, plan.height, plan.max_side)
   {
     for batch in plan.to_paint().chunks(core_count) {
       view.make_room()

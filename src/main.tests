@@ -1,14 +1,14 @@
 // These tests run the real main on a simulated machine.
 import system { FakeDisk }
 import server/scenarios { CommandResult, read_file_bytes, run_command, start_command, write_file }
-import /test/plain/jpeg_writer
+import /test/plain/jpeg_writer as plain_writer
 import /test/studio { Camera, facing, furnished_wall, photograph }
 import ./formats/jpeg
 
 // The photo's pixels line up with the wall's, so that a view can be compared with the wall.
 fn shot(room: Int, x: F64) -> List<u8> {
   camera = Camera { width: 200, height: 150, seed: x.to_int_clamped() }
-  jpeg_writer.encode(
+  plain_writer.encode(
     photograph(furnished_wall(room, 500, 200), facing(x - 0.5, 99.5, span: 200.0), camera)
   )
 }
@@ -196,7 +196,7 @@ test "a listing view is cropped, and something black in it is kept" with scenari
   wall = studio.pasted(furnished_wall(1, 500, 200), Picture.blank(30, 200), 0, 0)
   files = [("in/a.jpg", 109.5, 89.5), ("in/b.jpg", 189.5, 109.5)].map(((name, x, y)) => {
     picture = photograph(wall, facing(x, y, span: 200.0), Camera { width: 200, height: 150 })
-    (name, jpeg_writer.encode(picture))
+    (name, plain_writer.encode(picture))
   })
 
   scenarios.run(main, autostart: false, () => {
@@ -206,5 +206,53 @@ test "a listing view is cropped, and something black in it is kept" with scenari
       == CommandResult { stdout: pair_report.replace("150", "130") }
     view = jpeg.decode(read_file_bytes("out/room-1.jpg") else panic("no view"))
     expect (view.width(), view.height(), view.green.at(0, 0) < 9) == (280, 130, true)
+  })
+}
+
+test "--max-side shrinks a view, and never enlarges one" with scenarios {
+  with_pair(() => {
+    expect run_command("--listing --max-side 100 in small")
+      == CommandResult { stdout: pair_report.replace("280 x 150", "100 x 54") }
+    view = jpeg.decode(read_file_bytes("small/room-1.jpg") else panic("no view"))
+    expect (view.width(), view.height()) == (100, 54)
+
+    expect run_command("--listing in full") == CommandResult { stdout: pair_report }
+    expect run_command("--listing --max-side 280 in same") == CommandResult { stdout: pair_report }
+    expect read_file_bytes("same/room-1.jpg") == read_file_bytes("full/room-1.jpg")
+  })
+}
+
+test "a wrong --max-side is refused before the output folder is made" with scenarios {
+  with_pair(() => {
+    for (options, named) in [
+      ("--listing --max-side 99", "--max-side"),
+      ("--listing --max-side 65501", "--max-side"),
+      ("--listing --max-side wide", "--max-side"),
+      ("--listing --max-side 200.5", "--max-side"),
+      ("--listing --max-side -200", "--max-side"),
+      ("--max-side 2048", "--listing"),
+    ] {
+      result = run_command("{options} in out")
+      expect result.exit_code == 2 and result.stdout == "" and result.stderr.contains(named)
+      expect not io.exists("out")
+    }
+  })
+}
+
+test "--listing has the same exit codes" with scenarios {
+  options = each("--listing", "--listing --max-side 100", "--listing --max-side 65500")
+  scenarios.run(main, autostart: false, () => {
+    write_file("in/a.jpg", "not a photo\n")
+    write_file("in/notes.txt", "Kitchen first.\n")
+    reason = "it isn't a JPEG or a PNG"
+    expect run_command("{options} in out") == CommandResult {
+      exit_code: 1,
+      stdout: "Unmatched\n  a.jpg: {reason}\n  notes.txt: {reason}\n",
+      stderr: "wideroom: some files couldn't be read as photos\n",
+    }
+
+    write_file("out/room-1.jpg", "an earlier view\n")
+    result = run_command("{options} in out")
+    expect result.exit_code == 2 and result.stdout == "" and result.stderr.contains("room-1.jpg")
   })
 }

@@ -122,6 +122,14 @@ pub fn Picture.height(self) -> Side { @red.height }
 
 // Returns the size that has this shape and at most `long_side` pixels each way.
 pub fn size_within(width: Side, height: Side, long_side: Side) -> (Side, Side) {
+  claim result.0 <= width and result.1 <= height
+  claim max(result.0, result.1) == min(max(width, height), long_side)
+  claim if max(width, height) <= long_side { result == (width, height) }
+
+  // The shorter side keeps its proportion to the nearest pixel, unless that would be none.
+  claim 2 * (result.0 * height - result.1 * width).abs() <= max(width, height)
+    or min(result.0, result.1) == 1 and 2 * min(width, height) * long_side < max(width, height)
+
   longest = max(width, height)
   if longest <= long_side { return (width, height) }
   (

@@ -125,8 +125,9 @@ fn Line.text(self, shoot: Shoot) -> Text {
 
 fn heading(view: View) -> Text {
   if view.problem is some(problem) { return "{view.file_name} wasn't saved: {problem}" }
+  (width, height) = view.layout.saved_size()
   ending = if view.layout.is_full_circle() { ", full circle" } else { "" }
-  "{view.file_name}, {view.layout.width} x {view.layout.height}{ending}"
+  "{view.file_name}, {width} x {height}{ending}"
 }
 
 fn name_of(shoot: Shoot, photo: Size) -> Text { shoot.photos[photo].name }

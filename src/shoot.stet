@@ -6,6 +6,7 @@ import ./grouping { Grouping, Join }
 import ./layout { Layout, Shot }
 import ./listing
 import ./overlaps { Overlap, Survey }
+import ./pictures { Side }
 
 // A file that couldn't be read has the reason in place of a survey.
 pub type Reading = surveyed(Survey) | unreadable(Text)
@@ -124,7 +125,7 @@ pub spec fn shows(plan: Layout, members: [Size]) -> Bool {
 }
 
 // A view shows the whole of every photo, or is made ready for a listing.
-pub type Style = whole | listing
+pub type Style = whole | listing(max_side: Side)
 
 // Returns a layout for each group.
 pub fn Shoot.layouts(self, style: Style = :whole) -> List<Layout> {
@@ -148,9 +149,9 @@ fn Shoot.layout_of(self, members: [Size], style: Style) -> Layout {
 
   match style {
     :whole => layout.arrange(shots, joins)
-    :listing => {
+    :listing(max_side) => {
       seen = members.map(photo => edges.find(@survey_of(photo).thumbnail.picture.green))
-      listing.arrange(shots, joins, seen)
+      Layout { ..listing.arrange(shots, joins, seen), max_side }
     }
   }
 }
