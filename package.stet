@@ -23,3 +23,9 @@ limits test/odd_photos.stet
   may edit .
   may run $PROGRAM *
   only test/odd_photos may use files
+
+// And this one.
+limits test/listing_views.stet
+  may edit .
+  may run $PROGRAM *
+  only test/listing_views may use files

@@ -25,27 +25,38 @@ fn shoot_room(folder: Path, room: Int, shots: Int, step: F64, width: Int, height
   }
 }
 
+type Options = plain | listing | shrunk
+
 // Returns the report, and then each view.
-fn outputs(name: Str, cores: Int) -> List<List<u8>> {
+fn outputs(name: Str, options: Options, cores: Int) -> List<List<u8>> {
   program = Env.get("PROGRAM") else fail error.other("PROGRAM isn't set")
-  out = "{name}-on-{cores}"
-  run = exec.run(
-    "{program} {exec.any_argument(name)} {exec.any_argument(out)}",
-    exec.Start { settings: [exec.any_env("STET_CORES", "{cores}")] },
-    timeout: 5m,
-  )
+  out = "{name}-{options.name}-on-{cores}"
+  (from, to) = (exec.any_argument(name), exec.any_argument(out))
+  start = exec.Start { settings: [exec.any_env("STET_CORES", "{cores}")] }
+  run = match options {
+    :plain => exec.run("{program} {from} {to}", start, timeout: 5m)
+    :listing => exec.run("{program} --listing {from} {to}", start, timeout: 5m)
+    :shrunk => exec.run("{program} --listing --max-side 300 {from} {to}", start, timeout: 5m)
+  }
 
   report = run.output_if_ok() else fail error.other("it failed on {cores} cores")
   [copy report] + io.list_names("./{out}").map(view => io.read("./{out}/{view}"))
 }
 
 fn check_shoot(name: Str, rooms: Size) {
-  on_one = outputs(name, 1)
+  for options in Options.all { check_options(name, rooms, options) }
+}
+
+fn check_options(name: Str, rooms: Size, options: Options) {
+  on_one = outputs(name, options, 1)
   report = on_one[0].utf8_lossy()
   check(on_one.size == 1 + rooms, "{rooms} views of {name}, but got {report}")
   check(not report.contains("Unmatched"), "all of {name} to be matched, but got {report}")
   for cores in [2, 3, 4, 7, 16] {
-    check(outputs(name, cores) == on_one, "{name} to be the same on {cores} cores as on one")
+    check(
+      outputs(name, options, cores) == on_one,
+      "{name} to be the same on {cores} cores as on one",
+    )
   }
 }
 
@@ -67,4 +78,14 @@ fn main() {
   }
 
   check_shoot("tall", rooms: 3)
+
+  // In a full circle, the photos at the cut are painted at both ends.
+  io.make_folders("round")
+  walls = studio.furnished_wall(8, 1600, 500)
+  for shot in 0..18 {
+    picture = studio.pan(walls, 20.0 * F64(shot), 74.0, Camera { seed: shot }, pitch: 8.0)
+    io.save("round/{shot}", png_of(picture), durable: false)
+  }
+
+  check_shoot("round", rooms: 1)
 }

@@ -105,6 +105,28 @@ fn check_folder(seed: Int) {
     listed.map(line => "{line.trim().cut(':').0}").sorted() == names,
     "each of {folder} once, but got {report}",
   )
+
+  (out, max_side) = ("{folder}-listing", [100, 65_500][seed % 2])
+  listing = exec.run(
+    "{program} --listing --max-side {max_side} {exec.any_argument(folder)} {exec.any_argument(out)}",
+    timeout: 5m,
+  )
+  check(listing.status == run.status, "{out} to exit alike, but got {listing.error.utf8_lossy()}")
+  check(
+    groups_in(listing.unchecked_output.utf8_lossy()) == groups_in(report),
+    "the same groups in {out}",
+  )
+  check(io.list_names("./{out}") == io.list_names("./{folder}-views"), "the same views in {out}")
+}
+
+// Returns each section's lines, without the sizes, the order or the cropping that --listing
+// changes.
+fn groups_in(report: Str) -> List<List<Text>> {
+  report.replace(": mostly cropped out", "").split_text("\n\n").map(section => {
+    section.lines()
+      .map(line => "{if line.starts_with("room-") { line.cut(',').0 } else { line }}")
+      .sorted()
+  })
 }
 
 fn main() {

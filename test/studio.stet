@@ -141,17 +141,22 @@ pub fn pan(
   focal_length = 0.5 / (field / 2.0).to_radians().tan()
   tilt = Similarity(Point { x: 0.0, y: 0.0 }, pitch.to_radians(), 1.0)
   swing = Similarity(Point { x: 0.0, y: 0.0 }, yaw.to_radians(), 1.0)
-  reach = F64(walls.width()) / 8.0
   expose(walls, camera, place => {
     Point { x: ahead, y: down } = tilt.apply(Point { x: focal_length, y: place.y })
     Point { x: north, y: east } = swing.apply(Point { x: ahead, y: place.x })
-    distance = max(north.abs(), east.abs())
-    around = if north.abs() >= east.abs() {
-      east / north + if north > 0.0 { 1.0 } else { 5.0 }
-    } else {
-      -north / east + if east > 0.0 { 3.0 } else { 7.0 }
-    }
-
-    Point { x: around * reach, y: F64(walls.height()) / 2.0 + down / distance * reach }
+    wall_place(walls, east, down, north)
   })
+}
+
+// Returns which pixel of `walls` is in a direction from the middle of that room.
+pub fn wall_place(walls: Picture, east: F64, down: F64, north: F64) -> Point {
+  reach = F64(walls.width()) / 8.0
+  distance = max(north.abs(), east.abs())
+  around = if north.abs() >= east.abs() {
+    east / north + if north > 0.0 { 1.0 } else { 5.0 }
+  } else {
+    -north / east + if east > 0.0 { 3.0 } else { 7.0 }
+  }
+
+  Point { x: around * reach, y: F64(walls.height()) / 2.0 + down / distance * reach }
 }

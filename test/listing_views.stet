@@ -1,0 +1,191 @@
+// Runs the built program with --listing on the shoots in photos/listing/, which a photographer sent
+// in, and on a made-up room whose true view is known.
+import error
+import exec
+import io
+import math { tau }
+import /src/edges
+import /src/formats/jpeg
+import /src/pictures { Picture, Plane }
+import ./plain/jpeg_writer
+import ./studio { Camera }
+
+const photos = embed "photos/listing/"
+
+fn check(holds: Bool, what: Str) {
+  if not holds { fail error.other("expected {what}") }
+}
+
+// `lean` is in degrees, and `slack` is the share that the area may be off by.
+data Case { name: Str, order: Str, area: Int, lean: F64 = 1.0, slack: F64 = 0.05 }
+
+const cases = [
+  Case { name: "level", order: "b d c a", area: 1916 * 514 },
+  Case { name: "tilted", order: "a d c b", area: 1924 * 558 },
+  Case { name: "rows", order: "a c b d e f", area: 1540 * 858 },
+  Case { name: "handheld", order: "b a d c", area: 1844 * 490, lean: 3.0, slack: 0.1 },
+  Case { name: "circle", order: "a d g e b f j c i h", area: 3770 * 584 },
+  Case { name: "almost", order: "h g b c d e f a", area: 3078 * 576 },
+  Case { name: "floor", order: "a d e f b c", area: 2254 * 534 },
+  Case { name: "wall", order: "c b a", area: 1274 * 600 },
+]
+
+data Output { report: Text, file: List<u8>, view: Picture }
+
+fn run(name: Str, max_side: Int? = none) -> Output {
+  program = Env.get("PROGRAM") else fail error.other("PROGRAM isn't set")
+  out = "{name}-{max_side else 0}"
+  ran = if max_side is some(side) {
+    exec.run(
+      "{program} --listing --max-side {side} {exec.any_argument(name)} {exec.any_argument(out)}",
+      timeout: 5m,
+    )
+  } else {
+    exec.run("{program} --listing {exec.any_argument(name)} {exec.any_argument(out)}", timeout: 5m)
+  }
+
+  report = ran.output_if_ok() else fail error.other("it failed on {name}")
+  check(io.list_names("./{out}") == ["room-1.jpg"], "one view of {name}")
+  file = io.read("./{out}/room-1.jpg")
+  Output { report: report.utf8_lossy(), view: jpeg.decode(file), file }
+}
+
+fn check_case(case: Case) -> Output {
+  output = run(case.name)
+  (view, width, height) = (output.view, output.view.width(), output.view.height())
+  var expected = "room-1.jpg, {width} x {height}"
+  if case.name == "circle" { expected.add(", full circle") }
+  for photo in case.order.words() {
+    expected.add("\n  {photo}.jpg")
+    if case.name == "floor" and photo == "e" { expected.add(": mostly cropped out") }
+  }
+
+  check(output.report == "{expected}\n", "{expected}, but got {output.report}")
+  check(
+    (F64(width * height) / F64(case.area)).is_near(1.0, case.slack),
+    "another area than {output.report}",
+  )
+
+  // These rooms have nothing that's quite black.
+  for at in 0..width * height {
+    if 0 < at % width < width - 1 and 0 < at / width < height - 1 { continue }
+    brightest = max(view.red.pixels[at], max(view.green.pixels[at], view.blue.pixels[at]))
+    check(brightest > 6, "{case.name} to be covered at {at % width}, {at / width}")
+  }
+
+  // Above the floorboards, all their long, steep edges are vertical.
+  verticals =
+    edges.find(view.shrunk_to(width / 2).green).filter(edge => edge.rows >= 40 and edge.top.y < 0.0)
+  check(verticals.size >= 3, "verticals in {case.name}")
+  for edge in verticals {
+    lean = (edge.bottom.x - edge.top.x).atan2(edge.bottom.y - edge.top.y).to_degrees()
+    check(lean.abs() <= case.lean, "{case.name} to be upright, but {edge} leans {lean} degrees")
+  }
+
+  output
+}
+
+fn mean_difference(first: [u8], second: [u8]) -> F64 {
+  F64(List.filled_by(first.size, i => (Int(first[i]) - second[i]).abs()).sum()) / F64(first.size)
+}
+
+// Its two ends differ no more than the columns beside them do.
+fn check_ends_meet(plane: Plane) {
+  columns = [plane.width - 2, plane.width - 1, 0, 1].map(
+    x => List.filled_by(plane.height, y => plane.at(x, y))
+  )
+  steps = List.filled_by(3, i => mean_difference(columns[i], columns[i + 1]))
+  check(
+    steps[1] < 1.2 * max(steps[0], steps[2]) + 0.5,
+    "the ends to meet, but the steps are {steps}",
+  )
+}
+
+fn check_shrunk(name: Str, full: Output, side: Int) -> Picture {
+  shrunk = run(name, side)
+  expected = full.view.shrunk_to(side)
+  sizes = ("{full.view.width()} x {full.view.height()}", "{side} x {expected.height()}")
+  check(
+    shrunk.report == full.report.replace(sizes.0, sizes.1),
+    "{sizes.1}, but got {shrunk.report}",
+  )
+  check(shrunk.view.width() == side and shrunk.view.height() == expected.height(), sizes.1)
+  check(
+    mean_difference(shrunk.view.red.pixels, expected.red.pixels) < 2.0,
+    "the same {name}, shrunk",
+  )
+  shrunk.view
+}
+
+// Two rows go all the way round. Anything that's doubled, kinked or leaning differs from the walls.
+fn check_against_walls() {
+  walls = studio.furnished_wall(3, 2400, 1000)
+  io.make_folders("known")
+  for shot in 0..20 {
+    camera = Camera { width: 600, height: 400, seed: shot }
+    picture = studio.pan(walls, 9.0 + 18.0 * F64(shot), 74.0, camera, [14.0, -14.0][shot % 2])
+    io.save("known/{shot.zero_pad(2)}", jpeg_writer.encode(picture), durable: false)
+  }
+
+  view = run("known").view.green
+  check_ends_meet(view)
+
+  // A narrower patch may have no vertical edge to place it by.
+  for left in 0..view.width - 128 by 128 {
+    for top in 0..view.height - 64 by 64 {
+      // In the room's corners, the photos blur the walls by up to nine shades.
+      (near, far) =
+        (least_difference(view, left, top, walls, 1), least_difference(view, left, top, walls, 3))
+      check(near < 10.0, "the walls at {left}, {top}, but it's {near} shades off")
+      check(near < far + 0.1, "the walls at {left}, {top} to be within a pixel of their place")
+    }
+  }
+}
+
+// Returns by how many shades a patch of a full circle differs from the walls, if it may be shifted
+// by up to `slack` pixels.
+fn least_difference(view: Plane, left: Size, top: Size, walls: Picture, slack: Size) -> F64 {
+  var least = F64.infinity()
+  for across in -slack..=slack {
+    for down in -2 * slack..=2 * slack {
+      var total = 0.0
+      for x in left..left + 128 {
+        angle = tau * (F64(x + across) + 0.5) / F64(view.width)
+        (east, north) = (angle.sin(), angle.cos())
+        for y in top..top + 64 {
+          below = tau * F64(2 * y + 1 + down - view.height) / F64(2 * view.width)
+          seen = studio.wall_place(walls, east, below, north)
+          total += F64((walls.green.sample(seen.x, seen.y) - F32(view.at(x, y))).abs())
+        }
+      }
+
+      least = min(least, total / (128.0 * 64.0))
+    }
+  }
+
+  least
+}
+
+fn main() {
+  for (name, file) in photos {
+    (folder, some(photo)) = name.cut('/') else continue
+    io.make_folders("./{folder}")
+    io.save("./{folder}/{photo}", file, durable: false)
+  }
+
+  for case in cases {
+    full = check_case(case)
+    if case.name == "level" {
+      _ = check_shrunk("level", full, 1000)
+      check(run("level", 5000).file == full.file, "a view that's small enough to be left alone")
+    }
+
+    if case.name == "circle" {
+      check(F64(full.view.width()).is_near(3770.0, 75.0), "a circle that's one turn wide")
+      check_ends_meet(full.view.green)
+      check_ends_meet(check_shrunk("circle", full, 2000).green)
+    }
+  }
+
+  check_against_walls()
+}
