@@ -102,15 +102,17 @@ pub fn Canvas.finish(take self) -> List<u8> {
 // Passes on the strips that are to be saved, from left to right. They come a few at a time, one
 // below another, with the first one's row in the band.
 fn Canvas.make_band(self, band: Band, draft: [SavedTile], finish: fn(Size, edit [Strip])) {
-  size = (@width, @height)
-  var shrinker = if @saved_size == size { none } else { some(Shrinker(size, @saved_size, band)) }
-  paint_band(@width, band.painted.top, band.painted.bottom, draft, @layers, (edit tile) => {
-    if edit shrinker is some(own) {
-      own.add(tile, (edit made) => finish(0, edit made))
-    } else {
-      finish((tile.top - band.painted.top) / strip_height, edit tile.strips)
-    }
-  })
+  Span { top, bottom } = band.painted
+  if @saved_size == (@width, @height) {
+    paint_band(@width, top, bottom, draft, @layers, (edit tile) => {
+      finish((tile.top - top) / strip_height, edit tile.strips)
+    })
+  } else {
+    var shrinker = Shrinker((@width, @height), @saved_size, band)
+    paint_band(@width, top, bottom, draft, @layers, (edit tile) => {
+      shrinker.add(tile, (edit made) => finish(0, edit made))
+    })
+  }
 }
 
 // Each window is only ever used for its own photo.
