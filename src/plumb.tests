@@ -26,7 +26,11 @@ test "shots that face one way, and show no edges, are taken to be level on avera
 }
 
 test "a room's edges make up for a camera that wasn't level" {
-  angles = each([(0.0, 15.0, 3.0), (35.0, 12.0, 5.0)], [(0.0, 0.0, 0.0), (0.0, 20.0, 0.0)])
+  angles = each(
+    [(0.0, 15.0, 3.0), (35.0, 12.0, 5.0)],
+    [(0.0, 0.0, 0.0), (0.0, 20.0, 0.0)],
+    [(0.0, 20.0, 0.0), (10.0, 20.0, 0.0)],
+  )
   room = rooms.furnished(each(0..3), :cream)
   seen = angles.map(((yaw, pitch, roll)) => {
     edges.find(room.photograph(Shot { yaw, pitch, roll, width: 400 }).shrunk_to(192).green)

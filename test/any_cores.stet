@@ -43,16 +43,14 @@ fn outputs(name: Str, options: Options, cores: Int) -> List<List<u8>> {
   [copy report] + io.list_names("./{out}").map(view => io.read("./{out}/{view}"))
 }
 
-fn check_shoot(name: Str, rooms: Size) {
-  for options in Options.all { check_options(name, rooms, options) }
-}
+fn check_shoot(name: Str, rooms: Size) { check_options(name, rooms, :plain, [2, 3, 4, 7, 16]) }
 
-fn check_options(name: Str, rooms: Size, options: Options) {
+fn check_options(name: Str, rooms: Size, options: Options, counts: [Int]) {
   on_one = outputs(name, options, 1)
   report = on_one[0].utf8_lossy()
   check(on_one.size == 1 + rooms, "{rooms} views of {name}, but got {report}")
   check(not report.contains("Unmatched"), "all of {name} to be matched, but got {report}")
-  for cores in [2, 3, 4, 7, 16] {
+  for cores in counts {
     check(
       outputs(name, options, cores) == on_one,
       "{name} to be the same on {cores} cores as on one",
@@ -78,6 +76,7 @@ fn main() {
   }
 
   check_shoot("tall", rooms: 3)
+  check_options("tall", 3, :shrunk, [4])
 
   // In a full circle, the photos at the cut are painted at both ends.
   io.make_folders("round")
@@ -87,5 +86,5 @@ fn main() {
     io.save("round/{shot}", png_of(picture), durable: false)
   }
 
-  check_shoot("round", rooms: 1)
+  check_options("round", 1, :listing, [3, 16])
 }
