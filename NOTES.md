@@ -2,6 +2,7 @@
 
 ## Open questions
 - Should a full circle be kept however thin its band is? The ticket says so, so one steep shot in a circle can leave a strip.
+- What if the shots cover more than a turn, but the two ends aren't joined? The ticket doesn't say. The view is cut to at most one turn, so that nothing shows twice, and isn't headed as a full circle.
 
 ## Rules that must always hold
 1. The fast comparison of two signatures gives exactly the distance that counting bit by bit does.
@@ -33,6 +34,7 @@
 - A view has its photos' resolution, unless that would pass JPEG's 65,500 pixels a side, or four times the photos' pixels. A listing view is held to those limits before it's cropped.
 - Without `--listing`, a view isn't cropped, and what no photo covers is black. A full circle is unrolled, so its two ends show the same wall.
 - A listing view is an upright cylinder if a camera that turned on the spot fits the matches clearly better than one that moved along a wall. Otherwise it's flat. A cylinder ends 60 degrees above and below the horizon.
+- A join that contradicts stronger ones still groups its photos, but doesn't place them or close a circle.
 - A listing view is cut to the largest level rectangle that its photos cover, to within 2%, and is never more than one turn wide. A photo is "mostly cropped out" if under half of its own pixels are in that.
 - A listing view is a full circle, exactly one turn wide, if its joins and a covered level band both go all the way round. It's cut halfway between the middle of the photo whose name sorts first and that of the next one to its left.
 - `--max-side` shrinks a listing view after it's cropped, and never enlarges one.

@@ -4,6 +4,7 @@
 
     stet build -o tmp/wideroom
     tmp/wideroom PHOTOS OUT
+    tmp/wideroom --listing [--max-side N] PHOTOS OUT
 
 It reads the JPEG and PNG files in the folder PHOTOS, saves room-1.jpg, room-2.jpg and so on in OUT, and prints a report like this:
 
@@ -20,7 +21,17 @@ It reads the JPEG and PNG files in the folder PHOTOS, saves room-1.jpg, room-2.j
 
 It won't start if OUT already has views in it. The exit code is 0 if all went well, even with photos unmatched, 1 if some file couldn't be read as a photo, 2 if it couldn't start, and 3 if a view or the report couldn't be written.
 
-For the best views, keep the camera level, turn it on the spot or move it along a wall, and overlap each shot by a third or more. It can be hand-held, though near furniture may then blur at a seam. A camera that's tilted up or down gives a view that arches.
+For the best views, keep the camera level, turn it on the spot or move it along a wall, and overlap each shot by a third or more. It can be hand-held, though near furniture may then blur at a seam. Without `--listing`, a view has black edges, and a camera that's tilted up or down gives one that arches.
+
+## Views for a listing
+`--listing` saves finished views of the same groups, under the same names.
+
+- **Upright.** If the camera was turned on the spot, the view is an upright cylinder with its photos' resolution at the horizon. The shots may be tilted, and in several rows. Anything over 60 degrees above or below the horizon is left out. Shots along a wall stay flat.
+- **Cropped.** The view is cut to the largest level rectangle that the photos wholly cover, to within 2%. A photo with under half of it inside is listed as `e.jpg: mostly cropped out`.
+- **Full circles.** If the joins and a covered level band go all the way round, the view is exactly one turn wide and its ends meet. It's headed like `room-1.jpg, 3770 x 583, full circle`, and the photo whose name sorts first is listed first.
+- **Size.** `--max-side N` smoothly shrinks a view whose longer side is over N, and never enlarges one. N is from 100 to 65500. A heading gives the saved size.
+
+Which way is up comes from how the camera swung, and then from the room's straight, nearly vertical edges. Where neither settles it, as when the shots all face within 15 degrees of one way and show no such edge, **the shots are taken to be level on average.**
 
 ## How it works
 | Step | In src/ |
@@ -32,7 +43,9 @@ For the best views, keep the camera level, turn it on the spot or move it along 
 | Check that the overlap shows the same paint and the same detail | overlaps, carrying, paint, likeness |
 | Group the photos | grouping, shoot |
 | Place them and even out their exposure | layout, exposure |
-| Read them again, and blend and save the view a tile at a time | canvas, brush, patches, strips |
+| For a listing, find where each photo points and which way is down | rig, adjusting, cameras, plumb, edges |
+| Put them on an upright cylinder, and crop it | listing, cylinder, coverage, cropping |
+| Read them again, and blend and save the view a tile at a time | canvas, brush, patches, strips, shrinking |
 
 These times are for made-up rooms, on four cores:
 
@@ -40,6 +53,8 @@ These times are for made-up rooms, on four cores:
 |-|-|-|-|
 | 60 JPEGs of 6000 x 4000 and 3 MB, in 10 rooms | 3.3 s | 5.5 s | 145 MB |
 | 400 JPEGs of 1728 x 1152, in 80 rooms | 6.6 s | 22 s | 185 MB |
+
+With `--listing`, 60 photos of 24 megapixels take about the same time and memory. With `--max-side` too, they took up to a third longer, and at N = 100 up to 1.8 times the memory.
 
 Comparing takes time in proportion to the square of the number of photos, and a pair that overlaps takes far longer than one that doesn't: 120 shots of one wall take over half a minute. PNGs, progressive JPEGs and photos that their Exif tag turns are decoded whole, so six of 24 megapixels take about 500 MB. An x86 processor from before AVX2 has no fused multiply-add, and may be much slower.
 
@@ -51,6 +66,9 @@ Apart from the one about the readers, these are about runs that finish: they don
 - **Only evidence is used.** Nothing else reaches the trials, and every spot of every overlap is one of those matches. A corner's look-alike is the most similar of all the other peaks found at its size. Finding the peaks, making their signatures and giving each corner its own peak's are only tested.
 - **Groups follow the joins.** Every pair of photos that could be read is searched. Two that are joined share a group, and two that no chain of joins connects don't. Whether the search judges a pair rightly is only tested.
 - **The report lists every file exactly once,** on a line of its own, under the view that its group was laid out in or under "Unmatched". Only a file whose name starts with a dot can be left out. "Thin overlap" may name a photo again. A run that sorts a folder and exits with 0 or 1 has printed the report. Listing the folder, and that a view's pixels show all of its photos, are only tested.
+- **With `--listing` too, each group is laid out in one view, which places just its photos.**
+- **The rectangle that's chosen for a crop has only pixels that were counted as covered.** Counting them, cutting the view there and painting every one are only tested, as is that the rectangle is nearly the largest.
+- **The size that's worked out for `--max-side` is right:** never larger, with its longer side exactly N if it was over that, and the other in proportion to the nearest pixel. That the file and its heading have that size is only tested.
 - **The order of the photos never changes which are put together,** so nor does renaming them. The proof starts from each photo's corners and thumbnail. That those don't depend on its name is only tested.
 - **No file makes the JPEG or PNG reader panic or loop forever,** by either way of decoding a scan, when it's shrunk or when it's read again for a view. That doesn't cover running out of memory or taking long, or the steps after the reading.
 - **No photo that's opened is over 500 megapixels,** or 65,535 pixels a side, and no file over 4 GiB is read whole. That a video isn't read whole, and the limit on a JPEG's scans, are only tested.
@@ -63,7 +81,8 @@ Apart from the one about the readers, these are about runs that finish: they don
 
 ## What's only tested
 - Finding corners and motions, telling rooms apart by their paint and their detail, the warnings of thin overlap, and blending. All of that is tested on made-up rooms, and none on real photos.
-- That the report and the views are the same each time, and on any number of cores. Six numbers from 1 to 16 are tried.
+- That a listing view is upright, that its seams and a circle's ends meet, that it's shrunk smoothly, and which photos are mostly cropped out.
+- That the report and the views are the same each time, and on any number of cores. Six numbers from 1 to 16 are tried, and fewer with `--listing`.
 - That the steps after the reading don't panic, on pictures of odd shapes and on damaged files that still decode.
 - That the fast code gives exactly what the plain versions in test/plain/ do: the same corners, motions and likeness, the same pixels from a JPEG, and the same bytes in a view.
 - That good files are accepted and give the right pixels: reading JPEG, against libjpeg's pixels, and reading PNG and writing JPEG.
@@ -71,6 +90,9 @@ Apart from the one about the readers, these are about runs that finish: they don
 ## Limits
 - Rooms with the same door and the same paint can't always be told apart, and nor can any two whose overlapping parts really look the same.
 - A patterned door, or a window with the same view, can still join rooms of different paint if the overlap hides that: when it shows no wall, or only a sliver that in one room is the door's own white, or walls that are burnt out.
+- `--listing` tells turning from moving by which fits the matches better. Two unsteady shots along a wall can pass for a slight turn. Turned shots stay flat if their lens is very long, or if they show nothing within 60 degrees of the horizon.
+- Edges that lean by a degree or two, such as crooked frames, can tip a listing view by about that much if the room shows few true verticals. A lens's own distortion isn't corrected.
+- A camera that's held out in front seems to turn farther than it does, so a hand-held listing view can be a tenth or so too wide.
 - An overlap that shows only bare wall or a plain door may be missed.
 - A large change of exposure or white balance can be taken for other paint, and split a room, if the overlap has little detail or is burnt out. Lock both on the camera if you can.
 - In black-and-white photos, an overlap with under 30 matching spots is neither joined nor listed as thin.
