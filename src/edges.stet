@@ -1,5 +1,4 @@
 // Finds the long, straight edges that run down a thumbnail, such as a door frame's.
-import arrays
 import ./geometry { Point }
 import ./pictures { Plane }
 
@@ -35,9 +34,11 @@ fn crossings(row: [u8], y: Size) -> List<Trace> {
   var found = List<Trace>()
   for x in 3..row.size - 3 {
     rises = row[x + 1] > row[x - 1]
-    changes = arrays.map([x - 2, x - 1, x, x + 1, x + 2], at => {
-      max((F64(row[at + 1]) - F64(row[at - 1])) * if rises { 1.0 } else { -1.0 }, 0.0)
-    })
+    var changes = [0.0; 5]
+    for i, edit each in changes {
+      rise = F64(row[x + i - 1]) - F64(row[x + i - 3])
+      each = max(if rises { rise } else { -rise }, 0.0)
+    }
 
     [first, before, change, after, last] = changes
     if change < least_contrast or change <= before or change < after { continue }
