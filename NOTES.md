@@ -1,8 +1,8 @@
 # Notes
 
 ## Open questions
-- Should a full circle be kept however thin its band is? The ticket says so, so one steep shot in a circle can leave a strip.
-- What if the shots cover more than a turn, but the two ends aren't joined? The ticket doesn't say. The view is cut to at most one turn, so that nothing shows twice, and isn't headed as a full circle.
+- Which photo should keep a name that two singles want, as den.PNG and den.jpg do? The ticket doesn't say. The one that's listed first is saved. The other isn't, and gets no other name, so the run exits with 3.
+- Should a single keep a character that the report can't print, such as a line break in its photo's name? It does, so the report shows that character as � in both names.
 
 ## Rules that must always hold
 1. The fast comparison of two signatures gives exactly the distance that counting bit by bit does.
@@ -16,6 +16,8 @@
 9. A damaged file never stops the rest of the folder from being sorted.
 10. Every pixel of a listing view comes from a photo of that group. There's never an uncovered edge, corner or hole, at any size.
 11. Asking for listing views never changes which photos are put together, and every group still gets its view.
+12. A single shows all of its own photo, and nothing of any other.
+13. Every single that the report calls saved is in OUT, under that name and at that size.
 
 ## Other rules
 - A rival match is nearly equal unless it's at least 12 bits and a third farther away than the best.
@@ -36,6 +38,9 @@
 - A listing view is an upright cylinder if a camera that turned on the spot fits the matches clearly better than one that moved along a wall. Otherwise it's flat. A cylinder ends 60 degrees above and below the horizon.
 - A join that contradicts stronger ones still groups its photos, but doesn't place them or close a circle.
 - A listing view is cut to the largest level rectangle that its photos cover, to within 2%, and is never more than one turn wide. A photo is "mostly cropped out" if under half of its own pixels are in that.
-- A listing view is a full circle, exactly one turn wide, if its joins and a covered level band both go all the way round. It's cut halfway between the middle of the photo whose name sorts first and that of the next one to its left.
+- A listing view is a full circle, exactly one turn wide, if its joins and a covered level band both go all the way round, however thin that band is. It's cut halfway between the middle of the photo whose name sorts first and that of the next one to its left.
 - `--max-side` shrinks a listing view after it's cropped, and never enlarges one.
-- If a photo changes during a run, its room's view isn't saved.
+- If a photo changes during a run, its room's view or its single isn't saved.
+- A single isn't saved if its name is taken in OUT: by a file that was already there, by a view, or by a single that's listed before it. OUT's disk decides whether names that differ only in case are the same.
+- A single that's over 65,500 pixels a side is shrunk to that, as a view is.
+- A hidden photo's single is hidden too. That of `.den` is `.jpg`.
