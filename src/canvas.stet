@@ -18,10 +18,8 @@ pub type Layer { source: Source, marks: List<Mark>, projection: Projection }
   claim @source.size() == (@projection.width, @projection.height)
 
 pub fn Layer.new(take source: Source, take marks: List<Mark>, placement: Placement) -> Layer {
-  if placement.needs_shrinking() {
-    (width, height) = placement.painted_size(source.size().0, source.size().1)
-    source = :whole(source.resized(width, height).0)
-  }
+  painted = placement.painted_size(source.size().0, source.size().1)
+  if painted != source.size() { source = :whole(source.resized(painted.0, painted.1).0) }
 
   (width, height) = source.size()
   Layer { source, marks, projection: Projection(placement, width, height) }

@@ -259,3 +259,24 @@ test "letting photos go doesn't change a shrunk view" {
 
   expect files[0] == files[1]
 }
+
+fn expect_copied(width: Side, height: Side, orientation: u8, seed: Int) {
+  file = with_orientation(jpeg_maker.any_jpeg(width, height, seed), orientation)
+  (source, picture) = (photo.open(file), jpeg.decode(file))
+  plan = layout.alone(Shot { photo: 0, width: picture.width(), height: picture.height() })
+  layers = plan.to_paint().map(each => Layer(source, source.resized(1, 1).1, each))
+  expect painted(plan.width, plan.height, layers) == picture
+}
+
+test "a photo that's laid out alone keeps every pixel" (
+  width: SmallSide,
+  height: SmallSide,
+  seed: u16,
+) {
+  expect_copied(width, height, u8(1 + seed % 8), seed)
+}
+
+test "it does when it's one pixel across, or has several bands, however it's turned" {
+  (width, height) = each((1, 1), (1, 2), (700, 1), (3, band_height + 75))
+  expect_copied(width, height, u8(each(1..=8)), width)
+}

@@ -85,6 +85,14 @@ pub fn arrange_under(shared_lens: Lens, shots: [Shot], found: [Overlap]) -> Layo
   framed(placements)
 }
 
+// Lays out a photo by itself, with each of its pixels on one of the view's.
+pub fn alone(shot: Shot) -> Layout {
+  Shot { width, height, .. } = shot
+  middle = Point { x: F64(width - 1) / 2.0, y: F64(height - 1) / 2.0 }
+  onto_view = Similarity { cos: F64(max(width, height)), shift: middle }
+  Layout { width, height, placements: [Placement { shot, onto_view }] }
+}
+
 // Scales the photos to their own resolution, and makes a view that just holds them.
 pub fn framed(take placements: List<Placement>) -> Layout {
   claim every photo: Int {
@@ -190,11 +198,12 @@ pub fn Placement.magnification(self) -> F64 {
 
 // Sampling a photo that's much finer than the view would make patterns shimmer, so it's shrunk
 // first.
-pub fn Placement.needs_shrinking(self) -> Bool { @magnification() < 0.7 }
+fn Placement.needs_shrinking(self) -> Bool { @magnification() < 0.7 }
 
-// Returns the size that a photo of this size is painted from.
+// Returns the size that a photo of this size is painted from. The brush samples between pixels, so
+// it takes two each way.
 pub fn Placement.painted_size(self, width: Side, height: Side) -> (Side, Side) {
-  if not @needs_shrinking() { return (width, height) }
+  if not @needs_shrinking() { return (max(width, 2), max(height, 2)) }
   shrunk = pictures.size_within(width, height, @onto_view.scale().to_int_clamped(1))
   (max(shrunk.0, 2), max(shrunk.1, 2))
 }
