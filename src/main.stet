@@ -73,7 +73,7 @@ fn main() -> u8 {
     last report.write returned written and text == written.bytes
   }
 
-  claim before report.write(shoot, _) {
+  claim before report.write(shoot, _, _) {
     last prepare returned names and accounts_for(shoot.photos, names)
   }
 
@@ -98,7 +98,7 @@ fn main() -> u8 {
   }
 
   save_views(folder, out, sorted, visits, cores.count(), edit views)
-  io.write_stdout(report.write(sorted, views)) catch e {
+  io.write_stdout(report.write(sorted, views, Map())) catch e {
     return complain(:output_lost, "the report was lost: {e}")
   }
 

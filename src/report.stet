@@ -8,32 +8,35 @@ import ./shoot { Shoot, shows }
 // `problem` says why the view wasn't saved, if it wasn't.
 pub data View { file_name: Text, layout: Layout, problem: Text? = none }
 
+// The singles that were made, by their photos' numbers.
+pub type Singles = Map<Size, View>
+
 // Whether there's a view of each group, in order.
 pub spec fn are_views_of(views: [View], shoot: Shoot) -> Bool {
   views.size == shoot.rooms.groups.size
     and every i, view in views { shows(view.layout, shoot.rooms.groups[i]) }
 }
 
-pub fn write(shoot: Shoot, views: [View]) -> Text {
+pub fn write(shoot: Shoot, views: [View], singles: Singles) -> Text {
   proved require are_views_of(views, shoot)
 
   // No section is left out or repeated.
-  claim result == outline(shoot, views).map(section => section.text(shoot)).join("\n")
+  claim result == outline(shoot, views, singles).map(section => section.text(shoot)).join("\n")
 
-  outline(shoot, views).map(section => section.text(shoot)).join("\n")
+  outline(shoot, views, singles).map(section => section.text(shoot)).join("\n")
 }
 
 data Section { title: Text, lines: List<Line> }
 
-type Line = placed(Size) | cropped_out(Size) | unmatched(Size) | thin(Overlap)
+type Line = placed(Size) | cropped_out(Size) | unmatched(Size, single: View?) | thin(Overlap)
 
 spec fn Line.lists(self, photo: Int) -> Bool {
-  self is :placed(own) | :cropped_out(own) | :unmatched(own) and own == photo
+  self is :placed(own) | :cropped_out(own) | :unmatched(own, _) and own == photo
 }
 
 spec fn Section.times_listed(self, photo: Int) -> Int { @lines.count(line => line.lists(photo)) }
 
-fn outline(shoot: Shoot, views: [View]) -> List<Section> {
+fn outline(shoot: Shoot, views: [View], singles: Singles) -> List<Section> {
   // The report lists every photo exactly once, and nothing else.
   claim if are_views_of(views, shoot) {
     every photo: Int {
@@ -61,7 +64,7 @@ fn outline(shoot: Shoot, views: [View]) -> List<Section> {
     }
   }
 
-  unmatched = shoot.rooms.unmatched.map(photo => Line.unmatched(photo))
+  unmatched = shoot.rooms.unmatched.map(photo => Line.unmatched(photo, singles.get(photo)))
   prove every photo: Int {
     unmatched.count(line => line.lists(photo)) == shoot.rooms.unmatched.count(each => each == photo)
   }
@@ -113,12 +116,13 @@ fn Line.text(self, shoot: Shoot) -> Text {
     result == "{shoot.photos[photo].name}: mostly cropped out"
   }
 
-  claim if self is :unmatched(photo) { result.starts_with("{shoot.photos[photo].name}: ") }
+  claim if self is :unmatched(photo, _) { result.starts_with("{shoot.photos[photo].name}: ") }
 
   match self {
     :placed(photo) => name_of(shoot, photo)
     :cropped_out(photo) => "{name_of(shoot, photo)}: mostly cropped out"
-    :unmatched(photo) => "{name_of(shoot, photo)}: {why_unmatched(shoot, photo)}"
+    :unmatched(photo, single) =>
+      "{name_of(shoot, photo)}: {why_unmatched(shoot, photo)}{fate_of(single)}"
     :thin(overlap) => describe(shoot, overlap)
   }
 }
@@ -128,6 +132,13 @@ fn heading(view: View) -> Text {
   (width, height) = view.layout.saved_size()
   ending = if view.layout.is_full_circle() { ", full circle" } else { "" }
   "{view.file_name}, {width} x {height}{ending}"
+}
+
+fn fate_of(single: View?) -> Text {
+  view = single else return ""
+  if view.problem is some(problem) { return "; wasn't saved: {problem}" }
+  (width, height) = view.layout.saved_size()
+  "; saved as {view.file_name}, {width} x {height}"
 }
 
 fn name_of(shoot: Shoot, photo: Size) -> Text { shoot.photos[photo].name }

@@ -11,7 +11,7 @@ fn shot(name: Str, wall: Picture, x: F64) -> Photo {
 fn report_on(photos: [Photo]) -> List<Text> {
   sorted = Shoot(photos)
   views = sorted.layouts().map(layout => View { file_name: "view", layout })
-  write(sorted, views).lines().map(line => "{line}")
+  write(sorted, views, Map()).lines().map(line => "{line}")
 }
 
 test "each unmatched photo has its reason" {
@@ -28,6 +28,23 @@ test "each unmatched photo has its reason" {
     "  bare: it has too few corners",
     "  tiles: its corners repeat, as on tiles",
     "  two\u{fffd}lines: it's damaged",
+  ]
+}
+
+test "a single's line goes on to say what became of it" {
+  sorted = Shoot(["a.png", "b.png", "c\n"].map(name => shot(name, studio.bare_wall(9, 9), 200.0)))
+  plan = Layout { width: 320, height: 240, placements: [], max_side: 100 }
+  singles: Singles = Map.of_pairs([
+    (0, View { file_name: "a.jpg", layout: plan }),
+    (1, View { file_name: "b.jpg", layout: plan, problem: "the disk is full" }),
+    (2, View { file_name: "c\n.jpg", layout: plan }),
+  ])
+
+  expect write(sorted, [], singles).lines() == [
+    "Unmatched",
+    "  a.png: it has too few corners; saved as a.jpg, 100 x 75",
+    "  b.png: it has too few corners; wasn't saved: the disk is full",
+    "  c\u{fffd}: it has too few corners; saved as c\u{fffd}.jpg, 100 x 75",
   ]
 }
 
