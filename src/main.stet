@@ -1,4 +1,4 @@
-// wideroom [--listing [--max-side N]] PHOTOS OUT
+// wideroom [--listing [--singles] [--max-side N]] PHOTOS OUT
 //
 // Every photo is read twice: once to find what it overlaps, and again to be blended. That way a
 // whole shoot never has to fit in memory. Only this module touches files.
@@ -17,8 +17,9 @@ import ./formats/problem { Problem }
 import ./layout { Layout }
 import ./overlaps { Survey }
 import ./pictures { Picture, Side }
-import ./report { View }
+import ./report { Singles, View }
 import ./shoot { Photo, Reading, Shoot, Style }
+import ./singles
 
 // No file that's already there is changed or removed.
 claim never uses files except [
@@ -46,15 +47,20 @@ data Options {
   photos: cli.File,
   out: cli.File,
   listing: Bool,       // make each view upright, and crop it to what its photos cover
-  max_side: MaxSide?,  // with --listing, shrink a view until its longer side is at most N
-} where listing or max_side is none, "--max-side needs --listing"
+  singles: Bool,       // with --listing, also save each unmatched photo, as a JPEG of the same name
+  max_side: MaxSide?,  // with --listing, shrink each picture until its longer side is at most N
+}
+  where listing or not singles, "--singles needs --listing",
+    listing or max_side is none, "--max-side needs --listing"
 
 type MaxSide = Int where 100 <= it <= jpeg_writer.max_side
 
 Options is cli.Cli { photos as "PHOTOS", out as "OUT", max_side as "--max-side N" }
 
+fn Options.longest_side(self) -> Side { @max_side else jpeg_writer.max_side }
+
 fn Options.style(self) -> Style {
-  if @listing { :listing(@max_side else jpeg_writer.max_side) } else { :whole }
+  if @listing { :listing(@longest_side()) } else { :whole }
 }
 
 table Outcome | exit_code: u8 {
@@ -98,12 +104,24 @@ fn main() -> u8 {
   }
 
   save_views(folder, out, sorted, visits, cores.count(), edit views)
-  io.write_stdout(report.write(sorted, views, Map())) catch e {
+
+  // These come after the views, so that a photo named room-1.png can't cost a group its view.
+  saved_singles = if options.singles {
+    save_singles(folder, out, sorted, visits, options.longest_side())
+  } else {
+    Singles()
+  }
+
+  io.write_stdout(report.write(sorted, views, saved_singles)) catch e {
     return complain(:output_lost, "the report was lost: {e}")
   }
 
   if views.any(view => view.problem is not none) {
     return complain(:output_lost, "some views weren't saved")
+  }
+
+  if saved_singles.any((_, single) => single.problem is not none) {
+    return complain(:output_lost, "some singles weren't saved")
   }
 
   if sorted.photos.any(each => each.reading is :unreadable(_)) {
@@ -252,6 +270,27 @@ fn save_views(
   })
 
   for i, edit view in views { view.problem = problems[i % count][i / count] }
+}
+
+// They're saved in the report's order, so if two want one name, the first always gets it.
+fn save_singles(
+  folder: Path,
+  out: Path,
+  sorted: Shoot,
+  visits: [Visit],
+  max_side: Side,
+) -> Singles {
+  var made = Singles()
+  for number in sorted.rooms.unmatched {
+    var single = singles.view_of(sorted, number, max_side) else continue
+    save(stitch(folder, sorted, visits, 1, single.layout), "{out}/{single.file_name}") catch e {
+      single.problem = e.reason
+    }
+
+    made[number] = single
+  }
+
+  made
 }
 
 fn stitch(

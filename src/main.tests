@@ -1,5 +1,6 @@
 // These tests run the real main on a simulated machine.
 import system { FakeDisk }
+import tasks
 import server/scenarios { CommandResult, read_file_bytes, run_command, start_command, write_file }
 import /test/plain/jpeg_writer as plain_writer
 import /test/studio { Camera, facing, furnished_wall, photograph }
@@ -222,7 +223,7 @@ test "--max-side shrinks a view, and never enlarges one" with scenarios {
   })
 }
 
-test "a wrong --max-side is refused before the output folder is made" with scenarios {
+test "a wrong option is refused before the output folder is made" with scenarios {
   with_pair(() => {
     for (options, named) in [
       ("--listing --max-side 99", "--max-side"),
@@ -231,6 +232,8 @@ test "a wrong --max-side is refused before the output folder is made" with scena
       ("--listing --max-side 200.5", "--max-side"),
       ("--listing --max-side -200", "--max-side"),
       ("--max-side 2048", "--listing"),
+      ("--singles", "--listing"),
+      ("--listing --singles --max-side 99", "--max-side"),
     ] {
       result = run_command("{options} in out")
       expect result.exit_code == 2 and result.stdout == "" and result.stderr.contains(named)
@@ -240,10 +243,18 @@ test "a wrong --max-side is refused before the output folder is made" with scena
 }
 
 test "--listing has the same exit codes" with scenarios {
-  options = each("--listing", "--listing --max-side 100", "--listing --max-side 65500")
+  options = each(
+    "--listing",
+    "--listing --max-side 100",
+    "--listing --max-side 65500",
+    "--listing --singles",
+    "--singles --max-side 2048 --listing",
+  )
   scenarios.run(main, autostart: false, () => {
     write_file("in/a.jpg", "not a photo\n")
     write_file("in/notes.txt", "Kitchen first.\n")
+    write_file("in/.DS_Store", "x")
+    write_file("in/old/b.jpg", "x")
     reason = "it isn't a JPEG or a PNG"
     expect run_command("{options} in out") == CommandResult {
       exit_code: 1,
@@ -251,8 +262,139 @@ test "--listing has the same exit codes" with scenarios {
       stderr: "wideroom: some files couldn't be read as photos\n",
     }
 
+    expect io.list_names("out") == []
+    write_file("none/.DS_Store", "x")
+    expect run_command("{options} none out")
+      == CommandResult { exit_code: 2, stderr: "wideroom: there are no photos in none\n" }
+
     write_file("out/room-1.jpg", "an earlier view\n")
     result = run_command("{options} in out")
     expect result.exit_code == 2 and result.stdout == "" and result.stderr.contains("room-1.jpg")
+  })
+}
+
+// A photo that matches no other, and can be told by its width.
+fn bare_shot(width: Side) -> List<u8> { plain_writer.encode(studio.bare_wall(width, 10)) }
+
+const bare = "it has too few corners"
+
+fn saved_size(path: Str) -> (Side, Side)? {
+  picture = jpeg.decode(try read_file_bytes(path))
+  (picture.width(), picture.height())
+}
+
+test "--singles also saves each unmatched photo that could be read" with scenarios {
+  with_pair(() => {
+    write_file("in/cut.jpg", shot(1, 270.0)[..2000])
+    write_file("in/den.PNG", shot(3, 110.0))
+    write_file("in/porch", bare_shot(30))
+    without = run_command("--listing --max-side 100 in views")
+    expect run_command("--listing --singles --max-side 100 in out") == CommandResult {
+      ..without,
+      stdout: without.stdout
+        .replace("was found\n", "was found; saved as den.jpg, 100 x 75\n")
+        .replace("corners\n", "corners; saved as porch.jpg, 30 x 10\n"),
+    }
+
+    expect without.exit_code == 1 and io.list_names("views") == ["room-1.jpg"]
+    expect io.list_names("out") == ["den.jpg", "porch.jpg", "room-1.jpg"]
+    expect saved_size("out/den.jpg") == (100, 75) and saved_size("out/porch.jpg") == (30, 10)
+    expect read_file_bytes("out/room-1.jpg") == read_file_bytes("views/room-1.jpg")
+  })
+}
+
+test "a single never takes the name of a view, a file or an earlier single" with scenarios {
+  with_pair(() => {
+    for i, name in ["den.PNG", "den.jpg", "mine.png", "room-1.png", "room-2.png"] {
+      write_file("in/{name}", bare_shot(20 + i))
+    }
+
+    write_file("in/tour.mov", "not a photo")
+    write_file("out/mine.jpg", "mine")
+    expect run_command("--listing --singles in out") == CommandResult {
+      exit_code: 3,
+      stdout: """
+        {pair_report}
+        Unmatched
+          den.PNG: {bare}; saved as den.jpg, 20 x 10
+          den.jpg: {bare}; wasn't saved: out/den.jpg: it already exists
+          mine.png: {bare}; wasn't saved: out/mine.jpg: it already exists
+          room-1.png: {bare}; wasn't saved: out/room-1.jpg: it already exists
+          room-2.png: {bare}; saved as room-2.jpg, 24 x 10
+          tour.mov: it isn't a JPEG or a PNG
+
+        """,
+      stderr: "wideroom: some singles weren't saved\n",
+    }
+
+    expect saved_size("out/den.jpg") == (20, 10) and saved_size("out/room-2.jpg") == (24, 10)
+    expect saved_size("out/room-1.jpg") == (280, 150)
+    expect scenarios.read_file("out/mine.jpg") == "mine"
+  })
+}
+
+test "nor of its own photo, even on a disk that ignores case" with scenarios {
+  scenarios.run(main, autostart: false, () => {
+    scenarios.main_host().edit_disk(disk => { disk.ignores_case = true })
+    write_file("in/den.JPG", bare_shot(200))
+    result = run_command("--listing --singles --max-side 100 in in")
+    expect result.exit_code == 3 and result.stdout.contains("; wasn't saved: ")
+    expect io.list_names("in") == ["den.JPG"] and read_file_bytes("in/den.JPG") == bare_shot(200)
+  })
+}
+
+test "of two runs that want one name, only the one that got it says so" with scenarios {
+  scenarios.run(main, autostart: false, () => {
+    for width in [20, 30] { write_file("{width}/den.png", bare_shot(width)) }
+    results = tasks.map([20, 30], width => run_command("--listing --singles {width} out"))
+    (width, _) = saved_size("out/den.jpg") else panic("neither saved it")
+    expect results.map(result => result.exit_code) == if width == 20 { [0, 3] } else { [3, 0] }
+    for result in results {
+      expect result.stdout.contains("; saved as ") == (result.exit_code == 0)
+    }
+  })
+}
+
+test "whichever write fails, a single that's called saved is there, and only one is lost"
+    with scenarios {
+  passing = each(0..25)
+  names = ["a", "b", "c"]
+  scenarios.run(main, autostart: false, () => {
+    for i, name in names { write_file("in/{name}", bare_shot(20 + i)) }
+    io.make_folders("out")
+    scenarios.main_host().edit_disk(disk => { disk.failing_changes = [passing] })
+    result = run_command("--listing --singles in out")
+
+    // The first change is the sync of OUT itself, so that run can't start.
+    if passing == 0 {
+      expect result
+        == CommandResult { exit_code: 2, stderr: "wideroom: out: the system reported an error\n" }
+      return
+    }
+
+    var saved = 0
+    for i, name in names {
+      if result.stdout.contains("  {name}: {bare}; wasn't saved: ") { continue }
+      expect result.stdout.contains("  {name}: {bare}; saved as {name}.jpg, {20 + i} x 10\n")
+      expect saved_size("out/{name}.jpg") == (20 + i, 10)
+      saved += 1
+    }
+
+    expect (saved, result.exit_code) is (3, 0) | (2, 3)
+  })
+}
+
+test "a photo that changes between its two readings gets no single" with scenarios {
+  names = ["a", "b"]
+  scenarios.run(main, autostart: false, () => {
+    for name in names { write_file("in/{name}", bare_shot(20)) }
+    io.make_folders("out")
+    found = names.filter_map(name => survey("in", name))
+    write_file("in/a", bare_shot(30))
+    made =
+      save_singles("in", "out", Shoot(found.map(each => each.0)), found.map(each => each.1), 100)
+    expect made.map((_, single) => single.problem else "")
+      == ["a changed while it was being used", ""]
+    expect io.list_names("out") == ["b.jpg"]
   })
 }
