@@ -29,3 +29,9 @@ limits test/listing_views.stet
   may edit .
   may run $PROGRAM *
   only test/listing_views may use files
+
+// And this one.
+limits test/single_shots.stet
+  may edit .
+  may run $PROGRAM *
+  only test/single_shots may use files

@@ -4,6 +4,7 @@ import error
 import exec
 import io
 import random { Rng }
+import /src/formats/jpeg
 import /src/pictures { Picture, Plane }
 import ./jpeg_maker
 import ./plain/jpeg_writer
@@ -94,7 +95,7 @@ fn check_folder(seed: Int) {
     timeout: 5m,
   )
   report = run.unchecked_output.utf8_lossy()
-  expected_code = Int(report.contains(": it's ") or report.contains(": it isn't "))
+  expected_code = Int(names_unread_file(report))
   check(
     run.status == :exited(expected_code),
     "{folder} to exit with {expected_code}, but got {run.error.utf8_lossy()}",
@@ -117,7 +118,41 @@ fn check_folder(seed: Int) {
     "the same groups in {out}",
   )
   check(io.list_names("./{out}") == io.list_names("./{folder}-views"), "the same views in {out}")
+  check_singles(folder, max_side, listing.unchecked_output.utf8_lossy(), expected_code)
 }
+
+// Each unmatched photo that could be read is saved, and the report is otherwise as `without`.
+fn check_singles(folder: Str, max_side: Int, without: Str, expected_code: Int) {
+  program = Env.get("PROGRAM") else fail error.other("PROGRAM isn't set")
+  out = "{folder}-singles"
+  run = exec.run(
+    "{program} --listing --singles --max-side {max_side} {exec.any_argument(folder)} {exec.any_argument(out)}",
+    timeout: 5m,
+  )
+  check(
+    run.status == :exited(expected_code),
+    "{out} to exit alike, but got {run.error.utf8_lossy()}",
+  )
+
+  var expected = "", is_unmatched = false
+  for line in without.lines() {
+    expected.add(line)
+    if not line.starts_with("  ") {
+      is_unmatched = line == "Unmatched"
+    } else if is_unmatched and not names_unread_file(line) {
+      name = "{line.trim().cut(':').0}.jpg"
+      single = jpeg.decode(io.read("./{out}/{name}"))
+      expected.add("; saved as {name}, {single.width()} x {single.height()}")
+    }
+
+    expected.add("\n")
+  }
+
+  report = run.unchecked_output.utf8_lossy()
+  check(report == expected, "{expected}, but got {report}")
+}
+
+fn names_unread_file(text: Str) -> Bool { text.contains(": it's ") or text.contains(": it isn't ") }
 
 // Returns each section's lines, without the sizes, the order or the cropping that --listing
 // changes.
