@@ -83,6 +83,11 @@ fn main() -> u8 {
     last prepare returned names and accounts_for(shoot.photos, names)
   }
 
+  // A single that the report is told was saved has been.
+  claim before report.write(_, _, reported) {
+    every _, single in reported { single.problem is not none or was_saved(single) }
+  }
+
   // Those would hold if nothing were printed. A run that sorts a folder and ends well has printed.
   claim if result <= 1 {
     after prepare(_, _) returned _ { io.write_stdout returned _ }
@@ -258,10 +263,7 @@ fn save_views(
   problems = cores.map(List.filled_by(count, crew => crew), crew => {
     List.filled_by(views.size.ceil_div(count), turn => {
       view = try views.get(turn * count + crew)
-      save(
-        stitch(folder, sorted, visits, core_count, view.layout),
-        "{out}/{view.file_name}",
-      ) catch e {
+      save(stitch(folder, sorted, visits, core_count, view.layout), out, view.file_name) catch e {
         return some(e.reason)
       }
 
@@ -280,10 +282,30 @@ fn save_singles(
   visits: [Visit],
   max_side: Side,
 ) -> Singles {
+  // Every unmatched photo that could be read has a single, which is of that photo. No other has
+  // one.
+  claim every number: Size {
+    result.has(number)
+      == (sorted.rooms.unmatched.has(number)
+        and sorted.photos.get(number)?.reading is some(:surveyed(_)))
+  }
+
+  claim every number, single in result { singles.is_single_of(single, sorted, number) }
+  claim every _, single in result { single.problem is not none or was_saved(single) }
+
   var made = Singles()
-  for number in sorted.rooms.unmatched {
+  for at, number in sorted.rooms.unmatched {
+    invariant every each: Size {
+      made.has(each)
+        == (sorted.rooms.unmatched[..at].has(each)
+          and sorted.photos.get(each)?.reading is some(:surveyed(_)))
+    }
+
+    invariant every each, single in made { singles.is_single_of(single, sorted, each) }
+    invariant every _, single in made { single.problem is not none or was_saved(single) }
+
     var single = singles.view_of(sorted, number, max_side) else continue
-    save(stitch(folder, sorted, visits, 1, single.layout), "{out}/{single.file_name}") catch e {
+    save(stitch(folder, sorted, visits, 1, single.layout), out, single.file_name) catch e {
       single.problem = e.reason
     }
 
@@ -291,6 +313,13 @@ fn save_singles(
   }
 
   made
+}
+
+// Whether what was painted from a view's layout has been saved under its name.
+spec fn was_saved(view: View) -> Bool {
+  any stitch(_, _, _, _, plan) returned file {
+    identical(plan, view.layout) and save(file, _, view.file_name) returned _
+  }
 }
 
 fn stitch(
@@ -330,6 +359,10 @@ fn read_again(folder: Path, name: Str, checksum: u32) -> List<u8> {
 
 fn changed(name: Str) -> Refusal { Refusal { reason: "{name} changed while it was being used" } }
 
-fn save(view: [u8], path: Path) {
-  io.save_new(path, view) catch e { fail Refusal { reason: e.unquoted() } }
+fn save(view: [u8], out: Path, name: Str) {
+  claim if succeeds { io.save_new(path_in(out, name), view) returned _ }
+
+  io.save_new(path_in(out, name), view) catch e { fail Refusal { reason: e.unquoted() } }
 }
+
+fn path_in(folder: Path, name: Str) -> Path { "{folder}/{name}" }
