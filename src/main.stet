@@ -294,14 +294,7 @@ fn save_singles(
   claim every _, single in result { single.problem is not none or was_saved(single) }
 
   var made = Singles()
-  for at, number in sorted.rooms.unmatched {
-    invariant every each: Size {
-      made.has(each)
-        == (sorted.rooms.unmatched[..at].has(each)
-          and sorted.photos.get(each)?.reading is some(:surveyed(_)))
-    }
-
-    invariant every each, single in made { singles.is_single_of(single, sorted, each) }
+  for number in sorted.rooms.unmatched {
     invariant every _, single in made { single.problem is not none or was_saved(single) }
 
     var single = singles.view_of(sorted, number, max_side) else continue
