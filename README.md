@@ -4,7 +4,7 @@
 
     stet build -o tmp/wideroom
     tmp/wideroom PHOTOS OUT
-    tmp/wideroom --listing [--max-side N] PHOTOS OUT
+    tmp/wideroom --listing [--singles] [--max-side N] PHOTOS OUT
 
 It reads the JPEG and PNG files in the folder PHOTOS, saves room-1.jpg, room-2.jpg and so on in OUT, and prints a report like this:
 
@@ -19,7 +19,7 @@ It reads the JPEG and PNG files in the folder PHOTOS, saves room-1.jpg, room-2.j
       a.jpg (left) and b.jpg (right) share 16%, with 9 matching spots: not joined, as that takes 12
       a.jpg (right) and c.jpg (left) share 16%, with 17 matching spots: joined, but check the seam
 
-It won't start if OUT already has views in it. The exit code is 0 if all went well, even with photos unmatched, 1 if some file couldn't be read as a photo, 2 if it couldn't start, and 3 if a view or the report couldn't be written.
+It won't start if OUT already has views in it. The exit code is 0 if all went well, even with photos unmatched, 1 if some file couldn't be read as a photo, 2 if it couldn't start, and 3 if a view, a single or the report couldn't be written.
 
 For the best views, keep the camera level, turn it on the spot or move it along a wall, and overlap each shot by a third or more. It can be hand-held, though near furniture may then blur at a seam. Without `--listing`, a view has black edges, and a camera that's tilted up or down gives one that arches.
 
@@ -33,6 +33,15 @@ For the best views, keep the camera level, turn it on the spot or move it along 
 
 Which way is up comes from how the camera swung, and then from the room's straight, nearly vertical edges. Where neither settles it, as when the shots all face within 15 degrees of one way and show no such edge, **the shots are taken to be level on average.**
 
+## Single shots
+With `--listing --singles`, each unmatched photo that could be read is saved in OUT too, as a JPEG with no metadata. It's the whole photo, turned by its Exif tag, and `--max-side` shrinks it as it does a view. It keeps its name, with `.jpg` in place of everything from the last dot on, or added if there's no dot.
+
+    Unmatched
+      den.PNG: no overlap was found; saved as den.jpg, 600 x 400
+      den.jpg: no overlap was found; wasn't saved: OUT/den.jpg: it already exists
+
+A single never replaces a file. The views are saved first, and then the singles in the report's order. If one can't be saved, because its name is taken or for any other reason, the rest still are, and the run exits with 3.
+
 ## How it works
 | Step | In src/ |
 |-|-|
@@ -45,6 +54,7 @@ Which way is up comes from how the camera swung, and then from the room's straig
 | Place them and even out their exposure | layout, exposure |
 | For a listing, find where each photo points and which way is down | rig, adjusting, cameras, plumb, edges |
 | Put them on an upright cylinder, and crop it | listing, cylinder, coverage, cropping |
+| Make an unmatched photo a view of its own | singles |
 | Read them again, and blend and save the view a tile at a time | canvas, brush, patches, strips, shrinking |
 
 These times are for made-up rooms, on four cores:
@@ -55,6 +65,8 @@ These times are for made-up rooms, on four cores:
 | 400 JPEGs of 1728 x 1152, in 80 rooms | 6.6 s | 22 s | 185 MB |
 
 With `--listing`, 60 photos of 24 megapixels take about the same time and memory. With `--max-side` too, they took up to a third longer, and at N = 100 up to 1.8 times the memory.
+
+Singles are made one at a time. Sixty from JPEGs of 24 megapixels add two or three seconds and hardly any memory. A PNG of that size adds about 0.6 s.
 
 Comparing takes time in proportion to the square of the number of photos, and a pair that overlaps takes far longer than one that doesn't: 120 shots of one wall take over half a minute. PNGs, progressive JPEGs and photos that their Exif tag turns are decoded whole, so six of 24 megapixels take about 500 MB. An x86 processor from before AVX2 has no fused multiply-add, and may be much slower.
 
@@ -69,6 +81,8 @@ Apart from the one about the readers, these are about runs that finish: they don
 - **With `--listing` too, each group is laid out in one view, which places just its photos.**
 - **The rectangle that's chosen for a crop has only pixels that were counted as covered.** Counting them, cutting the view there and painting every one are only tested, as is that the rectangle is nearly the largest.
 - **The size that's worked out for `--max-side` is right:** never larger, with its longer side exactly N if it was over that, and the other in proportion to the nearest pixel. That the file and its heading have that size is only tested.
+- **Singles are laid out for just the unmatched photos that could be read.** Each places its own photo and no other, with no bend or gain, in a view of that photo's size. That the photo fills that view pixel for pixel, and the rule for its name, are only tested.
+- **A single only counts as saved once the file that was made from its layout has been written under its name.** The words of its line in the report, and that the file has the size given there, are only tested.
 - **The order of the photos never changes which are put together,** so nor does renaming them. The proof starts from each photo's corners and thumbnail. That those don't depend on its name is only tested.
 - **No file makes the JPEG or PNG reader panic or loop forever,** by either way of decoding a scan, when it's shrunk or when it's read again for a view. That doesn't cover running out of memory or taking long, or the steps after the reading.
 - **No photo that's opened is over 500 megapixels,** or 65,535 pixels a side, and no file over 4 GiB is read whole. That a video isn't read whole, and the limit on a JPEG's scans, are only tested.
@@ -76,13 +90,13 @@ Apart from the one about the readers, these are about runs that finish: they don
 
 ## What's checked as it runs
 - It's confined to the two folders that it's given.
-- A photo's checksum has to be the same at its second reading, or its room's view isn't saved.
+- A photo's checksum has to be the same at its second reading, or its room's view or its single isn't saved.
 - Outside the readers, an index or a sum that isn't proved safe is checked. One that failed would end the whole run.
 
 ## What's only tested
 - Finding corners and motions, telling rooms apart by their paint and their detail, the warnings of thin overlap, and blending. All of that is tested on made-up rooms, and none on real photos.
 - That a listing view is upright, that its seams and a circle's ends meet, that it's shrunk smoothly, and which photos are mostly cropped out.
-- That the report and the views are the same each time, and on any number of cores. Six numbers from 1 to 16 are tried, and fewer with `--listing`.
+- That the report and the views are the same each time, and on any number of cores. Six numbers from 1 to 16 are tried, and fewer with `--listing`. Singles are only compared with what a plain writer makes of their photos.
 - That the steps after the reading don't panic, on pictures of odd shapes and on damaged files that still decode.
 - That the fast code gives exactly what the plain versions in test/plain/ do: the same corners, motions and likeness, the same pixels from a JPEG, and the same bytes in a view.
 - That good files are accepted and give the right pixels: reading JPEG, against libjpeg's pixels, and reading PNG and writing JPEG.
