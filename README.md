@@ -71,22 +71,30 @@ Singles are made one at a time. Sixty from JPEGs of 24 megapixels add two or thr
 Comparing takes time in proportion to the square of the number of photos, and a pair that overlaps takes far longer than one that doesn't: 120 shots of one wall take over half a minute. PNGs, progressive JPEGs and photos that their Exif tag turns are decoded whole, so six of 24 megapixels take about 500 MB. An x86 processor from before AVX2 has no fused multiply-add, and may be much slower.
 
 ## What's proved
-Apart from the one about the readers, these are about runs that finish: they don't rule out a panic.
+Two gaps run through this list. Apart from the rule about reading a file, it's about runs that finish, so it doesn't rule out a crash. And it's about what a picture is planned to hold: **that the saved file has the right pixels and size is only tested.**
 
-- **Distances are exact.** Every vector or word-at-a-time distance between two signatures is the number of bits in which they differ.
-- **The evidence is exactly the clear matches.** A corner with two nearly equal matches, or with a look-alike that's nearly as near, is never among it. Every other match within 64 bits is, so the shortlist and its rough counts of bits lose none.
-- **Only evidence is used.** Nothing else reaches the trials, and every spot of every overlap is one of those matches. A corner's look-alike is the most similar of all the other peaks found at its size. Finding the peaks, making their signatures and giving each corner its own peak's are only tested.
-- **Groups follow the joins.** Every pair of photos that could be read is searched. Two that are joined share a group, and two that no chain of joins connects don't. Whether the search judges a pair rightly is only tested.
-- **The report lists every file exactly once,** on a line of its own, under the view that its group was laid out in or under "Unmatched". Only a file whose name starts with a dot can be left out. "Thin overlap" may name a photo again. A run that sorts a folder and exits with 0 or 1 has printed the report. Listing the folder, and that a view's pixels show all of its photos, are only tested.
-- **With `--listing` too, each group is laid out in one view, which places just its photos.**
-- **The rectangle that's chosen for a crop has only pixels that were counted as covered.** Counting them, cutting the view there and painting every one are only tested, as is that the rectangle is nearly the largest.
-- **The size that's worked out for `--max-side` is right:** never larger, with its longer side exactly N if it was over that, and the other in proportion to the nearest pixel. That the file and its heading have that size is only tested.
-- **Singles are laid out for just the unmatched photos that could be read.** Each places its own photo and no other, with no bend or gain, in a view of that photo's size. That the photo fills that view pixel for pixel, and the rule for its name, are only tested.
-- **A single only counts as saved once the file that was made from its layout has been written under its name.** The words of its line in the report, and that the file has the size given there, are only tested.
-- **The order of the photos never changes which are put together,** so nor does renaming them. The proof starts from each photo's corners and thumbnail. That those don't depend on its name is only tested.
-- **No file makes the JPEG or PNG reader panic or loop forever,** by either way of decoding a scan, when it's shrunk or when it's read again for a view. That doesn't cover running out of memory or taking long, or the steps after the reading.
-- **No photo that's opened is over 500 megapixels,** or 65,535 pixels a side, and no file over 4 GiB is read whole. That a video isn't read whole, and the limit on a JPEG's scans, are only tested.
-- **The program only lists and reads files, makes folders, and saves under names that are free.** It uses the clock and the system's random numbers only in saving.
+Matching
+- **Distances are exact.** The fast code gives just the number of bits in which two signatures differ.
+- **A corner with two nearly equal matches is never used as evidence.** Nor is one that has a look-alike in its own photo, among all the corners found at the same scale. Finding the corners and giving each its signature are only tested.
+- **No clear match is missed.** Two corners count as evidence whenever they're each other's clear best match, differ in at most 64 bits and have no such look-alike.
+
+Grouping
+- **Two photos share a group just when a chain of joins connects them,** and every pair that could be read is compared. Whether a pair is rightly joined, and so whether a group is really one room, is only tested.
+- **Renaming photos never changes which are put together.** What's proved is that their order makes no difference. That a photo is read the same under any name is only tested.
+- **The report lists every file exactly once,** under its group's view or under "Unmatched", though "Thin overlap" may name it again. Only a file whose name starts with a dot can be left out. A run that sorts a folder and exits with 0 or 1 has printed the report. Finding the folder's files is only tested.
+
+Views and singles
+- **Each group is given one view, of all its photos and no others,** with or without `--listing`. A listing view's crop may still cut a photo out. That a view which the report calls saved is in OUT is only tested.
+- **A listing view's crop is chosen from pixels that were counted as covered by a photo.** The counting and the cutting are only tested, so it isn't proved that a view has no black edge or hole. Nor is it proved that the crop is nearly the largest.
+- **The size that's worked out for `--max-side` is right.** It's never larger. A longer side that was over N becomes exactly N, and the other keeps its proportion to the nearest pixel.
+- **When singles are made, just the unmatched photos that could be read get one.** Each is planned from its own photo alone, with no bending or brightening. That `--singles` turns this on, and the rule for a single's name, are only tested.
+- **A single only counts as saved once its file has been written under its name.** That it's written in OUT, the words of its line in the report and the exit code are only tested.
+
+Files
+- **Reading a JPEG or a PNG never crashes or loops forever,** whatever is in the file. It can still take long or run out of memory, and the steps after the reading aren't covered.
+- **No photo that's opened is over 500 megapixels,** or 65,535 pixels a side, and no file over 4 GiB is read whole. That a video isn't read whole, and that a JPEG with too many scans is refused, are only tested.
+- **No file that you already have is changed or removed.** The program only lists and reads files, makes folders, and saves under names that are free.
+- **The clock and the system's random numbers are only used in saving a file.**
 
 ## What's checked as it runs
 - It's confined to the two folders that it's given.
