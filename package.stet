@@ -35,3 +35,9 @@ limits test/single_shots.stet
   may edit .
   may run $PROGRAM *
   only test/single_shots may use files
+
+// And this one.
+limits test/tricky_shoots.stet
+  may edit .
+  may run $PROGRAM *
+  only test/tricky_shoots may use files

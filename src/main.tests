@@ -117,6 +117,31 @@ test "a folder with no photo that can be read gets just the unmatched list" with
   })
 }
 
+test "a file that's all zeros isn't a photo, and a hidden one is ignored" with scenarios {
+  scenarios.run(main, autostart: false, () => {
+    zeros = List.filled(16, u8(0))
+    for path in ["one/a.jpg", "two/b.png", "parts/.a.jpg.part", "parts/web/a.jpg"] {
+      write_file(path, zeros)
+    }
+
+    write_file("two/a.jpg", concat(["JFIF", zeros]))
+    expect run_command("--listing parts out")
+      == CommandResult { exit_code: 2, stderr: "wideroom: there are no photos in parts\n" }
+
+    write_file("parts/a.jpg", "")
+    unread = CommandResult {
+      exit_code: 1,
+      stdout: "Unmatched\n  a.jpg: it isn't a JPEG or a PNG\n",
+      stderr: "wideroom: some files couldn't be read as photos\n",
+    }
+
+    expect run_command("one out") == unread
+    expect run_command("--listing --singles parts out") == unread
+    expect run_command("--listing --singles two out")
+      == CommandResult { ..unread, stdout: "{unread.stdout}  b.png: it isn't a JPEG or a PNG\n" }
+  })
+}
+
 test "a second run gives the same view, and never replaces the first" with scenarios {
   with_pair(() => {
     expect run_command("in one") == CommandResult { stdout: pair_report }
