@@ -118,6 +118,64 @@ test "a file that's cut short is damaged, unless it lacks only its end marker" {
   expect decode(file[..file.size - 2]) == decode(file)
 }
 
+// What an interrupted copy leaves.
+fn zeroed_from(size: Size, take file: List<u8>) -> List<u8> {
+  file[size..].fill(0)
+  file
+}
+
+// The zeros begin at each of so many bytes before the end marker, from the first scan on.
+fn expect_zeros_are_damage(file: [u8], count: Size) {
+  (start, end) = (file.find_bytes([0xff, 0xda]) else panic("no scan"), file.size - 2)
+  for size in max(end - count, start)..end {
+    if file[size..end].all(byte => byte == 0) { continue }
+    half_copied = zeroed_from(size, copy file)
+    expect decode(half_copied) fails :damaged
+    expect open(half_copied, may_stream: false) fails :damaged
+  }
+}
+
+test "zeros don't make up for what any kind of file has lost" {
+  name = each("444", "420", "gray", "rgb", "420-restarts", "420-progressive")
+  file = sample("{name}.jpg")
+  expect_zeros_are_damage(file, file.size)
+}
+
+test "nor do they whatever its codes are" (seed: u16) {
+  expect_zeros_are_damage(jpeg_maker.any_jpeg(16, 8, seed), 40)
+}
+
+test "a whole file is read whatever follows it, or with zeros for its end marker" (
+  seed: u16,
+  zeros: u8,
+  rest: List<u8>,
+) {
+  file = jpeg_maker.any_jpeg(16, 8, seed)
+  (unended, padding) = (file[..file.size - 2], List.filled(zeros, u8(0)))
+  expect decode(concat([file, padding, rest])) == decode(file)
+  expect decode(unended) == decode(file)
+
+  // Otherwise, nothing shows that its last byte wasn't lost too.
+  if unended.last() != 0 { expect decode(concat([unended, padding])) == decode(file) }
+}
+
+// A gray file that's all one shade. Each block is two zero bits, so its data is all zeros.
+fn blank_file(size: u8) -> List<u8> {
+  concat([
+    concat([[0xff, 0xd8, 0xff, 0xdb, 0, 67, 0], [1; 64]]),
+    [0xff, 0xc0, 0, 11, 8, 0, 8 * size, 0, 32, 1, 1, 0x11, 0],
+    concat([[0xff, 0xc4, 0, 38, 0x00, 1], [0; 16], [0x10, 1], [0; 16]]),
+    [0xff, 0xda, 0, 8, 1, 1, 0, 0, 63, 0],
+    List.filled(size, u8(0)),
+    [0xff, 0xd9],
+  ])
+}
+
+test "a file's own zeros are data, even with no end marker after them" {
+  file = blank_file(each(1, 2, 3, 20))
+  expect open(file[..file.size - 2], may_stream: each(true, false)).picture().0 == decode(file)
+}
+
 test "a small file can't claim to be huge" {
   var file = copy sample("420.jpg")
   at = file.find_bytes([0xff, 0xc0]) else panic("no frame")
