@@ -54,6 +54,31 @@ pub fn read_to_marker(file: [u8], start: Size, edit bytes: List<u8>) -> Size {
   }
 }
 
+// Zeros are valid codes, and an interrupted copy leaves them in place of what it lost. So a scan's
+// last block has to end within the first `sure` bits of its data, or at exactly the bit `exact`.
+pub type Ending { sure: Int, exact: Int? = none }
+
+pub fn Ending.allows(self, at: Size) -> Bool { at <= @sure or at == @exact }
+
+// `data` has had its escapes removed, and `ends_file` says that there's no marker after it.
+pub fn Ending.new(scan: Scan, data: [u8], ends_file: Bool) -> Ending {
+  claim never panics
+
+  if not ends_file { return Ending { sure: 8 * data.size } }
+
+  // A file that lacks only its end marker may end in zeros of its own, and then uses every one.
+  // Lost data and a lost marker make at least three, and a photo only has so many where it's blank.
+  sure = (data.find_last_where(byte => byte != 0) else -1) + 1
+  may_be_own = data.size - sure < 3 or scan.codes_blanks_as_zeros()
+  Ending { sure: 8 * sure, exact: if may_be_own { 8 * data.size } else { none } }
+}
+
+// If so, no block is shorter than zeros are, and those that replaced anything can't all be used.
+fn Scan.codes_blanks_as_zeros(self) -> Bool {
+  @pass is :whole
+    and @members.all(each => each.dc?.symbols.first() == 0 and each.ac?.symbols.first() == 0)
+}
+
 fn Bits.new(file: [u8], edit at: Size) -> Bits {
   require at <= file.size
   claim never panics
@@ -128,6 +153,7 @@ pub fn decode(file: [u8], start: Size, scan: Scan, edit frame: Frame) -> Size {
     if first_unit > 0 { at = after_restart(file, at, first_unit / interval - 1) }
 
     var bits = Bits(file, edit at)
+    ending = Ending(scan, bits.bytes[..bits.size / 8], ends_file: at == file.size)
     var last_dc = [i16(0); 3], blocks_to_skip: Size = 0
     for unit in first_unit..min(first_unit + interval, units) {
       invariant bits.has_room()
@@ -167,6 +193,8 @@ pub fn decode(file: [u8], start: Size, scan: Scan, edit frame: Frame) -> Size {
         }
       }
     }
+
+    if not ending.allows(bits.at) { fail Problem.damaged }
   }
 
   at

@@ -4,7 +4,7 @@
 import /src/vectors { lanes }
 import ./dct { group_size }
 import ./jpeg_frame { Chunk, Frame, chunk_size, most_groups }
-import ./jpeg_scan { Scan, coefficient, extended }
+import ./jpeg_scan { Ending, Scan, coefficient, extended }
 import ./prefix_code { PrefixCode }
 import ./problem { Problem }
 
@@ -17,6 +17,7 @@ pub type Stream {
   bytes: List<u8>,
   ends: List<Size>,
   interval: Size,
+  ending: Ending,
 
   // Components that have the same codes share them, which saves room in the cache.
   codes: List<Codes>,
@@ -68,6 +69,7 @@ pub fn open(file: [u8], start: Size, scan: Scan, frame: Frame) -> (Stream, Size)
     ends.push(bytes.size * 8)
   }
 
+  ending = Ending(scan, bytes, ends_file: at == file.size)
   bytes.grow_by(jpeg_scan.padding, 0)
   blocks = frame.slots().map(slot => BlockPlan {
     at: slot.at,
@@ -75,7 +77,7 @@ pub fn open(file: [u8], start: Size, scan: Scan, frame: Frame) -> (Stream, Size)
     codes: u8(codes_of[slot.component]),
   })
 
-  (Stream { bytes, ends, interval, codes, blocks }, at)
+  (Stream { bytes, ends, interval, ending, codes, blocks }, at)
 }
 
 // Fills in an empty chunk, and moves its mark on to the next.
@@ -108,6 +110,9 @@ pub fn Stream.read_chunk(
     @read_blocks(blocks, @ends[number], edit mark, edit chunk.values)
     unit = next
   }
+
+  is_last = end == frame.units_across() * frame.units_down()
+  if is_last and not @ending.allows(mark.at) { fail Problem.damaged }
 }
 
 pub fn Stream.prefetch(self, mark: Mark) {
