@@ -29,6 +29,9 @@ type Decoder {
   adobe_transform: u8? = none,
   is_progressive: Bool = false,
   coefficients_sent: u16 = 0,
+
+  // For each component, a bit for each coefficient that has been sent in full.
+  finished: [u64; 3] = [0; 3],
 }
 
 // Whether any frame is sound, and has a stream or its blocks once a scan has named a component.
@@ -230,8 +233,9 @@ pub fn open(file: [u8], may_stream: Bool = true) -> Jpeg {
     decreases file.size - at
 
     marker = next_marker(file, edit at) else {
-      // Only the end marker shows that a progressive file has no more scans to come.
-      if decoder.is_progressive { fail Problem.damaged }
+      // With no end marker, more scans may have been lost, unless there's nothing left to send.
+      complete = decoder.finished.count(bits => bits == u64.max_value())
+      if complete != decoder.frame?.components.size { fail Problem.damaged }
       break
     }
 
@@ -406,6 +410,7 @@ fn Decoder.read_scan(edit self, header: [u8], file: [u8], start: Size) -> Size {
   sent = @coefficients_sent + members.size * (Int(band.last) - band.first + 1)
   if sent > most_passes * 64 * frame.components.size { fail Problem.damaged }
   @coefficients_sent = u16(sent)
+  for member in members { @finished[member.component] |= band.finishes() }
 
   scan = Scan { members, pass, band, restart_interval: @restart_interval }
   if @may_stream and jpeg_stream.open(file, start, scan, frame) is some((stream, end)) {

@@ -38,9 +38,10 @@ test "a progressive file gives the same pixels as a baseline one" {
   expect decode(sample("444-progressive-restarts.jpg")) == decode(sample("444.jpg"))
 }
 
-test "a progressive file that's cut short anywhere is damaged" {
-  file = sample("420-progressive.jpg")
-  for size in 2..file.size { expect decode(file[..size]) fails :damaged }
+test "a progressive file that's cut short is damaged, unless it lacks only its end marker" {
+  file = sample(each("420-progressive.jpg", "444-progressive-restarts.jpg"))
+  for size in 2..file.size - 2 { expect decode(file[..size]) fails :damaged }
+  for size in file.size - 2..file.size { expect decode(file[..size]) == decode(file) }
 }
 
 test "a photo is turned as its Exif data says" {

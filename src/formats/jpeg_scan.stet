@@ -15,6 +15,15 @@ pub type Pass = whole | first_dc | finer_dc | first_ac | finer_ac
 // The coefficients that a scan covers, in zigzag order, and the lowest of their bits that it sends.
 pub data Band { first: u8, last: u8, low_bit: u8 } where first <= last <= 63, low_bit <= 13
 
+// Returns a bit for each coefficient whose last bit it sends.
+pub fn Band.finishes(self) -> u64 {
+  if @low_bit > 0 {
+    0
+  } else {
+    (u64.max_value() >> (63 - @last)) & (u64.max_value() <<% @first)
+  }
+}
+
 // If `restart_interval` isn't 0, the data starts afresh after that many units.
 pub data Scan { members: List<Member>, pass: Pass, band: Band, restart_interval: u16 }
 
