@@ -27,6 +27,57 @@ fn run(name: Str, options: Options, exit_code: Int = 0) -> Text {
   report
 }
 
+// `photos` has the lines under its heading, without each ".jpg".
+data View { width: Int, height: Int, is_full_circle: Bool = false, photos: Text }
+
+fn view_in(section: Str) -> View? {
+  (heading, rest) = section.cut('\n')
+  plain = heading.replace(",", "")
+  [_, width, "x", height, ..] = plain.words().list()[..] else return none
+  View {
+    width: try width.to_int(),
+    height: try height.to_int(),
+    is_full_circle: heading.ends_with(", full circle"),
+    photos: (try rest).replace(".jpg", "").words().list().join(" "),
+  }
+}
+
+fn views_of(name: Str, options: Options) -> List<View> {
+  report = run(name, options)
+  check(not report.contains("Unmatched"), "all of {name} to be matched, but got {report}")
+  report.split_text("\n\n").filter_map(section => view_in(section))
+}
+
+// A side may be 3% off.
+fn View.has_size(self, width: Int, height: Int) -> Bool {
+  100 * (@width - width).abs() <= 3 * width and 100 * (@height - height).abs() <= 3 * height
+}
+
+fn check_listing(name: Str, expected: [View]) {
+  found = views_of(name, :listing)
+  check(found.size == expected.size, "{expected} of {name}, but got {found}")
+  for i, View { width, height, .. } in expected {
+    check(
+      found[i].has_size(width, height) and View { ..found[i], width, height } == expected[i],
+      "{expected[i]} of {name}, but got {found[i]}",
+    )
+  }
+}
+
+// A view that had lost a door would be at least a tenth narrower.
+fn check_doors(name: Str) {
+  order = "00 01 02 03 04 05 06 07 08 09 10 11"
+  check_listing(name, [View { width: 3752, height: 578, is_full_circle: true, photos: order }])
+
+  whole = views_of(name, :whole)
+  check(
+    whole.size == 1
+      and "{order} {order}".contains(whole[0].photos)
+      and whole[0].has_size(4212, 600),
+    "{name} to be unrolled in order, but got {whole}",
+  )
+}
+
 fn check_half_copied() {
   report = run("half-copied", :singles, exit_code: 1)
   expected = """
@@ -46,5 +97,7 @@ fn main() {
     io.save("./{folder}/{photo}", file, durable: false)
   }
 
+  check_doors("two-doors")
+  check_doors("four-doors")
   check_half_copied()
 }
