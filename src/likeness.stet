@@ -1,4 +1,6 @@
 // Measures how much of the detail in an overlap looks the same in both photos.
+import ./bearings { Bearing }
+import ./geometry { Point }
 import ./carrying { Carrier }
 import ./consensus { Consensus }
 import ./pictures { Picture, burnt_out }
@@ -14,8 +16,8 @@ pub data Slack { across: Size, down: Size }
 
 // The shares of an overlap's detail, and of its texture, that are in both photos. The long edges of
 // a door and a ceiling would outweigh a painting, which is why texture is also counted alone. Bare
-// wall counts neither way.
-pub data Likeness { detail: F64, texture: F64 }
+// wall counts neither way. `missing` is how many patches are in only one of the photos.
+pub data Likeness { detail: F64, texture: F64, missing: Size }
 
 // `gain` makes the second photo's colors into the first's.
 pub fn measure(
@@ -26,11 +28,33 @@ pub fn measure(
   slack: Slack,
 ) -> Likeness {
   // Bare wall can be found anywhere, so each photo's detail has to be sought in the other.
-  patches = sought(first, second, agreed, gain, slack)
-    + sought(second, first, agreed.reversed(), [1.0 / gain[0], 1.0 / gain[1], 1.0 / gain[2]], slack)
+  tally(
+    sought_by(agreed, first, second, gain, slack)
+      + sought_by(agreed.reversed(), second, first, undone(gain), slack)
+  )
+}
+
+// This is `measure` for photos that a bearing lays over each other.
+pub fn measure_at(
+  first: Picture,
+  second: Picture,
+  bearing: Bearing,
+  gain: Color,
+  slack: Slack,
+) -> Likeness {
+  tally(
+    sought_at(bearing, first, second, gain, slack)
+      + sought_at(bearing.reversed(), second, first, undone(gain), slack)
+  )
+}
+
+fn undone(gain: Color) -> Color { [1.0 / gain[0], 1.0 / gain[1], 1.0 / gain[2]] }
+
+fn tally(patches: [Patch]) -> Likeness {
   Likeness {
     detail: if patches.is_empty() { 0.0 } else { share_found(patches) },
     texture: share_found(patches.filter(each => each.detail is :texture)),
+    missing: patches.count(each => not each.is_found),
   }
 }
 
@@ -109,19 +133,57 @@ simd fn Sheet.square_at(self, left: Int, top: Int) -> Square? {
   square
 }
 
-// Looks in `other` for each patch of `own` that has some detail and is inside the overlap.
+fn sought_by(
+  agreed: Consensus,
+  own: Picture,
+  other: Picture,
+  gain: Color,
+  slack: Slack,
+) -> List<Patch> {
+  carrier = Carrier(agreed, own.red.column_places(slack.across), other.red)
+  sought(
+    own,
+    other,
+    gain,
+    slack,
+    (x, y) => carrier.lands_inside(x, y),
+    (x, y) => carrier.carry(x, y),
+  )
+}
+
+fn sought_at(
+  bearing: Bearing,
+  own: Picture,
+  other: Picture,
+  gain: Color,
+  slack: Slack,
+) -> List<Patch> {
+  xs = own.red.column_places(slack.across)
+  sought(
+    own,
+    other,
+    gain,
+    slack,
+    (x, y) => bearing.carry(Point { x: xs[x], y }) is some(place)
+      and other.red.spot_at(place) is not none,
+    (x, y) => bearing.carry(Point { x: xs[x], y }),
+  )
+}
+
+// Looks in `other` for each patch of `own` that has some detail and is inside the overlap. The two
+// functions take a column, counting from `slack.across` before the first, and the place of a row.
 fn sought(
   own: Picture,
   other: Picture,
-  agreed: Consensus,
   gain: Color,
   slack: Slack,
+  lands_inside: fn(Size, F64) -> Bool,
+  carry: fn(Size, F64) -> Point?,
 ) -> List<Patch> {
   // What's burnt out in one photo is cut off at the same brightness in the other.
   var brightest = [burnt_out; 3]
   for channel in 0..3 { brightest[channel] *= min(gain[channel], 1.0) }
 
-  carrier = Carrier(agreed, own.red.column_places(slack.across), other.red)
   ys = List.filled_by(own.height() + 2 * slack.down, y => own.red.place_of(0, y - slack.down).y)
 
   // `seen` is the other photo as the first would have seen it, with a margin all around.
@@ -131,7 +193,7 @@ fn sought(
   for top in 0..=own.height() - patch_side by patch_step {
     for left in 0..=own.width() - patch_side by patch_step {
       (x, y) = (left + slack.across, top + slack.down)
-      if not carrier.lands_inside(x, ys[y]) { continue }
+      if not lands_inside(x, ys[y]) { continue }
 
       sheet.fill(left, top, no_slack, brightest, (column, row) => {
         [
@@ -148,7 +210,7 @@ fn sought(
         y,
         no_slack,
         brightest,
-        (column, row) => seen_at(other, carrier, column, ys[row], gain),
+        (column, row) => seen_at(other, try carry(column, ys[row]), gain),
       )
       expected = seen.square_at(x, y) else continue
       if has_same_pattern(square, expected) {
@@ -161,7 +223,7 @@ fn sought(
         y,
         slack,
         brightest,
-        (column, row) => seen_at(other, carrier, column, ys[row], gain),
+        (column, row) => seen_at(other, try carry(column, ys[row]), gain),
       )
       is_found = seen.has_nearby(square, left, top, slack)
 
@@ -176,8 +238,8 @@ fn sought(
 
 const no_slack = Slack { across: 0, down: 0 }
 
-inline fn seen_at(other: Picture, carrier: Carrier, column: Size, y: F64, gain: Color) -> Color? {
-  [red, green, blue] = try other.sample_place(try carrier.carry(column, y))
+inline fn seen_at(other: Picture, place: Point, gain: Color) -> Color? {
+  [red, green, blue] = try other.sample_place(place)
   [red * gain[0], green * gain[1], blue * gain[2]]
 }
 

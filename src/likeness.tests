@@ -1,6 +1,6 @@
 import /test/plain/likeness as plain
 import /test/studio { Camera, facing, furnished_wall, pasted, photograph }
-import ./geometry { Point, Similarity }
+import ./geometry { Point, Similarity, Tie }
 import ./lens { Lens }
 
 // The motion is only roughly right, and a poster has moved, so patches are found in their places,
@@ -19,4 +19,21 @@ test "the likeness is the plain version's" (seed: u8, bend: u8, error: i8, is_wi
   slack = Slack { across: if is_wide { 9 } else { 3 }, down: 3 }
   expect measure(first, second, agreed, gain, slack)
     == plain.measure(first, second, agreed, gain, slack)
+}
+
+test "a bearing finds what's missing, as a consensus does" {
+  wall = furnished_wall(1, 300, 200)
+  camera = Camera { width: 100, height: 70 }
+  first = photograph(wall, facing(110.0, 100.0, span: 200.0), camera)
+  second =
+    photograph(each(wall, furnished_wall(2, 300, 200)), facing(170.0, 100.0, span: 200.0), camera)
+  motion = Similarity { shift: Point { x: -0.3, y: 0.0 } }
+  ties = [Point { x: 0.1, y: 0.2 }, Point { x: 0.4, y: -0.1 }].map(from => Tie {
+    from,
+    to: motion.apply(from),
+  })
+
+  slack = Slack { across: 2, down: 2 }
+  expect measure_at(first, second, Bearing.of_ties(ties, 1000.0), [1.0; 3], slack)
+    == measure(first, second, Consensus { motion }, [1.0; 3], slack)
 }

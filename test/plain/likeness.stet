@@ -21,6 +21,7 @@ pub fn measure(
   Likeness {
     detail: if patches.is_empty() { 0.0 } else { share_found(patches) },
     texture: share_found(patches.filter(each => each.detail is :texture)),
+    missing: patches.count(each => not each.is_found),
   }
 }
 
