@@ -59,7 +59,7 @@ pub spec fn Layout.times_placed(self, photo: Int) -> Int {
   @placements.count(each => each.shot.photo == photo)
 }
 
-// `found` has to connect all of the shots, and nothing else.
+// `found` has to connect all of the shots, and nothing else. The most trusted joins come first.
 pub fn arrange(shots: [Shot], found: [Overlap]) -> Layout {
   require shots.size > 0
   claim every photo: Int {
@@ -126,12 +126,10 @@ fn pose_of(poses: Poses, photo: Size) -> Similarity {
   poses.get(photo) else panic("a group's joins reach all of its photos")
 }
 
-// Adds one photo at a time, by the strongest join that leads to a new one.
+// Adds one photo at a time, by the first join that leads to a new one.
 fn chained(start: Size, joins: [Join]) -> Poses {
   var poses: Poses = Map.of_pairs([(start, Similarity {})])
-  strongest_first = joins.sorted_by(join => -join.ties.size)
-  while strongest_first.first_where(each => poses.has(each.first) != poses.has(each.second))
-      is some(join) {
+  while joins.first_where(each => poses.has(each.first) != poses.has(each.second)) is some(join) {
     if poses.has(join.second) {
       poses[join.first] = join.motion.then(pose_of(poses, join.second))
     } else {
@@ -142,7 +140,7 @@ fn chained(start: Size, joins: [Join]) -> Poses {
   poses
 }
 
-// A join that misses by more than this, in long sides, contradicts stronger ones and is left out.
+// A join that misses by more than this, in long sides, contradicts earlier ones and is left out.
 // So is the one that closes a full circle, which is how the circle gets unrolled.
 const max_miss = 0.1
 const settling_rounds = 100

@@ -14,6 +14,12 @@ pub type Color = [F32; 3]
 // How many pixels from its expected place a patch may be found.
 pub data Slack { across: Size, down: Size }
 
+pub const on_tripod = Slack { across: 1, down: 1 }
+
+// When a camera is held out in front and turned, near furniture shifts against the wall by up to a
+// tenth of the photo, mostly sideways.
+pub const hand_held = Slack { across: 18, down: 8 }
+
 // The shares of an overlap's detail, and of its texture, that are in both photos. The long edges of
 // a door and a ceiling would outweigh a painting, which is why texture is also counted alone. Bare
 // wall counts neither way. `missing` is how many patches are in only one of the photos.

@@ -13,7 +13,8 @@ import ./overlaps { Overlap }
 import ./pictures { Area }
 import ./rig { Rig }
 
-// `found` has to connect all of the shots, and nothing else. `seen` has each shot's edges.
+// `found` has to connect all of the shots, and nothing else. The most trusted joins come first.
+// `seen` has each shot's edges.
 pub fn arrange(shots: [Shot], found: [Overlap], seen: [List<Edge>]) -> Layout {
   require shots.size > 0
   claim every photo: Int {

@@ -56,9 +56,7 @@ const share_to_be_firm = 0.15
 // These are the shares of its detail and of its texture that have to be in both photos.
 data Standard { slack: Slack, detail: F64, texture: F64 }
 
-// When a camera is held out in front and turned, near furniture shifts against the wall by up to a
-// tenth of the photo, mostly sideways.
-const to_join = Standard { slack: Slack { across: 18, down: 8 }, detail: 0.7, texture: 0.85 }
+const to_join = Standard { slack: likeness.hand_held, detail: 0.7, texture: 0.85 }
 
 // A few spots give only a rough motion, so less is asked of an overlap that's merely reported.
 const to_suspect = Standard { slack: Slack { across: 3, down: 3 }, detail: 0.6, texture: 0.6 }
@@ -262,7 +260,7 @@ fn search(a: Survey, b: Survey) -> Consensus? {
 }
 
 // Thumbnails whose scales differ by less than this are compared as they are.
-const max_zoom = 1.25
+pub const max_zoom = 1.25
 
 fn looks_the_same(first: Thumbnail, second: Thumbnail, agreed: Consensus) -> Bool {
   // A close-up has finer detail than a wider shot can show, so it's shrunk to that one's scale.

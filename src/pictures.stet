@@ -143,6 +143,10 @@ pub fn Picture.shrunk_to(self, long_side: Side) -> Picture {
   @resized(width, height)
 }
 
+pub fn Picture.shrunk_by(self, factor: F64) -> Picture {
+  @shrunk_to((F64(max(@width(), @height())) / factor).round().to_int_clamped(1))
+}
+
 pub fn Picture.resized(self, width: Side, height: Side) -> Picture {
   claim never panics
 
@@ -180,8 +184,7 @@ pub fn Thumbnail.new(photo: Picture, long_side: Side) -> Thumbnail {
 }
 
 pub fn Thumbnail.shrunk_by(self, factor: F64) -> Thumbnail {
-  long_side = F64(max(@picture.width(), @picture.height())) / factor
-  picture = @picture.shrunk_to(long_side.round().to_int_clamped(1))
+  picture = @picture.shrunk_by(factor)
   Thumbnail { picture, glare: @glare.resized(picture.width(), picture.height()) }
 }
 

@@ -13,9 +13,9 @@ import ./plumb
 pub data Rig { cameras: List<Camera>, links: List<Link> }
 
 // Returns none if the camera seems to have moved along a wall. `links` has to connect the photos,
-// and `seen` has each one's edges.
+// with the most trusted first, and `seen` has each photo's edges.
 pub fn fit(count: Size, links: [Link], seen: [List<Edge>] = []) -> Rig? {
-  var spare = links.sorted_by(link => -link.ties.size)
+  var spare = copy links
   var rig = chained(count, edit spare)
   rig.add_agreeing(edit spare)
   if not rig.is_turned() { return none }
@@ -102,7 +102,7 @@ fn Rig.add(edit self, more: [Link]) {
   @cameras = adjusted(@cameras.take(), @links)
 }
 
-// A link that misses by this many times what's usual contradicts stronger ones, and is left out.
+// A link that misses by this many times what's usual contradicts earlier ones, and is left out.
 const contradiction = 30.0
 
 fn Rig.add_agreeing(edit self, edit spare: List<Link>) {

@@ -19,7 +19,7 @@ test "so is a shot that's zoomed, on its side or upside down" {
   expect worst_error(found.cameras, truth) < 0.3
 }
 
-test "a link that contradicts stronger ones is left out" {
+test "a link that contradicts earlier ones is left out" {
   truth = [aimed(0.0), aimed(25.0), aimed(50.0)]
   (claimed, kept) = each((50.0, 3), (55.0, 2))
   across = link_between([truth[0], truth[1], aimed(claimed)], 0, 2)

@@ -7,6 +7,7 @@ import ./layout { Layout, Shot }
 import ./listing
 import ./overlaps { Overlap, Survey }
 import ./pictures { Side }
+import ./trust
 
 // A file that couldn't be read has the reason in place of a survey.
 pub type Reading = surveyed(Survey) | unreadable(Text)
@@ -138,9 +139,10 @@ pub fn Shoot.layouts(self, style: Style = :whole) -> List<Layout> {
 fn Shoot.layout_of(self, members: [Size], style: Style) -> Layout {
   claim shows(result, members)
 
-  joins = @overlaps.filter(each => each.joins() and members.has(each.first))
-  gains =
-    exposure.gains(Map.of(members, photo => (photo, @survey_of(photo).thumbnail.picture)), joins)
+  thumbnails = Map.of(members, photo => (photo, @survey_of(photo).thumbnail.picture))
+  joins =
+    trust.ranked(thumbnails, @overlaps.filter(each => each.joins() and members.has(each.first)))
+  gains = exposure.gains(thumbnails, joins)
   shots = members.map(photo => {
     survey = @survey_of(photo)
     gain = gains.get(photo) else panic("every thumbnail gets a gain")

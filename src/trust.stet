@@ -1,0 +1,249 @@
+// Decides which of a group's joins may place its photos. A door or a print that's in a room twice
+// joins shots of different walls, and nothing in those two shots need give that away. But it lays
+// the shots around one over the shots around the other, and they show different things.
+import math { tau }
+import parallel
+import ./bearings { Bearing }
+import ./exposure { thumbnail_of }
+import ./geometry { Tie }
+import ./likeness { Color, Likeness, Slack }
+import ./overlaps { Overlap }
+import ./pictures { Picture }
+
+// Returns the joins to go by, with the most trusted first. `found` has to connect the photos, whose
+// thumbnails are under their numbers, and then the result does too.
+pub fn ranked(thumbnails: Map<Size, Picture>, found: [Overlap]) -> List<Overlap> {
+  strongest_first = found.sorted_by(each => -each.spots())
+  focal = bearings.best_focal(found.map(each => each.consensus.ties))
+  joins = strongest_first.map(each => Join(each, focal))
+
+  var web = Web { focal }
+  for join in joins { web.add(join) }
+  placed = web.around(joins[0].first)
+  if joins.all(join => join.fits(placed)) { return strongest_first }
+
+  merits = parallel.map(joins, join => join.merit(thumbnails))
+  var judge = Judge { thumbnails, focal, joins, merits }
+  choice = judge.best_choice()
+
+  // A loop that isn't a full circle has a false join, so it's cut at the one with the least merit.
+  kept = if choice.has_false_loop { choice.kept } else { choice.kept.sorted() }
+  kept.map(at => strongest_first[at])
+}
+
+// `bearing` goes from the first photo to the second.
+data Join { first: Size, second: Size, ties: List<Tie>, bearing: Bearing }
+
+fn Join.new(overlap: Overlap, focal: F64) -> Join {
+  ties = overlap.consensus.ties
+  Join { first: overlap.first, second: overlap.second, bearing: Bearing.of_ties(ties, focal), ties }
+}
+
+// How many spots a join has says more about the door than about the join. A true one tends to be
+// wide, and to have all of its detail just where it should be.
+fn Join.merit(self, thumbnails: Map<Size, Picture>) -> F64 {
+  (share, found) = compared(thumbnails, @first, @second, @bearing, likeness.on_tripod)
+  share * found.detail * found.detail
+}
+
+// The bearing from each of some photos to one and the same photo.
+type Placed = Map<Size, Bearing>
+
+// In fields of view. Near furniture can make true joins disagree by nearly this much.
+const max_miss = 0.15
+
+// Returns the bearing between its photos by way of other joins, or none if they aren't both placed.
+fn Join.detour(self, placed: Placed) -> Bearing? {
+  (try placed.get(@first)).then((try placed.get(@second)).reversed())
+}
+
+fn Join.fits(self, placed: Placed) -> Bool {
+  @detour(placed) is some(detour) and detour.miss(@ties) < max_miss
+}
+
+// For each photo, the others that it's joined to, and the bearing from each of them to it.
+type Web { focal: F64, neighbors: Map<Size, List<(Size, Bearing)>> = Map() }
+
+fn Web.add(edit self, join: Join) {
+  @neighbors.get_or_insert(join.first, []).push((join.second, join.bearing.reversed()))
+  @neighbors.get_or_insert(join.second, []).push((join.first, join.bearing))
+}
+
+// Places each photo by the fewest joins, going no more than `reach` fields of view from `start`.
+fn Web.around(self, start: Size, reach: F64 = F64.infinity()) -> Placed {
+  var placed: Placed = Map.of_pairs([(start, Bearing.same(@focal))])
+  var waiting = Deque<(Size, Bearing)>()
+  waiting.push_back((start, Bearing.same(@focal)))
+  while waiting.pop_front() is some((photo, onward)) {
+    neighbors = @neighbors.get(photo) else continue
+    for (other, step) in neighbors {
+      if placed.has(other) { continue }
+      bearing = step.then(onward)
+      if bearing.distance() > reach { continue }
+      placed[other] = bearing
+      waiting.push_back((other, bearing))
+    }
+  }
+
+  placed
+}
+
+// `verdicts` has the bearings at which each pair of photos has been compared, and if they clashed.
+type Judge {
+  thumbnails: read Map<Size, Picture>,
+  focal: F64,
+  joins: List<Join>,
+  merits: List<F64>,
+  verdicts: Map<(Size, Size), List<(Bearing, Bool)>> = Map(),
+}
+
+// Joins are given by their positions. `forced` is how many of those that were refused had to be
+// kept after all, to hold the group together.
+data Choice {
+  kept: List<Size> = [],
+  refused: List<Size> = [],
+  forced: Size = 0,
+  has_false_loop: Bool = false,
+}
+
+// Each retrial goes over every join, and a group of a hundred photos can have thousands.
+const max_retrials = 50
+
+// A false join that's taken early gets true ones refused. So each that's refused is tried first.
+fn Judge.best_choice(edit self) -> Choice {
+  var order = List<Size>.filled_by(@joins.size, at => at).sorted_by(at => -@merits[at])
+  var best = @choose(order), tried = Set<Size>()
+  while tried.size < max_retrials {
+    next = best.refused.first_where(at => not tried.has(at)) else break
+    tried.add(next)
+    promoted = [next] + order.filter(at => at != next)
+    choice = @choose(promoted)
+    if @cost(choice) < @cost(best) { (best, order) = (choice, promoted) }
+  }
+
+  best
+}
+
+fn Judge.cost(self, choice: Choice) -> (Size, F64) {
+  (choice.forced, choice.refused.sum(at => @merits[at]))
+}
+
+// Keeps each join in turn, unless it would fold those that have been kept so far.
+fn Judge.choose(edit self, order: [Size]) -> Choice {
+  var web = Web { focal: @focal }, choice = Choice {}
+  for at in order {
+    join = @joins[at]
+    placed = web.around(join.first)
+    if not join.fits(placed) {
+      if @folds(web, join) {
+        choice.refused.push(at)
+        continue
+      }
+
+      // A camera that's held out in front seems to turn too far, so its circle needn't fit.
+      if join.detour(placed) is some(detour) and (detour.swing - join.bearing.swing).abs() < tau {
+        choice.has_false_loop = true
+      }
+    }
+
+    web.add(join)
+    choice.kept.push(at)
+  }
+
+  for at in choice.refused {
+    join = @joins[at]
+    placed = web.around(join.first)
+    if not placed.has(join.second) { choice.forced += 1 } else if not join.fits(placed) { continue }
+
+    web.add(join)
+    choice.kept.push(at)
+  }
+
+  choice
+}
+
+fn Judge.folds(edit self, web: Web, join: Join) -> Bool {
+  near_second = web.around(join.second, reach: 1.0)
+  for own, to_first in web.around(join.first, reach: 1.0) {
+    for other, to_second in near_second {
+      // The join's own photos are known to look alike.
+      if own == join.first and other == join.second { continue }
+      if @clash(own, other, to_first.then(join.bearing).then(to_second.reversed())) { return true }
+    }
+  }
+
+  false
+}
+
+// Photos that are this many fields of view apart share too little to go by.
+const too_far = 0.75
+
+// A bearing that's this near to one that has been tried, in fields of view, gets the same verdict.
+const same_bearing = 0.02
+
+// Two photos clash if this many patches are in only one, which is about a small painting, and less
+// than this share of their detail or of their texture is in both.
+const least_missing = 20
+const least_alike = 0.7
+
+// Whether a bearing lays two photos over each other that show different things.
+fn Judge.clash(edit self, first: Size, second: Size, bearing: Bearing) -> Bool {
+  if first == second { return bearing.distance() > max_miss }
+  if first > second { return @clash(second, first, bearing.reversed()) }
+  if bearing.distance() > too_far { return false }
+
+  edit known = @verdicts.get_or_insert((first, second), [])
+  for (tried, verdict) in known {
+    if bearing.then(tried.reversed()).distance() < same_bearing { return verdict }
+  }
+
+  (_, found) = compared(@thumbnails, first, second, bearing, likeness.hand_held)
+  verdict = found.missing >= least_missing and min(found.detail, found.texture) < least_alike
+  known.push((bearing, verdict))
+  verdict
+}
+
+// Returns how much of one photo the other covers, whichever way round is larger, and their
+// likeness.
+fn compared(
+  thumbnails: Map<Size, Picture>,
+  first: Size,
+  second: Size,
+  bearing: Bearing,
+  slack: Slack,
+) -> (F64, Likeness) {
+  (a, b) = (thumbnail_of(thumbnails, first), thumbnail_of(thumbnails, second))
+  (own, other) = (covered(a, b, bearing), covered(b, a, bearing.reversed()))
+  gain = [own.mean[0] / other.mean[0], own.mean[1] / other.mean[1], own.mean[2] / other.mean[2]]
+  zoom = (other.share / own.share).sqrt()
+  found = likeness.measure_at(coarser(a, 1.0 / zoom), coarser(b, zoom), bearing, gain, slack)
+  (max(own.share, other.share), found)
+}
+
+// A close-up has finer detail than a wider shot can show.
+fn coarser(thumbnail: Picture, zoom: F64) -> Picture {
+  if zoom > overlaps.max_zoom { thumbnail.shrunk_by(zoom) } else { thumbnail }
+}
+
+// The share of a photo that another covers, and the mean color of that part.
+data Covered { share: F64, mean: Color }
+
+fn covered(own: Picture, other: Picture, bearing: Bearing) -> Covered {
+  // Starting above 0 means that photos which don't meet have the same light and the same zoom.
+  var count = F32(1), total: Color = [128.0; 3]
+  for y in 0..own.height() {
+    for x in 0..own.width() {
+      place = bearing.carry(own.red.place_of(x, y)) else continue
+      if other.red.spot_at(place) is none { continue }
+      count += 1.0
+      total[0] += F32(own.red.at(x, y))
+      total[1] += F32(own.green.at(x, y))
+      total[2] += F32(own.blue.at(x, y))
+    }
+  }
+
+  Covered {
+    share: F64(count) / F64(own.red.pixels.size),
+    mean: [total[0] / count, total[1] / count, total[2] / count],
+  }
+}
