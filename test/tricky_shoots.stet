@@ -3,6 +3,9 @@
 import error
 import exec
 import io
+import /src/edges
+import /src/formats/jpeg
+import /src/pictures { Picture }
 
 const photos = embed "photos/tricky/"
 
@@ -90,6 +93,22 @@ fn check_half_copied() {
   check(io.list_names("half-copied-singles") == ["padded.jpg"], "just the whole photo's single")
 }
 
+fn first_view(name: Str, options: Options) -> Picture {
+  jpeg.decode(io.read("./{name}-{options.name}/room-1.jpg"))
+}
+
+// All of these rooms' long, steep edges are vertical.
+fn check_upright(name: Str, width: Int, height: Int) {
+  check_listing(name, [View { width, height, photos: "a b" }])
+  found = edges.find(first_view(name, :listing).shrunk_to(width / 2).green)
+  verticals = found.filter(edge => edge.rows >= 40)
+  check(verticals.size >= 3, "verticals in {name}")
+  for edge in verticals {
+    lean = (edge.bottom.x - edge.top.x).atan2(edge.bottom.y - edge.top.y).to_degrees()
+    check(lean.abs() <= 2.0, "{name} to be upright, but {edge} leans {lean} degrees")
+  }
+}
+
 fn main() {
   for (name, file) in photos {
     (folder, some(photo)) = name.cut('/') else continue
@@ -100,4 +119,6 @@ fn main() {
   check_doors("two-doors")
   check_doors("four-doors")
   check_half_copied()
+  check_upright("retake", 768, 482)
+  check_upright("crooked", 886, 440)
 }
