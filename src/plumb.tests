@@ -25,6 +25,11 @@ test "shots that face one way, and show no edges, are taken to be level on avera
   expect lean([aimed(0.0, 0.0), aimed(2.0, 20.0, 1.0)]).is_near(10.0, 0.5)
 }
 
+test "they are even if one of them is crooked" {
+  (yaw, roll) = (each(0.0, 8.0, 14.0), each(-30.0, 15.0, 30.0))
+  expect lean([aimed(0.0), aimed(yaw, 0.0, roll)]) < roll.abs()
+}
+
 test "a room's edges make up for a camera that wasn't level" {
   angles = each(
     [(0.0, 15.0, 3.0), (35.0, 12.0, 5.0)],

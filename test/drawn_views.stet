@@ -3,11 +3,13 @@
 import error
 import parallel
 import random
+import extra/space
 import /src/geometry { Point }
 import /src/layout { Layout }
 import /src/overlaps { Survey }
 import /src/shoot { Photo, Shoot, Style }
 import ./rooms { Kind, Room, Shot }
+import ./tripod
 
 fn check(holds: Bool, what: Str) {
   if not holds { fail error.other("expected {what}") }
@@ -111,4 +113,33 @@ fn check_look_alikes() {
   }
 }
 
-fn main() { check_look_alikes() }
+// Returns how many degrees a listing view leans, given how its first photo was really taken.
+fn lean_of(plan: Layout, shot: Shot) -> F64 {
+  placed = plan.placements.first_where(each => each.shot.photo == 0) else panic("it's not placed")
+  camera = placed.camera else return (placed.onto_view.turn().to_degrees() - shot.roll).abs()
+  truth = tripod.aimed(shot.yaw, shot.pitch, shot.roll)
+  space.angle_between(camera.axes.transpose().y, truth.axes.transpose().y).to_degrees()
+}
+
+// One of two or three shots of a door or a bookcase is rolled by 6 to 30 degrees. The camera swings
+// a little, or doesn't move, or steps along the wall.
+fn check_crooked_shot(seed: Int) {
+  var rng = random.new(seed)
+  scene = rooms.furnished(seed, :cream)
+  tall = scene.fixtures.first_where(each => each.kind is :door | :bookcase) else return
+  (swing, step) = [(4.0, 0.0), (10.0, 0.0), (20.0, 0.0), (0.0, 0.0), (0.0, 0.3)][seed % 5]
+  (yaw, pitch) = if step > 0.0 { (0.0, 0.0) } else { (scene.yaw_toward(tall), 12.0 * rng.float()) }
+  var shots = List.filled_by(rng.between(2, 3), i => {
+    Shot { yaw: yaw + swing * F64(i), pitch, feet: Point { x: step * F64(i), y: 0.0 } }
+  })
+
+  shots[rng.below(shots.size)].roll = F64(rng.between(6, 30) * [1, -1][rng.below(2)])
+  photos = photos_of(Room { ..scene, cabinets: [] }, shots)
+  lean = lean_of(only_layout("crooked shoot {seed}", Shoot(photos), listing), shots[0])
+  check(lean < 2.0, "crooked shoot {seed} to be upright, but it leans {lean.round()} degrees")
+}
+
+fn main() {
+  for seed in 0..30 { check_crooked_shot(seed) }
+  check_look_alikes()
+}
