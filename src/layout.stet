@@ -66,10 +66,12 @@ pub fn arrange(shots: [Shot], found: [Overlap]) -> Layout {
     result.times_placed(photo) == shots.count(shot => shot.photo == photo)
   }
 
-  arrange_under(lens.best_for(found.map(each => each.consensus.ties)), shots, found)
+  shared_lens = lens.best_for(found.map(each => each.consensus.ties))
+  arrange_under(shared_lens, shots, found, List.filled(shots.size, 0.0))
 }
 
-pub fn arrange_under(shared_lens: Lens, shots: [Shot], found: [Overlap]) -> Layout {
+// `rolls` has how far clockwise each shot seems to have been rolled.
+pub fn arrange_under(shared_lens: Lens, shots: [Shot], found: [Overlap], rolls: [F64]) -> Layout {
   require shots.size > 0
   claim every photo: Int {
     result.times_placed(photo) == shots.count(shot => shot.photo == photo)
@@ -81,7 +83,7 @@ pub fn arrange_under(shared_lens: Lens, shots: [Shot], found: [Overlap]) -> Layo
 
   var placements =
     shots.map(shot => Placement { shot, lens: shared_lens, onto_view: pose_of(poses, shot.photo) })
-  move_all(edit placements, leveling(placements))
+  move_all(edit placements, leveling(placements, rolls))
   framed(placements)
 }
 
@@ -182,11 +184,19 @@ pub fn move_all(edit placements: [Placement], motion: Similarity) {
 
 // Most photos were meant to be level, so this undoes their mean turn. One that's far from the rest,
 // as when the camera was on its side, doesn't count.
-fn leveling(placements: [Placement]) -> Similarity {
-  turns = placements.map(each => each.onto_view.turn())
+fn leveling(placements: [Placement], rolls: [F64]) -> Similarity {
+  as_held = placements.map(each => each.onto_view.turn())
+  unrolled = List.filled_by(as_held.size, i => as_held[i] - rolls[i])
+
+  // The rolls are believed if they explain why the photos' turns differ.
+  turns = if spread(unrolled) < spread(as_held) / 2.0 { unrolled } else { as_held }
   typical = turns.min_by(turn => turns.sum(other => turn_between(turn, other).abs())) else 0.0
   near = turns.map(turn => turn_between(typical, turn)).filter(apart => apart.abs() < 0.7)
   Similarity(Point { x: 0.0, y: 0.0 }, -(typical + near.sum() / F64(near.size)), 1.0)
+}
+
+fn spread(turns: [F64]) -> F64 {
+  turns.sum(turn => turns.sum(other => turn_between(turn, other).abs()))
 }
 
 // How many of the view's pixels one of this photo's spans.

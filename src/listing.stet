@@ -11,6 +11,7 @@ import ./layout { Layout, Placement, Shot }
 import ./lens { Lens }
 import ./overlaps { Overlap }
 import ./pictures { Area }
+import ./plumb
 import ./rig { Rig }
 
 // `found` has to connect all of the shots, and nothing else. The most trusted joins come first.
@@ -32,7 +33,7 @@ pub fn arrange(shots: [Shot], found: [Overlap], seen: [List<Edge>]) -> Layout {
     return plan
   }
 
-  flat = layout.arrange_under(Lens {}, shots, found)
+  flat = layout.arrange_under(Lens {}, shots, found, seen.map(own => plumb.roll_of(own)))
   cropped(flat, flat.width) else panic("a flat photo covers some pixel")
 }
 

@@ -13,7 +13,7 @@ fn plan_for(truth: [Camera], width: Int = 300, farthest: Size = 99) -> Layout {
   }
 
   shots = List.filled_by(truth.size, photo => Shot { photo, width, height: width * 2 / 3 })
-  arrange(shots, found.filter(each => each.joins()), [])
+  arrange(shots, found.filter(each => each.joins()), shots.map(_ => List<Edge>()))
 }
 
 fn order_of(plan: Layout) -> List<Size> { plan.placements.map(each => each.shot.photo) }

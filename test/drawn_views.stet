@@ -121,14 +121,19 @@ fn lean_of(plan: Layout, shot: Shot) -> F64 {
   space.angle_between(camera.axes.transpose().y, truth.axes.transpose().y).to_degrees()
 }
 
-// One of two or three shots of a door or a bookcase is rolled by 6 to 30 degrees. The camera swings
-// a little, or doesn't move, or steps along the wall.
+// One of two or three shots of a painting or a bookcase is rolled by 6 to 30 degrees. The camera
+// swings a little, or doesn't move, or steps along the wall.
 fn check_crooked_shot(seed: Int) {
   var rng = random.new(seed)
   scene = rooms.furnished(seed, :cream)
-  tall = scene.fixtures.first_where(each => each.kind is :door | :bookcase) else return
+  subject = scene.fixtures.first_where(each => each.kind is :painting | :bookcase) else return
   (swing, step) = [(4.0, 0.0), (10.0, 0.0), (20.0, 0.0), (0.0, 0.0), (0.0, 0.3)][seed % 5]
-  (yaw, pitch) = if step > 0.0 { (0.0, 0.0) } else { (scene.yaw_toward(tall), 12.0 * rng.float()) }
+  (yaw, pitch) = if step > 0.0 {
+    (0.0, 0.0)
+  } else {
+    (scene.yaw_toward(subject), 12.0 * rng.float())
+  }
+
   var shots = List.filled_by(rng.between(2, 3), i => {
     Shot { yaw: yaw + swing * F64(i), pitch, feet: Point { x: step * F64(i), y: 0.0 } }
   })
