@@ -109,6 +109,34 @@ fn check_upright(name: Str, width: Int, height: Int) {
   }
 }
 
+// The mean square of the step from each pixel to the next.
+fn sharpness(view: Picture) -> F64 {
+  shades = view.green.pixels
+  steps = List.filled_by(shades.size - 1, i => Int(shades[i + 1]) - shades[i])
+  F64(steps.sum(step => step * step)) / F64(steps.size)
+}
+
+fn check_copies() {
+  io.make_folders("originals")
+  for name in ["a", "b", "c", "d"] {
+    io.copy_file("copies/{name}.jpg", "originals/{name}.jpg", durable: false)
+  }
+
+  for (options, width, height) in [(Options.listing, 1948, 504), (Options.whole, 2029, 600)] {
+    found = views_of("copies", options)
+    check(
+      found.size == 1
+        and found[0].has_size(width, height)
+        and found[0].photos.replace("-web", "") == "b b d d c c a a",
+      "all the copies at {width} x {height}, but got {found}",
+    )
+
+    _ = run("originals", options)
+    kept = sharpness(first_view("copies", options)) / sharpness(first_view("originals", options))
+    check(kept > 0.95, "the originals' sharpness, but got {kept} of it")
+  }
+}
+
 fn main() {
   for (name, file) in photos {
     (folder, some(photo)) = name.cut('/') else continue
@@ -121,4 +149,5 @@ fn main() {
   check_half_copied()
   check_upright("retake", 768, 482)
   check_upright("crooked", 886, 440)
+  check_copies()
 }
