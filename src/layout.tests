@@ -60,3 +60,21 @@ test "close-ups don't blow the view up" {
   )
   expect layout.width * layout.height < 41 * 7 * 320 * 240 / 10
 }
+
+type Original = Int where 0 <= it < 3
+type Quarter = Int where 1 <= it < 80
+type Copies = List<(Original, Quarter)> where it.size <= 8
+
+test "smaller copies never change a view's size, however many there are" (copies: Copies) {
+  var framings = [facing(0.0, 0.0), facing(150.0, 10.0, span: 260.0), facing(300.0, 0.0)].list()
+  alone = in_a_row(framings)
+  var all = shots(3), joins = [join_of(framings, 0, 1), join_of(framings, 1, 2)].list()
+  for (original, quarter) in copies {
+    framings.push(framings[original])
+    joins.push(join_of(framings, original, all.size))
+    all.push(Shot { photo: all.size, width: 4 * quarter, height: 3 * quarter })
+  }
+
+  with_copies = arrange(all, joins)
+  expect (with_copies.width, with_copies.height) == (alone.width, alone.height)
+}

@@ -60,6 +60,35 @@ test "an unsorted folder becomes a view of each room" with scenarios {
   })
 }
 
+// By how many shades a view of room 1 differs from the wall, on average, where the pair covers it.
+fn blur_of(path: Str) -> F64 {
+  (view, wall) =
+    (jpeg.decode(read_file_bytes(path) else panic("no view")), furnished_wall(1, 500, 200))
+  var error = 0
+  for y in 5..145 {
+    for x in 5..265 {
+      error += (Int(view.green.at(x, y)) - wall.green.at(x + 10, y + 25)).abs()
+    }
+  }
+
+  F64(error) / (260.0 * 140.0)
+}
+
+test "smaller copies don't blur what their originals cover" with scenarios {
+  with_pair(() => {
+    expect run_command("in alone").stdout == pair_report
+    for i, side in [140, 170, 150][..each(1..=3)] {
+      for name, x in [110.0, 190.0] {
+        write_file("in/{name}-{i}", plain_writer.encode(jpeg.decode(shot(1, x)).shrunk_to(side)))
+      }
+    }
+
+    report = run_command("in out").stdout
+    expect report.starts_with("room-1.jpg, 280 x 150\n") and not report.contains("\n\n")
+    expect blur_of("out/room-1.jpg") < 1.25 * blur_of("alone/room-1.jpg")
+  })
+}
+
 test "a file that can't be read is listed, and doesn't stop the rest" with scenarios {
   with_pair(() => {
     write_file("in/cut.jpg", shot(1, 270.0)[..2000])
