@@ -18,6 +18,7 @@ pub data Projection {
   bend: F64,
   camera: Camera?,
   gain: [F32; 3],
+  weight: F32,
   width: Side,
   height: Side,
   left: Size,
@@ -35,6 +36,7 @@ pub fn Projection.new(placement: Placement, width: Side, height: Side) -> Projec
     bend: placement.lens.bend,
     camera: placement.camera,
     gain: placement.shot.gain,
+    weight: placement.shot.weight,
     width,
     height,
     left,
@@ -228,7 +230,7 @@ simd fn locate(
 ) {
   require weights.size == 2
 
-  back = projection.back
+  (back, own_weight) = (projection.back, projection.weight)
   skipped = (left - projection.left).floor_mod(run)
   var starts = [[[F32(0); lanes]; 2]; 4], spans = [u32(0); lanes]
   for i in 0..4 {
@@ -281,7 +283,7 @@ simd fn locate(
     for k in 0..lanes {
       (from_center_x, from_center_y) = (out.across[k], out.down[k])
       inside = weight_at(nearness(from_center_x, half_width), nearness(from_center_y, half_height))
-      weight = if u32.wrap(in_span +% columns[k]) < spans[k] { inside } else { 0.0 }
+      weight = if u32.wrap(in_span +% columns[k]) < spans[k] { inside * own_weight } else { 0.0 }
       total = totals[k] + weight
       totals[k] = total
       out.share[k] = if weight > 0.0 { weight / total } else { 0.0 }
@@ -333,7 +335,7 @@ simd fn locate_upright(
   require weights.size == 2, sights.size == samples.size, samples.size <= 2 * lanes
 
   (half_width, half_height) = (F32(projection.width) * 0.5, F32(projection.height) * 0.5)
-  (first_x, first_y) = (F32(area.left), F32(area.top))
+  (first_x, first_y, own_weight) = (F32(area.left), F32(area.top), projection.weight)
   (last_left, last_top) = (i32(area.left + area.width - 2), i32(area.top + area.height - 2))
   for square, edit out in samples {
     Sights { start, step } = sights[square]
@@ -352,7 +354,7 @@ simd fn locate_upright(
     for k in 0..lanes {
       (from_center_x, from_center_y, depth) = (out.across[k], out.down[k], out.share[k])
       inside = weight_at(nearness(from_center_x, half_width), nearness(from_center_y, half_height))
-      weight = if depth > 0.0 { inside } else { 0.0 }
+      weight = if depth > 0.0 { inside * own_weight } else { 0.0 }
       total = totals[k] + weight
       totals[k] = total
       out.share[k] = if weight > 0.0 { weight / total } else { 0.0 }

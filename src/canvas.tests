@@ -158,9 +158,10 @@ fn expect_plain_view(width: Side, height: Side, longest: Side, seed: Int) {
     middle = Point { x: F64(width) * rng.float(), y: F64(height) * rng.float() }
     turn = [0.0, 0.1, 6.3][rng.below(3)] * (rng.float() - 0.5)
     span = F64(max(picture.width(), picture.height())) * (0.4 + 2.0 * rng.float() * rng.float())
+    weight = F32([1.0, 1.0, 3.7, 1e30][rng.below(4)])
     gain = [F32(0.5 + rng.float()), 1.0, F32(3.0 * rng.float())]
     placement = Placement {
-      shot: Shot { photo: 0, width: picture.width(), height: picture.height(), gain },
+      shot: Shot { photo: 0, width: picture.width(), height: picture.height(), gain, weight },
       lens: Lens { bend: F64(rng.below(4)) },
       onto_view: Similarity(middle, turn, span),
     }

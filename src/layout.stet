@@ -8,8 +8,25 @@ import ./lens { Lens }
 import ./overlaps { Overlap }
 import ./pictures { Side }
 
-// A photo's number, its size in pixels, and how its colors are to be corrected.
-pub data Shot { photo: Size, width: Side, height: Side, gain: Gain = [1.0; 3] }
+// A photo's number, its size in pixels, how its colors are to be corrected, and how much it counts
+// where it's blended with others.
+pub data Shot { photo: Size, width: Side, height: Side, gain: Gain = [1.0; 3], weight: F32 = 1.0 }
+
+fn Shot.pixels(self) -> Int { @width * @height }
+
+// A copy with half the pixels has a 4,000th of the weight, so it only shows where its original
+// doesn't.
+const weight_power = 12.0
+
+// Any number of weights up to this can be added up in an F32.
+const max_weight = 1e30
+
+// Returns the weight of a photo with so many pixels, given how many each of its group's has.
+pub fn weight_among(group: [Int], pixels: Int) -> F32 {
+  (some(fewest), some(most)) = (group.min(), group.max()) else panic("a group has photos")
+  power = min(weight_power, max_weight.ln() / (F64(most) / F64(fewest)).ln())
+  F32((F64(pixels) / F64(fewest)).pow(power))
+}
 
 // `onto_view` carries a place in the photo, once `lens` has bent it, to a pixel of the view. If
 // there's a `camera`, the place is unrolled from an upright cylinder around that instead, and
@@ -103,13 +120,26 @@ pub fn framed(take placements: List<Placement>) -> Layout {
 
   move_all(edit placements, Similarity { cos: fitting_scale(placements) })
 
-  (low, high) = bounds(placements)
+  // A small copy's sides are rounded, so it may stick out. That mustn't move the originals off the
+  // view's pixels, which would blur them.
+  (inner, outer) = (bounds(largest_of(placements)), bounds(placements))
+  (low, high) = (whole_steps(inner.0, outer.0), whole_steps(inner.1, outer.1))
   move_all(edit placements, Similarity { shift: Point { x: -0.5 - low.x, y: -0.5 - low.y } })
   Layout {
     width: (high.x - low.x).round().to_int_clamped(1),
     height: (high.y - low.y).round().to_int_clamped(1),
     placements: placements.sorted_by(each => each.onto_view.shift.x),
   }
+}
+
+// Returns the nearest point to `toward` that's a whole number of pixels from `from` each way.
+fn whole_steps(from: Point, toward: Point) -> Point {
+  Point { x: from.x + (toward.x - from.x).round(), y: from.y + (toward.y - from.y).round() }
+}
+
+fn largest_of(placements: [Placement]) -> List<Placement> {
+  most = placements.map(each => each.shot.pixels()).max()
+  placements.filter(each => each.shot.pixels() == most)
 }
 
 // An overlap as it is under the whole group's lens, which has bent its ties.
@@ -216,13 +246,15 @@ pub fn Placement.painted_size(self, width: Side, height: Side) -> (Side, Side) {
   (max(shrunk.0, 2), max(shrunk.1, 2))
 }
 
-// The middle photo, by magnification, keeps its own resolution. The view is smaller if a JPEG
-// couldn't hold it, or if close-ups would blow it up to over four times the photos' pixels.
+// Of the largest photos, the middle one by magnification keeps its own resolution. The view is
+// smaller if a JPEG couldn't hold it, or if close-ups would blow it up to over four times the
+// photos' pixels.
 fn fitting_scale(placements: [Placement]) -> F64 {
-  middle = placements.map(each => each.magnification()).sorted_by(each => each)[placements.size / 2]
+  largest = largest_of(placements)
+  middle = largest.map(each => each.magnification()).sorted_by(each => each)[largest.size / 2]
   (low, high) = bounds(placements)
   (width, height) = (high.x - low.x, high.y - low.y)
-  pixels = placements.sum(each => F64(each.shot.width * each.shot.height))
+  pixels = placements.sum(each => F64(each.shot.pixels()))
   by_side = F64(jpeg_writer.max_side) / max(width, height)
   min(1.0 / middle, min(by_side, (4.0 * pixels / (width * height)).sqrt()))
 }

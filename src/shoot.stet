@@ -1,5 +1,6 @@
 // A folder's worth of photos, sorted into rooms.
 import parallel
+import ./copies
 import ./edges
 import ./exposure
 import ./grouping { Grouping, Join }
@@ -140,13 +141,16 @@ fn Shoot.layout_of(self, members: [Size], style: Style) -> Layout {
   claim shows(result, members)
 
   thumbnails = Map.of(members, photo => (photo, @survey_of(photo).thumbnail.picture))
-  joins =
-    trust.ranked(thumbnails, @overlaps.filter(each => each.joins() and members.has(each.first)))
+  surveys = Map.of(members, photo => (photo, @survey_of(photo)))
+  found = @overlaps.filter(each => each.joins() and members.has(each.first))
+  joins = trust.ranked(thumbnails, copies.pinned(surveys, found))
   gains = exposure.gains(thumbnails, joins)
+  sizes = members.map(photo => @survey_of(photo).width * @survey_of(photo).height)
   shots = members.map(photo => {
     survey = @survey_of(photo)
     gain = gains.get(photo) else panic("every thumbnail gets a gain")
-    Shot { photo, width: survey.width, height: survey.height, gain }
+    weight = layout.weight_among(sizes, survey.width * survey.height)
+    Shot { photo, width: survey.width, height: survey.height, gain, weight }
   })
 
   match style {

@@ -86,8 +86,9 @@ fn paint_row(
 
     edit totals = weights[from..][..count]
     for k in 0..count {
-      totals[k] += samples.weight[k]
-      shares[k] = if samples.weight[k] > 0.0 { samples.weight[k] / totals[k] } else { 0.0 }
+      weight = samples.weight[k] * placement.shot.weight
+      totals[k] += weight
+      shares[k] = if weight > 0.0 { weight / totals[k] } else { 0.0 }
     }
 
     blend(photo.red, samples, gain[0], shares, edit red[from..][..count])
