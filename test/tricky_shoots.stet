@@ -93,6 +93,18 @@ fn check_half_copied() {
   check(io.list_names("half-copied-singles") == ["padded.jpg"], "just the whole photo's single")
 }
 
+fn check_stamps() {
+  check_listing("logo", [
+    View { width: 1274, height: 599, photos: "hall-c hall-b hall-a" },
+    View { width: 1932, height: 508, photos: "lounge-b lounge-d lounge-c lounge-a" },
+    View { width: 1920, height: 485, photos: "study-b study-a study-d study-c" },
+  ])
+
+  check_listing("dated", [
+    View { width: 3770, height: 583, is_full_circle: true, photos: "a d g e b f j c i h" },
+  ])
+}
+
 fn first_view(name: Str, options: Options) -> Picture {
   jpeg.decode(io.read("./{name}-{options.name}/room-1.jpg"))
 }
@@ -147,6 +159,7 @@ fn main() {
   check_doors("two-doors")
   check_doors("four-doors")
   check_half_copied()
+  check_stamps()
   check_upright("retake", 768, 482)
   check_upright("crooked", 886, 440)
   check_copies()
