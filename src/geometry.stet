@@ -20,6 +20,8 @@ pub fn Point.to_pixel(self, width: Int, height: Int) -> (F64, F64) {
   (@x * unit + F64(width) / 2.0 - 0.5, @y * unit + F64(height) / 2.0 - 0.5)
 }
 
+pub fn Point.moved(self, by: Point) -> Point { Point { x: @x + by.x, y: @y + by.y } }
+
 pub fn Point.squared_distance(self, other: Point) -> F64 {
   (@x - other.x) * (@x - other.x) + (@y - other.y) * (@y - other.y)
 }
