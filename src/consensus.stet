@@ -13,7 +13,7 @@ pub data Consensus { lens: Lens = Lens {}, motion: Similarity, ties: List<Tie> =
 
 // How far a corner may land from its match, in long sides. That's 36 pixels of 6,000, which allows
 // for a camera that moved a little between shots.
-const tolerance = 0.006
+pub const tolerance = 0.006
 
 // If a fifth of the matches are right, the chance that no trial draws two of them is 1 in 10^8.
 const trials = 500
@@ -118,7 +118,7 @@ pub fn Consensus.explains(self, pairing: Pairing) -> Bool {
 }
 
 // One spot is often found at several sizes, and it only counts once.
-fn Consensus.spots_among(self, pairings: [Pairing]) -> List<Tie> {
+pub fn Consensus.spots_among(self, pairings: [Pairing]) -> List<Tie> {
   claim are_among(result, pairings)
 
   (scale, turn) = (@motion.scale(), @motion.turn())

@@ -24,7 +24,7 @@ pub fn gains(thumbnails: Map<Size, Picture>, joins: [Overlap]) -> Map<Size, Gain
   found
 }
 
-pub fn thumbnail_of(thumbnails: Map<Size, Picture>, photo: Size) -> read Picture {
+fn thumbnail_of(thumbnails: Map<Size, Picture>, photo: Size) -> read Picture {
   thumbnails.get(photo) else panic("a group's joins are between its own photos")
 }
 

@@ -4,6 +4,7 @@ import ./geometry { Point }
 import ./carrying { Carrier }
 import ./consensus { Consensus }
 import ./pictures { Picture, burnt_out }
+import ./stamps { Stamps }
 
 // The photos are compared in squares of this many thumbnail pixels, which overlap a little.
 const patch_side = 8
@@ -25,18 +26,19 @@ pub const hand_held = Slack { across: 18, down: 8 }
 // wall counts neither way. `missing` is how many patches are in only one of the photos.
 pub data Likeness { detail: F64, texture: F64, missing: Size }
 
-// `gain` makes the second photo's colors into the first's.
+// `gain` makes the second photo's colors into the first's. What `stamps` hide is left out.
 pub fn measure(
   first: Picture,
   second: Picture,
   agreed: Consensus,
   gain: Color,
   slack: Slack,
+  stamps: Stamps,
 ) -> Likeness {
   // Bare wall can be found anywhere, so each photo's detail has to be sought in the other.
   tally(
-    sought_by(agreed, first, second, gain, slack)
-      + sought_by(agreed.reversed(), second, first, undone(gain), slack)
+    sought_by(agreed, first, second, gain, slack, stamps)
+      + sought_by(agreed.reversed(), second, first, undone(gain), slack, stamps.reversed())
   )
 }
 
@@ -47,10 +49,11 @@ pub fn measure_at(
   bearing: Bearing,
   gain: Color,
   slack: Slack,
+  stamps: Stamps,
 ) -> Likeness {
   tally(
-    sought_at(bearing, first, second, gain, slack)
-      + sought_at(bearing.reversed(), second, first, undone(gain), slack)
+    sought_at(bearing, first, second, gain, slack, stamps)
+      + sought_at(bearing.reversed(), second, first, undone(gain), slack, stamps.reversed())
   )
 }
 
@@ -145,6 +148,7 @@ fn sought_by(
   other: Picture,
   gain: Color,
   slack: Slack,
+  stamps: Stamps,
 ) -> List<Patch> {
   carrier = Carrier(agreed, own.red.column_places(slack.across), other.red)
   sought(
@@ -152,6 +156,7 @@ fn sought_by(
     other,
     gain,
     slack,
+    stamps,
     (x, y) => carrier.lands_inside(x, y),
     (x, y) => carrier.carry(x, y),
   )
@@ -163,6 +168,7 @@ fn sought_at(
   other: Picture,
   gain: Color,
   slack: Slack,
+  stamps: Stamps,
 ) -> List<Patch> {
   xs = own.red.column_places(slack.across)
   sought(
@@ -170,6 +176,7 @@ fn sought_at(
     other,
     gain,
     slack,
+    stamps,
     (x, y) => bearing.carry(Point { x: xs[x], y }) is some(place)
       and other.red.spot_at(place) is not none,
     (x, y) => bearing.carry(Point { x: xs[x], y }),
@@ -183,6 +190,7 @@ fn sought(
   other: Picture,
   gain: Color,
   slack: Slack,
+  stamps: Stamps,
   lands_inside: fn(Size, F64) -> Bool,
   carry: fn(Size, F64) -> Point?,
 ) -> List<Patch> {
@@ -211,6 +219,10 @@ fn sought(
 
       square = sheet.square_at(left, top) else panic("a patch is inside its own photo")
       detail = detail_in(square) else continue
+      middle = own.red.place_of(left + patch_side / 2, top + patch_side / 2)
+      landed = carry(x + patch_side / 2, middle.y) else continue
+      if stamps.hide_either(middle, landed) { continue }
+
       seen.fill(
         x,
         y,

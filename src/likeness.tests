@@ -17,8 +17,10 @@ test "the likeness is the plain version's" (seed: u8, bend: u8, error: i8, is_wi
 
   gain: Color = [0.9, 1.0, 1.1]
   slack = Slack { across: if is_wide { 9 } else { 3 }, down: 3 }
-  expect measure(first, second, agreed, gain, slack)
-    == plain.measure(first, second, agreed, gain, slack)
+  logo = Point { x: 0.3, y: F64(error) / 400.0 }
+  stamps = Stamps { places: List.filled(seed % 2, Tie { from: logo, to: logo }) }
+  expect measure(first, second, agreed, gain, slack, stamps)
+    == plain.measure(first, second, agreed, gain, slack, stamps)
 }
 
 test "a bearing finds what's missing, as a consensus does" {
@@ -34,6 +36,6 @@ test "a bearing finds what's missing, as a consensus does" {
   })
 
   slack = Slack { across: 2, down: 2 }
-  expect measure_at(first, second, Bearing.of_ties(ties, 1000.0), [1.0; 3], slack)
-    == measure(first, second, Consensus { motion }, [1.0; 3], slack)
+  expect measure_at(first, second, Bearing.of_ties(ties, 1000.0), [1.0; 3], slack, Stamps {})
+    == measure(first, second, Consensus { motion }, [1.0; 3], slack, Stamps {})
 }

@@ -8,18 +8,22 @@ import ./geometry { Point, Tie }
 import ./likeness { Slack }
 import ./paint
 import ./pictures { Picture, Plane, Side, Thumbnail }
+import ./sketches { Sketch }
+import ./stamp_finding
+import ./stamps { Stamps }
 
 // Corners are found at this size, however large the photo is.
 pub const working_side = 1280
 const thumbnail_side = 192
 
-// All that's kept of a photo while it's compared with the others. It's about 300 KB, which
+// All that's kept of a photo while it's compared with the others. It's about 350 KB, which
 // its copies share.
 pub data Survey {
   width: Side,
   height: Side,
   features: Frozen<Features>,
   thumbnail: Frozen<Thumbnail>,
+  sketch: Frozen<Sketch>,
   checksum: u32,
 }
 
@@ -29,13 +33,14 @@ pub fn Survey.new(photo: Picture) -> Survey {
 
 // `working` is a photo of this size, shrunk to `working_side`.
 pub fn Survey.of_working(width: Side, height: Side, take working: Picture) -> Survey {
-  (thumbnail, gray) = small_copies(working)
+  (thumbnail, sketch, gray) = small_copies(working)
   Survey {
     width,
     height,
     features: Frozen.of(corners.find(gray)),
     checksum: crc.crc32(0, thumbnail.picture.green.pixels),
     thumbnail: Frozen.of(thumbnail),
+    sketch: Frozen.of(sketch),
   }
 }
 
@@ -47,12 +52,12 @@ pub fn survey_in(surveys: Map<Size, Survey>, photo: Size) -> read Survey {
 }
 
 // The picture is freed before corners are sought, which takes the most memory.
-fn small_copies(take working: Picture) -> (Thumbnail, Plane) {
-  (Thumbnail(working, thumbnail_side), working.gray())
+fn small_copies(take working: Picture) -> (Thumbnail, Sketch, Plane) {
+  (Thumbnail(working, thumbnail_side), Sketch(working), working.gray())
 }
 
 // With fewer spots than this in agreement, an overlap isn't even suspected.
-const spots_to_suspect = 4
+pub const spots_to_suspect = 4
 pub const spots_to_join = 12
 
 // A join that has fewer spots than this, or a smaller share of the photo, gets a warning.
@@ -242,6 +247,10 @@ fn pairings_of(first: Features, second: Features) -> List<Pairing> {
     .map(found => Pairing { from: first.corners[found.first], to: second.corners[found.second] })
 }
 
+pub fn stamps_on(a: Survey, b: Survey) -> Stamps {
+  stamp_finding.between(a, b, pairings_of(a.features, b.features))
+}
+
 fn search(a: Survey, b: Survey) -> Consensus? {
   // Only evidence reaches the trials.
   claim before consensus.find(tried) {
@@ -251,14 +260,18 @@ fn search(a: Survey, b: Survey) -> Consensus? {
   claim if result is some(agreed) { rest_on_evidence(agreed.ties, a.features, b.features) }
 
   var pairings = pairings_of(a.features, b.features)
+  if pairings.size < spots_to_suspect { return none }
 
-  // A watermark can outvote the room, so a motion that fails leaves the other matches to try again.
+  stamps = stamp_finding.between(a, b, pairings)
+  pairings.retain(pairing => not stamps.account_for(pairing.from.place, pairing.to.place))
+
+  // A poster can outvote the room, so a motion that fails leaves the other matches to try again.
   while pairings.size >= spots_to_suspect {
     invariant every pairing in pairings { is_evidence(pairing, a.features, b.features) }
 
     agreed = try consensus.find(pairings)
     if agreed.ties.size < spots_to_suspect { return none }
-    if looks_the_same(a.thumbnail, b.thumbnail, agreed) { return agreed }
+    if looks_the_same(a.thumbnail, b.thumbnail, agreed, stamps) { return agreed }
 
     pairings.retain(pairing => not agreed.explains(pairing))
   }
@@ -269,15 +282,15 @@ fn search(a: Survey, b: Survey) -> Consensus? {
 // Thumbnails whose scales differ by less than this are compared as they are.
 pub const max_zoom = 1.25
 
-fn looks_the_same(first: Thumbnail, second: Thumbnail, agreed: Consensus) -> Bool {
+fn looks_the_same(first: Thumbnail, second: Thumbnail, agreed: Consensus, stamps: Stamps) -> Bool {
   // A close-up has finer detail than a wider shot can show, so it's shrunk to that one's scale.
   zoom = agreed.motion.scale()
   a = if zoom < 1.0 / max_zoom { first.shrunk_by(1.0 / zoom) } else { first }
   b = if zoom > max_zoom { second.shrunk_by(zoom) } else { second }
 
-  gain = paint.gain_if_same(a, b, agreed) else return false
+  gain = paint.gain_if_same(a, b, agreed, stamps) else return false
   needed = if agreed.ties.size >= spots_to_join { to_join } else { to_suspect }
-  found = likeness.measure(a.picture, b.picture, agreed, gain, needed.slack)
+  found = likeness.measure(a.picture, b.picture, agreed, gain, needed.slack, stamps)
   found.detail >= needed.detail and found.texture >= needed.texture
 }
 

@@ -93,6 +93,14 @@ test "a watermark that outvotes the room doesn't hide the real overlap" {
   expect found.consensus.motion.shift.x.is_near(-220.0 / 320.0, 0.003)
 }
 
+test "a logo doesn't join bare walls, even if their skirting boards line up" {
+  wall = pasted(studio.bare_wall(600, 400), Picture.blank(600, 12), 0, 250)
+  stamped = pasted(wall, furnished_wall(9, 140, 68).shrunk_to(70), 490, 330)
+  features = Survey(stamped).features
+  expect corners.evidence(features, features).size > 30
+  expect overlap_of(stamped, stamped) is none
+}
+
 test "every pair is compared, apart from photos that weren't read" {
   wall = furnished_wall(1, 800, 300)
   surveys: List<Survey?> = [

@@ -4,6 +4,7 @@ import ./carrying { Carrier }
 import ./consensus { Consensus }
 import ./geometry { Point }
 import ./pictures { Picture, Thumbnail, burnt_out }
+import ./stamps { Stamps }
 
 // A plain door seldom gives this many matching spots. A painting, a window or a bookcase usually
 // does.
@@ -17,9 +18,14 @@ const max_repainted = 5
 
 // Returns what the second photo's red, green and blue are multiplied by to get the first's, or none
 // unless their overlap shows the same paint.
-pub fn gain_if_same(first: Thumbnail, second: Thumbnail, agreed: Consensus) -> [F32; 3]? {
+pub fn gain_if_same(
+  first: Thumbnail,
+  second: Thumbnail,
+  agreed: Consensus,
+  stamps: Stamps = Stamps {},
+) -> [F32; 3]? {
   may_be_door = agreed.ties.size < plenty_of_spots
-  plain = plain_places(first.picture, second.picture, agreed)
+  plain = plain_places(first.picture, second.picture, agreed, stamps)
   (all_spots, unburnt) = spots_by_glare(first, second, agreed)
   spots = all_spots[..unburnt]
 
@@ -204,7 +210,7 @@ fn spots_by_glare(first: Thumbnail, second: Thumbnail, agreed: Consensus) -> (Li
 const grid = 40
 
 // Returns the places where neither photo has any detail, which are mostly wall.
-fn plain_places(first: Picture, second: Picture, agreed: Consensus) -> List<Seen> {
+fn plain_places(first: Picture, second: Picture, agreed: Consensus, stamps: Stamps) -> List<Seen> {
   steps = List.filled_by(grid, at => Point.of_pixel(F64(at), 0.0, grid, grid).x)
   carrier = Carrier(agreed, steps, second.red)
   var plain = List<Seen>()
@@ -214,6 +220,7 @@ fn plain_places(first: Picture, second: Picture, agreed: Consensus) -> List<Seen
       place = carrier.carry(column, y) else continue
       own = plain_color(first, Point { x, y }) else continue
       other = plain_color(second, place) else continue
+      if stamps.hide_either(Point { x, y }, place) { continue }
       plain.push(Seen { own: color_of(own), other: color_of(other) })
     }
   }

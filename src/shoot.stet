@@ -143,7 +143,7 @@ fn Shoot.layout_of(self, members: [Size], style: Style) -> Layout {
   thumbnails = Map.of(members, photo => (photo, @survey_of(photo).thumbnail.picture))
   surveys = Map.of(members, photo => (photo, @survey_of(photo)))
   found = @overlaps.filter(each => each.joins() and members.has(each.first))
-  joins = trust.ranked(thumbnails, copies.pinned(surveys, found))
+  joins = trust.ranked(surveys, copies.pinned(surveys, found))
   gains = exposure.gains(thumbnails, joins)
   sizes = members.map(photo => @survey_of(photo).width * @survey_of(photo).height)
   shots = members.map(photo => {

@@ -4,15 +4,14 @@
 import math { tau }
 import parallel
 import ./bearings { Bearing }
-import ./exposure { thumbnail_of }
 import ./geometry { Tie }
 import ./likeness { Color, Likeness, Slack }
-import ./overlaps { Overlap }
+import ./overlaps { Overlap, Survey, survey_in }
 import ./pictures { Picture }
 
 // Returns the joins to go by, with the most trusted first. `found` has to connect the photos, whose
-// thumbnails are under their numbers, and then the result does too.
-pub fn ranked(thumbnails: Map<Size, Picture>, found: [Overlap]) -> List<Overlap> {
+// surveys are under their numbers, and then the result does too.
+pub fn ranked(surveys: Map<Size, Survey>, found: [Overlap]) -> List<Overlap> {
   strongest_first = found.sorted_by(each => -each.spots())
   focal = bearings.best_focal(found.map(each => each.consensus.ties))
   joins = strongest_first.map(each => Join(each, focal))
@@ -22,8 +21,8 @@ pub fn ranked(thumbnails: Map<Size, Picture>, found: [Overlap]) -> List<Overlap>
   placed = web.around(joins[0].first)
   if joins.all(join => join.fits(placed)) { return strongest_first }
 
-  merits = parallel.map(joins, join => join.merit(thumbnails))
-  var judge = Judge { thumbnails, focal, joins, merits }
+  merits = parallel.map(joins, join => join.merit(surveys))
+  var judge = Judge { surveys, focal, joins, merits }
   choice = judge.best_choice()
 
   // A loop that isn't a full circle has a false join, so it's cut at the one with the least merit.
@@ -41,8 +40,8 @@ fn Join.new(overlap: Overlap, focal: F64) -> Join {
 
 // How many spots a join has says more about the door than about the join. A true one tends to be
 // wide, and to have all of its detail just where it should be.
-fn Join.merit(self, thumbnails: Map<Size, Picture>) -> F64 {
-  (share, found) = compared(thumbnails, @first, @second, @bearing, likeness.on_tripod)
+fn Join.merit(self, surveys: Map<Size, Survey>) -> F64 {
+  (share, found) = compared(surveys, @first, @second, @bearing, likeness.on_tripod)
   share * found.detail * found.detail
 }
 
@@ -90,7 +89,7 @@ fn Web.around(self, start: Size, reach: F64 = F64.infinity()) -> Placed {
 
 // `verdicts` has the bearings at which each pair of photos has been compared, and if they clashed.
 type Judge {
-  thumbnails: read Map<Size, Picture>,
+  surveys: read Map<Size, Survey>,
   focal: F64,
   joins: List<Join>,
   merits: List<F64>,
@@ -197,7 +196,7 @@ fn Judge.clash(edit self, first: Size, second: Size, bearing: Bearing) -> Bool {
     if bearing.then(tried.reversed()).distance() < same_bearing { return verdict }
   }
 
-  (_, found) = compared(@thumbnails, first, second, bearing, likeness.hand_held)
+  (_, found) = compared(@surveys, first, second, bearing, likeness.hand_held)
   verdict = found.missing >= least_missing and min(found.detail, found.texture) < least_alike
   known.push((bearing, verdict))
   verdict
@@ -206,17 +205,21 @@ fn Judge.clash(edit self, first: Size, second: Size, bearing: Bearing) -> Bool {
 // Returns how much of one photo the other covers, whichever way round is larger, and their
 // likeness.
 fn compared(
-  thumbnails: Map<Size, Picture>,
+  surveys: Map<Size, Survey>,
   first: Size,
   second: Size,
   bearing: Bearing,
   slack: Slack,
 ) -> (F64, Likeness) {
-  (a, b) = (thumbnail_of(thumbnails, first), thumbnail_of(thumbnails, second))
+  from = survey_in(surveys, first)
+  to = survey_in(surveys, second)
+  (a, b) = (from.thumbnail.picture, to.thumbnail.picture)
   (own, other) = (covered(a, b, bearing), covered(b, a, bearing.reversed()))
   gain = [own.mean[0] / other.mean[0], own.mean[1] / other.mean[1], own.mean[2] / other.mean[2]]
+  stamps = overlaps.stamps_on(from, to)
   zoom = (other.share / own.share).sqrt()
-  found = likeness.measure_at(coarser(a, 1.0 / zoom), coarser(b, zoom), bearing, gain, slack)
+  found =
+    likeness.measure_at(coarser(a, 1.0 / zoom), coarser(b, zoom), bearing, gain, slack, stamps)
   (max(own.share, other.share), found)
 }
 

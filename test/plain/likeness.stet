@@ -2,6 +2,7 @@
 import /src/consensus { Consensus }
 import /src/likeness { Color, Likeness, Slack }
 import /src/pictures { Picture, burnt_out }
+import /src/stamps { Stamps }
 
 // The photos are compared in squares of this many thumbnail pixels, which overlap a little.
 const patch_side = 8
@@ -14,10 +15,17 @@ pub fn measure(
   agreed: Consensus,
   gain: Color,
   slack: Slack,
+  stamps: Stamps,
 ) -> Likeness {
   // Bare wall can be found anywhere, so each photo's detail has to be sought in the other.
-  patches = sought(first, second, agreed, gain, slack)
-    + sought(second, first, agreed.reversed(), [1.0 / gain[0], 1.0 / gain[1], 1.0 / gain[2]], slack)
+  patches = sought(first, second, agreed, gain, slack, stamps) + sought(
+    second,
+    first,
+    agreed.reversed(),
+    [1.0 / gain[0], 1.0 / gain[1], 1.0 / gain[2]],
+    slack,
+    stamps.reversed(),
+  )
   Likeness {
     detail: if patches.is_empty() { 0.0 } else { share_found(patches) },
     texture: share_found(patches.filter(each => each.detail is :texture)),
@@ -94,6 +102,7 @@ fn sought(
   agreed: Consensus,
   gain: Color,
   slack: Slack,
+  stamps: Stamps,
 ) -> List<Patch> {
   // What's burnt out in one photo is cut off at the same brightness in the other.
   var brightest = [burnt_out; 3]
@@ -116,6 +125,8 @@ fn sought(
       expected = seen.square_at(left + slack.across, top + slack.down) else continue
       square = sheet.square_at(left, top) else panic("a patch is inside its own photo")
       detail = detail_in(square) else continue
+      middle = own.red.place_of(left + patch_side / 2, top + patch_side / 2)
+      if stamps.hide_either(middle, agreed.carry(middle)) { continue }
       is_found = has_same_pattern(square, expected) or seen.has_nearby(square, left, top, slack)
 
       // What's near the other photo's edge may have shifted out of it.
