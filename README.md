@@ -23,6 +23,8 @@ It won't start if OUT already has views in it. The exit code is 0 if all went we
 
 For the best views, keep the camera level, turn it on the spot or move it along a wall, and overlap each shot by a third or more. It can be hand-held, though near furniture may then blur at a seam. Without `--listing`, a view has black edges, and a camera that's tilted up or down gives one that arches.
 
+A door or a print may be in a room twice, and the photos may have a small logo or a date stamp, which stays in the view. If a room's photos differ in size, its view has the resolution of the largest, and smaller copies don't blur it. A JPEG that was cut short is refused, even if zeros make up its length.
+
 ## Views for a listing
 `--listing` saves finished views of the same groups, under the same names.
 
@@ -31,7 +33,7 @@ For the best views, keep the camera level, turn it on the spot or move it along 
 - **Full circles.** If the joins and a covered level band go all the way round, the view is exactly one turn wide and its ends meet. It's headed like `room-1.jpg, 3770 x 583, full circle`, and the photo whose name sorts first is listed first.
 - **Size.** `--max-side N` smoothly shrinks a view whose longer side is over N, and never enlarges one. N is from 100 to 65500. A heading gives the saved size.
 
-Which way is up comes from how the camera swung, and then from the room's straight, nearly vertical edges. Where neither settles it, as when the shots all face within 15 degrees of one way and show no such edge, **the shots are taken to be level on average.**
+Which way is up comes from how the camera swung, and from the room's straight vertical edges, which overrule a crooked shot. Where neither settles it, as when the shots all face within 15 degrees of one way and show no such edge, **the shots are taken to be level on average.**
 
 ## Single shots
 With `--listing --singles`, each unmatched photo that could be read is saved in OUT too, as a JPEG with no metadata. It's the whole photo, turned by its Exif tag, and `--max-side` shrinks it as it does a view. It keeps its name, with `.jpg` in place of everything from the last dot on, or added if there's no dot.
@@ -48,9 +50,11 @@ A single never replaces a file. The views are saved first, and then the singles 
 | Read each photo, and shrink it as it's decoded | formats/, resizing |
 | Find about 2,000 corners in each photo, and give each 256 bits of brightness comparisons | peaks, corners |
 | Compare signatures 32 at a time, by a rough count of bits that rules out most pairs. Measure the corners that are left against every signature in full, and keep the clear matches | shortlist, signatures, matching |
+| Find any logo or date stamp that two photos share, and leave it out | stamp_finding, sketches, stamps |
 | Find the shift, turn and scale that most matches agree on | consensus, lens |
 | Check that the overlap shows the same paint and the same detail | overlaps, carrying, paint, likeness |
 | Group the photos | grouping, shoot |
+| Pin small copies to their originals, and leave out joins that would fold the view | copies, trust, bearings |
 | Place them and even out their exposure | layout, exposure |
 | For a listing, find where each photo points and which way is down | rig, adjusting, cameras, plumb, edges |
 | Put them on an upright cylinder, and crop it | listing, cylinder, coverage, cropping |
@@ -65,6 +69,8 @@ These times are for made-up rooms, on four cores:
 | 400 JPEGs of 1728 x 1152, in 80 rooms | 6.6 s | 22 s | 185 MB |
 
 With `--listing`, 60 photos of 24 megapixels take about the same time and memory. With `--max-side` too, they took up to a third longer, and at N = 100 up to 1.8 times the memory.
+
+A room whose joins contradict each other, as matching doors make them, takes longer: about 0.05 s more for 12 shots, and 13 s more for 120.
 
 Singles are made one at a time. Sixty from JPEGs of 24 megapixels add two or three seconds and hardly any memory. A PNG of that size adds about 0.6 s.
 
@@ -103,6 +109,8 @@ Files
 
 ## What's only tested
 - Finding corners and motions, telling rooms apart by their paint and their detail, the warnings of thin overlap, and blending. All of that is tested on made-up rooms, and none on real photos.
+- That look-alikes don't fold a view, that a logo neither splits nor joins rooms, and that smaller copies neither shrink nor blur a view.
+- That a file which was cut short is refused, with or without zeros in place of what it lost.
 - That a listing view is upright, that its seams and a circle's ends meet, that it's shrunk smoothly, and which photos are mostly cropped out.
 - That the report and the views are the same each time, and on any number of cores. Six numbers from 1 to 16 are tried, and fewer with `--listing`. Singles are only compared with what a plain writer makes of their photos.
 - That the steps after the reading don't panic, on pictures of odd shapes and on damaged files that still decode.
@@ -110,15 +118,27 @@ Files
 - That good files are accepted and give the right pixels: reading JPEG, against libjpeg's pixels, and reading PNG and writing JPEG.
 
 ## Limits
-- Rooms with the same door and the same paint can't always be told apart, and nor can any two whose overlapping parts really look the same.
+- Rooms with the same door and the same paint can't always be told apart, so a door alone can join them, with no more warning than "check the seam". Nor can any two whose overlapping parts really look the same.
 - A patterned door, or a window with the same view, can still join rooms of different paint if the overlap hides that: when it shows no wall, or only a sliver that in one room is the door's own white, or walls that are burnt out.
+- Within a room, look-alikes are told apart by what the shots beside them show. Where the photos can't settle it, as with only bare wall between two like doors, or a stretch of wall that repeats, the view may still be folded there and show one door for both. So it may if a shot isn't rightly joined to the next.
+- A logo or a date stamp of up to 1% of the picture is allowed for, if it's the same size and in the same place on each photo. A larger one can split a room, or join bare rooms of the same paint: one of 3% joined such rooms, and one of 10% also lost joins. Even a small one hides what's under it, which an overlap with few spots may need.
+- Two takes of one shot aren't joined if their only detail is one thing as small as a logo.
 - `--listing` tells turning from moving by which fits the matches better. Two unsteady shots along a wall can pass for a slight turn. Turned shots stay flat if their lens is very long, or if they show nothing within 60 degrees of the horizon.
-- Edges that lean by a degree or two, such as crooked frames, can tip a listing view by about that much if the room shows few true verticals. A lens's own distortion isn't corrected.
+- Edges that lean by a degree or two, such as crooked frames, can tip a listing view by about that much if the room shows few true verticals. A lens's own distortion isn't corrected, and 5% of it or more can keep a circle from closing.
+- A crooked shot can still tip a listing view if it's rolled by over 30 degrees, if the shots are also tilted by 25 degrees or more, or if the room shows no plain verticals.
+- Tilted shots along a wall arch even with `--listing`, and shots that are angled along it may be mostly cropped out. Without `--listing`, several rows of shots can tear apart and show things twice. The report warns of neither the arch nor the tear.
+- Steep shots of a ceiling or a floor give only the sliver that's within 60 degrees of the horizon.
 - A camera that's held out in front seems to turn farther than it does, so a hand-held listing view can be a tenth or so too wide.
 - An overlap that shows only bare wall or a plain door may be missed.
 - A large change of exposure or white balance can be taken for other paint, and split a room, if the overlap has little detail or is burnt out. Lock both on the camera if you can.
-- In black-and-white photos, an overlap with under 30 matching spots is neither joined nor listed as thin.
-- Exposure brackets aren't merged, and an overexposed one turns a view's walls gray. Use one shot of each.
+- In black-and-white photos and white rooms, an overlap with under 30 matching spots is neither joined nor listed as thin.
+- Exposure brackets aren't merged, and an overexposed one turns a view's walls gray or starts a second "room", with no warning. Use one shot of each.
+- Transparency is ignored, so a floor plan of black lines on clear black pixels is saved wholly black.
+- Color profiles are dropped without converting, so an Adobe RGB or Display P3 photo comes out duller.
+- Hidden pictures, such as a phone's `.trashed-1-x.jpg`, are used like any others.
+- So is a panorama or an earlier view in PHOTOS, which can spoil its room's view.
+- Two copies of one shot are a group, so they're saved as a room's view and not as a single.
+- A JPEG that has lost its end marker is refused if its own data ends in a zero and more zeros follow, since it may have lost more. Zeros in the middle of one that has its marker aren't always noticed.
 - Near furniture that hides much of an overlap's detail in one shot can split a room too.
 - On a tiled wall, a stray corner that shows on only one tile can still be matched, but a join takes twelve that agree.
 - A PNG or a progressive JPEG of near 500 megapixels takes from 1.5 GB to several, and each core may be reading one. Running out of memory ends the whole run.

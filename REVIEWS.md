@@ -1,5 +1,7 @@
 # Reviews
 
+Bugs 1 to 5 have been fixed. The owner has settled questions 1 to 12 as the program has them, and they're among README.md's limits.
+
 ## 2027-01-08, at d626e3a
 Two bugs, both in views. None was found in singles. All the photos were made up.
 
