@@ -66,7 +66,7 @@ These times are for made-up rooms, on four cores:
 | Folder | With AVX-512 | With only AVX2 | Memory |
 |-|-|-|-|
 | 60 JPEGs of 6000 x 4000 and 3 MB, in 10 rooms | 3.3 s | 5.5 s | 145 MB |
-| 400 JPEGs of 1728 x 1152, in 80 rooms | 6.6 s | 22 s | 185 MB |
+| 400 JPEGs of 1728 x 1152, in 80 rooms | 6.6 s | 22 s | 205 MB |
 
 With `--listing`, 60 photos of 24 megapixels take about the same time and memory. With `--max-side` too, they took up to a third longer, and at N = 100 up to 1.8 times the memory.
 
@@ -82,7 +82,7 @@ Two gaps run through this list. Apart from the rule about reading a file, it's a
 Matching
 - **Distances are exact.** The fast code gives just the number of bits in which two signatures differ.
 - **A corner with two nearly equal matches is never used as evidence.** Nor is one that has a look-alike in its own photo, among all the corners found at the same scale. Finding the corners and giving each its signature are only tested.
-- **No clear match is missed.** Two corners count as evidence whenever they're each other's clear best match, differ in at most 64 bits and have no such look-alike.
+- **No clear match is missed.** Two corners count as evidence whenever they're each other's clear best match, differ in at most 64 bits and have no such look-alike. Those on a logo or a date stamp are then set aside, and telling which they are is only tested.
 
 Grouping
 - **Two photos share a group just when a chain of joins connects them,** and every pair that could be read is compared. Whether a pair is rightly joined, and so whether a group is really one room, is only tested.
