@@ -28,16 +28,16 @@ limits test/odd_photos.stet
 limits test/listing_views.stet
   may edit .
   may run $PROGRAM *
-  only test/listing_views may use files
+  only test/listing_views, test/unpacking may use files
 
 // And this one.
 limits test/single_shots.stet
   may edit .
   may run $PROGRAM *
-  only test/single_shots may use files
+  only test/single_shots, test/unpacking may use files
 
 // And this one.
 limits test/tricky_shoots.stet
   may edit .
   may run $PROGRAM *
-  only test/tricky_shoots may use files
+  only test/tricky_shoots, test/unpacking may use files

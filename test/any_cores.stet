@@ -1,15 +1,11 @@
 // Runs the built program on one folder with several numbers of cores. The number decides which crew
 // makes each view, how many photos are read at once, and so when decoded ones are let go.
-import error
-import exec
 import io
+import ./checks { check }
 import ./plain/jpeg_writer
 import ./png_maker { png_of }
+import ./program { Options }
 import ./studio { Camera, facing, photograph }
-
-fn check(holds: Bool, what: Str) {
-  if not holds { fail error.other("expected {what}") }
-}
 
 // A room's shots are `step` pixels apart, and every third one is a JPEG. A PNG is held decoded, so
 // many of them close together outweigh their view.
@@ -25,25 +21,14 @@ fn shoot_room(folder: Path, room: Int, shots: Int, step: F64, width: Int, height
   }
 }
 
-type Options = plain | listing | shrunk
-
 // Returns the report, and then each view.
 fn outputs(name: Str, options: Options, cores: Int) -> List<List<u8>> {
-  program = Env.get("PROGRAM") else fail error.other("PROGRAM isn't set")
-  out = "{name}-{options.name}-on-{cores}"
-  (from, to) = (exec.any_argument(name), exec.any_argument(out))
-  start = exec.Start { settings: [exec.any_env("STET_CORES", "{cores}")] }
-  run = match options {
-    :plain => exec.run("{program} {from} {to}", start, timeout: 5m)
-    :listing => exec.run("{program} --listing {from} {to}", start, timeout: 5m)
-    :shrunk => exec.run("{program} --listing --max-side 300 {from} {to}", start, timeout: 5m)
-  }
-
-  report = run.output_if_ok() else fail error.other("it failed on {cores} cores")
-  [copy report] + io.list_names("./{out}").map(view => io.read("./{out}/{view}"))
+  out = "{options.out_for(name)}-on-{cores}"
+  report = program.report_on(name, out, options, cores)
+  [report.into_bytes()] + io.list_names("./{out}").map(view => io.read("./{out}/{view}"))
 }
 
-fn check_shoot(name: Str, rooms: Size) { check_options(name, rooms, :plain, [2, 3, 4, 7, 16]) }
+fn check_shoot(name: Str, rooms: Size) { check_options(name, rooms, :whole, [2, 3, 4, 7, 16]) }
 
 fn check_options(name: Str, rooms: Size, options: Options, counts: [Int]) {
   on_one = outputs(name, options, 1)
@@ -76,7 +61,7 @@ fn main() {
   }
 
   check_shoot("tall", rooms: 3)
-  check_options("tall", 3, :shrunk, [4])
+  check_options("tall", 3, :listing(300), [4])
 
   // In a full circle, the photos at the cut are painted at both ends.
   io.make_folders("round")
@@ -86,5 +71,5 @@ fn main() {
     io.save("round/{shot}", png_of(picture), durable: false)
   }
 
-  check_options("round", 1, :listing, [3, 16])
+  check_options("round", 1, :listing(none), [3, 16])
 }

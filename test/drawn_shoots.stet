@@ -1,11 +1,11 @@
 // Draws whole shoots of made-up rooms, and checks which of their photos are put together. This is a
 // script because it's too slow unless it's optimized.
-import error
 import parallel
 import random
 import /src/geometry { Point }
 import /src/overlaps { Survey }
 import /src/shoot { Photo, Shoot }
+import ./checks { check }
 import ./rooms { Fixture, Paint, Room, Shot }
 
 // `room` is the same for shots of one room, and different for any others.
@@ -18,15 +18,20 @@ fn sort(takes: [Take]) -> Shoot {
   }))
 }
 
-fn check(holds: Bool, sorted: Shoot, first: Size, second: Size, what: Str) {
-  if holds { return }
-  fail error.other("expected {sorted.photos[first].name} and {sorted.photos[second].name} {what}")
+fn check_pair(holds: Bool, sorted: Shoot, first: Size, second: Size, what: Str) {
+  check(holds, "{sorted.photos[first].name} and {sorted.photos[second].name} {what}")
 }
 
 fn check_no_view_is_mixed(takes: [Take], sorted: Shoot) {
   for members in sorted.rooms.groups {
     for each in members {
-      check(takes[each].room == takes[members[0]].room, sorted, members[0], each, "to stay apart")
+      check_pair(
+        takes[each].room == takes[members[0]].room,
+        sorted,
+        members[0],
+        each,
+        "to stay apart",
+      )
     }
   }
 }
@@ -36,7 +41,7 @@ fn check_no_rooms_are_paired(takes: [Take]) {
   check_no_view_is_mixed(takes, sorted)
   for each in sorted.thin_overlaps() {
     is_one_room = takes[each.first].room == takes[each.second].room
-    check(is_one_room, sorted, each.first, each.second, "not to be listed as a thin overlap")
+    check_pair(is_one_room, sorted, each.first, each.second, "not to be listed as a thin overlap")
   }
 }
 
@@ -45,7 +50,7 @@ fn check_pairs_are_joined(takes: [Take]) {
   sorted = sort(takes)
   check_no_view_is_mixed(takes, sorted)
   for left in 0..takes.size by 2 {
-    check(sorted.rooms.are_together(left, left + 1), sorted, left, left + 1, "to be joined")
+    check_pair(sorted.rooms.are_together(left, left + 1), sorted, left, left + 1, "to be joined")
   }
 }
 
@@ -129,7 +134,7 @@ fn check_change_of_light(paint: Paint) {
       Take { room, scene, shot: Shot { yaw: 18.0, light: [0.65, 0.5, 0.38] } },
     ])
 
-    check(sorted.rooms.are_together(0, 1), sorted, 0, 1, "to be joined")
+    check_pair(sorted.rooms.are_together(0, 1), sorted, 0, 1, "to be joined")
   }
 }
 

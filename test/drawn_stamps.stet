@@ -1,11 +1,11 @@
 // Draws logos of up to 1% of a photo onto shoots of made-up rooms, and checks that they change no
 // group. This is a script because it's too slow unless it's optimized.
-import error
 import parallel
 import random
 import /src/overlaps { Survey }
 import /src/pictures { Picture, mix, to_pixel }
 import /src/shoot { Photo, Shoot }
+import ./checks { check }
 import ./rooms { Paint, Room, Shot }
 
 // A stamp is made of squares of `grain` pixels, and `inked` is the share of them that are drawn.
@@ -49,13 +49,10 @@ fn groups_of(photos: [Picture]) -> List<List<Size>> {
 }
 
 fn check_groups(name: Str, photos: [Picture], expected: [List<Size>]) {
-  if groups_of(photos) != expected { fail error.other("expected {expected} of {name}") }
-
+  check(groups_of(photos) == expected, "{expected} of {name}")
   for seed in 0..12 {
     found = groups_of(photos.map(each => stamped(each, seed)))
-    if found != expected {
-      fail error.other("expected {expected} of {name} with stamp {seed}, but got {found}")
-    }
+    check(found == expected, "{expected} of {name} with stamp {seed}, but got {found}")
   }
 }
 

@@ -1,6 +1,5 @@
 // Draws shoots of made-up rooms, and checks their layouts against where each shot was really taken.
 // This is a script because it's too slow unless it's optimized.
-import error
 import parallel
 import random
 import extra/space
@@ -8,12 +7,9 @@ import /src/geometry { Point }
 import /src/layout { Layout }
 import /src/overlaps { Survey }
 import /src/shoot { Photo, Shoot, Style }
+import ./checks { check }
 import ./rooms { Kind, Room, Shot }
 import ./tripod
-
-fn check(holds: Bool, what: Str) {
-  if not holds { fail error.other("expected {what}") }
-}
 
 const listing: Style = :listing(65_500)
 

@@ -1,20 +1,17 @@
 // Runs the built program with --listing on the shoots in photos/listing/, which a photographer sent
 // in, and on a made-up room whose true view is known.
-import error
-import exec
 import io
 import math { tau }
 import /src/edges
 import /src/formats/jpeg
 import /src/pictures { Picture, Plane }
+import ./checks { check }
 import ./plain/jpeg_writer
+import ./program
 import ./studio { Camera }
+import ./unpacking { unpack }
 
 const photos = embed "photos/listing/"
-
-fn check(holds: Bool, what: Str) {
-  if not holds { fail error.other("expected {what}") }
-}
 
 // `lean` is in degrees, and `slack` is the share that the area may be off by.
 data Case { name: Str, order: Str, area: Int, lean: F64 = 1.0, slack: F64 = 0.05 }
@@ -33,18 +30,9 @@ const cases = [
 data Output { report: Text, file: List<u8>, view: Picture }
 
 fn run(name: Str, max_side: Int? = none) -> Output {
-  program = Env.get("PROGRAM") else fail error.other("PROGRAM isn't set")
-  out = "{name}-{max_side else 0}"
-  ran = if max_side is some(side) {
-    exec.run(
-      "{program} --listing --max-side {side} {exec.any_argument(name)} {exec.any_argument(out)}",
-      timeout: 5m,
-    )
-  } else {
-    exec.run("{program} --listing {exec.any_argument(name)} {exec.any_argument(out)}", timeout: 5m)
-  }
-
-  report = ran.output_if_ok() else fail error.other("it failed on {name}")
+  options = program.Options.listing(max_side)
+  out = options.out_for(name)
+  report = program.report_on(name, out, options)
   check(io.list_names("./{out}") == ["room-1.jpg"], "one view of {name}")
   file = io.read("./{out}/room-1.jpg")
   Output { report: report.utf8_lossy(), view: jpeg.decode(file), file }
@@ -167,12 +155,7 @@ fn least_difference(view: Plane, left: Size, top: Size, walls: Picture, slack: S
 }
 
 fn main() {
-  for (name, file) in photos {
-    (folder, some(photo)) = name.cut('/') else continue
-    io.make_folders("./{folder}")
-    io.save("./{folder}/{photo}", file, durable: false)
-  }
-
+  unpack(photos)
   for case in cases {
     full = check_case(case)
     if case.name == "level" {

@@ -1,19 +1,15 @@
 // The readers are proved not to panic, but a damaged file often still gives a picture, and what's
 // done with that isn't. So this runs the built program on pictures that no camera would take.
-import error
-import exec
 import io
 import random { Rng }
 import /src/formats/jpeg
 import /src/pictures { Picture, Plane }
+import ./checks { check }
 import ./jpeg_maker
 import ./plain/jpeg_writer
 import ./png_maker { png_of }
+import ./program
 import ./studio { Camera, facing, photograph }
-
-fn check(holds: Bool, what: Str) {
-  if not holds { fail error.other("expected {what}") }
-}
 
 // A picture needs 41 pixels each way to have a corner, and is shrunk if it has over 1,280.
 const shapes = [
@@ -89,17 +85,10 @@ fn check_folder(seed: Int) {
   io.make_folders("./{folder}")
   for i, file in files { io.save("./{folder}/{names[i]}", file, durable: false) }
 
-  program = Env.get("PROGRAM") else fail error.other("PROGRAM isn't set")
-  run = exec.run(
-    "{program} {exec.any_argument(folder)} {exec.any_argument("{folder}-views")}",
-    timeout: 5m,
-  )
-  report = run.unchecked_output.utf8_lossy()
+  whole = program.run(folder, "{folder}-views", :whole)
+  report = whole.report
   expected_code = Int(names_unread_file(report))
-  check(
-    run.status == :exited(expected_code),
-    "{folder} to exit with {expected_code}, but got {run.error.utf8_lossy()}",
-  )
+  check(whole.exit_code == expected_code, "{folder} to exit with {expected_code}, but got {whole}")
 
   listed = report.cut_text("Thin overlap").0.lines().filter(line => line.starts_with("  "))
   check(
@@ -108,31 +97,18 @@ fn check_folder(seed: Int) {
   )
 
   (out, max_side) = ("{folder}-listing", [100, 65_500][seed % 2])
-  listing = exec.run(
-    "{program} --listing --max-side {max_side} {exec.any_argument(folder)} {exec.any_argument(out)}",
-    timeout: 5m,
-  )
-  check(listing.status == run.status, "{out} to exit alike, but got {listing.error.utf8_lossy()}")
-  check(
-    groups_in(listing.unchecked_output.utf8_lossy()) == groups_in(report),
-    "the same groups in {out}",
-  )
+  listing = program.run(folder, out, :listing(max_side))
+  check(listing.exit_code == expected_code, "{out} to exit alike, but got {listing.errors}")
+  check(groups_in(listing.report) == groups_in(report), "the same groups in {out}")
   check(io.list_names("./{out}") == io.list_names("./{folder}-views"), "the same views in {out}")
-  check_singles(folder, max_side, listing.unchecked_output.utf8_lossy(), expected_code)
+  check_singles(folder, max_side, listing.report, expected_code)
 }
 
 // Each unmatched photo that could be read is saved, and the report is otherwise as `without`.
 fn check_singles(folder: Str, max_side: Int, without: Str, expected_code: Int) {
-  program = Env.get("PROGRAM") else fail error.other("PROGRAM isn't set")
   out = "{folder}-singles"
-  run = exec.run(
-    "{program} --listing --singles --max-side {max_side} {exec.any_argument(folder)} {exec.any_argument(out)}",
-    timeout: 5m,
-  )
-  check(
-    run.status == :exited(expected_code),
-    "{out} to exit alike, but got {run.error.utf8_lossy()}",
-  )
+  singles = program.run(folder, out, :singles(max_side))
+  check(singles.exit_code == expected_code, "{out} to exit alike, but got {singles.errors}")
 
   var expected = "", is_unmatched = false
   for line in without.lines() {
@@ -148,8 +124,7 @@ fn check_singles(folder: Str, max_side: Int, without: Str, expected_code: Int) {
     expected.add("\n")
   }
 
-  report = run.unchecked_output.utf8_lossy()
-  check(report == expected, "{expected}, but got {report}")
+  check(singles.report == expected, "{expected}, but got {singles.report}")
 }
 
 fn names_unread_file(text: Str) -> Bool { text.contains(": it's ") or text.contains(": it isn't ") }

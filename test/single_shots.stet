@@ -1,37 +1,17 @@
 // Runs the built program with --singles on the shoots in photos/singles/, which a photographer sent
 // in, and on photos that are as long as any can be.
-import error
-import exec
 import io
 import /src/formats/jpeg
 import /src/formats/jpeg_writer
 import /src/formats/png
 import /src/pictures { Side }
+import ./checks { check }
 import ./jpeg_maker
 import ./plain/jpeg_writer as plain_writer
+import ./program
+import ./unpacking { unpack }
 
 const photos = embed "photos/singles/"
-
-fn check(holds: Bool, what: Str) {
-  if not holds { fail error.other("expected {what}") }
-}
-
-// Returns the report.
-fn run(folder: Str, out: Str, max_side: Int? = none, singles: Bool = true) -> Text {
-  program = Env.get("PROGRAM") else fail error.other("PROGRAM isn't set")
-  (from, to) = (exec.any_argument(folder), exec.any_argument(out))
-  ran = match (singles, max_side) {
-    (false, none) => exec.run("{program} --listing {from} {to}", timeout: 5m)
-    (false, some(side)) =>
-      exec.run("{program} --listing --max-side {side} {from} {to}", timeout: 5m)
-    (true, none) => exec.run("{program} --listing --singles {from} {to}", timeout: 5m)
-    (true, some(side)) =>
-      exec.run("{program} --listing --singles --max-side {side} {from} {to}", timeout: 5m)
-  }
-
-  report = ran.output_if_ok() else fail error.other("it failed to make {out}")
-  report.utf8_lossy()
-}
 
 // A single has no metadata, and is what the plain writer makes of its upright photo.
 fn check_single(photo_path: Path, single_path: Path, width: Side, height: Side) {
@@ -65,8 +45,8 @@ fn check_single(photo_path: Path, single_path: Path, width: Side, height: Side) 
 }
 
 fn check_house(out: Str, max_side: Int?, hall: (Side, Side), study: (Side, Side)) -> Text {
-  report = run("house", out, max_side)
-  without = run("house", "{out}-views", max_side, singles: false)
+  report = program.report_on("house", out, :singles(max_side))
+  without = program.report_on("house", "{out}-views", :listing(max_side))
   (rooms, _) = without.cut_text("Unmatched")
   expected = """
     {rooms}Unmatched
@@ -91,7 +71,7 @@ fn check_house(out: Str, max_side: Int?, hall: (Side, Side), study: (Side, Side)
 }
 
 fn check_lone() {
-  report = run("lone", "attic")
+  report = program.report_on("lone", "attic", :singles(none))
   check(
     report == "Unmatched\n  attic: no overlap was found; saved as attic.jpg, 900 x 600\n",
     "just the attic, but got {report}",
@@ -111,7 +91,7 @@ fn check_longest() {
     folder = "{own.0}x{own.1}"
     io.make_folders("./{folder}")
     io.save("./{folder}/strip", jpeg_maker.any_jpeg(own.0, own.1, own.0), durable: false)
-    report = run(folder, folder)
+    report = program.report_on(folder, folder, :singles(none))
     check(
       report.ends_with("; saved as strip.jpg, {saved.0} x {saved.1}\n"),
       "{saved}, but got {report}",
@@ -121,12 +101,7 @@ fn check_longest() {
 }
 
 fn main() {
-  for (name, file) in photos {
-    (folder, some(photo)) = name.cut('/') else continue
-    io.make_folders("./{folder}")
-    io.save("./{folder}/{photo}", file, durable: false)
-  }
-
+  unpack(photos)
   _ = check_house("full", none, hall: (600, 900), study: (1500, 1001))
   shrunk = check_house("shrunk", 800, hall: (533, 800), study: (800, 534))
   check(shrunk.starts_with("room-1.jpg, 800 x 242\n"), "a shrunk view, but got {shrunk}")

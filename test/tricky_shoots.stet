@@ -1,34 +1,14 @@
 // Runs the built program on the shoots in photos/tricky/, which a photographer sent in. Each could
 // give a picture that misdescribes its room.
-import error
-import exec
 import io
 import /src/edges
 import /src/formats/jpeg
 import /src/pictures { Picture }
+import ./checks { check }
+import ./program { Options }
+import ./unpacking { unpack }
 
 const photos = embed "photos/tricky/"
-
-fn check(holds: Bool, what: Str) {
-  if not holds { fail error.other("expected {what}") }
-}
-
-type Options = whole | listing | singles
-
-// Returns the report. The pictures are saved in a folder such as logo-listing.
-fn run(name: Str, options: Options, exit_code: Int = 0) -> Text {
-  program = Env.get("PROGRAM") else fail error.other("PROGRAM isn't set")
-  (from, to) = (exec.any_argument(name), exec.any_argument("{name}-{options.name}"))
-  ran = match options {
-    :whole => exec.run("{program} {from} {to}", timeout: 5m)
-    :listing => exec.run("{program} --listing {from} {to}", timeout: 5m)
-    :singles => exec.run("{program} --listing --singles {from} {to}", timeout: 5m)
-  }
-
-  report = ran.unchecked_output.utf8_lossy()
-  check(ran.status == :exited(exit_code), "{name} to exit with {exit_code}, after {report}")
-  report
-}
 
 // `photos` has the lines under its heading, without each ".jpg".
 data View { width: Int, height: Int, is_full_circle: Bool = false, photos: Text }
@@ -46,7 +26,7 @@ fn view_in(section: Str) -> View? {
 }
 
 fn views_of(name: Str, options: Options) -> List<View> {
-  report = run(name, options)
+  report = program.report_on(name, options.out_for(name), options)
   check(not report.contains("Unmatched"), "all of {name} to be matched, but got {report}")
   report.split_text("\n\n").filter_map(section => view_in(section))
 }
@@ -57,7 +37,7 @@ fn View.has_size(self, width: Int, height: Int) -> Bool {
 }
 
 fn check_listing(name: Str, expected: [View]) {
-  found = views_of(name, :listing)
+  found = views_of(name, :listing(none))
   check(found.size == expected.size, "{expected} of {name}, but got {found}")
   for i, View { width, height, .. } in expected {
     check(
@@ -82,14 +62,14 @@ fn check_doors(name: Str) {
 }
 
 fn check_half_copied() {
-  report = run("half-copied", :singles, exit_code: 1)
+  ran = program.run("half-copied", "half-copied-singles", :singles(none))
   expected = """
     Unmatched
       padded.jpg: no overlap was found; saved as padded.jpg, 900 x 600
       study.jpg: it's damaged or cut short
 
     """
-  check(report == expected, "{expected}, but got {report}")
+  check(ran.exit_code == 1 and ran.report == expected, "1 after {expected}, but got {ran}")
   check(io.list_names("half-copied-singles") == ["padded.jpg"], "just the whole photo's single")
 }
 
@@ -106,13 +86,13 @@ fn check_stamps() {
 }
 
 fn first_view(name: Str, options: Options) -> Picture {
-  jpeg.decode(io.read("./{name}-{options.name}/room-1.jpg"))
+  jpeg.decode(io.read("./{options.out_for(name)}/room-1.jpg"))
 }
 
 // All of these rooms' long, steep edges are vertical.
 fn check_upright(name: Str, width: Int, height: Int) {
   check_listing(name, [View { width, height, photos: "a b" }])
-  found = edges.find(first_view(name, :listing).shrunk_to(width / 2).green)
+  found = edges.find(first_view(name, :listing(none)).shrunk_to(width / 2).green)
   verticals = found.filter(edge => edge.rows >= 40)
   check(verticals.size >= 3, "verticals in {name}")
   for edge in verticals {
@@ -134,7 +114,7 @@ fn check_copies() {
     io.copy_file("copies/{name}.jpg", "originals/{name}.jpg", durable: false)
   }
 
-  for (options, width, height) in [(Options.listing, 1948, 504), (Options.whole, 2029, 600)] {
+  for (options, width, height) in [(Options.listing(none), 1948, 504), (Options.whole, 2029, 600)] {
     found = views_of("copies", options)
     check(
       found.size == 1
@@ -143,19 +123,14 @@ fn check_copies() {
       "all the copies at {width} x {height}, but got {found}",
     )
 
-    _ = run("originals", options)
+    _ = program.report_on("originals", options.out_for("originals"), options)
     kept = sharpness(first_view("copies", options)) / sharpness(first_view("originals", options))
     check(kept > 0.95, "the originals' sharpness, but got {kept} of it")
   }
 }
 
 fn main() {
-  for (name, file) in photos {
-    (folder, some(photo)) = name.cut('/') else continue
-    io.make_folders("./{folder}")
-    io.save("./{folder}/{photo}", file, durable: false)
-  }
-
+  unpack(photos)
   check_doors("two-doors")
   check_doors("four-doors")
   check_half_copied()

@@ -1,14 +1,10 @@
 // Runs the built program on a whole house, and on one room at a real camera's size.
 import cores
-import error
-import exec
 import io
+import ./checks { check }
 import ./plain/jpeg_writer
+import ./program
 import ./studio { Camera }
-
-fn check(holds: Bool, what: Str) {
-  if not holds { fail error.other("expected {what}") }
-}
 
 // Shots are named a step at a time, so the rooms are all mixed up in the folder.
 fn name_of(room: Int, step: Int) -> Text { "{step}-{room.zero_pad(2)}.jpg" }
@@ -29,12 +25,7 @@ fn shoot(folder: Path, rooms: Int, steps: Size, width: Int) {
 
 fn check_shoot(name: Str, rooms: Int, steps: Size, width: Int) {
   shoot("./{name}", rooms, steps, width)
-  program = Env.get("PROGRAM") else fail error.other("PROGRAM isn't set")
-  output = exec.run(
-    "{program} {exec.any_argument(name)} {exec.any_argument("{name}-views")}",
-    timeout: 5m,
-  ).output_if_ok() else fail error.other("it failed")
-  report = output.utf8_lossy()
+  report = program.report_on(name, "{name}-views", :whole)
   sections = report.trim().split_text("\n\n").list()
   check(sections.size == rooms, "{rooms} views and nothing else, but got {report}")
 
