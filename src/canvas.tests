@@ -1,5 +1,6 @@
 import random
 import vectors { vec3 }
+import /test/exif_maker { with_orientation }
 import /test/jpeg_maker
 import /test/plain/canvas as plain
 import /test/plain/jpeg_writer as plain_writer
@@ -139,11 +140,6 @@ test "every pixel that counts as covered gets painted" (seed: u16, is_flat: Bool
       for y in rows.top..rows.bottom { expect view.red.at(x, y) == 200 }
     }
   }
-}
-
-fn with_orientation(file: [u8], value: u8) -> List<u8> {
-  tiff = concat(["MM", [0, 42, 0, 0, 0, 8, 0, 1, 1, 0x12, 0, 3, 0, 0, 0, 1, 0, value, 0, 0]])
-  concat([file[..2], [0xff, 0xe1, 0, 30], "Exif\0\0", tiff, file[2..]])
 }
 
 // Photos of any kind and orientation are bent, turned and zoomed at random, and some are partly

@@ -1,11 +1,11 @@
-// Runs the built program with --listing on the shoots in photos/listing/, which a photographer sent
-// in, and on a made-up room whose true view is known.
+// Runs the built program with --listing on the drawn shoots in photos/listing/, and on a room whose
+// true view is known.
 import io
 import math { tau }
-import /src/edges
 import /src/formats/jpeg
 import /src/pictures { Picture, Plane }
 import ./checks { check }
+import ./leaning
 import ./plain/jpeg_writer
 import ./program
 import ./studio { Camera }
@@ -13,17 +13,32 @@ import ./unpacking { unpack }
 
 const photos = embed "photos/listing/"
 
-// `lean` is in degrees, and `slack` is the share that the area may be off by.
-data Case { name: Str, order: Str, area: Int, lean: F64 = 1.0, slack: F64 = 0.05 }
+data Case {
+  name: Str,
+  order: Str,
+  area: Int,
+  slack: F64 = 0.05,         // The share that the area may be off by.
+  lean: F64 = 1.0,           // The most that it may lean, in degrees.
+  cropped_out: Str = "",     // The photos that are listed as mostly cropped out.
+  full_circle: Int? = none,  // How wide one turn is, if it goes all the way round.
+  shrinks_to: Int? = none,   // A --max-side to try that's below the view's own,
+  fits_in: Int? = none,      // and one that's above it.
+}
 
 const cases = [
-  Case { name: "level", order: "b d c a", area: 1916 * 514 },
+  Case { name: "level", order: "b d c a", area: 1916 * 514, shrinks_to: 1000, fits_in: 5000 },
   Case { name: "tilted", order: "a d c b", area: 1924 * 558 },
   Case { name: "rows", order: "a c b d e f", area: 1540 * 858 },
   Case { name: "handheld", order: "b a d c", area: 1844 * 490, lean: 3.0, slack: 0.1 },
-  Case { name: "circle", order: "a d g e b f j c i h", area: 3770 * 584 },
+  Case {
+    name: "circle",
+    order: "a d g e b f j c i h",
+    area: 3770 * 584,
+    full_circle: 3770,
+    shrinks_to: 2000,
+  },
   Case { name: "almost", order: "h g b c d e f a", area: 3078 * 576 },
-  Case { name: "floor", order: "a d e f b c", area: 2254 * 534 },
+  Case { name: "floor", order: "a d e f b c", area: 2254 * 534, cropped_out: "e" },
   Case { name: "wall", order: "c b a", area: 1274 * 600 },
 ]
 
@@ -35,17 +50,34 @@ fn run(name: Str, max_side: Int? = none) -> Output {
   report = program.report_on(name, out, options)
   check(io.list_names("./{out}") == ["room-1.jpg"], "one view of {name}")
   file = io.read("./{out}/room-1.jpg")
-  Output { report: report.utf8_lossy(), view: jpeg.decode(file), file }
+  Output { report, view: jpeg.decode(file), file }
 }
 
-fn check_case(case: Case) -> Output {
+fn check_case(case: Case) {
+  full = check_full_size(case)
+  if case.full_circle is some(turn) {
+    check((full.view.width() - turn).abs() <= 75, "a circle that's one turn wide")
+    check_ends_meet(full.view.green)
+  }
+
+  if case.shrinks_to is some(side) {
+    shrunk = check_shrunk(case.name, full, side)
+    if case.full_circle is not none { check_ends_meet(shrunk.green) }
+  }
+
+  if case.fits_in is some(side) {
+    check(run(case.name, side).file == full.file, "a view that's small enough to be left alone")
+  }
+}
+
+fn check_full_size(case: Case) -> Output {
   output = run(case.name)
   (view, width, height) = (output.view, output.view.width(), output.view.height())
   var expected = "room-1.jpg, {width} x {height}"
-  if case.name == "circle" { expected.add(", full circle") }
+  if case.full_circle is not none { expected.add(", full circle") }
   for photo in case.order.words() {
     expected.add("\n  {photo}.jpg")
-    if case.name == "floor" and photo == "e" { expected.add(": mostly cropped out") }
+    if case.cropped_out.words().has(photo) { expected.add(": mostly cropped out") }
   }
 
   check(output.report == "{expected}\n", "{expected}, but got {output.report}")
@@ -62,14 +94,8 @@ fn check_case(case: Case) -> Output {
   }
 
   // Above the floorboards, all their long, steep edges are vertical.
-  verticals =
-    edges.find(view.shrunk_to(width / 2).green).filter(edge => edge.rows >= 40 and edge.top.y < 0.0)
-  check(verticals.size >= 3, "verticals in {case.name}")
-  for edge in verticals {
-    lean = (edge.bottom.x - edge.top.x).atan2(edge.bottom.y - edge.top.y).to_degrees()
-    check(lean.abs() <= case.lean, "{case.name} to be upright, but {edge} leans {lean} degrees")
-  }
-
+  verticals = leaning.long_edges(view).filter(edge => edge.top.y < 0.0)
+  leaning.check_upright(case.name, verticals, case.lean)
   output
 }
 
@@ -156,19 +182,6 @@ fn least_difference(view: Plane, left: Size, top: Size, walls: Picture, slack: S
 
 fn main() {
   unpack(photos)
-  for case in cases {
-    full = check_case(case)
-    if case.name == "level" {
-      _ = check_shrunk("level", full, 1000)
-      check(run("level", 5000).file == full.file, "a view that's small enough to be left alone")
-    }
-
-    if case.name == "circle" {
-      check(F64(full.view.width()).is_near(3770.0, 75.0), "a circle that's one turn wide")
-      check_ends_meet(full.view.green)
-      check_ends_meet(check_shrunk("circle", full, 2000).green)
-    }
-  }
-
+  for case in cases { check_case(case) }
   check_against_walls()
 }

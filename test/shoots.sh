@@ -1,5 +1,5 @@
 #!/bin/sh
-# Runs the built program, $PROGRAM, on the shoots in photos/, which a photographer sent in.
+# Runs the built program, $PROGRAM, on four of the drawn shoots in photos/.
 set -eu
 
 photos=$(dirname "$0")/photos

@@ -1,5 +1,5 @@
-// Runs the built program with --singles on the shoots in photos/singles/, which a photographer sent
-// in, and on photos that are as long as any can be.
+// Runs the built program with --singles on the drawn shoots in photos/singles/, and on photos that
+// are as long as any can be.
 import io
 import /src/formats/jpeg
 import /src/formats/jpeg_writer

@@ -1,10 +1,10 @@
-// Runs the built program on the shoots in photos/tricky/, which a photographer sent in. Each could
-// give a picture that misdescribes its room.
+// Runs the built program on the drawn shoots in photos/tricky/. Each could give a picture that
+// misdescribes its room.
 import io
-import /src/edges
 import /src/formats/jpeg
 import /src/pictures { Picture }
 import ./checks { check }
+import ./leaning
 import ./program { Options }
 import ./unpacking { unpack }
 
@@ -90,15 +90,9 @@ fn first_view(name: Str, options: Options) -> Picture {
 }
 
 // All of these rooms' long, steep edges are vertical.
-fn check_upright(name: Str, width: Int, height: Int) {
+fn check_straightened(name: Str, width: Int, height: Int) {
   check_listing(name, [View { width, height, photos: "a b" }])
-  found = edges.find(first_view(name, :listing(none)).shrunk_to(width / 2).green)
-  verticals = found.filter(edge => edge.rows >= 40)
-  check(verticals.size >= 3, "verticals in {name}")
-  for edge in verticals {
-    lean = (edge.bottom.x - edge.top.x).atan2(edge.bottom.y - edge.top.y).to_degrees()
-    check(lean.abs() <= 2.0, "{name} to be upright, but {edge} leans {lean} degrees")
-  }
+  leaning.check_upright(name, leaning.long_edges(first_view(name, :listing(none))), 2.0)
 }
 
 // The mean square of the step from each pixel to the next.
@@ -135,7 +129,7 @@ fn main() {
   check_doors("four-doors")
   check_half_copied()
   check_stamps()
-  check_upright("retake", 768, 482)
-  check_upright("crooked", 886, 440)
+  check_straightened("retake", 768, 482)
+  check_straightened("crooked", 886, 440)
   check_copies()
 }

@@ -1,6 +1,7 @@
 // Runs the built program on a whole house, and on one room at a real camera's size.
 import cores
 import io
+import /src/formats/jpeg
 import ./checks { check }
 import ./plain/jpeg_writer
 import ./program
@@ -38,8 +39,7 @@ fn check_shoot(name: Str, rooms: Int, steps: Size, width: Int) {
       "room {room}, but got {section}",
     )
 
-    // This is where the writer puts the width. Decoding a large view here would be slow.
-    view_width = io.read("./{name}-views/room-{room + 1}.jpg").load_be16(96)
+    (view_width, _) = jpeg.open(io.read("./{name}-views/room-{room + 1}.jpg")).size()
     check(
       F64(view_width).is_near(expected_width, 0.02 * expected_width),
       "a width near {expected_width}",

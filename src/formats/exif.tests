@@ -1,6 +1,4 @@
-fn big_endian(value: u8) -> List<u8> {
-  concat(["MM", [0, 42, 0, 0, 0, 8], [0, 1], [1, 0x12, 0, 3, 0, 0, 0, 1, 0, value, 0, 0]])
-}
+import /test/exif_maker { big_endian }
 
 // Shows the picture whose stored rows are 1 2 3 and 4 5 6, and returns its width and its pixels.
 fn shown(value: u8) -> (Int, List<u8>) {

@@ -1,4 +1,5 @@
 import random
+import /test/exif_maker { exif_segment, segment, with_orientation }
 import /test/jpeg_maker
 import /test/plain/jpeg_pixels as plain
 
@@ -46,18 +47,9 @@ test "a progressive file that's cut short is damaged, unless it lacks only its e
 
 test "a photo is turned as its Exif data says" {
   file = sample("444.jpg")
-  turned = decode(concat([file[..2], exif_segment(6), file[2..]]))
+  turned = decode(with_orientation(file, 6))
   expect (turned.width(), turned.height()) == (29, 37)
   expect turned.green.at(28, 5) == decode(file).green.at(5, 0)
-}
-
-fn segment(marker: u8, body: [u8]) -> List<u8> {
-  concat([[0xff, marker], u16(body.size + 2).be_bytes(), body])
-}
-
-fn exif_segment(value: u8) -> List<u8> {
-  tiff = concat(["MM", [0, 42, 0, 0, 0, 8, 0, 1, 1, 0x12, 0, 3, 0, 0, 0, 1, 0, value, 0, 0]])
-  segment(0xe1, concat(["Exif\0\0", tiff]))
 }
 
 fn adobe_segment(transform: u8) -> List<u8> {
