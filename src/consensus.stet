@@ -15,6 +15,10 @@ pub data Consensus { lens: Lens = Lens {}, motion: Similarity, ties: List<Tie> =
 // for a camera that moved a little between shots.
 pub const tolerance = 0.006
 
+// With fewer spots than this in agreement, an overlap isn't even suspected.
+pub const spots_to_suspect = 4
+pub const spots_to_join = 12
+
 // If a fifth of the matches are right, the chance that no trial draws two of them is 1 in 10^8.
 const trials = 500
 

@@ -3,7 +3,8 @@
 import ./cameras { typical_length }
 import ./consensus { Consensus }
 import ./geometry { Point, Similarity, Tie }
-import ./overlaps { Overlap, Survey, survey_in }
+import ./overlaps { Overlap }
+import ./surveys { Survey, survey_in }
 
 // `found` has a group's joins, and the result connects the same photos.
 pub fn pinned(surveys: Map<Size, Survey>, found: [Overlap]) -> List<Overlap> {

@@ -1,5 +1,5 @@
 import /test/studio { Camera, facing, furnished_wall, photograph }
-import ./overlaps { Survey }
+import ./surveys { Survey }
 
 fn gains_for(photos: [Picture]) -> List<Gain> {
   surveys = photos.map(photo => Survey(photo))

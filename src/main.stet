@@ -15,11 +15,12 @@ import ./formats/jpeg_writer
 import ./formats/photo { Source }
 import ./formats/problem { Problem }
 import ./layout { Layout }
-import ./overlaps { Survey }
+import ./overlaps
 import ./pictures { Picture, Side }
 import ./report { Singles, View }
 import ./shoot { Photo, Reading, Shoot, Style }
 import ./singles
+import ./surveys { Survey }
 
 // No file that's already there is changed or removed.
 claim never uses files except [
@@ -239,7 +240,7 @@ fn shrink(take source: Source) -> (Side, Side, Picture, List<Mark>) {
   claim never panics
 
   (width, height) = source.size()
-  (small_width, small_height) = pictures.size_within(width, height, overlaps.working_side)
+  (small_width, small_height) = pictures.size_within(width, height, surveys.working_side)
   (working, marks) = source.resized(small_width, small_height)
   (width, height, working, marks)
 }

@@ -1,64 +1,15 @@
 // Decides whether two photos overlap, and whether that's enough to join them.
-import crc
 import parallel
 import ./carrying { Carrier }
-import ./consensus { Consensus, Pairing }
+import ./consensus { Consensus, Pairing, spots_to_join, spots_to_suspect }
 import ./corners { Features }
 import ./geometry { Point, Tie }
 import ./likeness { Slack }
 import ./paint
-import ./pictures { Picture, Plane, Side, Thumbnail }
-import ./sketches { Sketch }
+import ./pictures { Thumbnail }
 import ./stamp_finding
 import ./stamps { Stamps }
-
-// Corners are found at this size, however large the photo is.
-pub const working_side = 1280
-const thumbnail_side = 192
-
-// All that's kept of a photo while it's compared with the others. It's about 350 KB, which
-// its copies share.
-pub data Survey {
-  width: Side,
-  height: Side,
-  features: Frozen<Features>,
-  thumbnail: Frozen<Thumbnail>,
-  sketch: Frozen<Sketch>,
-  checksum: u32,
-}
-
-pub fn Survey.new(photo: Picture) -> Survey {
-  Survey.of_working(photo.width(), photo.height(), photo.shrunk_to(working_side))
-}
-
-// `working` is a photo of this size, shrunk to `working_side`.
-pub fn Survey.of_working(width: Side, height: Side, take working: Picture) -> Survey {
-  (thumbnail, sketch, gray) = small_copies(working)
-  Survey {
-    width,
-    height,
-    features: Frozen.of(corners.find(gray)),
-    checksum: crc.crc32(0, thumbnail.picture.green.pixels),
-    thumbnail: Frozen.of(thumbnail),
-    sketch: Frozen.of(sketch),
-  }
-}
-
-pub fn Survey.long_side(self) -> Side { max(@width, @height) }
-
-// `surveys` has those of one group, under their photos' numbers.
-pub fn survey_in(surveys: Map<Size, Survey>, photo: Size) -> read Survey {
-  surveys.get(photo) else panic("a group's joins are between its own photos")
-}
-
-// The picture is freed before corners are sought, which takes the most memory.
-fn small_copies(take working: Picture) -> (Thumbnail, Sketch, Plane) {
-  (Thumbnail(working, thumbnail_side), Sketch(working), working.gray())
-}
-
-// With fewer spots than this in agreement, an overlap isn't even suspected.
-pub const spots_to_suspect = 4
-pub const spots_to_join = 12
+import ./surveys { Survey }
 
 // A join that has fewer spots than this, or a smaller share of the photo, gets a warning.
 const spots_to_be_firm = 20

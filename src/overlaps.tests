@@ -1,5 +1,6 @@
 import /test/studio { Camera, facing, furnished_wall, pasted, photograph }
 import ./geometry { Similarity }
+import ./pictures { Picture }
 
 fn overlap_of(first: Picture, second: Picture) -> Overlap? {
   find_all([Survey(first), Survey(second)]).first()

@@ -1,8 +1,9 @@
 // Tells the photographer what became of each photo.
 import printf
+import ./consensus { spots_to_join }
 import ./geometry { Point }
 import ./layout { Layout }
-import ./overlaps { Overlap, spots_to_join }
+import ./overlaps { Overlap }
 import ./shoot { Shoot, shows }
 
 // `problem` says why the view wasn't saved, if it wasn't.

@@ -1,7 +1,7 @@
 import /test/studio { Camera, facing, furnished_wall, photograph }
-import ./overlaps { Survey }
 import ./pictures { Picture }
 import ./shoot { Photo }
+import ./surveys { Survey }
 
 fn shot(name: Str, wall: Picture, x: F64) -> Photo {
   picture = photograph(wall, facing(x, 150.0), Camera { seed: x.to_int_clamped() })

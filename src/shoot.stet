@@ -6,8 +6,9 @@ import ./exposure
 import ./grouping { Grouping, Join }
 import ./layout { Layout, Shot }
 import ./listing
-import ./overlaps { Overlap, Survey }
+import ./overlaps { Overlap }
 import ./pictures { Side }
+import ./surveys { Survey }
 import ./trust
 
 // A file that couldn't be read has the reason in place of a survey.

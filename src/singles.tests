@@ -1,6 +1,6 @@
 import /test/studio
-import ./overlaps { Survey }
 import ./shoot { Photo }
+import ./surveys { Survey }
 
 test saved_name {
   "den.PNG"     => "den.jpg"

@@ -1,10 +1,10 @@
 // Finds the stamps that two photos have in common. A stamp is what stays in its place while the
 // room around it doesn't.
-import ./consensus { Consensus, Pairing }
+import ./consensus { Consensus, Pairing, spots_to_join, spots_to_suspect }
 import ./geometry { Point, Similarity, Tie, best_fit }
 import ./likeness
-import ./overlaps { Survey, spots_to_join, spots_to_suspect }
 import ./stamps { Stamps }
+import ./surveys { Survey }
 
 pub fn between(a: Survey, b: Survey, pairings: [Pairing]) -> Stamps {
   var places = List<Tie>()

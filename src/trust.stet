@@ -6,8 +6,9 @@ import parallel
 import ./bearings { Bearing }
 import ./geometry { Tie }
 import ./likeness { Color, Likeness, Slack }
-import ./overlaps { Overlap, Survey, survey_in }
+import ./overlaps { Overlap }
 import ./pictures { Picture }
+import ./surveys { Survey, survey_in }
 
 // Returns the joins to go by, with the most trusted first. `found` has to connect the photos, whose
 // surveys are under their numbers, and then the result does too.

@@ -3,8 +3,8 @@
 import parallel
 import random
 import /src/geometry { Point }
-import /src/overlaps { Survey }
 import /src/shoot { Photo, Shoot }
+import /src/surveys { Survey }
 import ./checks { check }
 import ./rooms { Fixture, Paint, Room, Shot }
 

@@ -2,9 +2,9 @@
 // group. This is a script because it's too slow unless it's optimized.
 import parallel
 import random
-import /src/overlaps { Survey }
 import /src/pictures { Picture, mix, to_pixel }
 import /src/shoot { Photo, Shoot }
+import /src/surveys { Survey }
 import ./checks { check }
 import ./rooms { Paint, Room, Shot }
 

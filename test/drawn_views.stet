@@ -5,8 +5,8 @@ import random
 import extra/space
 import /src/geometry { Point }
 import /src/layout { Layout }
-import /src/overlaps { Survey }
 import /src/shoot { Photo, Shoot, Style }
+import /src/surveys { Survey }
 import ./checks { check }
 import ./rooms { Kind, Room, Shot }
 import ./tripod
