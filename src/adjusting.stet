@@ -1,7 +1,8 @@
 // Turns and zooms all of a group's cameras at once, until their ties meet (bundle adjustment).
 import vectors { vec3 }
-import ./cameras { Camera, Link, rotation_by, typical_length }
+import ./cameras { Camera, misses_of, rotation_by, typical_length }
 import ./geometry { Point }
+import ./joins { Join }
 
 // A camera can turn about three axes, and zoom.
 const freedoms = 4
@@ -18,12 +19,12 @@ const longest_step = 0.4
 const shortest_step = 1e-5
 
 // Each round is a step of the Gauss-Newton method.
-pub fn adjusted(take found: List<Camera>, links: [Link]) -> List<Camera> {
+pub fn adjusted(take found: List<Camera>, joins: [Join]) -> List<Camera> {
   for _ in 0..max_rounds {
     var equations = Equations(found.size * freedoms)
-    for link in links {
-      equations.add_ties(link, found[link.first], found[link.second])
-      equations.add_zoom(link, (found[link.first].focal / found[link.second].focal).ln())
+    for join in joins {
+      equations.add_ties(join, found[join.first], found[join.second])
+      equations.add_zoom(join, (found[join.first].focal / found[join.second].focal).ln())
     }
 
     step = equations.solve()
@@ -55,22 +56,22 @@ fn Equations.new(size: Size) -> Equations {
 // Slopes are measured over a nudge of this size.
 const nudge = 1e-7
 
-fn Equations.add_ties(edit self, link: Link, first: Camera, second: Camera) {
-  misses = link.misses(first, second)
+fn Equations.add_ties(edit self, join: Join, first: Camera, second: Camera) {
+  misses = misses_of(join.ties(), first, second)
   slopes = List.filled_by(2 * freedoms, freedom => {
     var amounts = [0.0; freedoms], pair = [first, second]
     amounts[freedom % freedoms] = nudge
     pair[freedom / freedoms] = nudged(pair[freedom / freedoms], amounts)
-    moved = link.misses(pair[0], pair[1])
+    moved = misses_of(join.ties(), pair[0], pair[1])
     List.filled_by(misses.size, i => {
       Point { x: (moved[i].x - misses[i].x) / nudge, y: (moved[i].y - misses[i].y) / nudge }
     })
   })
 
-  // A tie that misses by far more than the link's others, as on near furniture, counts for little.
+  // A tie that misses by far more than the join's others, as on near furniture, counts for little.
   usual = 2.0 * typical_length(misses) + shortest_step
   weights = misses.map(miss => 1.0 / (1.0 + dot(miss, miss) / (usual * usual)))
-  starts = [link.first * freedoms, link.second * freedoms]
+  starts = [join.first * freedoms, join.second * freedoms]
   for a, own in slopes {
     edit row = @rows[starts[a / freedoms] + a % freedoms]
     for b, other in slopes {
@@ -86,9 +87,9 @@ const same_zoom = 0.005
 
 // Ties that are all on one painting say little about the zoom, so a small one is pulled to nothing.
 // Ties that are well spread outweigh this, so a lens can still zoom a little as it focuses.
-fn Equations.add_zoom(edit self, link: Link, zoom: F64) {
+fn Equations.add_zoom(edit self, join: Join, zoom: F64) {
   weight = 1.0 / (1.0 + (zoom / same_zoom).powi(2)).powi(2)
-  (first, second) = (link.first * freedoms + 3, link.second * freedoms + 3)
+  (first, second) = (join.first * freedoms + 3, join.second * freedoms + 3)
   for (own, other, excess) in [(first, second, zoom), (second, first, -zoom)] {
     edit row = @rows[own]
     row[own] += weight
@@ -111,7 +112,7 @@ fn Equations.solve(take self) -> List<F64> {
   for i in 0..size {
     pivot = copy @rows[i]
     for edit row in @rows[i + 1..] {
-      // Most pairs of photos have no link.
+      // Most pairs of photos have no join.
       if row[i] == 0.0 { continue }
       factor = row[i] / pivot[i]
       for k in i..=size { row[k] -= factor * pivot[k] }

@@ -1,9 +1,11 @@
-import /test/tripod { aimed, link_between }
+import /test/tripod { aimed, join_between }
 
 test "two bearings lead to where a third does, whatever the lens and the tilts" {
   (focal, pitch) = (each(0.4, 0.67, 1.25), each(0.0, 8.0))
   truth = List.filled_by(3, i => aimed(12.0 * F64(i) / focal, pitch * F64(i % 2), F64(i), focal))
-  joins = [(0, 1), (2, 1), (0, 2)].map(((first, second)) => link_between(truth, first, second).ties)
+  joins = [(0, 1), (2, 1), (0, 2)].map(
+    ((first, second)) => join_between(truth, first, second).consensus.ties
+  )
   found = best_focal(joins)
   expect (found / focal).is_near(1.0, 0.02)
 
@@ -13,7 +15,7 @@ test "two bearings lead to where a third does, whatever the lens and the tilts" 
 
 test "a step along a wall is a shift, and a step toward it a zoom" {
   zoom = each(1.0, 1.5)
-  ties = link_between([aimed(0.0), aimed(0.0)], 0, 1).ties.map(tie => {
+  ties = join_between([aimed(0.0), aimed(0.0)], 0, 1).consensus.ties.map(tie => {
     Tie { ..tie, to: Point { x: zoom * tie.to.x - 0.4, y: zoom * tie.to.y } }
   })
 
@@ -23,7 +25,7 @@ test "a step along a wall is a shift, and a step toward it a zoom" {
 }
 
 test "the steps of a circle add up to a turn, and what's behind the camera lands nowhere" {
-  step = Bearing.of_ties(link_between([aimed(0.0), aimed(30.0)], 0, 1).ties, 2.0 / 3.0)
+  step = Bearing.of_ties(join_between([aimed(0.0), aimed(30.0)], 0, 1).consensus.ties, 2.0 / 3.0)
   var bearing = Bearing.same(2.0 / 3.0)
   for count in 1..=12 {
     bearing = bearing.then(step)

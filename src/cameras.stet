@@ -39,15 +39,9 @@ pub fn Camera.miss(self, ray: Ray, place: Point) -> Point {
   }
 }
 
-// A join between two photos, by their positions in their group.
-pub data Link { first: Size, second: Size, ties: List<Tie> }
-
-pub fn Link.reversed(self) -> Link {
-  Link { first: @second, second: @first, ties: @ties.map(tie => tie.reversed()) }
-}
-
-pub fn Link.misses(self, first: Camera, second: Camera) -> List<Point> {
-  @ties.map(tie => second.miss(first.ray(tie.from), tie.to))
+// Returns how far each tie misses in the second camera's photo.
+pub fn misses_of(ties: [Tie], first: Camera, second: Camera) -> List<Point> {
+  ties.map(tie => second.miss(first.ray(tie.from), tie.to))
 }
 
 // The median, which a few wrong matches don't move.

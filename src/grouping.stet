@@ -1,6 +1,7 @@
 // Sorts photos into groups, given which pairs of them are joined. Photos are numbered from 0.
 
-pub data Join { first: Size, second: Size }
+// Two photos that have to be in one group.
+pub data Pair { first: Size, second: Size }
 
 pub data Grouping { groups: List<List<Size>>, unmatched: List<Size> }
 
@@ -16,8 +17,8 @@ pub spec fn share_a_group(groups: [List<Size>], first: Int, second: Int) -> Bool
 }
 
 // `rooms` is any way of giving each photo a room. Whether no join leads from one room to another.
-pub spec fn joins_keep_to(rooms: [Int], joins: [Join]) -> Bool {
-  every join in joins { rooms.get(join.first) == rooms.get(join.second) }
+pub spec fn pairs_keep_to(rooms: [Int], pairs: [Pair]) -> Bool {
+  every pair in pairs { rooms.get(pair.first) == rooms.get(pair.second) }
 }
 
 pub spec fn groups_keep_to(rooms: [Int], groups: [List<Size>]) -> Bool {
@@ -30,8 +31,8 @@ pub spec fn groups_keep_to(rooms: [Int], groups: [List<Size>]) -> Bool {
 
 // A group is all the photos that a chain of joins connects. Groups are in the order of their first
 // photos, and each is in order too.
-pub fn group(count: Size, joins: [Join]) -> Grouping {
-  require every join in joins { join.first < count and join.second < count }
+pub fn group(count: Size, pairs: [Pair]) -> Grouping {
+  require every pair in pairs { pair.first < count and pair.second < count }
 
   // Every photo appears in exactly one group or in the unmatched list, and nothing else does.
   claim every photo: Int {
@@ -41,16 +42,16 @@ pub fn group(count: Size, joins: [Join]) -> Grouping {
   claim every members in result.groups { members.size >= 2 }
 
   // Photos that are joined are in one group.
-  claim every join in joins {
-    join.first == join.second or share_a_group(result.groups, join.first, join.second)
+  claim every pair in pairs {
+    pair.first == pair.second or share_a_group(result.groups, pair.first, pair.second)
   }
 
   // Photos that no chain of joins connects stay apart: only a join can mix two rooms.
   claim every rooms: List<Int> {
-    if joins_keep_to(rooms, joins) { groups_keep_to(rooms, result.groups) }
+    if pairs_keep_to(rooms, pairs) { groups_keep_to(rooms, result.groups) }
   }
 
-  labels = label(count, joins)
+  labels = label(count, pairs)
   var groups = List<List<Size>>(), unmatched = List<Size>()
   for leader in 0..count {
     invariant every photo: Int {
@@ -58,9 +59,9 @@ pub fn group(count: Size, joins: [Join]) -> Grouping {
         == if 0 <= photo < count and labels[photo] < leader { 1 } else { 0 }
     }
 
-    invariant every join in joins {
-      if join.first != join.second and labels[join.first] < leader {
-        share_a_group(groups, join.first, join.second)
+    invariant every pair in pairs {
+      if pair.first != pair.second and labels[pair.first] < leader {
+        share_a_group(groups, pair.first, pair.second)
       }
     }
 
@@ -72,28 +73,28 @@ pub fn group(count: Size, joins: [Join]) -> Grouping {
 }
 
 // Labels each photo with the lowest number that it's connected to.
-fn label(count: Size, joins: [Join]) -> List<Size> {
-  require every join in joins { join.first < count and join.second < count }
+fn label(count: Size, pairs: [Pair]) -> List<Size> {
+  require every pair in pairs { pair.first < count and pair.second < count }
   claim result.size == count
   claim every each in result { each < count }
-  claim every join in joins { result[join.first] == result[join.second] }
+  claim every pair in pairs { result[pair.first] == result[pair.second] }
   claim every rooms: List<Int> {
-    if joins_keep_to(rooms, joins) {
+    if pairs_keep_to(rooms, pairs) {
       every photo, leader in result { rooms.get(photo) == rooms.get(leader) }
     }
   }
 
   var labels = List<Size>.filled_by(count, photo => photo)
-  for join in joins {
+  for pair in pairs {
     // A label only spreads along joins, so it's always a photo of the same room.
     invariant every rooms: List<Int> {
-      if joins_keep_to(rooms, joins) {
+      if pairs_keep_to(rooms, pairs) {
         every photo, leader in labels { rooms.get(photo) == rooms.get(leader) }
       }
     }
 
-    low = min(labels[join.first], labels[join.second])
-    high = max(labels[join.first], labels[join.second])
+    low = min(labels[pair.first], labels[pair.second])
+    high = max(labels[pair.first], labels[pair.second])
     labels = labels.map(each => if each == high { low } else { each })
   }
 

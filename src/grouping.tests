@@ -2,7 +2,7 @@ type Photo = Int where 0 <= it < 8
 type Pairs = List<(Photo, Photo)> where it.size <= 12
 
 fn grouped(count: Size, pairs: [(Photo, Photo)]) -> Grouping {
-  group(count, pairs.map(((first, second)) => Join { first, second }))
+  group(count, pairs.map(((first, second)) => Pair { first, second }))
 }
 
 test "chains of joins make groups, and the rest are unmatched" {

@@ -1,12 +1,13 @@
 // Lays out a view that's ready for a listing: upright, and cropped to what its photos cover.
 import math { tau }
 import vectors { vec3 }
-import ./cameras { Camera, Link, rotation_by }
+import ./cameras { Camera, rotation_by }
 import ./coverage
 import ./cropping
 import ./edges { Edge }
 import ./formats/jpeg_writer
 import ./geometry { Point, Similarity }
+import ./joins { Join }
 import ./layout { Layout, Placement, Shot }
 import ./lens { Lens }
 import ./overlaps { Overlap }
@@ -22,14 +23,14 @@ pub fn arrange(shots: [Shot], found: [Overlap], seen: [List<Edge>]) -> Layout {
     result.times_placed(photo) == shots.count(shot => shot.photo == photo)
   }
 
-  links = found.map(each => Link {
+  joins = found.map(each => Join {
     first: position_of(shots, each.first),
     second: position_of(shots, each.second),
-    ties: each.consensus.ties,
+    consensus: each.consensus,
   })
 
   // Shots of a ceiling may have nothing on the cylinder, and then they stay flat too.
-  if rig.fit(shots.size, links, seen) is some(turned) and on_cylinder(shots, turned) is some(plan) {
+  if rig.fit(shots.size, joins, seen) is some(turned) and on_cylinder(shots, turned) is some(plan) {
     return plan
   }
 

@@ -1,5 +1,4 @@
-import /test/tripod { aimed, link_between }
-import ./consensus { Consensus }
+import /test/tripod { aimed, join_between }
 
 // Every two photos that have enough ties are joined, if their numbers are at most `farthest` apart.
 // A 24 mm lens has a radius of 200 pixels.
@@ -7,7 +6,7 @@ fn plan_for(truth: [Camera], width: Int = 300, farthest: Size = 99) -> Layout {
   var found = List<Overlap>()
   for second in 0..truth.size {
     for first in max(second - farthest, 0)..second {
-      consensus = Consensus { motion: Similarity {}, ties: link_between(truth, first, second).ties }
+      consensus = join_between(truth, first, second).consensus
       found.push(Overlap { first, second, consensus, share: 0.5, middle: Point { x: 0.0, y: 0.0 } })
     }
   }

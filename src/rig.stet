@@ -3,19 +3,20 @@ import math { pi }
 import vectors { Vec3 }
 import extra/space { Mat3, Quat }
 import ./adjusting { adjusted }
-import ./cameras { Camera, Link, Ray, rotation_by, typical_length }
+import ./cameras { Camera, Ray, misses_of, rotation_by, typical_length }
 import ./edges { Edge }
 import ./geometry { Point, Similarity, best_fit, turn_between }
+import ./joins { Join }
 import ./plumb
 
-// `links` has those that the cameras agree with. It begins with one that leads to each photo after
+// `joins` has those that the cameras agree with. It begins with one that leads to each photo after
 // the first, from one that has been reached already.
-pub data Rig { cameras: List<Camera>, links: List<Link> }
+pub data Rig { cameras: List<Camera>, joins: List<Join> }
 
-// Returns none if the camera seems to have moved along a wall. `links` has to connect the photos,
+// Returns none if the camera seems to have moved along a wall. `joins` has to connect the photos,
 // with the most trusted first, and `seen` has each photo's edges.
-pub fn fit(count: Size, links: [Link], seen: [List<Edge>] = []) -> Rig? {
-  var spare = copy links
+pub fn fit(count: Size, joins: [Join], seen: [List<Edge>] = []) -> Rig? {
+  var spare = copy joins
   var rig = chained(count, edit spare)
   rig.add_agreeing(edit spare)
   if not rig.is_turned() { return none }
@@ -24,32 +25,32 @@ pub fn fit(count: Size, links: [Link], seen: [List<Edge>] = []) -> Rig? {
   rig.closed(spare, seen) else rig
 }
 
-// Returns how far each camera is turned to the right. It follows the links, so it may pass a full
+// Returns how far each camera is turned to the right. It follows the joins, so it may pass a full
 // turn.
 pub fn Rig.headings(self) -> List<F64> {
   var found = @cameras.map(camera => camera.heading())
-  for link in @links[..@cameras.size - 1] {
-    found[link.second] = found[link.first] + turn_between(found[link.first], found[link.second])
+  for join in @joins[..@cameras.size - 1] {
+    found[join.second] = found[join.first] + turn_between(found[join.first], found[join.second])
   }
 
   found
 }
 
-pub fn Rig.goes_round(self) -> Bool { @closing(@links) is not none }
+pub fn Rig.goes_round(self) -> Bool { @closing(@joins) is not none }
 
-// Returns the first link whose photos are most of a turn apart, by way of the others.
-fn Rig.closing(self, links: [Link]) -> Size? {
+// Returns the first join whose photos are most of a turn apart, by way of the others.
+fn Rig.closing(self, joins: [Join]) -> Size? {
   headings = @headings()
-  links.find_where(link => (headings[link.first] - headings[link.second]).abs() > pi)
+  joins.find_where(join => (headings[join.first] - headings[join.second]).abs() > pi)
 }
 
-// Closing a circle may make the ties miss by this many times as much. If it takes more, the link is
+// Closing a circle may make the ties miss by this many times as much. If it takes more, the join is
 // between things that only look alike, such as two doors.
 const most_strain = 2.5
 
-// A camera that's held out in front seems to turn farther than it does, so the link that closes a
-// circle can miss widely. Returns the rig with that pulled shut, or none if there's no such link.
-fn Rig.closed(self, take spare: List<Link>, seen: [List<Edge>]) -> Rig? {
+// A camera that's held out in front seems to turn farther than it does, so the join that closes a
+// circle can miss widely. Returns the rig with that pulled shut, or none if there's no such join.
+fn Rig.closed(self, take spare: List<Join>, seen: [List<Edge>]) -> Rig? {
   if @goes_round() { return none }
 
   while @closing(spare) is some(at) {
@@ -64,26 +65,26 @@ fn Rig.closed(self, take spare: List<Link>, seen: [List<Edge>]) -> Rig? {
   none
 }
 
-// Adds one photo at a time, by the first spare link that leads to a new one.
-fn chained(count: Size, edit spare: List<Link>) -> Rig {
-  var rig = Rig { cameras: List.filled(count, Camera {}), links: [] }, reached = Set<Size>.of([0])
+// Adds one photo at a time, by the first spare join that leads to a new one.
+fn chained(count: Size, edit spare: List<Join>) -> Rig {
+  var rig = Rig { cameras: List.filled(count, Camera {}), joins: [] }, reached = Set<Size>.of([0])
   while spare.find_where(each => reached.has(each.first) != reached.has(each.second)) is some(at) {
-    var link = spare.remove(at)
-    if reached.has(link.second) { link = link.reversed() }
-    rig.cameras[link.second] = guess_second(link, rig.cameras[link.first])
-    reached.add(link.second)
-    rig.links.push(link)
+    var join = spare.remove(at)
+    if reached.has(join.second) { join = join.reversed() }
+    rig.cameras[join.second] = guess_second(join, rig.cameras[join.first])
+    reached.add(join.second)
+    rig.joins.push(join)
   }
 
-  Rig { ..rig, cameras: adjusted(rig.cameras, rig.links) }
+  Rig { ..rig, cameras: adjusted(rig.cameras, rig.joins) }
 }
 
 // Lines up the middles of the ties, and then turns about that.
-fn guess_second(link: Link, first: Camera) -> Camera {
-  motion = flat_motion(link)
+fn guess_second(join: Join, first: Camera) -> Camera {
+  motion = flat_motion(join)
   second = Camera { ..first, focal: first.focal * motion.scale() }
   var from: Ray = Vec3.zero(), to: Ray = Vec3.zero()
-  for tie in link.ties {
+  for tie in join.ties() {
     (from, to) = (from + first.ray(tie.from), to + second.ray(tie.to))
   }
 
@@ -93,37 +94,37 @@ fn guess_second(link: Link, first: Camera) -> Camera {
     .turned(rotation_by(from.scale(-motion.turn() / from.length())))
 }
 
-fn flat_motion(link: Link) -> Similarity {
-  best_fit(link.ties) else panic("a join's spots are apart, and agree on a motion")
+fn flat_motion(join: Join) -> Similarity {
+  best_fit(join.ties()) else panic("a join's spots are apart, and agree on a motion")
 }
 
-fn Rig.add(edit self, more: [Link]) {
-  @links.extend(more)
-  @cameras = adjusted(@cameras.take(), @links)
+fn Rig.add(edit self, more: [Join]) {
+  @joins.extend(more)
+  @cameras = adjusted(@cameras.take(), @joins)
 }
 
-// A link that misses by this many times what's usual contradicts earlier ones, and is left out.
+// A join that misses by this many times what's usual contradicts earlier ones, and is left out.
 const contradiction = 30.0
 
-fn Rig.add_agreeing(edit self, edit spare: List<Link>) {
+fn Rig.add_agreeing(edit self, edit spare: List<Join>) {
   loop {
     limit = contradiction * @usual_miss()
-    agreeing = spare.filter(link => @typical_miss(link) < limit)
+    agreeing = spare.filter(join => @typical_miss(join) < limit)
     if agreeing.is_empty() { return }
-    spare.retain(link => @typical_miss(link) >= limit)
+    spare.retain(join => @typical_miss(join) >= limit)
     @add(agreeing)
   }
 }
 
-fn Rig.typical_miss(self, link: Link) -> F64 {
-  typical_length(link.misses(@cameras[link.first], @cameras[link.second]))
+fn Rig.typical_miss(self, join: Join) -> F64 {
+  typical_length(misses_of(join.ties(), @cameras[join.first], @cameras[join.second]))
 }
 
 // In long sides. Two copies of a photo match exactly, which says nothing about the camera.
 const least_miss = 5e-5
 
 fn Rig.usual_miss(self) -> F64 {
-  least_miss + @links.sum(link => @typical_miss(link)) / F64(@links.size)
+  least_miss + @joins.sum(join => @typical_miss(join)) / F64(@joins.size)
 }
 
 // In long sides, which is 180 mm on a full-frame camera.
@@ -133,12 +134,12 @@ const very_long_lens = 5.0
 // better.
 fn Rig.is_turned(self) -> Bool {
   @cameras.any(camera => camera.focal < very_long_lens)
-    and @usual_miss() < 0.7 * @links.sum(flat_miss) / F64(@links.size)
+    and @usual_miss() < 0.7 * @joins.sum(flat_miss) / F64(@joins.size)
 }
 
-fn flat_miss(link: Link) -> F64 {
-  motion = flat_motion(link)
-  typical_length(link.ties.map(tie => {
+fn flat_miss(join: Join) -> F64 {
+  motion = flat_motion(join)
+  typical_length(join.ties().map(tie => {
     landed = motion.apply(tie.from)
     Point { x: landed.x - tie.to.x, y: landed.y - tie.to.y }
   }))

@@ -3,7 +3,7 @@ import parallel
 import ./copies
 import ./edges
 import ./exposure
-import ./grouping { Grouping, Join }
+import ./grouping { Grouping, Pair }
 import ./layout { Layout, Shot }
 import ./listing
 import ./overlaps { Overlap }
@@ -116,8 +116,8 @@ proof fn same_joins_make_same_groups(
   }
 }
 
-fn grouped_by(count: Size, joins: [Overlap]) -> Grouping {
-  grouping.group(count, joins.map(each => Join { first: each.first, second: each.second }))
+fn grouped_by(count: Size, connecting: [Overlap]) -> Grouping {
+  grouping.group(count, connecting.map(each => Pair { first: each.first, second: each.second }))
 }
 
 // Whether a layout places each of a group's photos, and no others.

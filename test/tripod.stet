@@ -1,8 +1,10 @@
 // Cameras whose true angles are known, and the ties that their photos would have.
 import random
 import vectors { vec3 }
-import /src/cameras { Camera, Link, Ray, rotation_by }
-import /src/geometry { Point, Tie }
+import /src/cameras { Camera, Ray, rotation_by }
+import /src/consensus { Consensus }
+import /src/geometry { Point, Similarity, Tie }
+import /src/joins { Join }
 
 // It's turned `yaw` to the right, `pitch` down and `roll` clockwise, in degrees.
 pub fn aimed(yaw: F64, pitch: F64 = 0.0, roll: F64 = 0.0, focal: F64 = 2.0 / 3.0) -> Camera {
@@ -20,7 +22,7 @@ pub fn place_of(ray: Ray, camera: Camera) -> Point? {
 
 // The photos are three by two, and each match is off by about a third of a pixel in a thousand.
 // The camera is held `reach` meters out in front, and what it sees is a little over two away.
-pub fn link_between(truth: [Camera], first: Size, second: Size, reach: F64 = 0.0) -> Link {
+pub fn join_between(truth: [Camera], first: Size, second: Size, reach: F64 = 0.0) -> Join {
   var rng = random.new(100 * first + second), ties = List<Tie>()
   moved = (truth[second].axes.z - truth[first].axes.z).scale(reach)
   for i in 0..200 {
@@ -34,7 +36,12 @@ pub fn link_between(truth: [Camera], first: Size, second: Size, reach: F64 = 0.0
     })
   }
 
-  Link { first, second, ties }
+  join_by(first, second, ties)
+}
+
+// Photos are placed by their ties alone, so this has no motion.
+pub fn join_by(first: Size, second: Size, ties: [Tie]) -> Join {
+  Join { first, second, consensus: Consensus { motion: Similarity {}, ties } }
 }
 
 // Returns the most degrees that any photo's corner is out by, as seen from the first camera.
