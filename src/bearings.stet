@@ -3,7 +3,8 @@
 import vectors { Vec3, vec3 }
 import extra/space { Mat3, Quat }
 import ./cameras { Camera, Ray }
-import ./geometry { Point, Tie, best_fit }
+import ./geometry { Point, Tie }
+import ./joins
 import ./lens
 
 // `rays` carries one photo's rays to another's. `swing` adds up how many radians each step on the
@@ -19,7 +20,7 @@ pub fn Bearing.of_ties(ties: [Tie], focal: F64) -> Bearing {
   second = facing(ties.map(tie => tie.to), focal)
   faced =
     ties.filter_map(tie => Tie { from: try first.carry(tie.from), to: try second.carry(tie.to) })
-  motion = best_fit(faced) else panic("a join's spots are apart, and agree on a motion")
+  motion = joins.motion_of(faced)
   between = Mat3 {
     x: vec3(motion.cos, motion.sin, 0.0),
     y: vec3(-motion.sin, motion.cos, 0.0),

@@ -1,38 +1,36 @@
 // Evens out exposure and white balance, so that one wall has one color across a view.
 import ./carrying { Carrier }
-import ./overlaps { Overlap }
+import ./joins { Join }
 import ./pictures { Picture }
+import ./surveys { Survey }
 
 // What a photo's red, green and blue are multiplied by.
 pub type Gain = [F32; 3]
 
 const rounds = 200
 
-// Returns a gain for each photo, by its number. A group as a whole gets no brighter or darker.
-pub fn gains(thumbnails: Map<Size, Picture>, joins: [Overlap]) -> Map<Size, Gain> {
+// Returns a gain for each of a group's photos. The group as a whole gets no brighter or darker.
+pub fn gains(surveys: [Survey], joins: [Join]) -> List<Gain> {
   steps = joins.map(join => {
-    steps_between(thumbnail_of(thumbnails, join.first), thumbnail_of(thumbnails, join.second), join)
+    (first, second) = (surveys[join.first].thumbnail, surveys[join.second].thumbnail)
+    steps_between(first.picture, second.picture, join)
   })
 
-  var found = Map<Size, Gain>()
+  var solved = List<Gain>.filled(surveys.size, [1.0; 3])
   for channel in 0..3 {
-    for photo, level in solve(thumbnails.keys(), steps.map(each => each[channel])) {
-      found.get_or_insert(photo, [1.0; 3])[channel] = F32(level.exp())
+    for photo, level in solve(surveys.size, steps.map(each => each[channel])) {
+      solved[photo][channel] = F32(level.exp())
     }
   }
 
-  found
-}
-
-fn thumbnail_of(thumbnails: Map<Size, Picture>, photo: Size) -> read Picture {
-  thumbnails.get(photo) else panic("a group's joins are between its own photos")
+  solved
 }
 
 // The logarithm of the first photo's gain should be `rise` above that of the second's.
 data Step { first: Size, second: Size, rise: F64 }
 
 // Returns a step for each of red, green and blue.
-fn steps_between(first: Picture, second: Picture, join: Overlap) -> List<Step> {
+fn steps_between(first: Picture, second: Picture, join: Join) -> List<Step> {
   // Starting above 0 means that an overlap with nothing to go on asks for no change.
   var own_totals = [255.0; 3], other_totals = [255.0; 3]
   carrier = Carrier(join.consensus, first.red.column_places(), second.red)
@@ -57,13 +55,13 @@ fn steps_between(first: Picture, second: Picture, join: Overlap) -> List<Step> {
 }
 
 // Each step in turn moves its two photos toward agreement. They move equally, so the mean stays 0.
-fn solve(photos: [Size], steps: [Step]) -> Map<Size, F64> {
-  var levels = Map.of(photos, photo => (photo, 0.0))
+fn solve(count: Size, steps: [Step]) -> List<F64> {
+  var levels = List.filled(count, 0.0)
   for _ in 0..rounds {
     for step in steps {
-      gap = levels.get_or_insert(step.first, 0.0) - levels.get_or_insert(step.second, 0.0)
-      levels.get_or_insert(step.first, 0.0) += (step.rise - gap) / 4.0
-      levels.get_or_insert(step.second, 0.0) -= (step.rise - gap) / 4.0
+      gap = levels[step.first] - levels[step.second]
+      levels[step.first] += (step.rise - gap) / 4.0
+      levels[step.second] -= (step.rise - gap) / 4.0
     }
   }
 

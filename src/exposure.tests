@@ -1,12 +1,11 @@
 import /test/studio { Camera, facing, furnished_wall, photograph }
-import ./surveys { Survey }
+import ./overlaps
 
 fn gains_for(photos: [Picture]) -> List<Gain> {
   surveys = photos.map(photo => Survey(photo))
   joins = overlaps.find_all(surveys.map(survey => some(survey)))
-  thumbnails =
-    Map.of_pairs(List.filled_by(photos.size, i => (Size(i), surveys[i].thumbnail.picture)))
-  gains(thumbnails, joins).values()
+    .map(each => Join { first: each.first, second: each.second, consensus: each.consensus })
+  gains(surveys, joins)
 }
 
 test "photos of different exposures are brought to their mean" {

@@ -1,11 +1,12 @@
 // Works out where each photo of a group goes in its wide view, and how large that view is.
 import ./cameras { Camera }
+import ./consensus { Consensus }
 import ./cylinder
 import ./exposure { Gain }
 import ./formats/jpeg_writer
 import ./geometry { Point, Similarity, Tie, best_fit, turn_between }
+import ./joins { Join, Trusted }
 import ./lens { Lens }
-import ./overlaps { Overlap }
 import ./pictures { Side }
 
 // A photo's number, its size in pixels, how its colors are to be corrected, and how much it counts
@@ -21,11 +22,11 @@ const weight_power = 12.0
 // Any number of weights up to this can be added up in an F32.
 const max_weight = 1e30
 
-// Returns the weight of a photo with so many pixels, given how many each of its group's has.
-pub fn weight_among(group: [Int], pixels: Int) -> F32 {
+// Returns the weight of each of a group's photos, given how many pixels each has.
+pub fn weights(group: [Int]) -> List<F32> {
   (some(fewest), some(most)) = (group.min(), group.max()) else panic("a group has photos")
   power = min(weight_power, max_weight.ln() / (F64(most) / F64(fewest)).ln())
-  F32((F64(pixels) / F64(fewest)).pow(power))
+  group.map(pixels => F32((F64(pixels) / F64(fewest)).pow(power)))
 }
 
 // `onto_view` carries a place in the photo, once `lens` has bent it, to a pixel of the view. If
@@ -76,30 +77,31 @@ pub spec fn Layout.times_placed(self, photo: Int) -> Int {
   @placements.count(each => each.shot.photo == photo)
 }
 
-// `found` has to connect all of the shots, and nothing else. The most trusted joins come first.
-pub fn arrange(shots: [Shot], found: [Overlap]) -> Layout {
+pub fn arrange(shots: [Shot], trusted: Trusted) -> Layout {
   require shots.size > 0
   claim every photo: Int {
     result.times_placed(photo) == shots.count(shot => shot.photo == photo)
   }
 
-  shared_lens = lens.best_for(found.map(each => each.consensus.ties))
-  arrange_under(shared_lens, shots, found, List.filled(shots.size, 0.0))
+  shared_lens = lens.best_for(trusted.best_first.map(join => join.consensus.ties))
+  arrange_under(shared_lens, shots, trusted, List.filled(shots.size, 0.0))
 }
 
 // `rolls` has how far clockwise each shot seems to have been rolled.
-pub fn arrange_under(shared_lens: Lens, shots: [Shot], found: [Overlap], rolls: [F64]) -> Layout {
+pub fn arrange_under(shared_lens: Lens, shots: [Shot], trusted: Trusted, rolls: [F64]) -> Layout {
   require shots.size > 0
   claim every photo: Int {
     result.times_placed(photo) == shots.count(shot => shot.photo == photo)
   }
 
-  joins = found.map(each => Join(each, shared_lens))
-  var poses = chained(shots[0].photo, joins)
+  joins = trusted.best_first.map(join => bent(join, shared_lens))
+  var poses = chained(joins)
   settle(edit poses, joins)
 
-  var placements =
-    shots.map(shot => Placement { shot, lens: shared_lens, onto_view: pose_of(poses, shot.photo) })
+  var placements = List.filled_by(shots.size, at => {
+    Placement { shot: shots[at], lens: shared_lens, onto_view: pose_of(poses, at) }
+  })
+
   move_all(edit placements, leveling(placements, rolls))
   framed(placements)
 }
@@ -142,16 +144,13 @@ fn largest_of(placements: [Placement]) -> List<Placement> {
   placements.filter(each => each.shot.pixels() == most)
 }
 
-// An overlap as it is under the whole group's lens, which has bent its ties.
-data Join { first: Size, second: Size, motion: Similarity, ties: List<Tie> }
-
-fn Join.new(overlap: Overlap, shared_lens: Lens) -> Join {
-  ties = shared_lens.bent_ties(overlap.consensus.ties)
-  motion = best_fit(ties) else panic("a join's spots are apart, and agree on a motion")
-  Join { first: overlap.first, second: overlap.second, motion, ties }
+// Returns the join that two photos have once the whole group's lens has bent them.
+fn bent(join: Join, shared_lens: Lens) -> Join {
+  ties = shared_lens.bent_ties(join.ties())
+  Join { ..join, consensus: Consensus { motion: joins.motion_of(ties), ties } }
 }
 
-// Each photo's position in a plane that they all share.
+// Where each photo is in a plane that they all share, in the order that they were reached.
 type Poses = Map<Size, Similarity>
 
 fn pose_of(poses: Poses, photo: Size) -> Similarity {
@@ -159,13 +158,13 @@ fn pose_of(poses: Poses, photo: Size) -> Similarity {
 }
 
 // Adds one photo at a time, by the first join that leads to a new one.
-fn chained(start: Size, joins: [Join]) -> Poses {
-  var poses: Poses = Map.of_pairs([(start, Similarity {})])
+fn chained(joins: [Join]) -> Poses {
+  var poses: Poses = Map.of_pairs([(0, Similarity {})])
   while joins.first_where(each => poses.has(each.first) != poses.has(each.second)) is some(join) {
     if poses.has(join.second) {
-      poses[join.first] = join.motion.then(pose_of(poses, join.second))
+      poses[join.first] = join.consensus.motion.then(pose_of(poses, join.second))
     } else {
-      poses[join.second] = join.motion.inverse().then(pose_of(poses, join.first))
+      poses[join.second] = join.consensus.motion.inverse().then(pose_of(poses, join.first))
     }
   }
 
@@ -182,7 +181,7 @@ const settling_rounds = 100
 fn settle(edit poses: Poses, joins: [Join]) {
   agreeing = joins.filter(join => {
     across = pose_of(poses, join.first).then(pose_of(poses, join.second).inverse())
-    join.ties.all(tie => across.apply(tie.from).squared_distance(tie.to) < max_miss * max_miss)
+    join.ties().all(tie => across.apply(tie.from).squared_distance(tie.to) < max_miss * max_miss)
   })
 
   photos = poses.keys()
@@ -192,7 +191,7 @@ fn settle(edit poses: Poses, joins: [Join]) {
       for join in agreeing {
         if join.first != photo and join.second != photo { continue }
         neighbor = pose_of(poses, if join.first == photo { join.second } else { join.first })
-        for tie in join.ties {
+        for tie in join.ties() {
           own = if join.first == photo { tie } else { tie.reversed() }
           pulls.push(Tie { from: own.from, to: neighbor.apply(own.to) })
         }

@@ -1,14 +1,13 @@
 import /test/studio { facing }
-import ./consensus { Consensus }
 
 // The join that perfect matches would give, between two framings of a wall.
-fn join_of(framings: [Similarity], first: Size, second: Size) -> Overlap {
+fn join_of(framings: [Similarity], first: Size, second: Size) -> Join {
   motion = framings[first].then(framings[second].inverse())
   ties = [(0.1, 0.2), (-0.3, 0.2), (0.3, -0.2), (-0.1, -0.2)].map(((x, y)) => {
     Tie { from: Point { x, y }, to: motion.apply(Point { x, y }) }
   })
 
-  Overlap { first, second, consensus: Consensus { motion, ties }, share: 0.5, middle: ties[0].from }
+  Join { first, second, consensus: Consensus { motion, ties } }
 }
 
 fn shots(count: Size, width: Side = 320, height: Side = 240) -> List<Shot> {
@@ -17,7 +16,7 @@ fn shots(count: Size, width: Side = 320, height: Side = 240) -> List<Shot> {
 
 fn in_a_row(framings: [Similarity], width: Side = 320, height: Side = 240) -> Layout {
   joins = List.filled_by(framings.size - 1, i => join_of(framings, i, i + 1))
-  arrange(shots(framings.size, width, height), joins)
+  arrange(shots(framings.size, width, height), Trusted { best_first: joins })
 }
 
 test "photos are laid out from left to right, at their own resolution" {
@@ -43,7 +42,8 @@ test "an error around a loop is shared out, and a join that contradicts the rest
   truth = [facing(0.0, 0.0), facing(100.0, 0.0), facing(200.0, 0.0)]
   (claimed, low, high) = each((206.0, 202.0, 205.0), (900.0, 199.99, 200.01))
   odd = join_of([truth[0], truth[1], facing(claimed, 0.0)], 0, 2)
-  layout = arrange(shots(3), [join_of(truth, 0, 1), join_of(truth, 1, 2), odd])
+  trusted = Trusted { best_first: [join_of(truth, 0, 1), join_of(truth, 1, 2), odd] }
+  layout = arrange(shots(3), trusted)
   expect low
     < layout.placements[2].onto_view.shift.x - layout.placements[0].onto_view.shift.x
     < high
@@ -75,6 +75,6 @@ test "smaller copies never change a view's size, however many there are" (copies
     all.push(Shot { photo: all.size, width: 4 * quarter, height: 3 * quarter })
   }
 
-  with_copies = arrange(all, joins)
+  with_copies = arrange(all, Trusted { best_first: joins })
   expect (with_copies.width, with_copies.height) == (alone.width, alone.height)
 }

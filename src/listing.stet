@@ -7,40 +7,28 @@ import ./cropping
 import ./edges { Edge }
 import ./formats/jpeg_writer
 import ./geometry { Point, Similarity }
-import ./joins { Join }
+import ./joins { Trusted }
 import ./layout { Layout, Placement, Shot }
 import ./lens { Lens }
-import ./overlaps { Overlap }
 import ./pictures { Area }
 import ./plumb
 import ./rig { Rig }
 
-// `found` has to connect all of the shots, and nothing else. The most trusted joins come first.
 // `seen` has each shot's edges.
-pub fn arrange(shots: [Shot], found: [Overlap], seen: [List<Edge>]) -> Layout {
+pub fn arrange(shots: [Shot], trusted: Trusted, seen: [List<Edge>]) -> Layout {
   require shots.size > 0
   claim every photo: Int {
     result.times_placed(photo) == shots.count(shot => shot.photo == photo)
   }
 
-  joins = found.map(each => Join {
-    first: position_of(shots, each.first),
-    second: position_of(shots, each.second),
-    consensus: each.consensus,
-  })
-
   // Shots of a ceiling may have nothing on the cylinder, and then they stay flat too.
-  if rig.fit(shots.size, joins, seen) is some(turned) and on_cylinder(shots, turned) is some(plan) {
+  if rig.fit(shots.size, trusted, seen) is some(turned)
+      and on_cylinder(shots, turned) is some(plan) {
     return plan
   }
 
-  flat = layout.arrange_under(Lens {}, shots, found, seen.map(own => plumb.roll_of(own)))
+  flat = layout.arrange_under(Lens {}, shots, trusted, seen.map(own => plumb.roll_of(own)))
   cropped(flat, flat.width) else panic("a flat photo covers some pixel")
-}
-
-fn position_of(shots: [Shot], photo: Size) -> Size {
-  shots.find_where(shot => shot.photo == photo)
-    else panic("a group's joins are between its own photos")
 }
 
 fn on_cylinder(shots: [Shot], turned: Rig) -> Layout? {

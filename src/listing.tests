@@ -1,18 +1,20 @@
 import /test/tripod { aimed, join_between }
+import ./consensus { spots_to_join }
+import ./joins { Join }
 
 // Every two photos that have enough ties are joined, if their numbers are at most `farthest` apart.
 // A 24 mm lens has a radius of 200 pixels.
 fn plan_for(truth: [Camera], width: Int = 300, farthest: Size = 99) -> Layout {
-  var found = List<Overlap>()
+  var joins = List<Join>()
   for second in 0..truth.size {
     for first in max(second - farthest, 0)..second {
-      consensus = join_between(truth, first, second).consensus
-      found.push(Overlap { first, second, consensus, share: 0.5, middle: Point { x: 0.0, y: 0.0 } })
+      joins.push(join_between(truth, first, second))
     }
   }
 
   shots = List.filled_by(truth.size, photo => Shot { photo, width, height: width * 2 / 3 })
-  arrange(shots, found.filter(each => each.joins()), shots.map(_ => List<Edge>()))
+  best_first = joins.filter(join => join.ties().size >= spots_to_join)
+  arrange(shots, Trusted { best_first }, shots.map(_ => List<Edge>()))
 }
 
 fn order_of(plan: Layout) -> List<Size> { plan.placements.map(each => each.shot.photo) }

@@ -14,11 +14,12 @@ import ./formats/jpeg_stream { Mark }
 import ./formats/jpeg_writer
 import ./formats/photo { Source }
 import ./formats/problem { Problem }
+import ./groups { Style }
 import ./layout { Layout }
 import ./overlaps
 import ./pictures { Picture, Side }
 import ./report { Singles, View }
-import ./shoot { Photo, Reading, Shoot, Style }
+import ./shoot { Photo, Reading, Shoot }
 import ./singles
 import ./surveys { Survey }
 

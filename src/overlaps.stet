@@ -24,8 +24,9 @@ const to_join = Standard { slack: likeness.hand_held, detail: 0.7, texture: 0.85
 // A few spots give only a rough motion, so less is asked of an overlap that's merely reported.
 const to_suspect = Standard { slack: Slack { across: 3, down: 3 }, detail: 0.6, texture: 0.6 }
 
-// `first` and `second` are photos' numbers. `share` is how much of one photo the other covers,
-// whichever way round is larger, and `middle` is the middle of the overlap in the first photo.
+// What two photos were found to share, even if it's too little to join them. `first` and `second`
+// are their numbers in the shoot. `share` is how much of one photo the other covers, whichever way
+// round is larger, and `middle` is the middle of the overlap in the first photo.
 pub data Overlap { first: Size, second: Size, consensus: Consensus, share: F64, middle: Point }
 
 pub fn Overlap.spots(self) -> Size { @consensus.ties.size }
@@ -86,12 +87,12 @@ fn find_with_later(surveys: [Survey?], first: Size) -> List<Overlap> {
     }
   }
 
-  var found = List<Overlap>()
+  var with_later = List<Overlap>()
   for second in first + 1..surveys.size {
-    if find(surveys, first, second) is some(overlap) { found.push(overlap) }
+    if find(surveys, first, second) is some(overlap) { with_later.push(overlap) }
   }
 
-  found
+  with_later
 }
 
 // Renaming two photos so that they sort the other way round doesn't change how many spots they're
@@ -112,8 +113,8 @@ pub proof fn names_are_ignored(
   claim find(surveys, first, second)?.spots() == find(renamed, new_first, new_second)?.spots()
 }
 
-pub spec fn are_joined(found: [Overlap], first: Int, second: Int) -> Bool {
-  any each in found {
+pub spec fn are_joined(all_overlaps: [Overlap], first: Int, second: Int) -> Bool {
+  any each in all_overlaps {
     each.joins()
       and (each.first == first and each.second == second
         or each.first == second and each.second == first)

@@ -5,18 +5,17 @@ import extra/space { Mat3, Quat }
 import ./adjusting { adjusted }
 import ./cameras { Camera, Ray, misses_of, rotation_by, typical_length }
 import ./edges { Edge }
-import ./geometry { Point, Similarity, best_fit, turn_between }
-import ./joins { Join }
+import ./geometry { Point, turn_between }
+import ./joins { Join, Trusted }
 import ./plumb
 
 // `joins` has those that the cameras agree with. It begins with one that leads to each photo after
 // the first, from one that has been reached already.
 pub data Rig { cameras: List<Camera>, joins: List<Join> }
 
-// Returns none if the camera seems to have moved along a wall. `joins` has to connect the photos,
-// with the most trusted first, and `seen` has each photo's edges.
-pub fn fit(count: Size, joins: [Join], seen: [List<Edge>] = []) -> Rig? {
-  var spare = copy joins
+// Returns none if the camera seems to have moved along a wall. `seen` has each photo's edges.
+pub fn fit(count: Size, trusted: Trusted, seen: [List<Edge>] = []) -> Rig? {
+  var spare = copy trusted.best_first
   var rig = chained(count, edit spare)
   rig.add_agreeing(edit spare)
   if not rig.is_turned() { return none }
@@ -81,7 +80,7 @@ fn chained(count: Size, edit spare: List<Join>) -> Rig {
 
 // Lines up the middles of the ties, and then turns about that.
 fn guess_second(join: Join, first: Camera) -> Camera {
-  motion = flat_motion(join)
+  motion = joins.motion_of(join.ties())
   second = Camera { ..first, focal: first.focal * motion.scale() }
   var from: Ray = Vec3.zero(), to: Ray = Vec3.zero()
   for tie in join.ties() {
@@ -92,10 +91,6 @@ fn guess_second(join: Join, first: Camera) -> Camera {
   second
     .turned(Mat3.from_quat(swing))
     .turned(rotation_by(from.scale(-motion.turn() / from.length())))
-}
-
-fn flat_motion(join: Join) -> Similarity {
-  best_fit(join.ties()) else panic("a join's spots are apart, and agree on a motion")
 }
 
 fn Rig.add(edit self, more: [Join]) {
@@ -138,7 +133,7 @@ fn Rig.is_turned(self) -> Bool {
 }
 
 fn flat_miss(join: Join) -> F64 {
-  motion = flat_motion(join)
+  motion = joins.motion_of(join.ties())
   typical_length(join.ties().map(tie => {
     landed = motion.apply(tie.from)
     Point { x: landed.x - tie.to.x, y: landed.y - tie.to.y }

@@ -1,15 +1,10 @@
 // A folder's worth of photos, sorted into rooms.
 import parallel
-import ./copies
-import ./edges
-import ./exposure
 import ./grouping { Grouping, Pair }
-import ./layout { Layout, Shot }
-import ./listing
+import ./groups { Group, Style }
+import ./layout { Layout }
 import ./overlaps { Overlap }
-import ./pictures { Side }
 import ./surveys { Survey }
-import ./trust
 
 // A file that couldn't be read has the reason in place of a survey.
 pub type Reading = surveyed(Survey) | unreadable(Text)
@@ -55,9 +50,9 @@ pub fn Shoot.new(take photos: List<Photo>) -> Shoot {
   claim identical(result.photos, old photos)
   claim identical(result.overlaps, overlaps.find_all((old photos).map(photo => photo.survey())))
 
-  found = overlaps.find_all(photos.map(photo => photo.survey()))
-  rooms = grouped_by(photos.size, found.filter(overlap => overlap.joins()))
-  Shoot { photos, overlaps: found, rooms }
+  all_overlaps = overlaps.find_all(photos.map(photo => photo.survey()))
+  rooms = grouped_by(photos.size, all_overlaps.filter(overlap => overlap.joins()))
+  Shoot { photos, overlaps: all_overlaps, rooms }
 }
 
 // Renaming photos only changes their order, and two that are together stay together. It holds the
@@ -127,9 +122,6 @@ pub spec fn shows(plan: Layout, members: [Size]) -> Bool {
   }
 }
 
-// A view shows the whole of every photo, or is made ready for a listing.
-pub type Style = whole | listing(max_side: Side)
-
 // Returns a layout for each group.
 pub fn Shoot.layouts(self, style: Style = :whole) -> List<Layout> {
   claim result.size == @rooms.groups.size
@@ -141,26 +133,7 @@ pub fn Shoot.layouts(self, style: Style = :whole) -> List<Layout> {
 fn Shoot.layout_of(self, members: [Size], style: Style) -> Layout {
   claim shows(result, members)
 
-  thumbnails = Map.of(members, photo => (photo, @survey_of(photo).thumbnail.picture))
-  surveys = Map.of(members, photo => (photo, @survey_of(photo)))
-  found = @overlaps.filter(each => each.joins() and members.has(each.first))
-  joins = trust.ranked(surveys, copies.pinned(surveys, found))
-  gains = exposure.gains(thumbnails, joins)
-  sizes = members.map(photo => @survey_of(photo).width * @survey_of(photo).height)
-  shots = members.map(photo => {
-    survey = @survey_of(photo)
-    gain = gains.get(photo) else panic("every thumbnail gets a gain")
-    weight = layout.weight_among(sizes, survey.width * survey.height)
-    Shot { photo, width: survey.width, height: survey.height, gain, weight }
-  })
-
-  match style {
-    :whole => layout.arrange(shots, joins)
-    :listing(max_side) => {
-      seen = members.map(photo => edges.find(@survey_of(photo).thumbnail.picture.green))
-      Layout { ..listing.arrange(shots, joins, seen), max_side }
-    }
-  }
+  Group(members, members.map(photo => @survey_of(photo)), @overlaps).layout(style)
 }
 
 fn Shoot.survey_of(self, photo: Size) -> Survey {

@@ -38,11 +38,6 @@ pub fn Survey.of_working(width: Side, height: Side, take working: Picture) -> Su
 
 pub fn Survey.long_side(self) -> Side { max(@width, @height) }
 
-// `surveys` has those of one group, under their photos' numbers.
-pub fn survey_in(surveys: Map<Size, Survey>, photo: Size) -> read Survey {
-  surveys.get(photo) else panic("a group's joins are between its own photos")
-}
-
 // The picture is freed before corners are sought, which takes the most memory.
 fn small_copies(take working: Picture) -> (Thumbnail, Sketch, Plane) {
   (Thumbnail(working, thumbnail_side), Sketch(working), working.gray())

@@ -4,46 +4,43 @@
 import math { tau }
 import parallel
 import ./bearings { Bearing }
-import ./geometry { Tie }
+import ./joins { Join, Trusted }
 import ./likeness { Color, Likeness, Slack }
-import ./overlaps { Overlap }
+import ./overlaps
 import ./pictures { Picture }
-import ./surveys { Survey, survey_in }
+import ./surveys { Survey }
 
-// Returns the joins to go by, with the most trusted first. `found` has to connect the photos, whose
-// surveys are under their numbers, and then the result does too.
-pub fn ranked(surveys: Map<Size, Survey>, found: [Overlap]) -> List<Overlap> {
-  strongest_first = found.sorted_by(each => -each.spots())
-  focal = bearings.best_focal(found.map(each => each.consensus.ties))
-  joins = strongest_first.map(each => Join(each, focal))
+// Chooses from a group's joins, which have to connect its photos.
+pub fn ranked(surveys: [Survey], joins: [Join]) -> Trusted {
+  focal = bearings.best_focal(joins.map(join => join.consensus.ties))
+  strongest_first = joins.sorted_by(join => -join.ties().size)
+  candidates =
+    strongest_first.map(join => Candidate { join, bearing: Bearing.of_ties(join.ties(), focal) })
 
   var web = Web { focal }
-  for join in joins { web.add(join) }
-  placed = web.around(joins[0].first)
-  if joins.all(join => join.fits(placed)) { return strongest_first }
+  for each in candidates { web.add(each) }
+  placed = web.around(strongest_first[0].first)
+  if candidates.all(each => each.fits(placed)) { return Trusted { best_first: strongest_first } }
 
-  merits = parallel.map(joins, join => join.merit(surveys))
-  var judge = Judge { surveys, focal, joins, merits }
+  merits = parallel.map(candidates, each => each.merit(surveys))
+  var judge = Judge { surveys, focal, candidates, merits }
   choice = judge.best_choice()
 
   // A loop that isn't a full circle has a false join, so it's cut at the one with the least merit.
   kept = if choice.has_false_loop { choice.kept } else { choice.kept.sorted() }
-  kept.map(at => strongest_first[at])
+  Trusted { best_first: kept.map(at => strongest_first[at]) }
 }
 
-// `bearing` goes from the first photo to the second.
-data Join { first: Size, second: Size, ties: List<Tie>, bearing: Bearing }
-
-fn Join.new(overlap: Overlap, focal: F64) -> Join {
-  ties = overlap.consensus.ties
-  Join { first: overlap.first, second: overlap.second, bearing: Bearing.of_ties(ties, focal), ties }
-}
+// A join that's yet to be trusted, and the bearing that it gives from its first photo to its
+// second.
+data Candidate { join: read Join, bearing: Bearing }
 
 // How many spots a join has says more about the door than about the join. A true one tends to be
 // wide, and to have all of its detail just where it should be.
-fn Join.merit(self, surveys: Map<Size, Survey>) -> F64 {
-  (share, found) = compared(surveys, @first, @second, @bearing, likeness.on_tripod)
-  share * found.detail * found.detail
+fn Candidate.merit(self, surveys: [Survey]) -> F64 {
+  (first, second) = (surveys[@join.first], surveys[@join.second])
+  (share, alike) = compared(first, second, @bearing, likeness.on_tripod)
+  share * alike.detail * alike.detail
 }
 
 // The bearing from each of some photos to one and the same photo.
@@ -53,20 +50,21 @@ type Placed = Map<Size, Bearing>
 const max_miss = 0.15
 
 // Returns the bearing between its photos by way of other joins, or none if they aren't both placed.
-fn Join.detour(self, placed: Placed) -> Bearing? {
-  (try placed.get(@first)).then((try placed.get(@second)).reversed())
+fn Candidate.detour(self, placed: Placed) -> Bearing? {
+  (try placed.get(@join.first)).then((try placed.get(@join.second)).reversed())
 }
 
-fn Join.fits(self, placed: Placed) -> Bool {
-  @detour(placed) is some(detour) and detour.miss(@ties) < max_miss
+fn Candidate.fits(self, placed: Placed) -> Bool {
+  @detour(placed) is some(detour) and detour.miss(@join.ties()) < max_miss
 }
 
 // For each photo, the others that it's joined to, and the bearing from each of them to it.
 type Web { focal: F64, neighbors: Map<Size, List<(Size, Bearing)>> = Map() }
 
-fn Web.add(edit self, join: Join) {
-  @neighbors.get_or_insert(join.first, []).push((join.second, join.bearing.reversed()))
-  @neighbors.get_or_insert(join.second, []).push((join.first, join.bearing))
+fn Web.add(edit self, candidate: Candidate) {
+  Candidate { join, bearing } = candidate
+  @neighbors.get_or_insert(join.first, []).push((join.second, bearing.reversed()))
+  @neighbors.get_or_insert(join.second, []).push((join.first, bearing))
 }
 
 // Places each photo by the fewest joins, going no more than `reach` fields of view from `start`.
@@ -90,15 +88,15 @@ fn Web.around(self, start: Size, reach: F64 = F64.infinity()) -> Placed {
 
 // `verdicts` has the bearings at which each pair of photos has been compared, and if they clashed.
 type Judge {
-  surveys: read Map<Size, Survey>,
+  surveys: [Survey],
   focal: F64,
-  joins: List<Join>,
+  candidates: List<Candidate>,
   merits: List<F64>,
   verdicts: Map<(Size, Size), List<(Bearing, Bool)>> = Map(),
 }
 
-// Joins are given by their positions. `forced` is how many of those that were refused had to be
-// kept after all, to hold the group together.
+// Candidates are given by their positions. `forced` is how many of those that were refused had to
+// be kept after all, to hold the group together.
 data Choice {
   kept: List<Size> = [],
   refused: List<Size> = [],
@@ -111,7 +109,7 @@ const max_retrials = 50
 
 // A false join that's taken early gets true ones refused. So each that's refused is tried first.
 fn Judge.best_choice(edit self) -> Choice {
-  var order = List<Size>.filled_by(@joins.size, at => at).sorted_by(at => -@merits[at])
+  var order = List<Size>.filled_by(@candidates.size, at => at).sorted_by(at => -@merits[at])
   var best = @choose(order), tried = Set<Size>()
   while tried.size < max_retrials {
     next = best.refused.first_where(at => not tried.has(at)) else break
@@ -132,43 +130,49 @@ fn Judge.cost(self, choice: Choice) -> (Size, F64) {
 fn Judge.choose(edit self, order: [Size]) -> Choice {
   var web = Web { focal: @focal }, choice = Choice {}
   for at in order {
-    join = @joins[at]
-    placed = web.around(join.first)
-    if not join.fits(placed) {
-      if @folds(web, join) {
+    candidate = @candidates[at]
+    placed = web.around(candidate.join.first)
+    if not candidate.fits(placed) {
+      if @folds(web, candidate) {
         choice.refused.push(at)
         continue
       }
 
       // A camera that's held out in front seems to turn too far, so its circle needn't fit.
-      if join.detour(placed) is some(detour) and (detour.swing - join.bearing.swing).abs() < tau {
+      if candidate.detour(placed) is some(detour)
+          and (detour.swing - candidate.bearing.swing).abs() < tau {
         choice.has_false_loop = true
       }
     }
 
-    web.add(join)
+    web.add(candidate)
     choice.kept.push(at)
   }
 
   for at in choice.refused {
-    join = @joins[at]
-    placed = web.around(join.first)
-    if not placed.has(join.second) { choice.forced += 1 } else if not join.fits(placed) { continue }
+    candidate = @candidates[at]
+    placed = web.around(candidate.join.first)
+    if not placed.has(candidate.join.second) {
+      choice.forced += 1
+    } else if not candidate.fits(placed) {
+      continue
+    }
 
-    web.add(join)
+    web.add(candidate)
     choice.kept.push(at)
   }
 
   choice
 }
 
-fn Judge.folds(edit self, web: Web, join: Join) -> Bool {
+fn Judge.folds(edit self, web: Web, candidate: Candidate) -> Bool {
+  Candidate { join, bearing } = candidate
   near_second = web.around(join.second, reach: 1.0)
   for own, to_first in web.around(join.first, reach: 1.0) {
     for other, to_second in near_second {
       // The join's own photos are known to look alike.
       if own == join.first and other == join.second { continue }
-      if @clash(own, other, to_first.then(join.bearing).then(to_second.reversed())) { return true }
+      if @clash(own, other, to_first.then(bearing).then(to_second.reversed())) { return true }
     }
   }
 
@@ -197,23 +201,15 @@ fn Judge.clash(edit self, first: Size, second: Size, bearing: Bearing) -> Bool {
     if bearing.then(tried.reversed()).distance() < same_bearing { return verdict }
   }
 
-  (_, found) = compared(@surveys, first, second, bearing, likeness.hand_held)
-  verdict = found.missing >= least_missing and min(found.detail, found.texture) < least_alike
+  (_, alike) = compared(@surveys[first], @surveys[second], bearing, likeness.hand_held)
+  verdict = alike.missing >= least_missing and min(alike.detail, alike.texture) < least_alike
   known.push((bearing, verdict))
   verdict
 }
 
 // Returns how much of one photo the other covers, whichever way round is larger, and their
 // likeness.
-fn compared(
-  surveys: Map<Size, Survey>,
-  first: Size,
-  second: Size,
-  bearing: Bearing,
-  slack: Slack,
-) -> (F64, Likeness) {
-  from = survey_in(surveys, first)
-  to = survey_in(surveys, second)
+fn compared(from: Survey, to: Survey, bearing: Bearing, slack: Slack) -> (F64, Likeness) {
   (a, b) = (from.thumbnail.picture, to.thumbnail.picture)
   (own, other) = (covered(a, b, bearing), covered(b, a, bearing.reversed()))
   gain = [own.mean[0] / other.mean[0], own.mean[1] / other.mean[1], own.mean[2] / other.mean[2]]

@@ -4,8 +4,9 @@ import parallel
 import random
 import extra/space
 import /src/geometry { Point }
+import /src/groups { Style }
 import /src/layout { Layout }
-import /src/shoot { Photo, Shoot, Style }
+import /src/shoot { Photo, Shoot }
 import /src/surveys { Survey }
 import ./checks { check }
 import ./rooms { Kind, Room, Shot }
