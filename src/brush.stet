@@ -7,7 +7,7 @@ import ./cropping { Span }
 import ./geometry { Point, Similarity }
 import ./layout { Placement, Reach }
 import ./patches { Patch, lead, spare_side }
-import ./pictures { Area, Side }
+import ./pictures { Area, Gain, Side }
 import ./strips { Squares, Strip, strip_height, strip_width }
 import ./vectors { Floats, Words, fused_sum, greater, lanes, lesser }
 
@@ -17,7 +17,7 @@ pub data Projection {
   back: Similarity,
   bend: F64,
   camera: Camera?,
-  gain: [F32; 3],
+  gain: Gain,
   weight: F32,
   width: Side,
   height: Side,
@@ -395,7 +395,7 @@ const anchor = 5
 inline fn pick_corners(
   patch: Patch,
   samples: [Samples],
-  gain: [F32; 3],
+  gain: Gain,
   edit corners: [[Words; 4]],
 ) -> u64 {
   require samples.size <= 2 * lanes, corners.size == samples.size
@@ -449,7 +449,7 @@ simd fn blend(
   patch: Patch,
   samples: [Samples],
   edit corners: [[Words; 4]],
-  gain: [F32; 3],
+  gain: Gain,
   half: Size,
   edit strip: Strip,
 ) {

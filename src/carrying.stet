@@ -67,6 +67,6 @@ pub inline fn Carrier.lands_inside(self, column: Size, y: F64) -> Bool {
   match @landing(moved) {
     :inside => true
     :outside => false
-    :near_edge => @target.spot_at(@lens.flattened(moved)) is not none
+    :near_edge => @target.has(@lens.flattened(moved))
   }
 }

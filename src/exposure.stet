@@ -1,11 +1,8 @@
 // Evens out exposure and white balance, so that one wall has one color across a view.
 import ./carrying { Carrier }
 import ./joins { Join }
-import ./pictures { Picture }
+import ./pictures { Gain, Picture }
 import ./surveys { Survey }
-
-// What a photo's red, green and blue are multiplied by.
-pub type Gain = [F32; 3]
 
 const rounds = 200
 

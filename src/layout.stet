@@ -2,12 +2,11 @@
 import ./cameras { Camera }
 import ./consensus { Consensus }
 import ./cylinder
-import ./exposure { Gain }
 import ./formats/jpeg_writer
 import ./geometry { Point, Similarity, Tie, best_fit, turn_between }
 import ./joins { Join, Trusted }
 import ./lens { Lens }
-import ./pictures { Side }
+import ./pictures { Gain, Side }
 
 // A photo's number, its size in pixels, how its colors are to be corrected, and how much it counts
 // where it's blended with others.

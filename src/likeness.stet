@@ -1,16 +1,12 @@
 // Measures how much of the detail in an overlap looks the same in both photos.
-import ./bearings { Bearing }
 import ./geometry { Point }
-import ./carrying { Carrier }
-import ./consensus { Consensus }
-import ./pictures { Picture, burnt_out }
+import ./overlays { Overlay }
+import ./pictures { Color, Gain, Picture, burnt_out }
 import ./stamps { Stamps }
 
 // The photos are compared in squares of this many thumbnail pixels, which overlap a little.
 const patch_side = 8
 const patch_step = 6
-
-pub type Color = [F32; 3]
 
 // How many pixels from its expected place a patch may be found.
 pub data Slack { across: Size, down: Size }
@@ -30,34 +26,19 @@ pub data Likeness { detail: F64, texture: F64, missing: Size }
 pub fn measure(
   first: Picture,
   second: Picture,
-  agreed: Consensus,
-  gain: Color,
+  overlay: Overlay,
+  gain: Gain,
   slack: Slack,
   stamps: Stamps,
 ) -> Likeness {
   // Bare wall can be found anywhere, so each photo's detail has to be sought in the other.
   tally(
-    sought_by(agreed, first, second, gain, slack, stamps)
-      + sought_by(agreed.reversed(), second, first, undone(gain), slack, stamps.reversed())
+    sought(first, second, overlay, gain, slack, stamps)
+      + sought(second, first, overlay.reversed(), undone(gain), slack, stamps.reversed())
   )
 }
 
-// This is `measure` for photos that a bearing lays over each other.
-pub fn measure_at(
-  first: Picture,
-  second: Picture,
-  bearing: Bearing,
-  gain: Color,
-  slack: Slack,
-  stamps: Stamps,
-) -> Likeness {
-  tally(
-    sought_at(bearing, first, second, gain, slack, stamps)
-      + sought_at(bearing.reversed(), second, first, undone(gain), slack, stamps.reversed())
-  )
-}
-
-fn undone(gain: Color) -> Color { [1.0 / gain[0], 1.0 / gain[1], 1.0 / gain[2]] }
+fn undone(gain: Gain) -> Gain { [1.0 / gain[0], 1.0 / gain[1], 1.0 / gain[2]] }
 
 fn tally(patches: [Patch]) -> Likeness {
   Likeness {
@@ -142,62 +123,20 @@ simd fn Sheet.square_at(self, left: Int, top: Int) -> Square? {
   square
 }
 
-fn sought_by(
-  agreed: Consensus,
-  own: Picture,
-  other: Picture,
-  gain: Color,
-  slack: Slack,
-  stamps: Stamps,
-) -> List<Patch> {
-  carrier = Carrier(agreed, own.red.column_places(slack.across), other.red)
-  sought(
-    own,
-    other,
-    gain,
-    slack,
-    stamps,
-    (x, y) => carrier.lands_inside(x, y),
-    (x, y) => carrier.carry(x, y),
-  )
-}
-
-fn sought_at(
-  bearing: Bearing,
-  own: Picture,
-  other: Picture,
-  gain: Color,
-  slack: Slack,
-  stamps: Stamps,
-) -> List<Patch> {
-  xs = own.red.column_places(slack.across)
-  sought(
-    own,
-    other,
-    gain,
-    slack,
-    stamps,
-    (x, y) => bearing.carry(Point { x: xs[x], y }) is some(place)
-      and other.red.spot_at(place) is not none,
-    (x, y) => bearing.carry(Point { x: xs[x], y }),
-  )
-}
-
-// Looks in `other` for each patch of `own` that has some detail and is inside the overlap. The two
-// functions take a column, counting from `slack.across` before the first, and the place of a row.
+// Looks in `other` for each patch of `own` that has some detail and is inside the overlap.
 fn sought(
   own: Picture,
   other: Picture,
-  gain: Color,
+  overlay: Overlay,
+  gain: Gain,
   slack: Slack,
   stamps: Stamps,
-  lands_inside: fn(Size, F64) -> Bool,
-  carry: fn(Size, F64) -> Point?,
 ) -> List<Patch> {
   // What's burnt out in one photo is cut off at the same brightness in the other.
   var brightest = [burnt_out; 3]
   for channel in 0..3 { brightest[channel] *= min(gain[channel], 1.0) }
 
+  grid = overlay.grid(own.red.column_places(slack.across), other.red)
   ys = List.filled_by(own.height() + 2 * slack.down, y => own.red.place_of(0, y - slack.down).y)
 
   // `seen` is the other photo as the first would have seen it, with a margin all around.
@@ -207,7 +146,7 @@ fn sought(
   for top in 0..=own.height() - patch_side by patch_step {
     for left in 0..=own.width() - patch_side by patch_step {
       (x, y) = (left + slack.across, top + slack.down)
-      if not lands_inside(x, ys[y]) { continue }
+      if not grid.lands_inside(x, ys[y]) { continue }
 
       sheet.fill(left, top, no_slack, brightest, (column, row) => {
         [
@@ -220,7 +159,7 @@ fn sought(
       square = sheet.square_at(left, top) else panic("a patch is inside its own photo")
       detail = detail_in(square) else continue
       middle = own.red.place_of(left + patch_side / 2, top + patch_side / 2)
-      landed = carry(x + patch_side / 2, middle.y) else continue
+      landed = grid.carry(x + patch_side / 2, middle.y) else continue
       if stamps.hide_either(middle, landed) { continue }
 
       seen.fill(
@@ -228,7 +167,7 @@ fn sought(
         y,
         no_slack,
         brightest,
-        (column, row) => seen_at(other, try carry(column, ys[row]), gain),
+        (column, row) => seen_at(other, try grid.carry(column, ys[row]), gain),
       )
       expected = seen.square_at(x, y) else continue
       if has_same_pattern(square, expected) {
@@ -241,7 +180,7 @@ fn sought(
         y,
         slack,
         brightest,
-        (column, row) => seen_at(other, try carry(column, ys[row]), gain),
+        (column, row) => seen_at(other, try grid.carry(column, ys[row]), gain),
       )
       is_found = seen.has_nearby(square, left, top, slack)
 
@@ -256,7 +195,7 @@ fn sought(
 
 const no_slack = Slack { across: 0, down: 0 }
 
-inline fn seen_at(other: Picture, place: Point, gain: Color) -> Color? {
+inline fn seen_at(other: Picture, place: Point, gain: Gain) -> Color? {
   [red, green, blue] = try other.sample_place(place)
   [red * gain[0], green * gain[1], blue * gain[2]]
 }

@@ -1,5 +1,7 @@
 import /test/plain/likeness as plain
 import /test/studio { Camera, facing, furnished_wall, pasted, photograph }
+import ./bearings { Bearing }
+import ./consensus { Consensus }
 import ./geometry { Point, Similarity, Tie }
 import ./lens { Lens }
 
@@ -15,11 +17,11 @@ test "the likeness is the plain version's" (seed: u8, bend: u8, error: i8, is_wi
     motion: Similarity(Point { x: -0.3, y: 0.0 }, F64(error) / 500.0, 1.0),
   }
 
-  gain: Color = [0.9, 1.0, 1.1]
+  gain: Gain = [0.9, 1.0, 1.1]
   slack = Slack { across: if is_wide { 9 } else { 3 }, down: 3 }
   logo = Point { x: 0.3, y: F64(error) / 400.0 }
   stamps = Stamps { places: List.filled(seed % 2, Tie { from: logo, to: logo }) }
-  expect measure(first, second, agreed, gain, slack, stamps)
+  expect measure(first, second, :agreed(agreed), gain, slack, stamps)
     == plain.measure(first, second, agreed, gain, slack, stamps)
 }
 
@@ -36,6 +38,6 @@ test "a bearing finds what's missing, as a consensus does" {
   })
 
   slack = Slack { across: 2, down: 2 }
-  expect measure_at(first, second, Bearing.of_ties(ties, 1000.0), [1.0; 3], slack, Stamps {})
-    == measure(first, second, Consensus { motion }, [1.0; 3], slack, Stamps {})
+  expect measure(first, second, :bearing(Bearing.of_ties(ties, 1000.0)), [1.0; 3], slack, Stamps {})
+    == measure(first, second, :agreed(Consensus { motion }), [1.0; 3], slack, Stamps {})
 }

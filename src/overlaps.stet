@@ -1,12 +1,10 @@
 // Decides whether two photos overlap, and whether that's enough to join them.
 import parallel
-import ./carrying { Carrier }
+import ./comparing { Extent }
 import ./consensus { Consensus, Pairing, spots_to_join, spots_to_suspect }
 import ./corners { Features }
 import ./geometry { Point, Tie }
 import ./likeness { Slack }
-import ./paint
-import ./pictures { Thumbnail }
 import ./stamp_finding
 import ./stamps { Stamps }
 import ./surveys { Survey }
@@ -159,9 +157,8 @@ fn find(surveys: [Survey?], first: Size, second: Size) -> Overlap? {
   a = try surveys[first]
   b = try surveys[second]
   agreed = try agreement(a, b)
-  (share, middle) = extent(a, b, agreed)
-  (other_share, _) = extent(b, a, agreed.reversed())
-  Overlap { first, second, consensus: agreed, share: max(share, other_share), middle }
+  extent = Extent(a, b, :agreed(agreed))
+  Overlap { first, second, consensus: agreed, share: extent.share(), middle: extent.middle() }
 }
 
 // A search finds slightly different things each way round, so the pictures choose the way, and
@@ -223,7 +220,7 @@ fn search(a: Survey, b: Survey) -> Consensus? {
 
     agreed = try consensus.find(pairings)
     if agreed.ties.size < spots_to_suspect { return none }
-    if looks_the_same(a.thumbnail, b.thumbnail, agreed, stamps) { return agreed }
+    if looks_the_same(a, b, agreed, stamps) { return agreed }
 
     pairings.retain(pairing => not agreed.explains(pairing))
   }
@@ -231,33 +228,8 @@ fn search(a: Survey, b: Survey) -> Consensus? {
   none
 }
 
-// Thumbnails whose scales differ by less than this are compared as they are.
-pub const max_zoom = 1.25
-
-fn looks_the_same(first: Thumbnail, second: Thumbnail, agreed: Consensus, stamps: Stamps) -> Bool {
-  // A close-up has finer detail than a wider shot can show, so it's shrunk to that one's scale.
-  zoom = agreed.motion.scale()
-  a = if zoom < 1.0 / max_zoom { first.shrunk_by(1.0 / zoom) } else { first }
-  b = if zoom > max_zoom { second.shrunk_by(zoom) } else { second }
-
-  gain = paint.gain_if_same(a, b, agreed, stamps) else return false
+fn looks_the_same(a: Survey, b: Survey, agreed: Consensus, stamps: Stamps) -> Bool {
   needed = if agreed.ties.size >= spots_to_join { to_join } else { to_suspect }
-  found = likeness.measure(a.picture, b.picture, agreed, gain, needed.slack, stamps)
-  found.detail >= needed.detail and found.texture >= needed.texture
-}
-
-// Returns the share of the first photo that's in an overlap, and the middle of that part.
-fn extent(a: Survey, b: Survey, agreed: Consensus) -> (F64, Point) {
-  plane = a.thumbnail.picture.green
-  xs = plane.column_places()
-  carrier = Carrier(agreed, xs, b.thumbnail.picture.green)
-  var count = 0.0, x = 0.0, y = 0.0
-  for row in 0..plane.height {
-    own_y = plane.place_of(0, row).y
-    for column, own_x in xs {
-      if carrier.lands_inside(column, own_y) { (count, x, y) = (count + 1.0, x + own_x, y + own_y) }
-    }
-  }
-
-  (count / F64(plane.pixels.size), Point { x: x / count, y: y / count })
+  alike = comparing.as_agreed(a, b, agreed, needed.slack, stamps) else return false
+  alike.detail >= needed.detail and alike.texture >= needed.texture
 }

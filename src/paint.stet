@@ -3,7 +3,7 @@
 import ./carrying { Carrier }
 import ./consensus { Consensus }
 import ./geometry { Point }
-import ./pictures { Picture, Thumbnail, burnt_out }
+import ./pictures { Color, Gain, Picture, Thumbnail, burnt_out }
 import ./stamps { Stamps }
 
 // A plain door seldom gives this many matching spots. A painting, a window or a bookcase usually
@@ -23,7 +23,7 @@ pub fn gain_if_same(
   second: Thumbnail,
   agreed: Consensus,
   stamps: Stamps = Stamps {},
-) -> [F32; 3]? {
+) -> Gain? {
   may_be_door = agreed.ties.size < plenty_of_spots
   plain = plain_places(first.picture, second.picture, agreed, stamps)
   (all_spots, unburnt) = spots_by_glare(first, second, agreed)
@@ -82,13 +82,13 @@ fn is_above_floor(picture: Picture, place: Point) -> Bool {
 }
 
 // The logarithms of red, green and blue, so that a change of light adds the same to every color.
-type Color = [F32; 3]
+type LogColor = [F32; 3]
 
 // The offset keeps noise in the shadows from counting, and is near that of the sRGB curve.
 fn logarithm(value: F32) -> F32 { (value + 7.0).ln() }
 
-fn color_of(values: [F32; 3]) -> Color {
-  [logarithm(values[0]), logarithm(values[1]), logarithm(values[2])]
+fn log_color(color: Color) -> LogColor {
+  [logarithm(color[0]), logarithm(color[1]), logarithm(color[2])]
 }
 
 // Two colors are plainly different if red, green and blue differ unevenly by more than this.
@@ -97,22 +97,22 @@ const tint_tolerance: F32 = 0.03
 // They may differ evenly by this much, since a lens darkens the edges of a photo.
 const brightness_tolerance: F32 = 0.2
 
-fn difference(a: Color, b: Color) -> Color { [a[0] - b[0], a[1] - b[1], a[2] - b[2]] }
+fn difference(a: LogColor, b: LogColor) -> LogColor { [a[0] - b[0], a[1] - b[1], a[2] - b[2]] }
 
-fn unevenness(change: Color) -> F32 {
+fn unevenness(change: LogColor) -> F32 {
   [red, green, blue] = change
   max(red, max(green, blue)) - min(red, min(green, blue))
 }
 
-fn has_same_tint(a: Color, b: Color) -> Bool { unevenness(difference(a, b)) < tint_tolerance }
+fn has_same_tint(a: LogColor, b: LogColor) -> Bool { unevenness(difference(a, b)) < tint_tolerance }
 
 // Whether uneven light could make one paint differ by this much from place to place.
-fn is_slight(change: Color) -> Bool {
+fn is_slight(change: LogColor) -> Bool {
   unevenness(change) < 2.0 * tint_tolerance and change[1].abs() < 2.0 * brightness_tolerance
 }
 
 // One place, as the first photo shows it and as the second does.
-data Seen { own: Color, other: Color }
+data Seen { own: LogColor, other: LogColor }
 
 fn Seen.has_tint_of(self, place: Seen) -> Bool {
   has_same_tint(@own, place.own) or has_same_tint(@other, place.other)
@@ -128,7 +128,7 @@ fn Seen.level(self, channel: Int) -> F32 { ((@own[channel] + @other[channel]) / 
 // `change` is what to add to a color in the second photo to get the first's, at the `typical`
 // levels that it was measured on. A camera's tone curve squeezes the highlights, so that they
 // change less, and `curve` is the share of the change that's lost between black and white.
-data Lighting { change: Color, typical: [F32; 3], curve: F32 = 0.0 }
+data Lighting { change: LogColor, typical: [F32; 3], curve: F32 = 0.0 }
 
 fn Lighting.measured(places: [Seen]) -> Lighting? {
   if places.size < min_samples { return none }
@@ -159,7 +159,7 @@ fn Lighting.curved_to_fit(self, places: [Seen]) -> Lighting {
 }
 
 // Returns how much brighter a place is in the first photo than the light accounts for.
-fn Lighting.left_over(self, place: Seen) -> Color {
+fn Lighting.left_over(self, place: Seen) -> LogColor {
   var rest = [F32(0); 3]
   for channel in 0..3 {
     kept = 1.0 - @curve * (place.level(channel) - @typical[channel])
@@ -186,7 +186,7 @@ fn Lighting.explains(self, place: Seen) -> Bool {
 
 const burnt = logarithm(burnt_out)
 
-fn is_white(color: Color) -> Bool { color.all(channel => channel >= burnt) }
+fn is_white(color: LogColor) -> Bool { color.all(channel => channel >= burnt) }
 
 // A channel that's burnt out may have been any amount brighter, but only if the other photo says
 // that it should be about that bright. `shortfall` is how much brighter that photo says it is.
@@ -196,8 +196,8 @@ fn may_be_brighter(channel: F32, shortfall: F32) -> Bool { channel >= burnt and 
 // than a twentieth burnt out in either photo.
 fn spots_by_glare(first: Thumbnail, second: Thumbnail, agreed: Consensus) -> (List<Seen>, Size) {
   var spots = agreed.ties.filter_map(tie => {
-    own = color_of(try first.picture.sample_place(tie.from))
-    other = color_of(try second.picture.sample_place(tie.to))
+    own = log_color(try first.picture.sample_place(tie.from))
+    other = log_color(try second.picture.sample_place(tie.to))
     glare = max(try first.glare.sample_place(tie.from), try second.glare.sample_place(tie.to))
     (Seen { own, other }, glare)
   })
@@ -216,12 +216,12 @@ fn plain_places(first: Picture, second: Picture, agreed: Consensus, stamps: Stam
   var plain = List<Seen>()
   for y in steps {
     for column, x in steps {
-      if first.red.spot_at(Point { x, y }) is none { continue }
+      if not first.red.has(Point { x, y }) { continue }
       place = carrier.carry(column, y) else continue
       own = plain_color(first, Point { x, y }) else continue
       other = plain_color(second, place) else continue
       if stamps.hide_either(Point { x, y }, place) { continue }
-      plain.push(Seen { own: color_of(own), other: color_of(other) })
+      plain.push(Seen { own: log_color(own), other: log_color(other) })
     }
   }
 
@@ -231,7 +231,7 @@ fn plain_places(first: Picture, second: Picture, agreed: Consensus, stamps: Stam
 // A place is plain if it has the same color this far away on every side, in long sides.
 const plain_reach = 0.008
 
-fn plain_color(picture: Picture, place: Point) -> [F32; 3]? {
+fn plain_color(picture: Picture, place: Point) -> Color? {
   middle = try picture.sample_place(place)
   var mean = [F32(0); 3]
   for (dx, dy) in [

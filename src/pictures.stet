@@ -48,8 +48,10 @@ inline fn Plane.spot_between(self, x: F64, y: F64) -> Spot {
   }
 }
 
+pub inline fn Plane.has(self, place: Point) -> Bool { @spot_at(place) is not none }
+
 // Returns none for a place that's outside the plane.
-pub inline fn Plane.spot_at(self, place: Point) -> Spot? {
+inline fn Plane.spot_at(self, place: Point) -> Spot? {
   (x, y) = place.to_pixel(@width, @height)
   if -0.5 <= x <= F64(@width) - 0.5 and -0.5 <= y <= F64(@height) - 0.5 {
     @spot_between(x, y)
@@ -103,6 +105,12 @@ fn Plane.resized_by(self, edit resizer: Resizer, width: Side, height: Side) -> P
 
   resized
 }
+
+// Shades of red, green and blue, where 255 is the brightest that a pixel can hold.
+pub type Color = [F32; 3]
+
+// What a photo's red, green and blue are multiplied by.
+pub type Gain = [F32; 3]
 
 pub data Picture { red: Plane, green: Plane, blue: Plane }
   where green.width == red.width and green.height == red.height,
@@ -169,7 +177,7 @@ pub simd fn Picture.gray(self) -> Plane {
 }
 
 // Returns the red, green and blue at a place, or none if it's outside the picture.
-pub inline fn Picture.sample_place(self, place: Point) -> [F32; 3]? {
+pub inline fn Picture.sample_place(self, place: Point) -> Color? {
   spot = try @red.spot_at(place)
   [@red.sample_spot(spot), @green.sample_spot(spot), @blue.sample_spot(spot)]
 }

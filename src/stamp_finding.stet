@@ -93,7 +93,7 @@ fn are_one_shot(a: Survey, b: Survey, still: [Tie]) -> Bool {
   }
 
   (own, other) = (a.thumbnail.picture, b.thumbnail.picture)
-  likeness.measure(own, other, Consensus { motion }, [1.0; 3], slack, suspects).detail
+  likeness.measure(own, other, :agreed(Consensus { motion }), [1.0; 3], slack, suspects).detail
     >= least_in_place
 }
 

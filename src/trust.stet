@@ -4,10 +4,10 @@
 import math { tau }
 import parallel
 import ./bearings { Bearing }
+import ./comparing
 import ./joins { Join, Trusted }
-import ./likeness { Color, Likeness, Slack }
+import ./likeness { Likeness, Slack }
 import ./overlaps
-import ./pictures { Picture }
 import ./surveys { Survey }
 
 // Chooses from a group's joins, which have to connect its photos.
@@ -210,40 +210,5 @@ fn Judge.clash(edit self, first: Size, second: Size, bearing: Bearing) -> Bool {
 // Returns how much of one photo the other covers, whichever way round is larger, and their
 // likeness.
 fn compared(from: Survey, to: Survey, bearing: Bearing, slack: Slack) -> (F64, Likeness) {
-  (a, b) = (from.thumbnail.picture, to.thumbnail.picture)
-  (own, other) = (covered(a, b, bearing), covered(b, a, bearing.reversed()))
-  gain = [own.mean[0] / other.mean[0], own.mean[1] / other.mean[1], own.mean[2] / other.mean[2]]
-  stamps = overlaps.stamps_on(from, to)
-  zoom = (other.share / own.share).sqrt()
-  found =
-    likeness.measure_at(coarser(a, 1.0 / zoom), coarser(b, zoom), bearing, gain, slack, stamps)
-  (max(own.share, other.share), found)
-}
-
-// A close-up has finer detail than a wider shot can show.
-fn coarser(thumbnail: Picture, zoom: F64) -> Picture {
-  if zoom > overlaps.max_zoom { thumbnail.shrunk_by(zoom) } else { thumbnail }
-}
-
-// The share of a photo that another covers, and the mean color of that part.
-data Covered { share: F64, mean: Color }
-
-fn covered(own: Picture, other: Picture, bearing: Bearing) -> Covered {
-  // Starting above 0 means that photos which don't meet have the same light and the same zoom.
-  var count = F32(1), total: Color = [128.0; 3]
-  for y in 0..own.height() {
-    for x in 0..own.width() {
-      place = bearing.carry(own.red.place_of(x, y)) else continue
-      if other.red.spot_at(place) is none { continue }
-      count += 1.0
-      total[0] += F32(own.red.at(x, y))
-      total[1] += F32(own.green.at(x, y))
-      total[2] += F32(own.blue.at(x, y))
-    }
-  }
-
-  Covered {
-    share: F64(count) / F64(own.red.pixels.size),
-    mean: [total[0] / count, total[1] / count, total[2] / count],
-  }
+  comparing.at_bearing(from, to, bearing, slack, overlaps.stamps_on(from, to))
 }

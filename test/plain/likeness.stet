@@ -1,7 +1,7 @@
 // The plain version of src/likeness.stet, which carries every pixel across before it looks at any.
 import /src/consensus { Consensus }
-import /src/likeness { Color, Likeness, Slack }
-import /src/pictures { Picture, burnt_out }
+import /src/likeness { Likeness, Slack }
+import /src/pictures { Color, Gain, Picture, burnt_out }
 import /src/stamps { Stamps }
 
 // The photos are compared in squares of this many thumbnail pixels, which overlap a little.
@@ -13,7 +13,7 @@ pub fn measure(
   first: Picture,
   second: Picture,
   agreed: Consensus,
-  gain: Color,
+  gain: Gain,
   slack: Slack,
   stamps: Stamps,
 ) -> Likeness {
@@ -100,7 +100,7 @@ fn sought(
   own: Picture,
   other: Picture,
   agreed: Consensus,
-  gain: Color,
+  gain: Gain,
   slack: Slack,
   stamps: Stamps,
 ) -> List<Patch> {
