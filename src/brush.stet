@@ -1,22 +1,20 @@
 // Paints one photo onto one tile of a view. Each pixel is the weighted mean of the photos so far,
 // and one that no photo covers stays black.
 import masks
-import ./cameras { Camera }
-import ./coverage { Line }
 import ./cropping { Span }
-import ./geometry { Point, Similarity }
+import ./geometry { Bounds, Point, Similarity }
 import ./layout { Placement, Reach }
 import ./patches { Patch, lead, spare_side }
 import ./pictures { Area, Gain, Side }
 import ./strips { Squares, Strip, strip_height, strip_width }
+import ./surfaces { Surface }
 import ./vectors { Floats, Words, fused_sum, greater, lanes, lesser }
 
 // How a view's pixels are found in a photo of this size. It covers the view's columns from `left`
 // up to `right`, and its rows from `top` up to `bottom`.
 pub data Projection {
   back: Similarity,
-  bend: F64,
-  camera: Camera?,
+  surface: Surface,
   gain: Gain,
   weight: F32,
   width: Side,
@@ -33,8 +31,7 @@ pub fn Projection.new(placement: Placement, width: Side, height: Side) -> Projec
   Reach { left, right, top, bottom } = placement.reach()
   Projection {
     back: placement.onto_view.inverse(),
-    bend: placement.lens.bend,
-    camera: placement.camera,
+    surface: placement.surface,
     gain: placement.shot.gain,
     weight: placement.shot.weight,
     width,
@@ -116,10 +113,9 @@ pub fn Projection.area_under(self, tile: Tile) -> Area? {
   (right, bottom) = (tile.left + strip_width, tile.top + tile.strips.size * strip_height)
   if right <= @left or tile.left >= @right or bottom <= @top or tile.top >= @bottom { return none }
 
-  (low, high) = if @camera is none {
-    @bent_bounds(tile, right, bottom)
-  } else {
-    try @upright_bounds(tile, right, bottom)
+  Bounds { low, high } = match @surface {
+    :bent(lens) => @bent_bounds(lens.bend, tile, right, bottom)
+    :upright(_) => try @upright_bounds(tile, right, bottom)
   }
 
   (left, width) = try @pixels_between(low.x, high.x, @width)
@@ -127,45 +123,40 @@ pub fn Projection.area_under(self, tile: Tile) -> Area? {
   Area { left, top, width, height }
 }
 
-// Returns the top left and the bottom right of a box in the photo that holds the tile.
-fn Projection.bent_bounds(self, tile: Tile, right: Size, bottom: Size) -> (Point, Point) {
+// Returns a box in the photo that holds the tile.
+fn Projection.bent_bounds(self, bend: F64, tile: Tile, right: Size, bottom: Size) -> Bounds {
   // On the cylinder the tile is a rectangle, so its corners are its extremes.
-  var low = Point { x: F64.infinity(), y: F64.infinity() }
-  var high = Point { x: -F64.infinity(), y: -F64.infinity() }
+  var box = Bounds {}
   for corner in 0..4 {
     (x, y) = ([tile.left, right - 1][corner % 2], [tile.top, bottom - 1][corner / 2])
-    place = @back.apply(Point { x: F64(x), y: F64(y) })
-    low = Point { x: min(low.x, place.x), y: min(low.y, place.y) }
-    high = Point { x: max(high.x, place.x), y: max(high.y, place.y) }
+    box.add(@back.apply(Point { x: F64(x), y: F64(y) }))
   }
 
   // Flattening stretches a column more, the farther it is from the middle.
-  (first, last) = (@flattened(low.x), @flattened(high.x))
-  (least, most) = (@flattened(F64(0).clamp(low.x, high.x)).1, max(first.1, last.1))
+  Bounds { low, high } = box
+  (first, last) = (flattened(bend, low.x), flattened(bend, high.x))
+  (least, most) = (flattened(bend, F64(0).clamp(low.x, high.x)).1, max(first.1, last.1))
   (highest, lowest) = (min(low.y * least, low.y * most), max(high.y * least, high.y * most))
-  (Point { x: first.0, y: highest }, Point { x: last.0, y: lowest })
+  Bounds { low: Point { x: first.0, y: highest }, high: Point { x: last.0, y: lowest } }
 }
 
 // Part of the tile may be behind the camera, so this box only holds the part that's in the photo.
-fn Projection.upright_bounds(self, tile: Tile, right: Size, bottom: Size) -> (Point, Point)? {
+fn Projection.upright_bounds(self, tile: Tile, right: Size, bottom: Size) -> Bounds? {
   corner = Point.corner_of(@width, @height)
-  var low = Point { x: F64.infinity(), y: F64.infinity() }
-  var high = Point { x: -F64.infinity(), y: -F64.infinity() }
+  var box = Bounds {}
   for x in max(tile.left, @left)..min(right, @right) {
-    line = Line.of_column(x, @back, @camera)
+    line = @surface.column(x, @back)
     span = line.rows_within(corner, Span { top: tile.top, bottom }) else continue
-    for place in [line.place_at(span.top), line.place_at(span.bottom - 1)] {
-      low = Point { x: min(low.x, place.x), y: min(low.y, place.y) }
-      high = Point { x: max(high.x, place.x), y: max(high.y, place.y) }
-    }
+    box.add(line.place_at(span.top))
+    box.add(line.place_at(span.bottom - 1))
   }
 
-  if low.x <= high.x { (low, high) } else { none }
+  if box.low.x <= box.high.x { box } else { none }
 }
 
 // Returns where a column of the cylinder is in the photo, and how much taller it is there.
-fn Projection.flattened(self, u: F64) -> (F64, F64) {
-  angle = F32((u * @bend).clamp(-1.5, 1.5))
+fn flattened(bend: F64, u: F64) -> (F64, F64) {
+  angle = F32((u * bend).clamp(-1.5, 1.5))
   stretch = F64(tan_ratio(angle))
   (u * stretch, (1.0 + F64(angle) * stretch * F64(angle) * stretch).sqrt())
 }
@@ -196,16 +187,16 @@ data Samples {
 
 // `patch` has to hold the projection's area under this tile.
 pub fn Tile.paint(edit self, projection: Projection, patch: Patch) {
-  if projection.camera is not none { projection.aim(@left, @top, edit @sights) }
+  if projection.surface is :upright(_) { projection.aim(@left, @top, edit @sights) }
   for i, edit strip in @strips {
     for half in 0..2 {
       top = @top + i * strip_height + half * 4
       if top + 4 <= projection.top or top >= projection.bottom { continue }
       edit weights = @weights[i][half * 2..][..2]
-      if projection.camera is none {
-        locate(projection, @left, top, edit weights, edit @samples)
-      } else {
-        locate_upright(projection, @sights, top - @top, patch.area, edit weights, edit @samples)
+      match projection.surface {
+        :bent(lens) => locate_bent(projection, lens.bend, @left, top, edit weights, edit @samples)
+        :upright(_) =>
+          locate_upright(projection, @sights, top - @top, patch.area, edit weights, edit @samples)
       }
 
       blend(patch, @samples, edit @corners, projection.gain, half, edit strip)
@@ -221,8 +212,9 @@ const columns: [i32; lanes] = [0, 1, 2, 3, 0, 1, 2, 3, 0, 1, 2, 3, 0, 1, 2, 3]
 const rows: [i32; lanes] = [0, 0, 0, 0, 1, 1, 1, 1, 2, 2, 2, 2, 3, 3, 3, 3]
 
 // This is `lens.flattened` for a row of squares, whose weights it adds to.
-simd fn locate(
+simd fn locate_bent(
   projection: Projection,
+  lens_bend: F64,
   left: Size,
   top: Size,
   edit weights: [[Floats; lanes]],
@@ -247,7 +239,7 @@ simd fn locate(
     spans[k] = if first_row <= rows[k] and rows[k] < end_row { span } else { 0 }
   }
 
-  (step_u, step_v, bend) = (F32(back.cos), F32(back.sin), F32(projection.bend))
+  (step_u, step_v, bend) = (F32(back.cos), F32(back.sin), F32(lens_bend))
   (width, height) = (F32(projection.width), F32(projection.height))
   (last_left, last_top) =
     (i32((width - 2.0).to_int_clamped(0, 1 << 30)), i32((height - 2.0).to_int_clamped(0, 1 << 30)))
@@ -310,7 +302,7 @@ fn Projection.aim(self, left: Size, top: Size, edit sights: [Sights]) {
     for column in 0..4 {
       x = left + 4 * square + column
       if x < @left or x >= @right { continue }
-      line = Line.of_column(x, @back, @camera)
+      line = @surface.column(x, @back)
       (start, step) = (line.ray_at(top), line.step)
       for axis, scale in [unit, unit, 1.0] {
         for k in column..lanes by 4 {
@@ -322,8 +314,8 @@ fn Projection.aim(self, left: Size, top: Size, edit sights: [Sights]) {
   }
 }
 
-// This is `locate` for an upright cylinder, so many rows `below` the start of the sights. A pixel
-// that's outside the photo has no weight, and is sampled from the edge of `area`.
+// This is `locate_bent` for an upright cylinder, so many rows `below` the start of the sights. A
+// pixel that's outside the photo has no weight, and is sampled from the edge of `area`.
 simd fn locate_upright(
   projection: Projection,
   sights: [Sights],

@@ -12,6 +12,7 @@ import ./geometry { Point, Similarity }
 import ./layout { Layout, Shot }
 import ./lens { Lens }
 import ./pictures { Picture, Plane }
+import ./surfaces
 
 // Returns a view's pixels, as they are before they're coded.
 fn painted(width: Int, height: Int, layers: [Layer]) -> Picture {
@@ -80,16 +81,17 @@ test "each color gets its own gain, up to white" {
 
 test "the vector code paints what a plain lookup of each pixel finds" (bend: u8, turn: i8) {
   picture = studio.furnished_wall(1, 120, 90)
+  own_lens = Lens { bend: F64(bend) / 85.0 }
   placement = Placement {
     shot: Shot { photo: 0, width: 120, height: 90 },
-    lens: Lens { bend: F64(bend) / 85.0 },
+    surface: :bent(own_lens),
     onto_view: facing(70.3, 50.6, turn: F64(turn) / 41.0, span: 130.0),
   }
 
   view = painted(150, 100, [Layer(:whole(picture), [], placement)])
   back = placement.onto_view.inverse()
   for at, shade in view.red.pixels {
-    place = placement.lens.flattened(back.apply(Point { x: F64(at % 150), y: F64(at / 150) }))
+    place = own_lens.flattened(back.apply(Point { x: F64(at % 150), y: F64(at / 150) }))
     (x, y) = place.to_pixel(120, 90)
     inside = min(min(x + 0.5, 119.5 - x), min(y + 0.5, 89.5 - y))
     if inside > 0.05 { expect (F32(shade) - picture.red.sample(x, y)).abs() < 0.6 }
@@ -103,7 +105,7 @@ test "it does on an upright cylinder too" (pitch: i8, roll: i8, is_jpeg: Bool) {
   camera = tripod.aimed(0.0, F64(pitch) * 90.0 / 128.0, F64(roll), focal: 0.4)
   placement = Placement {
     shot: Shot { photo: 0, width: 120, height: 90 },
-    camera,
+    surface: :upright(camera),
     onto_view: facing(150.3, 80.6, span: 125.0),
   }
 
@@ -125,7 +127,7 @@ test "every pixel that counts as covered gets painted" (seed: u16, is_flat: Bool
   camera = tripod.aimed(0.0, 180.0 * rng.float() - 90.0, turn.to_degrees(), 0.2 + rng.float())
   placement = Placement {
     shot: Shot { photo: 0, width: 100, height: 20 },
-    camera: if is_flat { none } else { camera },
+    surface: if is_flat { surfaces.flat } else { :upright(camera) },
     onto_view: facing(
       150.0 * rng.float(),
       90.0 * rng.float(),
@@ -158,7 +160,7 @@ fn expect_plain_view(width: Side, height: Side, longest: Side, seed: Int) {
     gain = [F32(0.5 + rng.float()), 1.0, F32(3.0 * rng.float())]
     placement = Placement {
       shot: Shot { photo: 0, width: picture.width(), height: picture.height(), gain, weight },
-      lens: Lens { bend: F64(rng.below(4)) },
+      surface: :bent(Lens { bend: F64(rng.below(4)) }),
       onto_view: Similarity(middle, turn, span),
     }
 

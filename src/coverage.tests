@@ -1,10 +1,17 @@
+import vectors { vec3 }
 import /test/tripod { aimed, place_of }
+import ./geometry { Similarity }
 import ./layout { Shot }
 
 test "a pixel of a cylinder is covered just if its ray is in the photo" (pitch: i8, roll: i8) {
   camera = aimed(0.0, F64(pitch) * 90.0 / 128.0, F64(roll), focal: 0.5)
   onto_view = Similarity { cos: 40.0, shift: Point { x: 62.2, y: 49.9 } }
-  placement = Placement { shot: Shot { photo: 0, width: 40, height: 30 }, camera, onto_view }
+  placement = Placement {
+    shot: Shot { photo: 0, width: 40, height: 30 },
+    surface: :upright(camera),
+    onto_view,
+  }
+
   for x, column in columns(Layout { width: 125, height: 100, placements: [placement] }) {
     for y in 0..100 {
       (angle, below) = ((F64(x) - 62.2) / 20.0, (F64(y) - 49.9) / 20.0)

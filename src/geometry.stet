@@ -26,6 +26,17 @@ pub fn Point.squared_distance(self, other: Point) -> F64 {
   (@x - other.x) * (@x - other.x) + (@y - other.y) * (@y - other.y)
 }
 
+// A level box, from its top left to its bottom right. It's empty until something is added.
+pub data Bounds {
+  low: Point = Point { x: F64.infinity(), y: F64.infinity() },
+  high: Point = Point { x: -F64.infinity(), y: -F64.infinity() },
+}
+
+pub inline fn Bounds.add(edit self, point: Point) {
+  @low = Point { x: min(@low.x, point.x), y: min(@low.y, point.y) }
+  @high = Point { x: max(@high.x, point.x), y: max(@high.y, point.y) }
+}
+
 // Returns how far `to` is turned from `from`, the short way around.
 pub fn turn_between(from: F64, to: F64) -> F64 { to - from - ((to - from) / tau).round() * tau }
 

@@ -1,12 +1,11 @@
 // Works out where each photo of a group goes in its wide view, and how large that view is.
-import ./cameras { Camera }
 import ./consensus { Consensus }
-import ./cylinder
 import ./formats/jpeg_writer
-import ./geometry { Point, Similarity, Tie, best_fit, turn_between }
+import ./geometry { Bounds, Point, Similarity, Tie, best_fit, turn_between }
 import ./joins { Join, Trusted }
 import ./lens { Lens }
 import ./pictures { Gain, Side }
+import ./surfaces { Surface }
 
 // A photo's number, its size in pixels, how its colors are to be corrected, and how much it counts
 // where it's blended with others.
@@ -28,15 +27,8 @@ pub fn weights(group: [Int]) -> List<F32> {
   group.map(pixels => F32((F64(pixels) / F64(fewest)).pow(power)))
 }
 
-// `onto_view` carries a place in the photo, once `lens` has bent it, to a pixel of the view. If
-// there's a `camera`, the place is unrolled from an upright cylinder around that instead, and
-// `onto_view` doesn't turn it.
-pub data Placement {
-  shot: Shot,
-  lens: Lens = Lens {},
-  camera: Camera? = none,
-  onto_view: Similarity,
-}
+// `onto_view` carries a place on the unrolled surface to a pixel of the view.
+pub data Placement { shot: Shot, surface: Surface = surfaces.flat, onto_view: Similarity }
 
 // The placements go from left to right.
 pub data Layout {
@@ -98,7 +90,7 @@ pub fn arrange_under(shared_lens: Lens, shots: [Shot], trusted: Trusted, rolls: 
   settle(edit poses, joins)
 
   var placements = List.filled_by(shots.size, at => {
-    Placement { shot: shots[at], lens: shared_lens, onto_view: pose_of(poses, at) }
+    Placement { shot: shots[at], surface: :bent(shared_lens), onto_view: pose_of(poses, at) }
   })
 
   move_all(edit placements, leveling(placements, rolls))
@@ -124,7 +116,7 @@ pub fn framed(take placements: List<Placement>) -> Layout {
   // A small copy's sides are rounded, so it may stick out. That mustn't move the originals off the
   // view's pixels, which would blur them.
   (inner, outer) = (bounds(largest_of(placements)), bounds(placements))
-  (low, high) = (whole_steps(inner.0, outer.0), whole_steps(inner.1, outer.1))
+  (low, high) = (whole_steps(inner.low, outer.low), whole_steps(inner.high, outer.high))
   move_all(edit placements, Similarity { shift: Point { x: -0.5 - low.x, y: -0.5 - low.y } })
   Layout {
     width: (high.x - low.x).round().to_int_clamped(1),
@@ -250,25 +242,23 @@ pub fn Placement.painted_size(self, width: Side, height: Side) -> (Side, Side) {
 fn fitting_scale(placements: [Placement]) -> F64 {
   largest = largest_of(placements)
   middle = largest.map(each => each.magnification()).sorted_by(each => each)[largest.size / 2]
-  (low, high) = bounds(placements)
+  Bounds { low, high } = bounds(placements)
   (width, height) = (high.x - low.x, high.y - low.y)
   pixels = placements.sum(each => F64(each.shot.pixels()))
   by_side = F64(jpeg_writer.max_side) / max(width, height)
   min(1.0 / middle, min(by_side, (4.0 * pixels / (width * height)).sqrt()))
 }
 
-// Returns the top left and the bottom right of a box around all the photos.
-pub fn bounds(placements: [Placement]) -> (Point, Point) {
-  var low = Point { x: F64.infinity(), y: F64.infinity() }
-  var high = Point { x: -F64.infinity(), y: -F64.infinity() }
-  for each in placements {
-    for p in each.outline() {
-      low = Point { x: min(low.x, p.x), y: min(low.y, p.y) }
-      high = Point { x: max(high.x, p.x), y: max(high.y, p.y) }
+// Returns a box in the view that holds all the photos.
+pub fn bounds(placed: [Placement]) -> Bounds {
+  var box = Bounds {}
+  for Placement { shot, surface, onto_view } in placed {
+    for point in surface.outline(Point.corner_of(shot.width, shot.height)) {
+      box.add(onto_view.apply(point))
     }
   }
 
-  (low, high)
+  box
 }
 
 // A photo is only painted in the view's columns from `left` up to `right`, and its rows from `top`
@@ -276,29 +266,11 @@ pub fn bounds(placements: [Placement]) -> (Point, Point) {
 pub data Reach { left: Size, right: Size, top: Size, bottom: Size }
 
 pub fn Placement.reach(self) -> Reach {
-  (low, high) = bounds([self])
+  Bounds { low, high } = bounds([self])
   Reach {
     left: low.x.to_int_clamped(0, 1 << 30),
     right: (high.x + 1.0).to_int_clamped(0, 1 << 30),
     top: low.y.ceil().to_int_clamped(0, 1 << 30),
     bottom: (high.y.floor() + 1.0).to_int_clamped(0, 1 << 30),
   }
-}
-
-// Returns points along the photo's top and bottom, which a lens makes into curves.
-fn Placement.outline(self) -> List<Point> {
-  if @camera is some(camera) {
-    return cylinder.outline(camera, Point.corner_of(@shot.width, @shot.height))
-      .map(point => @onto_view.apply(point))
-  }
-
-  corner = Point.of_pixel(-0.5, -0.5, @shot.width, @shot.height)
-  var points = List<Point>()
-  for step in -64..=64 {
-    for y in [corner.y, -corner.y] {
-      points.push(@onto_view.apply(@lens.bent(Point { x: corner.x * F64(step) / 64.0, y })))
-    }
-  }
-
-  points
 }

@@ -23,6 +23,19 @@ pub fn Lens.flattened(self, place: Point) -> Point {
   Point { x: slope / @bend, y: place.y * (1.0 + slope * slope).sqrt() }
 }
 
+// Returns points along a photo's top and bottom, which it makes into curves. `corner` is the
+// photo's bottom right.
+pub fn Lens.outline(self, corner: Point) -> List<Point> {
+  var points = List<Point>()
+  for step in -64..=64 {
+    for y in [-corner.y, corner.y] {
+      points.push(@bent(Point { x: corner.x * F64(step) / 64.0, y }))
+    }
+  }
+
+  points
+}
+
 pub fn Lens.bent_ties(self, ties: [Tie]) -> List<Tie> {
   ties.map(tie => Tie { from: @bent(tie.from), to: @bent(tie.to) })
 }

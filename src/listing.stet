@@ -55,7 +55,7 @@ fn placed(shots: [Shot], held: [Camera], headings: [F64]) -> List<Placement> {
   for i, shot in shots {
     camera = held[i].turned(rotation_by(vec3(0.0, -held[i].heading(), 0.0)))
     onto_view = Similarity { cos: 1.0 / camera.focal, shift: Point { x: headings[i], y: 0.0 } }
-    placements.push(Placement { shot, camera, onto_view })
+    placements.push(Placement { shot, surface: :upright(camera), onto_view })
   }
 
   placements
@@ -96,8 +96,8 @@ fn one_turn(shots: [Shot], held: [Camera]) -> Layout {
 // How many pixels it is around the cylinder.
 fn turn_width(plan: Layout) -> F64 {
   first = plan.placements[0]
-  camera = first.camera else panic("the view is on a cylinder")
-  tau * camera.focal * first.onto_view.scale()
+  around = first.surface.circumference() else panic("the view is on a cylinder")
+  around * first.onto_view.scale()
 }
 
 fn cropped_turn(take whole: Layout) -> Layout? {

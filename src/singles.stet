@@ -18,8 +18,8 @@ pub spec fn is_single_of(view: View, shoot: Shoot, photo: Size) -> Bool {
       height: survey.height,
       gain: [1.0; 3],
     })
-    and placed.camera is none
-    and placed.lens.bend == 0.0
+    and placed.surface is :bent(lens)
+    and lens.bend == 0.0
 }
 
 // Returns none for a file that couldn't be read.

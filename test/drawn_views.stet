@@ -113,7 +113,8 @@ fn check_look_alikes() {
 // Returns how many degrees a listing view leans, given how its first photo was really taken.
 fn lean_of(plan: Layout, shot: Shot) -> F64 {
   placed = plan.placements.first_where(each => each.shot.photo == 0) else panic("it's not placed")
-  camera = placed.camera else return (placed.onto_view.turn().to_degrees() - shot.roll).abs()
+  :upright(camera) =
+    placed.surface else return (placed.onto_view.turn().to_degrees() - shot.roll).abs()
   truth = tripod.aimed(shot.yaw, shot.pitch, shot.roll)
   space.angle_between(camera.axes.transpose().y, truth.axes.transpose().y).to_degrees()
 }

@@ -1,6 +1,6 @@
 // The plain version of src/canvas.stet and src/brush.stet, which holds the whole view.
 import parallel
-import /src/geometry { Point, Similarity }
+import /src/geometry { Bounds, Point, Similarity }
 import /src/layout { Layout, Placement }
 import /src/lens { Lens }
 import /src/pictures { Picture, Plane, mix, to_pixel }
@@ -30,7 +30,7 @@ fn Canvas.paint(edit self, photo: Picture, placement: Placement) {
   require photo.width() >= 2, photo.height() >= 2
 
   (width, height) = (@view.width(), @view.height())
-  (low, high) = layout.bounds([placement])
+  Bounds { low, high } = layout.bounds([placement])
   (left, right) = (low.x.to_int_clamped(0, width), (high.x + 1.0).to_int_clamped(0, width))
   edit weights = @weights[..]
   edit red = @view.red.pixels[..]
@@ -72,17 +72,12 @@ fn paint_row(
   edit green: [u8],
   edit blue: [u8],
 ) {
+  :bent(lens) = placement.surface else panic("an upright cylinder has no plain version")
   (back, gain) = (placement.onto_view.inverse(), placement.shot.gain)
   var samples = Samples {}, shares = [F32(0); run]
   for from in 0..weights.size by run {
     count = min(run, weights.size - from)
-    locate(
-      photo.red,
-      placement.lens,
-      back,
-      Point { x: start.x + F64(from), y: start.y },
-      edit samples,
-    )
+    locate(photo.red, lens, back, Point { x: start.x + F64(from), y: start.y }, edit samples)
 
     edit totals = weights[from..][..count]
     for k in 0..count {
