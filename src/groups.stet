@@ -2,6 +2,7 @@
 import ./copies
 import ./edges
 import ./exposure
+import ./flat_layout
 import ./joins { Join, Trusted }
 import ./layout { Layout, Shot }
 import ./listing
@@ -9,6 +10,7 @@ import ./overlaps { Overlap }
 import ./pictures { Side }
 import ./surveys { Survey }
 import ./trust
+import ./weights
 
 // `photos` has each one's number in the shoot. Joins, and every list that has an item for each of a
 // group's photos, go by their positions there.
@@ -38,7 +40,7 @@ pub fn Group.layout(self, style: Style) -> Layout {
   }
 
   match style {
-    :whole => layout.arrange(@shots(), @trusted)
+    :whole => flat_layout.arrange(@shots(), @trusted)
     :listing(max_side) => {
       seen = @surveys.map(survey => edges.find(survey.thumbnail.picture.green))
       Layout { ..listing.arrange(@shots(), @trusted, seen), max_side }
@@ -52,11 +54,11 @@ fn Group.shots(self) -> List<Shot> {
   }
 
   gains = exposure.gains(@surveys, @trusted.best_first)
-  weights = layout.weights(@surveys.map(survey => survey.width * survey.height))
+  own_weights = weights.for_sizes(@surveys.map(survey => survey.width * survey.height))
   var shots = List<Shot>()
   for at, photo in @photos {
     Survey { width, height, .. } = @surveys[at]
-    shots.push(Shot { photo, width, height, gain: gains[at], weight: weights[at] })
+    shots.push(Shot { photo, width, height, gain: gains[at], weight: own_weights[at] })
   }
 
   shots

@@ -5,7 +5,9 @@ import ./cameras { Camera, rotation_by }
 import ./coverage
 import ./cropping
 import ./edges { Edge }
+import ./flat_layout
 import ./formats/jpeg_writer
+import ./framing
 import ./geometry { Point, Similarity }
 import ./joins { Trusted }
 import ./layout { Layout, Placement, Shot }
@@ -27,7 +29,7 @@ pub fn arrange(shots: [Shot], trusted: Trusted, seen: [List<Edge>]) -> Layout {
     return plan
   }
 
-  flat = layout.arrange_under(Lens {}, shots, trusted, seen.map(own => plumb.roll_of(own)))
+  flat = flat_layout.arrange_under(Lens {}, shots, trusted, seen.map(own => plumb.roll_of(own)))
   cropped(flat, flat.width) else panic("a flat photo covers some pixel")
 }
 
@@ -41,7 +43,7 @@ fn on_cylinder(shots: [Shot], turned: Rig) -> Layout? {
   if turned.goes_round() { return cropped_turn(one_turn(shots, turned.cameras)) }
 
   // Ends that aren't joined may still overlap, and then over one turn would show something twice.
-  whole = layout.framed(placed(shots, turned.cameras, turned.headings()))
+  whole = framing.framed(placed(shots, turned.cameras, turned.headings()))
   cropped(whole, turn_width(whole).to_int_clamped(1, whole.width))
 }
 
@@ -81,7 +83,7 @@ fn one_turn(shots: [Shot], held: [Camera]) -> Layout {
   })
 
   last = headings.max_by(each => each) else panic("a group has photos")
-  var plan = layout.framed(placed(shots, held, headings))
+  var plan = framing.framed(placed(shots, held, headings))
 
   // A turn has to be a whole number of pixels.
   own_width = turn_width(plan)

@@ -1,4 +1,6 @@
 import /test/studio { facing }
+import ./formats/jpeg_writer
+import ./pictures { Side }
 
 // The join that perfect matches would give, between two framings of a wall.
 fn join_of(framings: [Similarity], first: Size, second: Size) -> Join {
