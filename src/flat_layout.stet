@@ -1,11 +1,14 @@
 // Lays out a group by giving each photo a shift, a turn and a scale, once a lens has bent them all.
 import ./consensus { Consensus }
+import ./edges { Edge }
 import ./framing
-import ./geometry { Point, Similarity, Tie, best_fit, turn_between }
+import ./geometry { Point, Similarity, Tie, best_fit }
 import ./joins { Join, Trusted }
 import ./layout { Layout, Placement, Shot }
 import ./lens { Lens }
+import ./plumb
 
+// Bends the photos by the lens that suits them best.
 pub fn arrange(shots: [Shot], trusted: Trusted) -> Layout {
   require shots.size > 0
   claim every photo: Int {
@@ -13,25 +16,46 @@ pub fn arrange(shots: [Shot], trusted: Trusted) -> Layout {
   }
 
   shared_lens = lens.best_for(trusted.best_first.map(join => join.consensus.ties))
-  arrange_under(shared_lens, shots, trusted, List.filled(shots.size, 0.0))
+  placements = placed(shots, trusted, shared_lens)
+  level = plumb.mean_turn(turns_of(placements))
+  leveled(placements, level)
 }
 
-// `rolls` has how far clockwise each shot seems to have been rolled.
-pub fn arrange_under(shared_lens: Lens, shots: [Shot], trusted: Trusted, rolls: [F64]) -> Layout {
+// Leaves the photos flat, as a listing needs them. `seen` has each shot's edges.
+pub fn arrange_unbent(shots: [Shot], trusted: Trusted, seen: [List<Edge>]) -> Layout {
   require shots.size > 0
   claim every photo: Int {
     result.times_placed(photo) == shots.count(shot => shot.photo == photo)
   }
 
-  joins = trusted.best_first.map(join => bent(join, shared_lens))
-  var poses = chained(joins)
-  settle(edit poses, joins)
+  placements = placed(shots, trusted, Lens {})
+  level = plumb.mean_turn(plumb.without_rolls(turns_of(placements), seen))
+  leveled(placements, level)
+}
 
-  var placements = List.filled_by(shots.size, at => {
+// Places the shots beside each other, at no particular size or angle.
+fn placed(shots: [Shot], trusted: Trusted, shared_lens: Lens) -> List<Placement> {
+  claim every photo: Int {
+    result.count(each => each.shot.photo == photo) == shots.count(shot => shot.photo == photo)
+  }
+
+  bent_joins = trusted.best_first.map(join => bent(join, shared_lens))
+  var poses = chained(bent_joins)
+  settle(edit poses, bent_joins)
+  List.filled_by(shots.size, at => {
     Placement { shot: shots[at], surface: :bent(shared_lens), onto_view: pose_of(poses, at) }
   })
+}
 
-  layout.move_all(edit placements, leveling(placements, rolls))
+fn turns_of(placements: [Placement]) -> List<F64> { placements.map(each => each.onto_view.turn()) }
+
+// Makes a view in which whatever is now turned by `level` isn't turned at all.
+fn leveled(take placements: List<Placement>, level: F64) -> Layout {
+  claim every photo: Int {
+    result.times_placed(photo) == (old placements).count(each => each.shot.photo == photo)
+  }
+
+  layout.move_all(edit placements, Similarity(Point { x: 0.0, y: 0.0 }, -level, 1.0))
   framing.framed(placements)
 }
 
@@ -91,21 +115,4 @@ fn settle(edit poses: Poses, joins: [Join]) {
       if best_fit(pulls) is some(pose) { poses[photo] = pose }
     }
   }
-}
-
-// Most photos were meant to be level, so this undoes their mean turn. One that's far from the rest,
-// as when the camera was on its side, doesn't count.
-fn leveling(placements: [Placement], rolls: [F64]) -> Similarity {
-  as_held = placements.map(each => each.onto_view.turn())
-  unrolled = List.filled_by(as_held.size, i => as_held[i] - rolls[i])
-
-  // The rolls are believed if they explain why the photos' turns differ.
-  turns = if spread(unrolled) < spread(as_held) / 2.0 { unrolled } else { as_held }
-  typical = turns.min_by(turn => turns.sum(other => turn_between(turn, other).abs())) else 0.0
-  near = turns.map(turn => turn_between(typical, turn)).filter(apart => apart.abs() < 0.7)
-  Similarity(Point { x: 0.0, y: 0.0 }, -(typical + near.sum() / F64(near.size)), 1.0)
-}
-
-fn spread(turns: [F64]) -> F64 {
-  turns.sum(turn => turns.sum(other => turn_between(turn, other).abs()))
 }

@@ -11,9 +11,7 @@ import ./framing
 import ./geometry { Point, Similarity }
 import ./joins { Trusted }
 import ./layout { Layout, Placement, Shot }
-import ./lens { Lens }
 import ./pictures { Area }
-import ./plumb
 import ./rig { Rig }
 
 // `seen` has each shot's edges.
@@ -29,7 +27,7 @@ pub fn arrange(shots: [Shot], trusted: Trusted, seen: [List<Edge>]) -> Layout {
     return plan
   }
 
-  flat = flat_layout.arrange_under(Lens {}, shots, trusted, seen.map(own => plumb.roll_of(own)))
+  flat = flat_layout.arrange_unbent(shots, trusted, seen)
   cropped(flat, flat.width) else panic("a flat photo covers some pixel")
 }
 
