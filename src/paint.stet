@@ -13,9 +13,6 @@ const plenty_of_spots = 30
 // The light is measured at no fewer places than this, so that one odd place is outvoted.
 const min_samples = 3
 
-// This many places may show other paint by chance, which is half a percent of a photo.
-const max_repainted = 5
-
 // Returns what the second photo's red, green and blue are multiplied by to get the first's, or none
 // unless their overlap shows the same paint.
 pub fn gain_if_same(
@@ -26,54 +23,84 @@ pub fn gain_if_same(
 ) -> Gain? {
   may_be_door = agreed.ties.size < plenty_of_spots
   plain = plain_places(first.picture, second.picture, agreed, stamps)
-  (all_spots, unburnt) = spots_by_glare(first, second, agreed)
-  spots = all_spots[..unburnt]
+  (spots, unburnt) = spots_by_glare(first, second, agreed)
 
-  // If nearly all of a bright window's spots are burnt out, the least burnt have to do. The walls
-  // can't show the light, since any two paints would then be the same.
-  samples = if may_be_door { unburnt } else { max(unburnt, all_spots.size / 4) }
-  var lighting = try Lighting.measured(all_spots[..samples])
+  // If nearly all of a bright window's spots are burnt out, the least burnt quarter has to do. The
+  // walls can't show the light, since any two paints would then be the same.
+  samples = if may_be_door { unburnt } else { max(unburnt, spots.size / 4) }
+  var lighting = try Lighting.measured(spots[..samples])
 
   // A tone curve can explain some other paints too, so it takes more than a plain door or a floor.
   if agreed.ties.count(tie => is_above_floor(first.picture, tie.from)) >= plenty_of_spots {
     lighting = lighting.curved_to_fit(plain)
   }
 
+  walls = Walls(plain, lighting, spots[..unburnt], may_be_door)
+  if walls.differ_widely()
+      or walls.show_other_paint()
+      or (may_be_door and walls.are_hidden())
+      or walls.are_bleached() {
+    return none
+  }
+
+  [red, green, blue] = lighting.change
+  [red.exp(), green.exp(), blue.exp()]
+}
+
+// An overlap's plain places. `explained` has those that differ by just the change of light, and
+// `same_paint` counts the ones among them that can't be part of a door.
+data Walls { plain: [Seen], lighting: Lighting, explained: List<Seen>, same_paint: Size }
+
+fn Walls.new(plain: [Seen], lighting: Lighting, spots: [Seen], may_be_door: Bool) -> Walls {
   explained = plain.filter(each => lighting.explains(each))
-  different = plain.size - explained.size
 
   // What has the tint of many spots may be more of the door that they're on, or its frame or the
   // ceiling, which are the same in every room. Of a few spots, half can be on the door's knob.
   many = spots.size / if may_be_door { 4 } else { 2 }
-  same = explained.count(each => spots.count(spot => spot.has_tint_of(each)) <= many)
+  same_paint = explained.count(each => spots.count(spot => spot.has_tint_of(each)) <= many)
+  Walls { plain, lighting, explained, same_paint }
+}
 
-  // Near furniture that has shifted leaves a strip that differs.
-  if different > max(same / 3, plain.size / 20) { return none }
+// Near furniture that has shifted leaves a strip that differs. One place may differ for every so
+// many of the same paint, or for every so many plain ones if little paint shows.
+const same_per_different = 3
+const plain_per_different = 20
 
-  // In one photo or the other, such a strip has the color of something that both show. If it has
-  // in neither, it's two different paints, however little of them there is.
-  repainted = plain.count(each => {
-    not lighting.explains(each)
-      and not is_slight(lighting.left_over(each))
-      and not explained.any(known => known.is_like(each))
+fn Walls.differ_widely(self) -> Bool {
+  different = @plain.size - @explained.size
+  different > max(@same_paint / same_per_different, @plain.size / plain_per_different)
+}
+
+// This many places may show other paint by chance, which is half a percent of a photo.
+const max_repainted = 5
+
+// In one photo or the other, a strip that furniture leaves has the color of something that both
+// show. If it has in neither, it's two different paints, however little of them there is.
+fn Walls.show_other_paint(self) -> Bool {
+  repainted = @plain.count(each => {
+    not @lighting.explains(each)
+      and not is_slight(@lighting.left_over(each))
+      and not @explained.any(known => known.is_like(each))
   })
 
-  if repainted > max_repainted { return none }
+  repainted > max_repainted
+}
 
-  // A close-up of a door hides the paint, and would join every room that has that door.
-  if may_be_door and same < plain.size / 5 { return none }
+// A close-up of a door hides the paint, and would join every room that has that door. So one plain
+// place in every so many has to be paint.
+const plain_per_painted = 5
 
-  // So would a wall that's burnt to pure white, which passes for any pale paint. Less than half
-  // may be the sky in a window.
-  bleached = plain.count(each => {
+fn Walls.are_hidden(self) -> Bool { @same_paint < @plain.size / plain_per_painted }
+
+// A wall that's burnt to pure white passes for any pale paint. Up to half of the plain places may
+// be, since they could be the sky in a window.
+fn Walls.are_bleached(self) -> Bool {
+  bleached = @plain.count(each => {
     is_white(each.own) != is_white(each.other)
-      and not has_same_tint(lighting.left_over(each), [0.0; 3])
+      and not has_same_tint(@lighting.left_over(each), [0.0; 3])
   })
 
-  if bleached > plain.size / 2 { return none }
-
-  [red, green, blue] = lighting.change
-  [red.exp(), green.exp(), blue.exp()]
+  bleached > @plain.size / 2
 }
 
 // The floor, which every room of a house may have, is taken to be the bottom third of a photo.

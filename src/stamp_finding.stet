@@ -44,13 +44,9 @@ const widest_gap = 0.05
 // In square long sides, which is a little over 1% of a photo.
 const largest_stamp = 0.008
 
-// A doorknob gives fewer spots than this.
-const many_spots = 15
-
 // Returns the spots of one small thing that stands by itself, if it has most of them. It's taken
 // for a stamp even if all else is in its place too, as two bare walls' skirting boards may be.
 fn lone_stamp(spots: [Tie]) -> List<Tie> {
-  least = min(max(many_spots, spots.size / 2), max(spots.size, spots_to_join))
   var left = copy spots
   while left.pop() is some(start) {
     var cluster = [start].list(), done = 0
@@ -63,10 +59,20 @@ fn lone_stamp(spots: [Tie]) -> List<Tie> {
     }
 
     area = span(cluster.map(spot => spot.from.x)) * span(cluster.map(spot => spot.from.y))
-    if cluster.size >= least and area <= largest_stamp { return cluster }
+    if dominates(cluster.size, spots.size) and area <= largest_stamp { return cluster }
   }
 
   []
+}
+
+// A doorknob gives fewer spots than this.
+const many_spots = 15
+
+// Whether a cluster has enough of the still spots to be taken for a stamp. Half of them will do if
+// it can't be a doorknob. So will all of them, if they alone would join the photos.
+fn dominates(cluster: Size, still: Size) -> Bool {
+  (cluster >= still / 2 and cluster >= many_spots)
+    or (cluster == still and cluster >= spots_to_join)
 }
 
 fn span(values: [F64]) -> F64 {
