@@ -177,12 +177,65 @@ fn Projection.pixels_between(self, from: F64, to: F64, side: Side) -> (Size, Sid
 
 // For each pixel of a square: the top left of the four photo pixels around it, how far it is across
 // and down from there, and its share of the new color.
+//
+// They're worked out in place, since scratch space of their own made painting slower. So until
+// `finish`, `across` and `down` are measured from the photo's center, and `share` is `spare`.
 data Samples {
   left: [i32; lanes] = [0; lanes],
   top: [i32; lanes] = [0; lanes],
   across: Floats = [0.0; lanes],
   down: Floats = [0.0; lanes],
   share: Floats = [0.0; lanes],
+}
+
+// Room for one stage of locating to leave a number for the next.
+inline fn Samples.spare(self) -> edit Floats { @share }
+
+// What finishing a sample needs to know of its photo, and of the part of it that may be read.
+data Frame {
+  weight: F32,
+  half_width: F32,
+  half_height: F32,
+  first_x: F32,
+  first_y: F32,
+  last_left: i32,
+  last_top: i32,
+}
+
+inline fn Projection.frame(self, area: Area) -> Frame {
+  Frame {
+    weight: @weight,
+    half_width: F32(@width) * 0.5,
+    half_height: F32(@height) * 0.5,
+    first_x: F32(area.left),
+    first_y: F32(area.top),
+    last_left: i32(area.left + area.width - 2),
+    last_top: i32(area.top + area.height - 2),
+  }
+}
+
+// Finishes pixel `k`, and adds its weight to `totals`. One that's outside the photo has no weight,
+// and is sampled from the edge of the frame.
+inline fn Samples.finish(edit self, k: Size, frame: Frame, is_in_reach: Bool, edit totals: Floats) {
+  (from_center_x, from_center_y) = (@across[k], @down[k])
+  inside =
+    weight_at(nearness(from_center_x, frame.half_width), nearness(from_center_y, frame.half_height))
+  weight = if is_in_reach { inside * frame.weight } else { 0.0 }
+  total = totals[k] + weight
+  totals[k] = total
+  @share[k] = if weight > 0.0 { weight / total } else { 0.0 }
+
+  x = fused_sum(from_center_x, frame.half_width) - 0.5
+  y = fused_sum(from_center_y, frame.half_height) - 0.5
+  (@left[k], @across[k]) = pixel_and_rest(x, frame.first_x, frame.last_left)
+  (@top[k], @down[k]) = pixel_and_rest(y, frame.first_y, frame.last_top)
+}
+
+// Returns the pixel before a place, from `first` to `last`, and how far the place is past it.
+inline fn pixel_and_rest(place: F32, first: F32, last: i32) -> (i32, F32) {
+  within = lesser(greater(place, first), F32(last) + 1.0)
+  pixel = min(i32(within.to_int_clamped(0, 1 << 30)), last)
+  (pixel, within - F32(pixel))
 }
 
 // `patch` has to hold the projection's area under this tile.
@@ -222,7 +275,7 @@ simd fn locate_bent(
 ) {
   require weights.size == 2
 
-  (back, own_weight) = (projection.back, projection.weight)
+  back = projection.back
   skipped = (left - projection.left).floor_mod(run)
   var starts = [[[F32(0); lanes]; 2]; 4], spans = [u32(0); lanes]
   for i in 0..4 {
@@ -240,10 +293,9 @@ simd fn locate_bent(
   }
 
   (step_u, step_v, bend) = (F32(back.cos), F32(back.sin), F32(lens_bend))
-  (width, height) = (F32(projection.width), F32(projection.height))
-  (last_left, last_top) =
-    (i32((width - 2.0).to_int_clamped(0, 1 << 30)), i32((height - 2.0).to_int_clamped(0, 1 << 30)))
-  (unit, half_width, half_height) = (max(width, height), width * 0.5, height * 0.5)
+  unit = F32(max(projection.width, projection.height))
+  frame =
+    projection.frame(Area { left: 0, top: 0, width: projection.width, height: projection.height })
   for square, edit out in samples {
     number = (skipped + 4 * square) / run
     in_run = i32((skipped + 4 * square) % run)
@@ -258,14 +310,15 @@ simd fn locate_bent(
       slope = angle * stretch
       out.across[k] = u * stretch * unit
       out.down[k] = v
-      out.share[k] = slope
+      out.spare()[k] = slope
     }
   }
 
   // The stages are loops of their own, so that several squares can be under way at once.
   for edit out in samples {
     for k in 0..lanes {
-      out.down[k] = out.down[k] * (1.0 + out.share[k] * out.share[k]).sqrt() * unit
+      slope = out.spare()[k]
+      out.down[k] = out.down[k] * (1.0 + slope * slope).sqrt() * unit
     }
   }
 
@@ -273,19 +326,7 @@ simd fn locate_bent(
     in_span = i32(left + 4 * square - projection.left)
     edit totals = weights[square % 2][square / 2]
     for k in 0..lanes {
-      (from_center_x, from_center_y) = (out.across[k], out.down[k])
-      inside = weight_at(nearness(from_center_x, half_width), nearness(from_center_y, half_height))
-      weight = if u32.wrap(in_span +% columns[k]) < spans[k] { inside * own_weight } else { 0.0 }
-      total = totals[k] + weight
-      totals[k] = total
-      out.share[k] = if weight > 0.0 { weight / total } else { 0.0 }
-
-      x = lesser(greater(fused_sum(from_center_x, half_width) - 0.5, 0.0), width - 1.0)
-      y = lesser(greater(fused_sum(from_center_y, half_height) - 0.5, 0.0), height - 1.0)
-      out.left[k] = min(i32(x.to_int_clamped(0, 1 << 30)), last_left)
-      out.top[k] = min(i32(y.to_int_clamped(0, 1 << 30)), last_top)
-      out.across[k] = x - F32(out.left[k])
-      out.down[k] = y - F32(out.top[k])
+      out.finish(k, frame, u32.wrap(in_span +% columns[k]) < spans[k], edit totals)
     }
   }
 }
@@ -314,8 +355,7 @@ fn Projection.aim(self, left: Size, top: Size, edit sights: [Sights]) {
   }
 }
 
-// This is `locate_bent` for an upright cylinder, so many rows `below` the start of the sights. A
-// pixel that's outside the photo has no weight, and is sampled from the edge of `area`.
+// This is `locate_bent` for an upright cylinder, so many rows `below` the start of the sights.
 simd fn locate_upright(
   projection: Projection,
   sights: [Sights],
@@ -326,9 +366,7 @@ simd fn locate_upright(
 ) {
   require weights.size == 2, sights.size == samples.size, samples.size <= 2 * lanes
 
-  (half_width, half_height) = (F32(projection.width) * 0.5, F32(projection.height) * 0.5)
-  (first_x, first_y, own_weight) = (F32(area.left), F32(area.top), projection.weight)
-  (last_left, last_top) = (i32(area.left + area.width - 2), i32(area.top + area.height - 2))
+  frame = projection.frame(area)
   for square, edit out in samples {
     Sights { start, step } = sights[square]
     for k in 0..lanes {
@@ -337,26 +375,15 @@ simd fn locate_upright(
       scale = 1.0 / greater(depth, 1e-6)
       out.across[k] = (start[0][k] + y * step[0][k]) * scale
       out.down[k] = (start[1][k] + y * step[1][k]) * scale
-      out.share[k] = depth
+      out.spare()[k] = depth
     }
   }
 
   for square, edit out in samples {
     edit totals = weights[square % 2][square / 2]
     for k in 0..lanes {
-      (from_center_x, from_center_y, depth) = (out.across[k], out.down[k], out.share[k])
-      inside = weight_at(nearness(from_center_x, half_width), nearness(from_center_y, half_height))
-      weight = if depth > 0.0 { inside * own_weight } else { 0.0 }
-      total = totals[k] + weight
-      totals[k] = total
-      out.share[k] = if weight > 0.0 { weight / total } else { 0.0 }
-
-      x = lesser(greater(from_center_x + half_width - 0.5, first_x), F32(last_left) + 1.0)
-      y = lesser(greater(from_center_y + half_height - 0.5, first_y), F32(last_top) + 1.0)
-      out.left[k] = min(i32(x.to_int_clamped(0, 1 << 30)), last_left)
-      out.top[k] = min(i32(y.to_int_clamped(0, 1 << 30)), last_top)
-      out.across[k] = x - F32(out.left[k])
-      out.down[k] = y - F32(out.top[k])
+      depth = out.spare()[k]
+      out.finish(k, frame, depth > 0.0, edit totals)
     }
   }
 }
