@@ -19,12 +19,12 @@ const longest_step = 0.4
 const shortest_step = 1e-5
 
 // Each round is a step of the Gauss-Newton method.
-pub fn adjusted(take found: List<Camera>, joins: [Join]) -> List<Camera> {
+pub fn adjusted(take held: List<Camera>, joins: [Join]) -> List<Camera> {
   for _ in 0..max_rounds {
-    var equations = Equations(found.size * freedoms)
+    var equations = Equations(held.size * freedoms)
     for join in joins {
-      equations.add_ties(join, found[join.first], found[join.second])
-      equations.add_zoom(join, (found[join.first].focal / found[join.second].focal).ln())
+      equations.add_ties(join, held[join.first], held[join.second])
+      equations.add_zoom(join, (held[join.first].focal / held[join.second].focal).ln())
     }
 
     step = equations.solve()
@@ -35,10 +35,10 @@ pub fn adjusted(take found: List<Camera>, joins: [Join]) -> List<Camera> {
     length = step.map(each => each.abs()).max_by(each => each) else break
     if length < shortest_step { break }
     amounts = step.map(each => each * min(longest_step / length, 1.0))
-    for i, edit camera in found { camera = nudged(camera, amounts.chunk(i, freedoms)) }
+    for i, edit camera in held { camera = nudged(camera, amounts.chunk(i, freedoms)) }
   }
 
-  found
+  held
 }
 
 // The normal equations. Each row ends with its right-hand side.

@@ -25,8 +25,7 @@ pub fn Carrier.new(agreed: Consensus, xs: [F64], target: Plane) -> Carrier {
     Column { x: agreed.lens.bent(Point { x, y: 0.0 }).x, shortening: (1.0 + slope * slope).sqrt() }
   })
 
-  corner =
-    Point.of_pixel(F64(target.width) - 0.5, F64(target.height) - 0.5, target.width, target.height)
+  corner = Point.corner_of(target.width, target.height)
   Carrier {
     lens: agreed.lens,
     motion: agreed.motion,

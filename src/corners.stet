@@ -231,18 +231,21 @@ fn spread_out(found: [Peak], allowance: Size) -> List<Size> {
   order
 }
 
-const most_spots = 512
+const most_probes = 512
 
-// Places around a corner, in pixels.
-data Spots { x: [F64; most_spots] = [0.0; most_spots], y: [F64; most_spots] = [0.0; most_spots] }
+// The places around a corner where its brightness is sampled, in pixels.
+data Probes {
+  x: [F64; most_probes] = [0.0; most_probes],
+  y: [F64; most_probes] = [0.0; most_probes],
+}
 
-// Bit n of a signature compares spots n and n + 256. They're scattered about the corner, as in
+// Bit n of a signature compares probes n and n + 256. They're scattered about the corner, as in
 // BRIEF.
-const spots = scatter_spots()
+const probes = scatter_probes()
 
-fn scatter_spots() -> Spots {
-  var rng = random.new(1), scattered = Spots {}, count = 0
-  while count < most_spots {
+fn scatter_probes() -> Probes {
+  var rng = random.new(1), scattered = Probes {}, count = 0
+  while count < most_probes {
     (x, y) = (rng.normal() * 7.0, rng.normal() * 7.0)
     if x.hypot(y) >= F64(radius) { continue }
     scattered.x[count % 2 * 256 + count / 2] = x
@@ -254,18 +257,18 @@ fn scatter_spots() -> Spots {
 }
 
 // A corner's direction is measured at every other pixel of a disc, whose middle counts most.
-data Disc { spots: Spots, weights: List<F64> }
+data Disc { probes: Probes, weights: List<F64> }
 
 const disc = make_disc()
 
 fn make_disc() -> Disc {
-  var made = Disc { spots: Spots {}, weights: [] }
+  var made = Disc { probes: Probes {}, weights: [] }
   for dy in -14..=14 by 2 {
     for dx in -14..=14 by 2 {
       weight = radius * radius - dx * dx - dy * dy
       if weight <= 0 { continue }
-      made.spots.x[made.weights.size] = F64(dx)
-      made.spots.y[made.weights.size] = F64(dy)
+      made.probes.x[made.weights.size] = F64(dx)
+      made.probes.y[made.weights.size] = F64(dy)
       made.weights.push(F64(weight))
     }
   }
@@ -273,20 +276,20 @@ fn make_disc() -> Disc {
   made
 }
 
-// The brightness at each of some spots, and the scratch space for finding it: where the spot's top
-// left pixel is, how far it is from there, and the pairs of pixels above and below it.
+// The brightness at each of some probes, and the scratch space for finding it: where the probe's
+// top left pixel is, how far it is from there, and the pairs of pixels above and below it.
 type Samples {
-  seen: [F32; most_spots] = [0.0; most_spots],
-  at: [u32; most_spots] = [0; most_spots],
-  across: [F32; most_spots] = [0.0; most_spots],
-  down: [F32; most_spots] = [0.0; most_spots],
-  above: [u64; most_spots] = [0; most_spots],
-  below: [u64; most_spots] = [0; most_spots],
+  seen: [F32; most_probes] = [0.0; most_probes],
+  at: [u32; most_probes] = [0; most_probes],
+  across: [F32; most_probes] = [0.0; most_probes],
+  down: [F32; most_probes] = [0.0; most_probes],
+  above: [u64; most_probes] = [0; most_probes],
+  below: [u64; most_probes] = [0; most_probes],
 }
 
 // Each stage is a loop of its own, so that all but the reading of the pixels are vector code.
 inline fn Samples.take_at(edit self, blurred: Blurred, rows: Size, place_of: fn(Int) -> Point) {
-  require rows * lanes <= most_spots
+  require rows * lanes <= most_probes
 
   stride = F64(blurred.stride)
   origin = F64(border * blurred.stride + border)
@@ -302,7 +305,7 @@ inline fn Samples.take_at(edit self, blurred: Blurred, rows: Size, place_of: fn(
 }
 
 simd fn Samples.look_up(edit self, blurred: Blurred, rows: Size) {
-  require rows * lanes <= most_spots
+  require rows * lanes <= most_probes
 
   lower = blurred.values[blurred.stride..]
   upper = blurred.values[..lower.size]
@@ -326,22 +329,22 @@ inline fn between(pair: u64, share: F32) -> F32 {
 
 simd fn Samples.brighter_side(edit self, blurred: Blurred, peak: Peak) -> F64 {
   rows = disc.weights.size.ceil_div(lanes)
-  @take_at(blurred, rows, i => Point { x: peak.x + disc.spots.x[i], y: peak.y + disc.spots.y[i] })
+  @take_at(blurred, rows, i => Point { x: peak.x + disc.probes.x[i], y: peak.y + disc.probes.y[i] })
 
   var right = 0.0, down = 0.0
   for i, weight in disc.weights {
     value = F64(@seen[i]) * weight
-    right += value * disc.spots.x[i]
-    down += value * disc.spots.y[i]
+    right += value * disc.probes.x[i]
+    down += value * disc.probes.y[i]
   }
 
   down.atan2(right)
 }
 
 simd fn Samples.upright_signature(edit self, blurred: Blurred, peak: Peak) -> Signature {
-  @take_at(blurred, most_spots / lanes, i => Point {
-    x: spots.x[i] + peak.x,
-    y: spots.y[i] + peak.y,
+  @take_at(blurred, most_probes / lanes, i => Point {
+    x: probes.x[i] + peak.x,
+    y: probes.y[i] + peak.y,
   })
 
   @signature()
@@ -354,9 +357,9 @@ simd fn Samples.turned_signature(
   direction: F64,
 ) -> Signature {
   onto_photo = Similarity(Point { x: peak.x, y: peak.y }, direction, 1.0)
-  @take_at(blurred, most_spots / lanes, i => onto_photo.apply(Point {
-    x: spots.x[i],
-    y: spots.y[i],
+  @take_at(blurred, most_probes / lanes, i => onto_photo.apply(Point {
+    x: probes.x[i],
+    y: probes.y[i],
   }))
 
   @signature()
@@ -364,7 +367,7 @@ simd fn Samples.turned_signature(
 
 inline fn Samples.signature(self) -> Signature {
   var darkest: Floats = [255.0; lanes], brightest: Floats = [0.0; lanes]
-  for row in 0..most_spots / lanes {
+  for row in 0..most_probes / lanes {
     for k in 0..lanes {
       darkest[k] = lesser(darkest[k], @seen[row * lanes + k])
       brightest[k] = greater(brightest[k], @seen[row * lanes + k])
@@ -376,7 +379,7 @@ inline fn Samples.signature(self) -> Signature {
     (low, high) = (lesser(low, darkest[k]), greater(high, brightest[k]))
   }
 
-  // Without this allowance, two spots on the same plain paint would give a bit of pure noise.
+  // Without this allowance, two probes on the same plain paint would give a bit of pure noise.
   clearly = (high - low) * 0.05
   var signature: Signature = [0; 8]
   for word in 0..8 {

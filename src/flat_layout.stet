@@ -86,17 +86,18 @@ fn chained(joins: [Join]) -> Poses {
   poses
 }
 
-// A join that misses by more than this, in long sides, contradicts earlier ones and is left out.
+// A join that misses by more than this contradicts earlier ones and is left out.
 // So is the one that closes a full circle, which is how the circle gets unrolled.
-const max_miss = 0.1
+const max_miss_in_long_sides = 0.1
 const settling_rounds = 100
 
 // Small errors add up along a chain. Fitting each photo to all its neighbors in turn shares them
 // out.
 fn settle(edit poses: Poses, joins: [Join]) {
+  limit = max_miss_in_long_sides * max_miss_in_long_sides
   agreeing = joins.filter(join => {
     across = pose_of(poses, join.first).then(pose_of(poses, join.second).inverse())
-    join.ties().all(tie => across.apply(tie.from).squared_distance(tie.to) < max_miss * max_miss)
+    join.ties().all(tie => across.apply(tie.from).squared_distance(tie.to) < limit)
   })
 
   photos = poses.keys()

@@ -69,7 +69,7 @@ pub fn Similarity.inverse(self) -> Similarity {
   Similarity { ..back, shift: back.apply(Point { x: -@shift.x, y: -@shift.y }) }
 }
 
-// One spot of a room, as it's seen in two places.
+// One spot of a room, as it's seen in two places. "Spot" always means such a match.
 pub data Tie { from: Point, to: Point }
 
 pub fn Tie.reversed(self) -> Tie { Tie { from: @to, to: @from } }

@@ -5,12 +5,6 @@ pub proof fn index_is_inside(row: Int, column: Int, rows: Int, stride: Int) {
   claim 0 <= row * stride + column < rows * stride
 }
 
-// A row that begins in a whole number of rows ends there too.
-pub proof fn row_is_inside(start: Int, size: Int, stride: Int) {
-  require stride > 0, 0 <= start < size, start % stride == 0, size % stride == 0
-  claim start + stride <= size
-}
-
 pub proof fn steps_by_rows(start: Int, rows: Int, stride: Int) {
   require stride > 0, start >= 0, rows >= 0, start % stride == 0
   claim (start + rows * stride) % stride == 0

@@ -33,13 +33,13 @@ pub inline fn Plane.at(self, x: Int, y: Int) -> u8 { @pixels[y * @width + x] }
 
 // A place between four pixels: where the top left one is, how far on the others are, and how far it
 // is across and down.
-pub data Spot { at: Size, right: Size, below: Size, across: F32, down: F32 }
+pub data Subpixel { at: Size, right: Size, below: Size, across: F32, down: F32 }
 
 // Pixels' centers are at whole numbers. The edge pixels continue outward.
-inline fn Plane.spot_between(self, x: F64, y: F64) -> Spot {
+inline fn Plane.subpixel(self, x: F64, y: F64) -> Subpixel {
   left = x.to_int_clamped(0, @width - 1)
   top = y.to_int_clamped(0, @height - 1)
-  Spot {
+  Subpixel {
     at: top * @width + left,
     right: Int(left + 1 < @width),
     below: if top + 1 < @height { @width } else { 0 },
@@ -48,29 +48,29 @@ inline fn Plane.spot_between(self, x: F64, y: F64) -> Spot {
   }
 }
 
-pub inline fn Plane.has(self, place: Point) -> Bool { @spot_at(place) is not none }
+pub inline fn Plane.has(self, place: Point) -> Bool { @subpixel_at(place) is not none }
 
 // Returns none for a place that's outside the plane.
-inline fn Plane.spot_at(self, place: Point) -> Spot? {
+inline fn Plane.subpixel_at(self, place: Point) -> Subpixel? {
   (x, y) = place.to_pixel(@width, @height)
   if -0.5 <= x <= F64(@width) - 0.5 and -0.5 <= y <= F64(@height) - 0.5 {
-    @spot_between(x, y)
+    @subpixel(x, y)
   } else {
     none
   }
 }
 
-inline fn Plane.sample_spot(self, spot: Spot) -> F32 {
-  (top, bottom) = (spot.at, spot.at + spot.below)
-  above = mix(F32(@pixels[top]), F32(@pixels[top + spot.right]), spot.across)
-  below = mix(F32(@pixels[bottom]), F32(@pixels[bottom + spot.right]), spot.across)
-  mix(above, below, spot.down)
+inline fn Plane.sample_subpixel(self, subpixel: Subpixel) -> F32 {
+  (top, bottom) = (subpixel.at, subpixel.at + subpixel.below)
+  above = mix(F32(@pixels[top]), F32(@pixels[top + subpixel.right]), subpixel.across)
+  below = mix(F32(@pixels[bottom]), F32(@pixels[bottom + subpixel.right]), subpixel.across)
+  mix(above, below, subpixel.down)
 }
 
 // Returns the brightness between pixels.
-pub inline fn Plane.sample(self, x: F64, y: F64) -> F32 { @sample_spot(@spot_between(x, y)) }
+pub inline fn Plane.sample(self, x: F64, y: F64) -> F32 { @sample_subpixel(@subpixel(x, y)) }
 
-pub fn Plane.sample_place(self, place: Point) -> F32? { @sample_spot(try @spot_at(place)) }
+pub fn Plane.sample_place(self, place: Point) -> F32? { @sample_subpixel(try @subpixel_at(place)) }
 
 pub fn Plane.place_of(self, x: Int, y: Int) -> Point {
   Point.of_pixel(F64(x), F64(y), @width, @height)
@@ -178,8 +178,12 @@ pub simd fn Picture.gray(self) -> Plane {
 
 // Returns the red, green and blue at a place, or none if it's outside the picture.
 pub inline fn Picture.sample_place(self, place: Point) -> Color? {
-  spot = try @red.spot_at(place)
-  [@red.sample_spot(spot), @green.sample_spot(spot), @blue.sample_spot(spot)]
+  subpixel = try @red.subpixel_at(place)
+  [
+    @red.sample_subpixel(subpixel),
+    @green.sample_subpixel(subpixel),
+    @blue.sample_subpixel(subpixel),
+  ]
 }
 
 // A small copy of a photo. `glare` says how much of each pixel was burnt out in some color, from 0

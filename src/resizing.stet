@@ -1,7 +1,7 @@
 // Changes a plane's size a row at a time: first down its columns, and then along the row.
 //
 // The filter is a triangle that's two new pixels wide, so that fine patterns blur and don't alias.
-import ./grids { index_is_inside, row_is_inside, steps_by_rows, wraps_by_rows }
+import ./grids { index_is_inside, steps_by_rows, wraps_by_rows }
 import ./pictures { Side, to_pixel }
 import ./vectors { Floats, Words, lanes }
 

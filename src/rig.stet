@@ -27,12 +27,13 @@ pub fn fit(count: Size, trusted: Trusted, seen: [List<Edge>] = []) -> Rig? {
 // Returns how far each camera is turned to the right. It follows the joins, so it may pass a full
 // turn.
 pub fn Rig.headings(self) -> List<F64> {
-  var found = @cameras.map(camera => camera.heading())
+  var headings = @cameras.map(camera => camera.heading())
   for join in @joins[..@cameras.size - 1] {
-    found[join.second] = found[join.first] + turn_between(found[join.first], found[join.second])
+    headings[join.second] =
+      headings[join.first] + turn_between(headings[join.first], headings[join.second])
   }
 
-  found
+  headings
 }
 
 pub fn Rig.goes_round(self) -> Bool { @closing(@joins) is not none }

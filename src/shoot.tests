@@ -23,12 +23,12 @@ fn outcome_of(photos: [Photo]) -> List<Text> {
   sorted = Shoot(photos)
   groups =
     sorted.rooms.groups.map(members => members.map(each => photos[each].name).sorted().join(" "))
-  found = sorted.overlaps.map(each => {
+  pairs = sorted.overlaps.map(each => {
     names = [photos[each.first].name, photos[each.second].name].sorted().join(" ")
     "{names}: {each.spots()} spots, {each.share.to_fixed(3)}"
   })
 
-  (groups + found).sorted()
+  (groups + pairs).sorted()
 }
 
 type Seed = u8 where it < 24

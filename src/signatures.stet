@@ -1,6 +1,6 @@
 // Bit signatures, and the vector code that measures one of them against many.
 
-// The answers to 256 questions of the form "is this spot darker than that one?".
+// The answers to 256 questions of the form "is this place darker than that one?".
 pub type Signature = [u32; 8]
 
 // The number of bits in which two signatures differ. This is the plain version.

@@ -46,8 +46,8 @@ fn Candidate.merit(self, surveys: [Survey]) -> F64 {
 // The bearing from each of some photos to one and the same photo.
 type Placed = Map<Size, Bearing>
 
-// In fields of view. Near furniture can make true joins disagree by nearly this much.
-const max_miss = 0.15
+// Near furniture can make true joins disagree by nearly this much of a field of view.
+const max_miss_in_fields = 0.15
 
 // Returns the bearing between its photos by way of other joins, or none if they aren't both placed.
 fn Candidate.detour(self, placed: Placed) -> Bearing? {
@@ -55,7 +55,7 @@ fn Candidate.detour(self, placed: Placed) -> Bearing? {
 }
 
 fn Candidate.fits(self, placed: Placed) -> Bool {
-  @detour(placed) is some(detour) and detour.miss(@join.ties()) < max_miss
+  @detour(placed) is some(detour) and detour.miss(@join.ties()) < max_miss_in_fields
 }
 
 // For each photo, the others that it's joined to, and the bearing from each of them to it.
@@ -192,7 +192,7 @@ const least_alike = 0.7
 
 // Whether a bearing lays two photos over each other that show different things.
 fn Judge.clash(edit self, first: Size, second: Size, bearing: Bearing) -> Bool {
-  if first == second { return bearing.distance() > max_miss }
+  if first == second { return bearing.distance() > max_miss_in_fields }
   if first > second { return @clash(second, first, bearing.reversed()) }
   if bearing.distance() > too_far { return false }
 

@@ -182,15 +182,15 @@ fn brighter_side(values: [F32], width: Size, peak: Peak) -> F64 {
   down.atan2(right)
 }
 
-// Bit n of a signature compares spots 2n and 2n + 1. They're scattered about the corner, as in
+// Bit n of a signature compares probes 2n and 2n + 1. They're scattered about the corner, as in
 // BRIEF.
-const spots: List<Point> = scatter_spots()
+const probes: List<Point> = scatter_probes()
 
-fn scatter_spots() -> List<Point> {
+fn scatter_probes() -> List<Point> {
   var rng = random.new(1), scattered = List<Point>()
   while scattered.size < 512 {
-    spot = Point { x: rng.normal() * 7.0, y: rng.normal() * 7.0 }
-    if spot.x.hypot(spot.y) < F64(radius) { scattered.push(spot) }
+    probe = Point { x: rng.normal() * 7.0, y: rng.normal() * 7.0 }
+    if probe.x.hypot(probe.y) < F64(radius) { scattered.push(probe) }
   }
 
   scattered
@@ -199,13 +199,13 @@ fn scatter_spots() -> List<Point> {
 fn signature_at(values: [F32], width: Size, peak: Peak, direction: F64) -> Signature {
   onto_photo = Similarity(Point { x: peak.x, y: peak.y }, direction, 1.0)
   var seen = [F32(0); 512], darkest = F32(255), brightest = F32(0)
-  for i, spot in spots {
-    place = onto_photo.apply(spot)
+  for i, probe in probes {
+    place = onto_photo.apply(probe)
     seen[i] = brightness(values, width, place.x, place.y)
     (darkest, brightest) = (min(darkest, seen[i]), max(brightest, seen[i]))
   }
 
-  // Without this allowance, two spots on the same plain paint would give a bit of pure noise.
+  // Without this allowance, two probes on the same plain paint would give a bit of pure noise.
   clearly = (brightest - darkest) * 0.05
   var signature: Signature = [0; 8]
   for bit in 0..256 {
