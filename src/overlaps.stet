@@ -53,6 +53,12 @@ pub spec fn Overlap.is_between(self, surveys: [Survey?]) -> Bool {
     and rest_on_evidence(@consensus.ties, a.features, b.features)
 }
 
+// Whether comparing two photos comes to an answer, even if that's none.
+pub spec fn are_compared(surveys: [Survey?], first: Size, second: Size) -> Bool {
+  opaque
+  find(surveys, first, second) returns _
+}
+
 // Compares every photo with every other. A photo that couldn't be read has no survey.
 pub fn find_all(surveys: [Survey?]) -> List<Overlap> {
   claim every overlap in result { overlap.is_between(surveys) }
@@ -62,6 +68,10 @@ pub fn find_all(surveys: [Survey?]) -> List<Overlap> {
   }
 
   // No pair is passed over.
+  claim every first in 0..surveys.size {
+    every second in first + 1..surveys.size { are_compared(surveys, first, second) }
+  }
+
   claim every first in 0..surveys.size {
     every second in first + 1..surveys.size {
       if find(surveys, first, second) is some(overlap) {
@@ -79,6 +89,7 @@ fn find_with_later(surveys: [Survey?], first: Size) -> List<Overlap> {
   }
 
   claim every overlap in result { overlap.is_between(surveys) }
+  claim every second in first + 1..surveys.size { are_compared(surveys, first, second) }
   claim every second in first + 1..surveys.size {
     if find(surveys, first, second) is some(overlap) {
       any each in result { identical(each, overlap) }
@@ -107,6 +118,7 @@ pub proof fn names_are_ignored(
   require new_first < renamed.size, new_second < renamed.size
   require identical(surveys[first], renamed[new_second])
   require identical(surveys[second], renamed[new_first])
+  require are_compared(surveys, first, second), are_compared(renamed, new_first, new_second)
 
   claim find(surveys, first, second)?.spots() == find(renamed, new_first, new_second)?.spots()
 }
@@ -139,14 +151,10 @@ pub proof fn joins_ignore_names(surveys: [Survey?], renamed: [Survey?], moved: [
       are_joined(find_all(renamed), moved[each.first], moved[each.second])
     }
   } by {
-    names_are_ignored(
-      surveys,
-      each.first,
-      each.second,
-      renamed,
-      moved[each.second],
-      moved[each.first],
-    )
+    (new_first, new_second) = (moved[each.second], moved[each.first])
+    if new_first < new_second {
+      names_are_ignored(surveys, each.first, each.second, renamed, new_first, new_second)
+    }
   }
 }
 
