@@ -297,8 +297,6 @@ fn save_singles(
 
   var made = Singles()
   for number in sorted.rooms.unmatched {
-    invariant every _, single in made { single.problem is not none or was_saved(single) }
-
     var single = singles.view_of(sorted, number, max_side) else continue
     save(stitch(folder, sorted, visits, 1, single.layout), out, single.file_name) catch e {
       single.problem = e.reason

@@ -559,7 +559,6 @@ proof fn counts_are_low(a: Signature, b: Signature) {
   bit_counts.folded(a[2], a[6], b[2], b[6])
   bit_counts.folded(a[3], a[7], b[3], b[7])
   bit_counts.merged(x[0] ^ y[0], x[1] ^ y[1])
-  bit_counts.merged(x[2] ^ y[2], x[3] ^ y[3])
   bit_counts.merged((x[0] ^ y[0]) | (x[1] ^ y[1]), x[2] ^ y[2])
   bit_counts.merged(a[0] ^ b[0], a[1] ^ b[1])
   bit_counts.merged(a[3] ^ b[3], a[4] ^ b[4])

@@ -95,6 +95,7 @@ pub fn Jpeg.resized(self, width: Side, height: Side) -> (Picture, List<Mark>) {
   var resized = Picture.blank(width, height), next = 0
   var reds = List.filled(kept * stride, u8(0)), greens = copy reds, blues = copy reds
   marks = @each_row((y, red, green, blue) => {
+    // Nothing changes its size from row to row, which is why each index below is in range.
     invariant resizer.old_width == @frame.width and resizer.makes(width, height)
     invariant resized.width() == width and resized.height() == height and next >= 0
     invariant reds.size == kept * stride and greens.size == reds.size and blues.size == reds.size
