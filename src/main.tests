@@ -146,6 +146,60 @@ test "a folder with no photo that can be read gets just the unmatched list" with
   })
 }
 
+// Runs a command on a machine that has these files, none of which is a photo.
+fn expect_run(command: Str, paths: [Str], expected: CommandResult) {
+  scenarios.run(main, autostart: false, () => {
+    for path in paths { write_file(path, "x") }
+    expect run_command(command) == expected
+  })
+}
+
+fn none_read(names: [Str]) -> CommandResult {
+  CommandResult {
+    exit_code: 1,
+    stdout: "Unmatched\n" + names.map(name => "  {name}: it isn't a JPEG or a PNG\n").join(""),
+    stderr: "wideroom: some files couldn't be read as photos\n",
+  }
+}
+
+test "files are listed in the order of their names' bytes" with scenarios {
+  names = ["IMG_10.jpg", "IMG_2.jpg", "Z.jpg", "a.jpg", "cafz.jpg", "café.jpg"]
+  paths = names.reversed().map(name => "photos/{name}")
+  expect_run("photos out", paths.map(path => path[..]), none_read(names))
+}
+
+test "a name is sorted as it is, and not as it's shown" with scenarios {
+  expect_run("photos out", ["photos/front\tdoor.jpg", "photos/front hall.jpg"], none_read([
+    "front\u{fffd}door.jpg",
+    "front hall.jpg",
+  ]))
+}
+
+test "other files in OUT aren't taken for earlier views" with scenarios {
+  paths = ["photos/a.jpg", "out/room-1.png", "out/bedroom-1.jpg", "out/old/room-1.jpg"]
+  expect_run("photos out", paths, none_read(["a.jpg"]))
+}
+
+test "OUT may be a new folder inside PHOTOS, and options may come last" with scenarios {
+  command = "photos photos/views/web --max-side 2048 --singles --listing"
+  expect_run(command, ["photos/a.jpg"], none_read(["a.jpg"]))
+}
+
+test "a refusal names what's in the way" with scenarios {
+  (command, named) = each(
+    ("photos used", "room-plan.jpg"),
+    ("photos/a.jpg out", "a.jpg"),
+    ("--crop photos out", "crop"),
+    ("photos out spare", "arguments"),
+  )
+
+  scenarios.run(main, autostart: false, () => {
+    for path in ["photos/a.jpg", "used/room-plan.jpg"] { write_file(path, "x") }
+    ran = run_command(command)
+    expect ran.exit_code == 2 and ran.stdout == "" and ran.stderr.contains(named)
+  })
+}
+
 test "a file that's all zeros isn't a photo, and a hidden one is ignored" with scenarios {
   scenarios.run(main, autostart: false, () => {
     zeros = List.filled(16, u8(0))
