@@ -17,7 +17,7 @@
 ## Other rules
 
 ### Reading the folder
-- Subfolders, pipes, devices and hidden files that aren't pictures are ignored. A link that leads out of the folder can't be read.
+- Subfolders, pipes, devices and hidden files that aren't pictures are ignored. A link that leads out of the folder is listed as unreadable, and so is a photo that's over the sizes in README.md.
 - A JPEG whose scans send more than a valid one's could is damaged.
 - A JPEG with no end marker is read if all of its picture is there. Zeros at its end only count as picture if every one is needed, and there are at most two or they stand for blank blocks.
 - A photo is turned upright by its Exif tag, the first if a JPEG has several.
