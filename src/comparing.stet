@@ -1,6 +1,5 @@
 // Compares two photos that are laid over each other. Where they have matches, those give the zoom
 // and the change of light. At a bearing, both come from what each photo covers of the other.
-import arrays
 import ./bearings { Bearing }
 import ./consensus { Consensus }
 import ./geometry { Point }
@@ -34,8 +33,7 @@ pub fn at_bearing(
 ) -> (F64, Likeness) {
   extent = Extent(a, b, :bearing(bearing), start: one_gray_pixel)
   (first, second) = at_one_scale(a, b, extent.zoom())
-  gain =
-    arrays.map([0, 1, 2], channel => extent.first.shade(channel) / extent.second.shade(channel))
+  gain = [extent.ratio(0), extent.ratio(1), extent.ratio(2)]
   alike = likeness.measure(first.picture, second.picture, :bearing(bearing), gain, slack, stamps)
   (extent.share(), alike)
 }
@@ -76,6 +74,9 @@ pub fn Extent.middle(self) -> Point {
   Totals { pixels, x, y, .. } = @first.totals
   Point { x: x / F64(pixels), y: y / F64(pixels) }
 }
+
+// How many times as bright its red, its green or its blue is in the first photo.
+fn Extent.ratio(self, channel: Int) -> F32 { @first.shade(channel) / @second.shade(channel) }
 
 fn Extent.zoom(self) -> F64 {
   zoom = (@second.share / @first.share).sqrt()
